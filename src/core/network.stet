@@ -1,0 +1,25 @@
+// The cities that crates move between, and what crates cost there.
+
+pub const size_count = 6
+
+// 1 is the smallest. An animal fits in a crate of the size that it needs, or any larger one.
+pub type CrateSize = Int where 1 <= it <= size_count
+
+// In the one currency that the company plans in.
+pub type Cents = Int where 0 <= it <= 1_000_000_000
+
+pub type CityCode = Text where is_city_code(it), "must be 2 to 8 capital letters or digits"
+
+fn is_city_code(text: Str) -> Bool {
+  2 <= text.size <= 8 and text.bytes.all(byte => byte is 'A'..='Z' | '0'..='9')
+}
+
+// From an hour to a year.
+pub type Hours = Int where 1 <= it <= 8_760
+
+pub data City {
+  code: CityCode,
+  name: Text,
+  cleaning_hours: Hours,
+  crate_cents: [Cents?; size_count],  // By size, and none for a size that isn't sold here.
+}

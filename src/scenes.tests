@@ -1,0 +1,33 @@
+// Helpers for tests that run the real server beside an empty database, on a simulated clock.
+import json
+import keys { FakeKeys }
+import server/db { Schema }
+import server/scenarios { TestClient, as_user }
+import server/test_db
+import ./database
+import ./main
+
+const admin_token: Str = "the admin's token for tests"
+
+// The test database accepts any client, so its password is empty.
+pub fn fake_keys() -> FakeKeys {
+  FakeKeys.with_keys([("DATABASE_URL", "".bytes), ("ADMIN_TOKEN", admin_token.bytes)])
+}
+
+pub fn with_server(scene: fn()) { test_db.run(main.main, database.Migrations.steps, scene) }
+
+pub fn with_token(name: Str, token: Str) -> TestClient {
+  as_user(name).with_header("authorization", "Bearer {token}")
+}
+
+pub fn admin() -> TestClient { with_token("admin", admin_token) }
+
+// A city that sells every size, at 100.00 for each step in size.
+pub fn city_terms(cleaning_hours: Int = 24) -> Text {
+  prices: List<Int> = [10_000, 20_000, 30_000, 40_000, 50_000, 60_000]
+  json.object()
+    .put("name", "A city")
+    .put("cleaning_hours", cleaning_hours)
+    .put("crate_cents", prices)
+    .finish()
+}
