@@ -1,6 +1,7 @@
 // The tables.
 import server/db
 import server/idempotency_sql
+import ./access
 
 pub type Migrations {}
 
@@ -21,5 +22,20 @@ pub Migrations is db.Schema {
           crate_cents bigint[] not null)
         """,
     ),
+    db.step(
+      "create_account",
+      """
+        create table account (
+          id bigserial primary key,
+          name text not null,
+          role text not null,
+          city text references city,
+          token_hash bytea unique,
+          constraint only_agents_have_a_city check ((role = 'agent') = (city is not null)));
+        insert into account (name, role) values ('admin', 'coordinator')
+        """,
+    ),
   ]
+
+  plain = access.plain_tables
 }

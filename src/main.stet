@@ -10,9 +10,11 @@ import server/db { Db, Tx }
 import server/http
 import ./access { Role }
 import ./database
+import ./routes/accounts
 import ./routes/cities
 
 fn add_routes(edit router: http.Router<Text>) {
+  accounts.add_routes(edit router)
   cities.add_routes(edit router)
   router.health("/healthz", () => true)
 }
@@ -34,7 +36,7 @@ pub fn main() {
 
   // Transactions behave as if they ran one at a time, across all copies of the server. So what a
   // handler has checked is still true when it commits.
-  var opened = db.open_from_settings(db.all_serializable())
+  var opened = db.open_from_settings(db.all_serializable(), plain: db.plain_of<database.Migrations>)
   opened.migrate<database.Migrations>()
 
   // Up to four cores serve requests. They share what's created above, and the database's

@@ -1,4 +1,6 @@
 // The cities that crates move between, and what crates cost there.
+import json { Json }
+import sql { Row }
 
 pub const size_count = 6
 
@@ -17,7 +19,7 @@ fn is_city_code(text: Str) -> Bool {
 // From an hour to a year.
 pub type Hours = Int where 1 <= it <= 8_760
 
-pub data City {
+pub data City is Json, Row {
   code: CityCode,
   name: Text,
   cleaning_hours: Hours,

@@ -1,13 +1,22 @@
 // Coordinators describe the cities.
 import json { Json }
 import server/db { Tx }
-import server/http { Staff }
+import server/http { SignedIn, Staff }
 import server/verbs { Verbs }
-import ../core/network { Cents, CityCode, Hours, size_count }
+import ../core/network { Cents, City, CityCode, Hours, size_count }
+import ../store/places
+import ./common { Name }
 
-pub fn add_routes(edit router: http.Router<Text>) { router.change("PUT /cities/:code", put_city) }
+pub fn add_routes(edit router: http.Router<Text>) {
+  router.query("GET /cities", list_cities)
+  router.change("PUT /cities/:code", put_city)
+}
 
-type Name = Text where 1 <= it.char_count() <= 100
+data Cities is Json { items: List<City> }
+
+fn list_cities(_: SignedIn<Text>, edit tx: Tx) -> Cities {
+  Cities { items: places.cities(edit tx) }
+}
 
 data CityTerms is Json { name: Name, cleaning_hours: Hours, crate_cents: [Cents?; size_count] }
 

@@ -1,6 +1,5 @@
 import keys
 import server/scenarios { anonymous }
-import server/test_db
 import ../scenes { admin, city_terms, with_server }
 
 with scenarios, Keys, keys.KeyChecks = scenes.fake_keys()
@@ -10,7 +9,8 @@ test "a city is added, and then replaced" {
     expect anonymous().put("/cities/LON", city_terms()).status() == 401
     expect admin().put("/cities/LON", city_terms()).status() == 204
     expect admin().put("/cities/LON", city_terms(cleaning_hours: 6)).status() == 204
-    expect test_db.rows("select cleaning_hours from city") == [["6"]]
+    cities = admin().get("/cities")
+    expect cities.int_at("items.size") == 1 and cities.int_at("items.0.cleaning_hours") == 6
   })
 }
 
@@ -20,5 +20,14 @@ test "a city needs a proper code, time for cleaning, and an entry for each size"
     expect admin().put("/cities/LON", city_terms(cleaning_hours: 0)).status() == 400
     short = `{"name":"London","cleaning_hours":24,"crate_cents":[100,200]}`
     expect admin().put("/cities/LON", short).status() == 400
+  })
+}
+
+test "a size that a city doesn't sell is null" {
+  with_server(() => {
+    prices = "[100,null,300,null,null,null]"
+    terms = `{"name":"Oslo","cleaning_hours":24,"crate_cents":` + prices + "}"
+    expect admin().put("/cities/OSL", terms).status() == 204
+    expect admin().get("/cities").json_at("items.0.crate_cents") == prices
   })
 }

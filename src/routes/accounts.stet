@@ -1,0 +1,53 @@
+// Coordinators add accounts, and hand out their tokens.
+import error
+import json { Json }
+import sql { Row }
+import server/auth
+import server/db { Page, Tx }
+import server/http { Created, Staff }
+import server/row
+import server/verbs { Verbs }
+import ../access { Role }
+import ../core/network { CityCode }
+import ../store/places
+import ./common { Added, Name, Paging }
+
+pub fn add_routes(edit router: http.Router<Text>) {
+  router.query("GET /accounts", list_accounts)
+  router.change("POST /accounts", add_account)
+
+  // A token is never stored, so a retry can't be sent the same one. It gets a new one.
+  router.change("POST /accounts/:id/token", replace_token, key: :ignored)
+  router.change("DELETE /accounts/:id/token", revoke_token)
+}
+
+data Account is Json, Row { id: Int, name: Text, role: Role, city: CityCode? }
+
+fn list_accounts(staff: Staff<Text>, edit tx: Tx, paging: Paging) -> Page<Account> {
+  tx.page<Account>(access.accounts(staff), "id", paging.page())
+}
+
+data NewAccount is Json { name: Name, role: Role, city: CityCode? }
+
+fn add_account(staff: Staff<Text>, edit tx: Tx, new: NewAccount) -> Created<Added> {
+  if (new.role is :agent) != (new.city is not none) {
+    fail error.bad_request("an agent has a city, and a coordinator has none")
+  }
+
+  if new.city is some(code) { _ = places.named_city(edit tx, "city", code) }
+  Created(row.required(tx.execute_one<Added>("""
+    insert into {access.accounts(staff)} (name, role, city)
+    values ({new.name}, {new.role}, {new.city}) returning id
+    """)))
+}
+
+// The account's last token stops working.
+fn replace_token(staff: Staff<Text>, edit tx: Tx, id: Int) -> http.Response {
+  token = auth.new_token()
+  tx.must_change("update {access.accounts(staff)} set token_hash = {token.hash} where id = {id}")
+  http.json_with_token(201, "token", token)
+}
+
+fn revoke_token(staff: Staff<Text>, edit tx: Tx, id: Int) {
+  tx.must_change("update {access.accounts(staff)} set token_hash = null where id = {id}")
+}
