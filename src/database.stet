@@ -35,6 +35,18 @@ pub Migrations is db.Schema {
         insert into account (name, role) values ('admin', 'coordinator')
         """,
     ),
+    db.step(
+      "create_lane",
+      """
+        create table lane (
+          origin text not null references city,
+          destination text not null references city,
+          transit_hours bigint not null,
+          freight_cents bigint[] not null,
+          primary key (origin, destination),
+          check (origin <> destination))
+        """,
+    ),
   ]
 
   plain = access.plain_tables

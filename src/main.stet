@@ -12,10 +12,12 @@ import ./access { Role }
 import ./database
 import ./routes/accounts
 import ./routes/cities
+import ./routes/lanes
 
 fn add_routes(edit router: http.Router<Text>) {
   accounts.add_routes(edit router)
   cities.add_routes(edit router)
+  lanes.add_routes(edit router)
   router.health("/healthz", () => true)
 }
 

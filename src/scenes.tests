@@ -39,3 +39,9 @@ pub fn add_city(code: Str) -> TestClient {
   id = admin().post("/accounts", body).int_at("id")
   with_token(code, admin().post("/accounts/{id}/token", "").text_at("token"))
 }
+
+// A lane that takes two days, and costs 50.00 for each step in size.
+pub fn lane_terms(transit_hours: Int = 48) -> Text {
+  freight: List<Int> = [5_000, 10_000, 15_000, 20_000, 25_000, 30_000]
+  json.object().put("transit_hours", transit_hours).put("freight_cents", freight).finish()
+}

@@ -1,4 +1,4 @@
-// The cities that crates move between, and what crates cost there.
+// The cities that crates move between, and what it costs to buy or ship a crate.
 import json { Json }
 import sql { Row }
 
@@ -24,4 +24,12 @@ pub data City is Json, Row {
   name: Text,
   cleaning_hours: Hours,
   crate_cents: [Cents?; size_count],  // By size, and none for a size that isn't sold here.
+}
+
+// A way to ship empties, in one direction.
+pub data Lane is Json, Row {
+  origin: CityCode,
+  destination: CityCode,
+  transit_hours: Hours,
+  freight_cents: [Cents; size_count],  // For one nest, by the size of its outermost crate.
 }
