@@ -44,4 +44,4 @@ pub fn accounts(staff: Staff<Text>) -> sql.Writable<Accounts, sql.Everyone> {
 }
 
 // Everyone works for one company, so the other tables' rows have no owner.
-pub const plain_tables = tables.plain(["city", "lane"])
+pub const plain_tables = tables.plain(["city", "lane", "journey"])

@@ -47,6 +47,25 @@ pub Migrations is db.Schema {
           check (origin <> destination))
         """,
     ),
+    db.step(
+      "create_journey",
+      """
+        create table journey (
+          id bigserial primary key,
+          kind text not null,
+          status text not null default 'planned',
+          animal text,
+          size bigint not null,
+          origin text not null references city,
+          destination text not null references city,
+          departs_at timestamptz not null,
+          arrives_at timestamptz not null,
+          check (origin <> destination),
+          check (departs_at <= arrives_at),
+          constraint only_bookings_have_an_animal check ((kind = 'booking') = (animal is not null)));
+        create index journey_by_status on journey (status, id)
+        """,
+    ),
   ]
 
   plain = access.plain_tables

@@ -45,3 +45,22 @@ pub fn lane_terms(transit_hours: Int = 48) -> Text {
   freight: List<Int> = [5_000, 10_000, 15_000, 20_000, 25_000, 30_000]
   json.object().put("transit_hours", transit_hours).put("freight_cents", freight).finish()
 }
+
+// Noon on a day of March 2027. A scene begins on the 1st, just after 09:00.
+pub fn march(day: Int) -> Moment { Moment.from_seconds(1_803_816_000) + 24h * day }
+
+// A move that takes a day.
+pub fn booking_terms(size: Int, origin: Str, destination: Str, departs_on: Int) -> Text {
+  json.object()
+    .put("animal", "Rex")
+    .put("size", size)
+    .put("origin", origin)
+    .put("destination", destination)
+    .put("departs_at", march(departs_on))
+    .put("arrives_at", march(departs_on + 1))
+    .finish()
+}
+
+pub fn book(size: Int, origin: Str, destination: Str, departs_on: Int) -> Int {
+  admin().post("/bookings", booking_terms(size, origin, destination, departs_on)).int_at("id")
+}
