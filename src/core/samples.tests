@@ -1,4 +1,5 @@
 // Short ways to write the values that the core's tests need.
+import ./crate { Crate }
 import ./journey { Journey }
 import ./network { CityCode, CrateSize }
 
@@ -24,4 +25,8 @@ pub fn booking(
     arrives_at: day(departs_on + 1),
     cleaning_hours: 24,
   }
+}
+
+pub fn clean_crate(id: Int, size: CrateSize, city: CityCode, ready_on: Int = 0) -> Crate {
+  Crate { id, size, condition: :clean, place: :in_city(city), ready_at: day(ready_on) }
 }

@@ -1,0 +1,62 @@
+// One crate: where it is, what state it's in, and how those change.
+import json { Json }
+import sql { Row }
+import ./network { CityCode, CrateSize }
+
+pub type Condition = clean | dirty | damaged | retired
+pub Condition is Json
+pub Condition is Row
+
+// A crate inside another is on the same journey, in its own right.
+pub type Place = in_city(CityCode) | on_journey(Int)
+
+pub data Crate {
+  id: Int,
+  size: CrateSize,
+  condition: Condition,
+  place: Place,
+  ready_at: Moment,  // When the time for its latest cleaning is over.
+}
+
+// Why a crate can't do what was asked. The name is the error's code in the API.
+pub table Refusal | message: Literal {
+  not_dirty       | "the crate isn't waiting to be cleaned"
+  not_damaged     | "the crate isn't damaged"
+  retired         | "the crate has been retired"
+  traveling       | "the crate is traveling"
+}
+
+pub type Care = cleaning | damage | repair | retirement
+
+table refusal_of_care(care: Care, condition: Condition, is_traveling: Bool) -> Refusal? {
+  _                      | :retired | _    => :retired
+  :damage or :retirement | _        | _    => none
+  _                      | _        | true => :traveling
+  :cleaning              | :dirty   | _    => none
+  :cleaning              | _        | _    => :not_dirty
+  :repair                | :damaged | _    => none
+  :repair                | _        | _    => :not_damaged
+}
+
+// `cleaning` is how long that takes in the crate's city, since a repaired crate needs it.
+pub fn Crate.receive(edit self, care: Care, now: Moment, cleaning: Duration) {
+  claim if fails { self == old self }
+  claim @id == old @id and @size == old @size and @place == old @place
+  claim @ready_at >= old @ready_at
+
+  // Only cleaning makes a crate clean, and only a repair undoes damage.
+  claim if succeeds and @condition is :clean { care is :cleaning and old @condition == :dirty }
+  claim if succeeds and @condition is :dirty { care is :repair and @ready_at >= now + cleaning }
+  claim if old @condition == :retired { fails }
+
+  if refusal_of_care(care, @condition, @place is :on_journey(_)) is some(refusal) { fail refusal }
+  match care {
+    :cleaning => @condition = :clean
+    :damage => @condition = :damaged
+    :retirement => @condition = :retired
+    :repair => {
+      @condition = :dirty
+      @ready_at = max(@ready_at, now + cleaning)
+    }
+  }
+}
