@@ -1,10 +1,15 @@
 // Who is calling, and what they may do.
+import error
 import json { Json }
 import keys
 import sql { Row }
 import server/auth
-import server/http { Staff }
+import server/db { Tx }
+import server/http { SignedIn, Staff }
+import server/row
 import server/tables
+import server/verbs
+import ./core/network { CityCode }
 
 // In order of rank, since the library knows a role by its number. It calls a coordinator `Staff`.
 pub type Role = agent | coordinator
@@ -43,5 +48,27 @@ pub fn accounts(staff: Staff<Text>) -> sql.Writable<Accounts, sql.Everyone> {
   Accounts.whole().for_staff(staff)
 }
 
+// Someone who records what happens to crates. A coordinator has no city, and works in all of them.
+pub check Worker { pub readonly id: Int, city: CityCode? }
+
+data Posting is Row { id: Int, city: CityCode? }
+
+pub Worker is verbs.Caller<Text> {
+  checks = ["worker"]
+  fn admit(take by: SignedIn<Text>, _given: (), edit tx: Tx) -> Worker {
+    posting = row.required(tx.one<Posting>("select id, city from {Accounts.readable(by.owner())}"))
+    Worker { id: posting.id, city: posting.city }
+  }
+}
+
+// `city` is none for a crate that's between cities, which is no agent's.
+pub fn Worker.check_works_in(self, city: CityCode?) {
+  claim succeeds == (@city is none or @city == city)
+
+  if @city is some(own) and city != some(own) {
+    fail error.forbidden("an agent only records what happens in their own city")
+  }
+}
+
 // Everyone works for one company, so the other tables' rows have no owner.
-pub const plain_tables = tables.plain(["city", "lane", "journey"])
+pub const plain_tables = tables.plain(["city", "lane", "journey", "crate", "crate_event"])

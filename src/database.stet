@@ -66,6 +66,30 @@ pub Migrations is db.Schema {
         create index journey_by_status on journey (status, id)
         """,
     ),
+    db.step(
+      "create_crate",
+      """
+        create table crate (
+          id bigserial primary key,
+          size bigint not null,
+          condition text not null,
+          city text references city,
+          journey_id bigint references journey,
+          ready_at timestamptz not null,
+          constraint crate_in_one_place check ((city is null) <> (journey_id is null)));
+        create index crate_by_city on crate (city, id);
+        create table crate_event (
+          id bigserial primary key,
+          crate_id bigint not null references crate,
+          kind text not null,
+          account_id bigint,
+          city text references city,
+          journey_id bigint references journey,
+          note text,
+          at timestamptz not null);
+        create index crate_event_by_crate on crate_event (crate_id, id)
+        """,
+    ),
   ]
 
   plain = access.plain_tables

@@ -14,12 +14,14 @@ import ./routes/accounts
 import ./routes/cities
 import ./routes/lanes
 import ./routes/bookings
+import ./routes/crates
 
 fn add_routes(edit router: http.Router<Text>) {
   accounts.add_routes(edit router)
   cities.add_routes(edit router)
   lanes.add_routes(edit router)
   bookings.add_routes(edit router)
+  crates.add_routes(edit router)
   router.health("/healthz", () => true)
 }
 

@@ -2,7 +2,7 @@
 import json
 import keys { FakeKeys }
 import server/db { Schema }
-import server/scenarios { TestClient, as_user }
+import server/scenarios { Reply, TestClient, as_user }
 import server/test_db
 import ./database
 import ./main
@@ -63,4 +63,20 @@ pub fn booking_terms(size: Int, origin: Str, destination: Str, departs_on: Int) 
 
 pub fn book(size: Int, origin: Str, destination: Str, departs_on: Int) -> Int {
   admin().post("/bookings", booking_terms(size, origin, destination, departs_on)).int_at("id")
+}
+
+// Adds a clean crate.
+pub fn add_crate(size: Int, city: Str) -> Int {
+  body = json.object().put("size", size).put("city", city).put("is_clean", true).finish()
+  admin().post("/crates", body).int_at("id")
+}
+
+pub fn care(client: TestClient, crate_id: Int, kind: Str) -> Reply {
+  client.post("/crates/{crate_id}/events", json.object().put("kind", kind).finish())
+}
+
+// Returns the code of a reply that has to be a conflict.
+pub fn refusal(reply: Reply) -> Text {
+  expect reply.status() == 409
+  reply.text_at("code")
 }

@@ -10,6 +10,14 @@ pub Condition is Row
 // A crate inside another is on the same journey, in its own right.
 pub type Place = in_city(CityCode) | on_journey(Int)
 
+pub fn Place.city(self) -> CityCode? {
+  if self is :in_city(city) { city } else { none }
+}
+
+pub fn Place.journey_id(self) -> Int? {
+  if self is :on_journey(id) { id } else { none }
+}
+
 pub data Crate {
   id: Int,
   size: CrateSize,
@@ -27,6 +35,7 @@ pub table Refusal | message: Literal {
 }
 
 pub type Care = cleaning | damage | repair | retirement
+pub Care is Json
 
 table refusal_of_care(care: Care, condition: Condition, is_traveling: Bool) -> Refusal? {
   _                      | :retired | _    => :retired

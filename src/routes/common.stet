@@ -3,6 +3,7 @@ import error
 import json { Json }
 import sql { Row }
 import server/owned
+import ../core/crate { Refusal }
 
 // Reads a list's `after` and `limit` from the query string.
 pub type Paging = owned.Wanted<200>
@@ -18,4 +19,8 @@ pub fn bad_field(field: Str, take reason: error.Sentence) -> error.Error {
 pub fn check_upcoming(field: Str, at: Moment) {
   now = Clock.now()
   if not (now <= at <= now + 24h * 3_653) { fail bad_field(field, "must be in the next ten years") }
+}
+
+pub fn refused(refusal: Refusal) -> error.Error {
+  error.conflict("{refusal.message}", code: "{refusal}")
 }

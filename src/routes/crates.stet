@@ -1,0 +1,107 @@
+// Agents register crates, and record their cleaning, damage and repair.
+import error
+import json { Json }
+import sql { Row }
+import server/db { Page, Tx }
+import server/http { Created, SignedIn }
+import server/row
+import server/verbs { Verbs }
+import ../access { Worker }
+import ../core/crate { Care, Condition }
+import ../core/network { CityCode, CrateSize }
+import ../store/crates { CrateRow, Event, EventKind }
+import ../store/places
+import ./common { Added, Paging }
+
+pub fn add_routes(edit router: http.Router<Text>) {
+  router.query("GET /crates", list_crates)
+  router.query("GET /crates/:id", show_crate)
+  router.query("GET /crates/:id/events", list_events)
+  router.change("POST /crates", register_crate)
+  router.change("POST /crates/:id/events", record_care)
+}
+
+fn all_crates() -> sql.Rows<CrateRow> { "select * from crate" }
+
+data Filter is http.Query { city: CityCode?, condition: Condition? }
+
+fn list_crates(_: SignedIn<Text>, edit tx: Tx, filter: Filter, paging: Paging) -> Page<CrateRow> {
+  var rows = all_crates()
+  if filter.city is some(city) { rows = rows.where("city = {city}") }
+  if filter.condition is some(condition) { rows = rows.where("condition = {condition}") }
+  tx.page<CrateRow>(rows, "id", paging.page())
+}
+
+fn show_crate(_: SignedIn<Text>, edit tx: Tx, id: Int) -> CrateRow {
+  error.found(tx.find<CrateRow>(all_crates(), id))
+}
+
+data PastEvent is Json, Row {
+  id: Int,
+  at: Moment,
+  kind: EventKind,
+  account_id: Int?,
+  city: CityCode?,
+  journey_id: Int?,
+  note: Text?,
+}
+
+fn list_events(_: SignedIn<Text>, edit tx: Tx, id: Int, paging: Paging) -> Page<PastEvent> {
+  _ = crates.find(edit tx, id)
+  events: sql.Rows<PastEvent> = "select * from crate_event where crate_id = {id}"
+  tx.page<PastEvent>(events, "id", paging.page())
+}
+
+data NewCrate is Json { size: CrateSize, city: CityCode, is_clean: Bool }
+
+fn register_crate(worker: Worker, edit tx: Tx, new: NewCrate) -> Created<Added> {
+  worker.check_works_in(new.city)
+  city = places.named_city(edit tx, "city", new.city)
+  condition: Condition = if new.is_clean { :clean } else { :dirty }
+  ready_at = Clock.now() + if new.is_clean { 0s } else { 1h * city.cleaning_hours }
+  added = row.required(tx.execute_one<Added>("""
+    insert into crate (size, condition, city, ready_at)
+    values ({new.size}, {condition}, {new.city}, {ready_at}) returning id
+    """))
+
+  crates.record(edit tx, added.id, Event {
+    kind: :registration,
+    account_id: worker.id,
+    city: new.city,
+  })
+
+  Created(added)
+}
+
+type Note = Text where it.char_count() <= 2_000
+data NewCare is Json { kind: Care, note: Note? }
+
+table event_of(care: Care) -> EventKind {
+  :cleaning   => :cleaning
+  :damage     => :damage
+  :repair     => :repair
+  :retirement => :retirement
+}
+
+fn record_care(worker: Worker, edit tx: Tx, id: Int, care: NewCare) {
+  var subject = crates.find(edit tx, id)
+  city = subject.place.city()
+  worker.check_works_in(city)
+
+  // A traveling crate can't be repaired, so it needs no time for cleaning.
+  hours = if city is some(code) {
+    places.named_city(edit tx, "city", code).cleaning_hours
+  } else {
+    0
+  }
+
+  subject.receive(care.kind, Clock.now(), 1h * hours) catch e { fail common.refused(e) }
+  crates.save(edit tx, subject)
+  crates.record(edit tx, id, Event {
+    kind: event_of(care.kind),
+    account_id: worker.id,
+    city,
+    journey_id: subject.place.journey_id(),
+    note: care.note,
+  })
+}

@@ -1,0 +1,36 @@
+import keys
+import server/scenarios
+import ../scenes { add_city, add_crate, admin, care, refusal, with_server }
+
+with scenarios, Keys, keys.KeyChecks = scenes.fake_keys()
+
+test "a crate's care is kept in its history" {
+  with_server(() => {
+    agent = add_city("LON")
+    id = agent.post("/crates", `{"size":3,"city":"LON","is_clean":false}`).int_at("id")
+    expect agent.get("/crates/{id}").text_at("ready_at").starts_with("2027-03-02T09:0")
+    expect care(agent, id, "cleaning").status() == 204
+    expect refusal(care(agent, id, "cleaning")) == "not_dirty"
+    expect agent.post("/crates/{id}/events", `{"kind":"damage","note":"Bent door"}`).status() == 204
+    expect agent.get("/crates?city=LON&condition=damaged").int_at("items.size") == 1
+    expect agent.get("/crates?condition=clean").int_at("items.size") == 0
+
+    events = agent.get("/crates/{id}/events")
+    expect events.int_at("items.size") == 3 and events.text_at("items.2.note") == "Bent door"
+    expect events.int_at("items.2.account_id") == 2
+    expect agent.get("/crates/99/events").status() == 404
+  })
+}
+
+test "an agent can't add or touch another city's crates" {
+  with_server(() => {
+    (_, sydney) = (add_city("LON"), add_city("SYD"))
+    id = add_crate(3, "LON")
+    expect sydney.post("/crates", `{"size":3,"city":"LON","is_clean":true}`).status() == 403
+    for kind in ["cleaning", "damage", "repair", "retirement"] {
+      expect care(sydney, id, kind).status() == 403
+    }
+
+    expect care(admin(), id, "retirement").status() == 204
+  })
+}

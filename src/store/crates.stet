@@ -1,0 +1,59 @@
+// Loads and saves crates, and keeps each one's history.
+import error
+import json { Json }
+import sql { Row }
+import server/db { Tx }
+import ../core/crate { Condition, Crate, Place }
+import ../core/network { CityCode, CrateSize }
+
+pub data CrateRow is Json, Row {
+  id: Int,
+  size: CrateSize,
+  condition: Condition,
+  city: CityCode?,
+  journey_id: Int?,
+  ready_at: Moment,
+}
+
+pub fn CrateRow.crate(self) -> Crate {
+  place: Place = match (@city, @journey_id) {
+    (some(city), none) => :in_city(city)
+    (none, some(journey_id)) => :on_journey(journey_id)
+    else => panic("the database keeps each crate in one place")
+  }
+
+  Crate { id: @id, size: @size, condition: @condition, place, ready_at: @ready_at }
+}
+
+pub fn find(edit tx: Tx, id: Int) -> Crate {
+  error.found(tx.one<CrateRow>("select * from crate where id = {id}")).crate()
+}
+
+pub fn save(edit tx: Tx, saved: Crate) {
+  (city, journey_id) = (saved.place.city(), saved.place.journey_id())
+  tx.must_change("""
+    update crate set condition = {saved.condition}, city = {city}, journey_id = {journey_id},
+      ready_at = {saved.ready_at}
+    where id = {saved.id}
+    """)
+}
+
+pub type EventKind = registration | cleaning | damage | repair | retirement
+pub EventKind is Json
+pub EventKind is Row
+
+pub data Event is Json, Row {
+  kind: EventKind,
+  account_id: Int?,
+  city: CityCode? = none,
+  journey_id: Int? = none,
+  note: Text? = none,
+}
+
+pub fn record(edit tx: Tx, crate_id: Int, event: Event) {
+  tx.execute("""
+    insert into crate_event (crate_id, kind, account_id, city, journey_id, note, at)
+    values ({crate_id}, {event.kind}, {event.account_id}, {event.city}, {event.journey_id},
+      {event.note}, {Clock.now()})
+    """)
+}
