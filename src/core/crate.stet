@@ -32,6 +32,19 @@ pub table Refusal | message: Literal {
   not_damaged     | "the crate isn't damaged"
   retired         | "the crate has been retired"
   traveling       | "the crate is traveling"
+  damaged         | "the crate is damaged"
+  too_small       | "the crate is smaller than the animal needs"
+  elsewhere       | "the crate won't be in the city that the journey leaves from"
+  not_ready       | "the crate won't have had time for cleaning"
+}
+
+// Returns why the crate is out of use, if it is.
+pub fn Crate.unfitness(self) -> Refusal? {
+  match @condition {
+    :clean | :dirty => none
+    :damaged => :damaged
+    :retired => :retired
+  }
 }
 
 pub type Care = cleaning | damage | repair | retirement

@@ -1,0 +1,70 @@
+// The journeys that a crate is promised to, one after another. Assignments, shipments and the
+// planner's proposals all go through this type, so its claims hold for all of them.
+import ./crate { Refusal }
+import ./journey { Journey }
+import ./network { CityCode, CrateSize }
+
+// Where a crate will be, and when it will have had time for cleaning there.
+pub data Stop { city: CityCode, ready_at: Moment }
+
+pub fn stop_after(journey: Journey) -> Stop {
+  Stop { city: journey.destination, ready_at: journey.arrives_at + 1h * journey.cleaning_hours }
+}
+
+pub type Itinerary {
+  pub readonly size: CrateSize,
+  pub readonly start: Stop,
+  pub readonly journeys: List<Journey> = [],
+}
+  // No animal is in a crate that's too small.
+  claim every journey in @journeys { journey.size <= @size }
+
+  // Each journey leaves from where the crate is by then, and after it has had time for cleaning.
+  claim if @journeys.first() is some(first) {
+    first.origin == @start.city and first.departs_at >= @start.ready_at
+  }
+  claim every i in 1..@journeys.size {
+    @journeys[i].origin == @journeys[i - 1].destination
+      and @journeys[i].departs_at
+        >= @journeys[i - 1].arrives_at + 1h * @journeys[i - 1].cleaning_hours
+  }
+
+pub fn Itinerary.new(size: CrateSize, take start: Stop) -> Itinerary { Itinerary { size, start } }
+
+// Where the crate is free for another journey. Moves are one way, so it isn't free any earlier.
+pub fn Itinerary.end(self) -> Stop {
+  if @journeys.last() is some(last) { stop_after(last) } else { @start }
+}
+
+pub fn Itinerary.refusal(self, journey: Journey) -> Refusal? {
+  end = @end()
+  if journey.size > @size { return :too_small }
+  if journey.origin != end.city { return :elsewhere }
+  if journey.departs_at < end.ready_at { return :not_ready }
+  none
+}
+
+pub fn Itinerary.add(edit self, journey: Journey) {
+  claim succeeds
+    == (journey.size <= @size
+      and journey.origin == (old self).end().city
+      and journey.departs_at >= (old self).end().ready_at)
+  claim @journeys == if succeeds { old @journeys + [journey] } else { old @journeys }
+  claim @size == old @size and @start == old @start
+
+  if @refusal(journey) is some(refusal) { fail refusal }
+  @journeys.push(journey)
+}
+
+// The harm that the type's claims are meant to rule out, said without them: a crate is never needed
+// for two journeys at once, or within an hour of coming back from one.
+pub proof fn never_double_booked(itinerary: Itinerary, earlier: Size, later: Size) {
+  require earlier < later < itinerary.journeys.size
+  require every journey in itinerary.journeys {
+    journey.departs_at <= journey.arrives_at < Moment.from_seconds(1 << 38)
+  }
+
+  claim itinerary.journeys[later].departs_at - itinerary.journeys[earlier].arrives_at >= 1h
+
+  if earlier + 1 < later { never_double_booked(itinerary, earlier, later - 1) }
+}

@@ -1,0 +1,59 @@
+// A crate as it stands at one moment, with the promises that it can still keep.
+import ./crate { Crate, Refusal }
+import ./itinerary { Itinerary, Stop, stop_after }
+import ./journey { Journey }
+
+pub type Tracked {
+  pub readonly crate: Crate,
+  pub readonly underway: Journey?,
+  pub readonly itinerary: Itinerary,
+}
+  claim @itinerary.size == @crate.size
+  claim @crate.condition is :clean | :dirty or @itinerary.journeys.is_empty()
+
+  // The itinerary starts where the crate is, or where it's going.
+  claim match @crate.place {
+    :in_city(city) => @underway is none
+      and @itinerary.start == Stop { city, ready_at: @crate.ready_at }
+    :on_journey(id) =>
+      @underway is some(journey) and journey.id == id and @itinerary.start == stop_after(journey)
+  }
+
+// `journeys` are the crate's unfinished ones, in the order that they were promised. The first
+// promise that can't be kept is left out, and so is every later one.
+pub fn track(take crate: Crate, journeys: [Journey], now: Moment) -> Tracked {
+  claim result.crate == old crate
+
+  var tracked = match copy crate.place {
+    :in_city(city) => {
+      itinerary = Itinerary(crate.size, Stop { city, ready_at: crate.ready_at })
+      Tracked { crate, underway: none, itinerary }
+    }
+    :on_journey(id) => {
+      recorded = journeys.first_where(journey => journey.id == id)
+        else panic("a traveling crate is on one of its journeys")
+      underway = recorded.as_of(now)
+      itinerary = Itinerary(crate.size, stop_after(underway))
+      Tracked { crate, underway, itinerary }
+    }
+  }
+
+  for journey in journeys {
+    if journey.status is not :planned { continue }
+    tracked.promise(journey.as_of(now)) catch _ { break }
+  }
+
+  tracked
+}
+
+pub fn Tracked.promise(edit self, journey: Journey) {
+  claim @crate == old @crate
+  claim if succeeds { @itinerary.journeys == old @itinerary.journeys + [journey] }
+
+  if @crate.unfitness() is some(refusal) { fail refusal }
+  @itinerary.add(journey)
+}
+
+pub fn Tracked.is_promised_to(self, journey_id: Int) -> Bool {
+  @itinerary.journeys.any(journey => journey.id == journey_id)
+}
