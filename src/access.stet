@@ -71,4 +71,4 @@ pub fn Worker.check_works_in(self, city: CityCode?) {
 }
 
 // Everyone works for one company, so the other tables' rows have no owner.
-pub const plain_tables = tables.plain(["city", "lane", "journey", "crate", "crate_event"])
+pub const plain_tables = tables.plain(["city", "lane", "journey", "crate", "crate_event", "leg"])

@@ -1,5 +1,6 @@
 // The tables.
 import server/db
+import server/db_rules
 import server/idempotency_sql
 import ./access
 
@@ -88,6 +89,29 @@ pub Migrations is db.Schema {
           note text,
           at timestamptz not null);
         create index crate_event_by_crate on crate_event (crate_id, id)
+        """,
+    ),
+    db.step(
+      "create_leg",
+      """
+        create table leg (
+          id bigserial primary key,
+          journey_id bigint not null references journey,
+          crate_id bigint not null references crate,
+          nest bigint,  -- Which of a shipment's nests the crate is in, or null on a booking.
+          unique (journey_id, crate_id));
+        create index leg_by_crate on leg (crate_id);
+        create unique index one_crate_for_a_booking on leg (journey_id) where nest is null;
+        alter table crate add constraint travels_on_its_own_leg
+          foreign key (journey_id, id) references leg (journey_id, crate_id)
+        """,
+    ),
+    db_rules.always(
+      "crate_is_big_enough",
+      "leg",
+      """
+        (select size from crate where crate.id = leg.crate_id)
+          >= (select size from journey where journey.id = leg.journey_id)
         """,
     ),
   ]

@@ -80,3 +80,11 @@ pub fn refusal(reply: Reply) -> Text {
   expect reply.status() == 409
   reply.text_at("code")
 }
+
+pub fn assign(booking_id: Int, crate_id: Int) -> Reply {
+  admin().put("/bookings/{booking_id}/crate", json.object().put("crate_id", crate_id).finish())
+}
+
+pub fn has_crate(booking_id: Int) -> Bool {
+  admin().get("/bookings/{booking_id}").contains("crate_id")
+}

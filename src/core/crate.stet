@@ -28,14 +28,14 @@ pub data Crate {
 
 // Why a crate can't do what was asked. The name is the error's code in the API.
 pub table Refusal | message: Literal {
-  not_dirty       | "the crate isn't waiting to be cleaned"
-  not_damaged     | "the crate isn't damaged"
-  retired         | "the crate has been retired"
-  traveling       | "the crate is traveling"
-  damaged         | "the crate is damaged"
-  too_small       | "the crate is smaller than the animal needs"
-  elsewhere       | "the crate won't be in the city that the journey leaves from"
-  not_ready       | "the crate won't have had time for cleaning"
+  not_dirty       | "isn't waiting to be cleaned"
+  not_damaged     | "isn't damaged"
+  retired         | "has been retired"
+  traveling       | "is traveling"
+  damaged         | "is damaged"
+  too_small       | "is smaller than the animal needs"
+  elsewhere       | "won't be in the city that the journey leaves from"
+  not_ready       | "won't have had time for cleaning"
 }
 
 // Returns why the crate is out of use, if it is.

@@ -6,15 +6,19 @@ import server/db { Page, Tx }
 import server/http { Created, SignedIn, Staff }
 import server/row
 import server/verbs { Verbs }
-import ../core/journey { Status }
+import ../core/journey { Journey, Status }
 import ../core/network { CityCode, CrateSize }
+import ../store/journeys
 import ../store/places
-import ./common { Added, Name, Paging }
+import ../store/promises
+import ./common { Added, Name, Paging, Released }
 
 pub fn add_routes(edit router: http.Router<Text>) {
   router.query("GET /bookings", list_bookings)
   router.query("GET /bookings/:id", show_booking)
   router.change("POST /bookings", add_booking)
+  router.change("PUT /bookings/:id/crate", assign_crate)
+  router.change("DELETE /bookings/:id/crate", unassign_crate)
 }
 
 data Terms is Json, Row {
@@ -35,12 +39,13 @@ data Booking is Json, Row {
   destination: CityCode,
   departs_at: Moment,
   arrives_at: Moment,
+  crate_id: Int?,
 }
 
 fn bookings() -> sql.Rows<Booking> {
   """
     select id, status, coalesce(animal, '') as animal, size, origin, destination, departs_at,
-      arrives_at
+      arrives_at, (select crate_id from leg where journey_id = journey.id) as crate_id
     from journey where kind = 'booking'
     """
 }
@@ -79,4 +84,31 @@ fn check_terms(edit tx: Tx, terms: Terms) {
   if not (terms.departs_at < terms.arrives_at <= terms.departs_at + 24h * 365) {
     fail common.bad_field("arrives_at", "must be after departs_at, by a year at most")
   }
+}
+
+fn planned_booking(edit tx: Tx, id: Int) -> Journey {
+  booking = journeys.find(edit tx, id)
+  if booking.kind is not :booking { fail error.not_found() }
+  common.check_status(booking, :planned)
+  booking
+}
+
+data Assignment is Json { crate_id: Int }
+
+// Takes the place of any crate that the booking had.
+fn assign_crate(staff: Staff<Text>, edit tx: Tx, id: Int, wanted: Assignment) -> Released {
+  act = common.act_of_coordinator(staff)
+  booking = planned_booking(edit tx, id)
+  found = promises.settled(edit tx, [wanted.crate_id], act)
+  tracked = error.check_field("crate_id", found.first(), "isn't a crate")
+  if tracked.is_promised_to(id) { return Released { released: [] } }
+
+  released = promises.release_all(edit tx, id, act)
+  promises.make(edit tx, tracked, booking, act)
+  Released { released }
+}
+
+fn unassign_crate(staff: Staff<Text>, edit tx: Tx, id: Int) -> Released {
+  _ = planned_booking(edit tx, id)
+  Released { released: promises.release_all(edit tx, id, common.act_of_coordinator(staff)) }
 }

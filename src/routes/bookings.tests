@@ -1,6 +1,9 @@
 import keys
+import tasks
 import server/scenarios
-import ../scenes { add_city, admin, book, booking_terms, with_server }
+import ../scenes {
+  add_city, add_crate, admin, assign, book, booking_terms, care, has_crate, refusal, with_server,
+}
 
 with scenarios, Keys, keys.KeyChecks = scenes.fake_keys()
 
@@ -46,5 +49,59 @@ test "a retry doesn't book twice, even if a reply is lost" {
     _ = simulate(only: [:lost_reply], () => client.post("/bookings", terms))
     expect client.post("/bookings", terms).status() == 201
     expect admin().get("/bookings").int_at("items.size") == 1
+  })
+}
+
+test "a crate is assigned only if it fits, will be there, and has time for cleaning" {
+  with_server(() => {
+    (agent, _) = (add_city("LON"), add_city("SYD"))
+    (small, large, out) = (add_crate(2, "LON"), add_crate(4, "LON"), book(3, "LON", "SYD", 5))
+    expect agent.put("/bookings/{out}/crate", `{"crate_id":2}`).status() == 403
+    expect assign(out, 99).status() == 400
+    expect refusal(assign(out, small)) == "too_small"
+    expect assign(out, large).status() == 200
+    expect admin().get("/bookings/{out}").int_at("crate_id") == large
+
+    expect refusal(assign(book(3, "LON", "SYD", 20), large)) == "elsewhere"
+    expect refusal(assign(book(3, "SYD", "LON", 6), large)) == "not_ready"
+    expect assign(book(3, "SYD", "LON", 7), large).status() == 200
+  })
+}
+
+test "taking a crate off a booking also takes it off the journeys after that" {
+  with_server(() => {
+    _ = (add_city("LON"), add_city("SYD"))
+    (first, second, small) = (add_crate(3, "LON"), add_crate(3, "LON"), add_crate(1, "LON"))
+    (out, back) = (book(3, "LON", "SYD", 5), book(3, "SYD", "LON", 9))
+    _ = (assign(out, first), assign(back, first))
+
+    // Neither a repeat nor a refusal disturbs anything.
+    expect assign(out, first).int_at("released.size") == 0
+    expect refusal(assign(out, small)) == "too_small"
+    expect has_crate(out) and has_crate(back)
+
+    expect assign(out, second).int_at("released.1.journey_id") == back
+    expect has_crate(out) and not has_crate(back)
+    expect admin().delete("/bookings/{out}/crate").int_at("released.0.crate_id") == second
+  })
+}
+
+test "damage takes a crate off its booking" {
+  with_server(() => {
+    (agent, _) = (add_city("LON"), add_city("SYD"))
+    (crate_id, id) = (add_crate(3, "LON"), book(3, "LON", "SYD", 5))
+    _ = assign(id, crate_id)
+    expect care(agent, crate_id, "damage").int_at("released.0.journey_id") == id
+    expect not has_crate(id) and refusal(assign(id, crate_id)) == "damaged"
+  })
+}
+
+test "when several bookings ask for one crate at once, only one gets it" {
+  with_server(() => {
+    _ = (add_city("LON"), add_city("SYD"))
+    (crate_id, ids) = (add_crate(3, "LON"), [5, 6, 7].map(day => book(3, "LON", "SYD", day)))
+    statuses = tasks.map_index(3, i => assign(ids[i], crate_id).status())
+    expect statuses.sorted() == [200, 409, 409]
+    expect ids.count(id => has_crate(id)) == 1
   })
 }

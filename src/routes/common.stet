@@ -2,8 +2,11 @@
 import error
 import json { Json }
 import sql { Row }
+import server/http { Staff }
 import server/owned
-import ../core/crate { Refusal }
+import ../access { Worker }
+import ../core/journey { Journey, Status }
+import ../store/promises { Act, Release }
 
 // Reads a list's `after` and `limit` from the query string.
 pub type Paging = owned.Wanted<200>
@@ -11,6 +14,16 @@ pub type Paging = owned.Wanted<200>
 pub type Name = Text where 1 <= it.char_count() <= 100
 
 pub data Added is Json, Row { id: Int }
+
+// The reply to a change that may break promises.
+pub data Released is Json { released: List<Release> }
+
+pub fn act_of_worker(worker: Worker) -> Act { Act { account_id: worker.id, now: Clock.now() } }
+
+pub fn act_of_coordinator(staff: Staff<Text>) -> Act {
+  id = staff.id.to_int() else panic("an account's id is a number")
+  Act { account_id: id, now: Clock.now() }
+}
 
 pub fn bad_field(field: Str, take reason: error.Sentence) -> error.Error {
   error.with_field(error.bad_request(reason), field)
@@ -21,6 +34,8 @@ pub fn check_upcoming(field: Str, at: Moment) {
   if not (now <= at <= now + 24h * 3_653) { fail bad_field(field, "must be in the next ten years") }
 }
 
-pub fn refused(refusal: Refusal) -> error.Error {
-  error.conflict("{refusal.message}", code: "{refusal}")
+pub fn check_status(journey: Journey, needed: Status) {
+  if journey.status != needed {
+    fail error.conflict("the {journey.kind}'s status is {journey.status}", code: "not_{needed}")
+  }
 }

@@ -11,7 +11,8 @@ import ../core/crate { Care, Condition }
 import ../core/network { CityCode, CrateSize }
 import ../store/crates { CrateRow, Event, EventKind }
 import ../store/places
-import ./common { Added, Paging }
+import ../store/promises
+import ./common { Added, Paging, Released }
 
 pub fn add_routes(edit router: http.Router<Text>) {
   router.query("GET /crates", list_crates)
@@ -83,7 +84,8 @@ table event_of(care: Care) -> EventKind {
   :retirement => :retirement
 }
 
-fn record_care(worker: Worker, edit tx: Tx, id: Int, care: NewCare) {
+fn record_care(worker: Worker, edit tx: Tx, id: Int, care: NewCare) -> Released {
+  act = common.act_of_worker(worker)
   var subject = crates.find(edit tx, id)
   city = subject.place.city()
   worker.check_works_in(city)
@@ -95,7 +97,7 @@ fn record_care(worker: Worker, edit tx: Tx, id: Int, care: NewCare) {
     0
   }
 
-  subject.receive(care.kind, Clock.now(), 1h * hours) catch e { fail common.refused(e) }
+  subject.receive(care.kind, act.now, 1h * hours) catch e { fail crates.refused(id, e) }
   crates.save(edit tx, subject)
   crates.record(edit tx, id, Event {
     kind: event_of(care.kind),
@@ -104,4 +106,6 @@ fn record_care(worker: Worker, edit tx: Tx, id: Int, care: NewCare) {
     journey_id: subject.place.journey_id(),
     note: care.note,
   })
+
+  Released { released: promises.settle(edit tx, [id], act) }
 }

@@ -9,9 +9,9 @@ test "a crate's care is kept in its history" {
     agent = add_city("LON")
     id = agent.post("/crates", `{"size":3,"city":"LON","is_clean":false}`).int_at("id")
     expect agent.get("/crates/{id}").text_at("ready_at").starts_with("2027-03-02T09:0")
-    expect care(agent, id, "cleaning").status() == 204
+    expect care(agent, id, "cleaning").status() == 200
     expect refusal(care(agent, id, "cleaning")) == "not_dirty"
-    expect agent.post("/crates/{id}/events", `{"kind":"damage","note":"Bent door"}`).status() == 204
+    expect agent.post("/crates/{id}/events", `{"kind":"damage","note":"Bent door"}`).status() == 200
     expect agent.get("/crates?city=LON&condition=damaged").int_at("items.size") == 1
     expect agent.get("/crates?condition=clean").int_at("items.size") == 0
 
@@ -31,6 +31,6 @@ test "an agent can't add or touch another city's crates" {
       expect care(sydney, id, kind).status() == 403
     }
 
-    expect care(admin(), id, "retirement").status() == 204
+    expect care(admin(), id, "retirement").status() == 200
   })
 }

@@ -3,7 +3,7 @@ import error
 import json { Json }
 import sql { Row }
 import server/db { Tx }
-import ../core/crate { Condition, Crate, Place }
+import ../core/crate { Condition, Crate, Place, Refusal }
 import ../core/network { CityCode, CrateSize }
 
 pub data CrateRow is Json, Row {
@@ -38,7 +38,11 @@ pub fn save(edit tx: Tx, saved: Crate) {
     """)
 }
 
-pub type EventKind = registration | cleaning | damage | repair | retirement
+pub fn refused(crate_id: Int, refusal: Refusal) -> error.Error {
+  error.conflict("crate {crate_id} {refusal.message}", code: "{refusal}")
+}
+
+pub type EventKind = registration | cleaning | damage | repair | retirement | assignment | release
 pub EventKind is Json
 pub EventKind is Row
 

@@ -1,0 +1,80 @@
+// Keeps the stored promises true. Whatever changes a crate or a journey ends by calling `settle`,
+// which releases the promises that can no longer be kept.
+import json { Json }
+import sql { Row }
+import server/db { Tx }
+import ../core/journey { Journey }
+import ../core/tracked { Tracked, track }
+import ./crates { CrateRow, Event }
+import ./journeys
+
+// Who is making a change, and when.
+pub data Act { account_id: Int?, now: Moment }
+
+// A crate that's no longer promised to a journey.
+pub data Release is Json { crate_id: Int, journey_id: Int }
+
+data Leg is Row { crate_id: Int, journey: Journey }
+
+// Returns the crates as they stand, and the stored promises that they can't keep.
+fn load(edit tx: Tx, crate_ids: [Int], now: Moment) -> (List<Tracked>, List<Release>) {
+  legs = tx.all<Leg>("""
+    select leg.crate_id, journey.* from leg join {journeys.rows()} journey on journey.id = journey_id
+    where leg.crate_id = any({crate_ids}) and journey.status in ('planned', 'underway')
+    order by leg.id
+    """)
+
+  var promised = Map<Int, List<Journey>>()
+  for leg in legs { promised.get_or_insert(leg.crate_id, []).push(leg.journey) }
+
+  var found = List<Tracked>(), broken = List<Release>()
+  for row in tx.all<CrateRow>("select * from crate where id = any({crate_ids}) order by id") {
+    unfinished = promised.get_or_insert(row.id, [])
+    tracked = track(row.crate(), unfinished, now)
+    for journey in unfinished {
+      if journey.status is :planned and not tracked.is_promised_to(journey.id) {
+        broken.push(Release { crate_id: row.id, journey_id: journey.id })
+      }
+    }
+
+    found.push(tracked)
+  }
+
+  (found, broken)
+}
+
+pub fn settle(edit tx: Tx, crate_ids: [Int], act: Act) -> List<Release> {
+  (_, broken) = load(edit tx, crate_ids, act.now)
+  for release in broken { remove(edit tx, release, act) }
+  broken
+}
+
+// Returns the crates that exist, in order of id, once their stored promises have been settled.
+pub fn settled(edit tx: Tx, crate_ids: [Int], act: Act) -> List<Tracked> {
+  (found, broken) = load(edit tx, crate_ids, act.now)
+  for release in broken { remove(edit tx, release, act) }
+  found
+}
+
+// Takes the crates off a planned journey, and off whatever they were to do after it.
+pub fn release_all(edit tx: Tx, journey_id: Int, act: Act) -> List<Release> {
+  crate_ids = journeys.crate_ids(edit tx, journey_id)
+  releases = crate_ids.map(crate_id => Release { crate_id, journey_id })
+  for release in releases { remove(edit tx, release, act) }
+  releases + settle(edit tx, crate_ids, act)
+}
+
+fn remove(edit tx: Tx, release: Release, act: Act) {
+  Release { crate_id, journey_id } = release
+  tx.must_change("delete from leg where crate_id = {crate_id} and journey_id = {journey_id}")
+  crates.record(edit tx, crate_id, Event { kind: :release, account_id: act.account_id, journey_id })
+}
+
+// The only way that a promise is stored. `tracked` has to be from `settled`.
+pub fn make(edit tx: Tx, take tracked: Tracked, journey: Journey, act: Act) {
+  crate_id = tracked.crate.id
+  tracked.promise(journey.as_of(act.now)) catch e { fail crates.refused(crate_id, e) }
+  tx.execute("insert into leg (crate_id, journey_id) values ({crate_id}, {journey.id})")
+  event = Event { kind: :assignment, account_id: act.account_id, journey_id: journey.id }
+  crates.record(edit tx, crate_id, event)
+}
