@@ -15,6 +15,7 @@ import ./routes/cities
 import ./routes/lanes
 import ./routes/bookings
 import ./routes/crates
+import ./routes/movements
 
 fn add_routes(edit router: http.Router<Text>) {
   accounts.add_routes(edit router)
@@ -22,6 +23,7 @@ fn add_routes(edit router: http.Router<Text>) {
   lanes.add_routes(edit router)
   bookings.add_routes(edit router)
   crates.add_routes(edit router)
+  movements.add_routes(edit router)
   router.health("/healthz", () => true)
 }
 

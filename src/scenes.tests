@@ -2,7 +2,7 @@
 import json
 import keys { FakeKeys }
 import server/db { Schema }
-import server/scenarios { Reply, TestClient, as_user }
+import server/scenarios { Reply, TestClient, as_user, checkpoint, move_clock }
 import server/test_db
 import ./database
 import ./main
@@ -87,4 +87,20 @@ pub fn assign(booking_id: Int, crate_id: Int) -> Reply {
 
 pub fn has_crate(booking_id: Int) -> Bool {
   admin().get("/bookings/{booking_id}").contains("crate_id")
+}
+
+// Moves the clock on to an hour before that day's departures.
+pub fn skip_to(day: Int) {
+  move_clock(march(day) - 1h - Moment.from_ms(checkpoint().at))
+}
+
+pub fn record_departure(client: TestClient, journey_id: Int, crate_ids: List<Int>) -> Reply {
+  client.post(
+    "/journeys/{journey_id}/departure",
+    json.object().put("crate_ids", crate_ids).finish(),
+  )
+}
+
+pub fn record_arrival(client: TestClient, journey_id: Int) -> Reply {
+  client.post("/journeys/{journey_id}/arrival", "")
 }

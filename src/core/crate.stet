@@ -1,6 +1,7 @@
 // One crate: where it is, what state it's in, and how those change.
 import json { Json }
 import sql { Row }
+import ./journey { Journey }
 import ./network { CityCode, CrateSize }
 
 pub type Condition = clean | dirty | damaged | retired
@@ -33,6 +34,8 @@ pub table Refusal | message: Literal {
   retired         | "has been retired"
   traveling       | "is traveling"
   damaged         | "is damaged"
+  dirty           | "hasn't been cleaned"
+  earlier_journey | "has another journey to finish first"
   too_small       | "is smaller than the animal needs"
   elsewhere       | "won't be in the city that the journey leaves from"
   not_ready       | "won't have had time for cleaning"
@@ -44,6 +47,22 @@ pub fn Crate.unfitness(self) -> Refusal? {
     :clean | :dirty => none
     :damaged => :damaged
     :retired => :retired
+  }
+}
+
+// Every journey ends with cleaning, even an empty one.
+pub fn Crate.arrived(self, journey: Journey, now: Moment) -> Crate {
+  require @place == :on_journey(journey.id)
+  claim result.id == @id and result.size == @size and result.place == :in_city(journey.destination)
+  claim result.ready_at == now + 1h * journey.cleaning_hours
+  claim result.condition is not :clean
+  claim result.unfitness() == @unfitness()
+
+  Crate {
+    ..self,
+    condition: if @condition is :clean { :dirty } else { @condition },
+    place: :in_city(journey.destination),
+    ready_at: now + 1h * journey.cleaning_hours,
   }
 }
 

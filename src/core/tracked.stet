@@ -57,3 +57,23 @@ pub fn Tracked.promise(edit self, journey: Journey) {
 pub fn Tracked.is_promised_to(self, journey_id: Int) -> Bool {
   @itinerary.journeys.any(journey => journey.id == journey_id)
 }
+
+// Returns the crate as it is once it has left on the journey.
+pub fn Tracked.departed(self, journey_id: Int, now: Moment) -> Crate {
+  claim if succeeds { @crate.condition is :clean and @crate.ready_at <= now }
+  claim if succeeds {
+    any journey in @itinerary.journeys {
+      journey.id == journey_id
+        and journey.size <= @crate.size
+        and @crate.place == :in_city(journey.origin)
+    }
+  }
+
+  claim if succeeds { result == Crate { ..@crate, place: :on_journey(journey_id) } }
+
+  is_next = @itinerary.journeys.first() is some(next) and next.id == journey_id
+  if @underway is not none or not is_next { fail Refusal.earlier_journey }
+  if @crate.condition is not :clean { fail Refusal.dirty }
+  if now < @crate.ready_at { fail Refusal.not_ready }
+  Crate { ..@crate, place: :on_journey(journey_id) }
+}

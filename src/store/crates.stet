@@ -42,7 +42,17 @@ pub fn refused(crate_id: Int, refusal: Refusal) -> error.Error {
   error.conflict("crate {crate_id} {refusal.message}", code: "{refusal}")
 }
 
-pub type EventKind = registration | cleaning | damage | repair | retirement | assignment | release
+pub type EventKind =
+  | registration
+  | cleaning
+  | damage
+  | repair
+  | retirement
+  | assignment
+  | release
+  | departure
+  | arrival
+
 pub EventKind is Json
 pub EventKind is Row
 

@@ -1,0 +1,82 @@
+import keys
+import tasks
+import server/scenarios
+import ../scenes {
+  add_city, add_crate, admin, assign, book, care, has_crate, march, record_arrival,
+  record_departure, refusal, skip_to, with_server,
+}
+
+with scenarios, Keys, keys.KeyChecks = scenes.fake_keys()
+
+test "a crate goes out with one animal, is cleaned, and comes back with another" {
+  with_server(() => {
+    (london, sydney) = (add_city("LON"), add_city("SYD"))
+    (crate_id, out, back) =
+      (add_crate(3, "LON"), book(3, "LON", "SYD", 2), book(2, "SYD", "LON", 6))
+    expect refusal(record_departure(london, out, [crate_id])) == "no_crate"
+    _ = (assign(out, crate_id), assign(back, crate_id))
+    expect refusal(record_departure(sydney, back, [crate_id])) == "earlier_journey"
+    expect refusal(record_departure(london, out, [crate_id + 1])) == "wrong_crates"
+    expect refusal(record_arrival(sydney, out)) == "not_underway"
+
+    skip_to(2)
+    expect record_departure(london, out, [crate_id]).status() == 200
+    traveling = admin().get("/crates/{crate_id}")
+    expect traveling.int_at("journey_id") == out and not traveling.contains("city")
+
+    skip_to(3)
+    expect record_arrival(sydney, out).int_at("released.size") == 0
+    expect admin().get("/crates/{crate_id}").text_at("city") == "SYD"
+    expect refusal(record_departure(sydney, back, [crate_id])) == "dirty"
+
+    // Recording the cleaning early doesn't shorten the time for it.
+    expect care(sydney, crate_id, "cleaning").status() == 200
+    expect refusal(record_departure(sydney, back, [crate_id])) == "not_ready"
+    skip_to(6)
+    expect record_departure(sydney, back, [crate_id]).status() == 200
+  })
+}
+
+test "only the agent at that end records a departure, a delay or an arrival" {
+  with_server(() => {
+    (london, sydney) = (add_city("LON"), add_city("SYD"))
+    (crate_id, id) = (add_crate(3, "LON"), book(3, "LON", "SYD", 2))
+    _ = assign(id, crate_id)
+    expect record_departure(sydney, id, [crate_id]).status() == 403
+    expect record_departure(london, id, [crate_id]).status() == 200
+    expect london.post("/journeys/{id}/delay", `{"arrives_at":"2027-03-09T00:00:00Z"}`).status()
+      == 403
+    expect care(sydney, crate_id, "damage").status() == 403
+    expect record_arrival(london, id).status() == 403
+    expect record_arrival(sydney, id).status() == 200
+  })
+}
+
+test "a late departure or a delay releases a booking that it leaves no time for" {
+  with_server(() => {
+    (london, sydney) = (add_city("LON"), add_city("SYD"))
+    (crate_id, out) = (add_crate(3, "LON"), book(3, "LON", "SYD", 2))
+    (soon, later) = (book(3, "SYD", "LON", 4), book(3, "SYD", "LON", 9))
+    _ = (assign(out, crate_id), assign(soon, crate_id))
+    skip_to(3)
+    expect record_departure(london, out, [crate_id]).status() == 200
+    expect not has_crate(soon) and assign(later, crate_id).status() == 200
+
+    in_time = sydney.post("/journeys/{out}/delay", "\{\"arrives_at\":\"{march(8)}\"\}")
+    expect in_time.int_at("released.size") == 0
+    too_late = sydney.post("/journeys/{out}/delay", "\{\"arrives_at\":\"{march(8) + 1s}\"\}")
+    expect too_late.int_at("released.0.journey_id") == later and not has_crate(later)
+  })
+}
+
+test "a departure or an arrival that's sent several times at once is recorded once" {
+  with_server(() => {
+    (london, sydney) = (add_city("LON"), add_city("SYD"))
+    (crate_id, id) = (add_crate(3, "LON"), book(3, "LON", "SYD", 2))
+    _ = assign(id, crate_id)
+    departures = tasks.map_index(3, _ => record_departure(london, id, [crate_id]).status())
+    arrivals = tasks.map_index(3, _ => record_arrival(sydney, id).status())
+    expect departures.sorted() == [200, 409, 409] and arrivals.sorted() == [200, 409, 409]
+    expect admin().get("/crates/{crate_id}/events").int_at("items.size") == 4
+  })
+}
