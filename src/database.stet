@@ -2,6 +2,7 @@
 import server/db
 import server/db_rules
 import server/idempotency_sql
+import server/jobs_sql
 import ./access
 
 pub type Migrations {}
@@ -114,6 +115,7 @@ pub Migrations is db.Schema {
           >= (select size from journey where journey.id = leg.journey_id)
         """,
     ),
+    jobs_sql.create_calls_table,
   ]
 
   plain = access.plain_tables

@@ -10,6 +10,7 @@ import server/db { Db, Tx }
 import server/http
 import ./access { Role }
 import ./database
+import ./overdue
 import ./routes/accounts
 import ./routes/cities
 import ./routes/lanes
@@ -24,6 +25,7 @@ fn add_routes(edit router: http.Router<Text>) {
   bookings.add_routes(edit router)
   crates.add_routes(edit router)
   movements.add_routes(edit router)
+  router.background(overdue.run)
   router.health("/healthz", () => true)
 }
 
