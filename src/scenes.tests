@@ -34,7 +34,7 @@ pub fn city_terms(cleaning_hours: Int = 24) -> Text {
 
 // Adds a city, and returns its agent.
 pub fn add_city(code: Str) -> TestClient {
-  expect admin().put("/cities/{code}", city_terms()).status() == 204
+  expect admin().put("/cities/{code}", city_terms()).status() == 200
   body = json.object().put("name", code).put("role", "agent").put("city", code).finish()
   id = admin().post("/accounts", body).int_at("id")
   with_token(code, admin().post("/accounts/{id}/token", "").text_at("token"))

@@ -17,6 +17,7 @@ pub fn add_routes(edit router: http.Router<Text>) {
   router.query("GET /bookings", list_bookings)
   router.query("GET /bookings/:id", show_booking)
   router.change("POST /bookings", add_booking)
+  router.change("PATCH /bookings/:id", change_booking)
   router.change("PUT /bookings/:id/crate", assign_crate)
   router.change("DELETE /bookings/:id/crate", unassign_crate)
 }
@@ -91,6 +92,23 @@ fn planned_booking(edit tx: Tx, id: Int) -> Journey {
   if booking.kind is not :booking { fail error.not_found() }
   common.check_status(booking, :planned)
   booking
+}
+
+fn change_booking(staff: Staff<Text>, edit tx: Tx, id: Int, patch: http.Patch<Terms>) -> Released {
+  _ = planned_booking(edit tx, id)
+  before = row.required(tx.one<Terms>("select * from {bookings()} booking where id = {id}"))
+  terms = patch.applied_to(before)
+  if terms.departs_at != before.departs_at { common.check_upcoming("departs_at", terms.departs_at) }
+  check_terms(edit tx, terms)
+  tx.must_change("""
+    update journey set animal = {terms.animal}, size = {terms.size}, origin = {terms.origin},
+      destination = {terms.destination}, departs_at = {terms.departs_at},
+      arrives_at = {terms.arrives_at}
+    where id = {id}
+    """)
+
+  crate_ids = journeys.crate_ids(edit tx, id)
+  Released { released: promises.settle(edit tx, crate_ids, common.act_of_coordinator(staff)) }
 }
 
 data Assignment is Json { crate_id: Int }

@@ -105,3 +105,20 @@ test "when several bookings ask for one crate at once, only one gets it" {
     expect ids.count(id => has_crate(id)) == 1
   })
 }
+
+test "a changed booking keeps its crate only if that still suits it" {
+  with_server(() => {
+    (agent, _) = (add_city("LON"), add_city("SYD"))
+    (crate_id, out, back) =
+      (add_crate(3, "LON"), book(2, "LON", "SYD", 5), book(2, "SYD", "LON", 9))
+    _ = (assign(out, crate_id), assign(back, crate_id))
+    expect agent.patch("/bookings/{out}", `{"size":3}`).status() == 403
+    expect admin().patch("/bookings/{out}", `{"departs_at":"2027-01-01T00:00:00Z"}`).status() == 400
+    expect admin().patch("/bookings/{out}", `{"size":3}`).int_at("released.size") == 0
+
+    sooner = `{"departs_at":"2027-03-07T11:00:00Z"}`
+    expect admin().patch("/bookings/{back}", sooner).int_at("released.0.journey_id") == back
+    expect admin().patch("/bookings/{out}", `{"size":4}`).int_at("released.0.journey_id") == out
+    expect not has_crate(out) and not has_crate(back)
+  })
+}

@@ -5,7 +5,8 @@ import server/http { SignedIn, Staff }
 import server/verbs { Verbs }
 import ../core/network { Cents, City, CityCode, Hours, size_count }
 import ../store/places
-import ./common { Name }
+import ../store/promises
+import ./common { Name, Released }
 
 pub fn add_routes(edit router: http.Router<Text>) {
   router.query("GET /cities", list_cities)
@@ -20,7 +21,7 @@ fn list_cities(_: SignedIn<Text>, edit tx: Tx) -> Cities {
 
 data CityTerms is Json { name: Name, cleaning_hours: Hours, crate_cents: [Cents?; size_count] }
 
-fn put_city(_: Staff<Text>, edit tx: Tx, code: CityCode, terms: CityTerms) {
+fn put_city(staff: Staff<Text>, edit tx: Tx, code: CityCode, terms: CityTerms) -> Released {
   tx.execute("""
     insert into city (code, name, cleaning_hours, crate_cents)
     values ({code}, {terms.name}, {terms.cleaning_hours}, {terms.crate_cents}::bigint[])
@@ -29,4 +30,11 @@ fn put_city(_: Staff<Text>, edit tx: Tx, code: CityCode, terms: CityTerms) {
       cleaning_hours = excluded.cleaning_hours,
       crate_cents = excluded.crate_cents
     """)
+
+  // Slower cleaning may leave no time for what the crates that are coming here were to do next.
+  crate_ids = tx.all<Int>("""
+    select distinct crate_id from leg join journey on journey.id = leg.journey_id
+    where destination = {code} and status in ('planned', 'underway')
+    """)
+  Released { released: promises.settle(edit tx, crate_ids, common.act_of_coordinator(staff)) }
 }

@@ -1,14 +1,14 @@
 import keys
 import server/scenarios { anonymous }
-import ../scenes { admin, city_terms, with_server }
+import ../scenes { add_city, add_crate, admin, assign, book, city_terms, with_server }
 
 with scenarios, Keys, keys.KeyChecks = scenes.fake_keys()
 
 test "a city is added, and then replaced" {
   with_server(() => {
     expect anonymous().put("/cities/LON", city_terms()).status() == 401
-    expect admin().put("/cities/LON", city_terms()).status() == 204
-    expect admin().put("/cities/LON", city_terms(cleaning_hours: 6)).status() == 204
+    expect admin().put("/cities/LON", city_terms()).status() == 200
+    expect admin().put("/cities/LON", city_terms(cleaning_hours: 6)).status() == 200
     cities = admin().get("/cities")
     expect cities.int_at("items.size") == 1 and cities.int_at("items.0.cleaning_hours") == 6
   })
@@ -27,7 +27,19 @@ test "a size that a city doesn't sell is null" {
   with_server(() => {
     prices = "[100,null,300,null,null,null]"
     terms = `{"name":"Oslo","cleaning_hours":24,"crate_cents":` + prices + "}"
-    expect admin().put("/cities/OSL", terms).status() == 204
+    expect admin().put("/cities/OSL", terms).status() == 200
     expect admin().get("/cities").json_at("items.0.crate_cents") == prices
+  })
+}
+
+test "slower cleaning releases a booking that it leaves no time for" {
+  with_server(() => {
+    _ = (add_city("LON"), add_city("SYD"))
+    (crate_id, out, back) =
+      (add_crate(3, "LON"), book(3, "LON", "SYD", 2), book(3, "SYD", "LON", 4))
+    _ = (assign(out, crate_id), assign(back, crate_id))
+    slower = city_terms(cleaning_hours: 25)
+    expect admin().put("/cities/LON", slower).int_at("released.size") == 0
+    expect admin().put("/cities/SYD", slower).int_at("released.0.journey_id") == back
   })
 }

@@ -1,8 +1,8 @@
-// Agents record departures, delays and arrivals, in the same way for bookings and shipments.
+// Departures, delays, arrivals and cancellations, which are the same for bookings and shipments.
 import error
 import json { Json }
 import server/db { Tx }
-import server/http
+import server/http { Staff }
 import server/verbs { Verbs }
 import ../access { Worker }
 import ../store/crates { Event }
@@ -14,6 +14,7 @@ pub fn add_routes(edit router: http.Router<Text>) {
   router.change("POST /journeys/:id/departure", depart)
   router.change("POST /journeys/:id/delay", delay)
   router.change("POST /journeys/:id/arrival", arrive)
+  router.change("POST /journeys/:id/cancellation", cancel)
 }
 
 // The agent lists the crates that are leaving, since a promise may have been released since they
@@ -85,4 +86,10 @@ fn arrive(worker: Worker, edit tx: Tx, id: Int) -> Released {
   }
 
   Released { released: promises.settle(edit tx, crate_ids, act) }
+}
+
+fn cancel(staff: Staff<Text>, edit tx: Tx, id: Int) -> Released {
+  common.check_status(journeys.find(edit tx, id), :planned)
+  tx.must_change("update journey set status = 'canceled' where id = {id}")
+  Released { released: promises.release_all(edit tx, id, common.act_of_coordinator(staff)) }
 }

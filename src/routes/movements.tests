@@ -80,3 +80,20 @@ test "a departure or an arrival that's sent several times at once is recorded on
     expect admin().get("/crates/{crate_id}/events").int_at("items.size") == 4
   })
 }
+
+test "a cancellation frees the crate, unless it has left" {
+  with_server(() => {
+    (london, _) = (add_city("LON"), add_city("SYD"))
+    (crate_id, out, back) =
+      (add_crate(3, "LON"), book(3, "LON", "SYD", 2), book(3, "SYD", "LON", 6))
+    _ = (assign(out, crate_id), assign(back, crate_id))
+    expect london.post("/journeys/{out}/cancellation", "").status() == 403
+    expect admin().post("/journeys/{out}/cancellation", "").int_at("released.size") == 2
+    expect refusal(assign(out, crate_id)) == "not_planned"
+
+    next = book(3, "LON", "SYD", 2)
+    _ = (assign(next, crate_id), record_departure(london, next, [crate_id]))
+    expect refusal(admin().post("/journeys/{next}/cancellation", "")) == "not_planned"
+    expect refusal(admin().delete("/bookings/{next}/crate")) == "not_planned"
+  })
+}
