@@ -1,0 +1,176 @@
+// Shares one city's free crates among the bookings there that have none, and says whether any of
+// the crates can be spared.
+import ./journey { Journey }
+import ./network { CrateSize }
+
+// A crate that will be free in the city, once it has kept its promises and had time for cleaning.
+pub data Supply { crate_id: Int, size: CrateSize, ready_at: Moment }
+
+fn suits(supply: Supply, booking: Journey) -> Bool {
+  supply.size >= booking.size and supply.ready_at <= booking.departs_at
+}
+
+// A sharing has an entry for each booking, which is the position of its crate if it has one. Each
+// crate is big enough, ready in time, and used once.
+spec fn is_sharing(picks: [Size?], supplies: [Supply], bookings: [Journey]) -> Bool {
+  picks.size == bookings.size and every i in 0..picks.size {
+    if picks[i] is some(at) {
+      at < supplies.size
+        and supplies[at].size >= bookings[i].size
+        and supplies[at].ready_at <= bookings[i].departs_at
+        and every j in 0..i { picks[j] != picks[i] }
+    }
+  }
+}
+
+// Each booking in turn has the smallest crate that was left for it.
+spec fn is_thrifty(picks: [Size?], supplies: [Supply], bookings: [Journey]) -> Bool {
+  every i in 0..picks.size {
+    every other in 0..supplies.size {
+      if suits(supplies[other], bookings[i]) and every j in 0..i { picks[j] != some(other) } {
+        picks[i] is some(at) and supplies[at].size <= supplies[other].size
+      }
+    }
+  }
+}
+
+// Of the smallest crates that suit the booking, returns the one that's ready first.
+fn smallest_free(supplies: [Supply], is_taken: [Bool], booking: Journey) -> Size? {
+  require is_taken.size == supplies.size
+  claim if result is some(at) {
+    at < supplies.size and not is_taken[at] and suits(supplies[at], booking)
+  }
+
+  claim every other in 0..supplies.size {
+    if not is_taken[other] and suits(supplies[other], booking) {
+      result is some(at) and supplies[at].size <= supplies[other].size
+    }
+  }
+
+  var best: Size? = none
+  for at, supply in supplies {
+    if is_taken[at] or not suits(supply, booking) { continue }
+    if best is some(rival)
+        and (supplies[rival].size, supplies[rival].ready_at) <= (supply.size, supply.ready_at) {
+      continue
+    }
+
+    best = at
+  }
+
+  best
+}
+
+// If the bookings are in order of departure, no other sharing covers more of them.
+pub fn cover(supplies: [Supply], bookings: [Journey]) -> List<Size?> {
+  claim is_sharing(result, supplies, bookings)
+  claim is_thrifty(result, supplies, bookings)
+
+  var picks = List<Size?>(), is_taken = List.filled(supplies.size, false)
+  for done, booking in bookings {
+    invariant picks.size == done and is_taken.size == supplies.size
+    invariant every at in 0..supplies.size {
+      is_taken[at] == any j in 0..done { picks[j] == some(at) }
+    }
+
+    invariant is_sharing(picks, supplies, bookings[..done])
+    invariant is_thrifty(picks, supplies, bookings)
+
+    pick = smallest_free(supplies, is_taken, booking)
+    if pick is some(at) { is_taken[at] = true }
+    picks.push(pick)
+  }
+
+  picks
+}
+
+// Returns the ids of the bookings that would have a crate if `leaving` stayed, and won't if it
+// goes. `bookings` are in order of departure.
+pub fn left_short(staying: [Supply], leaving: [Supply], bookings: [Journey]) -> List<Int> {
+  claim if result.is_empty() {
+    covered(cover(staying, bookings)) >= covered(cover(staying + leaving, bookings))
+  }
+
+  (before, after) = (cover(staying + leaving, bookings), cover(staying, bookings))
+  var short = List<Int>()
+  for i, booking in bookings {
+    invariant if short.is_empty() { covered(after[..i]) >= covered(before[..i]) }
+
+    if before[i] is not none and after[i] is none { short.push(booking.id) }
+  }
+
+  short
+}
+
+spec fn covered(picks: [Size?]) -> Int { picks.count(pick => pick is not none) }
+
+spec fn is_in_order(bookings: [Journey]) -> Bool {
+  every j in 0..bookings.size {
+    every i in 0..j { bookings[i].departs_at <= bookings[j].departs_at }
+  }
+}
+
+// If nobody is left short, then however the city might have shared out all of its crates, it covers
+// at least as many bookings with those that stay.
+pub proof fn sparing_costs_nothing(
+  staying: [Supply],
+  leaving: [Supply],
+  bookings: [Journey],
+  other: [Size?],
+) {
+  require is_in_order(bookings), is_sharing(other, staying + leaving, bookings)
+  require (staying + leaving).size <= 1 << 48
+  claim if left_short(staying, leaving, bookings).is_empty() {
+    covered(cover(staying, bookings)) >= covered(other)
+  }
+
+  thrift_is_best(staying + leaving, bookings, cover(staying + leaving, bookings), other, 0)
+}
+
+spec fn with_pick(picks: [Size?], at: Int, pick: Size?) -> [Size?] {
+  require 0 <= at < picks.size
+  claim result.size == picks.size
+  claim every i in 0..picks.size {
+    result[i] == if i == at { pick } else { picks[i] }
+  }
+
+  claim covered(result) + covered([picks[at]]) == covered(picks) + covered([pick])
+
+  picks[..at] + [pick] + picks[at + 1..]
+}
+
+// Turns `other` into `thrifty` a booking at a time, and never covers fewer.
+proof fn thrift_is_best(
+  supplies: [Supply],
+  bookings: [Journey],
+  thrifty: [Size?],
+  other: [Size?],
+  done: Size,
+) {
+  require is_in_order(bookings)
+  require is_sharing(thrifty, supplies, bookings), is_thrifty(thrifty, supplies, bookings)
+  require is_sharing(other, supplies, bookings)
+  require done <= bookings.size, every i in 0..done { other[i] == thrifty[i] }
+  decreases bookings.size - done
+  claim covered(other) <= covered(thrifty)
+
+  if done == bookings.size {
+    prove other == thrifty
+  } else if other[done] == thrifty[done] {
+    thrift_is_best(supplies, bookings, thrifty, other, done + 1)
+  } else {
+    prove thrifty[done] is not none
+
+    // A later booking that had that crate can take this one's instead, which is no smaller.
+    traded = if other.find(thrifty[done]) is some(later) {
+      with_pick(other, later, other[done])
+    } else {
+      other
+    }
+
+    next = with_pick(traded, done, thrifty[done])
+    prove covered(next) >= covered(other)
+    prove is_sharing(next, supplies, bookings)
+    thrift_is_best(supplies, bookings, thrifty, next, done + 1)
+  }
+}

@@ -1,0 +1,51 @@
+import ./samples { booking, day }
+
+fn supply(size: CrateSize, ready_on: Int) -> Supply {
+  Supply { crate_id: 0, size, ready_at: day(ready_on) }
+}
+
+fn needing(id: Int, size: CrateSize, departs_on: Int) -> Journey {
+  booking(id, size, "LON", "SYD", departs_on)
+}
+
+test "a small animal leaves the large crate for a large one" {
+  expect cover([supply(5, 0), supply(2, 0)], [needing(1, 1, 1), needing(2, 5, 2)]) == [1, 0]
+}
+
+test "a crate can't be spared if the one that would stand in is too small, or ready too late" {
+  bookings = [needing(7, 3, 5)]
+  expect left_short([supply(2, 0)], [supply(3, 0)], bookings) == [7]
+  expect left_short([supply(3, 6)], [supply(3, 0)], bookings) == [7]
+  expect left_short([supply(4, 5)], [supply(3, 0)], bookings) == []
+}
+
+test "a shortage that's there anyway doesn't hold back a crate that can't help" {
+  expect left_short([], [supply(2, 0)], [needing(7, 3, 5)]) == []
+}
+
+// Tries every way of sharing out the crates.
+fn most_covered(supplies: [Supply], bookings: [Journey]) -> Int {
+  first = bookings.first() else return 0
+  var most = most_covered(supplies, bookings[1..])
+  for at, crate in supplies {
+    if crate.size < first.size or crate.ready_at > first.departs_at { continue }
+    most = max(most, 1 + most_covered(supplies[..at] + supplies[at + 1..], bookings[1..]))
+  }
+
+  most
+}
+
+type Day = Int where 0 <= it <= 3
+type Few = List<(CrateSize, Day)> where it.size <= 5
+
+test "crates are held back exactly when fewer bookings could be covered without them" (
+  stay: Few,
+  leave: Few,
+  needs: Few,
+) {
+  staying = stay.map(((size, on)) => supply(size, on))
+  leaving = leave.map(((size, on)) => supply(size, on))
+  bookings = needs.map(((size, on)) => needing(1, size, on)).sorted_by(need => need.departs_at)
+  lost = most_covered(staying + leaving, bookings) - most_covered(staying, bookings)
+  expect left_short(staying, leaving, bookings).size == lost
+}
