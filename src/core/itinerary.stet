@@ -36,6 +36,16 @@ pub fn Itinerary.end(self) -> Stop {
   if @journeys.last() is some(last) { stop_after(last) } else { @start }
 }
 
+pub fn Itinerary.ends_in(self, city: Str) -> Bool {
+  if @journeys.last() is some(last) { last.destination == city } else { @start.city == city }
+}
+
+// Where the crate waits for the journey, or none if it isn't promised to it.
+pub fn Itinerary.stop_before(self, journey_id: Int) -> Stop? {
+  at = try @journeys.find_where(journey => journey.id == journey_id)
+  if at == 0 { @start } else { stop_after(@journeys[at - 1]) }
+}
+
 pub fn Itinerary.refusal(self, journey: Journey) -> Refusal? {
   end = @end()
   if journey.size > @size { return :too_small }
