@@ -116,6 +116,14 @@ pub Migrations is db.Schema {
         """,
     ),
     jobs_sql.create_calls_table,
+    db.step(
+      "add_freight",
+      """
+        -- What the nest costs if this crate is its outermost, at the prices when it was planned.
+        alter table leg add column freight_cents bigint,
+          add check ((nest is null) = (freight_cents is null))
+        """,
+    ),
   ]
 
   plain = access.plain_tables

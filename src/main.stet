@@ -17,6 +17,7 @@ import ./routes/lanes
 import ./routes/bookings
 import ./routes/crates
 import ./routes/movements
+import ./routes/shipments
 
 fn add_routes(edit router: http.Router<Text>) {
   accounts.add_routes(edit router)
@@ -26,6 +27,7 @@ fn add_routes(edit router: http.Router<Text>) {
   crates.add_routes(edit router)
   movements.add_routes(edit router)
   router.background(overdue.run)
+  shipments.add_routes(edit router)
   router.health("/healthz", () => true)
 }
 

@@ -104,3 +104,13 @@ pub fn record_departure(client: TestClient, journey_id: Int, crate_ids: List<Int
 pub fn record_arrival(client: TestClient, journey_id: Int) -> Reply {
   client.post("/journeys/{journey_id}/arrival", "")
 }
+
+// Plans a shipment from Sydney to London on the 2nd.
+pub fn ship(nests: List<List<Int>>) -> Reply {
+  body = json.object()
+    .put("origin", "SYD")
+    .put("destination", "LON")
+    .put("departs_at", march(2))
+    .put("nests", nests)
+  admin().post("/shipments", body.finish())
+}

@@ -33,3 +33,7 @@ pub data Lane is Json, Row {
   transit_hours: Hours,
   freight_cents: [Cents; size_count],  // For one nest, by the size of its outermost crate.
 }
+
+pub fn Lane.transit(self) -> Duration { 1h * @transit_hours }
+
+pub fn Lane.freight(self, outermost: CrateSize) -> Cents { @freight_cents[outermost - 1] }

@@ -11,7 +11,7 @@ import ../core/network { CityCode, CrateSize }
 import ../store/journeys
 import ../store/places
 import ../store/promises
-import ./common { Added, Name, Paging, Released }
+import ./common { Added, JourneyFilter, Name, Paging, Released }
 
 pub fn add_routes(edit router: http.Router<Text>) {
   router.query("GET /bookings", list_bookings)
@@ -51,13 +51,13 @@ fn bookings() -> sql.Rows<Booking> {
     """
 }
 
-data Filter is http.Query { status: Status?, city: CityCode? }
-
-fn list_bookings(_: SignedIn<Text>, edit tx: Tx, filter: Filter, paging: Paging) -> Page<Booking> {
-  var rows = bookings()
-  if filter.status is some(status) { rows = rows.where("status = {status}") }
-  if filter.city is some(city) { rows = rows.where("{city} in (origin, destination)") }
-  tx.page<Booking>(rows, "id", paging.page())
+fn list_bookings(
+  _: SignedIn<Text>,
+  edit tx: Tx,
+  filter: JourneyFilter,
+  paging: Paging,
+) -> Page<Booking> {
+  tx.page<Booking>(filter.applied_to(bookings()), "id", paging.page())
 }
 
 fn show_booking(_: SignedIn<Text>, edit tx: Tx, id: Int) -> Booking {

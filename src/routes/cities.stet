@@ -4,6 +4,7 @@ import server/db { Tx }
 import server/http { SignedIn, Staff }
 import server/verbs { Verbs }
 import ../core/network { Cents, City, CityCode, Hours, size_count }
+import ../store/journeys
 import ../store/places
 import ../store/promises
 import ./common { Name, Released }
@@ -32,9 +33,6 @@ fn put_city(staff: Staff<Text>, edit tx: Tx, code: CityCode, terms: CityTerms) -
     """)
 
   // Slower cleaning may leave no time for what the crates that are coming here were to do next.
-  crate_ids = tx.all<Int>("""
-    select distinct crate_id from leg join journey on journey.id = leg.journey_id
-    where destination = {code} and status in ('planned', 'underway')
-    """)
+  crate_ids = journeys.crates_bound_for(edit tx, code)
   Released { released: promises.settle(edit tx, crate_ids, common.act_of_coordinator(staff)) }
 }

@@ -6,10 +6,20 @@ import server/http { Staff }
 import server/owned
 import ../access { Worker }
 import ../core/journey { Journey, Status }
+import ../core/network { CityCode }
 import ../store/promises { Act, Release }
 
 // Reads a list's `after` and `limit` from the query string.
 pub type Paging = owned.Wanted<200>
+
+pub data JourneyFilter is http.Query { status: Status?, city: CityCode? }
+
+pub fn JourneyFilter.applied_to<R: Row + sql.Named>(self, take all: sql.Rows<R>) -> sql.Rows<R> {
+  var rows = all
+  if @status is some(status) { rows = rows.where("status = {status}") }
+  if @city is some(city) { rows = rows.where("{city} in (origin, destination)") }
+  rows
+}
 
 pub type Name = Text where 1 <= it.char_count() <= 100
 

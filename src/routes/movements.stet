@@ -9,6 +9,7 @@ import ../store/crates { Event }
 import ../store/journeys
 import ../store/promises
 import ./common { Released }
+import ./shipments
 
 pub fn add_routes(edit router: http.Router<Text>) {
   router.change("POST /journeys/:id/departure", depart)
@@ -38,6 +39,7 @@ fn depart(worker: Worker, edit tx: Tx, id: Int, counted: Departure) -> Released 
     fail error.conflict("those aren't the crates that are assigned", code: "wrong_crates")
   }
 
+  if journey.kind is :shipment { shipments.check_no_shortage(edit tx, journey, act.now) }
   for tracked in leaving {
     departed = tracked.departed(id, act.now) catch e { fail crates.refused(tracked.crate.id, e) }
     crates.save(edit tx, departed)

@@ -17,3 +17,11 @@ pub fn find(edit tx: Tx, id: Int) -> Journey { error.found(tx.find<Journey>(rows
 pub fn crate_ids(edit tx: Tx, journey_id: Int) -> List<Int> {
   tx.all<Int>("select crate_id from leg where journey_id = {journey_id} order by crate_id")
 }
+
+// The crates that are traveling to the city, or are promised to a journey there.
+pub fn crates_bound_for(edit tx: Tx, city: Str) -> List<Int> {
+  tx.all<Int>("""
+    select distinct crate_id from leg join journey on journey.id = leg.journey_id
+    where destination = {city} and status in ('planned', 'underway')
+    """)
+}

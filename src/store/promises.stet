@@ -43,6 +43,11 @@ fn load(edit tx: Tx, crate_ids: [Int], now: Moment) -> (List<Tracked>, List<Rele
   (found, broken)
 }
 
+// Returns the crates with only the promises that they can keep, and saves nothing.
+pub fn standing(edit tx: Tx, crate_ids: [Int], now: Moment) -> List<Tracked> {
+  load(edit tx, crate_ids, now).0
+}
+
 pub fn settle(edit tx: Tx, crate_ids: [Int], act: Act) -> List<Release> {
   (_, broken) = load(edit tx, crate_ids, act.now)
   for release in broken { remove(edit tx, release, act) }
@@ -68,13 +73,30 @@ fn remove(edit tx: Tx, release: Release, act: Act) {
   Release { crate_id, journey_id } = release
   tx.must_change("delete from leg where crate_id = {crate_id} and journey_id = {journey_id}")
   crates.record(edit tx, crate_id, Event { kind: :release, account_id: act.account_id, journey_id })
+  tx.execute("""
+    update journey set status = 'canceled'
+    where id = {journey_id} and kind = 'shipment'
+      and not exists (select 1 from leg where journey_id = {journey_id})
+    """)
 }
 
+// A crate's place in a shipment. A nest's crates are added from the outermost inward.
+pub data Packing { nest: Int, freight_cents: Int }
+
 // The only way that a promise is stored. `tracked` has to be from `settled`.
-pub fn make(edit tx: Tx, take tracked: Tracked, journey: Journey, act: Act) {
+pub fn make(
+  edit tx: Tx,
+  take tracked: Tracked,
+  journey: Journey,
+  act: Act,
+  packing: Packing? = none,
+) {
   crate_id = tracked.crate.id
   tracked.promise(journey.as_of(act.now)) catch e { fail crates.refused(crate_id, e) }
-  tx.execute("insert into leg (crate_id, journey_id) values ({crate_id}, {journey.id})")
+  tx.execute("""
+    insert into leg (crate_id, journey_id, nest, freight_cents)
+    values ({crate_id}, {journey.id}, {packing?.nest}, {packing?.freight_cents})
+    """)
   event = Event { kind: :assignment, account_id: act.account_id, journey_id: journey.id }
   crates.record(edit tx, crate_id, event)
 }

@@ -1,0 +1,140 @@
+// Coordinators plan shipments of empties, in nests.
+import error
+import json { Json }
+import sql { Row }
+import server/db { Page, Tx }
+import server/http { Created, SignedIn, Staff }
+import server/row
+import server/verbs { Verbs }
+import ../core/journey { Journey, Status }
+import ../core/network { CityCode, Lane }
+import ../core/tracked { Tracked }
+import ../store/fleets
+import ../store/journeys
+import ../store/promises { Packing }
+import ./common { Added, JourneyFilter, Paging }
+
+pub fn add_routes(edit router: http.Router<Text>) {
+  router.query("GET /shipments", list_shipments)
+  router.query("GET /shipments/:id", show_shipment)
+  router.change("POST /shipments", add_shipment)
+}
+
+// The ids of crates, from the outermost inward. A crate that travels alone is a nest of one.
+type Nest = List<Int> where not it.is_empty(), "can't be empty"
+type Nests = List<Nest> where not it.is_empty(), "can't be empty"
+
+data NewShipment is Json {
+  origin: CityCode,
+  destination: CityCode,
+  departs_at: Moment,
+  nests: Nests,
+}
+
+fn add_shipment(staff: Staff<Text>, edit tx: Tx, new: NewShipment) -> Created<Added> {
+  act = common.act_of_coordinator(staff)
+  common.check_upcoming("departs_at", new.departs_at)
+  lane = tx.one<Lane>(
+    "select * from lane where origin = {new.origin} and destination = {new.destination}"
+  ) else fail common.bad_field("destination", "has no lane from the origin")
+  added = row.required(tx.execute_one<Added>("""
+    insert into journey (kind, size, origin, destination, departs_at, arrives_at)
+    values ('shipment', 1, {new.origin}, {new.destination}, {new.departs_at},
+      {new.departs_at + lane.transit()})
+    returning id
+    """))
+
+  shipment = journeys.find(edit tx, added.id)
+  var unpacked = Map<Int, Tracked>()
+  for tracked in promises.settled(edit tx, new.nests.flat_map(nest => nest), act) {
+    unpacked[tracked.crate.id] = tracked
+  }
+
+  for nest, crate_ids in new.nests {
+    var outer_size: Int? = none
+    for crate_id in crate_ids {
+      tracked = unpacked.swap_remove(crate_id) else fail common.bad_field(
+        "nests",
+        "has {crate_id}, which isn't a crate or is listed twice",
+      )
+      size = tracked.crate.size
+      if outer_size is some(outer) and size >= outer {
+        fail error.conflict(
+          "crate {crate_id} isn't smaller than the one around it",
+          code: "does_not_nest",
+        )
+      }
+
+      outer_size = size
+      promises.make(edit tx, tracked, shipment, act, Packing {
+        nest,
+        freight_cents: lane.freight(size),
+      })
+    }
+  }
+
+  check_no_shortage(edit tx, shipment, act.now)
+  Created(added)
+}
+
+// This is asked again as a shipment leaves, since its city may have new bookings or fewer crates.
+pub fn check_no_shortage(edit tx: Tx, shipment: Journey, now: Moment) {
+  short = fleets.around(edit tx, shipment.origin, now).left_short_by(shipment)
+  if short.first() is some(first) {
+    fail error.conflict("it would leave booking {first} without a crate", code: "shortage")
+  }
+}
+
+data Shipment is Json {
+  id: Int,
+  status: Status,
+  origin: CityCode,
+  destination: CityCode,
+  departs_at: Moment,
+  arrives_at: Moment,
+  nests: List<List<Int>>,
+  freight_cents: Int,
+}
+
+data Packed is Row { crate_id: Int, nest: Int, freight_cents: Int }
+
+fn view(edit tx: Tx, shipment: Journey) -> Shipment {
+  packed = tx.all<Packed>("""
+    select crate_id, coalesce(nest, 0) as nest, coalesce(freight_cents, 0) as freight_cents
+    from leg where journey_id = {shipment.id} order by id
+    """)
+
+  var nests = Map<Int, List<Int>>(), freight_cents = 0
+  for item in packed {
+    if not nests.has(item.nest) { freight_cents += item.freight_cents }
+    nests.get_or_insert(item.nest, []).push(item.crate_id)
+  }
+
+  Journey { id, status, origin, destination, departs_at, arrives_at, .. } = shipment
+  Shipment {
+    id,
+    status,
+    origin,
+    destination,
+    departs_at,
+    arrives_at,
+    nests: nests.values(),
+    freight_cents,
+  }
+}
+
+fn shipments() -> sql.Rows<Journey> { journeys.rows().where("kind = 'shipment'") }
+
+fn list_shipments(
+  _: SignedIn<Text>,
+  edit tx: Tx,
+  filter: JourneyFilter,
+  paging: Paging,
+) -> Page<Shipment> {
+  page = tx.page<Journey>(filter.applied_to(shipments()), "id", paging.page())
+  Page { items: page.items.map(shipment => view(edit tx, shipment)), next: page.next }
+}
+
+fn show_shipment(_: SignedIn<Text>, edit tx: Tx, id: Int) -> Shipment {
+  view(edit tx, error.found(tx.find<Journey>(shipments(), id)))
+}

@@ -1,0 +1,92 @@
+import keys
+import tasks
+import server/scenarios { Reply, TestClient }
+import ../scenes {
+  add_city, add_crate, admin, assign, book, care, has_crate, lane_terms, record_arrival,
+  record_departure, refusal, ship, skip_to, with_server,
+}
+
+with scenarios, Keys, keys.KeyChecks = scenes.fake_keys()
+
+// Returns the agents in Sydney and London.
+fn open_lane() -> (TestClient, TestClient) {
+  agents = (add_city("SYD"), add_city("LON"))
+  expect admin().put("/lanes/SYD/LON", lane_terms()).status() == 204
+  agents
+}
+
+test "nested crates pay for the outermost, and each travels and arrives in its own right" {
+  with_server(() => {
+    (sydney, london) = open_lane()
+    for size in [5, 3, 1, 2] { _ = add_crate(size, "SYD") }
+    id = ship([[1, 2, 3], [4]]).int_at("id")
+    shown = london.get("/shipments/{id}")
+    expect shown.json_at("nests") == "[[1,2,3],[4]]" and shown.int_at("freight_cents") == 35_000
+    expect shown.text_at("arrives_at") == "2027-03-04T12:00:00.000Z"
+
+    expect refusal(record_departure(sydney, id, [1, 4])) == "wrong_crates"
+    expect record_departure(sydney, id, [4, 3, 2, 1]).status() == 200
+    expect admin().get("/crates?city=SYD").int_at("items.size") == 0
+    expect admin().get("/crates/3").int_at("journey_id") == id
+    expect admin().get("/shipments?status=underway&city=LON").int_at("items.size") == 1
+
+    skip_to(4)
+    expect record_arrival(london, id).status() == 200
+    expect admin().get("/crates?city=LON&condition=dirty").int_at("items.size") == 4
+    expect admin().get("/bookings/{id}").status() == 404 and assign(id, 1).status() == 404
+  })
+}
+
+test "a crate is shipped once, from where it is, and only inside a larger one" {
+  with_server(() => {
+    (sydney, _) = open_lane()
+    _ = (add_crate(3, "SYD"), add_crate(3, "SYD"), add_crate(4, "SYD"), add_crate(1, "LON"))
+    expect sydney.post("/shipments", "\{\}").status() == 403
+    expect refusal(ship([[1, 2]])) == "does_not_nest" and refusal(ship([[1, 3]])) == "does_not_nest"
+    expect refusal(ship([[1, 4]])) == "elsewhere"
+    expect ship([[3, 1], [1]]).status() == 400 and ship([[99]]).status() == 400
+    expect ship([]).status() == 400 and ship([[]]).status() == 400
+    expect ship([[1]]).status() == 201 and refusal(ship([[3, 1]])) == "elsewhere"
+    expect admin().delete("/lanes/SYD/LON").status() == 204 and ship([[2]]).status() == 400
+    expect admin().get("/shipments").int_at("items.size") == 1
+  })
+}
+
+test "a damaged crate drops out of its nest, and an empty shipment is canceled" {
+  with_server(() => {
+    (sydney, _) = open_lane()
+    (outer, inner, onward) = (add_crate(5, "SYD"), add_crate(2, "SYD"), book(5, "LON", "SYD", 9))
+    id = ship([[outer, inner]]).int_at("id")
+    _ = assign(onward, outer)
+    expect care(sydney, outer, "damage").int_at("released.size") == 2 and not has_crate(onward)
+    shown = admin().get("/shipments/{id}")
+    expect shown.json_at("nests") == "[[{inner}]]" and shown.int_at("freight_cents") == 10_000
+
+    _ = care(sydney, inner, "damage")
+    expect admin().get("/shipments/{id}").text_at("status") == "canceled"
+  })
+}
+
+test "a shipment that would leave its city short is refused, when it's planned and as it leaves" {
+  with_server(() => {
+    (sydney, _) = open_lane()
+    (large, small) = (add_crate(4, "SYD"), add_crate(2, "SYD"))
+    _ = book(3, "SYD", "LON", 20)
+    expect refusal(ship([[large, small]])) == "shortage"
+    id = ship([[small]]).int_at("id")
+
+    _ = book(1, "SYD", "LON", 25)
+    expect refusal(record_departure(sydney, id, [small])) == "shortage"
+    _ = add_crate(1, "SYD")
+    expect record_departure(sydney, id, [small]).status() == 200
+  })
+}
+
+test "shipments that are planned at once can't together take a crate that's needed" {
+  with_server(() => {
+    _ = (open_lane(), book(3, "SYD", "LON", 20))
+    crate_ids = [3, 3, 3].map(size => add_crate(size, "SYD"))
+    statuses = tasks.map_index(3, i => ship([[crate_ids[i]]]).status())
+    expect statuses.sorted() == [201, 201, 409]
+  })
+}
