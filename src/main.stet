@@ -18,6 +18,7 @@ import ./routes/bookings
 import ./routes/crates
 import ./routes/movements
 import ./routes/shipments
+import ./routes/stock
 
 fn add_routes(edit router: http.Router<Text>) {
   accounts.add_routes(edit router)
@@ -28,6 +29,7 @@ fn add_routes(edit router: http.Router<Text>) {
   movements.add_routes(edit router)
   router.background(overdue.run)
   shipments.add_routes(edit router)
+  stock.add_routes(edit router)
   router.health("/healthz", () => true)
 }
 

@@ -9,7 +9,7 @@ import server/verbs { Verbs }
 import ../access { Worker }
 import ../core/crate { Care, Condition }
 import ../core/network { CityCode, CrateSize }
-import ../store/crates { CrateRow, Event, EventKind }
+import ../store/crates { Event, EventKind }
 import ../store/places
 import ../store/promises
 import ./common { Added, Paging, Released }
@@ -22,19 +22,40 @@ pub fn add_routes(edit router: http.Router<Text>) {
   router.change("POST /crates/:id/events", record_care)
 }
 
-fn all_crates() -> sql.Rows<CrateRow> { "select * from crate" }
+data CrateView is Json, Row {
+  id: Int,
+  size: CrateSize,
+  condition: Condition,
+  city: CityCode?,
+  journey_id: Int?,
+  inside: Int?,  // The crate that's directly around it, while it travels in a nest.
+  ready_at: Moment,
+  promised_to: List<Int>,
+}
+
+fn all_crates() -> sql.Rows<CrateView> {
+  """
+    select crate.*,
+      (select around.crate_id from leg own join leg around using (journey_id, nest)
+        where own.crate_id = crate.id and own.journey_id = crate.journey_id and around.id < own.id
+        order by around.id desc limit 1) as inside,
+      array(select leg.journey_id from leg join journey on journey.id = leg.journey_id
+        where leg.crate_id = crate.id and status = 'planned' order by leg.id) as promised_to
+    from crate
+    """
+}
 
 data Filter is http.Query { city: CityCode?, condition: Condition? }
 
-fn list_crates(_: SignedIn<Text>, edit tx: Tx, filter: Filter, paging: Paging) -> Page<CrateRow> {
+fn list_crates(_: SignedIn<Text>, edit tx: Tx, filter: Filter, paging: Paging) -> Page<CrateView> {
   var rows = all_crates()
   if filter.city is some(city) { rows = rows.where("city = {city}") }
   if filter.condition is some(condition) { rows = rows.where("condition = {condition}") }
-  tx.page<CrateRow>(rows, "id", paging.page())
+  tx.page<CrateView>(rows, "id", paging.page())
 }
 
-fn show_crate(_: SignedIn<Text>, edit tx: Tx, id: Int) -> CrateRow {
-  error.found(tx.find<CrateRow>(all_crates(), id))
+fn show_crate(_: SignedIn<Text>, edit tx: Tx, id: Int) -> CrateView {
+  error.found(tx.find<CrateView>(all_crates(), id))
 }
 
 data PastEvent is Json, Row {

@@ -6,7 +6,7 @@ import server/db { Tx }
 import ../core/crate { Condition, Crate, Place, Refusal }
 import ../core/network { CityCode, CrateSize }
 
-pub data CrateRow is Json, Row {
+pub data CrateRow is Row {
   id: Int,
   size: CrateSize,
   condition: Condition,
@@ -56,7 +56,7 @@ pub type EventKind =
 pub EventKind is Json
 pub EventKind is Row
 
-pub data Event is Json, Row {
+pub data Event {
   kind: EventKind,
   account_id: Int?,
   city: CityCode? = none,

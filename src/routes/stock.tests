@@ -1,0 +1,59 @@
+import keys
+import server/db
+import server/scenarios
+import server/test_db
+import ../scenes {
+  add_city, add_crate, admin, assign, book, care, lane_terms, record_arrival, record_departure,
+  ship, with_server,
+}
+
+with scenarios, Keys, keys.KeyChecks = scenes.fake_keys()
+
+fn Stock.in_city(self, city: CityCode?) -> Int {
+  @items.filter(item => item.city == city).sum(item => item.count)
+}
+
+// Returns how many crates are in Sydney, traveling, and in London.
+fn counted() -> (Int, Int, Int) {
+  stock = json.decode<Stock>(admin().get("/stock").body)
+  (sydney, traveling, london) = (stock.in_city("SYD"), stock.in_city(none), stock.in_city("LON"))
+  expect stock.total == sydney + traveling + london
+  (sydney, traveling, london)
+}
+
+test "each nested crate is counted once, before, during and after its journey" {
+  with_server(() => {
+    (sydney, london) = (add_city("SYD"), add_city("LON"))
+    _ = admin().put("/lanes/SYD/LON", lane_terms())
+    for size in [5, 3, 1, 2, 2] { _ = add_crate(size, "SYD") }
+    id = ship([[1, 2, 3], [4]]).int_at("id")
+    expect counted() == (5, 0, 0)
+    expect admin().get("/crates/3").json_at("promised_to") == "[{id}]"
+
+    _ = record_departure(sydney, id, [1, 2, 3, 4])
+    expect counted() == (1, 4, 0)
+    expect admin().get("/crates/3").int_at("inside") == 2
+    expect admin().get("/crates/2").int_at("inside") == 1
+    expect not admin().get("/crates/4").contains("inside")
+
+    _ = record_arrival(london, id)
+    expect counted() == (1, 0, 4) and not admin().get("/crates/3").contains("inside")
+    _ = (care(london, 1, "damage"), care(london, 2, "retirement"))
+    expect counted() == (1, 0, 3)
+  })
+}
+
+test "the database itself refuses a crate in two places or none, or one that's too small" {
+  with_server(() => {
+    _ = (add_city("SYD"), add_city("LON"), add_crate(3, "SYD"), add_crate(3, "SYD"))
+    expect assign(book(3, "SYD", "LON", 5), 1).status() == 200
+    with db.Pool = db.new_pool(), db.Db = test_db.of_scene() {
+      expect db.execute("update crate set journey_id = 1 where id = 1") fails _
+      expect db.execute("update crate set city = null where id = 1") fails _
+      expect db.execute("update crate set city = null, journey_id = 1 where id = 2") fails _
+      expect db.execute("insert into leg (journey_id, crate_id) values (1, 2)") fails _
+      expect db.execute("update journey set size = 4") fails _
+      expect db.execute("update journey set size = 2") == 1
+    }
+  })
+}
