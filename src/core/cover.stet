@@ -6,7 +6,7 @@ import ./network { CrateSize }
 // A crate that will be free in the city, once it has kept its promises and had time for cleaning.
 pub data Supply { crate_id: Int, size: CrateSize, ready_at: Moment }
 
-fn suits(supply: Supply, booking: Journey) -> Bool {
+pub fn suits(supply: Supply, booking: Journey) -> Bool {
   supply.size >= booking.size and supply.ready_at <= booking.departs_at
 }
 

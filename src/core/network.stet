@@ -26,6 +26,32 @@ pub data City is Json, Row {
   crate_cents: [Cents?; size_count],  // By size, and none for a size that isn't sold here.
 }
 
+pub data Offer { size: CrateSize, cents: Cents }
+
+// Returns the cheapest new crate that's big enough, or none if the city sells none.
+pub fn City.offer(self, needed: CrateSize) -> Offer? {
+  claim if result is some(offer) {
+    offer.size >= needed and @crate_cents[offer.size - 1] == offer.cents
+  }
+
+  claim every size in needed..=size_count {
+    if @crate_cents[size - 1] is some(cents) { result is some(offer) and offer.cents <= cents }
+  }
+
+  var best: Offer? = none
+  for size in needed..=size_count {
+    cents = @crate_cents[size - 1] else continue
+    if best is some(offer) and offer.cents <= cents { continue }
+    best = Offer { size, cents }
+  }
+
+  best
+}
+
+pub fn city_of(cities: Map<CityCode, City>, code: CityCode) -> read City {
+  cities.get(code) else panic("every journey and lane is between known cities")
+}
+
 // A way to ship empties, in one direction.
 pub data Lane is Json, Row {
   origin: CityCode,

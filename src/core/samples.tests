@@ -1,7 +1,9 @@
 // Short ways to write the values that the core's tests need.
 import ./crate { Crate }
+import ./fleet { Fleet }
 import ./journey { Journey }
-import ./network { CityCode, CrateSize }
+import ./network { City, CityCode, CrateSize }
+import ./tracked { track }
 
 // A day counted from an arbitrary start.
 pub fn day(number: Int) -> Moment { Moment.epoch() + 24h * number }
@@ -29,4 +31,19 @@ pub fn booking(
 
 pub fn clean_crate(id: Int, size: CrateSize, city: CityCode, ready_on: Int = 0) -> Crate {
   Crate { id, size, condition: :clean, place: :in_city(city), ready_at: day(ready_on) }
+}
+
+// A city that sells every size, at 100 for each step in size.
+pub fn city(code: CityCode) -> City {
+  City { code, name: code, cleaning_hours: 24, crate_cents: [100, 200, 300, 400, 500, 600] }
+}
+
+pub fn cities() -> Map<CityCode, City> {
+  codes: List<CityCode> = ["LON", "OSL", "SYD"]
+  Map.of(codes, code => (code, city(code)))
+}
+
+// A fleet on day 0, with no promises.
+pub fn fleet_of(crates: [Crate], bookings: [Journey]) -> Fleet {
+  Fleet(day(0), crates.map(crate => track(crate, [], day(0))), bookings)
 }

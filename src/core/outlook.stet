@@ -1,0 +1,110 @@
+// What would happen if no more empties were shipped. Each waiting booking gets a crate of its own
+// city's, or else one that an earlier move brings there, or else a new one.
+import ./cover { Supply }
+import ./crate { Refusal }
+import ./fleet { Fleet }
+import ./itinerary { Itinerary, Stop }
+import ./journey { Journey }
+import ./network { Cents, City, CityCode, Offer }
+
+pub type Source = owned(Int) | bought(Cents)
+
+// One crate's future, of which the first `promised` journeys are settled and the rest are proposed.
+pub data Tour { source: Source, underway: Journey?, itinerary: Itinerary, promised: Size }
+
+pub fn Tour.proposed(self) -> [Journey] { @itinerary.journeys[@promised..] }
+
+pub fn Tour.extend(edit self, journey: Journey) {
+  @itinerary.add(journey) catch Refusal(_) { panic("only a crate that suits a journey is picked") }
+}
+
+pub data Outlook {
+  tours: List<Tour> = [],        // One for each usable crate, and each to be bought.
+  unserved: List<Journey> = [],  // Bookings that get no crate, in order of departure.
+}
+
+pub fn foresee(fleet: Fleet, cities: Map<CityCode, City>) -> Outlook {
+  var outlook = Outlook {}, tour_of = Map<Int, Size>()
+  for tracked in fleet.crates {
+    if tracked.crate.unfitness() is not none { continue }
+    tour_of[tracked.crate.id] = outlook.tours.size
+    outlook.tours.push(Tour {
+      source: :owned(tracked.crate.id),
+      underway: tracked.underway,
+      itinerary: tracked.itinerary,
+      promised: tracked.itinerary.journeys.size,
+    })
+  }
+
+  var served = Set<Int>()
+  for code, city in cities {
+    (supplies, bookings) = (fleet.free_in(code), fleet.waiting_in(code))
+    for i, pick in share(city, supplies, bookings) {
+      at = tour_of.get(supplies[pick else continue].crate_id) else panic("a free crate has a tour")
+      outlook.tours[at].extend(bookings[i])
+      served.add(bookings[i].id)
+    }
+  }
+
+  outlook.reuse_or_buy(fleet.waiting.filter(booking => not served.has(booking.id)), cities)
+  outlook
+}
+
+// Covers as many bookings as it can, and leaves out those whose crates are cheaper to buy.
+fn share(city: City, supplies: [Supply], bookings: [Journey]) -> List<Size?> {
+  prices = bookings.map(booking => Int(city.offer(booking.size)?.cents else Int.max_value()))
+  var picks = cover.cover(supplies, bookings)
+  for dear, booking in bookings {
+    if picks[dear] is not none { continue }
+    var cheapest = dear
+    for other, pick in picks {
+      if prices[other] < prices[cheapest]
+          and pick is some(at)
+          and cover.suits(supplies[at], booking) {
+        cheapest = other
+      }
+    }
+
+    picks.swap(dear, cheapest)
+  }
+
+  picks
+}
+
+// `bookings` are in order of departure. Those that get no crate become the unserved ones.
+pub fn Outlook.reuse_or_buy(edit self, bookings: [Journey], cities: Map<CityCode, City>) {
+  // The tours that end in each city because of a proposed journey.
+  var brought = Map<CityCode, List<Size>>()
+  for at, tour in @tours {
+    if tour.proposed().last() is some(last) { brought.get_or_insert(last.destination, []).push(at) }
+  }
+
+  @unserved.clear()
+  for booking in bookings {
+    at = @take_best(edit brought.get_or_insert(booking.origin, []), booking)
+      else @buy(network.city_of(cities, booking.origin), booking)
+    if at is some(found) {
+      @tours[found].extend(booking)
+      brought.get_or_insert(booking.destination, []).push(found)
+    } else {
+      @unserved.push(booking)
+    }
+  }
+}
+
+// Removes and returns the smallest of these tours that suits the booking.
+fn Outlook.take_best(self, edit candidates: List<Size>, booking: Journey) -> Size? {
+  best = try candidates
+    .filter(at => @tours[at].itinerary.refusal(booking) is none)
+    .min_by(at => (@tours[at].itinerary.size, @tours[at].itinerary.end().ready_at))
+  candidates.retain(at => at != best)
+  best
+}
+
+// Starts a tour with a new crate, if the city sells one that will do.
+fn Outlook.buy(edit self, city: City, booking: Journey) -> Size? {
+  Offer { size, cents } = try city.offer(booking.size)
+  itinerary = Itinerary(size, Stop { city: city.code, ready_at: booking.departs_at })
+  @tours.push(Tour { source: :bought(cents), underway: none, itinerary, promised: 0 })
+  @tours.size - 1
+}
