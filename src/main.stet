@@ -19,6 +19,7 @@ import ./routes/crates
 import ./routes/movements
 import ./routes/shipments
 import ./routes/stock
+import ./routes/planning
 
 fn add_routes(edit router: http.Router<Text>) {
   accounts.add_routes(edit router)
@@ -30,6 +31,7 @@ fn add_routes(edit router: http.Router<Text>) {
   router.background(overdue.run)
   shipments.add_routes(edit router)
   stock.add_routes(edit router)
+  planning.add_routes(edit router)
   router.health("/healthz", () => true)
 }
 

@@ -1,0 +1,35 @@
+// Looking ahead. These routes save nothing, and work from the data as it is at one moment.
+import json { Json }
+import server/db
+import server/http { SignedIn }
+import server/verbs { Verbs }
+import ../core/fleet { Fleet }
+import ../core/network { City, CityCode }
+import ../core/outlook { foresee }
+import ../core/projection { CityDays, DayCount, project }
+import ../store/fleets
+import ../store/places
+
+pub fn add_routes(edit router: http.Router<Text>) {
+  router.read("GET /projection", show_projection)
+}
+
+data World { fleet: Fleet, cities: Map<CityCode, City> }
+
+fn load_world() -> World {
+  db.snapshot(tx => World {
+    fleet: fleets.whole(edit tx, Clock.now()),
+    cities: Map.of(places.cities(edit tx), city => (city.code, city)),
+  })
+}
+
+data Span is http.Query { days: DayCount = 30, city: CityCode? }
+data Projection is Json { items: List<CityDays> }
+
+fn show_projection(_: SignedIn<Text>, request: http.Request, span: Span) -> Projection {
+  World { fleet, cities } = load_world()
+  codes = cities.keys().filter(code => span.city is none or span.city == code)
+  request.compute(() => Projection {
+    items: project(foresee(fleet, cities), codes, fleet.now, span.days),
+  })
+}
