@@ -3,6 +3,7 @@ import json { Json }
 import server/db
 import server/http { SignedIn }
 import server/verbs { Verbs }
+import ../core/dependencies { Dependency, dependencies }
 import ../core/fleet { Fleet }
 import ../core/network { City, CityCode }
 import ../core/outlook { foresee }
@@ -12,6 +13,7 @@ import ../store/places
 
 pub fn add_routes(edit router: http.Router<Text>) {
   router.read("GET /projection", show_projection)
+  router.read("GET /dependencies", list_dependencies)
 }
 
 data World { fleet: Fleet, cities: Map<CityCode, City> }
@@ -32,4 +34,11 @@ fn show_projection(_: SignedIn<Text>, request: http.Request, span: Span) -> Proj
   request.compute(() => Projection {
     items: project(foresee(fleet, cities), codes, fleet.now, span.days),
   })
+}
+
+data Dependencies is Json { items: List<Dependency> }
+
+fn list_dependencies(_: SignedIn<Text>, request: http.Request) -> Dependencies {
+  World { fleet, cities } = load_world()
+  request.compute(() => Dependencies { items: dependencies(foresee(fleet, cities)) })
 }

@@ -1,0 +1,44 @@
+// The bookings whose crate has a journey to finish first.
+import json { Json }
+import ./itinerary { stop_after }
+import ./network { CityCode }
+import ./outlook { Outlook }
+
+pub data Dependency is Json {
+  booking_id: Int,
+  origin: CityCode,
+  departs_at: Moment,
+  crate_id: Int,
+  is_assigned: Bool,   // Otherwise this is the crate that the booking is expected to get.
+  waits_for: Int,      // The journey that brings the crate.
+  traveling_on: Int?,  // The journey that the crate is on now, if it has left.
+  ready_at: Moment,
+  spare_hours: Int,  // How late the crate can be, and still have time for cleaning.
+}
+
+// Returns them in order of departure.
+pub fn dependencies(outlook: Outlook) -> List<Dependency> {
+  var found = List<Dependency>()
+  for tour in outlook.tours {
+    :owned(crate_id) = tour.source else continue
+    journeys = tour.itinerary.journeys
+    for i, journey in journeys {
+      if journey.kind is not :booking { continue }
+      inbound = if i == 0 { tour.underway else continue } else { journeys[i - 1] }
+      ready_at = stop_after(inbound).ready_at
+      found.push(Dependency {
+        booking_id: journey.id,
+        origin: journey.origin,
+        departs_at: journey.departs_at,
+        crate_id,
+        is_assigned: i < tour.promised,
+        waits_for: inbound.id,
+        traveling_on: tour.underway?.id,
+        ready_at,
+        spare_hours: (journey.departs_at - ready_at) / 1h,
+      })
+    }
+  }
+
+  found.sorted_by(dependency => (dependency.departs_at, dependency.booking_id))
+}
