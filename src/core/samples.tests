@@ -2,7 +2,7 @@
 import ./crate { Crate }
 import ./fleet { Fleet }
 import ./journey { Journey }
-import ./network { City, CityCode, CrateSize }
+import ./network { City, CityCode, CrateSize, Lane }
 import ./tracked { track }
 
 // A day counted from an arbitrary start.
@@ -46,4 +46,9 @@ pub fn cities() -> Map<CityCode, City> {
 // A fleet on day 0, with no promises.
 pub fn fleet_of(crates: [Crate], bookings: [Journey]) -> Fleet {
   Fleet(day(0), crates.map(crate => track(crate, [], day(0))), bookings)
+}
+
+// A lane that takes two days, and costs 50 for each step in size.
+pub fn lane(origin: CityCode, destination: CityCode) -> Lane {
+  Lane { origin, destination, transit_hours: 48, freight_cents: [50, 100, 150, 200, 250, 300] }
 }
