@@ -1,0 +1,239 @@
+// Proposes a crate for each waiting booking: the outlook, with shipments in place of the purchases
+// that they undercut, and for the bookings that can't buy.
+import json { Json }
+import ./cover { Supply }
+import ./fleet { Fleet }
+import ./journey { Journey }
+import ./nesting { Nest, Want }
+import ./network { Cents, City, CityCode, CrateSize, Lane, city_of }
+import ./outlook { Outlook, Tour, foresee }
+
+// The ids of crates, from the outermost inward. A crate that travels alone is a nest of one.
+pub type NestIds = List<Int> where not it.is_empty(), "can't be empty"
+pub type Nests = List<NestIds> where not it.is_empty(), "can't be empty"
+
+pub data NewShipment is Json {
+  origin: CityCode,
+  destination: CityCode,
+  departs_at: Moment,
+  nests: Nests,
+}
+
+pub data Proposal is Json {
+  shipment: NewShipment,
+  arrives_at: Moment,
+  freight_cents: Int,
+  purchase_cents: Int?,  // What buying would cost instead, or none if some of it isn't sold.
+}
+
+pub data Purchase is Json {
+  city: CityCode,
+  size: CrateSize,
+  cents: Cents,
+  needed_by: Moment,
+  booking_ids: List<Int>,  // The bookings that the crate then takes, in order.
+}
+
+pub data Assignment is Json { booking_id: Int, crate_id: Int }
+
+// A planned shipment that can't leave as things stand, and the bookings that it would leave short.
+pub data Blocked is Json { shipment_id: Int, booking_ids: List<Int> }
+
+pub data Plan is Json {
+  shipments: List<Proposal> = [],
+  purchases: List<Purchase> = [],
+  assignments: List<Assignment> = [],  // To be made in this order, after the shipments.
+  unserved: List<Int> = [],            // Bookings for which no crate was found.
+  blocked_shipments: List<Blocked> = [],
+  total_cents: Int = 0,
+  cents_without_shipping: Int = 0,
+}
+
+// A shipment is dated to arrive this much earlier than it has to, if it can.
+const margin = 24h
+
+// Bookings that one crate, which a city lacks, would take in turn. `tour` is that of its purchase.
+data Gap { want: Want, bookings: List<Journey>, tour: Size? }
+
+pub fn propose(fleet: Fleet, cities: Map<CityCode, City>, lanes: [Lane]) -> Plan {
+  var outlook = foresee(fleet, cities)
+  var plan = Plan {
+    cents_without_shipping: purchases(outlook.tours).sum(purchase => Int(purchase.cents)),
+  }
+
+  gaps = find_gaps(outlook, cities)
+  first_departure = (fleet.now + 1h).round_up(1h)
+  nests = nesting.pack(lanes, gaps.map(gap => gap.want), spares(outlook, cities), first_departure)
+
+  var tour_of = Map<Int, Size>(), filled = Set<Size>()
+  for at, tour in outlook.tours {
+    if tour.source is :owned(crate_id) { tour_of[crate_id] = at }
+  }
+
+  for batch in batches(nests) {
+    lane = lanes[batch.nests[0].lane]
+    plan.shipments.push(batch.proposal(lane, gaps))
+    shipment = batch.journey(lane, city_of(cities, lane.destination))
+    for item in batch.nests.flat_map(nest => nest.items()) {
+      edit tour = outlook.tours[tour_of.get(item.crate.crate_id) else panic("a spare has a tour")]
+      tour.extend(shipment)
+      for booking in gaps[item.want].bookings { tour.extend(booking) }
+      filled.add(item.want)
+    }
+  }
+
+  final = with_gaps_filled(outlook.tours, gaps, filled, cities)
+  plan.purchases = purchases(final.tours)
+  plan.assignments = assignments(final.tours)
+  plan.unserved = final.unserved.map(booking => booking.id)
+  plan.blocked_shipments = blocked_shipments(fleet)
+  plan.total_cents = plan.shipments.sum(proposal => proposal.freight_cents)
+    + plan.purchases.sum(purchase => Int(purchase.cents))
+  plan
+}
+
+// Drops the purchases that shipments have replaced. The shipped crates go on to other cities, where
+// they may serve bookings that still have none.
+fn with_gaps_filled(
+  tours: [Tour],
+  gaps: [Gap],
+  filled: Set<Size>,
+  cities: Map<CityCode, City>,
+) -> Outlook {
+  var replaced = Set<Size>(), unserved = List<Journey>(), outlook = Outlook {}
+  for at, gap in gaps {
+    if filled.has(at) and gap.tour is some(tour) { replaced.add(tour) }
+    if not filled.has(at) and gap.tour is none { unserved.extend(gap.bookings) }
+  }
+
+  for at, tour in tours {
+    if not replaced.has(at) { outlook.tours.push(tour) }
+  }
+
+  outlook.reuse_or_buy(unserved.sorted_by(booking => (booking.departs_at, booking.id)), cities)
+  outlook
+}
+
+fn find_gaps(outlook: Outlook, cities: Map<CityCode, City>) -> List<Gap> {
+  var gaps = outlook.unserved.map(booking => Gap([booking], cities, none, none))
+  for at, tour in outlook.tours {
+    if tour.source is :bought(cents) { gaps.push(Gap(tour.itinerary.journeys, cities, cents, at)) }
+  }
+
+  gaps.sorted_by(gap => (gap.want.city[..], gap.want.arrive_by))
+}
+
+fn Gap.new(bookings: [Journey], cities: Map<CityCode, City>, cents: Cents?, tour: Size?) -> Gap {
+  first = bookings[0]
+  size = bookings.map(booking => booking.size).max() else panic("a gap has a booking")
+  arrive_by = first.departs_at - 1h * city_of(cities, first.origin).cleaning_hours
+  Gap { want: Want { city: first.origin, size, arrive_by, cents }, bookings, tour }
+}
+
+// The crates that no booking in their own city needs.
+fn spares(outlook: Outlook, cities: Map<CityCode, City>) -> Map<CityCode, List<Supply>> {
+  var found = Map.of(cities.keys(), code => (code, List<Supply>()))
+  for tour in outlook.tours {
+    if tour.source is :owned(crate_id) and tour.proposed().is_empty() {
+      end = tour.itinerary.end()
+      supply = Supply { crate_id, size: tour.itinerary.size, ready_at: end.ready_at }
+      found.get_or_insert(end.city, []).push(supply)
+    }
+  }
+
+  found
+}
+
+// Nests that leave together on one lane.
+data Batch { departs_at: Moment, nests: List<Nest> }
+
+// The most pressing nest sets a date, and later ones go with it if they're ready by then.
+fn batches(nests: [Nest]) -> List<Batch> {
+  var found = List<Batch>()
+  for nest in nests.sorted_by(nest => (nest.lane, nest.latest)) {
+    if found.last() is some(open)
+        and open.nests[0].lane == nest.lane
+        and nest.earliest <= open.departs_at {
+      found[found.size - 1].nests.push(nest)
+    } else {
+      found.push(Batch { departs_at: max(nest.earliest, nest.latest - margin), nests: [nest] })
+    }
+  }
+
+  found.sorted_by(batch => batch.departs_at)
+}
+
+fn Batch.proposal(self, lane: Lane, gaps: [Gap]) -> Proposal {
+  nests = @nests.map(nest => NestIds(nest.items().map(item => item.crate.crate_id)))
+  prices = @nests.flat_map(nest => nest.items()).map(item => gaps[item.want].want.cents)
+  Proposal {
+    shipment: NewShipment {
+      origin: lane.origin,
+      destination: lane.destination,
+      departs_at: @departs_at,
+      nests,
+    },
+    arrives_at: @departs_at + lane.transit(),
+    freight_cents: @nests.sum(nest => Int(lane.freight(nest.outer_size()))),
+    purchase_cents: if prices.has(none) {
+      none
+    } else {
+      prices.filter_map(cents => cents).sum(cents => Int(cents))
+    },
+  }
+}
+
+// A proposal has no id yet.
+fn Batch.journey(self, lane: Lane, destination: City) -> Journey {
+  Journey {
+    id: 0,
+    kind: :shipment,
+    status: :planned,
+    size: 1,
+    origin: lane.origin,
+    destination: lane.destination,
+    departs_at: @departs_at,
+    arrives_at: @departs_at + lane.transit(),
+    cleaning_hours: destination.cleaning_hours,
+  }
+}
+
+fn purchases(tours: [Tour]) -> List<Purchase> {
+  var found = List<Purchase>()
+  for tour in tours {
+    :bought(cents) = tour.source else continue
+    start = tour.itinerary.start
+    booking_ids = tour.proposed().map(booking => booking.id)
+    size = tour.itinerary.size
+    found.push(Purchase { city: start.city, size, cents, needed_by: start.ready_at, booking_ids })
+  }
+
+  found
+}
+
+fn assignments(tours: [Tour]) -> List<Assignment> {
+  var dated = List<(Moment, Assignment)>()
+  for tour in tours {
+    :owned(crate_id) = tour.source else continue
+    for journey in tour.proposed() {
+      if journey.kind is not :booking { continue }
+      dated.push((journey.departs_at, Assignment { booking_id: journey.id, crate_id }))
+    }
+  }
+
+  dated.sorted_by(entry => entry.0).map(entry => entry.1)
+}
+
+fn blocked_shipments(fleet: Fleet) -> List<Blocked> {
+  var seen = Set<Int>(), found = List<Blocked>()
+  for tracked in fleet.crates {
+    for journey in tracked.itinerary.journeys {
+      if journey.kind is not :shipment or seen.has(journey.id) { continue }
+      seen.add(journey.id)
+      booking_ids = fleet.left_short_by(journey)
+      if not booking_ids.is_empty() { found.push(Blocked { shipment_id: journey.id, booking_ids }) }
+    }
+  }
+
+  found.sorted_by(blocked => blocked.shipment_id)
+}
