@@ -1,7 +1,8 @@
 import keys
 import server/scenarios
 import ../scenes {
-  add_city, add_crate, admin, assign, book, record_arrival, record_departure, with_server,
+  add_city, add_crate, admin, assign, book, care, lane_terms, record_arrival, record_departure,
+  ship, skip_to, with_server,
 }
 
 with scenarios, Keys, keys.KeyChecks = scenes.fake_keys()
@@ -44,5 +45,49 @@ test "a booking depends on its crate until that has arrived" {
 
     _ = record_arrival(sydney, out)
     expect sydney.get("/dependencies").int_at("items.size") == 0
+  })
+}
+
+test "a plan can be followed as it's written, until the animals leave" {
+  with_server(() => {
+    (london, sydney) = (add_city("LON"), add_city("SYD"))
+    _ = (admin().put("/lanes/SYD/LON", lane_terms()), add_crate(2, "SYD"), add_crate(4, "SYD"))
+    (small, large) = (book(2, "LON", "SYD", 10), book(4, "LON", "SYD", 11))
+    expect london.get("/plan").status() == 403
+    proposed = admin().get("/plan")
+    expect proposed.int_at("total_cents") == 20_000
+    expect proposed.int_at("cents_without_shipping") == 60_000
+
+    id = admin().post("/shipments", proposed.json_at("shipments.0.shipment")).int_at("id")
+    for i in 0..2 {
+      made = "assignments.{i}"
+      expect assign(proposed.int_at("{made}.booking_id"), proposed.int_at("{made}.crate_id"))
+          .status()
+        == 200
+    }
+
+    expect admin().get("/plan").body == json.encode(Plan {})
+    expect london.get("/dependencies").int_at("items.1.waits_for") == id
+
+    skip_to(6)
+    expect record_departure(sydney, id, [1, 2]).status() == 200
+    skip_to(8)
+    _ = (record_arrival(london, id), care(london, 1, "cleaning"), care(london, 2, "cleaning"))
+    skip_to(10)
+    expect record_departure(london, small, [1]).status() == 200
+    expect record_departure(london, large, [2]).status() == 200
+  })
+}
+
+test "the plan warns of a shipment that a new booking has blocked, and says what to buy" {
+  with_server(() => {
+    _ = (add_city("LON"), add_city("SYD"), admin().put("/lanes/SYD/LON", lane_terms()))
+    id = ship([[add_crate(3, "SYD")]]).int_at("id")
+    booking_id = book(3, "SYD", "LON", 9)
+    proposed = admin().get("/plan")
+    expect proposed.int_at("blocked_shipments.0.shipment_id") == id
+    expect proposed.json_at("blocked_shipments.0.booking_ids") == "[{booking_id}]"
+    expect proposed.text_at("purchases.0.city") == "SYD"
+      and proposed.int_at("purchases.0.size") == 3
   })
 }

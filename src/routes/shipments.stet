@@ -8,6 +8,7 @@ import server/row
 import server/verbs { Verbs }
 import ../core/journey { Journey, Status }
 import ../core/network { CityCode, Lane }
+import ../core/plan { NewShipment }
 import ../core/tracked { Tracked }
 import ../store/fleets
 import ../store/journeys
@@ -18,17 +19,6 @@ pub fn add_routes(edit router: http.Router<Text>) {
   router.query("GET /shipments", list_shipments)
   router.query("GET /shipments/:id", show_shipment)
   router.change("POST /shipments", add_shipment)
-}
-
-// The ids of crates, from the outermost inward. A crate that travels alone is a nest of one.
-type Nest = List<Int> where not it.is_empty(), "can't be empty"
-type Nests = List<Nest> where not it.is_empty(), "can't be empty"
-
-data NewShipment is Json {
-  origin: CityCode,
-  destination: CityCode,
-  departs_at: Moment,
-  nests: Nests,
 }
 
 fn add_shipment(staff: Staff<Text>, edit tx: Tx, new: NewShipment) -> Created<Added> {
