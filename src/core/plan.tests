@@ -1,3 +1,5 @@
+import random
+import ./tracked { Tracked, track }
 import ./samples { booking, cities, city, clean_crate, day, fleet_of, lane }
 
 test "spare crates are shipped nested, a day before they have to be" {
@@ -36,3 +38,170 @@ test "where nothing is sold, a shipped crate serves one booking after another" {
 }
 
 expect propose(fleet_of([], []), Map(), []) == Plan {}
+
+// ## Generated worlds
+
+data World { cities: Map<CityCode, City>, lanes: List<Lane>, fleet: Fleet }
+
+fn any_journey(
+  edit rng: random.Rng,
+  id: Int,
+  origin: CityCode,
+  places: Map<CityCode, City>,
+) -> Journey {
+  others = places.values().filter(place => place.code != origin)
+  destination = others[if rng.below(6) == 0 { 1 } else { 0 }]
+  Journey {
+    ..booking(id, 1 + rng.below(6), origin, destination.code, rng.below(30) - 1),
+    cleaning_hours: destination.cleaning_hours,
+  }
+}
+
+// Three cities with odd prices, and crates that may be damaged, traveling or already promised. Most
+// crates are in London and most moves end there, so that there's a reason to ship empties.
+fn any_world(seed: u64) -> World {
+  var rng = random.new(seed), places = cities(), lanes = List<Lane>()
+  codes = places.keys()
+  for code in codes {
+    var place = City { ..city(code), cleaning_hours: 1 + rng.below(60) }
+    for edit cents in place.crate_cents {
+      cents = if rng.below(2) == 0 { none } else { rng.below(800) }
+    }
+
+    places[code] = place
+    for other in codes {
+      if other == code or rng.below(4) == 0 { continue }
+      var priced = Lane { ..lane(code, other), transit_hours: 1 + rng.below(100) }
+      for edit cents in priced.freight_cents { cents = rng.below(400) }
+      lanes.push(priced)
+    }
+  }
+
+  var crates = List<Tracked>(), bookings = List<Journey>()
+  for id in 1..=rng.below(60) {
+    home = codes[max(rng.below(12) - 9, 0)]
+    var crate = clean_crate(id, 1 + rng.below(6), home, rng.below(6) - 2)
+    var journeys = List<Journey>()
+    journeys.push(Journey { ..any_journey(edit rng, 100 + id, home, places), size: 1 })
+    match rng.below(8) {
+      0 => crate.condition = :damaged
+      1 => {
+        journeys[0].status = :underway
+        crate.place = :on_journey(100 + id)
+      }
+      2 => {}
+      else => journeys.clear()
+    }
+
+    bookings.extend(journeys.filter(journey => journey.status is :planned))
+    crates.push(track(crate, journeys, day(0)))
+  }
+
+  for id in 1..=rng.below(30) {
+    bookings.push(any_journey(edit rng, 200 + id, codes[min(rng.below(5), 2)], places))
+  }
+
+  World { cities: places, lanes, fleet: Fleet(day(0), crates, bookings) }
+}
+
+// A plain model of a crate, which is written from the spec and shares no code with the planner.
+data Whereabouts { size: Int, city: Text, clean_at: Moment }
+
+fn Whereabouts.travel(
+  edit self,
+  world: World,
+  from: Str,
+  to: CityCode,
+  leaves: Moment,
+  lands: Moment,
+) {
+  expect @city == from and @clean_at <= leaves and day(0) <= leaves
+  @city = to
+  @clean_at = lands + 1h * city_of(world.cities, to).cleaning_hours
+}
+
+fn Whereabouts.carry(edit self, world: World, booking_id: Int) {
+  move = world.fleet.waiting.first_where(move => move.id == booking_id) else panic("it's waiting")
+  expect @size >= move.size
+  @travel(world, move.origin, move.destination, move.departs_at, move.arrives_at)
+}
+
+test "any plan can be carried out, accounts for every booking, and never wastes money" (seed: u64) {
+  world = any_world(seed)
+  plan = propose(world.fleet, world.cities, world.lanes)
+  var model = Map<Int, Whereabouts>(), handled = copy plan.unserved, cents = 0
+  for tracked in world.fleet.crates {
+    if tracked.crate.condition is :damaged { continue }
+    end = tracked.itinerary.end()
+    model[tracked.crate.id] = Whereabouts {
+      size: tracked.crate.size,
+      city: end.city,
+      clean_at: end.ready_at,
+    }
+  }
+
+  for proposal in plan.shipments {
+    NewShipment { origin, destination, departs_at, nests } = proposal.shipment
+    way = world.lanes.first_where(way => way.origin == origin and way.destination == destination)
+      else panic("there's a lane")
+    for nest in nests {
+      var room = 7
+      for crate_id in nest {
+        edit crate = model.get(crate_id) else panic("it's usable")
+        expect crate.size < room
+        if room == 7 { cents += way.freight_cents[crate.size - 1] }
+        room = crate.size
+        crate.travel(world, origin, destination, departs_at, departs_at + 1h * way.transit_hours)
+      }
+    }
+  }
+
+  for made in plan.assignments {
+    edit crate = model.get(made.crate_id) else panic("it's usable")
+    crate.carry(world, made.booking_id)
+    handled.push(made.booking_id)
+  }
+
+  for purchase in plan.purchases {
+    cents += city_of(world.cities, purchase.city).crate_cents[purchase.size - 1]
+      else panic("it's sold")
+    var crate = Whereabouts {
+      size: purchase.size,
+      city: purchase.city,
+      clean_at: purchase.needed_by,
+    }
+
+    for booking_id in purchase.booking_ids { crate.carry(world, booking_id) }
+    handled.extend(purchase.booking_ids)
+  }
+
+  expect handled.sorted() == world.fleet.waiting.map(move => move.id).sorted()
+  expect plan.total_cents == cents
+  unserved_without = foresee(world.fleet, world.cities).unserved.size
+  expect plan.unserved.size < unserved_without
+    or (plan.unserved.size == unserved_without and cents <= plan.cents_without_shipping)
+}
+
+test "no plan ships crates that their own city could have used" (seed: u64) {
+  world = any_world(seed)
+  plan = propose(world.fleet, world.cities, world.lanes)
+  shipped = plan.shipments.flat_map(proposal => proposal.shipment.nests.flat_map(nest => nest))
+  for code in world.cities.keys() {
+    free = world.fleet.free_in(code)
+    staying = free.filter(crate => not shipped.has(crate.crate_id))
+    leaving = free.filter(crate => shipped.has(crate.crate_id))
+    expect cover.left_short(staying, leaving, world.fleet.waiting_in(code)).is_empty()
+  }
+}
+
+test "the generated worlds often call for nests, purchases and unserved bookings" {
+  plans = List.filled_by(100, seed => {
+    world = any_world(u64(seed))
+    propose(world.fleet, world.cities, world.lanes)
+  })
+
+  expect plans.count(plan => plan.shipments.any(it => it.shipment.nests.any(nest => nest.size > 1)))
+    >= 20
+  expect plans.count(plan => not plan.purchases.is_empty()) >= 20
+  expect plans.count(plan => not plan.unserved.is_empty()) >= 20
+}
