@@ -23,15 +23,20 @@ import ./routes/planning
 
 fn add_routes(edit router: http.Router<Text>) {
   accounts.add_routes(edit router)
-  cities.add_routes(edit router)
   lanes.add_routes(edit router)
   bookings.add_routes(edit router)
   crates.add_routes(edit router)
-  movements.add_routes(edit router)
-  router.background(overdue.run)
-  shipments.add_routes(edit router)
   stock.add_routes(edit router)
-  planning.add_routes(edit router)
+
+  // These may work through thousands of crates.
+  router.with(http.Options { max_body: 1 << 20, cpu: 10s }, group => {
+    cities.add_routes(edit group)
+    movements.add_routes(edit group)
+    shipments.add_routes(edit group)
+    planning.add_routes(edit group)
+  })
+
+  router.background(overdue.run)
   router.health("/healthz", () => true)
 }
 

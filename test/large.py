@@ -1,0 +1,113 @@
+#!/usr/bin/env python3
+"""Runs the built server on a large, lopsided fleet, and follows its plan."""
+import json
+import os
+import subprocess
+import time
+import urllib.error
+import urllib.request
+
+TOKEN = "a token for the large test"
+
+# 100 cities with every lane, 20,000 crates and 10,000 bookings. Crates pile up in the first
+# cities, and moves leave from the last ones. The busiest have a fifth of each.
+FLEET = """
+select setseed(0.5);
+insert into city select 'C' || n, 'City ' || n, 24, array[60, 90, 140, 200, 320, 500]
+  from generate_series(0, 99) n;
+insert into lane select a.code, b.code, 24 + floor(random() * 200),
+    array(select (40 + floor(random() * 40)) * size from generate_series(1, 6) size where a <> b)
+  from city a, city b where a.code <> b.code;
+insert into crate (size, condition, city, ready_at)
+  select 1 + floor(random() * 6), 'clean', 'C' || floor(random() ^ 3 * 100), now()
+  from generate_series(1, 20000);
+insert into journey (kind, animal, size, origin, destination, departs_at, arrives_at)
+  select 'booking', 'Rex', size, 'C' || origin, 'C' || (origin + hop) % 100, at, at + '1 day'
+  from (select 1 + floor(random() * 6) size, 99 - floor(random() ^ 3 * 100)::int origin,
+      1 + floor(random() * 99)::int hop, now() + '1 day' + random() * interval '180 days' as at
+    from generate_series(1, 10000)) moves;
+analyze city, lane, crate, journey;
+"""
+
+slowest = {}
+
+
+def call(name, method, path, body=None):
+    request = urllib.request.Request(
+        os.environ["URL"] + path,
+        method=method,
+        data=None if body is None else json.dumps(body).encode(),
+        headers={"authorization": f"Bearer {TOKEN}", "content-type": "application/json"},
+    )
+    began = time.monotonic()
+    try:
+        with urllib.request.urlopen(request, timeout=90) as reply:
+            answer = json.load(reply)
+    except urllib.error.HTTPError as refusal:
+        raise AssertionError(f"{method} {path}: {refusal.code} {refusal.read()}")
+    slowest[name] = max(slowest.get(name, 0), time.monotonic() - began)
+    return answer
+
+
+def get(path):
+    return call(path, "GET", path)
+
+
+def wait_until_up():
+    for _ in range(600):
+        try:
+            return urllib.request.urlopen(os.environ["URL"] + "/healthz").close()
+        except OSError:
+            time.sleep(0.1)
+    raise AssertionError("the server didn't start")
+
+
+def send_and_receive(shipment_id, nests):
+    crate_ids = [crate_id for nest in nests for crate_id in nest]
+    call("departure", "POST", f"/journeys/{shipment_id}/departure", {"crate_ids": crate_ids})
+    assert get("/stock")["total"] == 20000
+    call("arrival", "POST", f"/journeys/{shipment_id}/arrival")
+
+
+def follow_the_plan():
+    plan = get("/plan")
+    assert not plan["unserved"] and plan["total_cents"] < plan["cents_without_shipping"]
+    by_size = sorted(plan["shipments"], key=lambda proposal: -len(proposal["shipment"]["nests"]))
+    shipments = [proposal["shipment"] for proposal in by_size[:100]]
+    ids = [call("shipment", "POST", "/shipments", shipment)["id"] for shipment in shipments]
+    send_and_receive(ids[0], shipments[0]["nests"])
+
+    plan = get("/plan")
+    assert not plan["blocked_shipments"]
+    assert get("/dependencies")["items"]
+    assert len(get("/projection?days=366")["items"]) == 100
+    for path in ["/crates", "/bookings", "/shipments", "/lanes"]:
+        assert get(path)["items"]
+
+
+def empty_a_warehouse():
+    """Ships 2,000 crates at once, from the city that has the most to spare."""
+    nests, after = [], ""
+    while len(nests) < 2000:
+        page = call("/crates", "GET", f"/crates?city=C0&after={after}")
+        nests += [[crate["id"]] for crate in page["items"] if not crate["promised_to"]]
+        after = page["next"]
+
+    nests = nests[:2000]
+    departs_at = time.strftime("%Y-%m-%dT%H:%M:%SZ", time.gmtime(time.time() + 3600))
+    shipment = {"origin": "C0", "destination": "C99", "departs_at": departs_at, "nests": nests}
+    send_and_receive(call("shipment", "POST", "/shipments", shipment)["id"], nests)
+
+
+server = subprocess.Popen([os.environ["PROGRAM"]], env={**os.environ, "ADMIN_TOKEN": TOKEN})
+try:
+    wait_until_up()
+    psql = ["psql", "-q", "-v", "ON_ERROR_STOP=1", os.environ["DATABASE_URL"]]
+    subprocess.run(psql, input=FLEET.encode(), stdout=subprocess.DEVNULL, check=True)
+    follow_the_plan()
+    empty_a_warehouse()
+    for name, seconds in slowest.items():
+        print(f"{name}: {seconds:.2f} s at most")
+finally:
+    server.terminate()
+    server.wait()
