@@ -12,3 +12,19 @@
 4. Every crate, nested or not, is counted individually, in exactly one place.
 5. A crate is never promised to two journeys that it can't both make.
 6. An agent records only what happens in their own city.
+
+## Other rules that a user would notice
+- Every arrival is followed by cleaning, even for an empty crate, and so is a repair. No crate leaves, even empty, until its cleaning is recorded and the city's `cleaning_hours` have passed. Recording it early doesn't shorten that time.
+- A crate can be assigned before its cleaning is recorded, if there's time for it.
+- New `cleaning_hours` apply to crates that arrive afterward.
+- Departures and arrivals take effect when they're recorded, and can't be backdated or undone. A late departure makes the expected arrival later by as much, and an early one leaves it alone.
+- An overdue departure or arrival is expected at any moment. Promises that this breaks are released within about a minute, and no decision counts on them meanwhile.
+- A crate's journeys are added in order, so a new one has to start where the last one ends.
+- A shipment is checked for a shortage when it's planned, and again when it leaves. A crate that's promised to a journey into the city in time counts as the city's own, unless it's one of that shipment's.
+- A released crate drops out of its nest, and a shipment with no crates left is canceled. A shipment can't be edited, so cancel it and plan another.
+- A shipment keeps the transit time and the prices that its lane had when it was planned.
+- Only a coordinator can record damage to a traveling crate, or retire one, as when it's lost. Retirement is final, and takes the crate out of the stock.
+- A departure has to be in the next ten years, and a booking can take a year at most.
+- The plan uses a city's own crates first, then those that earlier moves bring, and then ships or buys. Bookings that can't buy a crate have first call on spare ones, and a tie in price means buying. It puts no value on a spare crate, and uses only direct lanes.
+- A proposed shipment leaves at least an hour from now, and is dated to arrive a day early if it can. Later nests on its lane go with it if they're ready.
+- The projection's days are in UTC.

@@ -1,3 +1,80 @@
 # Empty pet crates abroad
 
-An HTTP service on Postgres that follows travel crates on one-way pet moves. SPEC.md says what it's for.
+An HTTP service for a pet mover whose travel crates pile up where it has no bookings. Agents record departures, arrivals, cleaning and damage, and coordinators enter upcoming moves. The service projects each city's stock, weighs buying against shipping nested empties, proposes dated shipments, and shows which bookings wait on a traveling crate. Its data is in Postgres 14 or later.
+
+## Running it
+
+    stet build
+    export ADMIN_TOKEN=$(openssl rand -hex 16)
+    kit/bin/with-database tmp/main &
+
+That serves http://127.0.0.1:8080 on a development database. In production, set `DATABASE_URL` and run the program itself. `HOST`, `PORT` and `HOSTS` say where it listens and which names it answers to. Several copies can share a database.
+
+Here Sydney has two idle crates, and London has two animals to move:
+
+    api() { curl -sS -X "$1" "127.0.0.1:8080$2" -H "Authorization: Bearer $ADMIN_TOKEN" ${3:+--json "$3"}; echo; }
+    in_days() { date -u -d "+$1 days" +%FT12:00:00Z; }
+    for city in LON SYD; do
+      api PUT /cities/$city '{"name":"'$city'","cleaning_hours":24,"crate_cents":[6000,9000,14000,20000,32000,null]}'
+    done
+    api PUT /lanes/SYD/LON '{"transit_hours":96,"freight_cents":[8000,11000,16000,22000,30000,42000]}'
+    for size in 2 4; do
+      api POST /crates '{"size":'$size',"city":"SYD","is_clean":true}'
+      api POST /bookings '{"animal":"Rex","size":'$size',"origin":"LON","destination":"SYD",
+        "departs_at":"'$(in_days 14)'","arrives_at":"'$(in_days 15)'"}'
+    done
+    api GET /plan
+
+Neither crate is worth shipping alone, but nested they cost 220.00 against 290.00 for new ones, so the plan proposes a shipment with `"nests":[[2,1]]`.
+
+## The API
+Bodies are JSON, and callers send a bearer token. `ADMIN_TOKEN` is the first coordinator's. Sizes run from 1, the smallest, to 6, and a list of prices or counts has an entry for each. Money is in cents of one currency, and times are RFC 3339. A *journey* is a booking or a shipment, and the two share one series of ids.
+
+| Coordinators | Body |
+|-|-|
+| `PUT /cities/:code` | `name`, `cleaning_hours`, and `crate_cents`, with null for a size that isn't sold |
+| `PUT`, `DELETE /lanes/:origin/:destination` | `transit_hours`, and `freight_cents` for a nest, by its outermost size |
+| `GET`, `POST /accounts` | `name`, `role` (`agent` or `coordinator`), and an agent's `city` |
+| `POST`, `DELETE /accounts/:id/token` | None. Issues or revokes the account's token |
+| `POST /bookings`, `PATCH /bookings/:id` | `animal`, `size`, `origin`, `destination`, `departs_at`, `arrives_at` |
+| `PUT`, `DELETE /bookings/:id/crate` | `crate_id` |
+| `POST /shipments` | `origin`, `destination`, `departs_at`, and `nests`, each a list of crate ids from the outermost inward |
+| `POST /journeys/:id/cancellation` | None |
+| `GET /plan` | See below |
+
+| That city's agents, and coordinators | Body |
+|-|-|
+| `POST /crates` | `size`, `city`, `is_clean`. This is also how a purchase is recorded |
+| `POST /crates/:id/events` | `kind` (`cleaning`, `damage`, `repair` or `retirement`), and an optional `note` |
+| `POST /journeys/:id/departure` | `crate_ids`: every crate that's leaving, nested ones too |
+| `POST /journeys/:id/delay` | The new `arrives_at`, from the destination |
+| `POST /journeys/:id/arrival` | None |
+
+| Anyone who's signed in | Shows |
+|-|-|
+| `GET /cities`, `/lanes` | All of them |
+| `GET /bookings`, `/shipments` | Those that match `?status=` and `?city=`. Add `/:id` for one |
+| `GET /crates` | Those that match `?condition=` and `?city=`. Add `/:id` for one, or `/:id/events` for its history |
+| `GET /stock` | Today's count, by city or journey, size and condition |
+| `GET /projection?city=&days=30` | Each day's `crates` and `ready` crates, and the bookings that are `short`, if no more shipments are planned and shortages are bought for |
+| `GET /dependencies` | Bookings whose crate has a journey to finish first, with the `spare_hours` for a delay |
+
+Long lists come in pages, so pass a reply's `next` as `?after=`. A write with an `idempotency-key` header is safe to repeat, except for issuing a token. A broken rule gets 409 with a `code`, such as `too_small`, `not_ready`, `does_not_nest` or `shortage`.
+
+When damage, a delay or a change means that a crate can't make a journey, it's taken off that one and all later ones. The reply lists them under `released`, and the next plan covers those bookings again.
+
+**The plan** saves nothing. To follow it, post each `shipments[].shipment` to `/shipments`, make the `assignments` in order, and register the `purchases` once they're bought. `total_cents` is its cost, beside `cents_without_shipping`. `unserved` lists bookings that it found no crate for, and `blocked_shipments` lists planned shipments that can't leave until their city has another crate. The planner is greedy, so it can miss a cheaper plan, or a way to serve a booking.
+
+## What's proved, and what's tested
+Proved, about the code in src/core:
+- In any crate's itinerary, assigned or proposed, the crate is big enough for each animal. Each journey leaves from where the crate will be, after the time for cleaning, so no two overlap. A damaged or retired crate keeps no assignments.
+- A crate departs only if it's recorded as clean, its time for cleaning is over, and it's big enough and in that city. It never arrives clean.
+- If the shortage check passes, the crates that stay can cover as many of the city's bookings as any sharing of all its crates could. Gathering those crates and bookings in order is only tested, and so is that the check refuses no more than it has to.
+
+The database checks on every write that each crate is in one city or on one journey, that a booking has at most one crate, and that it's big enough.
+
+Only tested:
+- That the routes apply those rules and save the results, with callers racing, crashes and lost replies, and who may call what.
+- That nests fit, and the stock, projection and dependencies.
+- The planner, against a plain model on generated fleets: a plan can be carried out, takes no crate that its own city needs, and costs more than buying only if it serves more bookings.
+- Size. With 100 cities, 20,000 crates and 10,000 bookings, each request took under a second (test/large.py). With all of those crates in one city, the plan took 7 s.
