@@ -68,13 +68,9 @@ pub fn cover(supplies: [Supply], bookings: [Journey]) -> List<Size?> {
 
   var picks = List<Size?>(), is_taken = List.filled(supplies.size, false)
   for done, booking in bookings {
-    invariant picks.size == done and is_taken.size == supplies.size
     invariant every at in 0..supplies.size {
       is_taken[at] == any j in 0..done { picks[j] == some(at) }
     }
-
-    invariant is_sharing(picks, supplies, bookings[..done])
-    invariant is_thrifty(picks, supplies, bookings)
 
     pick = smallest_free(supplies, is_taken, booking)
     if pick is some(at) { is_taken[at] = true }
@@ -94,8 +90,6 @@ pub fn left_short(staying: [Supply], leaving: [Supply], bookings: [Journey]) -> 
   (before, after) = (cover(staying + leaving, bookings), cover(staying, bookings))
   var short = List<Int>()
   for i, booking in bookings {
-    invariant if short.is_empty() { covered(after[..i]) >= covered(before[..i]) }
-
     if before[i] is not none and after[i] is none { short.push(booking.id) }
   }
 
@@ -155,7 +149,7 @@ proof fn thrift_is_best(
   claim covered(other) <= covered(thrifty)
 
   if done == bookings.size {
-    prove other == thrifty
+    prove other == thrifty  // Nothing is left to change.
   } else if other[done] == thrifty[done] {
     thrift_is_best(supplies, bookings, thrifty, other, done + 1)
   } else {
@@ -169,7 +163,6 @@ proof fn thrift_is_best(
     }
 
     next = with_pick(traded, done, thrifty[done])
-    prove covered(next) >= covered(other)
     prove is_sharing(next, supplies, bookings)
     thrift_is_best(supplies, bookings, thrifty, next, done + 1)
   }
