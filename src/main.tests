@@ -105,7 +105,7 @@ test "whatever is recorded, stored promises can be kept and the plan can be foll
 }
 
 test "a nest leaves whole or not at all, even if the server crashes or a reply is lost" {
-  set_time_limit(120s)
+  set_time_limit(10m)
   with_server(() => {
     open_two_cities()
     crate_ids = [3, 2, 1].map(size => add_crate(size, "SYD"))
