@@ -21,6 +21,7 @@
 - An overdue departure or arrival is expected at any moment. Promises that this breaks are released within about a minute, and no decision counts on them meanwhile.
 - A crate's journeys are added in order, so a new one has to start where the last one ends.
 - A shipment is checked for a shortage when it's planned, and again when it leaves. A crate that's promised to a journey into the city in time counts as the city's own, unless it's one of that shipment's.
+- A shipment that's leaving doesn't count on a crate that another planned shipment has yet to take, even one that's assigned to the booking, so it has to wait until that one has left. One that's being planned counts on those that are due no later and aren't blocked.
 - A released crate drops out of its nest, and a shipment with no crates left is canceled. A shipment can't be edited, so cancel it and plan another.
 - A shipment keeps the transit time and the prices that its lane had when it was planned.
 - Only a coordinator can record damage to a traveling crate, or retire one, as when it's lost. Retirement is final, and takes the crate out of the stock.

@@ -63,7 +63,7 @@ Long lists come in pages, so pass a reply's `next` as `?after=`. A write with an
 
 When damage, a delay or a change means that a crate can't make a journey, it's taken off that one and all later ones. The reply lists them under `released`, and the next plan covers those bookings again.
 
-**The plan** saves nothing. To follow it, post each `shipments[].shipment` to `/shipments`, make the `assignments` in order, and register the `purchases` once they're bought. `total_cents` is its cost, beside `cents_without_shipping`. `unserved` lists bookings that it found no crate for, and `blocked_shipments` lists planned shipments that can't leave until their city has another crate. The planner is greedy, so it can miss a cheaper plan, or a way to serve a booking.
+**The plan** saves nothing. To follow it, post each `shipments[].shipment` to `/shipments`, make the `assignments` in order, and register the `purchases` once they're bought. `total_cents` is its cost, beside `cents_without_shipping`. `unserved` lists bookings that it found no crate for, and `blocked_shipments` lists planned shipments that can't leave when they're due unless their city gets another crate. The planner is greedy, so it can miss a cheaper plan, or a way to serve a booking.
 
 ## What's proved, and what's tested
 Proved, about the code in src/core:

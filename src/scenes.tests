@@ -105,12 +105,16 @@ pub fn record_arrival(client: TestClient, journey_id: Int) -> Reply {
   client.post("/journeys/{journey_id}/arrival", "")
 }
 
-// Plans a shipment from Sydney to London on the 2nd.
-pub fn ship(nests: List<List<Int>>) -> Reply {
+pub fn ship(
+  nests: List<List<Int>>,
+  origin: Str = "SYD",
+  destination: Str = "LON",
+  departs_on: Int = 2,
+) -> Reply {
   body = json.object()
-    .put("origin", "SYD")
-    .put("destination", "LON")
-    .put("departs_at", march(2))
+    .put("origin", origin)
+    .put("destination", destination)
+    .put("departs_at", march(departs_on))
     .put("nests", nests)
   admin().post("/shipments", body.finish())
 }

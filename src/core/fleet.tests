@@ -1,10 +1,8 @@
 import ./crate { Crate }
-import ./samples { booking, clean_crate, day }
+import ./samples { booking, clean_crate, day, empties }
 import ./tracked { track }
 
-fn shipment() -> Journey {
-  Journey { ..booking(50, 1, "SYD", "LON", 2), kind: :shipment }
-}
+fn shipment() -> Journey { empties(50, "SYD", "LON", 2) }
 
 // Sydney ships its one crate of size 3, and has a booking for that size on day 5.
 fn short_with(others: List<Tracked>) -> List<Int> {
@@ -35,4 +33,47 @@ test "a booking that has its crate isn't waiting" {
 test "waiting bookings are in order of departure, and none is in the past" {
   fleet = Fleet(day(3), [], [9, 1, 5].map(on => booking(on, 1, "LON", "SYD", on)))
   expect fleet.waiting.map(waiting => waiting.departs_at) == [day(3), day(5), day(9)]
+}
+
+test "a crate that has yet to be shipped doesn't stand in, wherever that shipment goes" {
+  direct = [empties(8, "OSL", "SYD", 1)]
+  expect short_with([track(clean_crate(2, 3, "OSL"), direct, day(0))]) == [7]
+  by_london = [empties(8, "OSL", "LON", 1), booking(9, 3, "LON", "SYD", 3)]
+  expect short_with([track(clean_crate(2, 3, "OSL"), by_london, day(0))]) == [7]
+
+  traveling = Crate { ..clean_crate(2, 3, "OSL"), place: :on_journey(8) }
+  expect short_with([track(traveling, [Journey { ..direct[0], status: :underway }], day(0))]) == []
+}
+
+test "a shipped crate that comes back serves only the bookings that it's promised to" {
+  (back, later) = (booking(8, 3, "LON", "SYD", 4), booking(7, 3, "SYD", "OSL", 9))
+  is_promised = each(false, true)
+  var journeys: List<Journey> = [shipment(), back]
+  if is_promised { journeys.push(later) }
+  fleet = Fleet(day(0), [track(clean_crate(1, 3, "SYD"), journeys, day(0))], [back, later])
+  expect fleet.left_short_by(shipment()).is_empty() == is_promised
+}
+
+test "two shipments that each count on the other are both blocked" {
+  crates = [
+    track(clean_crate(1, 3, "SYD"), [empties(50, "SYD", "OSL", 1)], day(0)),
+    track(clean_crate(2, 3, "OSL"), [empties(51, "OSL", "SYD", 1)], day(0)),
+  ]
+  bookings = [booking(7, 3, "SYD", "LON", 20), booking(8, 3, "OSL", "LON", 20)]
+  expect Fleet(day(0), crates, bookings).blocked_shipments() == [
+    Blocked { shipment_id: 50, booking_ids: [7] },
+    Blocked { shipment_id: 51, booking_ids: [8] },
+  ]
+}
+
+test "a stand-in doesn't count if its shipment has to wait for a blocked one" {
+  (stuck, inbound) = (empties(40, "LON", "OSL", 1), empties(41, "OSL", "SYD", 3))
+  crates = [
+    track(clean_crate(1, 1, "LON"), [stuck, inbound], day(0)),
+    track(clean_crate(2, 3, "OSL"), [inbound], day(0)),
+    track(clean_crate(3, 3, "SYD"), [empties(42, "SYD", "LON", 5)], day(0)),
+  ]
+  bookings = [booking(7, 3, "SYD", "LON", 20), booking(8, 1, "LON", "OSL", 20)]
+  expect Fleet(day(0), crates, bookings[..1]).blocked_shipments() == []
+  expect Fleet(day(0), crates, bookings).blocked_shipments().map(it => it.shipment_id) == [40, 42]
 }

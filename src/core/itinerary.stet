@@ -46,6 +46,13 @@ pub fn Itinerary.stop_before(self, journey_id: Int) -> Stop? {
   if at == 0 { @start } else { stop_after(@journeys[at - 1]) }
 }
 
+// A planned shipment is refused as it leaves if its own city needs the crate by then. So this
+// returns the first one that isn't taken to be `sent`, and all the journeys after it.
+pub fn Itinerary.in_doubt(self, sent: Set<Int>) -> [Journey] {
+  first = @journeys.find_where(journey => journey.kind is :shipment and not sent.has(journey.id))
+  @journeys[(first else @journeys.size)..]
+}
+
 pub fn Itinerary.refusal(self, journey: Journey) -> Refusal? {
   end = @end()
   if journey.size > @size { return :too_small }

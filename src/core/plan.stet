@@ -2,7 +2,7 @@
 // that they undercut, and for the bookings that can't buy.
 import json { Json }
 import ./cover { Supply }
-import ./fleet { Fleet }
+import ./fleet { Blocked, Fleet }
 import ./journey { Journey }
 import ./nesting { Nest, Want }
 import ./network { Cents, City, CityCode, CrateSize, Lane, city_of }
@@ -35,9 +35,6 @@ pub data Purchase is Json {
 }
 
 pub data Assignment is Json { booking_id: Int, crate_id: Int }
-
-// A planned shipment that can't leave as things stand, and the bookings that it would leave short.
-pub data Blocked is Json { shipment_id: Int, booking_ids: List<Int> }
 
 pub data Plan is Json {
   shipments: List<Proposal> = [],
@@ -86,7 +83,7 @@ pub fn propose(fleet: Fleet, cities: Map<CityCode, City>, lanes: [Lane]) -> Plan
   plan.purchases = purchases(final.tours)
   plan.assignments = assignments(final.tours)
   plan.unserved = final.unserved.map(booking => booking.id)
-  plan.blocked_shipments = blocked_shipments(fleet)
+  plan.blocked_shipments = fleet.blocked_shipments()
   plan.total_cents = plan.shipments.sum(proposal => proposal.freight_cents)
     + plan.purchases.sum(purchase => Int(purchase.cents))
   plan
@@ -222,18 +219,4 @@ fn assignments(tours: [Tour]) -> List<Assignment> {
   }
 
   dated.sorted_by(entry => entry.0).map(entry => entry.1)
-}
-
-fn blocked_shipments(fleet: Fleet) -> List<Blocked> {
-  var seen = Set<Int>(), found = List<Blocked>()
-  for tracked in fleet.crates {
-    for journey in tracked.itinerary.journeys {
-      if journey.kind is not :shipment or seen.has(journey.id) { continue }
-      seen.add(journey.id)
-      booking_ids = fleet.left_short_by(journey)
-      if not booking_ids.is_empty() { found.push(Blocked { shipment_id: journey.id, booking_ids }) }
-    }
-  }
-
-  found.sorted_by(blocked => blocked.shipment_id)
 }

@@ -52,3 +52,8 @@ pub fn fleet_of(crates: [Crate], bookings: [Journey]) -> Fleet {
 pub fn lane(origin: CityCode, destination: CityCode) -> Lane {
   Lane { origin, destination, transit_hours: 48, freight_cents: [50, 100, 150, 200, 250, 300] }
 }
+
+// A shipment that takes a day, as a booking does.
+pub fn empties(id: Int, origin: CityCode, destination: CityCode, departs_on: Int) -> Journey {
+  Journey { ..booking(id, 1, origin, destination, departs_on), kind: :shipment }
+}

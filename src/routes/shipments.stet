@@ -63,13 +63,28 @@ fn add_shipment(staff: Staff<Text>, edit tx: Tx, new: NewShipment) -> Created<Ad
     }
   }
 
-  check_no_shortage(edit tx, shipment, act.now)
+  check_not_blocked(edit tx, shipment, act.now)
   Created(added)
 }
 
-// This is asked again as a shipment leaves, since its city may have new bookings or fewer crates.
+// A new shipment may count on crates that earlier ones will bring, unless those are blocked.
+fn check_not_blocked(edit tx: Tx, shipment: Journey, now: Moment) {
+  nearby = fleets.around(edit tx, shipment.origin, now)
+  short = nearby.left_short_by(shipment)
+  if short.is_empty() or not nearby.awaits_shipment(shipment.origin) { return refuse_if_any(short) }
+
+  // It hangs on what other cities can spare, which takes the whole fleet to tell.
+  for blocked in fleets.whole(edit tx, now).blocked_shipments() {
+    if blocked.shipment_id == shipment.id { refuse_if_any(blocked.booking_ids) }
+  }
+}
+
+// A shipment that's leaving counts on no other that hasn't left, since that could yet be blocked.
 pub fn check_no_shortage(edit tx: Tx, shipment: Journey, now: Moment) {
-  short = fleets.around(edit tx, shipment.origin, now).left_short_by(shipment)
+  refuse_if_any(fleets.around(edit tx, shipment.origin, now).left_short_by(shipment))
+}
+
+fn refuse_if_any(short: [Int]) {
   if short.first() is some(first) {
     fail error.conflict("it would leave booking {first} without a crate", code: "shortage")
   }

@@ -1,6 +1,7 @@
 import keys
 import tasks
 import server/scenarios { Reply, TestClient }
+import ../core/plan { Plan }
 import ../scenes {
   add_city, add_crate, admin, assign, book, care, has_crate, lane_terms, record_arrival,
   record_departure, refusal, ship, skip_to, with_server,
@@ -88,5 +89,51 @@ test "shipments that are planned at once can't together take a crate that's need
     crate_ids = [3, 3, 3].map(size => add_crate(size, "SYD"))
     statuses = tasks.map_index(3, i => ship([[crate_ids[i]]]).status())
     expect statuses.sorted() == [201, 201, 409]
+  })
+}
+
+// Sydney has a booking on the 20th, and ships its one crate to London because Oslo is to send it
+// another.
+data Relay { sydney_crate: Int, oslo_crate: Int, inbound: Int, booking_id: Int }
+
+fn open_relay() -> Relay {
+  _ = (open_lane(), add_city("OSL"), admin().put("/lanes/OSL/SYD", lane_terms()))
+  (sydney_crate, oslo_crate) = (add_crate(3, "SYD"), add_crate(3, "OSL"))
+  inbound = ship([[oslo_crate]], "OSL", "SYD").int_at("id")
+  Relay { sydney_crate, oslo_crate, inbound, booking_id: book(3, "SYD", "LON", 20) }
+}
+
+fn blocked_ids() -> List<Int> {
+  json.decode<Plan>(admin().get("/plan").body).blocked_shipments.map(blocked => blocked.shipment_id)
+}
+
+test "a crate whose own shipment is blocked doesn't stand in, even if it has been assigned" {
+  is_assigned = each(false, true)
+  with_server(() => {
+    Relay { sydney_crate, oslo_crate, inbound, booking_id } = open_relay()
+    if is_assigned { expect assign(booking_id, oslo_crate).status() == 200 }
+    outbound = ship([[sydney_crate]]).int_at("id")
+    expect blocked_ids() == []
+
+    _ = book(3, "OSL", "LON", 20)
+    expect refusal(record_departure(admin(), outbound, [sydney_crate])) == "shortage"
+    expect refusal(record_departure(admin(), inbound, [oslo_crate])) == "shortage"
+    expect blocked_ids() == [inbound, outbound]
+
+    _ = admin().post("/journeys/{outbound}/cancellation", "")
+    expect refusal(ship([[sydney_crate]])) == "shortage"
+  })
+}
+
+test "a shipment waits for the one that brings its stand-in, which could yet be blocked" {
+  is_assigned = each(false, true)
+  with_server(() => {
+    Relay { sydney_crate, oslo_crate, inbound, booking_id } = open_relay()
+    if is_assigned { expect assign(booking_id, oslo_crate).status() == 200 }
+    expect refusal(ship([[sydney_crate]], departs_on: 1)) == "shortage"
+    outbound = ship([[sydney_crate]]).int_at("id")
+    expect refusal(record_departure(admin(), outbound, [sydney_crate])) == "shortage"
+    expect record_departure(admin(), inbound, [oslo_crate]).status() == 200
+    expect record_departure(admin(), outbound, [sydney_crate]).status() == 200
   })
 }
