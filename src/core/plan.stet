@@ -60,7 +60,8 @@ pub fn propose(fleet: Fleet, cities: Map<CityCode, City>, lanes: [Lane]) -> Plan
 
   gaps = find_gaps(outlook, cities)
   first_departure = (fleet.now + 1h).round_up(1h)
-  nests = nesting.pack(lanes, gaps.map(gap => gap.want), spares(outlook, cities), first_departure)
+  wants = gaps.map(gap => gap.want)
+  nests = nesting.pack(lanes, wants, spares(fleet, outlook, cities), first_departure)
 
   var tour_of = Map<Int, Size>(), filled = Set<Size>()
   for at, tour in outlook.tours {
@@ -128,7 +129,11 @@ fn Gap.new(bookings: [Journey], cities: Map<CityCode, City>, cents: Cents?, tour
 }
 
 // The crates that no booking in their own city needs.
-fn spares(outlook: Outlook, cities: Map<CityCode, City>) -> Map<CityCode, List<Supply>> {
+fn spares(
+  fleet: Fleet,
+  outlook: Outlook,
+  cities: Map<CityCode, City>,
+) -> Map<CityCode, List<Supply>> {
   var found = Map.of(cities.keys(), code => (code, List<Supply>()))
   for tour in outlook.tours {
     if tour.source is :owned(crate_id) and tour.proposed().is_empty() {
@@ -138,7 +143,40 @@ fn spares(outlook: Outlook, cities: Map<CityCode, City>) -> Map<CityCode, List<S
     }
   }
 
+  for code, edit idle in found {
+    if fleet.awaits_shipment(code) { hold_back(edit idle, fleet, outlook, code) }
+  }
+
   found
+}
+
+// The outlook supposes that every planned shipment leaves, and the shortage check doesn't. So this
+// removes the idle crates that the city would fall back on if none did.
+fn hold_back(edit idle: List<Supply>, fleet: Fleet, outlook: Outlook, city: Str) {
+  (sure, needs) = (fleet.sure_in(city, Set()), fleet.needs_in(city, Set()))
+  sure_ids = Set.of(sure.map(crate => crate.crate_id))
+  var served = Set<Int>()
+  for tour in outlook.tours {
+    if tour.source is :owned(id) and sure_ids.has(id) and tour.proposed().first() is some(first) {
+      served.add(first.id)
+    }
+  }
+
+  // The check has to pass both before the outlook's assignments are made, and after.
+  before = picked(sure, needs)
+  after = picked(
+    idle.filter(crate => sure_ids.has(crate.crate_id)),
+    needs.filter(booking => not served.has(booking.id)),
+  )
+  idle.retain(crate => if sure_ids.has(crate.crate_id) {
+    not before.has(crate.crate_id) and not after.has(crate.crate_id)
+  } else {
+    not needs.any(booking => cover.suits(crate, booking))
+  })
+}
+
+fn picked(supplies: [Supply], bookings: [Journey]) -> Set<Int> {
+  Set.of(cover.cover(supplies, bookings).filter_map(pick => supplies[try pick].crate_id))
 }
 
 // Nests that leave together on one lane.

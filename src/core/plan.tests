@@ -1,6 +1,7 @@
 import random
+import ./crate { Crate }
 import ./tracked { Tracked, track }
-import ./samples { booking, cities, city, clean_crate, day, fleet_of, lane }
+import ./samples { booking, cities, city, clean_crate, day, empties, fleet_of, lane }
 
 test "spare crates are shipped nested, a day before they have to be" {
   crates = [clean_crate(1, 2, "SYD"), clean_crate(2, 4, "SYD")]
@@ -35,6 +36,23 @@ test "where nothing is sold, a shipped crate serves one booking after another" {
   plan = propose(fleet_of([clean_crate(1, 3, "SYD")], bookings), no_shops, [lane("SYD", "LON")])
   expect plan.shipments.map(proposal => proposal.purchase_cents) == [none]
   expect plan.assignments.map(made => made.booking_id) == [7, 8] and plan.unserved == [6]
+}
+
+test "a crate stays as long as its city's booking hangs on a shipment that hasn't left" {
+  (at_home, abroad) = (booking(7, 3, "SYD", "OSL", 20), booking(8, 3, "LON", "OSL", 20))
+  var journeys: List<Journey> = [empties(50, "OSL", "SYD", 1)]
+  if each(false, true) { journeys.push(at_home) }
+  var crates: List<Tracked> = [
+    track(clean_crate(1, 3, "OSL"), journeys, day(0)),
+    track(clean_crate(2, 4, "SYD"), [], day(0)),
+  ]
+  lanes = [lane("SYD", "LON")]
+  expect propose(Fleet(day(0), crates, [at_home, abroad]), cities(), lanes).shipments == []
+
+  journeys[0].status = :underway
+  crates[0] = track(Crate { ..crates[0].crate, place: :on_journey(50) }, journeys, day(0))
+  plan = propose(Fleet(day(0), crates, [at_home, abroad]), cities(), lanes)
+  expect plan.shipments.map(proposal => proposal.shipment.nests) == [[[2]]]
 }
 
 expect propose(fleet_of([], []), Map(), []) == Plan {}
@@ -83,17 +101,25 @@ fn any_world(seed: u64) -> World {
     var crate = clean_crate(id, 1 + rng.below(6), home, rng.below(6) - 2)
     var journeys = List<Journey>()
     journeys.push(Journey { ..any_journey(edit rng, 100 + id, home, places), size: 1 })
-    match rng.below(8) {
+    match rng.below(10) {
       0 => crate.condition = :damaged
       1 => {
         journeys[0].status = :underway
         crate.place = :on_journey(100 + id)
       }
       2 => {}
+      3 => {
+        journeys[0].kind = :shipment
+        if rng.below(2) == 0 {
+          journeys.push(any_journey(edit rng, 300 + id, journeys[0].destination, places))
+        }
+      }
       else => journeys.clear()
     }
 
-    bookings.extend(journeys.filter(journey => journey.status is :planned))
+    bookings.extend(
+      journeys.filter(journey => journey.kind is :booking and journey.status is :planned)
+    )
     crates.push(track(crate, journeys, day(0)))
   }
 
@@ -191,6 +217,36 @@ test "no plan ships crates that their own city could have used" (seed: u64) {
     staying = free.filter(crate => not shipped.has(crate.crate_id))
     leaving = free.filter(crate => shipped.has(crate.crate_id))
     expect cover.left_short(staying, leaving, world.fleet.waiting_in(code)).is_empty()
+  }
+}
+
+test "each proposed shipment may leave, before the plan's assignments are made and after" (
+  seed: u64,
+) {
+  world = any_world(seed)
+  plan = propose(world.fleet, world.cities, world.lanes)
+  var crates = copy world.fleet.crates, shipments = List<Journey>()
+  for at, proposal in plan.shipments {
+    NewShipment { origin, destination, departs_at, nests } = proposal.shipment
+    shipment = Journey {
+      ..empties(1_000 + at, origin, destination, 0),
+      departs_at,
+      arrives_at: proposal.arrives_at,
+      cleaning_hours: city_of(world.cities, destination).cleaning_hours,
+    }
+
+    for crate_id in nests.flat_map(nest => nest) { crates[crate_id - 1].promise(shipment) }
+    shipments.push(shipment)
+  }
+
+  unassigned = Fleet(day(0), crates, world.fleet.waiting)
+  for made in plan.assignments {
+    move = world.fleet.waiting.first_where(move => move.id == made.booking_id)
+    crates[made.crate_id - 1].promise(move else panic("it's waiting"))
+  }
+
+  for fleet in [unassigned, Fleet(day(0), crates, world.fleet.waiting)] {
+    expect shipments.flat_map(shipment => fleet.left_short_by(shipment)) == []
   }
 }
 
