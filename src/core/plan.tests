@@ -220,10 +220,8 @@ test "no plan ships crates that their own city could have used" (seed: u64) {
   }
 }
 
-test "each proposed shipment may leave, before the plan's assignments are made and after" (
-  seed: u64,
-) {
-  world = any_world(seed)
+// They have to, both before the plan's assignments are made and after.
+fn expect_that_proposals_may_leave(world: World) {
   plan = propose(world.fleet, world.cities, world.lanes)
   var crates = copy world.fleet.crates, shipments = List<Journey>()
   for at, proposal in plan.shipments {
@@ -248,6 +246,14 @@ test "each proposed shipment may leave, before the plan's assignments are made a
   for fleet in [unassigned, Fleet(day(0), crates, world.fleet.waiting)] {
     expect shipments.flat_map(shipment => fleet.left_short_by(shipment)) == []
   }
+}
+
+test "each proposed shipment may leave" (seed: u64) {
+  expect_that_proposals_may_leave(any_world(seed))
+}
+
+test "proposed shipments may leave in the rare worlds that need each reason for holding back" {
+  expect_that_proposals_may_leave(any_world(each(199, 256, 601, 1_004_802_831_767_145_950)))
 }
 
 test "the generated worlds often call for nests, purchases and unserved bookings" {
