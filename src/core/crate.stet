@@ -90,6 +90,24 @@ pub fn Crate.receive(edit self, care: Care, now: Moment, cleaning: Duration) {
   claim if succeeds and @condition is :dirty { care is :repair and @ready_at >= now + cleaning }
   claim if old @condition == :retired { fails }
 
+  // Damage and retirement are recorded wherever the crate is, and work on it is done in a city.
+  claim if old @condition != :retired {
+    match care {
+      :damage => succeeds and @condition is :damaged
+      :retirement => succeeds and @condition is :retired
+      :cleaning => if old @condition == :dirty and @place is :in_city(_) {
+        succeeds and @condition is :clean and @ready_at == old @ready_at
+      } else {
+        fails
+      }
+      :repair => if old @condition == :damaged and @place is :in_city(_) {
+        succeeds and @condition is :dirty
+      } else {
+        fails
+      }
+    }
+  }
+
   if refusal_of_care(care, @condition, @place is :on_journey(_)) is some(refusal) { fail refusal }
   match care {
     :cleaning => @condition = :clean

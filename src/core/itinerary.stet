@@ -8,6 +8,9 @@ import ./network { CityCode, CrateSize }
 pub data Stop { city: CityCode, ready_at: Moment }
 
 pub fn stop_after(journey: Journey) -> Stop {
+  claim result.city == journey.destination
+  claim result.ready_at == journey.arrives_at + 1h * journey.cleaning_hours
+
   Stop { city: journey.destination, ready_at: journey.arrives_at + 1h * journey.cleaning_hours }
 }
 
@@ -33,6 +36,9 @@ pub fn Itinerary.new(size: CrateSize, take start: Stop) -> Itinerary { Itinerary
 
 // Where the crate is free for another journey. Moves are one way, so it isn't free any earlier.
 pub fn Itinerary.end(self) -> Stop {
+  claim if @journeys.is_empty() { result == @start }
+  claim if @journeys.size > 0 { result == stop_after(@journeys[@journeys.size - 1]) }
+
   if @journeys.last() is some(last) { stop_after(last) } else { @start }
 }
 

@@ -30,6 +30,10 @@ pub fn Journey.as_of(self, now: Moment) -> Journey {
   claim result == Journey { ..self, departs_at: result.departs_at, arrives_at: result.arrives_at }
   claim result.departs_at == if @status is :planned { max(@departs_at, now) } else { @departs_at }
   claim result.arrives_at >= @arrives_at
+  claim if @status is :planned {
+    result.arrives_at == @arrives_at + (result.departs_at - @departs_at)
+  }
+
   claim if @status is :underway { result.arrives_at == max(@arrives_at, now) }
 
   match @status {

@@ -19,10 +19,28 @@ pub type Tracked {
       @underway is some(journey) and journey.id == id and @itinerary.start == stop_after(journey)
   }
 
+spec fn can_take(tracked: Tracked, journey: Journey) -> Bool {
+  tracked.crate.condition is :clean | :dirty
+    and journey.size <= tracked.crate.size
+    and journey.origin == tracked.itinerary.end().city
+    and journey.departs_at >= tracked.itinerary.end().ready_at
+}
+
 // `journeys` are the crate's unfinished ones, in the order that they were promised. The first
 // promise that can't be kept is left out, and so is every later one.
 pub fn track(take crate: Crate, journeys: [Journey], now: Moment) -> Tracked {
   claim result.crate == old crate
+  claim if result.underway is some(underway) {
+    any journey in journeys { underway == journey.as_of(now) }
+  }
+
+  // It makes up no promise, and drops none before the first that the crate can't keep.
+  spec planned = journeys.filter(journey => journey.status is :planned)
+  claim result.itinerary.journeys.size <= planned.size
+  claim every i, kept in result.itinerary.journeys { kept == planned[i].as_of(now) }
+  claim if planned.get(result.itinerary.journeys.size) is some(dropped) {
+    not can_take(result, dropped.as_of(now))
+  }
 
   var tracked = match copy crate.place {
     :in_city(city) => {
@@ -38,8 +56,7 @@ pub fn track(take crate: Crate, journeys: [Journey], now: Moment) -> Tracked {
     }
   }
 
-  for journey in journeys {
-    if journey.status is not :planned { continue }
+  for journey in journeys.filter(journey => journey.status is :planned) {
     tracked.promise(journey.as_of(now)) catch _ { break }
   }
 
@@ -47,8 +64,10 @@ pub fn track(take crate: Crate, journeys: [Journey], now: Moment) -> Tracked {
 }
 
 pub fn Tracked.promise(edit self, journey: Journey) {
-  claim @crate == old @crate
+  claim succeeds == can_take(old self, journey)
+  claim @crate == old @crate and @underway == old @underway
   claim if succeeds { @itinerary.journeys == old @itinerary.journeys + [journey] }
+  claim if fails { self == old self }
 
   if @crate.unfitness() is some(refusal) { fail refusal }
   @itinerary.add(journey)
@@ -70,6 +89,13 @@ pub fn Tracked.departed(self, journey_id: Int, now: Moment) -> Crate {
   }
 
   claim if succeeds { result == Crate { ..@crate, place: :on_journey(journey_id) } }
+
+  // A fit crate may leave on its next journey, and on no other.
+  claim succeeds
+    == (@crate.place is :in_city(_)
+      and @crate.condition is :clean
+      and @crate.ready_at <= now
+      and @itinerary.journeys.first()?.id == journey_id)
 
   is_next = @itinerary.journeys.first() is some(next) and next.id == journey_id
   if @underway is not none or not is_next { fail Refusal.earlier_journey }
