@@ -12,7 +12,7 @@ pub fn suits(supply: Supply, booking: Journey) -> Bool {
 
 // A sharing has an entry for each booking, which is the position of its crate if it has one. Each
 // crate is big enough, ready in time, and used once.
-spec fn is_sharing(picks: [Size?], supplies: [Supply], bookings: [Journey]) -> Bool {
+pub spec fn is_sharing(picks: [Size?], supplies: [Supply], bookings: [Journey]) -> Bool {
   picks.size == bookings.size and every i in 0..picks.size {
     if picks[i] is some(at) {
       at < supplies.size
@@ -87,6 +87,11 @@ pub fn left_short(staying: [Supply], leaving: [Supply], bookings: [Journey]) -> 
     covered(cover(staying, bookings)) >= covered(cover(staying + leaving, bookings))
   }
 
+  // It only names a booking that the crates which stay don't cover.
+  claim every id in result {
+    any i in 0..bookings.size { bookings[i].id == id and cover(staying, bookings)[i] is none }
+  }
+
   (before, after) = (cover(staying + leaving, bookings), cover(staying, bookings))
   var short = List<Int>()
   for i, booking in bookings {
@@ -96,9 +101,9 @@ pub fn left_short(staying: [Supply], leaving: [Supply], bookings: [Journey]) -> 
   short
 }
 
-spec fn covered(picks: [Size?]) -> Int { picks.count(pick => pick is not none) }
+pub spec fn covered(picks: [Size?]) -> Int { picks.count(pick => pick is not none) }
 
-spec fn is_in_order(bookings: [Journey]) -> Bool {
+pub spec fn is_in_order(bookings: [Journey]) -> Bool {
   every j in 0..bookings.size {
     every i in 0..j { bookings[i].departs_at <= bookings[j].departs_at }
   }

@@ -1,23 +1,35 @@
 // Crates as they stand at one moment, and the bookings that are still waiting for one.
 import json { Json }
-import ./cover { Supply }
-import ./itinerary { Stop }
+import ./cover { Supply, covered, is_in_order, is_sharing }
+import ./itinerary { Stop, is_certain }
 import ./journey { Journey }
 import ./tracked { Tracked }
 
 pub type Fleet {
   pub readonly now: Moment,
   pub readonly crates: List<Tracked>,
-  pub readonly waiting: List<Journey>,  // In order of departure.
+  pub readonly waiting: List<Journey>,
+}
+  claim is_in_order(@waiting)
+
+spec fn has_crate(crates: [Tracked], booking: Journey) -> Bool {
+  any tracked in crates {
+    any journey in tracked.itinerary.journeys { journey.id == booking.id }
+  }
 }
 
 // `bookings` are planned, and may have crates or not.
 pub fn Fleet.new(now: Moment, take crates: List<Tracked>, bookings: [Journey]) -> Fleet {
-  var served = Set<Int>()
-  for tracked in crates {
-    for journey in tracked.itinerary.journeys { served.add(journey.id) }
-  }
+  claim result.now == now and result.crates == old crates
 
+  // Each booking with no crate is waiting, once, and no other is.
+  claim is_permutation(
+    result.waiting,
+    bookings.filter(booking => not has_crate(result.crates, booking)).map(it => it.as_of(now)),
+  )
+
+  served = Set.of(crates.flat_map(tracked => tracked.itinerary.journeys.map(journey => journey.id)))
+  prove every booking in bookings { served.has(booking.id) == has_crate(crates, booking) }
   waiting = bookings
     .filter(booking => not served.has(booking.id))
     .map(booking => booking.as_of(now))
@@ -44,8 +56,24 @@ pub fn Fleet.free_in(self, city: Str) -> List<Supply> {
     .map(tracked => supply_at(tracked, tracked.itinerary.end()))
 }
 
+spec fn stays(tracked: Tracked, city: Str, sent: Set<Int>) -> Bool {
+  tracked.crate.condition is :clean | :dirty
+    and tracked.itinerary.end().city == city
+    and every journey in tracked.itinerary.journeys { is_certain(journey, sent) }
+}
+
+spec fn at_its_end(tracked: Tracked) -> Supply {
+  Supply {
+    crate_id: tracked.crate.id,
+    size: tracked.crate.size,
+    ready_at: tracked.itinerary.end().ready_at,
+  }
+}
+
 // The free crates that the city can count on, if no planned shipment leaves but those in `sent`.
 pub fn Fleet.sure_in(self, city: Str, sent: Set<Int>) -> List<Supply> {
+  claim result == @crates.filter(tracked => stays(tracked, city, sent)).map(it => at_its_end(it))
+
   @crates
     .filter(tracked => is_free_in(tracked, city) and tracked.itinerary.in_doubt(sent).is_empty())
     .map(tracked => supply_at(tracked, tracked.itinerary.end()))
@@ -53,17 +81,37 @@ pub fn Fleet.sure_in(self, city: Str, sent: Set<Int>) -> List<Supply> {
 
 // The city's bookings that would then have no crate, in order of departure.
 pub fn Fleet.needs_in(self, city: Str, sent: Set<Int>) -> List<Journey> {
-  var needs = @waiting_in(city)
-  for tracked in @crates {
-    for journey in tracked.itinerary.in_doubt(sent) {
-      if journey.kind is :booking and journey.origin == city { needs.push(journey) }
-    }
-  }
+  claim is_in_order(result)
+  claim is_permutation(
+    result,
+    @waiting.filter(booking => booking.origin == city) + @crates.flat_map(
+      tracked => tracked.itinerary.in_doubt(sent).filter(it => is_need(it, city))
+    ),
+  )
 
-  needs.sorted_by(booking => (booking.departs_at, booking.id))
+  in_doubt = @crates.flat_map(tracked => {
+    tracked.itinerary.in_doubt(sent).filter(next => next.kind is :booking and next.origin == city)
+  })
+
+  (@waiting_in(city) + in_doubt).sorted_by(booking => (booking.departs_at, booking.id))
+}
+
+spec fn is_need(journey: Journey, city: Str) -> Bool {
+  journey.kind is not :shipment and journey.origin == city
 }
 
 fn Fleet.leaving_on(self, shipment_id: Int) -> List<Supply> {
+  claim result.size == @crates.count(tracked => tracked.is_promised_to(shipment_id))
+  claim every tracked in @crates {
+    if tracked.itinerary.stop_before(shipment_id) is some(stop) {
+      result.has(Supply {
+        crate_id: tracked.crate.id,
+        size: tracked.crate.size,
+        ready_at: stop.ready_at,
+      })
+    }
+  }
+
   @crates.filter_map(tracked => supply_at(tracked, try tracked.itinerary.stop_before(shipment_id)))
 }
 
@@ -71,13 +119,34 @@ fn Fleet.leaving_on(self, shipment_id: Int) -> List<Supply> {
 // `sent` are the other planned shipments that are taken to have left. A crate that's due to come
 // back later doesn't count as staying, but it does keep the bookings that it's promised to.
 pub fn Fleet.left_short_by(self, shipment: Journey, sent: Set<Int> = Set()) -> List<Int> {
-  var with_this = copy sent
-  with_this.add(shipment.id)
+  // If nobody is short, the crates that stay cover as many bookings as any sharing of them all.
+  spec staying = @sure_in(shipment.origin, sent)
+  spec leaving = @leaving_on(shipment.id)
+  spec needs = @needs_in(shipment.origin, including(sent, shipment.id))
+  claim every other: List<Size?> {
+    if result.is_empty() and is_sharing(other, staying + leaving, needs) {
+      covered(cover.cover(staying, needs)) >= covered(other)
+    }
+  } by {
+    cover.sparing_costs_nothing(staying, leaving, needs, other)
+  }
+
+  // And if they cover every booking, nobody is.
+  claim if every pick in cover.cover(staying, needs) { pick is not none } { result.is_empty() }
+
   cover.left_short(
     @sure_in(shipment.origin, sent),
     @leaving_on(shipment.id),
-    @needs_in(shipment.origin, with_this),
+    @needs_in(shipment.origin, including(sent, shipment.id)),
   )
+}
+
+fn including(ids: Set<Int>, added: Int) -> Set<Int> {
+  claim every id: Int { result.has(id) == (ids.has(id) or id == added) }
+
+  var more = copy ids
+  more.add(added)
+  more
 }
 
 // A planned shipment that can't leave when it's due, and the bookings that it would leave short.

@@ -43,18 +43,34 @@ pub fn Itinerary.end(self) -> Stop {
 }
 
 pub fn Itinerary.ends_in(self, city: Str) -> Bool {
+  claim result == (@end().city == city)
+
   if @journeys.last() is some(last) { last.destination == city } else { @start.city == city }
 }
 
 // Where the crate waits for the journey, or none if it isn't promised to it.
 pub fn Itinerary.stop_before(self, journey_id: Int) -> Stop? {
+  claim (result is none) == every journey in @journeys { journey.id != journey_id }
+  claim if @journeys.find_where(journey => journey.id == journey_id) is some(at) {
+    result == if at == 0 { @start } else { stop_after(@journeys[at - 1]) }
+  }
+
   at = try @journeys.find_where(journey => journey.id == journey_id)
   if at == 0 { @start } else { stop_after(@journeys[at - 1]) }
+}
+
+// No shortage can hold up a booking, or a shipment that has left.
+pub spec fn is_certain(journey: Journey, sent: Set<Int>) -> Bool {
+  journey.kind is :booking or sent.has(journey.id)
 }
 
 // A planned shipment is refused as it leaves if its own city needs the crate by then. So this
 // returns the first one that isn't taken to be `sent`, and all the journeys after it.
 pub fn Itinerary.in_doubt(self, sent: Set<Int>) -> [Journey] {
+  claim result.size <= @journeys.size and result == @journeys[@journeys.size - result.size..]
+  claim every journey in @journeys[..@journeys.size - result.size] { is_certain(journey, sent) }
+  claim if result.first() is some(first) { not is_certain(first, sent) }
+
   first = @journeys.find_where(journey => journey.kind is :shipment and not sent.has(journey.id))
   @journeys[(first else @journeys.size)..]
 }
