@@ -20,6 +20,32 @@ import ./routes/movements
 import ./routes/shipments
 import ./routes/stock
 import ./routes/planning
+import ./core/tracked { Tracked }
+import ./store/crates as stored_crates
+import ./store/journeys
+
+// A crate is only saved as traveling if it already was, or if `departed` has let it leave.
+claim before stored_crates.save(_, saved) inside db.change {
+  saved.place is :in_city(_)
+    or any stored_crates.find(_, _) returned found {
+      found.id == saved.id and found.place == saved.place
+    }
+    or any Tracked.departed(_, _, _) returned left { left == saved }
+}
+
+// No crate leaves on a shipment unless the shortage check has passed in the same transaction.
+claim before Tracked.departed(_, journey_id, now) inside db.change {
+  any journeys.find(_, id) returned found {
+    id == journey_id
+      and (found.kind is :booking or shipments.check_no_shortage(_, found, now) returned _)
+  }
+}
+
+// Whatever goes in a crate's history, other than its promises, is recorded by someone who works
+// where it happened.
+claim before stored_crates.record(_, _, event) inside db.change, overdue.run {
+  event.kind is :assignment | :release or access.Worker.check_works_in(_, event.city) returned _
+}
 
 fn add_routes(edit router: http.Router<Text>) {
   accounts.add_routes(edit router)

@@ -81,6 +81,12 @@ fn check_not_blocked(edit tx: Tx, shipment: Journey, now: Moment) {
 
 // A shipment that's leaving counts on no other that hasn't left, since that could yet be blocked.
 pub fn check_no_shortage(edit tx: Tx, shipment: Journey, now: Moment) {
+  claim if succeeds {
+    any fleets.around(_, city, at) returned nearby {
+      city == shipment.origin and at == now and nearby.left_short_by(shipment, Set()).is_empty()
+    }
+  }
+
   refuse_if_any(fleets.around(edit tx, shipment.origin, now).left_short_by(shipment))
 }
 
