@@ -124,6 +124,24 @@ pub Migrations is db.Schema {
           add check ((nest is null) = (freight_cents is null))
         """,
     ),
+    db.step("index_leg_by_nest", "create index leg_by_nest on leg (journey_id, nest)"),
+    // A nest's legs are in order of id, from the outermost inward.
+    db_rules.always(
+      "nested_crate_is_smaller",
+      "leg",
+      """
+        not exists (
+          select 1 from leg around join crate outer_crate on outer_crate.id = around.crate_id
+          where around.journey_id = leg.journey_id and around.nest = leg.nest and around.id < leg.id
+            and outer_crate.size <= (select size from crate where crate.id = leg.crate_id))
+        """,
+    ),
+    // Without this, a booking could have a second crate by calling it nested.
+    db_rules.always(
+      "only_empties_nest",
+      "leg",
+      "(nest is null) = (select kind = 'booking' from journey where journey.id = leg.journey_id)",
+    ),
   ]
 
   plain = access.plain_tables

@@ -7,6 +7,7 @@ import server/http { Created, SignedIn, Staff }
 import server/row
 import server/verbs { Verbs }
 import ../core/journey { Journey, Status }
+import ../core/nest { NestSizes }
 import ../core/network { CityCode, Lane }
 import ../core/plan { NewShipment }
 import ../core/tracked { Tracked }
@@ -41,21 +42,20 @@ fn add_shipment(staff: Staff<Text>, edit tx: Tx, new: NewShipment) -> Created<Ad
   }
 
   for nest, crate_ids in new.nests {
-    var outer_size: Int? = none
+    var sizes = NestSizes()
     for crate_id in crate_ids {
       tracked = unpacked.swap_remove(crate_id) else fail common.bad_field(
         "nests",
         "has {crate_id}, which isn't a crate or is listed twice",
       )
       size = tracked.crate.size
-      if outer_size is some(outer) and size >= outer {
+      if not sizes.put_inside(size) {
         fail error.conflict(
           "crate {crate_id} isn't smaller than the one around it",
           code: "does_not_nest",
         )
       }
 
-      outer_size = size
       promises.make(edit tx, tracked, shipment, act, Packing {
         nest,
         freight_cents: lane.freight(size),
