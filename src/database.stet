@@ -142,6 +142,34 @@ pub Migrations is db.Schema {
       "leg",
       "(nest is null) = (select kind = 'booking' from journey where journey.id = leg.journey_id)",
     ),
+    // A crate's legs are in order of id too, and each starts where the one before it ends.
+    db_rules.always(
+      "journey_starts_where_its_crate_is",
+      "crate",
+      """
+        not exists (
+          select 1 from leg join journey on journey.id = leg.journey_id
+          where leg.crate_id = crate.id and journey.status = 'planned'
+            and journey.origin is distinct from coalesce(
+              (select earlier.destination
+                from leg earlier_leg join journey earlier on earlier.id = earlier_leg.journey_id
+                where earlier_leg.crate_id = crate.id and earlier_leg.id < leg.id
+                  and earlier.status in ('planned', 'underway')
+                order by earlier_leg.id desc limit 1),
+              crate.city))
+        """,
+    ),
+    // So no nested crate is left behind in a city, or on a journey that has arrived.
+    db_rules.always(
+      "crate_travels_with_its_journey",
+      "crate",
+      """
+        not exists (
+          select 1 from leg join journey on journey.id = leg.journey_id
+          where leg.crate_id = crate.id
+            and (journey.status = 'underway') <> (journey.id is not distinct from crate.journey_id))
+        """,
+    ),
   ]
 
   plain = access.plain_tables
