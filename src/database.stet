@@ -170,6 +170,70 @@ pub Migrations is db.Schema {
             and (journey.status = 'underway') <> (journey.id is not distinct from crate.journey_id))
         """,
     ),
+    // Without this, the rules look for a crate's earlier legs among everyone's.
+    db.step(
+      "index_leg_by_crate_in_order",
+      "create index leg_by_crate_in_order on leg (crate_id, id); drop index leg_by_crate",
+    ),
+    // An overdue journey may be given a crate that wasn't ready when it was due, and a rule can't
+    // read the clock. Older legs get the time of this step, which is after they were promised.
+    db.step(
+      "add_promised_at",
+      "alter table leg add column promised_at timestamptz not null default now()",
+    ),
+    db.step(
+      "index_journey_by_destination",
+      "create index journey_by_destination on journey (destination)",
+    ),
+    db_rules.always(
+      "promised_crate_is_fit_and_ready",
+      "crate",
+      """
+        not exists (
+          select 1 from leg join journey on journey.id = leg.journey_id
+          where leg.crate_id = crate.id and journey.status = 'planned'
+            and (crate.condition not in ('clean', 'dirty')
+              or crate.ready_at > greatest(journey.departs_at, leg.promised_at)))
+        """,
+    ),
+    db_rules.always(
+      "cleaning_fits_between_journeys",
+      "crate",
+      """
+        not exists (
+          select 1 from leg
+            join journey on journey.id = leg.journey_id
+            join leg earlier_leg on earlier_leg.crate_id = crate.id
+            join journey earlier on earlier.id = earlier_leg.journey_id
+            join city on city.code = earlier.destination
+          where leg.crate_id = crate.id and earlier_leg.id < leg.id
+            and journey.status in ('planned', 'underway')
+            and earlier.status in ('planned', 'underway')
+            and journey.departs_at < earlier.arrives_at + city.cleaning_hours * interval '1 hour')
+        """,
+    ),
+    db_rules.on_update(
+      "crate_leaves_clean",
+      "crate",
+      """
+        new.journey_id is null or new.journey_id is not distinct from old.journey_id
+          or (old.condition = 'clean' and exists (
+            select 1 from journey where journey.id = new.journey_id
+              and journey.origin = old.city and journey.departs_at >= old.ready_at))
+        """,
+    ),
+    db_rules.on_update(
+      "crate_arrives_needing_cleaning",
+      "crate",
+      """
+        old.journey_id is null or new.journey_id is not null
+          or (new.condition <> 'clean' and exists (
+            select 1 from journey join city on city.code = journey.destination
+            where journey.id = old.journey_id and city.code = new.city
+              and new.ready_at >= journey.arrives_at + city.cleaning_hours * interval '1 hour'))
+        """,
+    ),
+    db_rules.on_update("cleaning_is_never_cut_short", "crate", "new.ready_at >= old.ready_at"),
   ]
 
   plain = access.plain_tables

@@ -3,8 +3,10 @@ import keys
 import sql
 import server/scenarios
 import server/test_db
+import ./main
 import ./scenes {
-  add_city, add_crate, admin, assign, book, lane_terms, record_departure, ship, with_server,
+  add_city, add_crate, admin, assign, book, lane_terms, march, record_arrival, record_departure,
+  ship, skip_to, with_server,
 }
 
 with scenarios, Keys, keys.KeyChecks = scenes.fake_keys()
@@ -79,5 +81,105 @@ test "a journey leaves and arrives with all of its crates" {
         ready_at = '2028-01-01' where id = 2
       """)
       .contains(rule)
+  })
+}
+
+test "a crate's promises leave time for cleaning, at the pace of the city where it lands" {
+  with_server(() => {
+    open_lane()
+    (crate_id, out, back) =
+      (add_crate(3, "SYD"), book(3, "SYD", "LON", 2), book(3, "LON", "SYD", 4))
+    _ = (assign(out, crate_id), assign(back, crate_id))
+    if each(false, true) {
+      expect record_departure(admin(), out, [crate_id]).status() == 200
+    }
+
+    rule = "cleaning_fits_between_journeys"
+    expect outcome("update city set cleaning_hours = 25 where code = 'LON'").contains(rule)
+    expect outcome("update city set cleaning_hours = 25 where code = 'SYD'") == "saved"
+    expect outcome("update journey set arrives_at = {march(3) + 1us} where id = {out}")
+      .contains(rule)
+    expect outcome("update journey set departs_at = {march(4) - 1us} where id = {back}")
+      .contains(rule)
+    expect outcome("update journey set departs_at = {march(4) + 1us} where id = {back}") == "saved"
+  })
+}
+
+test "a promised crate is usable, and ready in time" {
+  with_server(() => {
+    open_lane()
+    _ = assign(book(3, "SYD", "LON", 5), add_crate(3, "SYD"))
+    rule = "promised_crate_is_fit_and_ready"
+    expect outcome("update crate set condition = 'damaged'").contains(rule)
+    expect outcome("update crate set condition = 'retired'").contains(rule)
+    expect outcome("update crate set ready_at = {march(5) + 1us}").contains(rule)
+    expect outcome("update crate set condition = 'dirty', ready_at = {march(5)}") == "saved"
+    expect outcome("update journey set departs_at = {march(4)}").contains(rule)
+    expect outcome("update crate set ready_at = {march(4)}").contains("cleaning_is_never_cut_short")
+  })
+}
+
+test "an overdue booking can be given a crate that became ready after it was due" {
+  with_server(() => {
+    open_lane()
+    id = book(3, "SYD", "LON", 2)
+    skip_to(4)
+    expect assign(id, add_crate(3, "SYD")).status() == 200
+    expect record_departure(admin(), id, [1]).status() == 200
+  })
+}
+
+fn depart_at(at: Moment) -> Text {
+  outcome("""
+    with left_at as (update journey set status = 'underway', departs_at = {at})
+    update crate set city = null, journey_id = 1
+    """)
+}
+
+fn arrive_in(city: Str, condition: Str, ready_at: Moment) -> Text {
+  outcome("""
+    with landed as (update journey set status = 'arrived')
+    update crate set city = {city}, journey_id = null, condition = {condition}, ready_at = {ready_at}
+    """)
+}
+
+test "a crate leaves only when it's clean and ready, and arrives needing the full time again" {
+  with_server(() => {
+    open_lane()
+    _ = assign(book(3, "SYD", "LON", 5), add_crate(3, "SYD"))
+    expect outcome("update crate set condition = 'dirty', ready_at = {march(4)}") == "saved"
+    expect depart_at(march(5)).contains("crate_leaves_clean")
+    expect outcome("update crate set condition = 'clean'") == "saved"
+    expect depart_at(march(4) - 1us).contains("crate_leaves_clean")
+    expect depart_at(march(4)) == "saved"
+
+    rule = "crate_arrives_needing_cleaning"
+    expect arrive_in("LON", "clean", march(7)).contains(rule)
+    expect arrive_in("LON", "dirty", march(7) - 1us).contains(rule)
+    expect arrive_in("SYD", "dirty", march(7)).contains(rule)
+    expect arrive_in("LON", "dirty", march(7)) == "saved"
+  })
+}
+
+// A finished move, a nest that's traveling with a booking to follow, and an overdue booking whose
+// crate became ready after it was due.
+const first_release_rows: Sql = """
+  insert into city select code, code, 24, array[1, 2, 3, 4, 5, 6] from unnest('\{LON,SYD\}'::text[]) code;
+  insert into journey (kind, status, animal, size, origin, destination, departs_at, arrives_at) values
+    ('booking', 'arrived', 'Rex', 3, 'LON', 'SYD', '2027-02-01', '2027-02-02'),
+    ('shipment', 'underway', null, 1, 'SYD', 'LON', '2027-02-28', '2027-03-03'),
+    ('booking', 'planned', 'Rex', 3, 'LON', 'SYD', '2027-03-09', '2027-03-10'),
+    ('booking', 'planned', 'Rex', 3, 'LON', 'SYD', '2027-02-20', '2027-02-21');
+  insert into crate (size, condition, city, ready_at) values
+    (3, 'clean', 'SYD', '2027-02-04'), (2, 'clean', 'SYD', '2027-02-04'), (3, 'clean', 'LON', '2027-02-25');
+  insert into leg (journey_id, crate_id, nest, freight_cents) values
+    (1, 1, null, null), (2, 1, 0, 0), (2, 2, 0, 0), (3, 1, null, null), (4, 3, null, null);
+  update crate set city = null, journey_id = 2 where id < 3
+  """
+
+test "the rules accept what the first release saved" {
+  test_db.run(main.main, Migrations.steps[..11], inserts: [first_release_rows], () => {
+    expect record_arrival(admin(), 2).int_at("released.size") == 0
+    expect record_departure(admin(), 4, [3]).status() == 200
   })
 }

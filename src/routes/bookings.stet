@@ -95,6 +95,8 @@ fn planned_booking(edit tx: Tx, id: Int) -> Journey {
 }
 
 fn change_booking(staff: Staff<Text>, edit tx: Tx, id: Int, patch: http.Patch<Terms>) -> Released {
+  // The clock is read first, so that a new departure is never already overdue as it's settled.
+  act = common.act_of_coordinator(staff)
   _ = planned_booking(edit tx, id)
   before = row.required(tx.one<Terms>("select * from {bookings()} booking where id = {id}"))
   terms = patch.applied_to(before)
@@ -107,8 +109,7 @@ fn change_booking(staff: Staff<Text>, edit tx: Tx, id: Int, patch: http.Patch<Te
     where id = {id}
     """)
 
-  crate_ids = journeys.crate_ids(edit tx, id)
-  Released { released: promises.settle(edit tx, crate_ids, common.act_of_coordinator(staff)) }
+  Released { released: promises.settle(edit tx, journeys.crate_ids(edit tx, id), act) }
 }
 
 data Assignment is Json { crate_id: Int }

@@ -94,8 +94,8 @@ pub fn make(
   crate_id = tracked.crate.id
   tracked.promise(journey.as_of(act.now)) catch e { fail crates.refused(crate_id, e) }
   tx.execute("""
-    insert into leg (crate_id, journey_id, nest, freight_cents)
-    values ({crate_id}, {journey.id}, {packing?.nest}, {packing?.freight_cents})
+    insert into leg (crate_id, journey_id, nest, freight_cents, promised_at)
+    values ({crate_id}, {journey.id}, {packing?.nest}, {packing?.freight_cents}, {act.now})
     """)
   event = Event { kind: :assignment, account_id: act.account_id, journey_id: journey.id }
   crates.record(edit tx, crate_id, event)
