@@ -7,15 +7,33 @@ import server/scenarios { Reply, becomes_true, move_clock }
 import server/test_db
 import ./core/plan { Plan }
 import ./scenes {
-  add_city, add_crate, admin, assign, book, care, lane_terms, march, record_arrival,
+  add_city, add_crate, admin, assign, book, care, city_terms, lane_terms, march, record_arrival,
   record_departure, ship, with_server,
 }
+import ./shortage_model { Seen, checked_departure, checked_shipment }
 
 with scenarios, Keys, keys.KeyChecks = scenes.fake_keys()
 
 fn open_two_cities() {
   _ = (add_city("SYD"), add_city("LON"))
   _ = (admin().put("/lanes/SYD/LON", lane_terms()), admin().put("/lanes/LON/SYD", lane_terms()))
+}
+
+const codes: [Str; 3] = ["SYD", "LON", "OSL"]
+
+// Each has a lane to the others, and takes its own time for cleaning.
+fn open_three_cities() {
+  for i, code in codes {
+    expect admin().put("/cities/{code}", city_terms([7, 55, 30][i])).status() == 200
+  }
+
+  for origin in codes {
+    for destination in codes {
+      if origin != destination {
+        _ = admin().put("/lanes/{origin}/{destination}", lane_terms())
+      }
+    }
+  }
 }
 
 fn ids(query: Sql) -> List<Int> {
@@ -54,19 +72,43 @@ fn follow_plan() {
   }
 }
 
-fn crates_of(journey_id: Int) -> List<Int> {
-  test_db.rows("select journey_id, crate_id from leg")
-    .filter(row => row[0] == "{journey_id}")
-    .map(row => row[1]?.to_int() else panic("it's an id"))
+fn another_city(edit rng: random.Rng, city: Str) -> Str {
+  codes.filter(code => code != city)[rng.below(2)]
 }
 
-fn any_call(edit rng: random.Rng, today: Int) -> Reply {
+// Tries to ship one or two crates, from where they are or where they're going.
+fn any_shipment(edit rng: random.Rng, today: Int, edit seen: Set<Seen>) -> Reply {
+  origin = codes[rng.below(3)]
+  var crate_ids = test_db.rows("""
+    select id, coalesce(
+      (select destination from leg join journey on journey.id = leg.journey_id
+        where crate_id = crate.id and status in ('planned', 'underway') order by leg.id desc limit 1),
+      city)
+    from crate order by id
+    """)
+    .filter(row => row[1] == origin)
+    .map(row => row[0]?.to_int() else panic("it's an id"))
+  rng.shuffle(edit crate_ids)
+  if crate_ids.is_empty() { crate_ids.push(1) }
+  var nests: List<List<Int>> = [[crate_ids[0]]]
+  if crate_ids.get(1) is some(second) {
+    match rng.below(4) {
+      0 => nests[0].push(second)
+      1 => nests.push([second])
+      else => {}
+    }
+  }
+
+  checked_shipment(nests, origin, another_city(edit rng, origin), today + rng.below(4), edit seen)
+}
+
+fn any_call(edit rng: random.Rng, today: Int, edit seen: Set<Seen>) -> Reply {
   crate_id = 1 + rng.below(8)
   planned = rng.choice(
     ids("select id from journey where status = 'planned' order by departs_at, id limit 3")
   ) else 0
   underway = rng.choice(ids("select id from journey where status = 'underway' order by id")) else 0
-  match rng.below(12) {
+  match rng.below(14) {
     0 => assign(planned, crate_id)
     1 => care(admin(), crate_id, ["damage", "repair"][rng.below(2)])
     2 | 3 => care(admin(), crate_id, "cleaning")
@@ -77,7 +119,9 @@ fn any_call(edit rng: random.Rng, today: Int) -> Reply {
       json.object().put("arrives_at", march(today + 6)).finish(),
     )
     7 | 8 => record_arrival(admin(), underway)
-    else => record_departure(admin(), planned, crates_of(planned))
+    9 => admin().put("/cities/{codes[rng.below(3)]}", city_terms(1 + rng.below(100)))
+    10 => any_shipment(edit rng, today, edit seen)
+    else => checked_departure(planned, edit seen)
   }
 }
 
@@ -85,14 +129,15 @@ test "whatever is recorded, stored promises can be kept and the plan can be foll
   set_time_limit(120s)
   var rng = random.new(each(1, 2, 3))
   with_server(() => {
-    open_two_cities()
+    var seen = Set<Seen>()
+    open_three_cities()
     for _ in 0..8 { _ = add_crate(1 + rng.below(6), "SYD") }
     for today in 1..=12 {
-      (origin, destination) = if rng.below(3) == 0 { ("SYD", "LON") } else { ("LON", "SYD") }
-      _ = book(1 + rng.below(4), origin, destination, today + 1 + rng.below(8))
+      origin = codes[[0, 0, 1, 1, 1, 2][rng.below(6)]]
+      _ = book(1 + rng.below(4), origin, another_city(edit rng, origin), today + 1 + rng.below(8))
       follow_plan()
-      for _ in 0..5 {
-        expect any_call(edit rng, today).status() is 200 | 404 | 409
+      for _ in 0..6 {
+        expect any_call(edit rng, today, edit seen).status() is 200 | 201 | 404 | 409
         expect bad_promises() == []
       }
 
@@ -101,6 +146,56 @@ test "whatever is recorded, stored promises can be kept and the plan can be foll
     }
 
     expect not ids("select id from journey where status = 'arrived'").is_empty()
+  })
+}
+
+// Crates are scarce, and several shipments are planned at a time, so that they depend on each
+// other.
+fn ship_by_hand(seed: u64, edit seen: Set<Seen>) {
+  var rng = random.new(seed)
+  open_three_cities()
+  for i in 0..8 { _ = add_crate(2 + rng.below(3), codes[i % 3]) }
+  for today in 1..=15 {
+    for _ in 0..3 {
+      expect any_shipment(edit rng, today, edit seen).status() is 201 | 409
+    }
+
+    origin = codes[rng.below(3)]
+    id = book(1 + rng.below(3), origin, another_city(edit rng, origin), today + 2 + rng.below(9))
+    for _ in 0..2 { expect assign(id, 1 + rng.below(8)).status() is 200 | 409 }
+
+    var due = ids("""
+      select id from journey where status = 'planned' and departs_at < now() + '1 day' order by id
+      """)
+    rng.shuffle(edit due)
+    for journey_id in due {
+      if checked_departure(journey_id, edit seen).status() != 200 and rng.below(2) == 0 {
+        _ = admin().post("/journeys/{journey_id}/cancellation", "")
+      }
+    }
+
+    for landed in ids(
+      "select id from journey where status = 'underway' and arrives_at < now() order by id"
+    ) {
+      expect record_arrival(admin(), landed).status() == 200
+    }
+
+    for crate_id in ids("select id from crate where condition = 'dirty' order by id") {
+      expect care(admin(), crate_id, "cleaning").status() == 200
+    }
+
+    expect bad_promises() == [] and admin().get("/stock").int_at("total") == 8
+    move_clock(24h)
+  }
+}
+
+test "a shipment is refused just when a plain model says that its city would be short" {
+  set_time_limit(120s)
+  seed: u64 = each(2, 15, 19, 27)  // With each of these, it meets every case.
+  with_server(() => {
+    var seen = Set<Seen>()
+    ship_by_hand(seed, edit seen)
+    expect Seen.all.filter(case => not seen.has(case)) == []
   })
 }
 
