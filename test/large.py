@@ -42,7 +42,7 @@ def call(name, method, path, body=None):
     began = time.monotonic()
     try:
         with urllib.request.urlopen(request, timeout=90) as reply:
-            answer = json.load(reply)
+            answer = None if reply.status == 204 else json.load(reply)
     except urllib.error.HTTPError as refusal:
         raise AssertionError(f"{method} {path}: {refusal.code} {refusal.read()}")
     slowest[name] = max(slowest.get(name, 0), time.monotonic() - began)
@@ -99,6 +99,32 @@ def empty_a_warehouse():
     send_and_receive(call("shipment", "POST", "/shipments", shipment)["id"], nests)
 
 
+def relay_a_crate():
+    """Ships a city's one crate, because another is coming. Planning that reads the whole fleet."""
+    def in_days(days):
+        return time.strftime("%Y-%m-%dT%H:%M:%SZ", time.gmtime(time.time() + days * 86400))
+
+    for code in ["AAA", "BBB"]:
+        terms = {"name": code, "cleaning_hours": 24, "crate_cents": [None] * 6}
+        call("city", "PUT", f"/cities/{code}", terms)
+    move = {"origin": "BBB", "destination": "C0", "departs_at": in_days(9), "arrives_at": in_days(10)}
+    call("booking", "POST", "/bookings", {"animal": "Rex", "size": 3, **move})
+
+    planned = []
+    for origin, destination in [("AAA", "BBB"), ("BBB", "C0")]:
+        lane = {"transit_hours": 24, "freight_cents": [1] * 6}
+        call("lane", "PUT", f"/lanes/{origin}/{destination}", lane)
+        crate_id = call("crate", "POST", "/crates", {"size": 3, "city": origin, "is_clean": True})["id"]
+        shipment = {"origin": origin, "destination": destination, "departs_at": in_days(1)}
+        added = call("relay", "POST", "/shipments", {**shipment, "nests": [[crate_id]]})
+        planned.append((added["id"], crate_id))
+    for shipment_id, crate_id in planned:
+        call("departure", "POST", f"/journeys/{shipment_id}/departure", {"crate_ids": [crate_id]})
+
+    # The database checks every crate that has been bound for the city.
+    call("city", "PUT", "/cities/C99", {**terms, "name": "City 99", "cleaning_hours": 48})
+
+
 server = subprocess.Popen([os.environ["PROGRAM"]], env={**os.environ, "ADMIN_TOKEN": TOKEN})
 try:
     wait_until_up()
@@ -106,6 +132,7 @@ try:
     subprocess.run(psql, input=FLEET.encode(), stdout=subprocess.DEVNULL, check=True)
     follow_the_plan()
     empty_a_warehouse()
+    relay_a_crate()
     for name, seconds in slowest.items():
         print(f"{name}: {seconds:.2f} s at most")
 finally:

@@ -1,6 +1,7 @@
 import keys
+import tasks
 import server/scenarios { anonymous }
-import ../scenes { add_city, add_crate, admin, assign, book, city_terms, with_server }
+import ../scenes { add_city, add_crate, admin, assign, book, city_terms, has_crate, with_server }
 
 with scenarios, Keys, keys.KeyChecks = scenes.fake_keys()
 
@@ -41,5 +42,20 @@ test "slower cleaning releases a booking that it leaves no time for" {
     slower = city_terms(cleaning_hours: 25)
     expect admin().put("/cities/LON", slower).int_at("released.size") == 0
     expect admin().put("/cities/SYD", slower).int_at("released.0.journey_id") == back
+  })
+}
+
+test "an assignment that races with slower cleaning is refused or released" {
+  with_server(() => {
+    _ = (add_city("LON"), add_city("SYD"))
+    (crate_id, out, back) =
+      (add_crate(3, "LON"), book(3, "LON", "SYD", 2), book(3, "SYD", "LON", 4))
+    _ = assign(out, crate_id)
+    replies = simulate(only: [], () => tasks.map_index(2, i => {
+      if i == 0 { assign(back, crate_id) } else { admin().put("/cities/SYD", city_terms(25)) }
+    }))
+
+    expect (replies[0].status(), replies[1].int_at("released.size")) is (200, 1) | (409, 0)
+    expect has_crate(out) and not has_crate(back)
   })
 }

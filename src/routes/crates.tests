@@ -1,6 +1,8 @@
 import keys
 import server/scenarios
-import ../scenes { add_city, add_crate, admin, care, refusal, with_server }
+import ../scenes {
+  add_city, add_crate, admin, assign, book, care, city_terms, refusal, with_server,
+}
 
 with scenarios, Keys, keys.KeyChecks = scenes.fake_keys()
 
@@ -32,5 +34,21 @@ test "an agent can't add or touch another city's crates" {
     }
 
     expect care(admin(), id, "retirement").status() == 200
+  })
+}
+
+test "a crate that's registered dirty, or repaired, needs its own city's time for cleaning" {
+  is_repaired = each(false, true)
+  with_server(() => {
+    _ = (add_city("LON"), add_city("SYD"), admin().put("/cities/LON", city_terms(72)))
+    body = json.object().put("size", 3).put("city", "LON").put("is_clean", is_repaired).finish()
+    id = admin().post("/crates", body).int_at("id")
+    if is_repaired {
+      _ = (care(admin(), id, "damage"), care(admin(), id, "repair"))
+    }
+
+    expect care(admin(), id, "cleaning").status() == 200
+    expect refusal(assign(book(3, "LON", "SYD", 3), id)) == "not_ready"
+    expect assign(book(3, "LON", "SYD", 4), id).status() == 200
   })
 }

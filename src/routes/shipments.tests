@@ -83,6 +83,18 @@ test "a shipment that would leave its city short is refused, when it's planned a
   })
 }
 
+test "a dirty crate stands in for a shipped one if there's time to clean it" {
+  with_server(() => {
+    (sydney, _) = open_lane()
+    (clean, _) = (add_crate(3, "SYD"), book(3, "SYD", "LON", 2))
+    _ = sydney.post("/crates", `{"size":3,"city":"SYD","is_clean":false}`)
+    soon = book(3, "SYD", "LON", 1)
+    expect refusal(ship([[clean]])) == "shortage"
+    _ = admin().post("/journeys/{soon}/cancellation", "")
+    expect record_departure(sydney, ship([[clean]]).int_at("id"), [clean]).status() == 200
+  })
+}
+
 test "shipments that are planned at once can't together take a crate that's needed" {
   with_server(() => {
     _ = (open_lane(), book(3, "SYD", "LON", 20))
