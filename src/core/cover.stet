@@ -92,7 +92,10 @@ pub fn left_short(staying: [Supply], leaving: [Supply], bookings: [Journey]) -> 
     any i in 0..bookings.size { bookings[i].id == id and cover(staying, bookings)[i] is none }
   }
 
-  (before, after) = (cover(staying + leaving, bookings), cover(staying, bookings))
+  (together, after) = (staying + leaving, cover(staying, bookings))
+  if after.all(pick => pick is not none) { return [] }
+
+  before = cover(together, bookings)
   var short = List<Int>()
   for i, booking in bookings {
     if before[i] is not none and after[i] is none { short.push(booking.id) }

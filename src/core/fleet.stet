@@ -3,6 +3,7 @@ import json { Json }
 import ./cover { Supply, covered, is_in_order, is_sharing }
 import ./itinerary { Stop, is_certain }
 import ./journey { Journey }
+import ./network { CityCode }
 import ./tracked { Tracked }
 
 pub type Fleet {
@@ -152,16 +153,49 @@ fn including(ids: Set<Int>, added: Int) -> Set<Int> {
 // A planned shipment that can't leave when it's due, and the bookings that it would leave short.
 pub data Blocked is Json { shipment_id: Int, booking_ids: List<Int> }
 
-// Sends the planned shipments in order of departure, so that each counts only on those before it.
 pub fn Fleet.blocked_shipments(self) -> List<Blocked> {
-  var planned = Map<Int, Journey>(), sent = Set<Int>(), found = List<Blocked>()
+  @blocked_among(@planned_shipments()).sorted_by(blocked => blocked.shipment_id)
+}
+
+// Returns the bookings that `blocked_shipments` would list for this one, and skips the shipments
+// that have no bearing on it.
+pub fn Fleet.left_short_when_due(self, shipment: Journey) -> List<Int> {
+  var chain = List<Journey>(), origins = Set<CityCode>()
+  for planned in reverse @planned_shipments() {
+    if planned.id == shipment.id or @may_supply(planned.id, origins) {
+      chain.push(planned)
+      origins.add(planned.origin)
+    }
+  }
+
+  @blocked_among(chain.reversed())
+    .filter(blocked => blocked.shipment_id == shipment.id)
+    .flat_map(blocked => blocked.booking_ids)
+}
+
+fn Fleet.may_supply(self, shipment_id: Int, cities: Set<CityCode>) -> Bool {
+  @crates.any(tracked => {
+    tracked.is_promised_to(shipment_id)
+      and tracked.itinerary.journeys.any(journey => cities.has(journey.destination))
+  })
+}
+
+// In order of departure.
+fn Fleet.planned_shipments(self) -> List<Journey> {
+  var planned = Map<Int, Journey>()
   for tracked in @crates {
     for journey in tracked.itinerary.journeys {
       if journey.kind is :shipment { planned[journey.id] = journey }
     }
   }
 
-  for shipment in planned.values().sorted_by(shipment => (shipment.departs_at, shipment.id)) {
+  planned.values().sorted_by(shipment => (shipment.departs_at, shipment.id))
+}
+
+// Sends the shipments in turn, so that each counts only on those that could leave before it.
+fn Fleet.blocked_among(self, shipments: [Journey]) -> List<Blocked> {
+  var sent = Set<Int>(), found = List<Blocked>()
+  for shipment in shipments {
     booking_ids = @left_short_by(shipment, sent)
     if not booking_ids.is_empty() {
       found.push(Blocked { shipment_id: shipment.id, booking_ids })
@@ -170,7 +204,7 @@ pub fn Fleet.blocked_shipments(self) -> List<Blocked> {
     }
   }
 
-  found.sorted_by(blocked => blocked.shipment_id)
+  found
 }
 
 // A shipment leaves whole, so one crate that's stuck elsewhere holds up the rest.

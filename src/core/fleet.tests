@@ -1,3 +1,4 @@
+import random
 import ./crate { Crate }
 import ./samples { booking, clean_crate, day, empties }
 import ./tracked { track }
@@ -76,4 +77,37 @@ test "a stand-in doesn't count if its shipment has to wait for a blocked one" {
   bookings = [booking(7, 3, "SYD", "LON", 20), booking(8, 1, "LON", "OSL", 20)]
   expect Fleet(day(0), crates, bookings[..1]).blocked_shipments() == []
   expect Fleet(day(0), crates, bookings).blocked_shipments().map(it => it.shipment_id) == [40, 42]
+}
+
+// Up to six shipments between three cities, which take crates in relays, and a few bookings.
+fn any_relays(seed: u64) -> Fleet {
+  var rng = random.new(seed), bookings = List<Journey>()
+  codes = samples.cities().keys()
+  var crates = List.filled_by(7, id => track(clean_crate(id, 3, codes[id % 3]), [], day(0)))
+  for id in 0..6 {
+    from = rng.below(3)
+    planned = empties(id, codes[from], codes[(from + 1 + rng.below(2)) % 3], rng.below(9))
+    for edit tracked in crates {
+      if rng.below(2) == 0 {
+        tracked.promise(planned) catch _ {}
+      }
+    }
+
+    if rng.below(2) == 0 {
+      bookings.push(booking(10 + id, 3, planned.origin, planned.destination, 20))
+    }
+  }
+
+  Fleet(day(0), crates, bookings)
+}
+
+test "a shipment is blocked or not, whether it's asked about alone or with all the others" (
+  seed: u64,
+) {
+  fleet = any_relays(seed)
+  blocked = fleet.blocked_shipments()
+  for planned in fleet.planned_shipments() {
+    listed = blocked.filter(it => it.shipment_id == planned.id).flat_map(it => it.booking_ids)
+    expect fleet.left_short_when_due(planned) == listed
+  }
 }

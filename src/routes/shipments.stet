@@ -74,9 +74,7 @@ fn check_not_blocked(edit tx: Tx, shipment: Journey, now: Moment) {
   if short.is_empty() or not nearby.awaits_shipment(shipment.origin) { return refuse_if_any(short) }
 
   // It hangs on what other cities can spare, which takes the whole fleet to tell.
-  for blocked in fleets.whole(edit tx, now).blocked_shipments() {
-    if blocked.shipment_id == shipment.id { refuse_if_any(blocked.booking_ids) }
-  }
+  refuse_if_any(fleets.whole(edit tx, now).left_short_when_due(shipment))
 }
 
 // A shipment that's leaving counts on no other that hasn't left, since that could yet be blocked.
