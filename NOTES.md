@@ -2,6 +2,7 @@
 
 ## Open questions about the spec
 - **What is a shortage?** Taken to be an upcoming booking that the city's own crates, there or on their way, could have covered, and no longer can. It counts however far off the booking is, and even if the city sells crates.
+- **Which crates on their way may a city count on?** Taken to be those that are traveling, or that a planned booking will bring, but not those on a shipment that hasn't left. So if that booking is canceled after the city has shipped its own crate, the city is short, as it would be after damage.
 - **How do crates nest?** Taken to be like dolls: a crate holds one other directly, of any smaller size, and a nest pays the freight of its outermost crate.
 - **How long does buying take?** Taken to be no time: a crate that a city sells is on the shelf.
 
@@ -12,6 +13,7 @@
 4. Every crate, nested or not, is counted individually, in exactly one place.
 5. A crate is never promised to two journeys that it can't both make.
 6. An agent records only what happens in their own city.
+7. A nested crate is smaller than each one around it.
 
 ## Other rules that a user would notice
 - Every arrival is followed by cleaning, even for an empty crate, and so is a repair. No crate leaves, even empty, until its cleaning is recorded and the city's `cleaning_hours` have passed. Recording it early doesn't shorten that time.

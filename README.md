@@ -68,13 +68,29 @@ When damage, a delay or a change means that a crate can't make a journey, it's t
 ## What's proved, and what's tested
 Proved, about the code in src/core:
 - In any crate's itinerary, assigned or proposed, the crate is big enough for each animal. Each journey leaves from where the crate will be, after the time for cleaning, so no two overlap. A damaged or retired crate keeps no assignments.
-- A crate departs only if it's recorded as clean, its time for cleaning is over, and it's big enough and in that city. It never arrives clean.
-- If the shortage check passes, the crates that stay can cover as many of the city's bookings as any sharing of all its crates could. Gathering those crates and bookings in order is only tested, and so is that the check refuses no more than it has to.
+- A promise that meets those rules is accepted. When a crate's promises are looked at again, it keeps them all, up to the first that doesn't.
+- A crate may depart exactly when it's in the city, the journey is its next, it's recorded as clean, and its time for cleaning is over. It never arrives clean.
+- A crate goes in a nest exactly when it's smaller than all those around it. That's the check on a posted shipment. The planner's nests are only tested.
+- If the shortage check passes, the crates that stay can cover as many of the city's bookings as any sharing of those and the shipped ones could. That includes picking out, from the crates and bookings that were loaded, which crates stay, which leave, and which bookings need one. It passes whenever its own sharing of the crates that stay covers every booking.
 
-The database checks on every write that each crate is in one city or on one journey, that a booking has at most one crate, and that it's big enough.
+Proved, about every route:
+- A crate is only saved as having left if the rule for departures allowed it. For a shipment, the shortage check has passed in the same transaction, counting on no shipment that hasn't left.
+- A registration, care, a departure or an arrival only goes in a crate's history once an agent of that city, or a coordinator, has been admitted in the same transaction.
+
+These proofs stop at SQL. They follow which functions are called, and not what a statement loads or saves, or who signed in.
+
+Checked by the database at each commit, whoever writes:
+- Each crate is in one city or on one journey, and it's on a journey exactly while that's underway. A booking has at most one crate, which is big enough.
+- A nested crate is smaller than each one around it.
+- A promised crate is usable, and will be where the journey starts, with time for cleaning. This goes by the recorded times, so releasing a promise that only the clock has broken is only tested.
+- A crate leaves only when it's clean and its time for cleaning is over. It arrives needing that city's full time, which nothing can shorten.
+
+The database has no rule about shortages.
 
 Only tested:
-- That the routes apply those rules and save the results, with callers racing, crashes and lost replies, and who may call what.
-- That nests fit, and the stock, projection and dependencies.
-- The planner, against a plain model on generated fleets: a plan can be carried out, takes no crate that its own city needs, and costs more than buying only if it serves more bookings.
-- Size. With 100 cities, 20,000 crates and 10,000 bookings, each request took under a second (test/large.py). With all of those crates in one city, the plan took 7 s.
+- That the shortage check loads the right crates and bookings, and refuses no more than it has to. Random calls to the whole server are judged by a plain model that reads the tables itself.
+- The check as a shipment is planned, and the plan's `blocked_shipments`.
+- That the routes accept valid requests and save the results, with callers racing, crashes and lost replies. Who may call what, apart from the above. The time for cleaning that a newly registered or repaired crate is given.
+- The stock, projection and dependencies.
+- The planner, against a plain model on generated fleets: a plan can be carried out, its shipments pass the shortage check, and it costs more than buying only if it serves more bookings.
+- Size. With 100 cities, 20,000 crates and 10,000 bookings, each request took under a second, except that 2,000 crates took up to 2 s to plan, send or receive as one shipment (test/large.py). With all of the crates in the city that has a fifth of the bookings, and 100 shipments planned from it, the plan took 15 s.
