@@ -1,6 +1,7 @@
 import keys
-import server/scenarios { anonymous }
-import ../scenes { add_city, admin, city_terms, with_server }
+import tasks
+import server/scenarios { anonymous, wait }
+import ../scenes { add_city, admin, city_terms, with_server, with_token }
 
 with scenarios, Keys, keys.KeyChecks = scenes.fake_keys()
 
@@ -24,6 +25,23 @@ test "a token stops working once it's replaced or revoked" {
     expect london.get("/cities").status() == 401 and sydney.get("/cities").status() == 200
     expect admin().delete("/accounts/3/token").status() == 204
     expect sydney.get("/cities").status() == 401
+  })
+}
+
+test "a coordinator who is revoked partway through a request can't issue themselves a new token" {
+  with_server(() => {
+    id = admin().post("/accounts", `{"name":"Eve","role":"coordinator"}`).int_at("id")
+    eve = with_token("Eve", admin().post("/accounts/{id}/token", "").text_at("token"))
+    statuses = tasks.map_index(2, i => {
+      if i == 0 {
+        return eve.with_slow_body(2s).post("/accounts/{id}/token", `{ }`).status()
+      }
+
+      wait(1s)
+      admin().delete("/accounts/{id}/token").status()
+    })
+
+    expect statuses == [401, 204]
   })
 }
 
