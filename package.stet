@@ -6,4 +6,5 @@ limits src/main.stet
   may connect to $DATABASE_URL
 
   only src/access may use server/tables
+  only src/access may use http.SignedIn.admit, http.Staff.admit, http.Anyone.admit
   nobody may use db.unchecked

@@ -1,0 +1,77 @@
+// Who may call each route.
+import keys
+import tasks
+import server/scenarios { TestClient, anonymous, wait }
+import ./scenes { add_city, admin, with_server, with_token }
+
+with scenarios, Keys, keys.KeyChecks = scenes.fake_keys()
+
+const for_coordinators: List<Text> = [
+  "GET /accounts",
+  "POST /accounts",
+  "POST /accounts/1/token",
+  "DELETE /accounts/1/token",
+  "PUT /cities/LON",
+  "PUT /lanes/SYD/LON",
+  "DELETE /lanes/SYD/LON",
+  "POST /bookings",
+  "PATCH /bookings/1",
+  "PUT /bookings/1/crate",
+  "DELETE /bookings/1/crate",
+  "POST /shipments",
+  "POST /journeys/1/cancellation",
+  "GET /plan",
+]
+
+const for_agents_too: List<Text> = [
+  "GET /cities",
+  "GET /lanes",
+  "GET /bookings",
+  "GET /bookings/1",
+  "GET /shipments",
+  "GET /shipments/1",
+  "GET /crates",
+  "GET /crates/1",
+  "GET /crates/1/events",
+  "GET /stock",
+  "GET /projection",
+  "GET /dependencies",
+  "POST /crates",
+  "POST /crates/1/events",
+  "POST /journeys/1/departure",
+  "POST /journeys/1/delay",
+  "POST /journeys/1/arrival",
+]
+
+fn status_of(client: TestClient, route: Str) -> Int {
+  (method, path) = route.cut(' ')
+  client.call(method, path else panic("a route has a path"), `{ }`).status()
+}
+
+test "a stranger may call no route, and an agent none of the coordinators'" {
+  with_server(() => {
+    agent = add_city("LON")
+    routes = for_coordinators + for_agents_too
+    expect routes.filter(route => status_of(anonymous(), route) != 401) == []
+    expect routes.filter(route => status_of(agent, route) == 403) == for_coordinators
+  })
+}
+
+test "no route serves a request whose token was revoked or replaced while it was being sent" {
+  ending = each("DELETE /accounts/2/token", "POST /accounts/2/token")
+  with_server(() => {
+    _ = admin().post("/accounts", `{"name":"Eve","role":"coordinator"}`)
+    served = (for_coordinators + for_agents_too).filter(route => {
+      eve = with_token("Eve", admin().post("/accounts/2/token", "").text_at("token"))
+      statuses = tasks.map_index(2, i => {
+        if i == 0 { return status_of(eve.with_slow_body(2s), route) }
+        wait(1s)
+        status_of(admin(), ending)
+      })
+
+      statuses[0] != 401
+    })
+
+    expect served == []
+  })
+}
