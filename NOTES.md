@@ -14,6 +14,7 @@
 5. A crate is never promised to two journeys that it can't both make.
 6. An agent records only what happens in their own city.
 7. A nested crate is smaller than each one around it.
+8. A token that has been revoked or replaced does nothing more, even in a request that had begun to arrive.
 
 ## Other rules that a user would notice
 - Every arrival is followed by cleaning, even for an empty crate, and so is a repair. No crate leaves, even empty, until its cleaning is recorded and the city's `cleaning_hours` have passed. Recording it early doesn't shorten that time.

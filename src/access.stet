@@ -6,7 +6,6 @@ import sql { Row }
 import server/auth
 import server/db { Tx }
 import server/http { SignedIn, Staff }
-import server/row
 import server/tables
 import server/verbs
 import ./core/network { CityCode }
@@ -17,25 +16,30 @@ pub Role is Json
 pub Role is Row
 
 // The migrations add this account, which is the first coordinator.
-const admin_id: Str = "1"
+const admin_id = 1
+
+// Who sent a request, and with which stored token. The admin's is a setting, so it has no hash.
+pub type Login { id: Int, token_hash: [u8; 32]? }
 
 data TokenOwner is Row { id: Int, role: Role }
 
-// The admin's token is a setting. Every other is stored, as its hash.
-pub fn sign_in(request: http.SignInRequest, admin_token: keys.Key) -> auth.SignIn<Text> {
+pub fn sign_in(request: http.SignInRequest, admin_token: keys.Key) -> auth.SignIn<Login> {
   proof = auth.verify_key("ADMIN_TOKEN", request.bearer(), admin_token) catch e {
     return auth.key_unavailable(e)
   }
 
   if proof is not none {
-    return auth.by_proof_lookup(proof, _ => :found(copy admin_id, Int(Role.coordinator)))
+    admin = Login { id: admin_id, token_hash: none }
+    return auth.by_proof_lookup_with_id(proof, _ => :found(admin, Int(Role.coordinator)), id_of)
   }
 
-  auth.by_hash(request.bearer(), hash => {
+  auth.by_hash_with_id(request.bearer(), hash => {
     owner = Accounts.whole().find_by_token<TokenOwner>("token_hash", hash) else return :unknown
-    :found("{owner.id}", Int(owner.role))
-  })
+    :found(Login { id: owner.id, token_hash: hash }, Int(owner.role))
+  }, id_of)
 }
+
+fn id_of(login: Login) -> Text { "{login.id}" }
 
 pub type Accounts {}
 
@@ -44,20 +48,39 @@ Accounts is tables.OfMember {
   member_column = "id"
 }
 
-pub fn accounts(staff: Staff<Text>) -> sql.Writable<Accounts, sql.Everyone> {
-  Accounts.whole().for_staff(staff)
-}
-
-// Someone who records what happens to crates. A coordinator has no city, and works in all of them.
-pub check Worker { pub readonly id: Int, city: CityCode? }
-
 data Posting is Row { id: Int, city: CityCode? }
 
-pub Worker is verbs.Caller<Text> {
+// A token can be revoked after `sign_in`, while the request's body is still arriving. So each
+// caller's is looked at again, in the handler's own transaction.
+fn current_posting(edit tx: Tx, by: SignedIn<Login>) -> Posting {
+  hash = by.id.token_hash
+  tx.one<Posting>("""
+    select id, city from {Accounts.readable(by.owner())} where {hash is none} or token_hash = {hash}
+    """)
+    else fail error.new(401, code: "token_revoked")
+}
+
+pub check Coordinator { pub readonly id: Int, staff: Staff<Login> }
+
+pub Coordinator is verbs.Caller<Login> {
+  checks = ["coordinator"]
+  fn admit(take by: Staff<Login>, _given: (), edit tx: Tx) -> Coordinator {
+    Coordinator { id: current_posting(edit tx, http.caller_of_staff(by)).id, staff: by }
+  }
+}
+
+pub fn accounts(coordinator: Coordinator) -> sql.Writable<Accounts, sql.Everyone> {
+  Accounts.whole().for_staff(coordinator.staff)
+}
+
+// An agent or a coordinator. A coordinator has no city, and works in all of them.
+pub check Worker { pub readonly id: Int, city: CityCode? }
+
+pub Worker is verbs.Caller<Login> {
   checks = ["worker"]
-  fn admit(take by: SignedIn<Text>, _given: (), edit tx: Tx) -> Worker {
-    posting = row.required(tx.one<Posting>("select id, city from {Accounts.readable(by.owner())}"))
-    Worker { id: posting.id, city: posting.city }
+  fn admit(take by: SignedIn<Login>, _given: (), edit tx: Tx) -> Worker {
+    Posting { id, city } = current_posting(edit tx, by)
+    Worker { id, city }
   }
 }
 

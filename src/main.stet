@@ -8,7 +8,7 @@ import system
 import server/config
 import server/db { Db, Tx }
 import server/http
-import ./access { Role }
+import ./access { Login, Role }
 import ./database
 import ./overdue
 import ./routes/accounts
@@ -47,7 +47,7 @@ claim before stored_crates.record(_, _, event) inside db.change, overdue.run {
   event.kind is :assignment | :release or access.Worker.check_works_in(_, event.city) returned _
 }
 
-fn add_routes(edit router: http.Router<Text>) {
+fn add_routes(edit router: http.Router<Login>) {
   accounts.add_routes(edit router)
   lanes.add_routes(edit router)
   bookings.add_routes(edit router)

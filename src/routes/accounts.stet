@@ -4,15 +4,15 @@ import json { Json }
 import sql { Row }
 import server/auth
 import server/db { Page, Tx }
-import server/http { Created, Staff }
+import server/http { Created }
 import server/row
 import server/verbs { Verbs }
-import ../access { Role }
+import ../access { Coordinator, Login, Role }
 import ../core/network { CityCode }
 import ../store/places
 import ./common { Added, Name, Paging }
 
-pub fn add_routes(edit router: http.Router<Text>) {
+pub fn add_routes(edit router: http.Router<Login>) {
   router.query("GET /accounts", list_accounts)
   router.change("POST /accounts", add_account)
 
@@ -23,31 +23,33 @@ pub fn add_routes(edit router: http.Router<Text>) {
 
 data Account is Json, Row { id: Int, name: Text, role: Role, city: CityCode? }
 
-fn list_accounts(staff: Staff<Text>, edit tx: Tx, paging: Paging) -> Page<Account> {
-  tx.page<Account>(access.accounts(staff), "id", paging.page())
+fn list_accounts(coordinator: Coordinator, edit tx: Tx, paging: Paging) -> Page<Account> {
+  tx.page<Account>(access.accounts(coordinator), "id", paging.page())
 }
 
 data NewAccount is Json { name: Name, role: Role, city: CityCode? }
 
-fn add_account(staff: Staff<Text>, edit tx: Tx, new: NewAccount) -> Created<Added> {
+fn add_account(coordinator: Coordinator, edit tx: Tx, new: NewAccount) -> Created<Added> {
   if (new.role is :agent) != (new.city is not none) {
     fail error.bad_request("an agent has a city, and a coordinator has none")
   }
 
   if new.city is some(code) { _ = places.named_city(edit tx, "city", code) }
   Created(row.required(tx.execute_one<Added>("""
-    insert into {access.accounts(staff)} (name, role, city)
+    insert into {access.accounts(coordinator)} (name, role, city)
     values ({new.name}, {new.role}, {new.city}) returning id
     """)))
 }
 
 // The account's last token stops working.
-fn replace_token(staff: Staff<Text>, edit tx: Tx, id: Int) -> http.Response {
+fn replace_token(coordinator: Coordinator, edit tx: Tx, id: Int) -> http.Response {
   token = auth.new_token()
-  tx.must_change("update {access.accounts(staff)} set token_hash = {token.hash} where id = {id}")
+  tx.must_change(
+    "update {access.accounts(coordinator)} set token_hash = {token.hash} where id = {id}"
+  )
   http.json_with_token(201, "token", token)
 }
 
-fn revoke_token(staff: Staff<Text>, edit tx: Tx, id: Int) {
-  tx.must_change("update {access.accounts(staff)} set token_hash = null where id = {id}")
+fn revoke_token(coordinator: Coordinator, edit tx: Tx, id: Int) {
+  tx.must_change("update {access.accounts(coordinator)} set token_hash = null where id = {id}")
 }

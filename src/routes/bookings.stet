@@ -3,9 +3,10 @@ import error
 import json { Json }
 import sql { Row }
 import server/db { Page, Tx }
-import server/http { Created, SignedIn, Staff }
+import server/http { Created }
 import server/row
 import server/verbs { Verbs }
+import ../access { Coordinator, Login, Worker }
 import ../core/journey { Journey, Status }
 import ../core/network { CityCode, CrateSize }
 import ../store/journeys
@@ -13,7 +14,7 @@ import ../store/places
 import ../store/promises
 import ./common { Added, JourneyFilter, Name, Paging, Released }
 
-pub fn add_routes(edit router: http.Router<Text>) {
+pub fn add_routes(edit router: http.Router<Login>) {
   router.query("GET /bookings", list_bookings)
   router.query("GET /bookings/:id", show_booking)
   router.change("POST /bookings", add_booking)
@@ -51,20 +52,15 @@ fn bookings() -> sql.Rows<Booking> {
     """
 }
 
-fn list_bookings(
-  _: SignedIn<Text>,
-  edit tx: Tx,
-  filter: JourneyFilter,
-  paging: Paging,
-) -> Page<Booking> {
+fn list_bookings(_: Worker, edit tx: Tx, filter: JourneyFilter, paging: Paging) -> Page<Booking> {
   tx.page<Booking>(filter.applied_to(bookings()), "id", paging.page())
 }
 
-fn show_booking(_: SignedIn<Text>, edit tx: Tx, id: Int) -> Booking {
+fn show_booking(_: Worker, edit tx: Tx, id: Int) -> Booking {
   error.found(tx.find<Booking>(bookings(), id))
 }
 
-fn add_booking(_: Staff<Text>, edit tx: Tx, terms: Terms) -> Created<Added> {
+fn add_booking(_: Coordinator, edit tx: Tx, terms: Terms) -> Created<Added> {
   common.check_upcoming("departs_at", terms.departs_at)
   check_terms(edit tx, terms)
   Created(row.required(tx.execute_one<Added>("""
@@ -94,9 +90,14 @@ fn planned_booking(edit tx: Tx, id: Int) -> Journey {
   booking
 }
 
-fn change_booking(staff: Staff<Text>, edit tx: Tx, id: Int, patch: http.Patch<Terms>) -> Released {
+fn change_booking(
+  coordinator: Coordinator,
+  edit tx: Tx,
+  id: Int,
+  patch: http.Patch<Terms>,
+) -> Released {
   // The clock is read first, so that a new departure is never already overdue as it's settled.
-  act = common.act_of_coordinator(staff)
+  act = common.act_of_coordinator(coordinator)
   _ = planned_booking(edit tx, id)
   before = row.required(tx.one<Terms>("select * from {bookings()} booking where id = {id}"))
   terms = patch.applied_to(before)
@@ -115,8 +116,8 @@ fn change_booking(staff: Staff<Text>, edit tx: Tx, id: Int, patch: http.Patch<Te
 data Assignment is Json { crate_id: Int }
 
 // Takes the place of any crate that the booking had.
-fn assign_crate(staff: Staff<Text>, edit tx: Tx, id: Int, wanted: Assignment) -> Released {
-  act = common.act_of_coordinator(staff)
+fn assign_crate(coordinator: Coordinator, edit tx: Tx, id: Int, wanted: Assignment) -> Released {
+  act = common.act_of_coordinator(coordinator)
   booking = planned_booking(edit tx, id)
   found = promises.settled(edit tx, [wanted.crate_id], act)
   tracked = error.check_field("crate_id", found.first(), "isn't a crate")
@@ -127,7 +128,7 @@ fn assign_crate(staff: Staff<Text>, edit tx: Tx, id: Int, wanted: Assignment) ->
   Released { released }
 }
 
-fn unassign_crate(staff: Staff<Text>, edit tx: Tx, id: Int) -> Released {
+fn unassign_crate(coordinator: Coordinator, edit tx: Tx, id: Int) -> Released {
   _ = planned_booking(edit tx, id)
-  Released { released: promises.release_all(edit tx, id, common.act_of_coordinator(staff)) }
+  Released { released: promises.release_all(edit tx, id, common.act_of_coordinator(coordinator)) }
 }

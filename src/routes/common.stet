@@ -2,9 +2,9 @@
 import error
 import json { Json }
 import sql { Row }
-import server/http { Staff }
+import server/http
 import server/owned
-import ../access { Worker }
+import ../access { Coordinator, Worker }
 import ../core/journey { Journey, Status }
 import ../core/network { CityCode }
 import ../store/promises { Act, Release }
@@ -30,9 +30,8 @@ pub data Released is Json { released: List<Release> }
 
 pub fn act_of_worker(worker: Worker) -> Act { Act { account_id: worker.id, now: Clock.now() } }
 
-pub fn act_of_coordinator(staff: Staff<Text>) -> Act {
-  id = staff.id.to_int() else panic("an account's id is a number")
-  Act { account_id: id, now: Clock.now() }
+pub fn act_of_coordinator(coordinator: Coordinator) -> Act {
+  Act { account_id: coordinator.id, now: Clock.now() }
 }
 
 pub fn bad_field(field: Str, take reason: error.Sentence) -> error.Error {

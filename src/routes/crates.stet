@@ -3,10 +3,10 @@ import error
 import json { Json }
 import sql { Row }
 import server/db { Page, Tx }
-import server/http { Created, SignedIn }
+import server/http { Created }
 import server/row
 import server/verbs { Verbs }
-import ../access { Worker }
+import ../access { Login, Worker }
 import ../core/crate { Care, Condition }
 import ../core/network { CityCode, CrateSize }
 import ../store/crates { Event, EventKind }
@@ -14,7 +14,7 @@ import ../store/places
 import ../store/promises
 import ./common { Added, Paging, Released }
 
-pub fn add_routes(edit router: http.Router<Text>) {
+pub fn add_routes(edit router: http.Router<Login>) {
   router.query("GET /crates", list_crates)
   router.query("GET /crates/:id", show_crate)
   router.query("GET /crates/:id/events", list_events)
@@ -47,14 +47,14 @@ fn all_crates() -> sql.Rows<CrateView> {
 
 data Filter is http.Query { city: CityCode?, condition: Condition? }
 
-fn list_crates(_: SignedIn<Text>, edit tx: Tx, filter: Filter, paging: Paging) -> Page<CrateView> {
+fn list_crates(_: Worker, edit tx: Tx, filter: Filter, paging: Paging) -> Page<CrateView> {
   var rows = all_crates()
   if filter.city is some(city) { rows = rows.where("city = {city}") }
   if filter.condition is some(condition) { rows = rows.where("condition = {condition}") }
   tx.page<CrateView>(rows, "id", paging.page())
 }
 
-fn show_crate(_: SignedIn<Text>, edit tx: Tx, id: Int) -> CrateView {
+fn show_crate(_: Worker, edit tx: Tx, id: Int) -> CrateView {
   error.found(tx.find<CrateView>(all_crates(), id))
 }
 
@@ -68,7 +68,7 @@ data PastEvent is Json, Row {
   note: Text?,
 }
 
-fn list_events(_: SignedIn<Text>, edit tx: Tx, id: Int, paging: Paging) -> Page<PastEvent> {
+fn list_events(_: Worker, edit tx: Tx, id: Int, paging: Paging) -> Page<PastEvent> {
   _ = crates.find(edit tx, id)
   events: sql.Rows<PastEvent> = "select * from crate_event where crate_id = {id}"
   tx.page<PastEvent>(events, "id", paging.page())

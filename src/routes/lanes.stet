@@ -2,12 +2,13 @@
 import error
 import json { Json }
 import server/db { Tx }
-import server/http { SignedIn, Staff }
+import server/http
 import server/verbs { Verbs }
+import ../access { Coordinator, Login, Worker }
 import ../core/network { Cents, CityCode, Hours, Lane, size_count }
 import ../store/places
 
-pub fn add_routes(edit router: http.Router<Text>) {
+pub fn add_routes(edit router: http.Router<Login>) {
   router.query("GET /lanes", list_lanes)
   router.change("PUT /lanes/:origin/:destination", put_lane)
   router.change("DELETE /lanes/:origin/:destination", close_lane)
@@ -15,12 +16,12 @@ pub fn add_routes(edit router: http.Router<Text>) {
 
 data Lanes is Json { items: List<Lane> }
 
-fn list_lanes(_: SignedIn<Text>, edit tx: Tx) -> Lanes { Lanes { items: places.lanes(edit tx) } }
+fn list_lanes(_: Worker, edit tx: Tx) -> Lanes { Lanes { items: places.lanes(edit tx) } }
 
 data LaneTerms is Json { transit_hours: Hours, freight_cents: [Cents; size_count] }
 
 fn put_lane(
-  _: Staff<Text>,
+  _: Coordinator,
   edit tx: Tx,
   origin: CityCode,
   destination: CityCode,
@@ -38,6 +39,6 @@ fn put_lane(
     """)
 }
 
-fn close_lane(_: Staff<Text>, edit tx: Tx, origin: CityCode, destination: CityCode) {
+fn close_lane(_: Coordinator, edit tx: Tx, origin: CityCode, destination: CityCode) {
   tx.must_change("delete from lane where origin = {origin} and destination = {destination}")
 }

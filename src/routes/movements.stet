@@ -2,16 +2,16 @@
 import error
 import json { Json }
 import server/db { Tx }
-import server/http { Staff }
+import server/http
 import server/verbs { Verbs }
-import ../access { Worker }
+import ../access { Coordinator, Login, Worker }
 import ../store/crates { Event }
 import ../store/journeys
 import ../store/promises
 import ./common { Released }
 import ./shipments
 
-pub fn add_routes(edit router: http.Router<Text>) {
+pub fn add_routes(edit router: http.Router<Login>) {
   router.change("POST /journeys/:id/departure", depart)
   router.change("POST /journeys/:id/delay", delay)
   router.change("POST /journeys/:id/arrival", arrive)
@@ -90,8 +90,8 @@ fn arrive(worker: Worker, edit tx: Tx, id: Int) -> Released {
   Released { released: promises.settle(edit tx, crate_ids, act) }
 }
 
-fn cancel(staff: Staff<Text>, edit tx: Tx, id: Int) -> Released {
+fn cancel(coordinator: Coordinator, edit tx: Tx, id: Int) -> Released {
   common.check_status(journeys.find(edit tx, id), :planned)
   tx.must_change("update journey set status = 'canceled' where id = {id}")
-  Released { released: promises.release_all(edit tx, id, common.act_of_coordinator(staff)) }
+  Released { released: promises.release_all(edit tx, id, common.act_of_coordinator(coordinator)) }
 }

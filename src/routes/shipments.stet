@@ -3,9 +3,10 @@ import error
 import json { Json }
 import sql { Row }
 import server/db { Page, Tx }
-import server/http { Created, SignedIn, Staff }
+import server/http { Created }
 import server/row
 import server/verbs { Verbs }
+import ../access { Coordinator, Login, Worker }
 import ../core/journey { Journey, Status }
 import ../core/nest { NestSizes }
 import ../core/network { CityCode, Lane }
@@ -16,14 +17,14 @@ import ../store/journeys
 import ../store/promises { Packing }
 import ./common { Added, JourneyFilter, Paging }
 
-pub fn add_routes(edit router: http.Router<Text>) {
+pub fn add_routes(edit router: http.Router<Login>) {
   router.query("GET /shipments", list_shipments)
   router.query("GET /shipments/:id", show_shipment)
   router.change("POST /shipments", add_shipment)
 }
 
-fn add_shipment(staff: Staff<Text>, edit tx: Tx, new: NewShipment) -> Created<Added> {
-  act = common.act_of_coordinator(staff)
+fn add_shipment(coordinator: Coordinator, edit tx: Tx, new: NewShipment) -> Created<Added> {
+  act = common.act_of_coordinator(coordinator)
   common.check_upcoming("departs_at", new.departs_at)
   lane = tx.one<Lane>(
     "select * from lane where origin = {new.origin} and destination = {new.destination}"
@@ -134,16 +135,11 @@ fn view(edit tx: Tx, shipment: Journey) -> Shipment {
 
 fn shipments() -> sql.Rows<Journey> { journeys.rows().where("kind = 'shipment'") }
 
-fn list_shipments(
-  _: SignedIn<Text>,
-  edit tx: Tx,
-  filter: JourneyFilter,
-  paging: Paging,
-) -> Page<Shipment> {
+fn list_shipments(_: Worker, edit tx: Tx, filter: JourneyFilter, paging: Paging) -> Page<Shipment> {
   page = tx.page<Journey>(filter.applied_to(shipments()), "id", paging.page())
   Page { items: page.items.map(shipment => view(edit tx, shipment)), next: page.next }
 }
 
-fn show_shipment(_: SignedIn<Text>, edit tx: Tx, id: Int) -> Shipment {
+fn show_shipment(_: Worker, edit tx: Tx, id: Int) -> Shipment {
   view(edit tx, error.found(tx.find<Journey>(shipments(), id)))
 }

@@ -2,12 +2,13 @@
 import json { Json }
 import sql { Row }
 import server/db { Tx }
-import server/http { SignedIn }
+import server/http
 import server/verbs { Verbs }
+import ../access { Login, Worker }
 import ../core/crate { Condition }
 import ../core/network { CityCode, CrateSize }
 
-pub fn add_routes(edit router: http.Router<Text>) { router.query("GET /stock", count_stock) }
+pub fn add_routes(edit router: http.Router<Login>) { router.query("GET /stock", count_stock) }
 
 // Has either a city or a journey.
 data Count is Json, Row {
@@ -20,7 +21,7 @@ data Count is Json, Row {
 
 data Stock is Json { total: Int, items: List<Count> }
 
-fn count_stock(_: SignedIn<Text>, edit tx: Tx) -> Stock {
+fn count_stock(_: Worker, edit tx: Tx) -> Stock {
   items = tx.all<Count>("""
     select city, journey_id, size, condition, count(*) as count from crate
     where condition <> 'retired'
