@@ -91,3 +91,16 @@ test "the plan warns of a shipment that a new booking has blocked, and says what
       and proposed.int_at("purchases.0.size") == 3
   })
 }
+
+test "the plan doesn't ship a crate back for the booking that keeps it from leaving" {
+  with_server(() => {
+    _ = (add_city("LON"), add_city("SYD"))
+    _ = (admin().put("/lanes/SYD/LON", lane_terms()), admin().put("/lanes/LON/SYD", lane_terms()))
+    id = ship([[add_crate(3, "SYD")]]).int_at("id")
+    booking_id = book(3, "SYD", "LON", 20)
+    proposed = admin().get("/plan")
+    expect proposed.int_at("blocked_shipments.0.shipment_id") == id
+    expect proposed.json_at("shipments") == "[]" and proposed.json_at("assignments") == "[]"
+    expect proposed.json_at("purchases.0.booking_ids") == "[{booking_id}]"
+  })
+}
