@@ -220,8 +220,10 @@ test "no plan ships crates that their own city could have used" (seed: u64) {
   }
 }
 
-// They have to, both before the plan's assignments are made and after.
-fn expect_that_proposals_may_leave(world: World) {
+// The proposed shipments, and the fleet once they're posted and once the assignments are made too.
+data Followed { shipments: List<Journey>, unassigned: Fleet, assigned: Fleet }
+
+fn follow_plan(world: World) -> Followed {
   plan = propose(world.fleet, world.cities, world.lanes)
   var crates = copy world.fleet.crates, shipments = List<Journey>()
   for at, proposal in plan.shipments {
@@ -243,9 +245,48 @@ fn expect_that_proposals_may_leave(world: World) {
     crates[made.crate_id - 1].promise(move else panic("it's waiting"))
   }
 
-  for fleet in [unassigned, Fleet(day(0), crates, world.fleet.waiting)] {
+  Followed { shipments, unassigned, assigned: Fleet(day(0), crates, world.fleet.waiting) }
+}
+
+// They have to, both before the plan's assignments are made and after.
+fn expect_that_proposals_may_leave(world: World) {
+  Followed { shipments, unassigned, assigned } = follow_plan(world)
+  for fleet in [unassigned, assigned] {
     expect shipments.flat_map(shipment => fleet.left_short_by(shipment)) == []
   }
+}
+
+// Sends each shipment when it's due, if it has all of its crates and leaves nobody short. Returns
+// the ids of those that left.
+fn send_when_due(fleet: Fleet) -> Set<Int> {
+  tours = fleet.crates.map(it => it.itinerary.journeys.filter(next => next.kind is :shipment))
+  var sent = Set<Int>()
+  for due in tours.flat_map(tour => tour).sorted_by(it => (it.departs_at, it.id)) {
+    has_crates = tours.all(tour => {
+      at = tour.find_where(it => it.id == due.id) else return true
+      tour[..at].all(earlier => sent.has(earlier.id))
+    })
+
+    if has_crates and not sent.has(due.id) and fleet.left_short_by(due, sent).is_empty() {
+      sent.add(due.id)
+    }
+  }
+
+  sent
+}
+
+fn stranded_proposals(world: World) -> List<Int> {
+  Followed { shipments, assigned, .. } = follow_plan(world)
+  sent = send_when_due(assigned)
+  shipments.map(shipment => shipment.id).filter(id => not sent.has(id))
+}
+
+test "once a plan has been followed, each of its shipments can leave when it's due" (seed: u64) {
+  expect stranded_proposals(any_world(seed)) == []
+}
+
+test "proposed shipments can leave in the rare worlds where a planned one is or becomes blocked" {
+  expect stranded_proposals(any_world(each(81, 190, 423, 110_454, 209_954))) == []
 }
 
 test "each proposed shipment may leave" (seed: u64) {
