@@ -128,7 +128,8 @@ fn Gap.new(bookings: [Journey], cities: Map<CityCode, City>, cents: Cents?, tour
   Gap { want: Want { city: first.origin, size, arrive_by, cents }, bookings, tour }
 }
 
-// The crates that no booking in their own city needs.
+// The crates that no booking in their own city needs. One that a planned shipment has yet to take
+// isn't spare, since that shipment may be blocked, even by the booking that the crate is sent for.
 fn spares(
   fleet: Fleet,
   outlook: Outlook,
@@ -136,7 +137,9 @@ fn spares(
 ) -> Map<CityCode, List<Supply>> {
   var found = Map.of(cities.keys(), code => (code, List<Supply>()))
   for tour in outlook.tours {
-    if tour.source is :owned(crate_id) and tour.proposed().is_empty() {
+    if tour.source is :owned(crate_id)
+        and tour.proposed().is_empty()
+        and tour.itinerary.in_doubt(Set()).is_empty() {
       end = tour.itinerary.end()
       supply = Supply { crate_id, size: tour.itinerary.size, ready_at: end.ready_at }
       found.get_or_insert(end.city, []).push(supply)
@@ -164,15 +167,8 @@ fn hold_back(edit idle: List<Supply>, fleet: Fleet, outlook: Outlook, city: Str)
 
   // The check has to pass both before the outlook's assignments are made, and after.
   before = picked(sure, needs)
-  after = picked(
-    idle.filter(crate => sure_ids.has(crate.crate_id)),
-    needs.filter(booking => not served.has(booking.id)),
-  )
-  idle.retain(crate => if sure_ids.has(crate.crate_id) {
-    not before.has(crate.crate_id) and not after.has(crate.crate_id)
-  } else {
-    not needs.any(booking => cover.suits(crate, booking))
-  })
+  after = picked(idle, needs.filter(booking => not served.has(booking.id)))
+  idle.retain(crate => not before.has(crate.crate_id) and not after.has(crate.crate_id))
 }
 
 fn picked(supplies: [Supply], bookings: [Journey]) -> Set<Int> {
