@@ -30,3 +30,12 @@ test "a larger crate is bought if the right size isn't sold, but never a smaller
   outlook = foresee(fleet_of([], bookings), few)
   expect outlook.uses() == [(:bought(300), [1])] and outlook.unserved == [bookings[1]]
 }
+
+test "the smallest animal's crate is bought, if that frees the city's own for those that can't buy" {
+  var few = cities()
+  few["LON"] = City { ..city("LON"), crate_cents: [100, none, none, none, none, none] }
+  bookings = [1, 3, 5].map(size => booking(size, size, "LON", "SYD", size))
+  outlook = foresee(fleet_of([clean_crate(8, 3, "LON"), clean_crate(9, 5, "LON")], bookings), few)
+  expect outlook.unserved == []
+  expect outlook.uses() == [(:owned(8), [3]), (:owned(9), [5]), (:bought(100), [1])]
+}
