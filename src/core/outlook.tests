@@ -1,3 +1,5 @@
+import random
+import ./crate { Crate }
 import ./samples { booking, cities, city, clean_crate, fleet_of }
 
 // Returns where each crate that's put to use comes from, and the bookings that it takes.
@@ -38,4 +40,42 @@ test "the smallest animal's crate is bought, if that frees the city's own for th
   outlook = foresee(fleet_of([clean_crate(8, 3, "LON"), clean_crate(9, 5, "LON")], bookings), few)
   expect outlook.unserved == []
   expect outlook.uses() == [(:owned(8), [3]), (:owned(9), [5]), (:bought(100), [1])]
+}
+
+// Tries every way of sharing out the crates. Returns the fewest bookings that are left unserved,
+// and then the least that's spent on new crates.
+fn least_lacking(crates: [Crate], bookings: [Journey], prices: [Cents?]) -> (Int, Int) {
+  first = bookings.first() else return (0, 0)
+  (unserved, cents) = least_lacking(crates, bookings[1..], prices)
+  price = prices[first.size - 1..].filter_map(it => it).min()
+  var least = if price is some(paid) { (unserved, cents + paid) } else { (unserved + 1, cents) }
+  for at, crate in crates {
+    if crate.size < first.size or crate.ready_at > first.departs_at { continue }
+    rest = least_lacking(crates[..at] + crates[at + 1..], bookings[1..], prices)
+    if rest < least { least = rest }
+  }
+
+  least
+}
+
+test "no other sharing of a city's own crates serves more bookings, or costs less" (seed: u64) {
+  var rng = random.new(seed), priced = cities(), london = city("LON")
+  for at, edit cents in london.crate_cents {
+    cents = if rng.below(3) == 0 { none } else { 100 * (at + rng.below(3)) }
+  }
+
+  priced["LON"] = london
+  crates = List.filled_by(4, id => clean_crate(id, 2 + rng.below(5), "LON", rng.below(3)))
+  bookings = List.filled_by(6, id => booking(id, 1 + rng.below(6), "LON", "SYD", 1 + rng.below(5)))
+  outlook = foresee(fleet_of(crates, bookings), priced)
+  cents = outlook.tours.sum(tour => if tour.source is :bought(paid) { Int(paid) } else { 0 })
+  expect (outlook.unserved.size, cents) == least_lacking(crates, bookings, london.crate_cents)
+}
+
+test "of two bookings that would pay the same, the earlier gets the city's own crate" {
+  var same = cities()
+  price: Cents? = each(none, 100)
+  same["LON"] = City { ..city("LON"), crate_cents: [price; 6] }
+  bookings = [booking(1, 1, "LON", "SYD", 1), booking(2, 5, "LON", "SYD", 20)]
+  expect foresee(fleet_of([clean_crate(9, 5, "LON")], bookings), same).uses()[0] == (:owned(9), [1])
 }
