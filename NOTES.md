@@ -29,7 +29,7 @@
 - A shipment keeps the transit time and the prices that its lane had when it was planned.
 - Only a coordinator can record damage to a traveling crate, or retire one, as when it's lost. Retirement is final, and takes the crate out of the stock.
 - A departure has to be in the next ten years, and a booking can take a year at most.
-- The plan uses a city's own crates first, then those that earlier moves bring, and then ships or buys. Bookings that can't buy a crate have first call on spare ones, and a tie in price means buying. It puts no value on a spare crate, and uses only direct lanes.
+- The plan uses a city's own crates first, then those that earlier moves bring, and then ships or buys. A city's own crates go to the bookings that can't buy one, then to those that would pay most, and then to the earliest. Bookings that can't buy also have first call on spare crates, and a tie in price means buying. It puts no value on a spare crate, and uses only direct lanes.
 - The plan ships no crate that a planned shipment has yet to take, or that its city would fall back on if a planned shipment didn't come.
 - A proposed shipment leaves at least an hour from now, and is dated to arrive a day early if it can. Later nests on its lane go with it if they're ready.
 - The projection's days are in UTC.

@@ -38,9 +38,11 @@ pub fn foresee(fleet: Fleet, cities: Map<CityCode, City>) -> Outlook {
 
   var served = Set<Int>()
   for code, city in cities {
-    (supplies, bookings) = (fleet.free_in(code), fleet.waiting_in(code))
-    for i, pick in share(city, supplies, bookings) {
-      at = tour_of.get(supplies[pick else continue].crate_id) else panic("a free crate has a tour")
+    supplies = fleet.free_in(code)
+    bookings = dearest_coverable(city, supplies, fleet.waiting_in(code))
+    for i, pick in cover.cover(supplies, bookings) {
+      crate = supplies[pick else panic("the crates can cover these bookings")]
+      at = tour_of.get(crate.crate_id) else panic("a free crate has a tour")
       outlook.tours[at].extend(bookings[i])
       served.add(bookings[i].id)
     }
@@ -50,25 +52,28 @@ pub fn foresee(fleet: Fleet, cities: Map<CityCode, City>) -> Outlook {
   outlook
 }
 
-// Covers as many bookings as it can, and leaves out those whose crates are cheaper to buy.
-fn share(city: City, supplies: [Supply], bookings: [Journey]) -> List<Size?> {
-  prices = bookings.map(booking => Int(city.offer(booking.size)?.cents else Int.max_value()))
-  var picks = cover.cover(supplies, bookings)
-  for dear, booking in bookings {
-    if picks[dear] is not none { continue }
-    var cheapest = dear
-    for other, pick in picks {
-      if prices[other] < prices[cheapest]
-          and pick is some(at)
-          and cover.suits(supplies[at], booking) {
-        cheapest = other
-      }
+// Returns as many of the bookings as the crates can cover, in the same order. It leaves out those
+// whose crates are the cheapest to buy, and at the same price, the latest.
+fn dearest_coverable(city: City, supplies: [Supply], bookings: [Journey]) -> List<Journey> {
+  by_price = bookings.group_by(booking => Int(city.offer(booking.size)?.cents else Int.max_value()))
+  var left = supplies.sorted_by(crate => crate.ready_at), chosen = Set<Int>()
+  for price in reverse by_price.keys().sorted() {
+    rivals = by_price.get(price) else panic("it's a key")
+    var winners = List<Journey>()
+    for i, pick in cover.cover(left, rivals) {
+      if pick is not none { winners.push(rivals[i]) }
     }
 
-    picks.swap(dear, cheapest)
+    // A cheaper booking is for a smaller animal, which fits in any crate that these do. So these
+    // take the crates that are ready last, and leave it the ones that are ready soonest.
+    for booking in winners.sorted_by(booking => -booking.size) {
+      at = left.find_last_where(crate => cover.suits(crate, booking)) else panic("it was covered")
+      _ = left.remove(at)
+      chosen.add(booking.id)
+    }
   }
 
-  picks
+  bookings.filter(booking => chosen.has(booking.id))
 }
 
 // `bookings` are in order of departure. Those that get no crate become the unserved ones.
