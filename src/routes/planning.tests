@@ -1,8 +1,8 @@
 import keys
 import server/scenarios
 import ../scenes {
-  add_city, add_crate, admin, assign, book, care, lane_terms, record_arrival, record_departure,
-  ship, skip_to, with_server,
+  add_city, add_crate, admin, assign, book, care, lane_terms, march, record_arrival,
+  record_departure, ship, skip_to, with_server,
 }
 
 with scenarios, Keys, keys.KeyChecks = scenes.fake_keys()
@@ -45,6 +45,23 @@ test "a booking depends on its crate until that has arrived" {
 
     _ = record_arrival(sydney, out)
     expect sydney.get("/dependencies").int_at("items.size") == 0
+  })
+}
+
+test "a booking's spare hours allow for a tight connection earlier in its crate's travels" {
+  with_server(() => {
+    _ = (add_city("LON"), add_city("SYD"), add_city("OSL"))
+    _ = admin().put("/lanes/SYD/OSL", lane_terms())
+    (crate_id, out, last) =
+      (add_crate(3, "LON"), book(3, "LON", "SYD", 2), book(3, "OSL", "LON", 20))
+    _ = (assign(out, crate_id), ship([[crate_id]], "SYD", "OSL", 4), assign(last, crate_id))
+    _ = record_departure(admin(), out, [crate_id])
+    listed = admin().get("/dependencies")
+    expect listed.int_at("items.0.booking_id") == last and listed.int_at("items.0.spare_hours") == 0
+
+    an_hour_late = json.object().put("arrives_at", march(3) + 1h).finish()
+    expect admin().post("/journeys/{out}/delay", an_hour_late).int_at("released.1.journey_id")
+      == last
   })
 }
 
