@@ -57,7 +57,7 @@ Bodies are JSON, and callers send a bearer token. `ADMIN_TOKEN` is the first coo
 | `GET /crates` | Those that match `?condition=` and `?city=`. Add `/:id` for one, or `/:id/events` for its history |
 | `GET /stock` | Today's count, by city or journey, size and condition |
 | `GET /projection?city=&days=30` | Each day's `crates` and `ready` crates, and the bookings that are `short`, if no more shipments are planned and shortages are bought for |
-| `GET /dependencies` | Bookings whose crate has a journey to finish first, with the `spare_hours` for a delay |
+| `GET /dependencies` | Bookings whose crate has a journey to finish first, with the `spare_hours` at the crate's tightest connection on the way |
 
 Long lists come in pages, so pass a reply's `next` as `?after=`. A write with an `idempotency-key` header is safe to repeat, except for issuing a token. A broken rule gets 409 with a `code`, such as `too_small`, `not_ready`, `does_not_nest` or `shortage`.
 

@@ -13,7 +13,7 @@ pub data Dependency is Json {
   waits_for: Int,      // The journey that brings the crate.
   traveling_on: Int?,  // The journey that the crate is on now, if it has left.
   ready_at: Moment,
-  spare_hours: Int,  // How late the crate can be, and still have time for cleaning.
+  spare_hours: Int,  // How late any one of its earlier journeys can be, without losing the crate.
 }
 
 // Returns them in order of departure.
@@ -22,10 +22,14 @@ pub fn dependencies(outlook: Outlook) -> List<Dependency> {
   for tour in outlook.tours {
     :owned(crate_id) = tour.source else continue
     journeys = tour.itinerary.journeys
+
+    // A missed connection also costs the crate every journey after it.
+    var spare_hours = Int.max_value()
     for i, journey in journeys {
-      if journey.kind is not :booking { continue }
       inbound = if i == 0 { tour.underway else continue } else { journeys[i - 1] }
       ready_at = stop_after(inbound).ready_at
+      spare_hours = min(spare_hours, (journey.departs_at - ready_at) / 1h)
+      if journey.kind is not :booking { continue }
       found.push(Dependency {
         booking_id: journey.id,
         origin: journey.origin,
@@ -35,7 +39,7 @@ pub fn dependencies(outlook: Outlook) -> List<Dependency> {
         waits_for: inbound.id,
         traveling_on: tour.underway?.id,
         ready_at,
-        spare_hours: (journey.departs_at - ready_at) / 1h,
+        spare_hours,
       })
     }
   }
