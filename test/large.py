@@ -29,6 +29,20 @@ insert into journey (kind, animal, size, origin, destination, departs_at, arrive
 analyze city, lane, crate, journey;
 """
 
+# Gathers the idle crates in the busiest city, and plans 300 shipments from it of one crate each.
+HUB = """
+update crate set city = 'C99' where city is not null and id not in (select crate_id from leg);
+with planned as (
+  insert into journey (kind, size, origin, destination, departs_at, arrives_at)
+  select 'shipment', 1, 'C99', 'C1', now() + '1 day', now() + '3 days' from generate_series(1, 300)
+  returning id)
+insert into leg (journey_id, crate_id, nest, freight_cents)
+  select planned.id, idle.id, 0, 0
+  from (select id, row_number() over () as n from planned) planned
+    join (select id, row_number() over () as n from crate
+      where city = 'C99' and id not in (select crate_id from leg)) idle using (n);
+"""
+
 slowest = {}
 
 
@@ -51,6 +65,11 @@ def call(name, method, path, body=None):
 
 def get(path):
     return call(path, "GET", path)
+
+
+def run_sql(statements):
+    psql = ["psql", "-q", "-v", "ON_ERROR_STOP=1", os.environ["DATABASE_URL"]]
+    subprocess.run(psql, input=statements.encode(), stdout=subprocess.DEVNULL, check=True)
 
 
 def wait_until_up():
@@ -125,14 +144,20 @@ def relay_a_crate():
     call("city", "PUT", "/cities/C99", {**terms, "name": "City 99", "cleaning_hours": 48})
 
 
+def plan_for_a_hub():
+    """The plan runs the shortage check for each planned shipment, over all of its city's crates."""
+    run_sql(HUB)
+    assert not call("hub's plan", "GET", "/plan")["unserved"]
+
+
 server = subprocess.Popen([os.environ["PROGRAM"]], env={**os.environ, "ADMIN_TOKEN": TOKEN})
 try:
     wait_until_up()
-    psql = ["psql", "-q", "-v", "ON_ERROR_STOP=1", os.environ["DATABASE_URL"]]
-    subprocess.run(psql, input=FLEET.encode(), stdout=subprocess.DEVNULL, check=True)
+    run_sql(FLEET)
     follow_the_plan()
     empty_a_warehouse()
     relay_a_crate()
+    plan_for_a_hub()
     for name, seconds in slowest.items():
         print(f"{name}: {seconds:.2f} s at most")
 finally:
