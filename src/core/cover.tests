@@ -49,3 +49,11 @@ test "crates are held back exactly when fewer bookings could be covered without 
   lost = most_covered(staying + leaving, bookings) - most_covered(staying, bookings)
   expect left_short(staying, leaving, bookings).size == lost
 }
+
+// Comparing each booking with each crate would take this far past its time limit.
+test "the shortage check's work grows with a city's crates and bookings, and not their product" {
+  count = 100_000
+  crates = List.filled_by(count, i => supply(1 + i % 6, i * 7 % 1_000))
+  bookings = List.filled_by(count, i => needing(i, 1 + i % 6, 1_000 + i))
+  expect left_short(crates[10..], crates[..10], bookings).size == 10
+}
