@@ -1,7 +1,7 @@
 // Shares one city's free crates among the bookings there that have none, and says whether any of
 // the crates can be spared.
 import ./journey { Journey }
-import ./network { CrateSize }
+import ./network { CrateSize, size_count }
 
 // A crate that will be free in the city, once it has kept its promises and had time for cleaning.
 pub data Supply { crate_id: Int, size: CrateSize, ready_at: Moment }
@@ -34,31 +34,53 @@ spec fn is_thrifty(picks: [Size?], supplies: [Supply], bookings: [Journey]) -> B
   }
 }
 
-// Of the smallest crates that suit the booking, returns the one that's ready first.
-fn smallest_free(supplies: [Supply], is_taken: [Bool], booking: Journey) -> Size? {
-  require is_taken.size == supplies.size
-  claim if result is some(at) {
-    at < supplies.size and not is_taken[at] and suits(supplies[at], booking)
+// A shelf has the position of each crate of one size, in the order that they're ready.
+spec fn is_shelf(shelf: [Size], size: Int, supplies: [Supply]) -> Bool {
+  every at in shelf { at < supplies.size and supplies[at].size == size }
+    and every at in 0..supplies.size {
+      if supplies[at].size == size { shelf.has(at) }
+    }
+    and every j in 0..shelf.size {
+      every i in 0..j {
+        shelf[i] != shelf[j] and supplies[shelf[i]].ready_at <= supplies[shelf[j]].ready_at
+      }
+    }
+}
+
+fn shelf_of(size: Int, supplies: [Supply]) -> List<Size> {
+  claim is_shelf(result, size, supplies)
+
+  List
+    .filled_by(supplies.size, at => Size(at))
+    .filter(at => supplies[at].size == size)
+    .sorted_by(at => supplies[at].ready_at)
+}
+
+// `used` is how many have been taken from the front of each shelf. Returns the shelf of the
+// smallest crate that's left and suits the booking.
+fn smallest_free(
+  shelves: [List<Size>],
+  used: [Size; size_count],
+  supplies: [Supply],
+  booking: Journey,
+) -> Size? {
+  proved require shelves.size == size_count
+  proved require every i in 0..size_count { is_shelf(shelves[i], i + 1, supplies) }
+  claim if result is some(i) {
+    i < size_count and used[i] < shelves[i].size and suits(supplies[shelves[i][used[i]]], booking)
   }
 
-  claim every other in 0..supplies.size {
-    if not is_taken[other] and suits(supplies[other], booking) {
-      result is some(at) and supplies[at].size <= supplies[other].size
+  claim every other in 0..size_count {
+    every k in used[other]..shelves[other].size {
+      if suits(supplies[shelves[other][k]], booking) { result is some(i) and i <= other }
     }
   }
 
-  var best: Size? = none
-  for at, supply in supplies {
-    if is_taken[at] or not suits(supply, booking) { continue }
-    if best is some(rival)
-        and (supplies[rival].size, supplies[rival].ready_at) <= (supply.size, supply.ready_at) {
-      continue
-    }
-
-    best = at
+  for i in 0..size_count {
+    if shelves[i].get(used[i]) is some(at) and suits(supplies[at], booking) { return i }
   }
 
-  best
+  none
 }
 
 // If the bookings are in order of departure, no other sharing covers more of them.
@@ -66,15 +88,21 @@ pub fn cover(supplies: [Supply], bookings: [Journey]) -> List<Size?> {
   claim is_sharing(result, supplies, bookings)
   claim is_thrifty(result, supplies, bookings)
 
-  var picks = List<Size?>(), is_taken = List.filled(supplies.size, false)
+  shelves = List.filled_by(size_count, i => shelf_of(i + 1, supplies))
+  var picks = List<Size?>(), used: [Size; size_count] = [0; size_count]
   for done, booking in bookings {
-    invariant every at in 0..supplies.size {
-      is_taken[at] == any j in 0..done { picks[j] == some(at) }
+    invariant every i in 0..size_count {
+      every k in 0..shelves[i].size {
+        (k < used[i]) == any j in 0..done { picks[j] == some(shelves[i][k]) }
+      }
     }
 
-    pick = smallest_free(supplies, is_taken, booking)
-    if pick is some(at) { is_taken[at] = true }
-    picks.push(pick)
+    if smallest_free(shelves, used, supplies, booking) is some(i) {
+      picks.push(shelves[i][used[i]])
+      used[i] += 1
+    } else {
+      picks.push(none)
+    }
   }
 
   picks
