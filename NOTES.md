@@ -1,8 +1,10 @@
 # Notes
 
 ## Open questions about the spec
-- **What is a shortage?** Taken to be an upcoming booking that the city's own crates, there or on their way, could have covered, and no longer can. It counts however far off the booking is, and even if the city sells crates.
-- **Which crates on their way may a city count on?** Taken to be those that are traveling, or that a planned booking will bring, but not those on a shipment that hasn't left. So if that booking is canceled after the city has shipped its own crate, the city is short, as it would be after damage.
+- **What is a shortage?** Taken to be an upcoming booking that the city's own crates, there or on their way, could have covered, and no longer can. It counts however far off the booking is, and even if the city sells crates. A crate that's assigned stays with its booking. So if a small animal has the city's one large crate, the spare small one may be shipped, though swapping them would have covered a large animal that's waiting. The alternative is to refuse that shipment.
+- **Which crates on their way may a city count on?** Taken to be those that are traveling, or that a planned booking will bring, but not those on a shipment that hasn't left. So a city that has shipped its own crate is short, with no warning but the next plan, if that booking is then canceled, postponed, or given a smaller crate or none. A traveling crate counts however overdue it is. The alternative is to count only crates that are traveling and not overdue, which would hold back more empties.
+- **Should the plan work around blocked shipments?** It supposes that every planned shipment leaves, lists those that can't, and never proposes canceling one. So it may assign a crate that's stuck, as when two cities' shipments each wait for the other's. In rare cases, its assignments also make a planned shipment wait for a later one, which the next plan shows. The alternative is to count on no shipment that hasn't left, which would buy more crates.
+- **May a coordinator issue anyone's token?** Taken to be yes, even the admin account's. Such a token, and any account that they added, still works after their own is revoked or `ADMIN_TOKEN` is changed. The alternative is to let only `ADMIN_TOKEN` manage coordinators.
 - **How do crates nest?** Taken to be like dolls: a crate holds one other directly, of any smaller size, and a nest pays the freight of its outermost crate.
 - **How long does buying take?** Taken to be no time: a crate that a city sells is on the shelf.
 
@@ -33,3 +35,5 @@
 - The plan ships no crate that a planned shipment has yet to take, or that its city would fall back on if a planned shipment didn't come.
 - A proposed shipment leaves at least an hour from now, and is dated to arrive a day early if it can. Later nests on its lane go with it if they're ready.
 - The projection's days are in UTC.
+- Revoking the admin account's token doesn't affect `ADMIN_TOKEN`, which is changed by restarting with another.
+- `/healthz` answers 200 even while the database is down.

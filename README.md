@@ -71,11 +71,11 @@ Proved, about the code in src/core:
 - A promise that meets those rules is accepted. When a crate's promises are looked at again, it keeps them all, up to the first that doesn't.
 - A crate may depart exactly when it's in the city, the journey is its next, it's recorded as clean, and its time for cleaning is over. It never arrives clean.
 - A crate goes in a nest exactly when it's smaller than all those around it. That's the check on a posted shipment. The planner's nests are only tested.
-- If the shortage check passes, the crates that stay can cover as many of the city's bookings as any sharing of those and the shipped ones could. That includes picking out, from the crates and bookings that were loaded, which crates stay, which leave, and which bookings need one. It passes whenever its own sharing of the crates that stay covers every booking.
+- If the shortage check passes, the free crates that stay can cover as many of the city's bookings that need one as any sharing of those and the shipped ones could. It doesn't consider moving a crate that's already assigned, and it counts on crates that planned bookings will bring. The proof includes picking out, from the crates and bookings that were loaded, which crates stay, which leave, and which bookings need one. It passes whenever its own sharing of the crates that stay covers every booking.
 
 Proved, about every route:
 - A crate is only saved as having left if the rule for departures allowed it. For a shipment, the shortage check has passed in the same transaction, counting on no shipment that hasn't left.
-- A registration, care, a departure or an arrival only goes in a crate's history once an agent of that city, or a coordinator, has been admitted in the same transaction.
+- A registration, care, a departure or an arrival only goes in a crate's history once a coordinator, or an agent of the city that the entry names, has been admitted in the same transaction. That it names the right city is only tested.
 
 These proofs stop at SQL. They follow which functions are called, and not what a statement loads or saves, or who signed in.
 
@@ -90,7 +90,7 @@ The database has no rule about shortages.
 Only tested:
 - That the shortage check loads the right crates and bookings, and refuses no more than it has to. Random calls to the whole server are judged by a plain model that reads the tables itself.
 - The check as a shipment is planned, and the plan's `blocked_shipments`.
-- That the routes accept valid requests and save the results, with callers racing, crashes and lost replies. Who may call what, apart from the above. The time for cleaning that a newly registered or repaired crate is given.
-- The stock, projection and dependencies.
-- The planner, against a plain model on generated fleets: a plan can be carried out, its shipments pass the shortage check, and it costs more than buying only if it serves more bookings.
-- Size. With 100 cities, 20,000 crates and 10,000 bookings, each request took under a second, except that 2,000 crates took up to 2 s to plan, send or receive as one shipment (test/large.py). With all of the crates in the city that has a fifth of the bookings, and 100 shipments planned from it, the plan took 15 s.
+- That the routes accept valid requests and save the results, with callers racing, crashes and lost replies. Who may call what, apart from the above, and that each route turns away a token that was revoked while the request was arriving. The time for cleaning that a newly registered or repaired crate is given.
+- The stock, projection and dependencies. `spare_hours` is checked against generated delays.
+- The planner, against a plain model on generated fleets: a plan can be carried out, the shipments that it proposes can leave when they're due, and it costs more than buying only if it serves more bookings. No other sharing of a city's own crates serves more of its bookings, or leaves less to pay for the rest.
+- Size. With 100 cities, 20,000 crates and 10,000 bookings, each request took under a second, except that 2,000 crates took up to 2 s to plan, send or receive as one shipment (test/large.py). With the idle crates all in the city that has a fifth of the bookings, and 300 shipments planned from it, the plan took about a second. Measured by hand, canceling one shipment of 20,000 crates took 28 s of the 30 s that a request has.
