@@ -45,6 +45,38 @@ test "a coordinator who is revoked partway through a request can't issue themsel
   })
 }
 
+test "a coordinator manages agents, but only ADMIN_TOKEN manages coordinators" {
+  own_id = each(1, 3)  // The admin account, and an ordinary one.
+  with_server(() => {
+    _ = add_city("LON")
+    coordinator = `{"name":"Eve","role":"coordinator"}`
+    for id in [3, 4] {
+      expect admin().post("/accounts", coordinator).int_at("id") == id
+    }
+
+    holders = [1, 3, 4].map(id => {
+      (id, with_token("{id}", admin().post("/accounts/{id}/token", "").text_at("token")))
+    })
+
+    eve = (holders.first_where(holder => holder.0 == own_id) else panic("it's listed")).1
+    for (id, holder) in holders {
+      expect eve.post("/accounts/{id}/token", "").status() == 403
+      expect eve.delete("/accounts/{id}/token").status() == 403
+      expect holder.get("/plan").status() == 200
+    }
+
+    expect eve.post("/accounts", coordinator).status() == 403
+    expect eve.get("/accounts").int_at("items.size") == 4
+    expect eve.post("/accounts/9/token", "").status() == 404
+    expect eve.delete("/accounts/9/token").status() == 404
+
+    expect eve.post("/accounts", `{"name":"Ann","role":"agent","city":"LON"}`).int_at("id") == 5
+    ann = with_token("Ann", eve.post("/accounts/5/token", "").text_at("token"))
+    expect ann.get("/cities").status() == 200
+    expect eve.delete("/accounts/5/token").status() == 204 and ann.get("/cities").status() == 401
+  })
+}
+
 test "an agent has a known city, and a coordinator has none" {
   with_server(() => {
     _ = add_city("LON")
