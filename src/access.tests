@@ -2,6 +2,7 @@
 import keys
 import tasks
 import server/scenarios { TestClient, anonymous, wait }
+import server/test_db
 import ./scenes { add_city, admin, with_server, with_token }
 
 with scenarios, Keys, keys.KeyChecks = scenes.fake_keys()
@@ -74,4 +75,46 @@ test "no route serves a request whose token was revoked or replaced while it was
 
     expect served == []
   })
+}
+
+type AccountId = Int where 1 <= it <= 6
+type Try = add_agent | add_coordinator | issue(AccountId) | revoke(AccountId)
+type Tries = List<Try> where it.size <= 10
+
+test "with every token that they come by, a coordinator changes no coordinator's access" (
+  tries: Tries,
+  is_admin_account: Bool,
+) {
+  with_server(() => {
+    _ = add_city("LON")
+    for _ in 0..2 {
+      _ = admin().post("/accounts", `{"name":"Eve","role":"coordinator"}`)
+    }
+
+    _ = admin().post("/accounts/4/token", "")
+    own_token = if is_admin_account { "/accounts/1/token" } else { "/accounts/3/token" }
+    var tokens: List<Text> = [admin().post(own_token, "").text_at("token")]
+    before = coordinators()
+    for attempt in tries {
+      for token in copy tokens {
+        eve = with_token("Eve", token)
+        reply = match attempt {
+          :add_agent => eve.post("/accounts", `{"name":"Eve","role":"agent","city":"LON"}`)
+          :add_coordinator => eve.post("/accounts", `{"name":"Eve","role":"coordinator"}`)
+          :issue(id) => eve.post("/accounts/{id}/token", "")
+          :revoke(id) => eve.delete("/accounts/{id}/token")
+        }
+
+        if attempt is :issue(_) and reply.status() == 201 { tokens.push(reply.text_at("token")) }
+      }
+    }
+
+    expect coordinators() == before
+    expect admin().delete(own_token).status() == 204
+    expect tokens.all(token => with_token("Eve", token).get("/accounts").status() is 401 | 403)
+  })
+}
+
+fn coordinators() -> List<List<Text?>> {
+  test_db.rows("select id, token_hash::text from account where role = 'coordinator' order by id")
 }
