@@ -4,7 +4,6 @@
 - **What is a shortage?** Taken to be an upcoming booking that the city's own crates, there or on their way, could have covered, and no longer can. It counts however far off the booking is, and even if the city sells crates. A crate that's assigned stays with its booking. So if a small animal has the city's one large crate, the spare small one may be shipped, though swapping them would have covered a large animal that's waiting. The alternative is to refuse that shipment.
 - **Which crates on their way may a city count on?** Taken to be those that are traveling, or that a planned booking will bring, but not those on a shipment that hasn't left. So a city that has shipped its own crate is short, with no warning but the next plan, if that booking is then canceled, postponed, or given a smaller crate or none. A traveling crate counts however overdue it is. The alternative is to count only crates that are traveling and not overdue, which would hold back more empties.
 - **Should the plan work around blocked shipments?** It supposes that every planned shipment leaves, lists those that can't, and never proposes canceling one. So it may assign a crate that's stuck, as when two cities' shipments each wait for the other's. In rare cases, its assignments also make a planned shipment wait for a later one, which the next plan shows. The alternative is to count on no shipment that hasn't left, which would buy more crates.
-- **May a coordinator issue anyone's token?** Taken to be yes, even the admin account's. Such a token, and any account that they added, still works after their own is revoked or `ADMIN_TOKEN` is changed. The alternative is to let only `ADMIN_TOKEN` manage coordinators.
 - **How do crates nest?** Taken to be like dolls: a crate holds one other directly, of any smaller size, and a nest pays the freight of its outermost crate.
 - **How long does buying take?** Taken to be no time: a crate that a city sells is on the shelf.
 
@@ -17,6 +16,7 @@
 6. An agent records only what happens in their own city.
 7. A nested crate is smaller than each one around it.
 8. A token that has been revoked or replaced does nothing more, even in a request that had begun to arrive.
+9. Nobody gets a coordinator's token except from the holder of `ADMIN_TOKEN`.
 
 ## Other rules that a user would notice
 - Every arrival is followed by cleaning, even for an empty crate, and so is a repair. No crate leaves, even empty, until its cleaning is recorded and the city's `cleaning_hours` have passed. Recording it early doesn't shorten that time.

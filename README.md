@@ -59,6 +59,8 @@ Bodies are JSON, and callers send a bearer token. `ADMIN_TOKEN` is the first coo
 | `GET /projection?city=&days=30` | Each day's `crates` and `ready` crates, and the bookings that are `short`, if no more shipments are planned and shortages are bought for |
 | `GET /dependencies` | Bookings whose crate has a journey to finish first, with the `spare_hours` at the crate's tightest connection on the way |
 
+Only a caller with `ADMIN_TOKEN` itself may add a coordinator, or issue or revoke a coordinator's token. Other coordinators get 403, even for their own account, and a token that's issued for the admin account is an ordinary coordinator's. Every coordinator lists accounts and manages agents. Agents' tokens outlast the coordinator who issued them, so when a coordinator leaves, replace any that they may have kept.
+
 Long lists come in pages, so pass a reply's `next` as `?after=`. A write with an `idempotency-key` header is safe to repeat, except for issuing a token. A broken rule gets 409 with a `code`, such as `too_small`, `not_ready`, `does_not_nest` or `shortage`.
 
 When damage, a delay or a change means that a crate can't make a journey, it's taken off that one and all later ones. The reply lists them under `released`, and the next plan covers those bookings again.
@@ -91,6 +93,7 @@ Only tested:
 - That the shortage check loads the right crates and bookings, and refuses no more than it has to. Random calls to the whole server are judged by a plain model that reads the tables itself.
 - The check as a shipment is planned, and the plan's `blocked_shipments`.
 - That the routes accept valid requests and save the results, with callers racing, crashes and lost replies. Who may call what, apart from the above, and that each route turns away a token that was revoked while the request was arriving. The time for cleaning that a newly registered or repaired crate is given.
+- That no coordinator can add another, or change a coordinator's token, with any token that they come by. Generated calls to the account routes try it.
 - The stock, projection and dependencies. `spare_hours` is checked against generated delays.
 - The planner, against a plain model on generated fleets: a plan can be carried out, the shipments that it proposes can leave when they're due, and it costs more than buying only if it serves more bookings. No other sharing of a city's own crates serves more of its bookings, or leaves less to pay for the rest.
 - Size. With 100 cities, 20,000 crates and 10,000 bookings, each request took under a second, except that 2,000 crates took up to 2 s to plan, send or receive as one shipment (test/large.py). With the idle crates all in the city that has a fifth of the bookings, and 300 shipments planned from it, the plan took about a second. Measured by hand, canceling one shipment of 20,000 crates took 28 s of the 30 s that a request has.

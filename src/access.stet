@@ -60,17 +60,34 @@ fn current_posting(edit tx: Tx, by: SignedIn<Login>) -> Posting {
     else fail error.new(401, code: "token_revoked")
 }
 
-pub check Coordinator { pub readonly id: Int, staff: Staff<Login> }
+// A token that was issued for the admin account has its id too, but isn't ADMIN_TOKEN.
+pub check Coordinator { pub readonly id: Int, has_admin_token: Bool, staff: Staff<Login> }
 
 pub Coordinator is verbs.Caller<Login> {
   checks = ["coordinator"]
   fn admit(take by: Staff<Login>, _given: (), edit tx: Tx) -> Coordinator {
-    Coordinator { id: current_posting(edit tx, http.caller_of_staff(by)).id, staff: by }
+    caller = http.caller_of_staff(by)
+    (id, has_admin_token) = (current_posting(edit tx, caller).id, caller.id.token_hash is none)
+    Coordinator { id, has_admin_token, staff: by }
   }
 }
 
-pub fn accounts(coordinator: Coordinator) -> sql.Writable<Accounts, sql.Everyone> {
-  Accounts.whole().for_staff(coordinator.staff)
+pub fn accounts(coordinator: Coordinator) -> sql.Rows<Accounts> {
+  Accounts.whole().for_staff(coordinator.staff).read_only()
+}
+
+// The only way to write to accounts. It reaches just those that have the role.
+pub fn accounts_to_manage(
+  coordinator: Coordinator,
+  role: Role,
+) -> sql.Writable<Accounts, sql.Everyone> {
+  claim succeeds == (role is :agent or coordinator.has_admin_token)
+
+  if role is :coordinator and not coordinator.has_admin_token {
+    fail error.forbidden("only ADMIN_TOKEN manages coordinators")
+  }
+
+  Accounts.whole().for_staff(coordinator.staff).restrict_to("role = {role}")
 }
 
 // An agent or a coordinator. A coordinator has no city, and works in all of them.

@@ -1,4 +1,5 @@
-// Coordinators add accounts, and hand out their tokens.
+// Coordinators add agents and hand out their tokens, and ADMIN_TOKEN does that for coordinators
+// too.
 import error
 import json { Json }
 import sql { Row }
@@ -7,7 +8,7 @@ import server/db { Page, Tx }
 import server/http { Created }
 import server/row
 import server/verbs { Verbs }
-import ../access { Coordinator, Login, Role }
+import ../access { Accounts, Coordinator, Login, Role }
 import ../core/network { CityCode }
 import ../store/places
 import ./common { Added, Name, Paging }
@@ -30,26 +31,37 @@ fn list_accounts(coordinator: Coordinator, edit tx: Tx, paging: Paging) -> Page<
 data NewAccount is Json { name: Name, role: Role, city: CityCode? }
 
 fn add_account(coordinator: Coordinator, edit tx: Tx, new: NewAccount) -> Created<Added> {
+  managed = access.accounts_to_manage(coordinator, new.role)
   if (new.role is :agent) != (new.city is not none) {
     fail error.bad_request("an agent has a city, and a coordinator has none")
   }
 
   if new.city is some(code) { _ = places.named_city(edit tx, "city", code) }
   Created(row.required(tx.execute_one<Added>("""
-    insert into {access.accounts(coordinator)} (name, role, city)
+    insert into {managed} (name, role, city)
     values ({new.name}, {new.role}, {new.city}) returning id
     """)))
 }
 
 // The account's last token stops working.
 fn replace_token(coordinator: Coordinator, edit tx: Tx, id: Int) -> http.Response {
+  managed = managed_with(coordinator, edit tx, id)
   token = auth.new_token()
-  tx.must_change(
-    "update {access.accounts(coordinator)} set token_hash = {token.hash} where id = {id}"
-  )
+  tx.must_change("update {managed} set token_hash = {token.hash} where id = {id}")
   http.json_with_token(201, "token", token)
 }
 
 fn revoke_token(coordinator: Coordinator, edit tx: Tx, id: Int) {
-  tx.must_change("update {access.accounts(coordinator)} set token_hash = null where id = {id}")
+  managed = managed_with(coordinator, edit tx, id)
+  tx.must_change("update {managed} set token_hash = null where id = {id}")
+}
+
+// The accounts that have the same role as this one, if the coordinator may manage them.
+fn managed_with(
+  coordinator: Coordinator,
+  edit tx: Tx,
+  id: Int,
+) -> sql.Writable<Accounts, sql.Everyone> {
+  account = error.found(tx.find<Account>(access.accounts(coordinator), id))
+  access.accounts_to_manage(coordinator, account.role)
 }
