@@ -1,9 +1,9 @@
 import keys
 import tasks
-import server/scenarios { Reply, TestClient }
+import server/scenarios { Reply, TestClient, move_clock }
 import ../core/plan { Plan }
 import ../scenes {
-  add_city, add_crate, admin, assign, book, care, has_crate, lane_terms, record_arrival,
+  add_city, add_crate, admin, assign, book, care, has_crate, lane_terms, march, record_arrival,
   record_departure, refusal, ship, skip_to, with_server,
 }
 
@@ -147,5 +147,71 @@ test "a shipment waits for the one that brings its stand-in, which could yet be 
     expect refusal(record_departure(admin(), outbound, [sydney_crate])) == "shortage"
     expect record_departure(admin(), inbound, [oslo_crate]).status() == 200
     expect record_departure(admin(), outbound, [sydney_crate]).status() == 200
+  })
+}
+
+// Sydney has one crate, and a booking on the 7th. A second crate is assigned to an animal that's to
+// leave New York on the 2nd, and be in Sydney on the 3rd.
+data Awaited { own_crate: Int, late_crate: Int, inbound: Int, booking_id: Int }
+
+fn await_a_crate(is_assigned: Bool) -> Awaited {
+  _ = (open_lane(), add_city("NYC"))
+  (own_crate, late_crate) = (add_crate(3, "SYD"), add_crate(3, "NYC"))
+  (inbound, booking_id) = (book(3, "NYC", "SYD", 2), book(3, "SYD", "NYC", 7))
+  expect assign(inbound, late_crate).status() == 200
+  if is_assigned { expect assign(booking_id, late_crate).status() == 200 }
+  Awaited { own_crate, late_crate, inbound, booking_id }
+}
+
+test "a crate that's 25 hours late doesn't stand in, until its delay is recorded" {
+  is_assigned = each(false, true)
+  with_server(() => {
+    Awaited { own_crate, late_crate, inbound, booking_id } = await_a_crate(is_assigned)
+    expect record_departure(admin(), inbound, [late_crate]).status() == 200
+    skip_to(4)
+    move_clock(2h)
+    expect refusal(ship([[own_crate]], departs_on: 5)) == "shortage"
+    expect has_crate(booking_id) == is_assigned
+
+    tomorrow = json.object().put("arrives_at", march(5) + 1h).finish()
+    expect admin().post("/journeys/{inbound}/delay", tomorrow).status() == 200
+    expect ship([[own_crate]], departs_on: 5).status() == 201
+  })
+}
+
+test "a shipment is blocked once the crate that it counted on has stalled, until that arrives" {
+  is_assigned = each(false, true)
+  with_server(() => {
+    Awaited { own_crate, late_crate, inbound, booking_id } = await_a_crate(is_assigned)
+    expect record_departure(admin(), inbound, [late_crate]).status() == 200
+    skip_to(4)  // It's 23 hours late.
+    id = ship([[own_crate]], departs_on: 5).int_at("id")
+    expect blocked_ids() == []
+
+    move_clock(2h)
+    expect refusal(record_departure(admin(), id, [own_crate])) == "shortage"
+    expect blocked_ids() == [id]
+    expect assign(booking_id, late_crate).status() == 200 and blocked_ids() == [id]
+    expect record_arrival(admin(), inbound).status() == 200
+    expect record_departure(admin(), id, [own_crate]).status() == 200
+  })
+}
+
+test "a crate whose animal is 25 hours late leaving doesn't stand in, until it leaves or is moved" {
+  (is_assigned, leaves) = (each(false, true), each(false, true))
+  with_server(() => {
+    Awaited { own_crate, late_crate, inbound, .. } = await_a_crate(is_assigned)
+    skip_to(3)
+    move_clock(2h)
+    expect refusal(ship([[own_crate]], departs_on: 5)) == "shortage"
+    expect has_crate(inbound)
+
+    news = if leaves {
+      record_departure(admin(), inbound, [late_crate])
+    } else {
+      admin().patch("/bookings/{inbound}", scenes.booking_terms(3, "NYC", "SYD", 4))
+    }
+
+    expect news.status() == 200 and ship([[own_crate]], departs_on: 5).status() == 201
   })
 }
