@@ -150,8 +150,8 @@ test "whatever is recorded, stored promises can be kept and the plan can be foll
 }
 
 // Crates are scarce, and several shipments are planned at a time, so that they depend on each
-// other.
-fn ship_by_hand(seed: u64, edit seen: Set<Seen>) {
+// other. If `is_tardy`, most departures and arrivals are recorded days late.
+fn ship_by_hand(seed: u64, edit seen: Set<Seen>, is_tardy: Bool = false) {
   var rng = random.new(seed)
   open_three_cities()
   for i in 0..8 { _ = add_crate(2 + rng.below(3), codes[i % 3]) }
@@ -169,6 +169,7 @@ fn ship_by_hand(seed: u64, edit seen: Set<Seen>) {
       """)
     rng.shuffle(edit due)
     for journey_id in due {
+      if is_tardy and rng.below(2) == 0 { continue }
       if checked_departure(journey_id, edit seen).status() != 200 and rng.below(2) == 0 {
         _ = admin().post("/journeys/{journey_id}/cancellation", "")
       }
@@ -177,6 +178,7 @@ fn ship_by_hand(seed: u64, edit seen: Set<Seen>) {
     for landed in ids(
       "select id from journey where status = 'underway' and arrives_at < now() order by id"
     ) {
+      if is_tardy and rng.below(4) > 0 { continue }
       expect record_arrival(admin(), landed).status() == 200
     }
 
@@ -191,11 +193,21 @@ fn ship_by_hand(seed: u64, edit seen: Set<Seen>) {
 
 test "a shipment is refused just when a plain model says that its city would be short" {
   set_time_limit(120s)
-  seed: u64 = each(2, 15, 19, 27)  // With each of these, it meets every case.
+  seed: u64 = each(2, 15, 19, 27)  // With each of these, it meets every case but a stall.
   with_server(() => {
     var seen = Set<Seen>()
     ship_by_hand(seed, edit seen)
-    expect Seen.all.filter(case => not seen.has(case)) == []
+    expect Seen.all.filter(case => not seen.has(case) and case is not :held_for_stalled) == []
+  })
+}
+
+test "a plain model also agrees about shortages when journeys stall" {
+  set_time_limit(120s)
+  seed: u64 = each(0, 5, 6, 12)  // With each of these, a stall holds a shipment back.
+  with_server(() => {
+    var seen = Set<Seen>()
+    ship_by_hand(seed, edit seen, is_tardy: true)
+    expect seen.has(:held_for_stalled) and seen.has(:departed)
   })
 }
 

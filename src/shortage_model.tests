@@ -77,8 +77,15 @@ fn most_served(animals: [Slot], crates: [Slot]) -> Int {
 }
 
 // Whether the city can serve fewer animals without the shipment's crates. If `others_leave`, every
-// other planned shipment is taken to leave, and otherwise none is.
-fn Tables.is_short(self, city: Str, shipment_id: Int, others_leave: Bool) -> Bool {
+// other planned shipment is taken to leave, and otherwise none is. A journey has stalled once it's
+// overdue by more than `patience`.
+fn Tables.is_short(
+  self,
+  city: Str,
+  shipment_id: Int,
+  others_leave: Bool,
+  patience: Duration = 24h,
+) -> Bool {
   var staying = List<Slot>(), leaving = List<Slot>(), served = Set<Int>()
   for crate in @crates {
     var place = crate.city, ready = crate.ready_at, is_sure = true, is_leaving = false
@@ -96,6 +103,9 @@ fn Tables.is_short(self, city: Str, shipment_id: Int, others_leave: Bool) -> Boo
         }
 
         if is_sure { served.add(trip.id) }
+        if trip.kind == "booking" and @now - trip.departs_at > patience { is_sure = false }
+      } else if @now - trip.arrives_at > patience {
+        is_sure = false
       }
 
       place = trip.destination
@@ -119,7 +129,7 @@ fn is_shortage(reply: Reply) -> Bool {
 }
 
 // What became of the shipments, so that a test can tell that it has met each case.
-pub type Seen = planned | refused | departed | held | held_for_another
+pub type Seen = planned | refused | departed | held | held_for_another | held_for_stalled
 
 // Records a journey's departure, with the crates that it has.
 pub fn checked_departure(journey_id: Int, edit seen: Set<Seen>) -> Reply {
@@ -136,6 +146,8 @@ pub fn checked_departure(journey_id: Int, edit seen: Set<Seen>) -> Reply {
     seen.add(
       if reply.status() == 200 {
         :departed
+      } else if not tables.is_short(shipment.origin, journey_id, false, patience: 24h * 365) {
+        :held_for_stalled
       } else if tables.is_short(shipment.origin, journey_id, others_leave: true) {
         :held
       } else {
