@@ -2,7 +2,6 @@
 
 ## Open questions about the spec
 - **What is a shortage?** Taken to be an upcoming booking that the city's own crates, there or on their way, could have covered, and no longer can. It counts however far off the booking is, and even if the city sells crates. A crate that's assigned stays with its booking. So if a small animal has the city's one large crate, the spare small one may be shipped, though swapping them would have covered a large animal that's waiting. The alternative is to refuse that shipment.
-- **Which crates on their way may a city count on?** Taken to be those that are traveling, or that a planned booking will bring, but not those on a shipment that hasn't left. So a city that has shipped its own crate is short, with no warning but the next plan, if that booking is then canceled, postponed, or given a smaller crate or none. A traveling crate counts however overdue it is. The alternative is to count only crates that are traveling and not overdue, which would hold back more empties.
 - **Should the plan work around blocked shipments?** It supposes that every planned shipment leaves, lists those that can't, and never proposes canceling one. So it may assign a crate that's stuck, as when two cities' shipments each wait for the other's. In rare cases, its assignments also make a planned shipment wait for a later one, which the next plan shows. The alternative is to count on no shipment that hasn't left, which would buy more crates.
 - **How do crates nest?** Taken to be like dolls: a crate holds one other directly, of any smaller size, and a nest pays the freight of its outermost crate.
 - **How long does buying take?** Taken to be no time: a crate that a city sells is on the shelf.
@@ -17,6 +16,7 @@
 7. A nested crate is smaller than each one around it.
 8. A token that has been revoked or replaced does nothing more, even in a request that had begun to arrive.
 9. Nobody gets a coordinator's token except from the holder of `ADMIN_TOKEN`.
+10. A city never ships away a crate that it needs on the strength of a stalled one.
 
 ## Other rules that a user would notice
 - Every arrival is followed by cleaning, even for an empty crate, and so is a repair. No crate leaves, even empty, until its cleaning is recorded and the city's `cleaning_hours` have passed. Recording it early doesn't shorten that time.
@@ -26,13 +26,15 @@
 - An overdue departure or arrival is expected at any moment. Promises that this breaks are released within about a minute, and no decision counts on them meanwhile.
 - A crate's journeys are added in order, so a new one has to start where the last one ends.
 - A shipment is checked for a shortage when it's planned, and again when it leaves. A crate that's promised to a journey into the city in time counts as the city's own, unless it's one of that shipment's.
+- A city may count on a crate that a planned booking will bring, unless it's stalled. If that booking is later canceled or changed, the change makes the shortage.
+- A stalled booking's own crate still serves it. A stalled crate that's promised to a shipment still counts as one that the shipment takes away, and doesn't put the shipment's other crates in doubt.
 - A shipment that's leaving doesn't count on a crate that another planned shipment has yet to take, even one that's assigned to the booking, so it has to wait until that one has left. One that's being planned counts on those that are due no later and aren't blocked.
 - A released crate drops out of its nest, and a shipment with no crates left is canceled. A shipment can't be edited, so cancel it and plan another.
 - A shipment keeps the transit time and the prices that its lane had when it was planned.
 - Only a coordinator can record damage to a traveling crate, or retire one, as when it's lost. Retirement is final, and takes the crate out of the stock.
 - A departure has to be in the next ten years, and a booking can take a year at most.
 - The plan uses a city's own crates first, then those that earlier moves bring, and then ships or buys. A city's own crates go to the bookings that can't buy one, then to those that would pay most, and then to the earliest. Bookings that can't buy also have first call on spare crates, and a tie in price means buying. It puts no value on a spare crate, and uses only direct lanes.
-- The plan ships no crate that a planned shipment has yet to take, or that its city would fall back on if a planned shipment didn't come.
+- The plan ships no crate that a planned shipment has yet to take, that has a stalled journey to finish, or that its city would fall back on if one of those didn't come.
 - A proposed shipment leaves at least an hour from now, and is dated to arrive a day early if it can. Later nests on its lane go with it if they're ready.
 - The projection's days are in UTC.
 - Revoking the admin account's token doesn't affect `ADMIN_TOKEN`, which is changed by restarting with another.

@@ -63,6 +63,8 @@ Only a caller with `ADMIN_TOKEN` itself may add a coordinator, or issue or revok
 
 Long lists come in pages, so pass a reply's `next` as `?after=`. A write with an `idempotency-key` header is safe to repeat, except for issuing a token. A broken rule gets 409 with a `code`, such as `too_small`, `not_ready`, `does_not_nest` or `shortage`.
 
+A journey is *stalled* if it's underway and more than 24 hours past its expected arrival, or if it's a booking that hasn't left more than 24 hours after its departure time. The shortage check doesn't count on a crate that has a stalled journey to finish first, even one that's assigned to the booking, until that journey leaves, arrives or gets a new time. Stalling itself releases no promise, and such a crate can still be assigned.
+
 When damage, a delay or a change means that a crate can't make a journey, it's taken off that one and all later ones. The reply lists them under `released`, and the next plan covers those bookings again.
 
 **The plan** saves nothing. To follow it, post each `shipments[].shipment` to `/shipments`, make the `assignments` in order, and register the `purchases` once they're bought. `total_cents` is its cost, beside `cents_without_shipping`. `unserved` lists bookings that it found no crate for, and `blocked_shipments` lists planned shipments that can't leave when they're due unless their city gets another crate. The planner is greedy, so it can miss a cheaper plan, or a way to serve a booking.
@@ -73,7 +75,7 @@ Proved, about the code in src/core:
 - A promise that meets those rules is accepted. When a crate's promises are looked at again, it keeps them all, up to the first that doesn't.
 - A crate may depart exactly when it's in the city, the journey is its next, it's recorded as clean, and its time for cleaning is over. It never arrives clean.
 - A crate goes in a nest exactly when it's smaller than all those around it. That's the check on a posted shipment. The planner's nests are only tested.
-- If the shortage check passes, the free crates that stay can cover as many of the city's bookings that need one as any sharing of those and the shipped ones could. It doesn't consider moving a crate that's already assigned, and it counts on crates that planned bookings will bring. The proof includes picking out, from the crates and bookings that were loaded, which crates stay, which leave, and which bookings need one. It passes whenever its own sharing of the crates that stay covers every booking.
+- If the shortage check passes, the free crates that stay can cover as many of the city's bookings that need one as any sharing of those and the shipped ones could. It doesn't consider moving a crate that's already assigned, and it counts on crates that planned bookings will bring. The proof includes picking out, from the crates and bookings that were loaded, which crates stay, which leave, and which bookings need one. A crate with a stalled journey to finish never counts as staying, and the bookings that it's promised to afterward need one. It passes whenever its own sharing of the crates that stay covers every booking.
 
 Proved, about every route:
 - A crate is only saved as having left if the rule for departures allowed it. For a shipment, the shortage check has passed in the same transaction, counting on no shipment that hasn't left.
@@ -90,7 +92,7 @@ Checked by the database at each commit, whoever writes:
 The database has no rule about shortages.
 
 Only tested:
-- That the shortage check loads the right crates and bookings, and refuses no more than it has to. Random calls to the whole server are judged by a plain model that reads the tables itself.
+- That the shortage check loads the right crates and bookings, and refuses no more than it has to. Random calls to the whole server, some with journeys left to stall, are judged by a plain model that reads the tables itself.
 - The check as a shipment is planned, and the plan's `blocked_shipments`.
 - That the routes accept valid requests and save the results, with callers racing, crashes and lost replies. Who may call what, apart from the above, and that each route turns away a token that was revoked while the request was arriving. The time for cleaning that a newly registered or repaired crate is given.
 - That no coordinator can add another, or change a coordinator's token, with any token that they come by. Generated calls to the account routes try it.

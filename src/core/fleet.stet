@@ -1,10 +1,10 @@
 // Crates as they stand at one moment, and the bookings that are still waiting for one.
 import json { Json }
 import ./cover { Supply, covered, is_in_order, is_sharing }
-import ./itinerary { Stop, is_certain }
+import ./itinerary { Stop }
 import ./journey { Journey }
 import ./network { CityCode }
-import ./tracked { Tracked }
+import ./tracked { Tracked, gets_through }
 
 pub type Fleet {
   pub readonly now: Moment,
@@ -60,7 +60,7 @@ pub fn Fleet.free_in(self, city: Str) -> List<Supply> {
 spec fn stays(tracked: Tracked, city: Str, sent: Set<Int>) -> Bool {
   tracked.crate.condition is :clean | :dirty
     and tracked.itinerary.end().city == city
-    and every journey in tracked.itinerary.journeys { is_certain(journey, sent) }
+    and gets_through(tracked, tracked.itinerary.journeys.size, sent)
 }
 
 spec fn at_its_end(tracked: Tracked) -> Supply {
@@ -72,11 +72,12 @@ spec fn at_its_end(tracked: Tracked) -> Supply {
 }
 
 // The free crates that the city can count on, if no planned shipment leaves but those in `sent`.
+// That leaves out any with a stalled journey to finish.
 pub fn Fleet.sure_in(self, city: Str, sent: Set<Int>) -> List<Supply> {
   claim result == @crates.filter(tracked => stays(tracked, city, sent)).map(it => at_its_end(it))
 
   @crates
-    .filter(tracked => is_free_in(tracked, city) and tracked.itinerary.in_doubt(sent).is_empty())
+    .filter(tracked => is_free_in(tracked, city) and tracked.is_sure(sent))
     .map(tracked => supply_at(tracked, tracked.itinerary.end()))
 }
 
@@ -85,13 +86,12 @@ pub fn Fleet.needs_in(self, city: Str, sent: Set<Int>) -> List<Journey> {
   claim is_in_order(result)
   claim is_permutation(
     result,
-    @waiting.filter(booking => booking.origin == city) + @crates.flat_map(
-      tracked => tracked.itinerary.in_doubt(sent).filter(it => is_need(it, city))
-    ),
+    @waiting.filter(booking => booking.origin == city)
+      + @crates.flat_map(tracked => tracked.in_doubt(sent).filter(it => is_need(it, city))),
   )
 
   in_doubt = @crates.flat_map(tracked => {
-    tracked.itinerary.in_doubt(sent).filter(next => next.kind is :booking and next.origin == city)
+    tracked.in_doubt(sent).filter(next => next.kind is :booking and next.origin == city)
   })
 
   (@waiting_in(city) + in_doubt).sorted_by(booking => (booking.departs_at, booking.id))
@@ -207,15 +207,19 @@ fn Fleet.blocked_among(self, shipments: [Journey]) -> List<Blocked> {
   found
 }
 
-// A shipment leaves whole, so one crate that's stuck elsewhere holds up the rest.
+// A shipment leaves whole, so one crate that's stuck elsewhere holds up the rest. A stalled one
+// doesn't, since it's released when it runs out of time.
 fn Fleet.has_its_crates(self, shipment_id: Int, sent: Set<Int>) -> Bool {
   @crates.all(tracked => {
     not tracked.is_promised_to(shipment_id)
-      or tracked.itinerary.in_doubt(sent).first()?.id == shipment_id
+      or tracked.itinerary.held_up(sent).first()?.id == shipment_id
   })
 }
 
-// Whether a planned shipment stands between some crate and the city.
-pub fn Fleet.awaits_shipment(self, city: Str) -> Bool {
-  @crates.any(tracked => tracked.itinerary.in_doubt(Set()).any(next => next.destination == city))
+// Whether a planned shipment or a stalled journey stands between some crate and the city.
+pub fn Fleet.awaits_doubtful(self, city: Str) -> Bool {
+  @crates.any(tracked => {
+    tracked.in_doubt(Set()).any(next => next.destination == city)
+      or tracked.stalled()?.destination == city
+  })
 }

@@ -1,5 +1,6 @@
 import random
 import ./crate { Crate }
+import ./journey { Status }
 import ./samples { booking, clean_crate, day, empties }
 import ./tracked { track }
 
@@ -44,6 +45,27 @@ test "a crate that has yet to be shipped doesn't stand in, wherever that shipmen
 
   traveling = Crate { ..clean_crate(2, 3, "OSL"), place: :on_journey(8) }
   expect short_with([track(traveling, [Journey { ..direct[0], status: :underway }], day(0))]) == []
+}
+
+test "a crate with a stalled journey to finish doesn't stand in, wherever that journey goes" {
+  (status, days_late) = (each<Status>(:planned, :underway), each(1, 2))
+  departs_on = if status is :planned { -days_late } else { -days_late - 1 }
+  var journeys: List<Journey> = [Journey { ..booking(8, 3, "OSL", "LON", departs_on), status }]
+  journeys.push(booking(9, 3, "LON", "SYD", 3))
+  if each(false, true) { journeys.push(booking(7, 3, "SYD", "OSL", 5)) }
+
+  var late = clean_crate(2, 3, "OSL", ready_on: -9)
+  if status is :underway { late.place = :on_journey(8) }
+  expect short_with([track(late, journeys, day(0))]).is_empty() == (days_late == 1)
+}
+
+test "a stalled booking needs no second crate" {
+  stalled = booking(8, 3, "SYD", "OSL", -5)
+  crates = [
+    track(clean_crate(1, 3, "SYD"), [shipment()], day(0)),
+    track(clean_crate(2, 3, "SYD"), [stalled], day(0)),
+  ]
+  expect Fleet(day(0), crates, [stalled]).blocked_shipments() == []
 }
 
 test "a shipped crate that comes back serves only the bookings that it's promised to" {

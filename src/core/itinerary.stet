@@ -66,7 +66,7 @@ pub spec fn is_certain(journey: Journey, sent: Set<Int>) -> Bool {
 
 // A planned shipment is refused as it leaves if its own city needs the crate by then. So this
 // returns the first one that isn't taken to be `sent`, and all the journeys after it.
-pub fn Itinerary.in_doubt(self, sent: Set<Int>) -> [Journey] {
+pub fn Itinerary.held_up(self, sent: Set<Int>) -> [Journey] {
   claim result.size <= @journeys.size and result == @journeys[@journeys.size - result.size..]
   claim every journey in @journeys[..@journeys.size - result.size] { is_certain(journey, sent) }
   claim if result.first() is some(first) { not is_certain(first, sent) }

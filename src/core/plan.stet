@@ -130,16 +130,19 @@ fn Gap.new(bookings: [Journey], cities: Map<CityCode, City>, cents: Cents?, tour
 
 // The crates that no booking in their own city needs. One that a planned shipment has yet to take
 // isn't spare, since that shipment may be blocked, even by the booking that the crate is sent for.
+// Nor is one with a stalled journey to finish.
 fn spares(
   fleet: Fleet,
   outlook: Outlook,
   cities: Map<CityCode, City>,
 ) -> Map<CityCode, List<Supply>> {
   var found = Map.of(cities.keys(), code => (code, List<Supply>()))
+  in_doubt =
+    Set.of(fleet.crates.filter_map(it => if it.is_sure(Set()) { none } else { it.crate.id }))
   for tour in outlook.tours {
     if tour.source is :owned(crate_id)
         and tour.proposed().is_empty()
-        and tour.itinerary.in_doubt(Set()).is_empty() {
+        and not in_doubt.has(crate_id) {
       end = tour.itinerary.end()
       supply = Supply { crate_id, size: tour.itinerary.size, ready_at: end.ready_at }
       found.get_or_insert(end.city, []).push(supply)
@@ -147,14 +150,14 @@ fn spares(
   }
 
   for code, edit idle in found {
-    if fleet.awaits_shipment(code) { hold_back(edit idle, fleet, outlook, code) }
+    if fleet.awaits_doubtful(code) { hold_back(edit idle, fleet, outlook, code) }
   }
 
   found
 }
 
-// The outlook supposes that every planned shipment leaves, and the shortage check doesn't. So this
-// removes the idle crates that the city would fall back on if none did.
+// The outlook counts on planned shipments and stalled journeys, and the shortage check doesn't. So
+// this removes the idle crates that the city would fall back on without them.
 fn hold_back(edit idle: List<Supply>, fleet: Fleet, outlook: Outlook, city: Str) {
   (sure, needs) = (fleet.sure_in(city, Set()), fleet.needs_in(city, Set()))
   sure_ids = Set.of(sure.map(crate => crate.crate_id))

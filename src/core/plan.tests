@@ -55,6 +55,23 @@ test "a crate stays as long as its city's booking hangs on a shipment that hasn'
   expect plan.shipments.map(proposal => proposal.shipment.nests) == [[[2]]]
 }
 
+test "the plan ships neither a stalled crate nor the one that its city would fall back on" {
+  (at_home, abroad) = (booking(7, 3, "SYD", "OSL", 20), booking(8, 3, "LON", "OSL", 20))
+  days_late = each(1, 2)
+  inbound = Journey { ..booking(50, 3, "OSL", "SYD", -days_late - 1), status: :underway }
+  crates = [
+    track(Crate { ..clean_crate(1, 3, "OSL"), place: :on_journey(50) }, [inbound], day(0)),
+    track(clean_crate(2, 4, "SYD"), [], day(0)),
+  ]
+
+  lanes = [lane("SYD", "LON")]
+  plan = propose(Fleet(day(0), crates, [at_home, abroad]), cities(), lanes)
+  expect plan.assignments.has(Assignment { booking_id: 7, crate_id: 1 })
+  expect plan.shipments.is_empty() == (days_late == 2)
+  alone = propose(Fleet(day(0), crates[..1], [abroad]), cities(), lanes)
+  expect alone.shipments.is_empty() == (days_late == 2)
+}
+
 expect propose(fleet_of([], []), Map(), []) == Plan {}
 
 // ## Generated worlds
@@ -66,18 +83,20 @@ fn any_journey(
   id: Int,
   origin: CityCode,
   places: Map<CityCode, City>,
+  has_stalls: Bool,
 ) -> Journey {
   others = places.values().filter(place => place.code != origin)
   destination = others[if rng.below(6) == 0 { 1 } else { 0 }]
+  first_day = if has_stalls and rng.below(3) == 0 { -30 } else { -1 }
   Journey {
-    ..booking(id, 1 + rng.below(6), origin, destination.code, rng.below(30) - 1),
+    ..booking(id, 1 + rng.below(6), origin, destination.code, first_day + rng.below(30)),
     cleaning_hours: destination.cleaning_hours,
   }
 }
 
 // Three cities with odd prices, and crates that may be damaged, traveling or already promised. Most
 // crates are in London and most moves end there, so that there's a reason to ship empties.
-fn any_world(seed: u64) -> World {
+fn any_world(seed: u64, has_stalls: Bool = false) -> World {
   var rng = random.new(seed), places = cities(), lanes = List<Lane>()
   codes = places.keys()
   for code in codes {
@@ -100,7 +119,7 @@ fn any_world(seed: u64) -> World {
     home = codes[max(rng.below(12) - 9, 0)]
     var crate = clean_crate(id, 1 + rng.below(6), home, rng.below(6) - 2)
     var journeys = List<Journey>()
-    journeys.push(Journey { ..any_journey(edit rng, 100 + id, home, places), size: 1 })
+    journeys.push(Journey { ..any_journey(edit rng, 100 + id, home, places, has_stalls), size: 1 })
     match rng.below(10) {
       0 => crate.condition = :damaged
       1 => {
@@ -111,7 +130,9 @@ fn any_world(seed: u64) -> World {
       3 => {
         journeys[0].kind = :shipment
         if rng.below(2) == 0 {
-          journeys.push(any_journey(edit rng, 300 + id, journeys[0].destination, places))
+          journeys.push(
+            any_journey(edit rng, 300 + id, journeys[0].destination, places, has_stalls)
+          )
         }
       }
       else => journeys.clear()
@@ -124,7 +145,7 @@ fn any_world(seed: u64) -> World {
   }
 
   for id in 1..=rng.below(30) {
-    bookings.push(any_journey(edit rng, 200 + id, codes[min(rng.below(5), 2)], places))
+    bookings.push(any_journey(edit rng, 200 + id, codes[min(rng.below(5), 2)], places, has_stalls))
   }
 
   World { cities: places, lanes, fleet: Fleet(day(0), crates, bookings) }
@@ -153,7 +174,7 @@ fn Whereabouts.carry(edit self, world: World, booking_id: Int) {
 }
 
 test "any plan can be carried out, accounts for every booking, and never wastes money" (seed: u64) {
-  world = any_world(seed)
+  world = any_world(seed, has_stalls: each(false, true))
   plan = propose(world.fleet, world.cities, world.lanes)
   var model = Map<Int, Whereabouts>(), handled = copy plan.unserved, cents = 0
   for tracked in world.fleet.crates {
@@ -209,7 +230,7 @@ test "any plan can be carried out, accounts for every booking, and never wastes 
 }
 
 test "no plan ships crates that their own city could have used" (seed: u64) {
-  world = any_world(seed)
+  world = any_world(seed, has_stalls: each(false, true))
   plan = propose(world.fleet, world.cities, world.lanes)
   shipped = plan.shipments.flat_map(proposal => proposal.shipment.nests.flat_map(nest => nest))
   for code in world.cities.keys() {
@@ -282,7 +303,7 @@ fn stranded_proposals(world: World) -> List<Int> {
 }
 
 test "once a plan has been followed, each of its shipments can leave when it's due" (seed: u64) {
-  expect stranded_proposals(any_world(seed)) == []
+  expect stranded_proposals(any_world(seed, has_stalls: each(false, true))) == []
 }
 
 test "proposed shipments can leave in the rare worlds where a planned one is or becomes blocked" {
@@ -290,7 +311,7 @@ test "proposed shipments can leave in the rare worlds where a planned one is or 
 }
 
 test "each proposed shipment may leave" (seed: u64) {
-  expect_that_proposals_may_leave(any_world(seed))
+  expect_that_proposals_may_leave(any_world(seed, has_stalls: each(false, true)))
 }
 
 test "proposed shipments may leave in the rare worlds that need each reason for holding back" {

@@ -1,6 +1,6 @@
 // A crate as it stands at one moment, with the promises that it can still keep.
 import ./crate { Crate, Refusal }
-import ./itinerary { Itinerary, Stop, stop_after }
+import ./itinerary { Itinerary, Stop, is_certain, stop_after }
 import ./journey { Journey }
 
 pub type Tracked {
@@ -75,6 +75,44 @@ pub fn Tracked.promise(edit self, journey: Journey) {
 
 pub fn Tracked.is_promised_to(self, journey_id: Int) -> Bool {
   @itinerary.journeys.any(journey => journey.id == journey_id)
+}
+
+// Whether the crate can be counted on to get through the first `count` journeys of its itinerary,
+// if no planned shipment leaves but those in `sent`.
+pub spec fn gets_through(tracked: Tracked, count: Int, sent: Set<Int>) -> Bool {
+  (if tracked.underway is some(journey) { not journey.is_stalled })
+    and every i, journey in tracked.itinerary.journeys {
+      if i < count { is_certain(journey, sent) and not journey.is_stalled }
+    }
+}
+
+// The promises that can't be counted on: a planned shipment that isn't taken to be `sent`, and
+// whatever comes after that or a stalled journey. A stalled booking still has its own crate.
+pub fn Tracked.in_doubt(self, sent: Set<Int>) -> [Journey] {
+  spec journeys = @itinerary.journeys
+  claim result.size <= journeys.size and result == journeys[journeys.size - result.size..]
+  claim every i, journey in journeys {
+    (i < journeys.size - result.size) == (gets_through(self, i, sent) and is_certain(journey, sent))
+  }
+
+  all = @itinerary.journeys[..]
+  if @underway is some(journey) and journey.is_stalled { return all }
+  held_up = @itinerary.held_up(sent)
+  stalled = all.find_where(journey => journey.is_stalled) else return held_up
+  all[min(stalled + 1, all.size - held_up.size)..]
+}
+
+// Whether the crate can be counted on to reach the end of its itinerary.
+pub fn Tracked.is_sure(self, sent: Set<Int>) -> Bool {
+  claim result == gets_through(self, @itinerary.journeys.size, sent)
+
+  @stalled() is none and @itinerary.held_up(sent).is_empty()
+}
+
+// The stalled journey that the crate has to finish, if there is one.
+pub fn Tracked.stalled(self) -> read Journey? {
+  if @underway is some(journey) and journey.is_stalled { return journey }
+  @itinerary.journeys.first_where(journey => journey.is_stalled)
 }
 
 // Returns the crate as it is once it has left on the journey.

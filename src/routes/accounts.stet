@@ -1,5 +1,4 @@
-// Coordinators add agents and hand out their tokens, and ADMIN_TOKEN does that for coordinators
-// too.
+// Coordinators add agents and hand out their tokens. Only ADMIN_TOKEN does that for a coordinator.
 import error
 import json { Json }
 import sql { Row }

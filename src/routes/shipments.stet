@@ -72,7 +72,7 @@ fn add_shipment(coordinator: Coordinator, edit tx: Tx, new: NewShipment) -> Crea
 fn check_not_blocked(edit tx: Tx, shipment: Journey, now: Moment) {
   nearby = fleets.around(edit tx, shipment.origin, now)
   short = nearby.left_short_by(shipment)
-  if short.is_empty() or not nearby.awaits_shipment(shipment.origin) { return refuse_if_any(short) }
+  if short.is_empty() or not nearby.awaits_doubtful(shipment.origin) { return refuse_if_any(short) }
 
   // It hangs on what other cities can spare, which takes the whole fleet to tell.
   refuse_if_any(fleets.whole(edit tx, now).left_short_when_due(shipment))
