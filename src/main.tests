@@ -5,10 +5,9 @@ import random
 import sql
 import server/scenarios { Reply, becomes_true, move_clock }
 import server/test_db
-import ./core/plan { Plan }
 import ./scenes {
-  add_city, add_crate, admin, assign, book, care, city_terms, lane_terms, march, record_arrival,
-  record_departure, ship, with_server,
+  add_city, add_crate, admin, assign, book, care, city_terms, follow_plan, lane_terms, march,
+  record_arrival, record_departure, ship, with_server,
 }
 import ./shortage_model { Seen, checked_departure, checked_shipment }
 
@@ -59,17 +58,6 @@ fn bad_promises() -> List<Int> {
     where status = 'planned' and not coalesce(
       fits and condition in ('clean', 'dirty') and found_in = origin and clean_at <= leaves_at, false)
     """)
-}
-
-fn follow_plan() {
-  plan = json.decode<Plan>(admin().get("/plan").body)
-  for proposal in plan.shipments {
-    expect admin().post("/shipments", json.encode(proposal.shipment)).status() == 201
-  }
-
-  for made in plan.assignments {
-    expect assign(made.booking_id, made.crate_id).status() == 200
-  }
 }
 
 fn another_city(edit rng: random.Rng, city: Str) -> Str {
@@ -135,7 +123,7 @@ test "whatever is recorded, stored promises can be kept and the plan can be foll
     for today in 1..=12 {
       origin = codes[[0, 0, 1, 1, 1, 2][rng.below(6)]]
       _ = book(1 + rng.below(4), origin, another_city(edit rng, origin), today + 1 + rng.below(8))
-      follow_plan()
+      _ = follow_plan()
       for _ in 0..6 {
         expect any_call(edit rng, today, edit seen).status() is 200 | 201 | 404 | 409
         expect bad_promises() == []

@@ -4,6 +4,7 @@ import keys { FakeKeys }
 import server/db { Schema }
 import server/scenarios { Reply, TestClient, as_user, checkpoint, move_clock }
 import server/test_db
+import ./core/plan { Plan }
 import ./database
 import ./main
 
@@ -117,4 +118,18 @@ pub fn ship(
     .put("departs_at", march(departs_on))
     .put("nests", nests)
   admin().post("/shipments", body.finish())
+}
+
+// Does all that the plan says, but for its purchases, and returns it.
+pub fn follow_plan() -> Plan {
+  plan = json.decode<Plan>(admin().get("/plan").body)
+  for proposal in plan.shipments {
+    expect admin().post("/shipments", json.encode(proposal.shipment)).status() == 201
+  }
+
+  for made in plan.assignments {
+    expect assign(made.booking_id, made.crate_id).status() == 200
+  }
+
+  plan
 }

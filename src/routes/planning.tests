@@ -1,7 +1,8 @@
 import keys
-import server/scenarios
+import server/scenarios { Reply }
+import ../core/plan { Plan, Purchase }
 import ../scenes {
-  add_city, add_crate, admin, assign, book, care, lane_terms, march, record_arrival,
+  add_city, add_crate, admin, assign, book, care, follow_plan, lane_terms, march, record_arrival,
   record_departure, ship, skip_to, with_server,
 }
 
@@ -119,5 +120,81 @@ test "the plan doesn't ship a crate back for the booking that keeps it from leav
     expect proposed.int_at("blocked_shipments.0.shipment_id") == id
     expect proposed.json_at("shipments") == "[]" and proposed.json_at("assignments") == "[]"
     expect proposed.json_at("purchases.0.booking_ids") == "[{booking_id}]"
+  })
+}
+
+// ## Shipments that can't leave
+
+// London sells every size, and New York none.
+fn open_cities(sydney_sells: Bool) {
+  prices: List<Int?> = [6_000, 9_000, 14_000, 20_000, 32_000, 50_000]
+  for (code, sells) in [("LON", true), ("SYD", sydney_sells), ("NYC", false)] {
+    terms = json.object()
+      .put("name", code)
+      .put("cleaning_hours", 24)
+      .put("crate_cents", prices.map(cents => if sells { cents } else { none }))
+    expect admin().put("/cities/{code}", terms.finish()).status() == 200
+  }
+
+  terms = `{"transit_hours":96,"freight_cents":[8000,11000,16000,22000,30000,42000]}`
+  _ = (admin().put("/lanes/SYD/LON", terms), admin().put("/lanes/LON/SYD", terms))
+}
+
+fn assigned(proposed: Reply) -> List<(Int, Int)> {
+  json.decode<Plan>(proposed.body).assignments.map(made => (made.booking_id, made.crate_id))
+}
+
+test "the plan cancels a shipment that can't leave, and buys for the booking that waited for it" {
+  with_server(() => {
+    open_cities(sydney_sells: false)
+    crate_id = add_crate(3, "SYD")
+    id = ship([[crate_id]], departs_on: 5).int_at("id")
+    (london, sydney) = (book(3, "LON", "NYC", 14), book(3, "SYD", "NYC", 10))
+    proposed = admin().get("/plan")
+    expect assigned(proposed) == [(sydney, crate_id)]
+    expect proposed.json_at("cancellations") == "[{id}]"
+    expect json.decode<Plan>(proposed.body).purchases == [
+      Purchase { city: "LON", size: 3, cents: 14_000, needed_by: march(14), booking_ids: [london] },
+    ]
+    expect proposed.int_at("total_cents") == 14_000 and proposed.json_at("unserved") == "[]"
+    expect proposed.int_at("blocked_shipments.0.shipment_id") == id
+    expect admin().get("/shipments/{id}").text_at("status") == "planned"
+  })
+}
+
+test "the plan ships again the crates of a canceled nest that their city can spare" {
+  with_server(() => {
+    open_cities(sydney_sells: false)
+    for size in 1..=5 { expect add_crate(size, "SYD") == size }
+    id = ship([[5, 4, 3, 2, 1]], departs_on: 5).int_at("id")
+    london = [1, 2, 3, 4, 5].map(size => book(size, "LON", "NYC", 14))
+    for i, booking_id in london { expect assign(booking_id, i + 1).status() == 200 }
+    sydney = book(3, "SYD", "NYC", 10)
+
+    proposed = admin().get("/plan")
+    expect assigned(proposed).has((sydney, 3))
+    expect proposed.json_at("cancellations") == "[{id}]"
+    plan = json.decode<Plan>(proposed.body)
+    expect plan.shipments.map(proposal => proposal.shipment.nests) == [[[5, 4, 2, 1]]]
+    expect plan.purchases.map(it => (it.city, it.size, it.booking_ids)) == [("LON", 3, [london[2]])]
+    expect (plan.total_cents, plan.cents_without_shipping) == (44_000, 81_000)
+
+    for purchase in follow_plan().purchases { _ = add_crate(purchase.size, purchase.city) }
+    expect admin().get("/plan").json_at("blocked_shipments") == "[]"
+    expect admin().get("/plan").json_at("cancellations") == "[]"
+  })
+}
+
+test "the plan cancels both of two shipments that wait for each other" {
+  with_server(() => {
+    open_cities(sydney_sells: true)
+    (in_sydney, in_london) = (add_crate(3, "SYD"), add_crate(3, "LON"))
+    out = ship([[in_sydney]], "SYD", "LON", 5).int_at("id")
+    back = ship([[in_london]], "LON", "SYD", 5).int_at("id")
+    (sydney, london) = (book(3, "SYD", "NYC", 14), book(3, "LON", "NYC", 14))
+    proposed = admin().get("/plan")
+    expect assigned(proposed) == [(sydney, in_sydney), (london, in_london)]
+    expect proposed.json_at("cancellations") == "[{out},{back}]"
+    expect proposed.int_at("total_cents") == 0
   })
 }
