@@ -78,6 +78,8 @@ expect propose(fleet_of([], []), Map(), []) == Plan {}
 
 data World { cities: Map<CityCode, City>, lanes: List<Lane>, fleet: Fleet }
 
+fn World.plan(self) -> Plan { propose(@fleet, @cities, @lanes) }
+
 fn any_journey(
   edit rng: random.Rng,
   id: Int,
@@ -151,6 +153,42 @@ fn any_world(seed: u64, has_stalls: Bool = false) -> World {
   World { cities: places, lanes, fleet: Fleet(day(0), crates, bookings) }
 }
 
+// The same cities with few crates, which up to eight shipments take in nests and relays. Bookings
+// come between and after those, so many of the shipments are blocked.
+fn any_tangle(seed: u64) -> World {
+  var rng = random.new(seed), world = any_world(seed), bookings = List<Journey>()
+  (places, codes) = (copy world.cities, world.cities.keys())
+  var crates = List.filled_by(12, i => {
+    track(clean_crate(i + 1, 1 + rng.below(6), codes[i % 3], rng.below(6) - 3), [], day(0))
+  })
+
+  for id in 1..=rng.below(20) {
+    from = rng.below(3)
+    to = city_of(places, codes[(from + 1 + rng.below(2)) % 3])
+    var journey = booking(id, 1 + rng.below(4), codes[from], to.code, rng.below(id + 9) - 3)
+    journey.cleaning_hours = to.cleaning_hours
+    if rng.below(id) < 3 {
+      journey = Journey { ..journey, kind: :shipment, size: 1 }
+    } else {
+      bookings.push(journey)
+    }
+
+    for edit tracked in crates {
+      if rng.below(if journey.kind is :shipment { 3 } else { 8 }) > 0 { continue }
+      tracked.promise(journey.as_of(day(0))) catch _ { continue }
+      if journey.kind is :booking { break }
+    }
+  }
+
+  world.fleet = Fleet(day(0), crates, bookings)
+  world
+}
+
+// One world of each kind.
+fn any_worlds(seed: u64) -> List<World> {
+  [any_world(seed), any_world(seed, has_stalls: true), any_tangle(seed)]
+}
+
 // A plain model of a crate, which is written from the spec and shares no code with the planner.
 data Whereabouts { size: Int, city: Text, clean_at: Moment }
 
@@ -174,7 +212,7 @@ fn Whereabouts.carry(edit self, world: World, booking_id: Int) {
 }
 
 test "any plan can be carried out, accounts for every booking, and never wastes money" (seed: u64) {
-  world = any_world(seed, has_stalls: each(false, true))
+  world = any_worlds(seed)[each(0..3)]
   plan = propose(world.fleet, world.cities, world.lanes)
   var model = Map<Int, Whereabouts>(), handled = copy plan.unserved, cents = 0
   for tracked in world.fleet.crates {
@@ -230,7 +268,7 @@ test "any plan can be carried out, accounts for every booking, and never wastes 
 }
 
 test "no plan ships crates that their own city could have used" (seed: u64) {
-  world = any_world(seed, has_stalls: each(false, true))
+  world = any_worlds(seed)[each(0..3)]
   plan = propose(world.fleet, world.cities, world.lanes)
   shipped = plan.shipments.flat_map(proposal => proposal.shipment.nests.flat_map(nest => nest))
   for code in world.cities.keys() {
@@ -244,8 +282,7 @@ test "no plan ships crates that their own city could have used" (seed: u64) {
 // The proposed shipments, and the fleet once they're posted and once the assignments are made too.
 data Followed { shipments: List<Journey>, unassigned: Fleet, assigned: Fleet }
 
-fn follow_plan(world: World) -> Followed {
-  plan = propose(world.fleet, world.cities, world.lanes)
+fn follow_plan(world: World, plan: Plan) -> Followed {
   var crates = copy world.fleet.crates, shipments = List<Journey>()
   for at, proposal in plan.shipments {
     NewShipment { origin, destination, departs_at, nests } = proposal.shipment
@@ -271,7 +308,7 @@ fn follow_plan(world: World) -> Followed {
 
 // They have to, both before the plan's assignments are made and after.
 fn expect_that_proposals_may_leave(world: World) {
-  Followed { shipments, unassigned, assigned } = follow_plan(world)
+  Followed { shipments, unassigned, assigned } = follow_plan(world, world.plan())
   for fleet in [unassigned, assigned] {
     expect shipments.flat_map(shipment => fleet.left_short_by(shipment)) == []
   }
@@ -297,21 +334,56 @@ fn send_when_due(fleet: Fleet) -> Set<Int> {
 }
 
 fn stranded_proposals(world: World) -> List<Int> {
-  Followed { shipments, assigned, .. } = follow_plan(world)
+  Followed { shipments, assigned, .. } = follow_plan(world, world.plan())
   sent = send_when_due(assigned)
   shipments.map(shipment => shipment.id).filter(id => not sent.has(id))
 }
 
 test "once a plan has been followed, each of its shipments can leave when it's due" (seed: u64) {
-  expect stranded_proposals(any_world(seed, has_stalls: each(false, true))) == []
+  expect stranded_proposals(any_worlds(seed)[each(0..3)]) == []
 }
 
 test "proposed shipments can leave in the rare worlds where a planned one is or becomes blocked" {
   expect stranded_proposals(any_world(each(81, 190, 423, 110_454, 209_954))) == []
 }
 
+// Registers the purchases, and if `are_assigned`, gives each its bookings.
+fn with_purchases(fleet: Fleet, purchases: [Purchase], are_assigned: Bool) -> Fleet {
+  var crates = copy fleet.crates
+  for at, purchase in purchases {
+    var bought = track(clean_crate(1_000 + at, purchase.size, purchase.city), [], day(0))
+    for move in fleet.waiting {
+      if are_assigned and purchase.booking_ids.has(move.id) { bought.promise(move) }
+    }
+
+    crates.push(bought)
+  }
+
+  Fleet(day(0), crates, fleet.waiting)
+}
+
+fn stuck_shipments(fleet: Fleet) -> List<Int> {
+  sent = send_when_due(fleet)
+  fleet.crates
+    .flat_map(it => it.itinerary.journeys.filter(next => next.kind is :shipment))
+    .map(shipment => shipment.id)
+    .filter(id => not sent.has(id))
+}
+
+fn expect_that_nothing_is_stuck(world: World) {
+  plan = world.plan()
+  for are_assigned in [false, true] {
+    bought = with_purchases(follow_plan(world, plan).assigned, plan.purchases, are_assigned)
+    expect stuck_shipments(bought) == [] and bought.blocked_shipments() == []
+  }
+}
+
+test "once a plan has been followed and its purchases made, every shipment can leave" (seed: u64) {
+  expect_that_nothing_is_stuck(any_worlds(seed)[each(0..3)])
+}
+
 test "each proposed shipment may leave" (seed: u64) {
-  expect_that_proposals_may_leave(any_world(seed, has_stalls: each(false, true)))
+  expect_that_proposals_may_leave(any_worlds(seed)[each(0..3)])
 }
 
 test "proposed shipments may leave in the rare worlds that need each reason for holding back" {
