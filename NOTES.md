@@ -2,7 +2,6 @@
 
 ## Open questions about the spec
 - **What is a shortage?** Taken to be an upcoming booking that the city's own crates, there or on their way, could have covered, and no longer can. It counts however far off the booking is, and even if the city sells crates. A crate that's assigned stays with its booking. So if a small animal has the city's one large crate, the spare small one may be shipped, though swapping them would have covered a large animal that's waiting. The alternative is to refuse that shipment.
-- **Should the plan work around blocked shipments?** It supposes that every planned shipment leaves, lists those that can't, and never proposes canceling one. So it may assign a crate that's stuck, as when two cities' shipments each wait for the other's. In rare cases, its assignments also make a planned shipment wait for a later one, which the next plan shows. The alternative is to count on no shipment that hasn't left, which would buy more crates.
 - **How do crates nest?** Taken to be like dolls: a crate holds one other directly, of any smaller size, and a nest pays the freight of its outermost crate.
 - **How long does buying take?** Taken to be no time: a crate that a city sells is on the shelf.
 
@@ -17,6 +16,7 @@
 8. A token that has been revoked or replaced does nothing more, even in a request that had begun to arrive.
 9. Nobody gets a coordinator's token except from the holder of `ADMIN_TOKEN`.
 10. A city never ships away a crate that it needs on the strength of a stalled one.
+11. Once a plan has been followed and its purchases made, no planned shipment is blocked.
 
 ## Other rules that a user would notice
 - Every arrival is followed by cleaning, even for an empty crate, and so is a repair. No crate leaves, even empty, until its cleaning is recorded and the city's `cleaning_hours` have passed. Recording it early doesn't shorten that time.
@@ -35,6 +35,8 @@
 - A departure has to be in the next ten years, and a booking can take a year at most.
 - The plan uses a city's own crates first, then those that earlier moves bring, and then ships or buys. A city's own crates go to the bookings that can't buy one, then to those that would pay most, and then to the earliest. Bookings that can't buy also have first call on spare crates, and a tie in price means buying. It puts no value on a spare crate, and uses only direct lanes.
 - The plan ships no crate that a planned shipment has yet to take, that has a stalled journey to finish, or that its city would fall back on if one of those didn't come.
+- A shipment that loses all of its crates to the plan's earlier cancellations is canceled along with them, and isn't listed.
+- The projection and the dependencies suppose that every planned shipment leaves, even one that the plan gives up.
 - A proposed shipment leaves at least an hour from now, and is dated to arrive a day early if it can. Later nests on its lane go with it if they're ready.
 - The projection's days are in UTC.
 - Revoking the admin account's token doesn't affect `ADMIN_TOKEN`, which is changed by restarting with another.

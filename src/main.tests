@@ -177,6 +177,10 @@ fn ship_by_hand(seed: u64, edit seen: Set<Seen>, is_tardy: Bool = false) {
     expect bad_promises() == [] and admin().get("/stock").int_at("total") == 8
     move_clock(24h)
   }
+
+  // However things stand by now, following the plan leaves nothing blocked.
+  for purchase in follow_plan().purchases { _ = add_crate(purchase.size, purchase.city) }
+  expect admin().get("/plan").json_at("blocked_shipments") == "[]"
 }
 
 test "a shipment is refused just when a plain model says that its city would be short" {

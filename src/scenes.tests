@@ -123,6 +123,10 @@ pub fn ship(
 // Does all that the plan says, but for its purchases, and returns it.
 pub fn follow_plan() -> Plan {
   plan = json.decode<Plan>(admin().get("/plan").body)
+  for id in plan.cancellations {
+    expect admin().post("/journeys/{id}/cancellation", "").status() == 200
+  }
+
   for proposal in plan.shipments {
     expect admin().post("/shipments", json.encode(proposal.shipment)).status() == 201
   }

@@ -38,6 +38,31 @@ pub fn Fleet.new(now: Moment, take crates: List<Tracked>, bookings: [Journey]) -
   Fleet { now, crates, waiting }
 }
 
+// Returns the fleet with these crates added, in place of any that have the same ids. A booking that
+// this leaves with no crate is waiting again.
+pub fn Fleet.with_crates(self, take changed: List<Tracked>) -> Fleet {
+  var unplaced = Map<Int, Tracked>(), bookings = copy @waiting
+  for tracked in take changed { unplaced[tracked.crate.id] = tracked }
+
+  var crates = List<Tracked>()
+  for tracked in @crates {
+    if unplaced.swap_remove(tracked.crate.id) is some(replacement) {
+      bookings.extend(tracked.itinerary.journeys.filter(journey => journey.kind is :booking))
+      crates.push(replacement)
+    } else {
+      crates.push(tracked)
+    }
+  }
+
+  Fleet(@now, crates + unplaced.values(), bookings)
+}
+
+// The fleet as it would be if these planned shipments were canceled.
+pub fn Fleet.without(self, shipment_ids: Set<Int>) -> Fleet {
+  shipped = @crates.filter(tracked => tracked.first_of(shipment_ids) is not none)
+  @with_crates(shipped.map(tracked => tracked.without(shipment_ids)))
+}
+
 pub fn Fleet.waiting_in(self, city: Str) -> List<Journey> {
   @waiting.filter(booking => booking.origin == city)
 }

@@ -7,6 +7,7 @@ import ./journey { Journey }
 import ./nesting { Nest, Want }
 import ./network { Cents, City, CityCode, CrateSize, Lane, city_of }
 import ./outlook { Outlook, Tour, foresee }
+import ./rehearsal
 
 // The ids of crates, from the outermost inward. A crate that travels alone is a nest of one.
 pub type NestIds = List<Int> where not it.is_empty(), "can't be empty"
@@ -37,6 +38,7 @@ pub data Purchase is Json {
 pub data Assignment is Json { booking_id: Int, crate_id: Int }
 
 pub data Plan is Json {
+  cancellations: List<Int> = [],  // Planned shipments, to be canceled first.
   shipments: List<Proposal> = [],
   purchases: List<Purchase> = [],
   assignments: List<Assignment> = [],  // To be made in this order, after the shipments.
@@ -52,7 +54,27 @@ const margin = 24h
 // Bookings that one crate, which a city lacks, would take in turn. `tour` is that of its purchase.
 data Gap { want: Want, bookings: List<Journey>, tour: Size? }
 
+// Gives up the planned shipments that would still be blocked, and plans again without them.
 pub fn propose(fleet: Fleet, cities: Map<CityCode, City>, lanes: [Lane]) -> Plan {
+  var given_up = Set<Int>(), best = draft(fleet, cities, lanes)
+  while not best.blocked.is_empty() {
+    given_up.extend(best.blocked)
+    best = draft(fleet.without(given_up), cities, lanes)
+  }
+
+  // A shipment that loses all of its crates to earlier cancellations is canceled along with them.
+  cancellations = Set.of(fleet.crates.filter_map(tracked => tracked.first_of(given_up)?.id))
+  Plan {
+    ..best.plan,
+    cancellations: cancellations.keys().sorted(),
+    blocked_shipments: fleet.blocked_shipments(),
+  }
+}
+
+// A plan that cancels nothing, and the planned shipments that are blocked once it's been followed.
+data Draft { plan: Plan, blocked: List<Int> }
+
+fn draft(fleet: Fleet, cities: Map<CityCode, City>, lanes: [Lane]) -> Draft {
   var outlook = foresee(fleet, cities)
   var plan = Plan {
     cents_without_shipping: purchases(outlook.tours).sum(purchase => Int(purchase.cents)),
@@ -70,8 +92,9 @@ pub fn propose(fleet: Fleet, cities: Map<CityCode, City>, lanes: [Lane]) -> Plan
 
   for batch in batches(nests) {
     lane = lanes[batch.nests[0].lane]
+    id = rehearsal.first_new_id + plan.shipments.size
     plan.shipments.push(batch.proposal(lane, gaps))
-    shipment = batch.journey(lane, city_of(cities, lane.destination))
+    shipment = batch.journey(id, lane, city_of(cities, lane.destination))
     for item in batch.nests.flat_map(nest => nest.items()) {
       edit tour = outlook.tours[tour_of.get(item.crate.crate_id) else panic("a spare has a tour")]
       tour.extend(shipment)
@@ -84,10 +107,12 @@ pub fn propose(fleet: Fleet, cities: Map<CityCode, City>, lanes: [Lane]) -> Plan
   plan.purchases = purchases(final.tours)
   plan.assignments = assignments(final.tours)
   plan.unserved = final.unserved.map(booking => booking.id)
-  plan.blocked_shipments = fleet.blocked_shipments()
   plan.total_cents = plan.shipments.sum(proposal => proposal.freight_cents)
     + plan.purchases.sum(purchase => Int(purchase.cents))
-  plan
+
+  bought = rehearsal.bought(plan.purchases, fleet.now)
+  followed = rehearsal.with_tours(fleet, final.tours).with_crates(bought)
+  Draft { plan, blocked: rehearsal.blocked_ids(followed) }
 }
 
 // Drops the purchases that shipments have replaced. The shipped crates go on to other cities, where
@@ -217,10 +242,9 @@ fn Batch.proposal(self, lane: Lane, gaps: [Gap]) -> Proposal {
   }
 }
 
-// A proposal has no id yet.
-fn Batch.journey(self, lane: Lane, destination: City) -> Journey {
+fn Batch.journey(self, id: Int, lane: Lane, destination: City) -> Journey {
   Journey {
-    id: 0,
+    id,
     kind: :shipment,
     status: :planned,
     size: 1,

@@ -80,6 +80,19 @@ data World { cities: Map<CityCode, City>, lanes: List<Lane>, fleet: Fleet }
 
 fn World.plan(self) -> Plan { propose(@fleet, @cities, @lanes) }
 
+// The world once these shipments have been canceled. Each crate is tracked afresh, as it's stored.
+fn World.after_canceling(self, ids: [Int]) -> World {
+  var crates = List<Tracked>(), bookings = copy @fleet.waiting
+  for tracked in @fleet.crates {
+    var journeys = tracked.itinerary.journeys.filter(journey => not ids.has(journey.id))
+    bookings.extend(journeys.filter(journey => journey.kind is :booking))
+    if tracked.underway is some(underway) { journeys.insert(0, underway) }
+    crates.push(track(tracked.crate, journeys, day(0)))
+  }
+
+  World { ..self, fleet: Fleet(day(0), crates, bookings) }
+}
+
 fn any_journey(
   edit rng: random.Rng,
   id: Int,
@@ -212,8 +225,9 @@ fn Whereabouts.carry(edit self, world: World, booking_id: Int) {
 }
 
 test "any plan can be carried out, accounts for every booking, and never wastes money" (seed: u64) {
-  world = any_worlds(seed)[each(0..3)]
-  plan = propose(world.fleet, world.cities, world.lanes)
+  today = any_worlds(seed)[each(0..3)]
+  plan = today.plan()
+  world = today.after_canceling(plan.cancellations)
   var model = Map<Int, Whereabouts>(), handled = copy plan.unserved, cents = 0
   for tracked in world.fleet.crates {
     if tracked.crate.condition is :damaged { continue }
@@ -268,8 +282,9 @@ test "any plan can be carried out, accounts for every booking, and never wastes 
 }
 
 test "no plan ships crates that their own city could have used" (seed: u64) {
-  world = any_worlds(seed)[each(0..3)]
-  plan = propose(world.fleet, world.cities, world.lanes)
+  today = any_worlds(seed)[each(0..3)]
+  plan = today.plan()
+  world = today.after_canceling(plan.cancellations)
   shipped = plan.shipments.flat_map(proposal => proposal.shipment.nests.flat_map(nest => nest))
   for code in world.cities.keys() {
     free = world.fleet.free_in(code)
@@ -282,7 +297,8 @@ test "no plan ships crates that their own city could have used" (seed: u64) {
 // The proposed shipments, and the fleet once they're posted and once the assignments are made too.
 data Followed { shipments: List<Journey>, unassigned: Fleet, assigned: Fleet }
 
-fn follow_plan(world: World, plan: Plan) -> Followed {
+fn follow_plan(today: World, plan: Plan) -> Followed {
+  world = today.after_canceling(plan.cancellations)
   var crates = copy world.fleet.crates, shipments = List<Journey>()
   for at, proposal in plan.shipments {
     NewShipment { origin, destination, departs_at, nests } = proposal.shipment
@@ -380,6 +396,18 @@ fn expect_that_nothing_is_stuck(world: World) {
 
 test "once a plan has been followed and its purchases made, every shipment can leave" (seed: u64) {
   expect_that_nothing_is_stuck(any_worlds(seed)[each(0..3)])
+}
+
+test "but for its cancellations, a plan is the one that there would be once they're made" (
+  seed: u64,
+) {
+  world = any_worlds(seed)[each(0..3)]
+  plan = world.plan()
+  expect plan.blocked_shipments == world.fleet.blocked_shipments()
+  expect plan.cancellations.is_sorted()
+
+  next = world.after_canceling(plan.cancellations).plan()
+  expect next == Plan { ..plan, cancellations: [], blocked_shipments: next.blocked_shipments }
 }
 
 test "each proposed shipment may leave" (seed: u64) {

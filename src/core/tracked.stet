@@ -77,6 +77,22 @@ pub fn Tracked.is_promised_to(self, journey_id: Int) -> Bool {
   @itinerary.journeys.any(journey => journey.id == journey_id)
 }
 
+// The first of these journeys that the crate is promised to.
+pub fn Tracked.first_of(self, journey_ids: Set<Int>) -> read Journey? {
+  @itinerary.journeys.first_where(journey => journey_ids.has(journey.id))
+}
+
+// Returns the crate as it is once it's been taken off these journeys, and so off all later ones.
+pub fn Tracked.without(self, journey_ids: Set<Int>) -> Tracked {
+  var kept = Tracked { ..self, itinerary: Itinerary(@crate.size, @itinerary.start) }
+  for journey in @itinerary.journeys {
+    if journey_ids.has(journey.id) { break }
+    kept.promise(journey) catch _ { panic("it could keep this promise before") }
+  }
+
+  kept
+}
+
 // Whether the crate can be counted on to get through the first `count` journeys of its itinerary,
 // if no planned shipment leaves but those in `sent`.
 pub spec fn gets_through(tracked: Tracked, count: Int, sent: Set<Int>) -> Bool {

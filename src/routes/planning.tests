@@ -198,3 +198,18 @@ test "the plan cancels both of two shipments that wait for each other" {
     expect proposed.int_at("total_cents") == 0
   })
 }
+
+test "the plan doesn't list a shipment that an earlier cancellation leaves with no crates" {
+  with_server(() => {
+    open_cities(sydney_sells: false)
+    _ = admin().put("/lanes/NYC/SYD", lane_terms())
+    crate_id = add_crate(3, "NYC")
+    first = ship([[crate_id]], "NYC", "SYD", 2).int_at("id")
+    second = ship([[crate_id]], "SYD", "LON", 6).int_at("id")
+    _ = (book(3, "NYC", "LON", 10), book(3, "SYD", "LON", 10))
+    plan = follow_plan()
+    expect plan.blocked_shipments.map(blocked => blocked.shipment_id) == [first, second]
+    expect plan.cancellations == [first]
+    expect admin().get("/shipments/{second}").text_at("status") == "canceled"
+  })
+}
