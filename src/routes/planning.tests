@@ -213,3 +213,22 @@ test "the plan doesn't list a shipment that an earlier cancellation leaves with 
     expect admin().get("/shipments/{second}").text_at("status") == "canceled"
   })
 }
+
+test "a purchase that frees a shipment is needed by its departure, and no other is" {
+  with_server(() => {
+    open_cities(sydney_sells: true)
+    crate_id = add_crate(3, "SYD")
+    id = ship([[crate_id]], departs_on: 5).int_at("id")
+    (london, _) = (book(3, "LON", "NYC", 14), book(3, "SYD", "NYC", 10))
+    _ = book(5, "SYD", "NYC", 12)
+    plan = follow_plan()
+    expect plan.cancellations == [] and plan.blocked_shipments.map(it => it.shipment_id) == [id]
+    expect plan.assignments.map(made => (made.booking_id, made.crate_id)) == [(london, crate_id)]
+    expect plan.purchases.map(it => (it.city, it.size, it.needed_by))
+      == [("SYD", 3, march(5)), ("SYD", 5, march(12))]
+
+    skip_to(5)
+    _ = add_crate(3, "SYD")
+    expect record_departure(admin(), id, [crate_id]).status() == 200
+  })
+}
