@@ -378,12 +378,13 @@ fn with_purchases(fleet: Fleet, purchases: [Purchase], are_assigned: Bool) -> Fl
   Fleet(day(0), crates, fleet.waiting)
 }
 
+fn shipments_of(fleet: Fleet) -> List<Journey> {
+  fleet.crates.flat_map(it => it.itinerary.journeys.filter(next => next.kind is :shipment))
+}
+
 fn stuck_shipments(fleet: Fleet) -> List<Int> {
   sent = send_when_due(fleet)
-  fleet.crates
-    .flat_map(it => it.itinerary.journeys.filter(next => next.kind is :shipment))
-    .map(shipment => shipment.id)
-    .filter(id => not sent.has(id))
+  shipments_of(fleet).map(shipment => shipment.id).filter(id => not sent.has(id))
 }
 
 fn expect_that_nothing_is_stuck(world: World) {
@@ -396,6 +397,17 @@ fn expect_that_nothing_is_stuck(world: World) {
 
 test "once a plan has been followed and its purchases made, every shipment can leave" (seed: u64) {
   expect_that_nothing_is_stuck(any_worlds(seed)[each(0..3)])
+}
+
+test "every shipment can leave with just the purchases that are needed by then" (seed: u64) {
+  for world in any_worlds(seed) {
+    plan = world.plan()
+    assigned = follow_plan(world, plan).assigned
+    for due in shipments_of(assigned) {
+      made = plan.purchases.filter(purchase => purchase.needed_by <= due.departs_at)
+      expect send_when_due(with_purchases(assigned, made, are_assigned: false)).has(due.id)
+    }
+  }
 }
 
 test "but for its cancellations, a plan is the one that there would be once they're made" (
