@@ -35,6 +35,7 @@
 - A departure has to be in the next ten years, and a booking can take a year at most.
 - The plan uses a city's own crates first, then those that earlier moves bring, and then ships or buys. A city's own crates go to the bookings that can't buy one, then to those that would pay most, and then to the earliest. Bookings that can't buy also have first call on spare crates, and a tie in price means buying. It puts no value on a spare crate, and uses only direct lanes.
 - The plan ships no crate that a planned shipment has yet to take, that has a stalled journey to finish, or that its city would fall back on if one of those didn't come.
+- A purchase that frees an overdue shipment is needed now.
 - A shipment that loses all of its crates to the plan's earlier cancellations is canceled along with them, and isn't listed.
 - The projection and the dependencies suppose that every planned shipment leaves, even one that the plan gives up.
 - A proposed shipment leaves at least an hour from now, and is dated to arrive a day early if it can. Later nests on its lane go with it if they're ready.

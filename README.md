@@ -67,7 +67,7 @@ A journey is *stalled* if it's underway and more than 24 hours past its expected
 
 When damage, a delay or a change means that a crate can't make a journey, it's taken off that one and all later ones. The reply lists them under `released`, and the next plan covers those bookings again.
 
-**The plan** saves nothing. To follow it, cancel each of the `cancellations` in order, post each `shipments[].shipment` to `/shipments`, make the `assignments` in order, and register the `purchases` once they're bought. `total_cents` is its cost, beside `cents_without_shipping`. `unserved` lists bookings that it found no crate for, and `blocked_shipments` lists planned shipments that can't leave when they're due unless their city gets another crate. That shows how things stand today. `cancellations` has the ids of those that the plan gives up, because they'd still be blocked once it had been followed and its purchases made. The rest of the plan, costs too, is as if they had been canceled, so it may ship some of their crates again. The planner is greedy, so it can miss a cheaper plan, or a way to serve a booking.
+**The plan** saves nothing. To follow it, cancel each of the `cancellations` in order, post each `shipments[].shipment` to `/shipments`, make the `assignments` in order, and register the `purchases` once they're bought. `total_cents` is its cost, beside `cents_without_shipping`. `unserved` lists bookings that it found no crate for, and `blocked_shipments` lists planned shipments that can't leave when they're due unless their city gets another crate. That shows how things stand today. `cancellations` has the ids of those that the plan gives up, because they'd still be blocked once it had been followed and its purchases made. The rest of the plan, costs too, is as if they had been canceled, so it may ship some of their crates again. A purchase is `needed_by` its first booking's departure, or that of an earlier shipment which it frees. The planner is greedy, so it can miss a cheaper plan, or a way to serve a booking.
 
 ## What's proved, and what's tested
 Proved, about the code in src/core:

@@ -132,6 +132,33 @@ pub fn left_short(staying: [Supply], leaving: [Supply], bookings: [Journey]) -> 
   short
 }
 
+// Returns the bookings that `leaving` could have covered, each with the id of the crate that stands
+// in for those. That goes on to any booking that a stand-in could have covered, so the city needs
+// no other crates to let `leaving` go. It's none if a booking is left short.
+pub fn stand_ins(staying: [Supply], leaving: [Supply], bookings: [Journey]) -> Map<Int, Int>? {
+  picks = cover(staying, bookings)
+  var soonest = Map<CrateSize, Supply>(), found = Map<Int, Int>()
+  for crate in leaving { keep_soonest(edit soonest, crate) }
+
+  // Going back in time, it only takes another round when a larger crate turns up.
+  loop {
+    count = found.size
+    for i, booking in reverse bookings {
+      if found.has(booking.id) or not soonest.any((_, crate) => suits(crate, booking)) { continue }
+      stand_in = staying[try picks[i]]
+      found[booking.id] = stand_in.crate_id
+      keep_soonest(edit soonest, stand_in)
+    }
+
+    if found.size == count { return found }
+  }
+}
+
+fn keep_soonest(edit soonest: Map<CrateSize, Supply>, crate: Supply) {
+  edit kept = soonest.get_or_insert(crate.size, crate)
+  if crate.ready_at < kept.ready_at { kept = crate }
+}
+
 pub spec fn covered(picks: [Size?]) -> Int { picks.count(pick => pick is not none) }
 
 pub spec fn is_in_order(bookings: [Journey]) -> Bool {

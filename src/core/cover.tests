@@ -57,3 +57,25 @@ test "the shortage check's work grows with a city's crates and bookings, and not
   bookings = List.filled_by(count, i => needing(i, 1 + i % 6, 1_000 + i))
   expect left_short(crates[10..], crates[..10], bookings).size == 10
 }
+
+test "crates can go just when they have stand-ins, and then the city needs no others" (
+  stay: Few,
+  leave: Few,
+  needs: Few,
+) {
+  staying = List.filled_by(stay.size, i => Supply { ..supply(stay[i].0, stay[i].1), crate_id: i })
+  leaving = leave.map(((size, on)) => supply(size, on))
+  bookings = List
+    .filled_by(needs.size, i => needing(i, needs[i].0, needs[i].1))
+    .sorted_by(need => need.departs_at)
+  found = stand_ins(staying, leaving, bookings)
+  expect (found is not none)
+    == (most_covered(staying + leaving, bookings) == most_covered(staying, bookings))
+
+  kept = (found else return).values().map(id => staying[id])
+  expect most_covered(kept + leaving, bookings) == most_covered(kept, bookings)
+  for at in 0..kept.size {
+    fewer = kept[..at] + kept[at + 1..]
+    expect most_covered(fewer + leaving, bookings) > most_covered(fewer, bookings)
+  }
+}

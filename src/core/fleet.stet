@@ -175,6 +175,34 @@ fn including(ids: Set<Int>, added: Int) -> Set<Int> {
   more
 }
 
+// A crate that a city needs for a booking, so that a shipment which is `due` then can leave.
+pub data StandIn { booking_id: Int, crate_id: Int, due: Moment }
+
+// Returns those of the `wanted` shipments, in order of departure. Each counts on all earlier
+// shipments, and has none if it leaves its city short even so.
+pub fn Fleet.stand_ins(self, wanted: fn(Journey) -> Bool) -> List<StandIn> {
+  var sent = Set<Int>(), found = List<StandIn>()
+  for shipment in @planned_shipments() {
+    if wanted(shipment) { found.extend(@stand_ins_for(shipment, sent)) }
+    sent.add(shipment.id)
+  }
+
+  found
+}
+
+fn Fleet.stand_ins_for(self, shipment: Journey, sent: Set<Int>) -> List<StandIn> {
+  crate_ids = cover.stand_ins(
+    @sure_in(shipment.origin, sent),
+    @leaving_on(shipment.id),
+    @needs_in(shipment.origin, including(sent, shipment.id)),
+  ) else return []
+  crate_ids.map((booking_id, crate_id) => StandIn {
+    booking_id,
+    crate_id,
+    due: shipment.departs_at,
+  })
+}
+
 // A planned shipment that can't leave when it's due, and the bookings that it would leave short.
 pub data Blocked is Json { shipment_id: Int, booking_ids: List<Int> }
 

@@ -31,7 +31,7 @@ pub data Purchase is Json {
   city: CityCode,
   size: CrateSize,
   cents: Cents,
-  needed_by: Moment,
+  needed_by: Moment,  // When its first booking leaves, or else an earlier shipment that it frees.
   booking_ids: List<Int>,  // The bookings that the crate then takes, in order.
 }
 
@@ -62,6 +62,8 @@ pub fn propose(fleet: Fleet, cities: Map<CityCode, City>, lanes: [Lane]) -> Plan
     best = draft(fleet.without(given_up), cities, lanes)
   }
 
+  rehearsal.bring_forward(edit best.plan.purchases, best.followed)
+
   // A shipment that loses all of its crates to earlier cancellations is canceled along with them.
   cancellations = Set.of(fleet.crates.filter_map(tracked => tracked.first_of(given_up)?.id))
   Plan {
@@ -72,7 +74,7 @@ pub fn propose(fleet: Fleet, cities: Map<CityCode, City>, lanes: [Lane]) -> Plan
 }
 
 // A plan that cancels nothing, and the planned shipments that are blocked once it's been followed.
-data Draft { plan: Plan, blocked: List<Int> }
+data Draft { plan: Plan, followed: Fleet, blocked: List<Int> }
 
 fn draft(fleet: Fleet, cities: Map<CityCode, City>, lanes: [Lane]) -> Draft {
   var outlook = foresee(fleet, cities)
@@ -112,7 +114,8 @@ fn draft(fleet: Fleet, cities: Map<CityCode, City>, lanes: [Lane]) -> Draft {
 
   bought = rehearsal.bought(plan.purchases, fleet.now)
   followed = rehearsal.with_tours(fleet, final.tours).with_crates(bought)
-  Draft { plan, blocked: rehearsal.blocked_ids(followed) }
+  blocked = rehearsal.blocked_ids(followed)
+  Draft { plan, followed, blocked }
 }
 
 // Drops the purchases that shipments have replaced. The shipped crates go on to other cities, where

@@ -42,3 +42,13 @@ pub fn bought(purchases: [Purchase], now: Moment) -> List<Tracked> {
 pub fn blocked_ids(followed: Fleet) -> List<Int> {
   followed.blocked_shipments().map(blocked => blocked.shipment_id).filter(id => id < first_new_id)
 }
+
+// A purchase that frees a shipment is needed by the time that's due.
+pub fn bring_forward(edit purchases: List<Purchase>, followed: Fleet) {
+  buyers = Set.of(purchases.map(purchase => purchase.city))
+  for stand_in in followed.stand_ins(it => it.id < first_new_id and buyers.has(it.origin)) {
+    if stand_in.crate_id < first_new_id { continue }
+    edit purchase = purchases[stand_in.crate_id - first_new_id]
+    purchase.needed_by = min(purchase.needed_by, stand_in.due)
+  }
+}
