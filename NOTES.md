@@ -34,6 +34,7 @@
 - Only a coordinator can record damage to a traveling crate, or retire one, as when it's lost. Retirement is final, and takes the crate out of the stock.
 - A departure has to be in the next ten years, and a booking can take a year at most.
 - The plan uses a city's own crates first, then those that earlier moves bring, and then ships or buys. A city's own crates go to the bookings that can't buy one, then to those that would pay most, and then to the earliest. Bookings that can't buy also have first call on spare crates, and a tie in price means buying. It puts no value on a spare crate, and uses only direct lanes.
+- If that sharing would block a shipment that can leave today, the plan first gives each booking that the shipment bears on a crate that the city is sure to have by then. The projection and the dependencies don't.
 - The plan ships no crate that a planned shipment has yet to take, that has a stalled journey to finish, or that its city would fall back on if one of those didn't come.
 - A purchase that frees an overdue shipment is needed now.
 - A shipment that loses all of its crates to the plan's earlier cancellations is canceled along with them, and isn't listed.

@@ -23,7 +23,12 @@ pub data Outlook {
   unserved: List<Journey> = [],  // Bookings that get no crate, in order of departure.
 }
 
-pub fn foresee(fleet: Fleet, cities: Map<CityCode, City>) -> Outlook {
+// `pinned` has the crates that some bookings must get, by booking id. Each is free and suits it.
+pub fn foresee(
+  fleet: Fleet,
+  cities: Map<CityCode, City>,
+  pinned: Map<Int, Int> = Map(),
+) -> Outlook {
   var outlook = Outlook {}, tour_of = Map<Int, Size>()
   for tracked in fleet.crates {
     if tracked.crate.unfitness() is not none { continue }
@@ -36,10 +41,18 @@ pub fn foresee(fleet: Fleet, cities: Map<CityCode, City>) -> Outlook {
     })
   }
 
-  var served = Set<Int>()
+  var served = Set<Int>(), taken = Set<Int>()
+  for booking in fleet.waiting {
+    crate_id = pinned.get(booking.id) else continue
+    outlook.tours[tour_of.get(crate_id) else panic("a free crate has a tour")].extend(booking)
+    served.add(booking.id)
+    taken.add(crate_id)
+  }
+
   for code, city in cities {
-    supplies = fleet.free_in(code)
-    bookings = dearest_coverable(city, supplies, fleet.waiting_in(code))
+    supplies = fleet.free_in(code).filter(crate => not taken.has(crate.crate_id))
+    waiting = fleet.waiting_in(code).filter(booking => not served.has(booking.id))
+    bookings = dearest_coverable(city, supplies, waiting)
     for i, pick in cover.cover(supplies, bookings) {
       crate = supplies[pick else panic("the crates can cover these bookings")]
       at = tour_of.get(crate.crate_id) else panic("a free crate has a tour")

@@ -2,7 +2,7 @@
 // that they undercut, and for the bookings that can't buy.
 import json { Json }
 import ./cover { Supply }
-import ./fleet { Blocked, Fleet }
+import ./fleet { Blocked, Fleet, StandIn }
 import ./journey { Journey }
 import ./nesting { Nest, Want }
 import ./network { Cents, City, CityCode, CrateSize, Lane, city_of }
@@ -76,8 +76,31 @@ pub fn propose(fleet: Fleet, cities: Map<CityCode, City>, lanes: [Lane]) -> Plan
 // A plan that cancels nothing, and the planned shipments that are blocked once it's been followed.
 data Draft { plan: Plan, followed: Fleet, blocked: List<Int> }
 
+// If its assignments block a shipment that could have left, it tries again with the crates that
+// stand in for that shipment's pinned to their bookings.
 fn draft(fleet: Fleet, cities: Map<CityCode, City>, lanes: [Lane]) -> Draft {
-  var outlook = foresee(fleet, cities)
+  var at_risk = Set<Int>(), pinned = Map<Int, Int>()
+  loop {
+    attempt = draft_from(foresee(fleet, cities, pinned), fleet, cities, lanes)
+    at_risk.extend(attempt.blocked)
+
+    // A later shipment's stand-ins for other bookings are other crates, so none is pinned twice.
+    var needed = Map<Int, Int>()
+    for StandIn { booking_id, crate_id, .. } in fleet.stand_ins(it => at_risk.has(it.id)) {
+      if not needed.has(booking_id) { needed[booking_id] = crate_id }
+    }
+
+    if needed == pinned { return attempt }
+    pinned = needed
+  }
+}
+
+fn draft_from(
+  take outlook: Outlook,
+  fleet: Fleet,
+  cities: Map<CityCode, City>,
+  lanes: [Lane],
+) -> Draft {
   var plan = Plan {
     cents_without_shipping: purchases(outlook.tours).sum(purchase => Int(purchase.cents)),
   }

@@ -72,6 +72,21 @@ test "the plan ships neither a stalled crate nor the one that its city would fal
   expect alone.shipments.is_empty() == (days_late == 2)
 }
 
+test "the plan shares a city's crates another way, if the usual way would block a shipment" {
+  crates = [
+    track(clean_crate(1, 2, "SYD"), [empties(50, "SYD", "LON", 1)], day(0)),
+    track(clean_crate(2, 1, "OSL"), [empties(51, "OSL", "SYD", 2)], day(0)),
+    track(clean_crate(3, 2, "SYD"), [], day(0)),
+    track(clean_crate(4, 5, "SYD", ready_on: 6), [], day(0)),
+  ]
+  fleet = Fleet(day(0), crates, [booking(7, 1, "SYD", "LON", 5), booking(8, 1, "SYD", "LON", 6)])
+
+  // The smallest crate would go to booking 7, but it hasn't left Oslo when shipment 50 is due.
+  plan = propose(fleet, cities(), [])
+  expect plan.cancellations == [] and plan.total_cents == 0
+  expect plan.assignments.map(made => (made.booking_id, made.crate_id)) == [(7, 3), (8, 4)]
+}
+
 expect propose(fleet_of([], []), Map(), []) == Plan {}
 
 // ## Generated worlds
@@ -80,17 +95,20 @@ data World { cities: Map<CityCode, City>, lanes: List<Lane>, fleet: Fleet }
 
 fn World.plan(self) -> Plan { propose(@fleet, @cities, @lanes) }
 
-// The world once these shipments have been canceled. Each crate is tracked afresh, as it's stored.
+// The world once these shipments have been canceled in turn. Each crate is tracked afresh, as it's
+// stored.
 fn World.after_canceling(self, ids: [Int]) -> World {
+  id = ids.first() else return self
+  expect @fleet.crates.any(tracked => tracked.is_promised_to(id))
   var crates = List<Tracked>(), bookings = copy @fleet.waiting
   for tracked in @fleet.crates {
-    var journeys = tracked.itinerary.journeys.filter(journey => not ids.has(journey.id))
+    var journeys = tracked.itinerary.journeys.filter(journey => journey.id != id)
     bookings.extend(journeys.filter(journey => journey.kind is :booking))
     if tracked.underway is some(underway) { journeys.insert(0, underway) }
     crates.push(track(tracked.crate, journeys, day(0)))
   }
 
-  World { ..self, fleet: Fleet(day(0), crates, bookings) }
+  World { ..self, fleet: Fleet(day(0), crates, bookings) }.after_canceling(ids[1..])
 }
 
 fn any_journey(
@@ -363,6 +381,10 @@ test "proposed shipments can leave in the rare worlds where a planned one is or 
   expect stranded_proposals(any_world(each(81, 190, 423, 110_454, 209_954))) == []
 }
 
+test "a plan can be followed where it cancels both halves of a crate's round trip" {
+  expect_that_nothing_is_stuck(any_tangle(13_133_263_273_497_271_002))
+}
+
 // Registers the purchases, and if `are_assigned`, gives each its bookings.
 fn with_purchases(fleet: Fleet, purchases: [Purchase], are_assigned: Bool) -> Fleet {
   var crates = copy fleet.crates
@@ -408,6 +430,17 @@ test "every shipment can leave with just the purchases that are needed by then" 
       expect send_when_due(with_purchases(assigned, made, are_assigned: false)).has(due.id)
     }
   }
+}
+
+test "a plan cancels nothing if nothing is blocked today" (seed: u64) {
+  for world in any_worlds(seed) {
+    plan = world.plan()
+    expect plan.cancellations.is_empty() or not plan.blocked_shipments.is_empty()
+  }
+}
+
+test "nothing is canceled in the rare worlds where the usual assignments would block a shipment" {
+  expect any_world(each(822, 2_462), has_stalls: true).plan().cancellations == []
 }
 
 test "but for its cancellations, a plan is the one that there would be once they're made" (
