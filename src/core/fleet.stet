@@ -226,6 +226,13 @@ pub fn Fleet.left_short_when_due(self, shipment: Journey) -> List<Int> {
     .flat_map(blocked => blocked.booking_ids)
 }
 
+// Whether the shipment would leave its city short, even if all those that are due before it left.
+pub fn Fleet.is_short_in_turn(self, shipment: Journey) -> Bool {
+  earlier =
+    @planned_shipments().filter(it => (it.departs_at, it.id) < (shipment.departs_at, shipment.id))
+  not @left_short_by(shipment, Set.of(earlier.map(it => it.id))).is_empty()
+}
+
 fn Fleet.may_supply(self, shipment_id: Int, cities: Set<CityCode>) -> Bool {
   @crates.any(tracked => {
     tracked.is_promised_to(shipment_id)
@@ -234,7 +241,7 @@ fn Fleet.may_supply(self, shipment_id: Int, cities: Set<CityCode>) -> Bool {
 }
 
 // In order of departure.
-fn Fleet.planned_shipments(self) -> List<Journey> {
+pub fn Fleet.planned_shipments(self) -> List<Journey> {
   var planned = Map<Int, Journey>()
   for tracked in @crates {
     for journey in tracked.itinerary.journeys {

@@ -58,7 +58,7 @@ data Gap { want: Want, bookings: List<Journey>, tour: Size? }
 pub fn propose(fleet: Fleet, cities: Map<CityCode, City>, lanes: [Lane]) -> Plan {
   var given_up = Set<Int>(), best = draft(fleet, cities, lanes)
   while not best.blocked.is_empty() {
-    given_up.extend(best.blocked)
+    given_up.extend(rehearsal.first_to_go(best.followed, best.blocked).map(it => it.id))
     best = draft(fleet.without(given_up), cities, lanes)
   }
 
@@ -74,7 +74,7 @@ pub fn propose(fleet: Fleet, cities: Map<CityCode, City>, lanes: [Lane]) -> Plan
 }
 
 // A plan that cancels nothing, and the planned shipments that are blocked once it's been followed.
-data Draft { plan: Plan, followed: Fleet, blocked: List<Int> }
+data Draft { plan: Plan, followed: Fleet, blocked: List<Journey> }
 
 // If its assignments block a shipment that could have left, it tries again with the crates that
 // stand in for that shipment's pinned to their bookings.
@@ -82,7 +82,7 @@ fn draft(fleet: Fleet, cities: Map<CityCode, City>, lanes: [Lane]) -> Draft {
   var at_risk = Set<Int>(), pinned = Map<Int, Int>()
   loop {
     attempt = draft_from(foresee(fleet, cities, pinned), fleet, cities, lanes)
-    at_risk.extend(attempt.blocked)
+    at_risk.extend(attempt.blocked.map(shipment => shipment.id))
 
     // A later shipment's stand-ins for other bookings are other crates, so none is pinned twice.
     var needed = Map<Int, Int>()
@@ -137,7 +137,7 @@ fn draft_from(
 
   bought = rehearsal.bought(plan.purchases, fleet.now)
   followed = rehearsal.with_tours(fleet, final.tours).with_crates(bought)
-  blocked = rehearsal.blocked_ids(followed)
+  blocked = rehearsal.blocked(followed)
   Draft { plan, followed, blocked }
 }
 

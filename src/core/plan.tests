@@ -87,6 +87,43 @@ test "the plan shares a city's crates another way, if the usual way would block 
   expect plan.assignments.map(made => (made.booking_id, made.crate_id)) == [(7, 3), (8, 4)]
 }
 
+// The cities, with nothing on sale in these.
+fn without_shops(codes: [Str]) -> Map<CityCode, City> {
+  var places = cities()
+  for code, edit place in places {
+    if codes.has(code) { place.crate_cents = [none; 6] }
+  }
+
+  places
+}
+
+test "a shipment that waits for a canceled one is kept, if its city can buy what that would bring" {
+  crates = [
+    track(clean_crate(1, 3, "OSL"), [empties(50, "OSL", "SYD", 1)], day(0)),
+    track(clean_crate(2, 3, "SYD"), [empties(51, "SYD", "LON", 5)], day(0)),
+  ]
+  fleet = Fleet(day(0), crates, [booking(7, 3, "OSL", "LON", 9), booking(8, 3, "SYD", "LON", 9)])
+  plan = propose(fleet, without_shops(["OSL"]), [])
+  expect plan.blocked_shipments.map(it => it.shipment_id) == [50, 51] and plan.cancellations == [50]
+  expect plan.purchases.map(it => (it.booking_ids, it.needed_by)) == [([8], day(5))]
+  expect propose(fleet, without_shops(["OSL", "SYD"]), []).cancellations == [50, 51]
+}
+
+test "a ring of three shipments that each wait for the last is canceled, and nothing is bought" {
+  codes = cities().keys()
+  crates = List.filled_by(3, i => {
+    track(
+      clean_crate(i, 3, codes[i]),
+      [empties(50 + i, codes[i], codes[(i + 1) % 3], 1 + i)],
+      day(0),
+    )
+  })
+
+  bookings = List.filled_by(3, i => booking(i, 3, codes[i], codes[(i + 1) % 3], 9))
+  plan = propose(Fleet(day(0), crates, bookings), cities(), [])
+  expect plan.cancellations == [50, 51, 52] and plan.total_cents == 0
+}
+
 expect propose(fleet_of([], []), Map(), []) == Plan {}
 
 // ## Generated worlds

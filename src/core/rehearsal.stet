@@ -1,6 +1,7 @@
 // Follows a plan on a copy of the fleet, to see what becomes of the planned shipments.
 import ./crate { Crate }
 import ./fleet { Fleet }
+import ./journey { Journey }
 import ./outlook { Tour }
 import ./plan { Purchase }
 import ./tracked { Tracked, track }
@@ -39,8 +40,29 @@ pub fn bought(purchases: [Purchase], now: Moment) -> List<Tracked> {
 }
 
 // Leaves out the proposed shipments, which only take crates that their cities can do without.
-pub fn blocked_ids(followed: Fleet) -> List<Int> {
-  followed.blocked_shipments().map(blocked => blocked.shipment_id).filter(id => id < first_new_id)
+pub fn blocked(followed: Fleet) -> List<Journey> {
+  ids = Set.of(followed.blocked_shipments().map(it => it.shipment_id))
+  followed.planned_shipments().filter(it => ids.has(it.id) and it.id < first_new_id)
+}
+
+// Leaves out those that only wait for another blocked shipment. Once that's been given up, the plan
+// may buy what it would have brought. Shipments that wait for each other go together.
+pub fn first_to_go(followed: Fleet, blocked: [Journey]) -> List<Journey> {
+  blocked.filter(it => {
+    it.id == blocked[0].id or is_in_a_ring(it, blocked) or followed.is_short_in_turn(it)
+  })
+}
+
+fn is_in_a_ring(shipment: Journey, others: [Journey]) -> Bool {
+  var reached = Set.of([shipment.destination]), count = 0
+  while reached.size > count {
+    count = reached.size
+    for other in others {
+      if reached.has(other.origin) { reached.add(other.destination) }
+    }
+  }
+
+  reached.has(shipment.origin)
 }
 
 // A purchase that frees a shipment is needed by the time that's due.
