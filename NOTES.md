@@ -37,6 +37,7 @@
 - If that sharing would block a shipment that can leave today, the plan first gives each booking that the shipment bears on a crate that the city is sure to have by then. The projection and the dependencies don't.
 - The plan ships no crate that a planned shipment has yet to take, that has a stalled journey to finish, or that its city would fall back on if one of those didn't come.
 - A purchase that frees an overdue shipment is needed now.
+- Where canceling some of a city's blocked shipments frees the rest, the plan keeps those whose crates go on to take the most bookings, and then the earliest.
 - A shipment that only waits for one that the plan gives up is kept, if the plan can buy what that would have brought. Blocked shipments that go round in a ring are given up together.
 - A shipment that loses all of its crates to the plan's earlier cancellations is canceled along with them, and isn't listed.
 - The projection and the dependencies suppose that every planned shipment leaves, even one that the plan gives up.

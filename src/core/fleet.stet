@@ -63,6 +63,16 @@ pub fn Fleet.without(self, shipment_ids: Set<Int>) -> Fleet {
   @with_crates(shipped.map(tracked => tracked.without(shipment_ids)))
 }
 
+// Has only what bears on one city: the crates that are there or will be, and its own bookings.
+pub fn Fleet.around(self, city: Str) -> Fleet {
+  crates = @crates.filter(tracked => {
+    tracked.itinerary.start.city == city
+      or tracked.itinerary.journeys.any(journey => journey.destination == city)
+  })
+
+  Fleet(@now, crates, @waiting_in(city))
+}
+
 pub fn Fleet.waiting_in(self, city: Str) -> List<Journey> {
   @waiting.filter(booking => booking.origin == city)
 }

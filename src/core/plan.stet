@@ -54,23 +54,80 @@ const margin = 24h
 // Bookings that one crate, which a city lacks, would take in turn. `tour` is that of its purchase.
 data Gap { want: Want, bookings: List<Journey>, tour: Size? }
 
-// Gives up the planned shipments that would still be blocked, and plans again without them.
+// Gives up the planned shipments that would still be blocked, and plans without them.
 pub fn propose(fleet: Fleet, cities: Map<CityCode, City>, lanes: [Lane]) -> Plan {
-  var given_up = Set<Int>(), best = draft(fleet, cities, lanes)
-  while not best.blocked.is_empty() {
-    given_up.extend(rehearsal.first_to_go(best.followed, best.blocked).map(it => it.id))
-    best = draft(fleet.without(given_up), cities, lanes)
-  }
-
-  rehearsal.bring_forward(edit best.plan.purchases, best.followed)
-
-  // A shipment that loses all of its crates to earlier cancellations is canceled along with them.
-  cancellations = Set.of(fleet.crates.filter_map(tracked => tracked.first_of(given_up)?.id))
+  var planner = Planner { fleet, cities, lanes, best: draft(fleet, cities, lanes) }
+  if not planner.best.blocked.is_empty() { planner.unblock() }
+  rehearsal.bring_forward(edit planner.best.plan.purchases, planner.best.followed)
   Plan {
-    ..best.plan,
-    cancellations: cancellations.keys().sorted(),
+    ..planner.best.plan,
+    cancellations: planner.cancellations().keys().sorted(),
     blocked_shipments: fleet.blocked_shipments(),
   }
+}
+
+// `best` is the draft for the fleet without the shipments that are `given_up`.
+type Planner {
+  fleet: read Fleet,
+  cities: read Map<CityCode, City>,
+  lanes: [Lane],
+  given_up: Set<Int> = Set(),
+  best: Draft,
+}
+
+// A shipment that loses all of its crates to earlier cancellations is canceled along with them.
+fn Planner.cancellations(self) -> Set<Int> {
+  Set.of(@fleet.crates.filter_map(tracked => tracked.first_of(@given_up)?.id))
+}
+
+fn Planner.unblock(edit self) {
+  first = copy @best.followed
+  while not @best.blocked.is_empty() {
+    @given_up.extend(rehearsal.first_to_go(@best.followed, @best.blocked).map(it => it.id))
+    @best = draft(@fleet.without(@given_up), @cities, @lanes)
+  }
+
+  // A city's shipments can all be blocked for want of one crate, so some may not have had to go.
+  // Most of those could leave with what the first draft bought, or with no help at all.
+  order = rehearsal.most_useful_first(first)
+  _ = @put_back(rehearsal.could_leave(order, @given_up, @fleet, first))
+  _ = @put_back(rehearsal.could_leave(order, @given_up, @fleet, @fleet))
+
+  // The rest hang on the latest draft, which putting them back may change.
+  var failed = Set<Int>()
+  loop {
+    untried = order.filter(it => not failed.has(it.id))
+    found = rehearsal.could_leave(untried, @given_up, @fleet, @best.followed)
+    if found.is_empty() { return }
+    if @put_back(found) or (found.size > 1 and @put_back(found[..1])) {
+      failed.clear()
+    } else {
+      failed.add(found[0])
+    }
+  }
+}
+
+// Keeps the shipments after all, and those that went along with them, but for any from a city where
+// a new draft then blocks one. Returns whether it kept any.
+fn Planner.put_back(edit self, ids: [Int]) -> Bool {
+  kept = Set.of(@best.followed.planned_shipments().map(it => it.id))
+  gone = @fleet.planned_shipments().filter(it => not kept.has(it.id))
+  var fewer = @cancellations().difference(Set.of(ids))
+  while ids.any(id => not fewer.has(id)) {
+    attempt = draft(@fleet.without(fewer), @cities, @lanes)
+    if attempt.blocked.is_empty() {
+      @given_up = fewer
+      @best = attempt
+      return true
+    }
+
+    origins = Set.of(attempt.blocked.map(it => it.origin))
+    again = gone.filter(it => origins.has(it.origin) and not fewer.has(it.id))
+    if again.is_empty() { break }
+    fewer.extend(again.map(it => it.id))
+  }
+
+  false
 }
 
 // A plan that cancels nothing, and the planned shipments that are blocked once it's been followed.

@@ -109,6 +109,44 @@ test "a shipment that waits for a canceled one is kept, if its city can buy what
   expect propose(fleet, without_shops(["OSL", "SYD"]), []).cancellations == [50, 51]
 }
 
+test "of the shipments that one booking blocks, the plan cancels just the least useful" {
+  useless = each(0..3)
+  crates = List.filled_by(3, i => {
+    destination: CityCode = if i == useless { "OSL" } else { "LON" }
+    track(clean_crate(i, 3, "SYD"), [empties(50 + i, "SYD", destination, 1 + i)], day(0))
+  })
+
+  bookings = [
+    booking(7, 3, "SYD", "OSL", 9),
+    booking(8, 3, "LON", "OSL", 9),
+    booking(9, 3, "LON", "OSL", 9),
+  ]
+  plan = propose(Fleet(day(0), crates, bookings), without_shops(["SYD"]), [lane("SYD", "LON")])
+  expect plan.blocked_shipments.size == 3 and plan.cancellations == [50 + useless]
+  expect plan.total_cents == 0 and plan.unserved == []
+}
+
+test "a shipment is kept if a purchase and another's cancellation free it between them" {
+  crates =
+    [0, 1].map(i => track(clean_crate(i, 6, "SYD"), [empties(50 + i, "SYD", "LON", 1)], day(0)))
+  var places = cities()
+  places["SYD"] = City { ..city("SYD"), crate_cents: [100, 200, 300, none, none, none] }
+  bookings = [booking(7, 6, "SYD", "OSL", 9), booking(8, 3, "SYD", "OSL", 9)]
+  plan = propose(Fleet(day(0), crates, bookings), places, [])
+  expect plan.cancellations == [51] and plan.unserved == []
+  expect plan.purchases.map(it => (it.booking_ids, it.needed_by)) == [([8], day(1))]
+}
+
+test "a shipment is kept if another's cancellation lets an animal bring its city a crate" {
+  crates = [
+    track(clean_crate(1, 3, "SYD"), [empties(50, "SYD", "OSL", 1)], day(0)),
+    track(clean_crate(2, 3, "LON"), [empties(51, "LON", "OSL", 1)], day(0)),
+  ]
+  fleet = Fleet(day(0), crates, [booking(7, 3, "SYD", "LON", 5), booking(8, 3, "LON", "OSL", 9)])
+  plan = propose(fleet, without_shops(["SYD", "LON"]), [])
+  expect plan.cancellations == [50] and plan.unserved == []
+}
+
 test "a ring of three shipments that each wait for the last is canceled, and nothing is bought" {
   codes = cities().keys()
   crates = List.filled_by(3, i => {
@@ -467,6 +505,39 @@ test "every shipment can leave with just the purchases that are needed by then" 
       expect send_when_due(with_purchases(assigned, made, are_assigned: false)).has(due.id)
     }
   }
+}
+
+// Whether a shipment that the plan gives up could have left, had the rest of the plan been
+// followed. Its crates keep their own promises, and so can't do what the plan has for them.
+fn could_have_left(world: World, plan: Plan, id: Int) -> Bool {
+  kept = world.after_canceling(plan.cancellations.filter(other => other != id)).fleet
+  followed = follow_plan(world, plan).assigned
+  var crates = copy followed.crates, bookings = copy followed.waiting
+  for at, tracked in kept.crates {
+    if not tracked.is_promised_to(id) { continue }
+    bookings.extend(crates[at].itinerary.journeys.filter(journey => journey.kind is :booking))
+    crates[at] = tracked
+  }
+
+  fleet = with_purchases(Fleet(day(0), crates, bookings), plan.purchases, are_assigned: false)
+  send_when_due(fleet).has(id)
+}
+
+// A shipment that could have left is only given up if a plan that kept it would be blocked.
+fn needless_cancellations(world: World) -> List<Int> {
+  plan = world.plan()
+  plan.cancellations.filter(id => {
+    others = plan.cancellations.filter(other => other != id)
+    could_have_left(world, plan, id) and world.after_canceling(others).plan().cancellations == []
+  })
+}
+
+test "a plan gives up no shipment that could have left" (seed: u64) {
+  for world in any_worlds(seed) { expect needless_cancellations(world) == [] }
+}
+
+test "nothing is given up needlessly in the rare worlds where putting a shipment back goes wrong" {
+  expect needless_cancellations(any_tangle(each(268, 1_509, 1_671, 18_994, 23_266, 25_792))) == []
 }
 
 test "a plan cancels nothing if nothing is blocked today" (seed: u64) {
