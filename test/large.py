@@ -43,6 +43,21 @@ insert into leg (journey_id, crate_id, nest, freight_cents)
       where city = 'C99' and id not in (select crate_id from leg)) idle using (n);
 """
 
+# The hub stops selling crates, and gets 30 bookings that only its last 100 shipments' crates fit.
+SHORT_HUB = """
+update city set crate_cents = array_fill(null::bigint, array[6]) where code = 'C99';
+update crate set condition = 'damaged' where city = 'C99' and size = 6 and id not in (
+  select crate_id from leg join journey on journey.id = journey_id where status = 'planned');
+update crate set size = case when n <= 100 then 6 else 1 end
+  from (select crate_id, rank() over (order by journey_id desc) as n
+    from leg where freight_cents = 0) shipped
+  where crate_id = id;
+update journey set size = 5 where origin = 'C99' and size = 6;
+insert into journey (kind, animal, size, origin, destination, departs_at, arrives_at)
+  select 'booking', 'Rex', 6, 'C99', 'C2', now() + '30 hours', now() + '2 days'
+  from generate_series(1, 30);
+"""
+
 slowest = {}
 
 
@@ -150,6 +165,15 @@ def plan_for_a_hub():
     assert not call("hub's plan", "GET", "/plan")["unserved"]
 
 
+def cancel_for_a_hub():
+    """All 100 are blocked, and the plan has to find that canceling 30 frees the rest."""
+    run_sql(SHORT_HUB)
+    plan = call("short hub's plan", "GET", "/plan")
+    latest = [blocked["shipment_id"] for blocked in plan["blocked_shipments"][-100:]]
+    assert latest == list(range(latest[0], latest[0] + 100))
+    assert len(set(latest) & set(plan["cancellations"])) == 30
+
+
 server = subprocess.Popen([os.environ["PROGRAM"]], env={**os.environ, "ADMIN_TOKEN": TOKEN})
 try:
     wait_until_up()
@@ -158,6 +182,7 @@ try:
     empty_a_warehouse()
     relay_a_crate()
     plan_for_a_hub()
+    cancel_for_a_hub()
     for name, seconds in slowest.items():
         print(f"{name}: {seconds:.2f} s at most")
 finally:

@@ -216,8 +216,11 @@ fn Fleet.stand_ins_for(self, shipment: Journey, sent: Set<Int>) -> List<StandIn>
 // A planned shipment that can't leave when it's due, and the bookings that it would leave short.
 pub data Blocked is Json { shipment_id: Int, booking_ids: List<Int> }
 
-pub fn Fleet.blocked_shipments(self) -> List<Blocked> {
-  @blocked_among(@planned_shipments()).sorted_by(blocked => blocked.shipment_id)
+pub fn Fleet.blocked_shipments(self) -> List<Blocked> { @blocked_where(_ => true) }
+
+// Checks just the `wanted` shipments, and takes the others to leave nobody short.
+pub fn Fleet.blocked_where(self, wanted: fn(Journey) -> Bool) -> List<Blocked> {
+  @blocked_among(@planned_shipments(), wanted).sorted_by(blocked => blocked.shipment_id)
 }
 
 // Returns the bookings that `blocked_shipments` would list for this one, and skips the shipments
@@ -231,7 +234,7 @@ pub fn Fleet.left_short_when_due(self, shipment: Journey) -> List<Int> {
     }
   }
 
-  @blocked_among(chain.reversed())
+  @blocked_among(chain.reversed(), _ => true)
     .filter(blocked => blocked.shipment_id == shipment.id)
     .flat_map(blocked => blocked.booking_ids)
 }
@@ -263,18 +266,36 @@ pub fn Fleet.planned_shipments(self) -> List<Journey> {
 }
 
 // Sends the shipments in turn, so that each counts only on those that could leave before it.
-fn Fleet.blocked_among(self, shipments: [Journey]) -> List<Blocked> {
-  var sent = Set<Int>(), found = List<Blocked>()
+fn Fleet.blocked_among(self, shipments: [Journey], wanted: fn(Journey) -> Bool) -> List<Blocked> {
+  var sent = Set<Int>(), found = List<Blocked>(), can_send_all = Map<CityCode, Bool>()
   for shipment in shipments {
-    booking_ids = @left_short_by(shipment, sent)
+    city = shipment.origin
+    is_checked =
+      wanted(shipment) and not can_send_all.get_or_insert_by(city, () => @can_send_all(city))
+    booking_ids = if is_checked { @left_short_by(shipment, sent) } else { [] }
     if not booking_ids.is_empty() {
       found.push(Blocked { shipment_id: shipment.id, booking_ids })
-    } else if @has_its_crates(shipment.id, sent) {
+    } else if found.is_empty() or @has_its_crates(shipment.id, sent) {
       sent.add(shipment.id)
     }
   }
 
   found
+}
+
+// Whether the city could send all of its shipments at once, and receive none. If so, it can send
+// each in turn, and they needn't be checked one by one.
+fn Fleet.can_send_all(self, city: Str) -> Bool {
+  var leaving = List<Supply>()
+  for tracked in @crates {
+    for journey in tracked.itinerary.journeys {
+      if journey.kind is not :shipment or journey.origin != city { continue }
+      stop = tracked.itinerary.stop_before(journey.id) else panic("it's promised to the journey")
+      leaving.push(supply_at(tracked, stop))
+    }
+  }
+
+  cover.left_short(@sure_in(city, Set()), leaving, @needs_in(city, Set())).is_empty()
 }
 
 // A shipment leaves whole, so one crate that's stuck elsewhere holds up the rest. A stalled one

@@ -123,6 +123,20 @@ fn any_relays(seed: u64) -> Fleet {
   Fleet(day(0), crates, bookings)
 }
 
+test "the shipments that are listed as blocked are those that checking each in turn would find" (
+  seed: u64,
+) {
+  fleet = any_relays(seed)
+  var sent = Set<Int>(), found = List<Blocked>()
+  for planned in fleet.planned_shipments() {
+    booking_ids = fleet.left_short_by(planned, sent)
+    if not booking_ids.is_empty() { found.push(Blocked { shipment_id: planned.id, booking_ids }) }
+    if booking_ids.is_empty() and fleet.has_its_crates(planned.id, sent) { sent.add(planned.id) }
+  }
+
+  expect fleet.blocked_shipments() == found.sorted_by(blocked => blocked.shipment_id)
+}
+
 test "a shipment is blocked or not, whether it's asked about alone or with all the others" (
   seed: u64,
 ) {

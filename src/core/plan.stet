@@ -80,6 +80,10 @@ fn Planner.cancellations(self) -> Set<Int> {
   Set.of(@fleet.crates.filter_map(tracked => tracked.first_of(@given_up)?.id))
 }
 
+// Each try at putting shipments back drafts the whole plan again. So that a large fleet still gets
+// its plan in time, the number of tries is this, divided by its crates and bookings.
+const effort = 50_000
+
 fn Planner.unblock(edit self) {
   first = copy @best.followed
   while not @best.blocked.is_empty() {
@@ -95,7 +99,7 @@ fn Planner.unblock(edit self) {
 
   // The rest hang on the latest draft, which putting them back may change.
   var failed = Set<Int>()
-  loop {
+  for _ in 0..effort.ceil_div(@fleet.crates.size + @fleet.waiting.size) {
     untried = order.filter(it => not failed.has(it.id))
     found = rehearsal.could_leave(untried, @given_up, @fleet, @best.followed)
     if found.is_empty() { return }
@@ -192,8 +196,7 @@ fn draft_from(
   plan.total_cents = plan.shipments.sum(proposal => proposal.freight_cents)
     + plan.purchases.sum(purchase => Int(purchase.cents))
 
-  bought = rehearsal.bought(plan.purchases, fleet.now)
-  followed = rehearsal.with_tours(fleet, final.tours).with_crates(bought)
+  followed = rehearsal.follow(fleet, final.tours, plan.purchases)
   blocked = rehearsal.blocked(followed)
   Draft { plan, followed, blocked }
 }

@@ -10,9 +10,10 @@ import ./tracked { Tracked, track }
 // which puts them after the stored ones.
 pub const first_new_id = 1 << 62
 
-// The fleet once the tours' shipments have been posted, and their assignments made.
-pub fn with_tours(fleet: Fleet, tours: [Tour]) -> Fleet {
-  var tour_of = Map<Int, Size>(), changed = List<Tracked>()
+// The fleet once the tours' shipments have been posted, their assignments made, and the purchases
+// registered.
+pub fn follow(fleet: Fleet, tours: [Tour], purchases: [Purchase]) -> Fleet {
+  var tour_of = Map<Int, Size>(), changed = bought(purchases, fleet.now)
   for at, tour in tours {
     if tour.source is :owned(id) and not tour.proposed().is_empty() { tour_of[id] = at }
   }
@@ -30,8 +31,8 @@ pub fn with_tours(fleet: Fleet, tours: [Tour]) -> Fleet {
   fleet.with_crates(changed)
 }
 
-// The purchases as they are once they've been registered, which doesn't assign them.
-pub fn bought(purchases: [Purchase], now: Moment) -> List<Tracked> {
+// Registering a purchase doesn't assign it, so each is free in its city.
+fn bought(purchases: [Purchase], now: Moment) -> List<Tracked> {
   List.filled_by(purchases.size, at => {
     Purchase { size, city, .. } = purchases[at]
     id = first_new_id + at
@@ -41,16 +42,15 @@ pub fn bought(purchases: [Purchase], now: Moment) -> List<Tracked> {
 
 // Leaves out the proposed shipments, which only take crates that their cities can do without.
 pub fn blocked(followed: Fleet) -> List<Journey> {
-  ids = Set.of(followed.blocked_shipments().map(it => it.shipment_id))
-  followed.planned_shipments().filter(it => ids.has(it.id) and it.id < first_new_id)
+  ids = Set.of(followed.blocked_where(it => it.id < first_new_id).map(it => it.shipment_id))
+  followed.planned_shipments().filter(it => ids.has(it.id))
 }
 
 // Leaves out those that only wait for another blocked shipment. Once that's been given up, the plan
-// may buy what it would have brought. Shipments that wait for each other go together.
+// may buy what it would have brought. Shipments that wait for each other go together, and the
+// earliest always goes, since it waits for none.
 pub fn first_to_go(followed: Fleet, blocked: [Journey]) -> List<Journey> {
-  blocked.filter(it => {
-    it.id == blocked[0].id or is_in_a_ring(it, blocked) or followed.is_short_in_turn(it)
-  })
+  blocked.filter(it => is_in_a_ring(it, blocked) or followed.is_short_in_turn(it))
 }
 
 fn is_in_a_ring(shipment: Journey, others: [Journey]) -> Bool {
