@@ -7,7 +7,7 @@ import ./journey { Journey }
 import ./nesting { Nest, Want }
 import ./network { Cents, City, CityCode, CrateSize, Lane, city_of }
 import ./outlook { Outlook, Tour, foresee }
-import ./rehearsal
+import ./rehearsal { Outcome }
 
 // The ids of crates, from the outermost inward. A crate that travels alone is a nest of one.
 pub type NestIds = List<Int> where not it.is_empty(), "can't be empty"
@@ -57,8 +57,8 @@ data Gap { want: Want, bookings: List<Journey>, tour: Size? }
 // Gives up the planned shipments that would still be blocked, and plans without them.
 pub fn propose(fleet: Fleet, cities: Map<CityCode, City>, lanes: [Lane]) -> Plan {
   var planner = Planner { fleet, cities, lanes, best: draft(fleet, cities, lanes) }
-  if not planner.best.blocked.is_empty() { planner.unblock() }
-  rehearsal.bring_forward(edit planner.best.plan.purchases, planner.best.followed)
+  if not planner.best.outcome.blocked.is_empty() { planner.unblock() }
+  rehearsal.bring_forward(edit planner.best.plan.purchases, planner.best.outcome.fleet)
   Plan {
     ..planner.best.plan,
     cancellations: planner.cancellations().keys().sorted(),
@@ -85,9 +85,9 @@ fn Planner.cancellations(self) -> Set<Int> {
 const effort = 50_000
 
 fn Planner.unblock(edit self) {
-  first = copy @best.followed
-  while not @best.blocked.is_empty() {
-    @given_up.extend(rehearsal.first_to_go(@best.followed, @best.blocked).map(it => it.id))
+  first = copy @best.outcome.fleet
+  while not @best.outcome.blocked.is_empty() {
+    @given_up.extend(@best.outcome.first_to_go())
     @best = draft(@fleet.without(@given_up), @cities, @lanes)
   }
 
@@ -101,7 +101,7 @@ fn Planner.unblock(edit self) {
   var failed = Set<Int>()
   for _ in 0..effort.ceil_div(@fleet.crates.size + @fleet.waiting.size) {
     untried = order.filter(it => not failed.has(it.id))
-    found = rehearsal.could_leave(untried, @given_up, @fleet, @best.followed)
+    found = rehearsal.could_leave(untried, @given_up, @fleet, @best.outcome.fleet)
     if found.is_empty() { return }
     if @put_back(found) or (found.size > 1 and @put_back(found[..1])) {
       failed.clear()
@@ -114,18 +114,18 @@ fn Planner.unblock(edit self) {
 // Keeps the shipments after all, and those that went along with them, but for any from a city where
 // a new draft then blocks one. Returns whether it kept any.
 fn Planner.put_back(edit self, ids: [Int]) -> Bool {
-  kept = Set.of(@best.followed.planned_shipments().map(it => it.id))
+  kept = Set.of(@best.outcome.fleet.planned_shipments().map(it => it.id))
   gone = @fleet.planned_shipments().filter(it => not kept.has(it.id))
   var fewer = @cancellations().difference(Set.of(ids))
   while ids.any(id => not fewer.has(id)) {
     attempt = draft(@fleet.without(fewer), @cities, @lanes)
-    if attempt.blocked.is_empty() {
+    if attempt.outcome.blocked.is_empty() {
       @given_up = fewer
       @best = attempt
       return true
     }
 
-    origins = Set.of(attempt.blocked.map(it => it.origin))
+    origins = Set.of(attempt.outcome.blocked.map(it => it.origin))
     again = gone.filter(it => origins.has(it.origin) and not fewer.has(it.id))
     if again.is_empty() { break }
     fewer.extend(again.map(it => it.id))
@@ -134,8 +134,8 @@ fn Planner.put_back(edit self, ids: [Int]) -> Bool {
   false
 }
 
-// A plan that cancels nothing, and the planned shipments that are blocked once it's been followed.
-data Draft { plan: Plan, followed: Fleet, blocked: List<Journey> }
+// A plan that cancels nothing, and what comes of following it.
+data Draft { plan: Plan, outcome: Outcome }
 
 // If its assignments block a shipment that could have left, it tries again with the crates that
 // stand in for that shipment's pinned to their bookings.
@@ -143,7 +143,7 @@ fn draft(fleet: Fleet, cities: Map<CityCode, City>, lanes: [Lane]) -> Draft {
   var at_risk = Set<Int>(), pinned = Map<Int, Int>()
   loop {
     attempt = draft_from(foresee(fleet, cities, pinned), fleet, cities, lanes)
-    at_risk.extend(attempt.blocked.map(shipment => shipment.id))
+    at_risk.extend(attempt.outcome.blocked.map(shipment => shipment.id))
 
     // A later shipment's stand-ins for other bookings are other crates, so none is pinned twice.
     var needed = Map<Int, Int>()
@@ -196,9 +196,7 @@ fn draft_from(
   plan.total_cents = plan.shipments.sum(proposal => proposal.freight_cents)
     + plan.purchases.sum(purchase => Int(purchase.cents))
 
-  followed = rehearsal.follow(fleet, final.tours, plan.purchases)
-  blocked = rehearsal.blocked(followed)
-  Draft { plan, followed, blocked }
+  Draft { plan, outcome: rehearsal.follow(fleet, final.tours) }
 }
 
 // Drops the purchases that shipments have replaced. The shipped crates go on to other cities, where

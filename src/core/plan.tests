@@ -496,6 +496,10 @@ test "once a plan has been followed and its purchases made, every shipment can l
   expect_that_nothing_is_stuck(any_worlds(seed)[each(0..3)])
 }
 
+test "nothing is stuck in the rare world where assigning a purchase would block a shipment" {
+  expect_that_nothing_is_stuck(any_world(1_147_891, has_stalls: true))
+}
+
 test "every shipment can leave with just the purchases that are needed by then" (seed: u64) {
   for world in any_worlds(seed) {
     plan = world.plan()

@@ -1,5 +1,5 @@
 // Follows a plan on a copy of the fleet, to see what becomes of the planned shipments.
-import ./crate { Crate }
+import ./crate { Crate, Place }
 import ./fleet { Fleet }
 import ./journey { Journey }
 import ./outlook { Tour }
@@ -10,47 +10,57 @@ import ./tracked { Tracked, track }
 // which puts them after the stored ones.
 pub const first_new_id = 1 << 62
 
-// The fleet once the tours' shipments have been posted, their assignments made, and the purchases
-// registered.
-pub fn follow(fleet: Fleet, tours: [Tour], purchases: [Purchase]) -> Fleet {
-  var tour_of = Map<Int, Size>(), changed = bought(purchases, fleet.now)
+// The fleet once a plan has been followed, and the planned shipments that are blocked then.
+pub data Outcome { fleet: Fleet, blocked: List<Journey> }
+
+// Posts the tours' shipments, makes their assignments, and registers their purchases. Those may be
+// given their bookings much later, so this looks for blocked shipments both before and after that.
+pub fn follow(fleet: Fleet, tours: [Tour]) -> Outcome {
+  var tour_of = Map<Int, Size>(), bought = List<Tracked>()
   for at, tour in tours {
-    if tour.source is :owned(id) and not tour.proposed().is_empty() { tour_of[id] = at }
+    match tour.source {
+      :owned(id) => if not tour.proposed().is_empty() { tour_of[id] = at }
+      :bought(_) => {
+        id = first_new_id + bought.size
+        (size, place) = (tour.itinerary.size, Place.in_city(tour.itinerary.start.city))
+        crate = Crate { id, size, condition: :clean, place, ready_at: fleet.now }
+        bought.push(track(crate, [], fleet.now))
+        tour_of[id] = at
+      }
+    }
   }
 
-  for tracked in fleet.crates {
-    at = tour_of.get(tracked.crate.id) else continue
+  registered = Outcome(fleet.with_crates(on_tour(fleet.crates, tours, tour_of) + bought))
+  if not registered.blocked.is_empty() or fleet.planned_shipments().is_empty() { return registered }
+  assigned = Outcome(registered.fleet.with_crates(on_tour(bought, tours, tour_of)))
+  if assigned.blocked.is_empty() { registered } else { assigned }
+}
+
+// Returns those of the crates that have a tour, promised to its journeys.
+fn on_tour(crates: [Tracked], tours: [Tour], tour_of: Map<Int, Size>) -> List<Tracked> {
+  crates.filter_map(tracked => {
+    at = try tour_of.get(tracked.crate.id)
     var promised = copy tracked
     for journey in tours[at].proposed() {
       promised.promise(journey) catch _ { panic("a tour is one that its crate can make") }
     }
 
-    changed.push(promised)
-  }
-
-  fleet.with_crates(changed)
-}
-
-// Registering a purchase doesn't assign it, so each is free in its city.
-fn bought(purchases: [Purchase], now: Moment) -> List<Tracked> {
-  List.filled_by(purchases.size, at => {
-    Purchase { size, city, .. } = purchases[at]
-    id = first_new_id + at
-    track(Crate { id, size, condition: :clean, place: :in_city(city), ready_at: now }, [], now)
+    promised
   })
 }
 
-// Leaves out the proposed shipments, which only take crates that their cities can do without.
-pub fn blocked(followed: Fleet) -> List<Journey> {
-  ids = Set.of(followed.blocked_where(it => it.id < first_new_id).map(it => it.shipment_id))
-  followed.planned_shipments().filter(it => ids.has(it.id))
+// The proposed shipments aren't checked, since they only take crates that their cities can spare.
+fn Outcome.new(take fleet: Fleet) -> Outcome {
+  ids = Set.of(fleet.blocked_where(it => it.id < first_new_id).map(it => it.shipment_id))
+  blocked = fleet.planned_shipments().filter(it => ids.has(it.id))
+  Outcome { fleet, blocked }
 }
 
 // Leaves out those that only wait for another blocked shipment. Once that's been given up, the plan
 // may buy what it would have brought. Shipments that wait for each other go together, and the
 // earliest always goes, since it waits for none.
-pub fn first_to_go(followed: Fleet, blocked: [Journey]) -> List<Journey> {
-  blocked.filter(it => is_in_a_ring(it, blocked) or followed.is_short_in_turn(it))
+pub fn Outcome.first_to_go(self) -> List<Int> {
+  @blocked.filter(it => is_in_a_ring(it, @blocked) or @fleet.is_short_in_turn(it)).map(it => it.id)
 }
 
 fn is_in_a_ring(shipment: Journey, others: [Journey]) -> Bool {
@@ -82,13 +92,13 @@ pub fn most_useful_first(followed: Fleet) -> List<Journey> {
   followed.planned_shipments().sorted_by(it => -(served.get(it.id) else panic("it has a crate")))
 }
 
-// Puts the shipments that are `given_up` back into `outcome`, in `order` and with the promises that
-// they have in `fleet`. Returns those that could then leave, and leaves the others out.
+// Puts the shipments that are `given_up` back into `followed`, in `order` and with the promises
+// that they have in `fleet`. Returns those that could then leave, and leaves the others out.
 pub fn could_leave(
   order: [Journey],
   given_up: Set<Int>,
   fleet: Fleet,
-  outcome: Fleet,
+  followed: Fleet,
 ) -> List<Int> {
   var crates_of = Map<Int, List<Tracked>>(), found = List<Int>()
   for tracked in fleet.crates {
@@ -98,7 +108,7 @@ pub fn could_leave(
   }
 
   for city, shipments in order.filter(it => crates_of.has(it.id)).group_by(it => it.origin) {
-    var trial = outcome.around(city).without(given_up)
+    var trial = followed.around(city).without(given_up)
     for shipment in shipments {
       others = given_up.difference(Set.of([shipment.id]))
       crates = crates_of.get(shipment.id) else panic("it has crates")
