@@ -68,6 +68,18 @@ test "a stalled booking needs no second crate" {
   expect Fleet(day(0), crates, [stalled]).blocked_shipments() == []
 }
 
+test "a stalled crate doesn't put the rest of its shipment in doubt" {
+  (stalled, inbound) = (booking(8, 3, "LON", "OSL", -5), empties(41, "OSL", "SYD", 3))
+  crates = [
+    track(clean_crate(1, 3, "LON"), [stalled, inbound], day(0)),
+    track(clean_crate(2, 3, "OSL"), [inbound], day(0)),
+    track(clean_crate(3, 3, "SYD"), [empties(42, "SYD", "LON", 5)], day(0)),
+  ]
+  bookings = [booking(6, 3, "SYD", "LON", 20), booking(7, 3, "SYD", "LON", 20)]
+  expect Fleet(day(0), crates, bookings[..1]).blocked_shipments() == []
+  expect Fleet(day(0), crates, bookings).blocked_shipments().map(it => it.shipment_id) == [42]
+}
+
 test "a shipped crate that comes back serves only the bookings that it's promised to" {
   (back, later) = (booking(8, 3, "LON", "SYD", 4), booking(7, 3, "SYD", "OSL", 9))
   is_promised = each(false, true)
