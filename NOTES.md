@@ -1,9 +1,8 @@
 # Notes
 
 ## Open questions about the spec
-- **What is a shortage?** Taken to be an upcoming booking that the city's own crates, there or on their way, could have covered, and no longer can. It counts however far off the booking is, and even if the city sells crates. A crate that's assigned stays with its booking. So if a small animal has the city's one large crate, the spare small one may be shipped, though swapping them would have covered a large animal that's waiting. The alternative is to refuse that shipment.
-- **How do crates nest?** Taken to be like dolls: a crate holds one other directly, of any smaller size, and a nest pays the freight of its outermost crate.
-- **How long does buying take?** Taken to be no time: a crate that a city sells is on the shelf.
+- **Does making a purchase include assigning it?** Taken to be no: it's registered, and may be given its bookings much later, so nothing may be blocked either way. A shipment is therefore given up if only a crate that's bought in another city, and brought by an animal, would free it. The alternative is to make those assignments part of following a plan, which would keep such shipments.
+- **How hard should the plan try to keep a shipment that's blocked today?** Taken to be that it buys only for bookings that it finds no other crate for, as the ticket's case 4 suggests. If a booking is to get a stalled crate, or one that another shipment brings too late to stand in, the plan cancels the shipment that this blocks, even where crates are sold. The alternative is to buy a crate that may not be needed.
 
 ## Rules that must always hold
 1. An animal is never assigned a crate smaller than it needs.
@@ -25,6 +24,9 @@
 - Departures and arrivals take effect when they're recorded, and can't be backdated or undone. A late departure makes the expected arrival later by as much, and an early one leaves it alone.
 - An overdue departure or arrival is expected at any moment. Promises that this breaks are released within about a minute, and no decision counts on them meanwhile.
 - A crate's journeys are added in order, so a new one has to start where the last one ends.
+- Crates nest like dolls: each holds one other directly, of any smaller size, and a nest pays the freight of its outermost crate.
+- Buying takes no time, for now.
+- A shortage is an upcoming booking that the city's own crates, there or on their way, could have covered, and no longer can. It counts however far off the booking is, and even where crates are sold. It doesn't consider swapping crates that are assigned.
 - A shipment is checked for a shortage when it's planned, and again when it leaves. A crate that's promised to a journey into the city in time counts as the city's own, unless it's one of that shipment's.
 - A city may count on a crate that a planned booking will bring, unless it's stalled. If that booking is later canceled or changed, the change makes the shortage.
 - A stalled booking's own crate still serves it. A stalled crate that's promised to a shipment still counts as one that the shipment takes away, and doesn't put the shipment's other crates in doubt.
@@ -34,10 +36,10 @@
 - Only a coordinator can record damage to a traveling crate, or retire one, as when it's lost. Retirement is final, and takes the crate out of the stock.
 - A departure has to be in the next ten years, and a booking can take a year at most.
 - The plan uses a city's own crates first, then those that earlier moves bring, and then ships or buys. A city's own crates go to the bookings that can't buy one, then to those that would pay most, and then to the earliest. Bookings that can't buy also have first call on spare crates, and a tie in price means buying. It puts no value on a spare crate, and uses only direct lanes.
-- If that sharing would block a shipment that can leave today, the plan first gives each booking that the shipment bears on a crate that the city is sure to have by then. The projection and the dependencies don't.
+- If that sharing would block a shipment that isn't blocked today, the bookings that its crates could have served get crates that the city is sure of. The projection and the dependencies keep to the usual sharing.
 - The plan ships no crate that a planned shipment has yet to take, that has a stalled journey to finish, or that its city would fall back on if one of those didn't come.
 - A purchase that frees an overdue shipment is needed now.
-- Where canceling some of a city's blocked shipments frees the rest, the plan keeps those whose crates go on to take the most bookings, and then the earliest.
+- Where canceling some of a city's blocked shipments frees the rest, the plan keeps those whose crates go on to take the most bookings, and then the earliest. In a fleet of thousands of crates it searches less, and may give up one that a longer search would have kept.
 - A shipment that only waits for one that the plan gives up is kept, if the plan can buy what that would have brought. Blocked shipments that go round in a ring are given up together.
 - A shipment that loses all of its crates to the plan's earlier cancellations is canceled along with them, and isn't listed.
 - The projection and the dependencies suppose that every planned shipment leaves, even one that the plan gives up.

@@ -67,7 +67,9 @@ A journey is *stalled* if it's underway and more than 24 hours past its expected
 
 When damage, a delay or a change means that a crate can't make a journey, it's taken off that one and all later ones. The reply lists them under `released`, and the next plan covers those bookings again.
 
-**The plan** saves nothing. To follow it, cancel each of the `cancellations` in order, post each `shipments[].shipment` to `/shipments`, make the `assignments` in order, and register the `purchases` once they're bought. `total_cents` is its cost, beside `cents_without_shipping`. `unserved` lists bookings that it found no crate for, and `blocked_shipments` lists planned shipments that can't leave when they're due unless their city gets another crate. That shows how things stand today. `cancellations` has the ids of those that the plan gives up, because they'd still be blocked once it had been followed and its purchases made. The rest of the plan, costs too, is as if they had been canceled, so it may ship some of their crates again. A purchase is `needed_by` its first booking's departure, or that of an earlier shipment which it frees. The planner is greedy, so it can miss a cheaper plan, or a way to serve a booking.
+**The plan** saves nothing. To follow it, cancel each of the `cancellations` in order, post each `shipments[].shipment` to `/shipments`, make the `assignments` in order, and register the `purchases` once they're bought. `total_cents` is its cost, beside `cents_without_shipping`, and `unserved` lists bookings that it found no crate for. The planner is greedy, so it can miss a cheaper plan, or a way to serve a booking or to keep a shipment.
+
+`blocked_shipments` lists the planned shipments that, as things stand today, can't leave when they're due unless their city gets another crate. `cancellations` has the ids of those that the plan gives up, because they'd be blocked even once it had been followed and its purchases made. The rest of the plan, costs too, is as if they had been canceled, so it may ship some of their crates again. A purchase is `needed_by` its first booking's departure, or that of an earlier shipment which it frees.
 
 ## What's proved, and what's tested
 Proved, about the code in src/core:
@@ -98,4 +100,5 @@ Only tested:
 - That no coordinator can add another, or change a coordinator's token, with any token that they come by. Generated calls to the account routes try it.
 - The stock, projection and dependencies. `spare_hours` is checked against generated delays.
 - The planner, against a plain model on generated fleets: a plan can be carried out, the shipments that it proposes can leave when they're due, and it costs more than buying only if it serves more bookings. No other sharing of a city's own crates serves more of its bookings, or leaves less to pay for the rest.
-- Size. With 100 cities, 20,000 crates and 10,000 bookings, each request took under a second, except that 2,000 crates took up to 2 s to plan, send or receive as one shipment (test/large.py). With the idle crates all in the city that has a fifth of the bookings, and 300 shipments planned from it, the plan took about a second. Measured by hand, canceling one shipment of 20,000 crates took 28 s of the 30 s that a request has.
+- The plan's cancellations, on the same fleets. Once a plan has been followed, every shipment can leave, with just the purchases that are needed by then. The planner also rehearses each plan, and returns one only when no planned shipment is blocked. It cancels nothing if nothing is blocked today, and no shipment that could have left unless the plan that kept it would be blocked.
+- Size. With 100 cities, 20,000 crates and 10,000 bookings, each request took under a second, except that 2,000 crates took up to 2 s to plan, send or receive as one shipment (test/large.py). With the idle crates all in the city that has a fifth of the bookings, and 300 shipments planned from it, the plan took about 2 s, having also to cancel dozens elsewhere, and 5 s with 100 of those 300 blocked too. Measured by hand, it took 8 s with all 300 blocked, and canceling one shipment of 20,000 crates took 28 s of the 30 s that a request has.
