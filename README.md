@@ -101,4 +101,4 @@ Only tested:
 - The stock, projection and dependencies. `spare_hours` is checked against generated delays.
 - The planner, against a plain model on generated fleets: a plan can be carried out, the shipments that it proposes can leave when they're due, and it costs more than buying only if it serves more bookings. No other sharing of a city's own crates serves more of its bookings, or leaves less to pay for the rest.
 - The plan's cancellations, on the same fleets. Once a plan has been followed, every shipment can leave, with just the purchases that are needed by then. The planner also rehearses each plan, and returns one only when no planned shipment is blocked. It cancels nothing if nothing is blocked today, and no shipment that could have left unless the plan that kept it would be blocked.
-- Size. With 100 cities, 20,000 crates and 10,000 bookings, each request took under a second, except that 2,000 crates took up to 2 s to plan, send or receive as one shipment (test/large.py). With the idle crates all in the city that has a fifth of the bookings, and 300 shipments planned from it, the plan took about 2 s, having also to cancel dozens elsewhere, and 5 s with 100 of those 300 blocked too. Measured by hand, it took 8 s with all 300 blocked, and canceling one shipment of 20,000 crates took 28 s of the 30 s that a request has.
+- Size. With 100 cities, 20,000 crates and 10,000 bookings, each request took under a second, except that 2,000 crates took up to 2 s to plan, send or receive as one shipment (test/large.py). With the idle crates all in the city that has a fifth of the bookings, and 300 shipments planned from it, the plan took about 2 s, having also to cancel dozens elsewhere, and 5 s with 100 of those 300 blocked too. Canceling a relay through 100 cities took about 5 s. Measured by hand, the hub's plan took 8 s with all 300 blocked, and canceling one shipment of 20,000 crates took 28 s of the 30 s that a request has.

@@ -58,6 +58,24 @@ insert into journey (kind, animal, size, origin, destination, departs_at, arrive
   from generate_series(1, 30);
 """
 
+# 100 more cities that sell nothing. Each has a booking, and ships its one crate to the next.
+LONG_RELAY = """
+insert into city select 'R' || n, 'Relay ' || n, 24, array_fill(null::bigint, array[6])
+  from generate_series(0, 100) n;
+insert into crate (size, condition, city, ready_at)
+  select 3, 'clean', 'R' || n, now() from generate_series(0, 99) n;
+insert into journey (kind, animal, size, origin, destination, departs_at, arrives_at)
+  select 'booking', 'Rex', 3, 'R' || n, 'R100', now() + '9 days', now() + '10 days'
+  from generate_series(0, 99) n;
+with planned as (
+  insert into journey (kind, size, origin, destination, departs_at, arrives_at)
+  select 'shipment', 1, 'R' || n, 'R' || n + 1, now() + '1 day', now() + '2 days'
+  from generate_series(0, 99) n order by n
+  returning id, origin)
+insert into leg (journey_id, crate_id, nest, freight_cents)
+  select planned.id, crate.id, 0, 1 from planned join crate on crate.city = origin;
+"""
+
 slowest = {}
 
 
@@ -159,6 +177,18 @@ def relay_a_crate():
     call("city", "PUT", "/cities/C99", {**terms, "name": "City 99", "cleaning_hours": 48})
 
 
+def cancel_a_long_relay():
+    """Each shipment is blocked for want of the one before it."""
+    run_sql(LONG_RELAY)
+    cancellations = call("long relay's plan", "GET", "/plan")["cancellations"]
+    assert len(cancellations) == 100
+    for shipment_id in cancellations:
+        call("cancellation", "POST", f"/journeys/{shipment_id}/cancellation")
+
+    # The hub is about to take these cities' crates.
+    run_sql("update journey set status = 'canceled' where destination = 'R100'")
+
+
 def plan_for_a_hub():
     """The plan runs the shortage check for each planned shipment, over all of its city's crates."""
     run_sql(HUB)
@@ -181,6 +211,7 @@ try:
     follow_the_plan()
     empty_a_warehouse()
     relay_a_crate()
+    cancel_a_long_relay()
     plan_for_a_hub()
     cancel_for_a_hub()
     for name, seconds in slowest.items():

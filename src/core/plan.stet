@@ -80,14 +80,23 @@ fn Planner.cancellations(self) -> Set<Int> {
   Set.of(@fleet.crates.filter_map(tracked => tracked.first_of(@given_up)?.id))
 }
 
-// Each try at putting shipments back drafts the whole plan again. So that a large fleet still gets
-// its plan in time, the number of tries is this, divided by its crates and bookings.
+// Each try at keeping shipments drafts the whole plan again. So that a large fleet still gets its
+// plan in time, the number of tries is this, divided by its crates and bookings.
 const effort = 50_000
 
 fn Planner.unblock(edit self) {
   first = copy @best.outcome.fleet
+  tries = effort.ceil_div(@fleet.crates.size + @fleet.waiting.size)
+  var round = 0
   while not @best.outcome.blocked.is_empty() {
-    @given_up.extend(@best.outcome.first_to_go())
+    going = if round < tries {
+      @best.outcome.first_to_go()
+    } else {
+      @best.outcome.blocked.map(it => it.id)
+    }
+
+    @given_up.extend(going)
+    round += 1
     @best = draft(@fleet.without(@given_up), @cities, @lanes)
   }
 
@@ -99,7 +108,7 @@ fn Planner.unblock(edit self) {
 
   // The rest hang on the latest draft, which putting them back may change.
   var failed = Set<Int>()
-  for _ in 0..effort.ceil_div(@fleet.crates.size + @fleet.waiting.size) {
+  for _ in 0..tries {
     untried = order.filter(it => not failed.has(it.id))
     found = rehearsal.could_leave(untried, @given_up, @fleet, @best.outcome.fleet)
     if found.is_empty() { return }
