@@ -1,8 +1,7 @@
 # Notes
 
 ## Open questions about the spec
-- **Does making a purchase include assigning it?** Taken to be no: it's registered, and may be given its bookings much later, so nothing may be blocked either way. A shipment is therefore given up if only a crate that's bought in another city, and brought by an animal, would free it. The alternative is to make those assignments part of following a plan, which would keep such shipments.
-- **How hard should the plan try to keep a shipment that's blocked today?** Taken to be that it buys only for bookings that it finds no other crate for, as the ticket's case 4 suggests. If a booking is to get a stalled crate, or one that another shipment brings too late to stand in, the plan cancels the shipment that this blocks, even where crates are sold. The alternative is to buy a crate that may not be needed.
+- **Is a shipment blocked if it only waits for crates from a blocked one?** Taken to be no, as in `blocked_shipments` and `POST /shipments`. The plan proposes no such shipment, but an acceptance doesn't refuse one if the earlier shipment has become blocked since. The alternative is to answer `shortage` there too.
 
 ## Rules that must always hold
 1. An animal is never assigned a crate smaller than it needs.
@@ -16,6 +15,11 @@
 9. Nobody gets a coordinator's token except from the holder of `ADMIN_TOKEN`.
 10. A city never ships away a crate that it needs on the strength of a stalled one.
 11. Once a plan has been followed and its purchases made, no planned shipment is blocked.
+12. A plan is accepted whole or not at all, even with other callers racing, and breaks no rule that the single calls keep.
+13. A plan that's posted straight back, with nothing changed, is accepted. Its cancellations and steps can also be made by single calls.
+14. No shipment that an acceptance plans is blocked when it answers, even before anything is bought.
+15. An acceptance never replaces a booking's crate.
+16. Straight after a whole plan is accepted, the next one finds no way to serve more bookings, or as many for less. README.md gives the limit for a very large fleet.
 
 ## Other rules that a user would notice
 - Every arrival is followed by cleaning, even for an empty crate, and so is a repair. No crate leaves, even empty, until its cleaning is recorded and the city's `cleaning_hours` have passed. Recording it early doesn't shorten that time.
@@ -26,6 +30,8 @@
 - A crate's journeys are added in order, so a new one has to start where the last one ends.
 - Crates nest like dolls: each holds one other directly, of any smaller size, and a nest pays the freight of its outermost crate.
 - Buying takes no time, for now.
+- A purchase is made once it's registered, and may be given its bookings much later. So the plan gives up a shipment if only a crate that's bought in another city, and brought by an animal, would free it.
+- The plan buys no extra crate just to keep a shipment. If a booking is to get a stalled crate, or one that another shipment brings too late to stand in, it cancels the shipment that this blocks, even where crates are sold.
 - A shortage is an upcoming booking that the city's own crates, there or on their way, could have covered, and no longer can. It counts however far off the booking is, and even where crates are sold. It doesn't consider swapping crates that are assigned.
 - A shipment is checked for a shortage when it's planned, and again when it leaves. A crate that's promised to a journey into the city in time counts as the city's own, unless it's one of that shipment's.
 - A city may count on a crate that a planned booking will bring, unless it's stalled. If that booking is later canceled or changed, the change makes the shortage.
@@ -37,7 +43,8 @@
 - A departure has to be in the next ten years, and a booking can take a year at most.
 - The plan uses a city's own crates first, then those that earlier moves bring, and then ships or buys. A city's own crates go to the bookings that can't buy one, then to those that would pay most, and then to the earliest. Bookings that can't buy also have first call on spare crates, and a tie in price means buying. It puts no value on a spare crate, and uses only direct lanes.
 - If that sharing would block a shipment that isn't blocked today, the bookings that its crates could have served get crates that the city is sure of. The projection and the dependencies keep to the usual sharing.
-- The plan ships no crate that a planned shipment has yet to take, that has a stalled journey to finish, or that its city would fall back on if one of those didn't come.
+- The plan ships a crate on from wherever its journeys leave it, as often as that pays or serves a booking. It ships none that's still to be bought, has a stalled journey to finish, or waits for a shipment that's blocked until something is bought.
+- Nor does it ship a crate that its city would fall back on if a stalled crate or a planned shipment didn't come. But a crate that itself waits for a shipment may count on those that are due no later.
 - A purchase that frees an overdue shipment is needed now.
 - Where canceling some of a city's blocked shipments frees the rest, the plan keeps those whose crates go on to take the most bookings, and then the earliest. In a fleet of thousands of crates it searches less, and may give up one that a longer search would have kept.
 - A shipment that only waits for one that the plan gives up is kept, if the plan can buy what that would have brought. Blocked shipments that go round in a ring are given up together.
