@@ -127,12 +127,13 @@ pub fn follow_plan() -> Plan {
     expect admin().post("/journeys/{id}/cancellation", "").status() == 200
   }
 
-  for proposal in plan.shipments {
-    expect admin().post("/shipments", json.encode(proposal.shipment)).status() == 201
-  }
-
-  for made in plan.assignments {
-    expect assign(made.booking_id, made.crate_id).status() == 200
+  for step in 1..=plan.shipments.size + plan.assignments.size {
+    if plan.shipments.first_where(it => it.step == step) is some(proposal) {
+      expect admin().post("/shipments", json.encode(proposal.shipment)).status() == 201
+    } else {
+      made = plan.assignments.first_where(it => it.step == step) else panic("no step is skipped")
+      expect assign(made.booking_id, made.crate_id).status() == 200
+    }
   }
 
   plan

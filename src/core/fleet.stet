@@ -57,6 +57,20 @@ pub fn Fleet.with_crates(self, take changed: List<Tracked>) -> Fleet {
   Fleet(@now, crates + unplaced.values(), bookings)
 }
 
+// Returns the fleet with more journeys promised, by crate id. Each crate has to be able to make
+// them.
+pub fn Fleet.with_promises(self, journeys: Map<Int, List<Journey>>) -> Fleet {
+  var crates = copy @crates
+  for edit tracked in crates {
+    added = journeys.get(tracked.crate.id) else continue
+    for journey in added {
+      tracked.promise(journey) catch _ { panic("only a crate that suits a journey is picked") }
+    }
+  }
+
+  Fleet(@now, crates, @waiting)
+}
+
 // The fleet as it would be if these planned shipments were canceled.
 pub fn Fleet.without(self, shipment_ids: Set<Int>) -> Fleet {
   shipped = @crates.filter(tracked => tracked.first_of(shipment_ids) is not none)

@@ -8,24 +8,7 @@ import ./nesting { Nest, Want }
 import ./network { Cents, City, CityCode, CrateSize, Lane, city_of }
 import ./outlook { Outlook, Tour, foresee }
 import ./rehearsal { Outcome }
-
-// The ids of crates, from the outermost inward. A crate that travels alone is a nest of one.
-pub type NestIds = List<Int> where not it.is_empty(), "can't be empty"
-pub type Nests = List<NestIds> where not it.is_empty(), "can't be empty"
-
-pub data NewShipment is Json {
-  origin: CityCode,
-  destination: CityCode,
-  departs_at: Moment,
-  nests: Nests,
-}
-
-pub data Proposal is Json {
-  shipment: NewShipment,
-  arrives_at: Moment,
-  freight_cents: Int,
-  purchase_cents: Int?,  // What buying would cost instead, or none if some of it isn't sold.
-}
+import ./steps { Assignment, Load, Proposal, Steps }
 
 pub data Purchase is Json {
   city: CityCode,
@@ -35,14 +18,12 @@ pub data Purchase is Json {
   booking_ids: List<Int>,  // The bookings that the crate then takes, in order.
 }
 
-pub data Assignment is Json { booking_id: Int, crate_id: Int }
-
 pub data Plan is Json {
   cancellations: List<Int> = [],  // Planned shipments, to be canceled first.
   shipments: List<Proposal> = [],
   purchases: List<Purchase> = [],
-  assignments: List<Assignment> = [],  // To be made in this order, after the shipments.
-  unserved: List<Int> = [],            // Bookings for which no crate was found.
+  assignments: List<Assignment> = [],
+  unserved: List<Int> = [],  // Bookings for which no crate was found.
   blocked_shipments: List<Blocked> = [],
   total_cents: Int = 0,
   cents_without_shipping: Int = 0,
@@ -180,15 +161,15 @@ fn draft_from(
   wants = gaps.map(gap => gap.want)
   nests = nesting.pack(lanes, wants, spares(fleet, outlook, cities), first_departure)
 
-  var tour_of = Map<Int, Size>(), filled = Set<Size>()
+  var tour_of = Map<Int, Size>(), filled = Set<Size>(), loads = Map<Int, List<Load>>()
   for at, tour in outlook.tours {
     if tour.source is :owned(crate_id) { tour_of[crate_id] = at }
   }
 
   for batch in batches(nests) {
     lane = lanes[batch.nests[0].lane]
-    id = rehearsal.first_new_id + plan.shipments.size
-    plan.shipments.push(batch.proposal(lane, gaps))
+    id = rehearsal.first_new_id + loads.size
+    loads[id] = batch.nests.map(nest => load(nest, lane, gaps))
     shipment = batch.journey(id, lane, city_of(cities, lane.destination))
     for item in batch.nests.flat_map(nest => nest.items()) {
       edit tour = outlook.tours[tour_of.get(item.crate.crate_id) else panic("a spare has a tour")]
@@ -200,12 +181,15 @@ fn draft_from(
 
   final = with_gaps_filled(outlook.tours, gaps, filled, cities)
   plan.purchases = purchases(final.tours)
-  plan.assignments = assignments(final.tours)
+  followed = rehearsal.with_tours(fleet, final.tours)
+  Steps { shipments, assignments } = steps.between(fleet, followed, loads)
+  plan.shipments = shipments
+  plan.assignments = assignments
   plan.unserved = final.unserved.map(booking => booking.id)
   plan.total_cents = plan.shipments.sum(proposal => proposal.freight_cents)
     + plan.purchases.sum(purchase => Int(purchase.cents))
 
-  Draft { plan, outcome: rehearsal.follow(fleet, final.tours) }
+  Draft { plan, outcome: rehearsal.with_purchases(followed, final.tours) }
 }
 
 // Drops the purchases that shipments have replaced. The shipped crates go on to other cities, where
@@ -315,23 +299,11 @@ fn batches(nests: [Nest]) -> List<Batch> {
   found.sorted_by(batch => batch.departs_at)
 }
 
-fn Batch.proposal(self, lane: Lane, gaps: [Gap]) -> Proposal {
-  nests = @nests.map(nest => NestIds(nest.items().map(item => item.crate.crate_id)))
-  prices = @nests.flat_map(nest => nest.items()).map(item => gaps[item.want].want.cents)
-  Proposal {
-    shipment: NewShipment {
-      origin: lane.origin,
-      destination: lane.destination,
-      departs_at: @departs_at,
-      nests,
-    },
-    arrives_at: @departs_at + lane.transit(),
-    freight_cents: @nests.sum(nest => Int(lane.freight(nest.outer_size()))),
-    purchase_cents: if prices.has(none) {
-      none
-    } else {
-      prices.filter_map(cents => cents).sum(cents => Int(cents))
-    },
+fn load(nest: Nest, lane: Lane, gaps: [Gap]) -> Load {
+  Load {
+    crate_ids: nest.items().map(item => item.crate.crate_id),
+    freight_cents: lane.freight(nest.outer_size()),
+    prices: nest.items().map(item => gaps[item.want].want.cents),
   }
 }
 
@@ -360,17 +332,4 @@ fn purchases(tours: [Tour]) -> List<Purchase> {
   }
 
   found
-}
-
-fn assignments(tours: [Tour]) -> List<Assignment> {
-  var dated = List<(Moment, Assignment)>()
-  for tour in tours {
-    :owned(crate_id) = tour.source else continue
-    for journey in tour.proposed() {
-      if journey.kind is not :booking { continue }
-      dated.push((journey.departs_at, Assignment { booking_id: journey.id, crate_id }))
-    }
-  }
-
-  dated.sorted_by(entry => entry.0).map(entry => entry.1)
 }

@@ -1,5 +1,6 @@
 import random
 import ./crate { Crate }
+import ./steps { NewShipment }
 import ./tracked { Tracked, track }
 import ./samples { booking, cities, city, clean_crate, day, empties, fleet_of, lane }
 
@@ -12,18 +13,39 @@ test "spare crates are shipped nested, a day before they have to be" {
   ]
   plan = propose(fleet_of(crates, bookings), cities(), [lane("SYD", "LON")])
   shipment = NewShipment { origin: "SYD", destination: "LON", departs_at: day(6), nests: [[2, 1]] }
-  expect plan.shipments
-    == [Proposal { shipment, arrives_at: day(8), freight_cents: 200, purchase_cents: 600 }]
+  expect plan.shipments == [
+    Proposal {
+      step: 1,
+      shipment,
+      waits_for: [],
+      arrives_at: day(8),
+      freight_cents: 200,
+      purchase_cents: 600,
+    },
+  ]
   expect plan.assignments.map(made => (made.booking_id, made.crate_id)) == [(7, 1), (8, 2)]
   expect plan.purchases.map(purchase => purchase.booking_ids) == [[9]]
   expect (plan.total_cents, plan.cents_without_shipping) == (700, 1_100)
+}
+
+test "a shipment waits for the bookings that bring its crates, whether or not they have left" {
+  inbound = Journey { ..booking(6, 2, "OSL", "SYD", 0), status: :underway }
+  relay = [booking(4, 4, "LON", "OSL", 1), booking(5, 4, "OSL", "SYD", 3)]
+  crates = [
+    track(Crate { ..clean_crate(1, 2, "OSL"), place: :on_journey(6) }, [inbound], day(0)),
+    track(clean_crate(2, 4, "LON"), relay, day(0)),
+  ]
+  bookings = [booking(7, 2, "LON", "OSL", 20), booking(8, 4, "LON", "OSL", 20)]
+  plan = propose(Fleet(day(0), crates, bookings), cities(), [lane("SYD", "LON")])
+  expect plan.shipments.map(it => it.waits_for) == [[5, 6]]
+  expect plan.shipments[0].step == 1 and plan.assignments.map(it => it.step) == [2, 3]
 }
 
 test "a crate that its own city needs stays, however much shipping it would save" {
   bookings = [booking(7, 3, "LON", "OSL", 10), booking(8, 1, "SYD", "OSL", 3_000)]
   plan = propose(fleet_of([clean_crate(1, 3, "SYD")], bookings), cities(), [lane("SYD", "LON")])
   expect plan.shipments.is_empty()
-    and plan.assignments == [Assignment { booking_id: 8, crate_id: 1 }]
+    and plan.assignments == [Assignment { step: 1, booking_id: 8, crate_id: 1 }]
 }
 
 test "where nothing is sold, a shipped crate serves one booking after another" {
@@ -66,7 +88,7 @@ test "the plan ships neither a stalled crate nor the one that its city would fal
 
   lanes = [lane("SYD", "LON")]
   plan = propose(Fleet(day(0), crates, [at_home, abroad]), cities(), lanes)
-  expect plan.assignments.has(Assignment { booking_id: 7, crate_id: 1 })
+  expect plan.assignments.has(Assignment { step: 1, booking_id: 7, crate_id: 1 })
   expect plan.shipments.is_empty() == (days_late == 2)
   alone = propose(Fleet(day(0), crates[..1], [abroad]), cities(), lanes)
   expect alone.shipments.is_empty() == (days_late == 2)
@@ -296,7 +318,7 @@ fn any_worlds(seed: u64) -> List<World> {
 }
 
 // A plain model of a crate, which is written from the spec and shares no code with the planner.
-data Whereabouts { size: Int, city: Text, clean_at: Moment }
+data Whereabouts { size: Int, city: Text, clean_at: Moment, brought_by: Int? = none }
 
 fn Whereabouts.travel(
   edit self,
@@ -308,6 +330,7 @@ fn Whereabouts.travel(
 ) {
   expect @city == from and @clean_at <= leaves and day(0) <= leaves
   @city = to
+  @brought_by = none
   @clean_at = lands + 1h * city_of(world.cities, to).cleaning_hours
 }
 
@@ -315,6 +338,7 @@ fn Whereabouts.carry(edit self, world: World, booking_id: Int) {
   move = world.fleet.waiting.first_where(move => move.id == booking_id) else panic("it's waiting")
   expect @size >= move.size
   @travel(world, move.origin, move.destination, move.departs_at, move.arrives_at)
+  @brought_by = booking_id
 }
 
 test "any plan can be carried out, accounts for every booking, and never wastes money" (seed: u64) {
@@ -325,15 +349,29 @@ test "any plan can be carried out, accounts for every booking, and never wastes 
   for tracked in world.fleet.crates {
     if tracked.crate.condition is :damaged { continue }
     end = tracked.itinerary.end()
+    last = tracked.itinerary.journeys.last() else tracked.underway
     model[tracked.crate.id] = Whereabouts {
       size: tracked.crate.size,
       city: end.city,
       clean_at: end.ready_at,
+      brought_by: if last?.kind == :booking { last?.id } else { none },
     }
   }
 
-  for proposal in plan.shipments {
+  expect plan.shipments.map(it => it.step).is_sorted()
+  expect plan.assignments.map(it => it.step).is_sorted()
+  for step in 1..=plan.shipments.size + plan.assignments.size {
+    if plan.assignments.first_where(it => it.step == step) is some(made) {
+      edit crate = model.get(made.crate_id) else panic("it's usable")
+      crate.carry(world, made.booking_id)
+      handled.push(made.booking_id)
+      continue
+    }
+
+    proposal = plan.shipments.first_where(it => it.step == step) else panic("no step is skipped")
     NewShipment { origin, destination, departs_at, nests } = proposal.shipment
+    awaited = nests.flat_map(nest => nest).filter_map(id => model.get(id)?.brought_by)
+    expect proposal.waits_for == awaited.sorted()
     way = world.lanes.first_where(way => way.origin == origin and way.destination == destination)
       else panic("there's a lane")
     for nest in nests {
@@ -346,12 +384,6 @@ test "any plan can be carried out, accounts for every booking, and never wastes 
         crate.travel(world, origin, destination, departs_at, departs_at + 1h * way.transit_hours)
       }
     }
-  }
-
-  for made in plan.assignments {
-    edit crate = model.get(made.crate_id) else panic("it's usable")
-    crate.carry(world, made.booking_id)
-    handled.push(made.booking_id)
   }
 
   for purchase in plan.purchases {

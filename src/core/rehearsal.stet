@@ -13,40 +13,35 @@ pub const first_new_id = 1 << 62
 // The fleet once a plan has been followed, and the planned shipments that are blocked then.
 pub data Outcome { fleet: Fleet, blocked: List<Journey> }
 
-// Posts the tours' shipments, makes their assignments, and registers their purchases. Those may be
-// given their bookings much later, so this looks for blocked shipments both before and after that.
-pub fn follow(fleet: Fleet, tours: [Tour]) -> Outcome {
-  var tour_of = Map<Int, Size>(), bought = List<Tracked>()
-  for at, tour in tours {
-    match tour.source {
-      :owned(id) => if not tour.proposed().is_empty() { tour_of[id] = at }
-      :bought(_) => {
-        id = first_new_id + bought.size
-        (size, place) = (tour.itinerary.size, Place.in_city(tour.itinerary.start.city))
-        crate = Crate { id, size, condition: :clean, place, ready_at: fleet.now }
-        bought.push(track(crate, [], fleet.now))
-        tour_of[id] = at
-      }
+// The fleet once its own crates have been promised to all the journeys of their tours.
+pub fn with_tours(fleet: Fleet, tours: [Tour]) -> Fleet {
+  var journeys = Map<Int, List<Journey>>()
+  for tour in tours {
+    if tour.source is :owned(id) and not tour.proposed().is_empty() {
+      journeys[id] = tour.proposed()
     }
   }
 
-  registered = Outcome(fleet.with_crates(on_tour(fleet.crates, tours, tour_of) + bought))
-  if not registered.blocked.is_empty() or fleet.planned_shipments().is_empty() { return registered }
-  assigned = Outcome(registered.fleet.with_crates(on_tour(bought, tours, tour_of)))
-  if assigned.blocked.is_empty() { registered } else { assigned }
+  fleet.with_promises(journeys)
 }
 
-// Returns those of the crates that have a tour, promised to its journeys.
-fn on_tour(crates: [Tracked], tours: [Tour], tour_of: Map<Int, Size>) -> List<Tracked> {
-  crates.filter_map(tracked => {
-    at = try tour_of.get(tracked.crate.id)
-    var promised = copy tracked
-    for journey in tours[at].proposed() {
-      promised.promise(journey) catch _ { panic("a tour is one that its crate can make") }
-    }
+// Registers the tours' purchases. Those may be given their bookings much later, so this looks for
+// blocked shipments both before and after that.
+pub fn with_purchases(followed: Fleet, tours: [Tour]) -> Outcome {
+  var bought = List<Tracked>(), bookings = Map<Int, List<Journey>>()
+  for tour in tours {
+    if tour.source is not :bought(_) { continue }
+    id = first_new_id + bought.size
+    (size, place) = (tour.itinerary.size, Place.in_city(tour.itinerary.start.city))
+    crate = Crate { id, size, condition: :clean, place, ready_at: followed.now }
+    bought.push(track(crate, [], followed.now))
+    bookings[id] = tour.proposed()
+  }
 
-    promised
-  })
+  registered = Outcome(followed.with_crates(bought))
+  if not registered.blocked.is_empty() { return registered }
+  assigned = Outcome(registered.fleet.with_promises(bookings))
+  if assigned.blocked.is_empty() { registered } else { assigned }
 }
 
 // The proposed shipments aren't checked, since they only take crates that their cities can spare.

@@ -10,7 +10,7 @@ import ../access { Coordinator, Login, Worker }
 import ../core/journey { Journey, Status }
 import ../core/nest { NestSizes }
 import ../core/network { CityCode, Lane }
-import ../core/plan { NewShipment }
+import ../core/steps { NewShipment }
 import ../core/tracked { Tracked }
 import ../store/fleets
 import ../store/journeys
