@@ -1,9 +1,8 @@
 // Crates as they stand at one moment, and the bookings that are still waiting for one.
-import json { Json }
 import ./cover { Supply, covered, is_in_order, is_sharing }
 import ./itinerary { Stop }
 import ./journey { Journey }
-import ./network { CityCode }
+import ./timetable { Blocked, Timetable }
 import ./tracked { Tracked, gets_through }
 
 pub type Fleet {
@@ -199,56 +198,13 @@ fn including(ids: Set<Int>, added: Int) -> Set<Int> {
   more
 }
 
-// A crate that a city needs for a booking, so that a shipment which is `due` then can leave.
-pub data StandIn { booking_id: Int, crate_id: Int, due: Moment }
-
-// Returns those of the `wanted` shipments, in order of departure. Each counts on all earlier
-// shipments, and has none if it leaves its city short even so.
-pub fn Fleet.stand_ins(self, wanted: fn(Journey) -> Bool) -> List<StandIn> {
-  var sent = Set<Int>(), found = List<StandIn>()
-  for shipment in @planned_shipments() {
-    if wanted(shipment) { found.extend(@stand_ins_for(shipment, sent)) }
-    sent.add(shipment.id)
-  }
-
-  found
+pub fn Fleet.blocked_shipments(self) -> List<Blocked> {
+  Timetable(self).send_all(_ => true).blocked.sorted_by(blocked => blocked.shipment_id)
 }
 
-fn Fleet.stand_ins_for(self, shipment: Journey, sent: Set<Int>) -> List<StandIn> {
-  crate_ids = cover.stand_ins(
-    @sure_in(shipment.origin, sent),
-    @leaving_on(shipment.id),
-    @needs_in(shipment.origin, including(sent, shipment.id)),
-  ) else return []
-  crate_ids.map((booking_id, crate_id) => StandIn {
-    booking_id,
-    crate_id,
-    due: shipment.departs_at,
-  })
-}
-
-// A planned shipment that can't leave when it's due, and the bookings that it would leave short.
-pub data Blocked is Json { shipment_id: Int, booking_ids: List<Int> }
-
-pub fn Fleet.blocked_shipments(self) -> List<Blocked> { @blocked_where(_ => true) }
-
-// Checks just the `wanted` shipments, and takes the others to leave nobody short.
-pub fn Fleet.blocked_where(self, wanted: fn(Journey) -> Bool) -> List<Blocked> {
-  @blocked_among(@planned_shipments(), wanted).sorted_by(blocked => blocked.shipment_id)
-}
-
-// Returns the bookings that `blocked_shipments` would list for this one, and skips the shipments
-// that have no bearing on it.
+// Returns the bookings that `blocked_shipments` lists for this one.
 pub fn Fleet.left_short_when_due(self, shipment: Journey) -> List<Int> {
-  var chain = List<Journey>(), origins = Set<CityCode>()
-  for planned in reverse @planned_shipments() {
-    if planned.id == shipment.id or @may_supply(planned.id, origins) {
-      chain.push(planned)
-      origins.add(planned.origin)
-    }
-  }
-
-  @blocked_among(chain.reversed(), _ => true)
+  @blocked_shipments()
     .filter(blocked => blocked.shipment_id == shipment.id)
     .flat_map(blocked => blocked.booking_ids)
 }
@@ -258,13 +214,6 @@ pub fn Fleet.is_short_in_turn(self, shipment: Journey) -> Bool {
   earlier =
     @planned_shipments().filter(it => (it.departs_at, it.id) < (shipment.departs_at, shipment.id))
   not @left_short_by(shipment, Set.of(earlier.map(it => it.id))).is_empty()
-}
-
-fn Fleet.may_supply(self, shipment_id: Int, cities: Set<CityCode>) -> Bool {
-  @crates.any(tracked => {
-    tracked.is_promised_to(shipment_id)
-      and tracked.itinerary.journeys.any(journey => cities.has(journey.destination))
-  })
 }
 
 // In order of departure.
@@ -277,48 +226,6 @@ pub fn Fleet.planned_shipments(self) -> List<Journey> {
   }
 
   planned.values().sorted_by(shipment => (shipment.departs_at, shipment.id))
-}
-
-// Sends the shipments in turn, so that each counts only on those that could leave before it.
-fn Fleet.blocked_among(self, shipments: [Journey], wanted: fn(Journey) -> Bool) -> List<Blocked> {
-  var sent = Set<Int>(), found = List<Blocked>(), can_send_all = Map<CityCode, Bool>()
-  for shipment in shipments {
-    city = shipment.origin
-    is_checked =
-      wanted(shipment) and not can_send_all.get_or_insert_by(city, () => @can_send_all(city))
-    booking_ids = if is_checked { @left_short_by(shipment, sent) } else { [] }
-    if not booking_ids.is_empty() {
-      found.push(Blocked { shipment_id: shipment.id, booking_ids })
-    } else if found.is_empty() or @has_its_crates(shipment.id, sent) {
-      sent.add(shipment.id)
-    }
-  }
-
-  found
-}
-
-// Whether the city could send all of its shipments at once, and receive none. If so, it can send
-// each in turn, and they needn't be checked one by one.
-fn Fleet.can_send_all(self, city: Str) -> Bool {
-  var leaving = List<Supply>()
-  for tracked in @crates {
-    for journey in tracked.itinerary.journeys {
-      if journey.kind is not :shipment or journey.origin != city { continue }
-      stop = tracked.itinerary.stop_before(journey.id) else panic("it's promised to the journey")
-      leaving.push(supply_at(tracked, stop))
-    }
-  }
-
-  cover.left_short(@sure_in(city, Set()), leaving, @needs_in(city, Set())).is_empty()
-}
-
-// A shipment leaves whole, so one crate that's stuck elsewhere holds up the rest. A stalled one
-// doesn't, since it's released when it runs out of time.
-fn Fleet.has_its_crates(self, shipment_id: Int, sent: Set<Int>) -> Bool {
-  @crates.all(tracked => {
-    not tracked.is_promised_to(shipment_id)
-      or tracked.itinerary.held_up(sent).first()?.id == shipment_id
-  })
 }
 
 // Whether a planned shipment or a stalled journey stands between some crate and the city.

@@ -135,10 +135,47 @@ fn any_relays(seed: u64) -> Fleet {
   Fleet(day(0), crates, bookings)
 }
 
+// Crates of several sizes that go round on shipments and bookings, of which the first may be
+// stalled.
+fn any_round_trips(seed: u64) -> Fleet {
+  var rng = random.new(seed), bookings = List<Journey>()
+  codes = samples.cities().keys()
+  var crates = List.filled_by(9, id => {
+    track(clean_crate(id, 2 + rng.below(3), codes[id % 3], ready_on: -9), [], day(0))
+  })
+
+  for id in 0..rng.below(40) {
+    from = rng.below(3)
+    to = codes[(from + 1 + rng.below(2)) % 3]
+    var journey = empties(id, codes[from], to, id + rng.below(6) - 6)
+    if rng.below(2) == 0 {
+      journey = Journey { ..journey, kind: :booking, size: 1 + rng.below(4) }
+      bookings.push(journey)
+    }
+
+    for edit tracked in crates {
+      if rng.below(2) == 0 { continue }
+      tracked.promise(journey.as_of(day(0))) catch _ { continue }
+      if journey.kind is :booking { break }
+    }
+  }
+
+  Fleet(day(0), crates, bookings)
+}
+
+fn any_fleets(seed: u64) -> List<Fleet> { [any_relays(seed), any_round_trips(seed)] }
+
+fn Fleet.has_its_crates(self, shipment_id: Int, sent: Set<Int>) -> Bool {
+  @crates.all(tracked => {
+    not tracked.is_promised_to(shipment_id)
+      or tracked.itinerary.held_up(sent).first()?.id == shipment_id
+  })
+}
+
 test "the shipments that are listed as blocked are those that checking each in turn would find" (
   seed: u64,
 ) {
-  fleet = any_relays(seed)
+  fleet = any_fleets(seed)[each(0..2)]
   var sent = Set<Int>(), found = List<Blocked>()
   for planned in fleet.planned_shipments() {
     booking_ids = fleet.left_short_by(planned, sent)
@@ -147,12 +184,13 @@ test "the shipments that are listed as blocked are those that checking each in t
   }
 
   expect fleet.blocked_shipments() == found.sorted_by(blocked => blocked.shipment_id)
+  expect Timetable(fleet).send_all(_ => true).sent == sent
 }
 
 test "a shipment is blocked or not, whether it's asked about alone or with all the others" (
   seed: u64,
 ) {
-  fleet = any_relays(seed)
+  fleet = any_fleets(seed)[each(0..2)]
   blocked = fleet.blocked_shipments()
   for planned in fleet.planned_shipments() {
     listed = blocked.filter(it => it.shipment_id == planned.id).flat_map(it => it.booking_ids)

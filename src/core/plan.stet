@@ -2,13 +2,14 @@
 // that they undercut, and for the bookings that can't buy.
 import json { Json }
 import ./cover { Supply }
-import ./fleet { Blocked, Fleet, StandIn }
+import ./fleet { Fleet }
 import ./journey { Journey }
 import ./nesting { Nest, Want }
 import ./network { Cents, City, CityCode, CrateSize, Lane, city_of }
 import ./outlook { Outlook, Tour, foresee }
 import ./rehearsal { Outcome }
 import ./steps { Assignment, Load, Proposal, Steps }
+import ./timetable { Blocked, StandIn, Timetable }
 
 pub data Purchase is Json {
   city: CityCode,
@@ -133,11 +134,12 @@ fn draft(fleet: Fleet, cities: Map<CityCode, City>, lanes: [Lane]) -> Draft {
   var at_risk = Set<Int>(), pinned = Map<Int, Int>()
   loop {
     attempt = draft_from(foresee(fleet, cities, pinned), fleet, cities, lanes)
+    if attempt.outcome.blocked.is_empty() { return attempt }
     at_risk.extend(attempt.outcome.blocked.map(shipment => shipment.id))
 
     // A later shipment's stand-ins for other bookings are other crates, so none is pinned twice.
     var needed = Map<Int, Int>()
-    for StandIn { booking_id, crate_id, .. } in fleet.stand_ins(it => at_risk.has(it.id)) {
+    for StandIn { booking_id, crate_id, .. } in Timetable(fleet).stand_ins(id => at_risk.has(id)) {
       if not needed.has(booking_id) { needed[booking_id] = crate_id }
     }
 

@@ -4,6 +4,7 @@ import ./fleet { Fleet }
 import ./journey { Journey }
 import ./outlook { Tour }
 import ./plan { Purchase }
+import ./timetable { Timetable }
 import ./tracked { Tracked, track }
 
 // What the plan proposes has no id yet. So its shipments and purchases are numbered from here,
@@ -46,7 +47,8 @@ pub fn with_purchases(followed: Fleet, tours: [Tour]) -> Outcome {
 
 // The proposed shipments aren't checked, since they only take crates that their cities can spare.
 fn Outcome.new(take fleet: Fleet) -> Outcome {
-  ids = Set.of(fleet.blocked_where(it => it.id < first_new_id).map(it => it.shipment_id))
+  departures = Timetable(fleet).send_all(id => id < first_new_id)
+  ids = Set.of(departures.blocked.map(it => it.shipment_id))
   blocked = fleet.planned_shipments().filter(it => ids.has(it.id))
   Outcome { fleet, blocked }
 }
@@ -121,7 +123,10 @@ pub fn could_leave(
 // A purchase that frees a shipment is needed by the time that's due.
 pub fn bring_forward(edit purchases: List<Purchase>, followed: Fleet) {
   buyers = Set.of(purchases.map(purchase => purchase.city))
-  for stand_in in followed.stand_ins(it => it.id < first_new_id and buyers.has(it.origin)) {
+  waiting =
+    followed.planned_shipments().filter(it => it.id < first_new_id and buyers.has(it.origin))
+  ids = Set.of(waiting.map(it => it.id))
+  for stand_in in Timetable(followed).stand_ins(id => ids.has(id)) {
     if stand_in.crate_id < first_new_id { continue }
     edit purchase = purchases[stand_in.crate_id - first_new_id]
     purchase.needed_by = min(purchase.needed_by, stand_in.due)
