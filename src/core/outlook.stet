@@ -23,6 +23,18 @@ pub data Outlook {
   unserved: List<Journey> = [],  // Bookings that get no crate, in order of departure.
 }
 
+// What its purchases cost.
+pub fn Outlook.cents(self) -> Int {
+  @tours.sum(tour => if tour.source is :bought(cents) { Int(cents) } else { 0 })
+}
+
+// The outlook with no crates but new ones. `bookings` are in order of departure.
+pub fn buying_for(bookings: [Journey], cities: Map<CityCode, City>) -> Outlook {
+  var outlook = Outlook {}
+  outlook.reuse_or_buy(bookings, cities)
+  outlook
+}
+
 // `pinned` has the crates that some bookings must get, by booking id. Each is free and suits it.
 pub fn foresee(
   fleet: Fleet,
@@ -90,14 +102,13 @@ fn dearest_coverable(city: City, supplies: [Supply], bookings: [Journey]) -> Lis
 }
 
 // `bookings` are in order of departure. Those that get no crate become the unserved ones.
-pub fn Outlook.reuse_or_buy(edit self, bookings: [Journey], cities: Map<CityCode, City>) {
+fn Outlook.reuse_or_buy(edit self, bookings: [Journey], cities: Map<CityCode, City>) {
   // The tours that end in each city because of a proposed journey.
   var brought = Map<CityCode, List<Size>>()
   for at, tour in @tours {
     if tour.proposed().last() is some(last) { brought.get_or_insert(last.destination, []).push(at) }
   }
 
-  @unserved.clear()
   for booking in bookings {
     at = @take_best(edit brought.get_or_insert(booking.origin, []), booking)
       else @buy(network.city_of(cities, booking.origin), booking)

@@ -1,5 +1,8 @@
 import random
+import ./cover
 import ./crate { Crate }
+import ./journey { Journey }
+import ./network { city_of }
 import ./steps { NewShipment }
 import ./tracked { Tracked, track }
 import ./samples { booking, cities, city, clean_crate, day, empties, fleet_of, lane }
@@ -107,6 +110,28 @@ test "the plan shares a city's crates another way, if the usual way would block 
   plan = propose(fleet, cities(), [])
   expect plan.cancellations == [] and plan.total_cents == 0
   expect plan.assignments.map(made => (made.booking_id, made.crate_id)) == [(7, 3), (8, 4)]
+}
+
+test "a crate is shipped on after a planned shipment, unless that's blocked" {
+  is_blocked = each(false, true)
+  crates =
+    [1, 2].map(id => track(clean_crate(id, 3, "OSL"), [empties(50, "OSL", "SYD", 1)], day(0)))
+  var bookings: List<Journey> = [booking(7, 3, "SYD", "OSL", 20), booking(8, 3, "LON", "OSL", 20)]
+  if is_blocked { bookings.push(booking(9, 3, "OSL", "SYD", 20)) }
+  plan = propose(Fleet(day(0), crates, bookings), cities(), [lane("SYD", "LON")])
+  expect plan.cancellations == [] and plan.shipments.is_empty() == is_blocked
+  expect plan.shipments.all(it => it.shipment.nests == [[2]] and it.waits_for == [])
+}
+
+test "a crate that's to be bought, or to take a stalled booking, isn't shipped back" {
+  lanes = [lane("SYD", "LON")]
+  bookings = [booking(7, 3, "LON", "SYD", -1), booking(8, 3, "LON", "SYD", 20)]
+  expect propose(fleet_of([], bookings), cities(), lanes).shipments == []
+
+  crates = [clean_crate(1, 3, "LON")]
+  expect propose(fleet_of(crates, bookings), cities(), lanes).shipments.size == 1
+  stalled = [booking(7, 3, "LON", "SYD", -2), bookings[1]]
+  expect propose(fleet_of(crates, stalled), cities(), lanes).shipments == []
 }
 
 // The cities, with nothing on sale in these.
@@ -312,9 +337,40 @@ fn any_tangle(seed: u64) -> World {
   world
 }
 
+// The same cities over three months, with so few crates that they have to go round. Most moves
+// leave London, and some crates start on a shipment.
+fn any_season(seed: u64) -> World {
+  var rng = random.new(seed)
+  var world = any_world(seed)
+  var crates = List<Tracked>()
+  var bookings = List<Journey>()
+  (places, codes) = (copy world.cities, world.cities.keys())
+  for id in 1..=1 + rng.below(8) {
+    home = codes[rng.below(3)]
+    shipment = Journey {
+      ..any_journey(edit rng, 100 + id, home, places, false),
+      kind: :shipment,
+      size: 1,
+    }
+
+    journeys: List<Journey> = if rng.below(4) == 0 { [shipment] } else { [] }
+    crates.push(track(clean_crate(id, 2 + rng.below(5), home), journeys, day(0)))
+  }
+
+  for id in 1..=10 + rng.below(40) {
+    from = max(rng.below(12) - 9, 0)
+    to = city_of(places, codes[(from + 1 + rng.below(2)) % 3])
+    move = booking(200 + id, 1 + rng.below(4), codes[from], to.code, rng.below(90))
+    bookings.push(Journey { ..move, cleaning_hours: to.cleaning_hours })
+  }
+
+  world.fleet = Fleet(day(0), crates, bookings)
+  world
+}
+
 // One world of each kind.
 fn any_worlds(seed: u64) -> List<World> {
-  [any_world(seed), any_world(seed, has_stalls: true), any_tangle(seed)]
+  [any_world(seed), any_world(seed, has_stalls: true), any_tangle(seed), any_season(seed)]
 }
 
 // A plain model of a crate, which is written from the spec and shares no code with the planner.
@@ -342,7 +398,7 @@ fn Whereabouts.carry(edit self, world: World, booking_id: Int) {
 }
 
 test "any plan can be carried out, accounts for every booking, and never wastes money" (seed: u64) {
-  today = any_worlds(seed)[each(0..3)]
+  today = any_worlds(seed)[each(0..4)]
   plan = today.plan()
   world = today.after_canceling(plan.cancellations)
   var model = Map<Int, Whereabouts>(), handled = copy plan.unserved, cents = 0
@@ -407,10 +463,16 @@ test "any plan can be carried out, accounts for every booking, and never wastes 
 }
 
 test "no plan ships crates that their own city could have used" (seed: u64) {
-  today = any_worlds(seed)[each(0..3)]
+  today = any_worlds(seed)[each(0..4)]
   plan = today.plan()
   world = today.after_canceling(plan.cancellations)
-  shipped = plan.shipments.flat_map(proposal => proposal.shipment.nests.flat_map(nest => nest))
+
+  // A crate that takes an animal first has been used by its own city.
+  shipped = plan.shipments.flat_map(proposal => {
+    used = plan.assignments.filter(made => made.step < proposal.step).map(made => made.crate_id)
+    proposal.shipment.nests.flat_map(nest => nest).filter(id => not used.has(id))
+  })
+
   for code in world.cities.keys() {
     free = world.fleet.free_in(code)
     staying = free.filter(crate => not shipped.has(crate.crate_id))
@@ -419,39 +481,52 @@ test "no plan ships crates that their own city could have used" (seed: u64) {
   }
 }
 
-// The proposed shipments, and the fleet once they're posted and once the assignments are made too.
-data Followed { shipments: List<Journey>, unassigned: Fleet, assigned: Fleet }
+// A proposed shipment, and the fleet just after it's been posted.
+data Posted { shipment: Journey, fleet: Fleet }
+
+// `assigned` is the fleet once all the steps have been made.
+data Followed { posted: List<Posted>, assigned: Fleet }
 
 fn follow_plan(today: World, plan: Plan) -> Followed {
   world = today.after_canceling(plan.cancellations)
-  var crates = copy world.fleet.crates, shipments = List<Journey>()
-  for at, proposal in plan.shipments {
+  var crates = copy world.fleet.crates, posted = List<Posted>()
+  for step in 1..=plan.shipments.size + plan.assignments.size {
+    if plan.assignments.first_where(it => it.step == step) is some(made) {
+      move = world.fleet.waiting.first_where(move => move.id == made.booking_id)
+      crates[made.crate_id - 1].promise(move else panic("it's waiting"))
+      continue
+    }
+
+    proposal = plan.shipments.first_where(it => it.step == step) else panic("no step is skipped")
     NewShipment { origin, destination, departs_at, nests } = proposal.shipment
     shipment = Journey {
-      ..empties(1_000 + at, origin, destination, 0),
+      ..empties(1_000 + step, origin, destination, 0),
       departs_at,
       arrives_at: proposal.arrives_at,
       cleaning_hours: city_of(world.cities, destination).cleaning_hours,
     }
 
-    for crate_id in nests.flat_map(nest => nest) { crates[crate_id - 1].promise(shipment) }
-    shipments.push(shipment)
+    for crate_id in nests.flat_map(nest => nest) {
+      expect crates[crate_id - 1].stalled() is none
+      crates[crate_id - 1].promise(shipment)
+    }
+
+    posted.push(Posted { shipment, fleet: Fleet(day(0), crates, world.fleet.waiting) })
   }
 
-  unassigned = Fleet(day(0), crates, world.fleet.waiting)
-  for made in plan.assignments {
-    move = world.fleet.waiting.first_where(move => move.id == made.booking_id)
-    crates[made.crate_id - 1].promise(move else panic("it's waiting"))
-  }
-
-  Followed { shipments, unassigned, assigned: Fleet(day(0), crates, world.fleet.waiting) }
+  Followed { posted, assigned: Fleet(day(0), crates, world.fleet.waiting) }
 }
 
-// They have to, both before the plan's assignments are made and after.
+// They have to, both as they're posted and once all the steps have been made. One whose crates wait
+// for no other shipment counts on none.
 fn expect_that_proposals_may_leave(world: World) {
-  Followed { shipments, unassigned, assigned } = follow_plan(world, world.plan())
-  for fleet in [unassigned, assigned] {
-    expect shipments.flat_map(shipment => fleet.left_short_by(shipment)) == []
+  Followed { posted, assigned } = follow_plan(world, world.plan())
+  for Posted { shipment, fleet } in posted {
+    expect send_when_due(fleet).has(shipment.id) and send_when_due(assigned).has(shipment.id)
+    crates = fleet.crates.filter(tracked => tracked.is_promised_to(shipment.id))
+    if crates.all(tracked => tracked.itinerary.held_up(Set()).size == 1) {
+      expect fleet.left_short_by(shipment) == [] and assigned.left_short_by(shipment) == []
+    }
   }
 }
 
@@ -475,13 +550,13 @@ fn send_when_due(fleet: Fleet) -> Set<Int> {
 }
 
 fn stranded_proposals(world: World) -> List<Int> {
-  Followed { shipments, assigned, .. } = follow_plan(world, world.plan())
+  Followed { posted, assigned } = follow_plan(world, world.plan())
   sent = send_when_due(assigned)
-  shipments.map(shipment => shipment.id).filter(id => not sent.has(id))
+  posted.map(it => it.shipment.id).filter(id => not sent.has(id))
 }
 
 test "once a plan has been followed, each of its shipments can leave when it's due" (seed: u64) {
-  expect stranded_proposals(any_worlds(seed)[each(0..3)]) == []
+  expect stranded_proposals(any_worlds(seed)[each(0..4)]) == []
 }
 
 test "proposed shipments can leave in the rare worlds where a planned one is or becomes blocked" {
@@ -525,7 +600,7 @@ fn expect_that_nothing_is_stuck(world: World) {
 }
 
 test "once a plan has been followed and its purchases made, every shipment can leave" (seed: u64) {
-  expect_that_nothing_is_stuck(any_worlds(seed)[each(0..3)])
+  expect_that_nothing_is_stuck(any_worlds(seed)[each(0..4)])
 }
 
 test "nothing is stuck in the rare world where assigning a purchase would block a shipment" {
@@ -590,7 +665,7 @@ test "nothing is canceled in the rare worlds where the usual assignments would b
 test "but for its cancellations, a plan is the one that there would be once they're made" (
   seed: u64,
 ) {
-  world = any_worlds(seed)[each(0..3)]
+  world = any_worlds(seed)[each(0..4)]
   plan = world.plan()
   expect plan.blocked_shipments == world.fleet.blocked_shipments()
   expect plan.cancellations.is_sorted()
@@ -599,8 +674,20 @@ test "but for its cancellations, a plan is the one that there would be once they
   expect next == Plan { ..plan, cancellations: [], blocked_shipments: next.blocked_shipments }
 }
 
+// Whether asking again, once all but the purchases has been entered, finds a better plan.
+fn is_bettered(world: World) -> Bool {
+  plan = world.plan()
+  next = World { ..world, fleet: follow_plan(world, plan).assigned }.plan()
+  (next.unserved.size, next.total_cents)
+    < (plan.unserved.size, plan.purchases.sum(it => Int(it.cents)))
+}
+
+test "asking again finds no way to serve more bookings, or as many for less" (seed: u64) {
+  for world in any_worlds(seed) { expect not is_bettered(world) }
+}
+
 test "each proposed shipment may leave" (seed: u64) {
-  expect_that_proposals_may_leave(any_worlds(seed)[each(0..3)])
+  expect_that_proposals_may_leave(any_worlds(seed)[each(0..4)])
 }
 
 test "proposed shipments may leave in the rare worlds that need each reason for holding back" {
@@ -617,4 +704,9 @@ test "the generated worlds often call for nests, purchases and unserved bookings
     >= 20
   expect plans.count(plan => not plan.purchases.is_empty()) >= 20
   expect plans.count(plan => not plan.unserved.is_empty()) >= 20
+}
+
+test "crates often go round in the generated seasons" {
+  plans = List.filled_by(100, seed => any_season(u64(seed)).plan())
+  expect plans.count(plan => plan.shipments.count(it => not it.waits_for.is_empty()) >= 3) >= 20
 }

@@ -8,8 +8,8 @@ import ./itinerary { stop_after }
 import ./journey { Journey }
 import ./network { CityCode }
 
-// A shipment's place in the order that they leave in.
-data Turn { departs_at: Moment, id: Int }
+// A shipment's place in the order that they leave in, or the place just after it.
+data Turn { departs_at: Moment, id: Int, is_after: Bool = false }
 Turn is Ordered
 
 fn turn_of(shipment: Journey) -> Turn { Turn { departs_at: shipment.departs_at, id: shipment.id } }
@@ -21,6 +21,12 @@ data Wait { is_stalled: Bool, last: Turn? = none, previous: Turn? = none }
 // Whether the wait is over, once those of `sent` that come before `turn` have left.
 fn Wait.is_over(self, sent: Set<Int>, turn: Turn) -> Bool {
   not @is_stalled and has_left(@last, sent, turn)
+}
+
+// The first turn at which the wait could be over.
+fn Wait.next_turn(self) -> Turn {
+  last = @last else return Turn { departs_at: Moment.epoch(), id: Int.min_value() }
+  Turn { ..last, is_after: true }
 }
 
 fn has_left(awaited: Turn?, sent: Set<Int>, turn: Turn) -> Bool {
@@ -164,4 +170,35 @@ pub fn Timetable.stand_ins(self, wanted: fn(Int) -> Bool) -> List<StandIn> {
     crate_ids = @sharing(all, turn).stand_ins() else return List<StandIn>()
     crate_ids.map((booking_id, crate_id) => StandIn { booking_id, crate_id, due: turn.departs_at })
   })
+}
+
+// The crates that a city can ship as soon as they're ready, all of them or any, without blocking a
+// shipment. `sent` are those that can leave. The city keeps what it would fall back on, counting on
+// no shipment that's due after the crate's own last one.
+pub fn Timetable.spare_in(self, city: Str, sent: Set<Int>) -> List<Supply> {
+  depot = @depots.get(city) else return []
+  var by_turn = Map<Turn, List<Supply>>()
+  for _, stock in depot.free {
+    turn = stock.wait.next_turn()
+    if stock.wait.is_over(sent, turn) { by_turn.get_or_insert(turn, []).push(stock.supply) }
+  }
+
+  var kept = List<Supply>(), spare = List<Supply>()
+  for turn in by_turn.keys().sorted() {
+    crates = by_turn.get(turn) else panic("it's a key")
+    needed = needed_of(crates, kept, depot.unmet(sent, turn))
+    for crate in crates {
+      if needed.has(crate.crate_id) { kept.push(crate) } else { spare.push(crate) }
+    }
+  }
+
+  spare
+}
+
+// The ids of the `crates` that have to stay, along with those that are `kept`, to leave nobody
+// short.
+fn needed_of(crates: [Supply], kept: [Supply], needs: [Journey]) -> Set<Int> {
+  if cover.left_short(kept, crates, needs).is_empty() { return Set() }
+  all = kept + crates
+  Set.of(cover.cover(all, needs).filter_map(pick => all[try pick].crate_id))
 }

@@ -1,0 +1,107 @@
+// Ships spare crates in place of the purchases that they undercut, and for the bookings that can't
+// buy.
+import ./fleet { Fleet }
+import ./journey { Journey }
+import ./nesting { Nest, Want }
+import ./network { Cents, City, CityCode, Lane, city_of }
+import ./outlook { Outlook }
+import ./rehearsal { first_new_id }
+import ./steps { Load }
+import ./timetable { Timetable }
+
+// A shipment is dated to arrive this much earlier than it has to, if it can.
+const margin = 24h
+
+// Bookings that one crate, which a city lacks, would take in turn.
+data Gap { want: Want, bookings: List<Journey> }
+
+// Returns the fleet with new shipments and the bookings that they serve, or none if nothing is
+// worth shipping, and adds their `loads`. `rest` is what the waiting bookings would get otherwise.
+//
+// No free crate may suit a waiting booking. Then no assignment will ever take a crate that stands
+// in for a shipped one, so a shipment that can leave now always can, and new ones needn't be
+// checked.
+pub fn ship_spares(
+  fleet: Fleet,
+  rest: Outlook,
+  cities: Map<CityCode, City>,
+  lanes: [Lane],
+  edit loads: Map<Int, List<Load>>,
+) -> Fleet? {
+  timetable = Timetable(fleet)
+  sent = timetable.send_all(id => id < first_new_id).sent
+  spares = Map.of(cities.keys(), code => (code, timetable.spare_in(code, sent)))
+  gaps = find_gaps(rest, cities)
+  first_departure = (fleet.now + 1h).round_up(1h)
+  nests = nesting.pack(lanes, gaps.map(gap => gap.want), spares, first_departure)
+  if nests.is_empty() { return none }
+
+  var journeys = Map<Int, List<Journey>>()
+  for batch in batches(nests) {
+    lane = lanes[batch.nests[0].lane]
+    shipment = batch.journey(first_new_id + loads.size, lane, city_of(cities, lane.destination))
+    loads[shipment.id] = batch.nests.map(nest => load(nest, lane, gaps))
+    for item in batch.nests.flat_map(nest => nest.items()) {
+      journeys.get_or_insert(item.crate.crate_id, []).extend([shipment] + gaps[item.want].bookings)
+    }
+  }
+
+  fleet.with_promises(journeys)
+}
+
+fn find_gaps(outlook: Outlook, cities: Map<CityCode, City>) -> List<Gap> {
+  var gaps = outlook.unserved.map(booking => Gap([booking], cities, none))
+  for tour in outlook.tours {
+    if tour.source is :bought(cents) { gaps.push(Gap(tour.itinerary.journeys, cities, cents)) }
+  }
+
+  gaps.sorted_by(gap => (gap.want.city[..], gap.want.arrive_by))
+}
+
+fn Gap.new(bookings: [Journey], cities: Map<CityCode, City>, cents: Cents?) -> Gap {
+  first = bookings[0]
+  size = bookings.map(booking => booking.size).max() else panic("a gap has a booking")
+  arrive_by = first.departs_at - 1h * city_of(cities, first.origin).cleaning_hours
+  Gap { want: Want { city: first.origin, size, arrive_by, cents }, bookings }
+}
+
+// Nests that leave together on one lane.
+data Batch { departs_at: Moment, nests: List<Nest> }
+
+// The most pressing nest sets a date, and later ones go with it if they're ready by then.
+fn batches(nests: [Nest]) -> List<Batch> {
+  var found = List<Batch>()
+  for nest in nests.sorted_by(nest => (nest.lane, nest.latest)) {
+    if found.last() is some(open)
+        and open.nests[0].lane == nest.lane
+        and nest.earliest <= open.departs_at {
+      found[found.size - 1].nests.push(nest)
+    } else {
+      found.push(Batch { departs_at: max(nest.earliest, nest.latest - margin), nests: [nest] })
+    }
+  }
+
+  found.sorted_by(batch => batch.departs_at)
+}
+
+fn load(nest: Nest, lane: Lane, gaps: [Gap]) -> Load {
+  Load {
+    crate_ids: nest.items().map(item => item.crate.crate_id),
+    freight_cents: lane.freight(nest.outer_size()),
+    prices: nest.items().map(item => gaps[item.want].want.cents),
+  }
+}
+
+fn Batch.journey(self, id: Int, lane: Lane, destination: City) -> Journey {
+  Journey {
+    id,
+    kind: :shipment,
+    status: :planned,
+    size: 1,
+    origin: lane.origin,
+    destination: lane.destination,
+    departs_at: @departs_at,
+    arrives_at: @departs_at + lane.transit(),
+    cleaning_hours: destination.cleaning_hours,
+  }
+}
