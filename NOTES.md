@@ -44,7 +44,7 @@
 - The plan uses a city's own crates first, then those that earlier moves bring, and then ships or buys. A city's own crates go to the bookings that can't buy one, then to those that would pay most, and then to the earliest. Bookings that can't buy also have first call on spare crates, and a tie in price means buying. It puts no value on a spare crate, and uses only direct lanes.
 - If that sharing would block a shipment that isn't blocked today, the bookings that its crates could have served get crates that the city is sure of. The projection and the dependencies keep to the usual sharing.
 - The plan ships a crate on from wherever its journeys leave it, as often as that pays or serves a booking. It ships none that's still to be bought, has a stalled journey to finish, or waits for a shipment that's blocked until something is bought.
-- Nor does it ship a crate that its city would fall back on if a stalled crate or a planned shipment didn't come. But a crate that itself waits for a shipment may count on those that are due no later.
+- Nor does it ship a crate that its city would fall back on if a stalled crate or a planned shipment didn't come. But a crate that itself waits for a shipment may count on that one, and on others that are due before it's ready.
 - A purchase that frees an overdue shipment is needed now.
 - Where canceling some of a city's blocked shipments frees the rest, the plan keeps those whose crates go on to take the most bookings, and then the earliest. In a fleet of thousands of crates it searches less, and may give up one that a longer search would have kept.
 - A shipment that only waits for one that the plan gives up is kept, if the plan can buy what that would have brought. Blocked shipments that go round in a ring are given up together.

@@ -1,6 +1,7 @@
 // Chooses which spare crates to ship, and how to nest them. It's greedy, so it may miss the very
 // cheapest choice. But each nest either saves money, or serves a booking that can't buy a crate.
 import ./cover { Supply }
+import ./itinerary { Stop }
 import ./network { Cents, CityCode, CrateSize, Lane, size_count }
 
 // A crate that a city lacks.
@@ -9,6 +10,8 @@ pub data Want {
   size: CrateSize,
   arrive_by: Moment,  // Any later leaves no time for cleaning.
   cents: Cents?,      // The price of buying it there, or none if it isn't sold.
+  end: Stop,          // Where its bookings leave the crate.
+  spare_up_to: Int,   // The largest size that's of no use there, or 0.
 }
 
 fn Want.worth(self) -> Int { @cents else Int.max_value() }
@@ -38,7 +41,8 @@ type Packer {
   lanes: [Lane],
   wants: [Want],
   first_departure: Moment,
-  shelves: List<Shelves>,  // For each city that a lane leaves from.
+  shelves: List<Shelves>,  // For each city.
+  shelves_of: Map<CityCode, Size>,
   shelves_of_lane: List<Size>,
   is_served: List<Bool>,
 }
@@ -101,7 +105,7 @@ fn Packer.new(
 
   shelves_of_lane = lanes.map(lane => shelves_of.get(lane.origin) else panic("each city is listed"))
   is_served = List.filled(wants.size, false)
-  Packer { lanes, wants, first_departure, shelves, shelves_of_lane, is_served }
+  Packer { lanes, wants, first_departure, shelves, shelves_of, shelves_of_lane, is_served }
 }
 
 fn Packer.shelf(self, lane: Size, size: CrateSize) -> [Supply] {
@@ -184,5 +188,16 @@ fn Packer.commit(edit self, nest: Nest) {
     if @is_served[item.want] { continue }
     @is_served[item.want] = true
     _ = @shelves[@shelves_of_lane[nest.lane]][item.crate.size - 1].pop()
+    @shelve_again(item)
   }
+}
+
+// A crate that's spare again after its bookings can be sent for a later want.
+fn Packer.shelve_again(edit self, item: Item) {
+  want = @wants[item.want]
+  if item.crate.size > want.spare_up_to { return }
+  crate = Supply { ..item.crate, ready_at: want.end.ready_at }
+  city = @shelves_of.get(want.end.city) else panic("each city is listed")
+  edit shelf = @shelves[city][crate.size - 1]
+  shelf.insert(shelf.partition_point(other => other.ready_at > crate.ready_at), crate)
 }

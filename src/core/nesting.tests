@@ -1,7 +1,8 @@
 import ./samples { day, lane }
 
 fn want(size: CrateSize, cents: Cents?, by_day: Int = 10) -> Want {
-  Want { city: "LON", size, arrive_by: day(by_day), cents }
+  end = Stop { city: "SYD", ready_at: day(by_day + 3) }
+  Want { city: "LON", size, arrive_by: day(by_day), cents, end, spare_up_to: 0 }
 }
 
 // Each crate's id is its size.
@@ -48,4 +49,10 @@ test "a nest doesn't wait for a crate that would make another late" {
 test "a want that can't be bought comes first, and others then ride along" {
   wants = [want(3, 900, by_day: 5), want(1, 10, by_day: 6), want(3, none)]
   expect packed(wants, [spare(1), spare(3)]) == [[(3, 2), (1, 1)]]
+}
+
+test "a crate is sent again, if it's back in time and of no use there" {
+  (spare_up_to, by_day) = (each(2, 3), each(14, 15))
+  wants = [Want { ..want(3, 400), spare_up_to }, want(3, 400, by_day)]
+  expect packed(wants, [spare(3)]).size == if spare_up_to == 3 and by_day == 15 { 2 } else { 1 }
 }

@@ -123,6 +123,15 @@ test "a crate is shipped on after a planned shipment, unless that's blocked" {
   expect plan.shipments.all(it => it.shipment.nests == [[2]] and it.waits_for == [])
 }
 
+test "a crate goes round again, where that's cheaper than shipping an idle one" {
+  crates = [clean_crate(1, 3, "LON"), clean_crate(2, 5, "OSL")]
+  bookings = [2, 12, 22, 32].map(on => booking(on, 3, "LON", "SYD", on))
+  plan = propose(fleet_of(crates, bookings), cities(), [lane("SYD", "LON"), lane("OSL", "LON")])
+  expect plan.assignments.map(made => (made.step, made.crate_id))
+    == [(1, 1), (3, 1), (5, 1), (7, 1)]
+  expect plan.total_cents == 450
+}
+
 test "a crate that's to be bought, or to take a stalled booking, isn't shipped back" {
   lanes = [lane("SYD", "LON")]
   bookings = [booking(7, 3, "LON", "SYD", -1), booking(8, 3, "LON", "SYD", 20)]

@@ -1,6 +1,7 @@
 // Ships spare crates in place of the purchases that they undercut, and for the bookings that can't
 // buy.
 import ./fleet { Fleet }
+import ./itinerary { Stop, stop_after }
 import ./journey { Journey }
 import ./nesting { Nest, Want }
 import ./network { Cents, City, CityCode, Lane, city_of }
@@ -31,7 +32,7 @@ pub fn ship_spares(
   timetable = Timetable(fleet)
   sent = timetable.send_all(id => id < first_new_id).sent
   spares = Map.of(cities.keys(), code => (code, timetable.spare_in(code, sent)))
-  gaps = find_gaps(rest, cities)
+  gaps = find_gaps(rest, cities, end => timetable.spare_up_to(end, sent))
   first_departure = (fleet.now + 1h).round_up(1h)
   nests = nesting.pack(lanes, gaps.map(gap => gap.want), spares, first_departure)
   if nests.is_empty() { return none }
@@ -49,20 +50,31 @@ pub fn ship_spares(
   fleet.with_promises(journeys)
 }
 
-fn find_gaps(outlook: Outlook, cities: Map<CityCode, City>) -> List<Gap> {
-  var gaps = outlook.unserved.map(booking => Gap([booking], cities, none))
+fn find_gaps(
+  outlook: Outlook,
+  cities: Map<CityCode, City>,
+  spare_up_to: fn(Stop) -> Int,
+) -> List<Gap> {
+  var gaps = outlook.unserved.map(booking => Gap([booking], cities, none, spare_up_to))
   for tour in outlook.tours {
-    if tour.source is :bought(cents) { gaps.push(Gap(tour.itinerary.journeys, cities, cents)) }
+    :bought(cents) = tour.source else continue
+    gaps.push(Gap(tour.itinerary.journeys, cities, cents, spare_up_to))
   }
 
   gaps.sorted_by(gap => (gap.want.city[..], gap.want.arrive_by))
 }
 
-fn Gap.new(bookings: [Journey], cities: Map<CityCode, City>, cents: Cents?) -> Gap {
-  first = bookings[0]
+fn Gap.new(
+  bookings: [Journey],
+  cities: Map<CityCode, City>,
+  cents: Cents?,
+  spare_up_to: fn(Stop) -> Int,
+) -> Gap {
+  (first, end) = (bookings[0], stop_after(bookings[bookings.size - 1]))
   size = bookings.map(booking => booking.size).max() else panic("a gap has a booking")
   arrive_by = first.departs_at - 1h * city_of(cities, first.origin).cleaning_hours
-  Gap { want: Want { city: first.origin, size, arrive_by, cents }, bookings }
+  want = Want { city: first.origin, size, arrive_by, cents, spare_up_to: spare_up_to(end), end }
+  Gap { want, bookings }
 }
 
 // Nests that leave together on one lane.

@@ -4,15 +4,17 @@
 import json { Json }
 import ./cover { Supply }
 import ./fleet { Fleet }
-import ./itinerary { stop_after }
+import ./itinerary { Stop, stop_after }
 import ./journey { Journey }
-import ./network { CityCode }
+import ./network { CityCode, size_count }
 
 // A shipment's place in the order that they leave in, or the place just after it.
 data Turn { departs_at: Moment, id: Int, is_after: Bool = false }
 Turn is Ordered
 
 fn turn_of(shipment: Journey) -> Turn { Turn { departs_at: shipment.departs_at, id: shipment.id } }
+
+fn first_turn_at(departs_at: Moment) -> Turn { Turn { departs_at, id: Int.min_value() } }
 
 // What a crate has to get through first: a stalled journey, or its `last` planned shipment and the
 // one before that. Any earlier ones have left by the time that those can.
@@ -25,7 +27,7 @@ fn Wait.is_over(self, sent: Set<Int>, turn: Turn) -> Bool {
 
 // The first turn at which the wait could be over.
 fn Wait.next_turn(self) -> Turn {
-  last = @last else return Turn { departs_at: Moment.epoch(), id: Int.min_value() }
+  last = @last else return first_turn_at(Moment.epoch())
   Turn { ..last, is_after: true }
 }
 
@@ -201,4 +203,20 @@ fn needed_of(crates: [Supply], kept: [Supply], needs: [Journey]) -> Set<Int> {
   if cover.left_short(kept, crates, needs).is_empty() { return Set() }
   all = kept + crates
   Set.of(cover.cover(all, needs).filter_map(pick => all[try pick].crate_id))
+}
+
+// The largest size of crate that the city would have no use for, from when it's ready there, or 0.
+// This counts on those of `sent` that are due before then.
+pub fn Timetable.spare_up_to(self, stop: Stop, sent: Set<Int>) -> Int {
+  depot = @depots.get(stop.city) else return size_count
+  turn = first_turn_at(stop.ready_at)
+  var largest = size_count
+  for _, need in depot.needs {
+    Journey { size, departs_at, .. } = need.booking
+    if size <= largest and departs_at >= stop.ready_at and not need.is_met(sent, turn) {
+      largest = size - 1
+    }
+  }
+
+  largest
 }
