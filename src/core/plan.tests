@@ -132,6 +132,23 @@ test "a crate goes round again, where that's cheaper than shipping an idle one" 
   expect plan.total_cents == 450
 }
 
+test "a crate that turns out to be spare in a later round goes with an earlier round's shipment" {
+  crates = [1, 2].map(id => clean_crate(id, 3, "OSL")) + [clean_crate(3, 1, "SYD", ready_on: 9)]
+  bookings = [
+    booking(5, 3, "LON", "SYD", 4),
+    booking(6, 3, "LON", "SYD", 4),
+    booking(7, 3, "SYD", "LON", 40),
+    booking(8, 1, "LON", "OSL", 20),
+    booking(9, 3, "LON", "OSL", 22),
+  ]
+
+  // Sydney can only spare one of Oslo's crates once booking 7 has been given the other.
+  plan = propose(fleet_of(crates, bookings), cities(), [lane("OSL", "LON"), lane("SYD", "LON")])
+  expect plan.shipments.map(it => (it.shipment.departs_at, it.shipment.nests.size))
+    == [(day(0) + 1h, 2), (day(16), 2)]
+  expect plan.shipments.map(it => it.freight_cents) == [300, 200] and plan.purchases == []
+}
+
 test "a crate that's to be bought, or to take a stalled booking, isn't shipped back" {
   lanes = [lane("SYD", "LON")]
   bookings = [booking(7, 3, "LON", "SYD", -1), booking(8, 3, "LON", "SYD", 20)]
@@ -693,6 +710,11 @@ fn is_bettered(world: World) -> Bool {
 
 test "asking again finds no way to serve more bookings, or as many for less" (seed: u64) {
   for world in any_worlds(seed) { expect not is_bettered(world) }
+}
+
+test "nothing better is found in the rare worlds where a later round does worse" {
+  expect not is_bettered(any_world(each(1_680, 4_945, 11_409)))
+  expect not is_bettered(any_season(each(144, 184, 695)))
 }
 
 test "each proposed shipment may leave" (seed: u64) {

@@ -33,9 +33,13 @@ fn Progress.score(self) -> (Int, Int) { (@rest.unserved.size, @cents()) }
 // Returns the best of the rounds. That isn't always the last, since a small crate can take a
 // booking away from a larger one that was to be bought, and that would have gone on to others.
 pub fn search(take fleet: Fleet, cities: Map<CityCode, City>, lanes: [Lane]) -> Progress {
-  var latest = Progress(fleet, Map(), cities), best = latest
+  var latest = Progress(fleet, Map(), cities), best = latest, fixed = Set<Int>()
   while not latest.fleet.waiting.is_empty() {
-    latest = latest.assigning(cities) else latest.shipping(cities, lanes) else break
+    next = latest.assigning(cities) else latest.shipping(cities, lanes, fixed) else break
+
+    // The plan may end here, and then the one after it couldn't add to these shipments.
+    if next.score() > latest.score() { fixed.extend(latest.loads.keys()) }
+    latest = next
     if latest.score() <= best.score() { best = latest }
   }
 
@@ -52,8 +56,14 @@ fn Progress.assigning(self, cities: Map<CityCode, City>) -> Progress? {
   Progress(rehearsal.with_tours(@fleet, tours), @loads, cities)
 }
 
-fn Progress.shipping(self, cities: Map<CityCode, City>, lanes: [Lane]) -> Progress? {
+fn Progress.shipping(
+  self,
+  cities: Map<CityCode, City>,
+  lanes: [Lane],
+  fixed: Set<Int>,
+) -> Progress? {
   var loads = copy @loads
-  fleet = try shipping.ship_spares(@fleet, @rest, cities, lanes, edit loads)
+  shipped = try shipping.ship_spares(@fleet, @rest, cities, lanes, edit loads)
+  fleet = shipping.combine(shipped, fixed, edit loads)
   Progress(fleet, loads, cities)
 }

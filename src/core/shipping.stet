@@ -38,9 +38,10 @@ pub fn ship_spares(
   if nests.is_empty() { return none }
 
   var journeys = Map<Int, List<Journey>>()
-  for batch in batches(nests) {
+  first_id = loads.keys().max().map(id => id + 1) else first_new_id
+  for at, batch in batches(nests) {
     lane = lanes[batch.nests[0].lane]
-    shipment = batch.journey(first_new_id + loads.size, lane, city_of(cities, lane.destination))
+    shipment = batch.journey(first_id + at, lane, city_of(cities, lane.destination))
     loads[shipment.id] = batch.nests.map(nest => load(nest, lane, gaps))
     for item in batch.nests.flat_map(nest => nest.items()) {
       journeys.get_or_insert(item.crate.crate_id, []).extend([shipment] + gaps[item.want].bookings)
@@ -99,6 +100,7 @@ fn batches(nests: [Nest]) -> List<Batch> {
 fn load(nest: Nest, lane: Lane, gaps: [Gap]) -> Load {
   Load {
     crate_ids: nest.items().map(item => item.crate.crate_id),
+    ready_at: nest.earliest,
     freight_cents: lane.freight(nest.outer_size()),
     prices: nest.items().map(item => gaps[item.want].want.cents),
   }
@@ -116,4 +118,32 @@ fn Batch.journey(self, id: Int, lane: Lane, destination: City) -> Journey {
     arrives_at: @departs_at + lane.transit(),
     cleaning_hours: destination.cleaning_hours,
   }
+}
+
+// As `batches` does within a round, this has a proposed shipment go with the one before it on its
+// lane, if it's all ready by then. It leaves those that are `fixed` alone. Spare crates can leave
+// as soon as they're ready, so this blocks nothing.
+pub fn combine(fleet: Fleet, fixed: Set<Int>, edit loads: Map<Int, List<Load>>) -> Fleet {
+  var open = Map<(CityCode, CityCode), Journey>(), joined = Map<Int, Journey>()
+  for shipment in fleet.planned_shipments() {
+    if fixed.has(shipment.id) { continue }
+    nests = loads.get(shipment.id) else continue
+    lane = (shipment.origin, shipment.destination)
+    if open.get(lane) is some(earlier) and nests.all(it => it.ready_at <= earlier.departs_at) {
+      loads.get_or_insert(earlier.id, []).extend(nests)
+      _ = loads.swap_remove(shipment.id)
+      joined[shipment.id] = earlier
+    } else {
+      open[lane] = shipment
+    }
+  }
+
+  var journeys = Map<Int, List<Journey>>()
+  for tracked in fleet.crates {
+    all = tracked.itinerary.journeys
+    first = all.find_where(journey => joined.has(journey.id)) else continue
+    journeys[tracked.crate.id] = all[first..].map(journey => joined.get(journey.id) else journey)
+  }
+
+  fleet.without(Set.of(joined.keys())).with_promises(journeys)
 }
