@@ -15,6 +15,8 @@ pub data NewShipment is Json {
   nests: Nests,
 }
 
+pub fn NewShipment.crate_ids(self) -> List<Int> { @nests.flat_map(nest => nest) }
+
 // Steps count from 1, across a plan's shipments and assignments.
 pub data Proposal is Json {
   step: Int,

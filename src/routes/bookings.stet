@@ -120,11 +120,11 @@ fn assign_crate(coordinator: Coordinator, edit tx: Tx, id: Int, wanted: Assignme
   act = common.act_of_coordinator(coordinator)
   booking = planned_booking(edit tx, id)
   found = promises.settled(edit tx, [wanted.crate_id], act)
-  tracked = error.check_field("crate_id", found.first(), "isn't a crate")
+  var tracked = error.check_field("crate_id", found.first(), "isn't a crate")
   if tracked.is_promised_to(id) { return Released { released: [] } }
 
   released = promises.release_all(edit tx, id, act)
-  promises.make(edit tx, tracked, booking, act)
+  promises.save(edit tx, [promises.make(edit tracked, booking, act)], act)
   Released { released }
 }
 

@@ -14,7 +14,7 @@ import ../core/steps { NewShipment }
 import ../core/tracked { Tracked }
 import ../store/fleets
 import ../store/journeys
-import ../store/promises { Packing }
+import ../store/promises { Act, Packing, Promise }
 import ./common { Added, JourneyFilter, Paging }
 
 pub fn add_routes(edit router: http.Router<Login>) {
@@ -25,6 +25,24 @@ pub fn add_routes(edit router: http.Router<Login>) {
 
 fn add_shipment(coordinator: Coordinator, edit tx: Tx, new: NewShipment) -> Created<Added> {
   act = common.act_of_coordinator(coordinator)
+  found = promises.settled(edit tx, new.crate_ids(), act)
+  var crates = Map.of(found, tracked => (tracked.crate.id, tracked))
+  Prepared { shipment, made, .. } = prepare(edit tx, new, edit crates, act)
+  promises.save(edit tx, made, act)
+  check_not_blocked(edit tx, shipment, act.now)
+  Created(Added { id: shipment.id })
+}
+
+pub data Prepared { shipment: Journey, made: List<Promise>, freight_cents: Int }
+
+// Adds the journey, and promises it those of the settled `crates` that it lists. The caller has yet
+// to save the promises, and to check for a shortage.
+pub fn prepare(
+  edit tx: Tx,
+  new: NewShipment,
+  edit crates: Map<Int, Tracked>,
+  act: Act,
+) -> Prepared {
   common.check_upcoming("departs_at", new.departs_at)
   lane = tx.one<Lane>(
     "select * from lane where origin = {new.origin} and destination = {new.destination}"
@@ -37,19 +55,15 @@ fn add_shipment(coordinator: Coordinator, edit tx: Tx, new: NewShipment) -> Crea
     """))
 
   shipment = journeys.find(edit tx, added.id)
-  var unpacked = Map<Int, Tracked>()
-  for tracked in promises.settled(edit tx, new.nests.flat_map(nest => nest), act) {
-    unpacked[tracked.crate.id] = tracked
-  }
-
+  var listed = Set<Int>(), made = List<Promise>(), freight_cents = 0
   for nest, crate_ids in new.nests {
     var sizes = NestSizes()
     for crate_id in crate_ids {
-      tracked = unpacked.swap_remove(crate_id) else fail common.bad_field(
-        "nests",
-        "has {crate_id}, which isn't a crate or is listed twice",
-      )
+      if listed.has(crate_id) { fail unknown_or_repeated(crate_id) }
+      listed.add(crate_id)
+      edit tracked = crates.get(crate_id) else fail unknown_or_repeated(crate_id)
       size = tracked.crate.size
+      if sizes.inward.is_empty() { freight_cents += lane.freight(size) }
       if not sizes.put_inside(size) {
         fail error.conflict(
           "crate {crate_id} isn't smaller than the one around it",
@@ -57,15 +71,16 @@ fn add_shipment(coordinator: Coordinator, edit tx: Tx, new: NewShipment) -> Crea
         )
       }
 
-      promises.make(edit tx, tracked, shipment, act, Packing {
-        nest,
-        freight_cents: lane.freight(size),
-      })
+      packing = Packing { nest, freight_cents: lane.freight(size) }
+      made.push(promises.make(edit tracked, shipment, act, packing))
     }
   }
 
-  check_not_blocked(edit tx, shipment, act.now)
-  Created(added)
+  Prepared { shipment, made, freight_cents }
+}
+
+fn unknown_or_repeated(crate_id: Int) -> error.Error {
+  common.bad_field("nests", "has {crate_id}, which isn't a crate or is listed twice")
 }
 
 // A new shipment may count on crates that earlier ones will bring, unless those are blocked.

@@ -71,3 +71,14 @@ pub fn record(edit tx: Tx, crate_id: Int, event: Event) {
       {event.note}, {Clock.now()})
     """)
 }
+
+// Records, in order, that each crate was promised to the journey in the same position.
+pub fn record_assignments(edit tx: Tx, crate_ids: [Int], journey_ids: [Int], account_id: Int?) {
+  tx.execute("""
+    insert into crate_event (crate_id, kind, account_id, journey_id, at)
+    select crate_id, 'assignment', {account_id}::bigint, journey_id, {Clock.now()}::timestamptz
+    from unnest({crate_ids}::bigint[], {journey_ids}::bigint[])
+      with ordinality made (crate_id, journey_id, turn)
+    order by turn
+    """)
+}

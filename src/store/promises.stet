@@ -83,20 +83,31 @@ fn remove(edit tx: Tx, release: Release, act: Act) {
 // A crate's place in a shipment. A nest's crates are added from the outermost inward.
 pub data Packing { nest: Int, freight_cents: Int }
 
-// The only way that a promise is stored. `tracked` has to be from `settled`.
+// One that has been allowed, and is yet to be saved. Only `make` returns these.
+pub type Promise { pub readonly crate_id: Int, journey_id: Int, packing: Packing? }
+
+// `tracked` has to be from `settled`.
 pub fn make(
-  edit tx: Tx,
-  take tracked: Tracked,
+  edit tracked: Tracked,
   journey: Journey,
   act: Act,
   packing: Packing? = none,
-) {
+) -> Promise {
   crate_id = tracked.crate.id
   tracked.promise(journey.as_of(act.now)) catch e { fail crates.refused(crate_id, e) }
+  Promise { crate_id, journey_id: journey.id, packing }
+}
+
+// The only way that a promise is stored. The legs' ids keep the order that they were made in.
+pub fn save(edit tx: Tx, made: [Promise], act: Act) {
+  (crate_ids, journey_ids) = (made.map(it => it.crate_id), made.map(it => it.journey_id))
+  (nests, cents) = (made.map(it => it.packing?.nest), made.map(it => it.packing?.freight_cents))
   tx.execute("""
     insert into leg (crate_id, journey_id, nest, freight_cents, promised_at)
-    values ({crate_id}, {journey.id}, {packing?.nest}, {packing?.freight_cents}, {act.now})
+    select crate_id, journey_id, nest, freight_cents, {act.now}::timestamptz
+    from unnest({crate_ids}::bigint[], {journey_ids}::bigint[], {nests}::bigint[], {cents}::bigint[])
+      with ordinality made (crate_id, journey_id, nest, freight_cents, turn)
+    order by turn
     """)
-  event = Event { kind: :assignment, account_id: act.account_id, journey_id: journey.id }
-  crates.record(edit tx, crate_id, event)
+  crates.record_assignments(edit tx, crate_ids, journey_ids, act.account_id)
 }
