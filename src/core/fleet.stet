@@ -2,7 +2,7 @@
 import ./cover { Supply, covered, is_in_order, is_sharing }
 import ./itinerary { Stop }
 import ./journey { Journey }
-import ./timetable { Blocked, Timetable }
+import ./timetable { Blocked, Forecast, Timetable }
 import ./tracked { Tracked, gets_through }
 
 pub type Fleet {
@@ -204,9 +204,8 @@ pub fn Fleet.blocked_shipments(self) -> List<Blocked> {
 
 // Returns the bookings that `blocked_shipments` lists for this one.
 pub fn Fleet.left_short_when_due(self, shipment: Journey) -> List<Int> {
-  @blocked_shipments()
-    .filter(blocked => blocked.shipment_id == shipment.id)
-    .flat_map(blocked => blocked.booking_ids)
+  var forecast = Forecast(self)
+  forecast.left_short_when_due(shipment)
 }
 
 // Whether the shipment would leave its city short, even if all those that are due before it left.

@@ -197,3 +197,27 @@ test "a shipment is blocked or not, whether it's asked about alone or with all t
     expect fleet.left_short_when_due(planned) == listed
   }
 }
+
+// Makes the fleet's promises again, a journey at a time and in any order that its crates allow.
+fn expect_that_the_forecast_keeps_up(whole: Fleet, seed: u64) {
+  var rng = random.new(seed)
+  var left = Set.of(whole.crates.flat_map(tracked => tracked.itinerary.journeys.map(it => it.id)))
+  var forecast = Forecast(whole.without(left))
+  while rng.choice(left.keys()) is some(id) {
+    crates = whole.crates.filter(tracked => tracked.is_promised_to(id))
+    if crates.any(tracked => tracked.first_of(left)?.id != id) { continue }
+    for tracked in crates {
+      forecast.add(tracked.crate.id, tracked.first_of(left) else panic("it's promised"))
+    }
+
+    _ = left.swap_remove(id)
+    fleet = whole.without(left)
+    asked = rng.choice(fleet.planned_shipments()) else continue
+    listed = fleet.blocked_shipments().filter(it => it.shipment_id == asked.id)
+    expect forecast.left_short_when_due(asked) == listed.flat_map(it => it.booking_ids)
+  }
+}
+
+test "a forecast that's told of each promise agrees with checking afresh" (seed: u64) {
+  for fleet in any_fleets(seed) { expect_that_the_forecast_keeps_up(fleet, seed) }
+}
