@@ -22,6 +22,7 @@ const for_coordinators: List<Text> = [
   "POST /shipments",
   "POST /journeys/1/cancellation",
   "GET /plan",
+  "POST /plan/acceptance",
 ]
 
 const for_agents_too: List<Text> = [

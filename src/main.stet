@@ -20,6 +20,7 @@ import ./routes/movements
 import ./routes/shipments
 import ./routes/stock
 import ./routes/planning
+import ./routes/acceptance
 import ./core/tracked { Tracked }
 import ./store/crates as stored_crates
 import ./store/journeys
@@ -61,6 +62,9 @@ fn add_routes(edit router: http.Router<Login>) {
     shipments.add_routes(edit group)
     planning.add_routes(edit group)
   })
+
+  // A plan for 10,000 bookings is a few MB.
+  router.with(http.Options { max_body: 16 << 20, cpu: 10s }, acceptance.add_routes)
 
   router.background(overdue.run)
   router.health("/healthz", () => true)

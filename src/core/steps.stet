@@ -18,8 +18,10 @@ pub data NewShipment is Json {
 pub fn NewShipment.crate_ids(self) -> List<Int> { @nests.flat_map(nest => nest) }
 
 // Steps count from 1, across a plan's shipments and assignments.
+pub type Step = Int where it >= 1
+
 pub data Proposal is Json {
-  step: Int,
+  step: Step,
   shipment: NewShipment,
   waits_for: List<Int>,  // The bookings that have yet to bring its crates.
   arrives_at: Moment,
@@ -27,7 +29,7 @@ pub data Proposal is Json {
   purchase_cents: Int?,  // What buying would cost instead, or none if some of it isn't sold.
 }
 
-pub data Assignment is Json { step: Int, booking_id: Int, crate_id: Int }
+pub data Assignment is Json { step: Step, booking_id: Int, crate_id: Int }
 
 // A proposed nest. `prices` has what would be paid in place of each crate, if that's sold.
 pub data Load { crate_ids: NestIds, ready_at: Moment, freight_cents: Int, prices: List<Cents?> }
@@ -76,7 +78,7 @@ pub fn between(fleet: Fleet, followed: Fleet, loads: Map<Int, List<Load>>) -> St
   steps
 }
 
-fn Steps.next(self) -> Int { @shipments.size + @assignments.size + 1 }
+fn Steps.next(self) -> Step { @shipments.size + @assignments.size + 1 }
 
 fn Steps.assign(edit self, pairings: [Pairing]) {
   for Pairing { booking, crate_id } in pairings.sorted_by(it => it.booking.departs_at) {

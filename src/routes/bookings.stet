@@ -83,7 +83,7 @@ fn check_terms(edit tx: Tx, terms: Terms) {
   }
 }
 
-fn planned_booking(edit tx: Tx, id: Int) -> Journey {
+pub fn planned_booking(edit tx: Tx, id: Int) -> Journey {
   booking = journeys.find(edit tx, id)
   if booking.kind is not :booking { fail error.not_found() }
   common.check_status(booking, :planned)

@@ -7,7 +7,7 @@ import server/verbs { Verbs }
 import ../access { Coordinator, Login, Worker }
 import ../store/crates { Event }
 import ../store/journeys
-import ../store/promises
+import ../store/promises { Act, Release }
 import ./common { Released }
 import ./shipments
 
@@ -91,7 +91,11 @@ fn arrive(worker: Worker, edit tx: Tx, id: Int) -> Released {
 }
 
 fn cancel(coordinator: Coordinator, edit tx: Tx, id: Int) -> Released {
+  Released { released: cancel_journey(edit tx, id, common.act_of_coordinator(coordinator)) }
+}
+
+pub fn cancel_journey(edit tx: Tx, id: Int, act: Act) -> List<Release> {
   common.check_status(journeys.find(edit tx, id), :planned)
   tx.must_change("update journey set status = 'canceled' where id = {id}")
-  Released { released: promises.release_all(edit tx, id, common.act_of_coordinator(coordinator)) }
+  promises.release_all(edit tx, id, act)
 }

@@ -104,7 +104,7 @@ pub fn check_no_shortage(edit tx: Tx, shipment: Journey, now: Moment) {
   refuse_if_any(fleets.around(edit tx, shipment.origin, now).left_short_by(shipment))
 }
 
-fn refuse_if_any(short: [Int]) {
+pub fn refuse_if_any(short: [Int]) {
   if short.first() is some(first) {
     fail error.conflict("it would leave booking {first} without a crate", code: "shortage")
   }

@@ -18,6 +18,10 @@ pub fn crate_ids(edit tx: Tx, journey_id: Int) -> List<Int> {
   tx.all<Int>("select crate_id from leg where journey_id = {journey_id} order by crate_id")
 }
 
+pub fn crates_of_any(edit tx: Tx, journey_ids: [Int]) -> List<Int> {
+  tx.all<Int>("select distinct crate_id from leg where journey_id = any({journey_ids})")
+}
+
 // The crates that are traveling to the city, or are promised to a journey there.
 pub fn crates_bound_for(edit tx: Tx, city: Str) -> List<Int> {
   tx.all<Int>("""

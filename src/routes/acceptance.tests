@@ -1,0 +1,218 @@
+import keys
+import tasks
+import server/scenarios { Reply }
+import server/test_db
+import ../core/plan { Plan }
+import ../scenes {
+  add_city, add_crate, admin, assign, book, has_crate, march, record_departure, ship, skip_to,
+  with_server, with_token,
+}
+
+with scenarios, Keys, keys.KeyChecks = scenes.fake_keys()
+
+// Only London sells crates, and the only lane is from Sydney to London.
+fn with_cities(scene: fn()) {
+  with_server(() => {
+    prices: List<Int?> = [6_000, 9_000, 14_000, 20_000, 32_000, 50_000]
+    for code in ["LON", "SYD", "NYC"] {
+      terms = json.object()
+        .put("name", code)
+        .put("cleaning_hours", 24)
+        .put("crate_cents", prices.map(cents => if code == "LON" { cents } else { none }))
+      expect admin().put("/cities/{code}", terms.finish()).status() == 200
+    }
+
+    set_freight(5_000)
+    scene()
+  })
+}
+
+fn set_freight(for_size_3: Int) {
+  freight: List<Int> = [3_000, 4_000, for_size_3, 6_000, 8_000, 10_000]
+  terms = json.object().put("transit_hours", 96).put("freight_cents", freight)
+  expect admin().put("/lanes/SYD/LON", terms.finish()).status() == 204
+}
+
+// Gives London one crate, and bookings to Sydney on these days.
+fn one_crate_for(days: [Int]) -> List<Int> {
+  expect add_crate(3, "LON") == 1
+  days.map(day => book(3, "LON", "SYD", day))
+}
+
+fn get_plan() -> Plan { json.decode<Plan>(admin().get("/plan").body) }
+
+fn accept(plan: Plan) -> Reply { admin().post("/plan/acceptance", json.encode(plan)) }
+
+fn stored() -> List<List<Text?>> {
+  test_db.rows("""
+    select journey::text from journey union all select leg::text from leg
+    union all select crate::text from crate union all select crate_event::text from crate_event
+    order by 1
+    """)
+}
+
+// Posts a body that has to save nothing. Returns the reply's status, code and field.
+fn refused_body(body: Str) -> Text {
+  before = stored()
+  reply = admin().post("/plan/acceptance", body)
+  expect stored() == before
+  code = if reply.contains(`"code"`) { " {reply.text_at("code")}" } else { "" }
+  "{reply.status()}{code} at {reply.text_at("field")}"
+}
+
+fn refused(plan: Plan) -> Text { refused_body(json.encode(plan)) }
+
+test "one crate goes round for three bookings, and once that's accepted there's nothing to plan" {
+  with_cities(() => {
+    ids = one_crate_for([2, 12, 22])
+    plan = get_plan()
+    expect plan.assignments.map(it => (Int(it.step), it.booking_id))
+      == [(1, ids[0]), (3, ids[1]), (5, ids[2])]
+    expect plan.shipments.map(it => (Int(it.step), it.shipment.departs_at))
+      == [(2, march(6)), (4, march(16))]
+    expect plan.shipments.map(it => it.waits_for) == [[ids[0]], [ids[1]]]
+    expect plan.purchases == []
+      and (plan.total_cents, plan.cents_without_shipping) == (10_000, 28_000)
+
+    expect accept(plan).body == `{"shipment_ids":[4,5],"released":[]}`
+    expect get_plan() == Plan {}
+    expect admin().get("/crates/1").json_at("promised_to") == "[1,4,2,5,3]"
+  })
+}
+
+test "a crate is shipped back only if there's time, and it's cheaper than buying" {
+  (sooner, freight) = each((0h, 5_000), (1h, 5_000), (0h, 14_000))
+  with_cities(() => {
+    second = one_crate_for([2, 9])[1]
+    _ = admin()
+      .patch("/bookings/{second}", json.object().put("departs_at", march(9) - sooner).finish())
+    set_freight(freight)
+    plan = get_plan()
+    if (sooner, freight) == (0h, 5_000) {
+      expect plan.shipments.map(it => it.shipment.departs_at) == [march(4)]
+        and plan.total_cents == 5_000
+    } else {
+      expect plan.shipments == [] and plan.total_cents == 14_000
+      expect plan.purchases.map(it => it.booking_ids) == [[second]]
+    }
+  })
+}
+
+test "two crates that animals bring go back as one nest" {
+  with_cities(() => {
+    _ = (add_crate(4, "LON"), add_crate(2, "LON"))
+    ids = [(4, 2), (2, 3), (4, 14), (2, 14)].map(((size, day)) => book(size, "LON", "SYD", day))
+    plan = get_plan()
+    [proposal] = plan.shipments else panic("there's one shipment")
+    expect proposal.shipment.nests == [[1, 2]] and proposal.shipment.departs_at == march(8)
+    expect proposal.waits_for == ids[..2]
+    expect (plan.total_cents, plan.cents_without_shipping) == (6_000, 29_000)
+    expect accept(plan).status() == 200
+  })
+}
+
+test "a crate isn't shipped back from a city that needs it" {
+  with_cities(() => {
+    (ids, sydney) = (one_crate_for([2, 12]), book(3, "SYD", "NYC", 10))
+    plan = get_plan()
+    expect plan.assignments.map(it => it.booking_id) == [ids[0], sydney]
+    expect plan.shipments == [] and plan.unserved == [] and plan.total_cents == 14_000
+    expect plan.purchases.map(it => it.booking_ids) == [[ids[1]]]
+  })
+}
+
+type Change = sydney_books | colleague_assigns | dearer | cheaper | unrelated
+
+test "a plan is refused whole if a change breaks one of its steps, and otherwise accepted" {
+  change = each(Change.all)
+  with_cities(() => {
+    ids = one_crate_for([2, 12, 22])
+    plan = get_plan()
+    match change {
+      :sydney_books => {
+        _ = book(3, "SYD", "NYC", 10)
+        expect refused(plan) == "409 shortage at shipments[0]"
+      }
+      :colleague_assigns => {
+        _ = assign(ids[2], add_crate(3, "LON"))
+        expect refused(plan) == "409 already_assigned at assignments[2]"
+      }
+      :dearer => {
+        set_freight(5_001)
+        expect refused(plan) == "409 price_changed at shipments[0]"
+      }
+      :cheaper => {
+        set_freight(4_999)
+        id = accept(plan).int_at("shipment_ids.0")
+        expect admin().get("/shipments/{id}").int_at("freight_cents") == 4_999
+      }
+      :unrelated => {
+        _ = (book(4, "SYD", "NYC", 10), add_crate(3, "LON"))
+        expect accept(plan).status() == 200
+      }
+    }
+  })
+}
+
+test "entries may be struck out, and of two coordinators who post a plan at once, one succeeds" {
+  with_cities(() => {
+    ids = one_crate_for([2, 12, 22])
+    plan = get_plan()
+    expect add_city("OSL").post("/plan/acceptance", json.encode(plan)).status() == 403
+    expect refused(Plan { ..plan, assignments: plan.assignments[1..] })
+      == "409 elsewhere at shipments[0]"
+    expect accept(Plan {
+      ..plan,
+      shipments: plan.shipments[..1],
+      assignments: plan.assignments[..2],
+    }).status() == 200
+
+    next = get_plan()
+    expect next.shipments.map(it => it.shipment.departs_at) == [march(16)]
+    expect next.assignments.map(it => it.booking_id) == [ids[2]] and next.total_cents == 5_000
+
+    id = admin().post("/accounts", `{"name":"Eve","role":"coordinator"}`).int_at("id")
+    clients = [
+      admin(),
+      with_token("Eve", admin().post("/accounts/{id}/token", "").text_at("token")),
+    ]
+    statuses =
+      tasks.map_index(2, i => clients[i].post("/plan/acceptance", json.encode(next)).status())
+    expect statuses.sorted() == [200, 409] and admin().get("/shipments").int_at("items.size") == 2
+  })
+}
+
+test "a delay undoes the rest of an accepted plan, and the next one ships the crate back later" {
+  with_cities(() => {
+    ids = one_crate_for([2, 12, 22])
+    expect accept(get_plan()).status() == 200
+    skip_to(2)
+    expect record_departure(admin(), ids[0], [1]).status() == 200
+    _ = admin().post("/journeys/{ids[0]}/delay", json.object().put("arrives_at", march(7)).finish())
+    expect not has_crate(ids[1]) and not has_crate(ids[2])
+    expect admin().get("/shipments?status=canceled").int_at("items.size") == 2
+
+    plan = get_plan()
+    expect plan.purchases.map(it => it.booking_ids) == [[ids[1]]] and plan.total_cents == 19_000
+    expect plan.shipments.map(it => it.waits_for) == [[ids[0]]]
+    expect plan.assignments.map(it => it.booking_id) == [ids[2]]
+  })
+}
+
+test "accepting a plan makes its cancellations, and buys nothing" {
+  with_cities(() => {
+    id = ship([[add_crate(3, "SYD")]], departs_on: 5).int_at("id")
+    (london, sydney) = (book(3, "LON", "NYC", 14), book(3, "SYD", "NYC", 10))
+    expect accept(get_plan()).body
+      == `{"shipment_ids":[],"released":[{"crate_id":1,"journey_id":1}]}`
+    expect admin().get("/shipments/{id}").text_at("status") == "canceled"
+    expect has_crate(sydney) and admin().get("/stock").int_at("total") == 1
+
+    next = get_plan()
+    expect next.purchases.map(it => it.city) == ["LON"]
+    expect next
+      == Plan { purchases: next.purchases, total_cents: 14_000, cents_without_shipping: 14_000 }
+    _ = add_crate(3, "LON")
+    expect accept(get_plan()).status() == 200 and has_crate(london) and get_plan() == Plan {}
+  })
+}
