@@ -5,6 +5,7 @@ import random
 import sql
 import server/scenarios { Reply, becomes_true, move_clock }
 import server/test_db
+import ./core/plan { Plan }
 import ./scenes {
   add_city, add_crate, admin, assign, book, care, city_terms, follow_plan, lane_terms, march,
   record_arrival, record_departure, ship, with_server,
@@ -134,6 +135,45 @@ test "whatever is recorded, stored promises can be kept and the plan can be foll
     }
 
     expect not ids("select id from journey where status = 'arrived'").is_empty()
+  })
+}
+
+test "whatever is recorded, a plan that's posted straight back is accepted, and not bettered" {
+  set_time_limit(120s)
+  var rng = random.new(each(1, 2, 3))
+  with_server(() => {
+    var seen = Set<Seen>(), returns = 0
+    open_three_cities()
+    for _ in 0..8 { _ = add_crate(1 + rng.below(6), "SYD") }
+    for today in 1..=10 {
+      for _ in 0..4 {
+        origin = codes[max(rng.below(10) - 7, 0)]
+        _ = book(
+          1 + rng.below(4),
+          origin,
+          another_city(edit rng, origin),
+          today + 1 + rng.below(40),
+        )
+      }
+
+      body = admin().get("/plan").body
+      planned =
+        json.decode<List<Int>>(admin().post("/plan/acceptance", body).json_at("shipment_ids"))
+      (plan, next) = (json.decode<Plan>(body), json.decode<Plan>(admin().get("/plan").body))
+      expect bad_promises() == []
+        and next.blocked_shipments.all(it => not planned.has(it.shipment_id))
+      expect (next.unserved.size, next.total_cents)
+        >= (plan.unserved.size, plan.purchases.sum(it => Int(it.cents)))
+      returns += plan.shipments.count(it => not it.waits_for.is_empty())
+
+      for _ in 0..6 {
+        expect any_call(edit rng, today, edit seen).status() is 200 | 201 | 404 | 409
+      }
+
+      move_clock(24h)
+    }
+
+    expect returns >= 3
   })
 }
 

@@ -1,10 +1,10 @@
 import keys
 import tasks
-import server/scenarios { Reply }
+import server/scenarios { Reply, becomes_true, checkpoint, move_clock }
 import server/test_db
 import ../core/plan { Plan }
 import ../scenes {
-  add_city, add_crate, admin, assign, book, has_crate, march, record_departure, ship, skip_to,
+  add_city, add_crate, admin, assign, book, care, has_crate, march, record_departure, ship, skip_to,
   with_server, with_token,
 }
 
@@ -214,5 +214,134 @@ test "accepting a plan makes its cancellations, and buys nothing" {
       == Plan { purchases: next.purchases, total_cents: 14_000, cents_without_shipping: 14_000 }
     _ = add_crate(3, "LON")
     expect accept(get_plan()).status() == 200 and has_crate(london) and get_plan() == Plan {}
+  })
+}
+
+test "lists may be left out and steps may have gaps, but no step may be missing or repeated" {
+  with_cities(() => {
+    _ = one_crate_for([2, 12, 22])
+    body = admin().get("/plan").body
+    expect refused_body(body.replace(`"step":3,`, "")) == "400 at assignments[1].step"
+    expect refused_body(body.replace(`"step":4,`, "")) == "400 at shipments[1].step"
+    expect refused_body(body.replace(`"step":3`, `"step":2`)) == "400 at assignments[1].step"
+    expect refused_body(body.replace("assignments", "asignments"))
+      == "400 unknown_name at asignments"
+    expect admin().post("/plan/acceptance", `{"total_cents":"?","purchases":[7]}`).body
+      == `{"shipment_ids":[],"released":[]}`
+
+    var plan = get_plan()
+    plan.assignments[2].step = 50
+    plan.shipments.reverse()
+    expect accept(plan).json_at("shipment_ids") == "[4,5]"
+    expect admin().get("/crates/1").json_at("promised_to") == "[1,4,2,5,3]"
+    expect refused(plan) == "409 already_assigned at assignments[0]"
+  })
+}
+
+test "an entry is refused as its single call would be, and earlier cancellations are undone" {
+  with_cities(() => {
+    ids = one_crate_for([2, 12, 22])
+    plan = get_plan()
+    id = ship([[add_crate(1, "SYD")]]).int_at("id")
+    expect refused(Plan { cancellations: [id, 99] }) == "404 at cancellations[1]"
+    expect refused(Plan { cancellations: [id, id] }) == "409 not_planned at cancellations[1]"
+
+    var edited = Plan { ..plan, cancellations: [id] }
+    edited.assignments[2].crate_id = 2
+    expect refused(edited) == "409 too_small at assignments[2]"
+    edited.assignments[2].crate_id = 99
+    expect refused(edited) == "400 at assignments[2].crate_id"
+    edited.assignments[2].booking_id = id
+    expect refused(edited) == "404 at assignments[2]"
+    edited.shipments[1].shipment.nests = [[2, 1]]
+    expect refused(edited) == "409 does_not_nest at shipments[1]"
+    edited.shipments[1].shipment.nests = [[1], [1]]
+    expect refused(edited) == "400 at shipments[1].shipment.nests"
+    edited.shipments[0].shipment.departs_at = march(3)
+    expect refused(edited) == "409 not_ready at shipments[0]"
+    edited.shipments[0].shipment.departs_at = march(0)
+    expect refused(edited) == "400 at shipments[0].shipment.departs_at"
+
+    _ = admin().post("/journeys/{ids[1]}/cancellation", "")
+    expect refused(plan) == "409 not_planned at assignments[1]"
+    _ = admin().delete("/lanes/SYD/LON")
+    expect refused(plan) == "400 at shipments[0].shipment.destination"
+    _ = care(admin(), 1, "retirement")
+    expect refused(plan) == "409 retired at assignments[0]"
+  })
+}
+
+test "a shipment has to leave nobody short at its own step, and once all the steps are done" {
+  with_cities(() => {
+    for size in [3, 3, 1] { _ = add_crate(size, "SYD") }
+    (small, _, _) = (book(1, "SYD", "NYC", 9), book(3, "SYD", "NYC", 10), book(3, "LON", "NYC", 14))
+    var plan = get_plan()
+    plan.assignments.retain(it => it.booking_id == small)
+    plan.assignments[0].crate_id = 1
+    expect plan.shipments.map(it => it.shipment.nests) == [[[2]]]
+    expect refused(plan) == "409 shortage at shipments[0]"
+
+    // Single calls would allow it this way round, and leave the shipment blocked.
+    plan.assignments[0].step = 9
+    expect refused(plan) == "409 shortage at shipments[0]"
+    expect accept(Plan { shipments: plan.shipments }).status() == 200
+  })
+}
+
+test "a shipment isn't excused by a later step that would bring its city a crate" {
+  with_cities(() => {
+    _ = (add_crate(3, "SYD"), book(3, "LON", "NYC", 14))
+    var plan = get_plan()
+    (crate_id, inbound, _) =
+      (add_crate(3, "NYC"), book(3, "NYC", "SYD", 2), book(3, "SYD", "NYC", 20))
+    plan.assignments[0].booking_id = inbound
+    plan.assignments[0].crate_id = crate_id
+    expect refused(plan) == "409 shortage at shipments[0]"
+    plan.shipments[0].step = 3
+    expect accept(plan).status() == 200
+  })
+}
+
+test "a booking isn't already assigned if the clock has just broken its promise" {
+  with_cities(() => {
+    (out, back) = (one_crate_for([2])[0], book(3, "SYD", "LON", 4))
+    _ = (assign(out, 1), assign(back, 1), record_departure(admin(), out, [1]), add_crate(3, "SYD"))
+
+    // Broken promises are looked for each minute, so this one is still stored.
+    move_clock(march(3) - 10s - Moment.from_ms(checkpoint().at))
+    scenarios.wait(11s)
+    expect admin().get("/bookings/{back}").int_at("crate_id") == 1
+    expect accept(get_plan()).body == `{"shipment_ids":[],"released":[]}`
+    expect admin().get("/bookings/{back}").int_at("crate_id") == 2
+  })
+}
+
+test "a plan is accepted whole or not at all, while a colleague gives its crate to another booking" {
+  with_cities(() => {
+    ids = one_crate_for([2, 12, 22])
+    (plan, other) = (get_plan(), book(3, "LON", "NYC", 3))
+    statuses = tasks.map_index(2, i => if i == 0 {
+      accept(plan).status()
+    } else {
+      assign(other, 1).status()
+    })
+
+    expect statuses.sorted() == [200, 409]
+    expect ids.all(id => has_crate(id) == (statuses[0] == 200))
+    expect admin().get("/shipments").int_at("items.size") == if statuses[0] == 200 { 2 } else { 0 }
+  })
+}
+
+test "a plan is accepted whole, and once, even if the server crashes or a reply is lost" {
+  set_time_limit(10m)
+  with_cities(() => {
+    _ = one_crate_for([2, 12])
+    (body, client) = (admin().get("/plan").body, admin().with_header("idempotency-key", "k"))
+    _ = simulate(only: [:lost_reply, :crash], () => client.post("/plan/acceptance", body))
+    expect test_db.rows("select id from leg").size is 0 | 3
+
+    expect becomes_true(1m, () => client.post("/plan/acceptance", body).end is :status(200))
+    expect test_db.rows("select id from leg").size == 3
+    expect test_db.rows("select id from journey where kind = 'shipment'").size == 1
   })
 }
