@@ -37,6 +37,11 @@ pub fn Fleet.new(now: Moment, take crates: List<Tracked>, bookings: [Journey]) -
   Fleet { now, crates, waiting }
 }
 
+// Its crates, promises and waiting bookings, which is about how much work it is to go through.
+pub fn Fleet.size(self) -> Int {
+  @crates.sum(tracked => 1 + tracked.itinerary.journeys.size) + @waiting.size
+}
+
 // Returns the fleet with these crates added, in place of any that have the same ids. A booking that
 // this leaves with no crate is waiting again.
 pub fn Fleet.with_crates(self, take changed: List<Tracked>) -> Fleet {

@@ -54,12 +54,12 @@ fn Planner.cancellations(self) -> Set<Int> {
 }
 
 // Each try at keeping shipments drafts the whole plan again. So that a large fleet still gets its
-// plan in time, the number of tries is this, divided by its crates and bookings.
+// plan in time, the number of tries is this, divided by its size.
 const effort = 50_000
 
 fn Planner.unblock(edit self) {
   first = copy @best.outcome.fleet
-  tries = effort.ceil_div(@fleet.crates.size + @fleet.waiting.size)
+  tries = effort.ceil_div(@fleet.size())
   var round = 0
   while not @best.outcome.blocked.is_empty() {
     going = if round < tries {

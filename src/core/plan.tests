@@ -717,6 +717,12 @@ test "nothing better is found in the rare worlds where a later round does worse"
   expect not is_bettered(any_season(each(144, 184, 695)))
 }
 
+test "a search that's cut short still proposes only shipments that can leave" (seed: u64) {
+  World { fleet, cities: places, lanes } = any_season(seed)
+  found = rounds.search(fleet, places, lanes, effort: each(1..4) * fleet.size())
+  expect send_when_due(found.fleet).has_all(Set.of(found.loads.keys()))
+}
+
 test "each proposed shipment may leave" (seed: u64) {
   expect_that_proposals_may_leave(any_worlds(seed)[each(0..4)])
 }

@@ -30,11 +30,22 @@ pub fn Progress.cents(self) -> Int {
 // Lower is better.
 fn Progress.score(self) -> (Int, Int) { (@rest.unserved.size, @cents()) }
 
+// So that a very large fleet still gets its plan in time, the number of rounds is at most this,
+// divided by its size. README.md gives the limit.
+const max_effort = 5_000_000
+
 // Returns the best of the rounds. That isn't always the last, since a small crate can take a
 // booking away from a larger one that was to be bought, and that would have gone on to others.
-pub fn search(take fleet: Fleet, cities: Map<CityCode, City>, lanes: [Lane]) -> Progress {
-  var latest = Progress(fleet, Map(), cities), best = latest, fixed = Set<Int>()
-  while not latest.fleet.waiting.is_empty() {
+pub fn search(
+  take fleet: Fleet,
+  cities: Map<CityCode, City>,
+  lanes: [Lane],
+  effort: Int = max_effort,
+) -> Progress {
+  size = fleet.size()
+  var latest = Progress(fleet, Map(), cities), best = latest, fixed = Set<Int>(), spent = 0
+  while spent < effort and not latest.fleet.waiting.is_empty() {
+    spent += size
     next = latest.assigning(cities) else latest.shipping(cities, lanes, fixed) else break
 
     // The plan may end here, and then the one after it couldn't add to these shipments.
