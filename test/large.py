@@ -26,7 +26,31 @@ insert into journey (kind, animal, size, origin, destination, departs_at, arrive
   from (select 1 + floor(random() * 6) size, 99 - floor(random() ^ 3 * 100)::int origin,
       1 + floor(random() * 99)::int hop, now() + '1 day' + random() * interval '180 days' as at
     from generate_series(1, 10000)) moves;
-analyze city, lane, crate, journey;
+"""
+
+ANALYZE = "analyze city, lane, crate, journey;"
+
+# Two more for each city, which block some of the shipments that have been planned.
+LATE_BOOKINGS = """
+insert into journey (kind, animal, size, origin, destination, departs_at, arrives_at)
+  select 'booking', 'Rex', 1 + n % 6, 'C' || n % 100, 'C' || (n + 1) % 100, now() + '170 days',
+    now() + '171 days'
+  from generate_series(1, 200) n;
+"""
+
+# With few crates and cheap freight, each goes round many times.
+SCARCITY = """
+delete from crate where id % 13 > 0;
+update lane set freight_cents = array(select cents / 4 from unnest(freight_cents) cents);
+"""
+
+CLEAR = """
+delete from crate_event;
+delete from leg;
+delete from crate;
+delete from journey;
+delete from lane;
+delete from city;
 """
 
 # Gathers the idle crates in the busiest city, and plans 300 shipments from it of one crate each.
@@ -121,11 +145,46 @@ def send_and_receive(shipment_id, nests):
     call("arrival", "POST", f"/journeys/{shipment_id}/arrival")
 
 
+def accept_whole(name):
+    """Posts a plan straight back, and asks again."""
+    plan = call(f"{name}'s plan", "GET", "/plan")
+    ids = call(f"{name}'s acceptance", "POST", "/plan/acceptance", plan)["shipment_ids"]
+    assert len(ids) == len(plan["shipments"])
+
+    again = call(f"{name}'s plan", "GET", "/plan")
+    assert not set(ids) & {blocked["shipment_id"] for blocked in again["blocked_shipments"]}
+    to_pay = sum(purchase["cents"] for purchase in plan["purchases"])
+    assert (len(again["unserved"]), again["total_cents"]) >= (len(plan["unserved"]), to_pay)
+    return plan
+
+
+def accept_plans():
+    """The fleet has just been entered, so Postgres has no statistics for it."""
+    run_sql(FLEET)
+    assert len(accept_whole("whole fleet")["assignments"]) > 9900
+    run_sql(LATE_BOOKINGS)
+    accept_whole("changed fleet")
+    run_sql(CLEAR + FLEET + SCARCITY)
+    assert sum(1 for it in accept_whole("scarce fleet")["shipments"] if it["waits_for"]) > 1000
+    run_sql(CLEAR)
+
+
+def with_idle_crates_only(plan):
+    """The plan's shipments, without the crates that an earlier step has to bring."""
+    first_step = {made["crate_id"]: made["step"] for made in reversed(plan["assignments"])}
+    for proposal in plan["shipments"]:
+        nests = [
+            [crate_id for crate_id in nest if first_step[crate_id] > proposal["step"]]
+            for nest in proposal["shipment"]["nests"]
+        ]
+        if any(nests):
+            yield {**proposal["shipment"], "nests": [nest for nest in nests if nest]}
+
+
 def follow_the_plan():
     plan = get("/plan")
     assert not plan["unserved"] and plan["total_cents"] < plan["cents_without_shipping"]
-    by_size = sorted(plan["shipments"], key=lambda proposal: -len(proposal["shipment"]["nests"]))
-    shipments = [proposal["shipment"] for proposal in by_size[:100]]
+    shipments = sorted(with_idle_crates_only(plan), key=lambda it: -len(it["nests"]))[:100]
     ids = [call("shipment", "POST", "/shipments", shipment)["id"] for shipment in shipments]
     send_and_receive(ids[0], shipments[0]["nests"])
 
@@ -207,7 +266,8 @@ def cancel_for_a_hub():
 server = subprocess.Popen([os.environ["PROGRAM"]], env={**os.environ, "ADMIN_TOKEN": TOKEN})
 try:
     wait_until_up()
-    run_sql(FLEET)
+    accept_plans()
+    run_sql(FLEET + ANALYZE)
     follow_the_plan()
     empty_a_warehouse()
     relay_a_crate()
