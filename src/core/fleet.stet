@@ -2,6 +2,7 @@
 import ./cover { Supply, covered, is_in_order, is_sharing }
 import ./itinerary { Stop }
 import ./journey { Journey }
+import ./network { CityCode }
 import ./timetable { Blocked, Forecast, Timetable }
 import ./tracked { Tracked, gets_through }
 
@@ -104,10 +105,16 @@ fn is_free_in(tracked: Tracked, city: Str) -> Bool {
   tracked.crate.unfitness() is none and tracked.itinerary.ends_in(city)
 }
 
-pub fn Fleet.free_in(self, city: Str) -> List<Supply> {
-  @crates
-    .filter(tracked => is_free_in(tracked, city))
-    .map(tracked => supply_at(tracked, tracked.itinerary.end()))
+// The usable crates, by the city that they'll be free in.
+pub fn Fleet.free_by_city(self) -> Map<CityCode, List<Supply>> {
+  var free = Map<CityCode, List<Supply>>()
+  for tracked in @crates {
+    if tracked.crate.unfitness() is not none { continue }
+    end = tracked.itinerary.end()
+    free.get_or_insert(end.city, []).push(supply_at(tracked, end))
+  }
+
+  free
 }
 
 spec fn stays(tracked: Tracked, city: Str, sent: Set<Int>) -> Bool {

@@ -61,10 +61,11 @@ pub fn foresee(
     taken.add(crate_id)
   }
 
-  for code, city in cities {
-    supplies = fleet.free_in(code).filter(crate => not taken.has(crate.crate_id))
-    waiting = fleet.waiting_in(code).filter(booking => not served.has(booking.id))
-    bookings = dearest_coverable(city, supplies, waiting)
+  free = fleet.free_by_city()
+  unpinned = fleet.waiting.filter(booking => not served.has(booking.id))
+  for code, waiting in unpinned.group_by(booking => booking.origin) {
+    supplies = (free.get(code) else continue).filter(crate => not taken.has(crate.crate_id))
+    bookings = dearest_coverable(network.city_of(cities, code), supplies, waiting)
     for i, pick in cover.cover(supplies, bookings) {
       crate = supplies[pick else panic("the crates can cover these bookings")]
       at = tour_of.get(crate.crate_id) else panic("a free crate has a tour")

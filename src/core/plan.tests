@@ -499,8 +499,7 @@ test "no plan ships crates that their own city could have used" (seed: u64) {
     proposal.shipment.nests.flat_map(nest => nest).filter(id => not used.has(id))
   })
 
-  for code in world.cities.keys() {
-    free = world.fleet.free_in(code)
+  for code, free in world.fleet.free_by_city() {
     staying = free.filter(crate => not shipped.has(crate.crate_id))
     leaving = free.filter(crate => shipped.has(crate.crate_id))
     expect cover.left_short(staying, leaving, world.fleet.waiting_in(code)).is_empty()

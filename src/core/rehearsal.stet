@@ -40,7 +40,7 @@ pub fn with_purchases(followed: Fleet, tours: [Tour]) -> Outcome {
   }
 
   registered = Outcome(followed.with_crates(bought))
-  if not registered.blocked.is_empty() { return registered }
+  if bought.is_empty() or not registered.blocked.is_empty() { return registered }
   assigned = Outcome(registered.fleet.with_promises(bookings))
   if assigned.blocked.is_empty() { registered } else { assigned }
 }
