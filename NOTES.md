@@ -46,11 +46,15 @@
 - The plan ships a crate on from wherever its journeys leave it, as often as that pays or serves a booking. It ships none that's still to be bought, has a stalled journey to finish, or waits for a shipment that's blocked until something is bought.
 - Nor does it ship a crate that its city would fall back on if a stalled crate or a planned shipment didn't come. But a crate that itself waits for a shipment may count on that one, and on others that are due before it's ready.
 - A purchase that frees an overdue shipment is needed now.
-- Where canceling some of a city's blocked shipments frees the rest, the plan keeps those whose crates go on to take the most bookings, and then the earliest. In a fleet of thousands of crates it searches less, and may give up one that a longer search would have kept.
+- Where canceling some of a city's blocked shipments frees the rest, the plan keeps those whose crates go on to take the most bookings, and then the earliest. In a fleet of thousands of crates or promises it searches less, and may give up one that a longer search would have kept.
 - A shipment that only waits for one that the plan gives up is kept, if the plan can buy what that would have brought. Blocked shipments that go round in a ring are given up together.
 - A shipment that loses all of its crates to the plan's earlier cancellations is canceled along with them, and isn't listed.
 - The projection and the dependencies suppose that every planned shipment leaves, even one that the plan gives up.
 - A proposed shipment leaves at least an hour from now, and is dated to arrive a day early if it can. Later nests on its lane go with it if they're ready.
+- A plan's shipments are in order of departure, and each assignment comes as early among the steps as it can, even if its booking is much later. A shipment may count on any earlier step, so striking one out can get it refused.
+- Rarely, giving an idle crate to a booking would cost more or serve fewer than leaving it to a larger crate that's to be bought. The plan then stops short of that, but the next one proposes it, unless the purchase has been assigned.
+- An acceptance goes by `step`, whatever order its lists are in. A `step` under 1 gets 400, and so does a field that no plan has. Its `cancellations` may name any planned journey, as the single call may.
+- An accepted assignment is refused first for its booking, which includes `already_assigned`, and then for its crate. A shipment gets `price_changed` only if the single call would have allowed it. A promise that the clock has broken doesn't make a booking `already_assigned`.
 - The projection's days are in UTC.
 - Revoking the admin account's token doesn't affect `ADMIN_TOKEN`, which is changed by restarting with another.
 - `/healthz` answers 200 even while the database is down.

@@ -25,7 +25,9 @@ Here Sydney has two idle crates, and London has two animals to move:
     done
     api GET /plan
 
-Neither crate is worth shipping alone, but nested they cost 220.00 against 290.00 for new ones, so the plan proposes a shipment with `"nests":[[2,1]]`.
+Neither crate is worth shipping alone, but nested they cost 220.00 against 290.00 for new ones, so the plan proposes a shipment with `"nests":[[2,1]]`. To accept it:
+
+    api POST /plan/acceptance "$(api GET /plan)"
 
 ## The API
 Bodies are JSON, and callers send a bearer token. `ADMIN_TOKEN` is the first coordinator's. Sizes run from 1, the smallest, to 6, and a list of prices or counts has an entry for each. Money is in cents of one currency, and times are RFC 3339. A *journey* is a booking or a shipment, and the two share one series of ids.
@@ -41,6 +43,7 @@ Bodies are JSON, and callers send a bearer token. `ADMIN_TOKEN` is the first coo
 | `POST /shipments` | `origin`, `destination`, `departs_at`, and `nests`, each a list of crate ids from the outermost inward |
 | `POST /journeys/:id/cancellation` | None |
 | `GET /plan` | See below |
+| `POST /plan/acceptance` | A plan, perhaps with entries struck out |
 
 | That city's agents, and coordinators | Body |
 |-|-|
@@ -67,7 +70,16 @@ A journey is *stalled* if it's underway and more than 24 hours past its expected
 
 When damage, a delay or a change means that a crate can't make a journey, it's taken off that one and all later ones. The reply lists them under `released`, and the next plan covers those bookings again.
 
-**The plan** saves nothing. To follow it, cancel each of the `cancellations` in order, post each `shipments[].shipment` to `/shipments`, make the `assignments` in order, and register the `purchases` once they're bought. `total_cents` is its cost, beside `cents_without_shipping`, and `unserved` lists bookings that it found no crate for. The planner is greedy, so it can miss a cheaper plan, or a way to serve a booking or to keep a shipment.
+**The plan** saves nothing. To follow it, make its `cancellations`, then its `shipments` and `assignments` in order of `step`, and register the `purchases` once they're bought. A crate may go round many times, so a shipment's `waits_for` lists the bookings that have yet to bring its crates. `total_cents` is its cost, beside `cents_without_shipping`, and `unserved` lists bookings that it found no crate for. The planner is greedy, so it can miss a cheaper plan, or a way to serve a booking or to keep a shipment.
+
+It plans in rounds, so that asking again straight after accepting it finds no way to serve more bookings, or as many for less. The rounds are limited to 5,000,000 divided by the fleet's size, which is its crates, their promises and its waiting bookings. That never cuts short a fleet of size 2,200 or less. One of 20,000 crates and 10,000 bookings gets 167 rounds, and the one in test/large.py needs under 10.
+
+**An acceptance** makes a plan's cancellations and steps, under the rules of the single calls, and answers with `shipment_ids` in step order and what the cancellations `released`. It buys nothing. A shipment needs its `step`, `shipment` and `freight_cents`, and an assignment its `step`, `booking_id` and `crate_id`. The plan's other fields are ignored, and a list that's left out is empty. Steps may have gaps, but a missing or repeated one gets 400. The body may have up to 16 MiB.
+
+At the first entry that fails, nothing is saved. The reply is the single call's, with a `field` that begins with the entry, such as `assignments[2]`. It also refuses with 409 and:
+- `already_assigned`, if a booking has any crate when its step comes.
+- `price_changed`, if a shipment would now cost more than its `freight_cents`.
+- `shortage`, for the first of its shipments that would be blocked once all the steps were done.
 
 `blocked_shipments` lists the planned shipments that, as things stand today, can't leave when they're due unless their city gets another crate. `cancellations` has the ids of those that the plan gives up, because they'd be blocked even once it had been followed and its purchases made. The rest of the plan, costs too, is as if they had been canceled, so it may ship some of their crates again. A purchase is `needed_by` its first booking's departure, or that of an earlier shipment which it frees.
 
@@ -95,10 +107,11 @@ The database has no rule about shortages.
 
 Only tested:
 - That the shortage check loads the right crates and bookings, and refuses no more than it has to. Random calls to the whole server, some with journeys left to stall, are judged by a plain model that reads the tables itself.
-- The check as a shipment is planned, and the plan's `blocked_shipments`.
+- The check as a shipment is planned or accepted, and the plan's `blocked_shipments`. These go by an index of the fleet, which is compared with the proved check on generated fleets.
+- That an acceptance is saved whole or not at all, with callers racing, crashes and lost replies. On random days, a plan that's posted straight back is accepted, and none of its shipments is blocked.
 - That the routes accept valid requests and save the results, with callers racing, crashes and lost replies. Who may call what, apart from the above, and that each route turns away a token that was revoked while the request was arriving. The time for cleaning that a newly registered or repaired crate is given.
 - That no coordinator can add another, or change a coordinator's token, with any token that they come by. Generated calls to the account routes try it.
 - The stock, projection and dependencies. `spare_hours` is checked against generated delays.
-- The planner, against a plain model on generated fleets: a plan can be carried out, the shipments that it proposes can leave when they're due, and it costs more than buying only if it serves more bookings. No other sharing of a city's own crates serves more of its bookings, or leaves less to pay for the rest.
+- The planner, against a plain model on generated fleets: a plan can be carried out step by step, the shipments that it proposes can leave when they're due with nothing bought, asking again finds nothing better, and it costs more than buying only if it serves more bookings. No other sharing of a city's own crates serves more of its bookings, or leaves less to pay for the rest.
 - The plan's cancellations, on the same fleets. Once a plan has been followed, every shipment can leave, with just the purchases that are needed by then. The planner also rehearses each plan, and returns one only when no planned shipment is blocked. It cancels nothing if nothing is blocked today, and no shipment that could have left unless the plan that kept it would be blocked.
-- Size. With 100 cities, 20,000 crates and 10,000 bookings, each request took under a second, except that 2,000 crates took up to 2 s to plan, send or receive as one shipment (test/large.py). With the idle crates all in the city that has a fifth of the bookings, and 300 shipments planned from it, the plan took about 2 s, having also to cancel dozens elsewhere, and 5 s with 100 of those 300 blocked too. Canceling a relay through 100 cities took about 5 s. Measured by hand, the hub's plan took 8 s with all 300 blocked, and canceling one shipment of 20,000 crates took 28 s of the 30 s that a request has.
+- Size. With 100 cities, 20,000 crates and 10,000 bookings, each request took under a second, except that accepting the whole plan took about 4 s, and 2,000 crates took up to 2 s to plan, send or receive as one shipment (test/large.py). With the idle crates all in the city that has a fifth of the bookings, and 300 shipments planned from it, the plan took about 2 s, having also to cancel dozens elsewhere, and 5 s with 100 of those 300 blocked too. Canceling a relay through 100 cities took about 5 s. With only 1,500 crates, the plan has about 1,900 shipments, and took 5 s to accept. Measured by hand, the next one took 8 s once new bookings had blocked half of those, the hub's plan took 8 s with all 300 blocked, and canceling one shipment of 20,000 crates took 28 s of the 30 s that a request has.
