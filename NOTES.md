@@ -52,7 +52,7 @@
 - The projection and the dependencies suppose that every planned shipment leaves, even one that the plan gives up.
 - A proposed shipment leaves at least an hour from now, and is dated to arrive a day early if it can. Later nests on its lane go with it if they're ready.
 - A plan's shipments are in order of departure, and each assignment comes as early among the steps as it can, even if its booking is much later. A shipment may count on any earlier step, so striking one out can get it refused.
-- Rarely, giving an idle crate to a booking would cost more or serve fewer than leaving it to a larger crate that's to be bought. The plan then stops short of that, but the next one proposes it, unless the purchase has been assigned.
+- Rarely, giving an idle crate to a booking would cost more or serve fewer than leaving it to a larger crate that's to be bought. The plan then stops short of that, but the next one proposes it, since it uses a city's own crates first. If that would block a shipment, the first plan already deals with it.
 - An acceptance goes by `step`, whatever order its lists are in. A `step` under 1 gets 400, and so does a field that no plan has. Its `cancellations` may name any planned journey, as the single call may.
 - An accepted assignment is refused first for its booking, which includes `already_assigned`, and then for its crate. A shipment gets `price_changed` only if the single call would have allowed it. A promise that the clock has broken doesn't make a booking `already_assigned`.
 - The projection's days are in UTC.

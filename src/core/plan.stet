@@ -4,7 +4,7 @@ import ./fleet { Fleet }
 import ./network { Cents, City, CityCode, CrateSize, Lane }
 import ./outlook { Outlook, Tour, foresee }
 import ./rehearsal { Outcome }
-import ./rounds
+import ./rounds { Progress }
 import ./steps { Assignment, Proposal, Steps }
 import ./timetable { Blocked, StandIn, Timetable }
 
@@ -141,6 +141,15 @@ fn draft(fleet: Fleet, cities: Map<CityCode, City>, lanes: [Lane]) -> Draft {
 
 fn draft_from(outlook: Outlook, fleet: Fleet, cities: Map<CityCode, City>, lanes: [Lane]) -> Draft {
   found = rounds.search(rehearsal.with_tours(fleet, outlook.tours), cities, lanes)
+  best = Draft(fleet, found.best, outlook.cents())
+
+  // If the next plan would run into a blocked shipment, the way round it might be better than this
+  // plan. So this one has to take that way itself.
+  next = Draft(fleet, found.next else return best, outlook.cents())
+  if best.outcome.blocked.is_empty() and not next.outcome.blocked.is_empty() { next } else { best }
+}
+
+fn Draft.new(fleet: Fleet, found: Progress, cents_without_shipping: Int) -> Draft {
   Steps { shipments, assignments } = steps.between(fleet, found.fleet, found.loads)
   plan = Plan {
     shipments,
@@ -148,7 +157,7 @@ fn draft_from(outlook: Outlook, fleet: Fleet, cities: Map<CityCode, City>, lanes
     assignments,
     unserved: found.rest.unserved.map(booking => booking.id),
     total_cents: found.cents(),
-    cents_without_shipping: outlook.cents(),
+    cents_without_shipping,
   }
 
   Draft { plan, outcome: rehearsal.with_purchases(found.fleet, found.rest.tours) }

@@ -712,13 +712,13 @@ test "asking again finds no way to serve more bookings, or as many for less" (se
 }
 
 test "nothing better is found in the rare worlds where a later round does worse" {
-  expect not is_bettered(any_world(each(1_680, 4_945, 11_409)))
+  expect not is_bettered(any_world(each(1_680, 4_945, 11_409, 172_496)))
   expect not is_bettered(any_season(each(144, 184, 695)))
 }
 
 test "a search that's cut short still proposes only shipments that can leave" (seed: u64) {
   World { fleet, cities: places, lanes } = any_season(seed)
-  found = rounds.search(fleet, places, lanes, effort: each(1..4) * fleet.size())
+  found = rounds.search(fleet, places, lanes, effort: each(1..4) * fleet.size()).best
   expect send_when_due(found.fleet).has_all(Set.of(found.loads.keys()))
 }
 

@@ -34,16 +34,28 @@ fn Progress.score(self) -> (Int, Int) { (@rest.unserved.size, @cents()) }
 // divided by its size. README.md gives the limit.
 const max_effort = 5_000_000
 
-// Returns the best of the rounds. That isn't always the last, since a small crate can take a
-// booking away from a larger one that was to be bought, and that would have gone on to others.
+// The best round isn't always the last, since a small crate can take a booking away from a larger
+// one that was to be bought, and that would have gone on to others. `next` is then the best of
+// those after it, which is what the next plan would find.
+pub data Found { best: Progress, next: Progress? = none }
+
+fn Found.consider(edit self, later: Progress) {
+  if later.score() <= @best.score() {
+    self = Found { best: later }
+  } else if @next.map(next => later.score() <= next.score()) else true {
+    @next = later
+  }
+}
+
 pub fn search(
   take fleet: Fleet,
   cities: Map<CityCode, City>,
   lanes: [Lane],
   effort: Int = max_effort,
-) -> Progress {
+) -> Found {
   size = fleet.size()
-  var latest = Progress(fleet, Map(), cities), best = latest, fixed = Set<Int>(), spent = 0
+  var latest = Progress(fleet, Map(), cities), fixed = Set<Int>(), spent = 0
+  var found = Found { best: latest }
   while spent < effort and not latest.fleet.waiting.is_empty() {
     spent += size
     next = latest.assigning(cities) else latest.shipping(cities, lanes, fixed) else break
@@ -51,10 +63,10 @@ pub fn search(
     // The plan may end here, and then the one after it couldn't add to these shipments.
     if next.score() > latest.score() { fixed.extend(latest.loads.keys()) }
     latest = next
-    if latest.score() <= best.score() { best = latest }
+    found.consider(latest)
   }
 
-  best
+  found
 }
 
 // Gives waiting bookings the crates that need no shipping, if there are any.
