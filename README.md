@@ -114,4 +114,4 @@ Only tested:
 - The stock, projection and dependencies. `spare_hours` is checked against generated delays.
 - The planner, against a plain model on generated fleets: a plan can be carried out step by step, the shipments that it proposes can leave when they're due with nothing bought, asking again finds nothing better, and it costs more than buying only if it serves more bookings. No other sharing of a city's own crates serves more of its bookings, or leaves less to pay for the rest.
 - The plan's cancellations, on the same fleets. Once a plan has been followed, every shipment can leave, with just the purchases that are needed by then. The planner also rehearses each plan, and returns one only when no planned shipment is blocked. It cancels nothing if nothing is blocked today, and no shipment that could have left unless the plan that kept it would be blocked.
-- Size. With 100 cities, 20,000 crates and 10,000 bookings, each request took under a second, except that accepting the whole plan took about 4 s, and 2,000 crates took up to 2 s to plan, send or receive as one shipment (test/large.py). With the idle crates all in the city that has a fifth of the bookings, and 300 shipments planned from it, the plan took about 2 s, having also to cancel dozens elsewhere, and 5 s with 100 of those 300 blocked too. Canceling a relay through 100 cities took about 5 s. With only 1,500 crates, the plan has about 1,900 shipments, and took 5 s to accept. Measured by hand, the next one took 8 s once new bookings had blocked half of those, the hub's plan took 8 s with all 300 blocked, and canceling one shipment of 20,000 crates took 28 s of the 30 s that a request has.
+- Size. With 100 cities, 20,000 crates and 10,000 bookings, each request took under a second, except that accepting the whole plan took about 4 s (test/large.py). Planning, sending or receiving 2,000 crates as one shipment took 0.6 s. With the idle crates all in the city that has a fifth of the bookings, and 300 shipments planned from it, the plan took about 1 s, having also to cancel dozens elsewhere, and 2.5 s with 100 of those 300 blocked too. Canceling a relay through 100 cities took about 1 s. With only 1,500 crates, the plan has about 1,900 shipments, and took 5 s to accept. Measured by hand, the next one took 8 s once new bookings had blocked 750 of those, and the hub's plan took 3 s with all 300 blocked. On a machine that's half as fast, canceling one shipment of 20,000 crates took 28 s of the 30 s that a request has.
