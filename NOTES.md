@@ -1,7 +1,8 @@
 # Notes
 
 ## Open questions about the spec
-- **Is a shipment blocked if it only waits for crates from a blocked one?** Taken to be no, as in `blocked_shipments` and `POST /shipments`. The plan proposes no such shipment, but an acceptance doesn't refuse one if the earlier shipment has become blocked since. The alternative is to answer `shortage` there too.
+- **Does a corrected crate keep a booking that it's now too small for?** The ticket says that it keeps its journeys, but rule 1 outranks that. The correction is saved, and the crate is released from that booking and all its later journeys. The alternative is to refuse the correction until the booking has another crate, which leaves the wrong size on record meanwhile.
+- **Does it keep a planned shipment whose nest it no longer fits?** Taken to be no, by rule 7, so it's released in the same way, and the nest's other crates stay. The alternative is to repack it as a nest of its own, which would raise the freight without a coordinator agreeing.
 
 ## Rules that must always hold
 1. An animal is never assigned a crate smaller than it needs.
@@ -20,6 +21,8 @@
 14. No shipment that an acceptance plans is blocked when it answers, even before anything is bought.
 15. An acceptance never replaces a booking's crate.
 16. Straight after a whole plan is accepted, the next one finds no way to serve more bookings, or as many for less. README.md gives the limit for a very large fleet.
+17. A correction never moves a crate, cleans it, or changes how many crates there are.
+18. Every change of a crate's size is in its history, with who made it.
 
 ## Other rules that a user would notice
 - Every arrival is followed by cleaning, even for an empty crate, and so is a repair. No crate leaves, even empty, until its cleaning is recorded and the city's `cleaning_hours` have passed. Recording it early doesn't shorten that time.
@@ -37,8 +40,12 @@
 - A city may count on a crate that a planned booking will bring, unless it's stalled. If that booking is later canceled or changed, the change makes the shortage.
 - A stalled booking's own crate still serves it. A stalled crate that's promised to a shipment still counts as one that the shipment takes away, and doesn't put the shipment's other crates in doubt.
 - A shipment that's leaving doesn't count on a crate that another planned shipment has yet to take, even one that's assigned to the booking, so it has to wait until that one has left. One that's being planned counts on those that are due no later and aren't blocked.
+- A shipment that only waits for crates from a blocked one isn't itself blocked. The plan proposes no such shipment, but neither `POST /shipments` nor an acceptance refuses one.
 - A released crate drops out of its nest, and a shipment with no crates left is canceled. A shipment can't be edited, so cancel it and plan another.
-- A shipment keeps the transit time and the prices that its lane had when it was planned.
+- A shipment keeps the transit time and the prices that its lane had when it was planned, and prices each crate at the size that it had then.
+- A correction leaves finished journeys as they were, even if it shows that the crate was too small for one, or couldn't have nested.
+- A correction is never refused for a shortage, so it can leave a planned shipment blocked. Correcting a crate back restores no promise.
+- A traveling or retired crate's correction is refused even if it gives the size that the crate has.
 - Only a coordinator can record damage to a traveling crate, or retire one, as when it's lost. Retirement is final, and takes the crate out of the stock.
 - A departure has to be in the next ten years, and a booking can take a year at most.
 - The plan uses a city's own crates first, then those that earlier moves bring, and then ships or buys. A city's own crates go to the bookings that can't buy one, then to those that would pay most, and then to the earliest. Bookings that can't buy also have first call on spare crates, and a tie in price means buying. It puts no value on a spare crate, and uses only direct lanes.
