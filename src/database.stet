@@ -234,6 +234,28 @@ pub Migrations is db.Schema {
         """,
     ),
     db_rules.on_update("cleaning_is_never_cut_short", "crate", "new.ready_at >= old.ready_at"),
+    // A crate's size can be corrected, and the journeys that it has made stay on record.
+    db_rules.always(
+      "crate_is_big_enough_until_arrival",
+      "leg",
+      """
+        (select journey.status = 'arrived'
+            or journey.size <= (select size from crate where crate.id = leg.crate_id)
+          from journey where journey.id = leg.journey_id)
+        """,
+    ),
+    db_rules.drop("crate_is_big_enough"),
+    db_rules.always(
+      "nested_crate_is_smaller_until_arrival",
+      "leg",
+      """
+        (select status = 'arrived' from journey where journey.id = leg.journey_id) or not exists (
+          select 1 from leg around join crate outer_crate on outer_crate.id = around.crate_id
+          where around.journey_id = leg.journey_id and around.nest = leg.nest and around.id < leg.id
+            and outer_crate.size <= (select size from crate where crate.id = leg.crate_id))
+        """,
+    ),
+    db_rules.drop("nested_crate_is_smaller"),
   ]
 
   plain = access.plain_tables

@@ -42,6 +42,27 @@ test "a nested crate has to be smaller than each one around it" {
   })
 }
 
+test "a crate's size has to suit its animal or its nest until the journey has arrived" {
+  with_server(() => {
+    open_lane()
+    for size in [3, 3, 2] { _ = add_crate(size, "SYD") }
+    (booking, shipment) = (book(3, "SYD", "LON", 5), ship([[2, 3]]).int_at("id"))
+    expect assign(booking, 1).status() == 200
+    check_binds_until_arrival("crate_is_big_enough", booking, [1])
+    check_binds_until_arrival("nested_crate_is_smaller", shipment, [2, 3])
+  })
+}
+
+// The first of the crates would break the rule if it were size 2.
+fn check_binds_until_arrival(rule: Str, journey_id: Int, crate_ids: List<Int>) {
+  shrink: sql.Statement = "update crate set size = 2 where id = {crate_ids[0]}"
+  expect outcome(shrink).contains(rule)
+  expect record_departure(admin(), journey_id, crate_ids).status() == 200
+  expect outcome(shrink).contains(rule)
+  expect record_arrival(admin(), journey_id).status() == 200
+  expect outcome(shrink) == "saved"
+}
+
 test "an animal's crate has no other inside it" {
   with_server(() => {
     open_lane()
