@@ -36,6 +36,10 @@ pub fn city_terms(cleaning_hours: Int = 24) -> Text {
 // Adds a city, and returns its agent.
 pub fn add_city(code: Str) -> TestClient {
   expect admin().put("/cities/{code}", city_terms()).status() == 200
+  add_agent(code)
+}
+
+pub fn add_agent(code: Str) -> TestClient {
   body = json.object().put("name", code).put("role", "agent").put("city", code).finish()
   id = admin().post("/accounts", body).int_at("id")
   with_token(code, admin().post("/accounts/{id}/token", "").text_at("token"))
@@ -118,6 +122,42 @@ pub fn ship(
     .put("departs_at", march(departs_on))
     .put("nests", nests)
   admin().post("/shipments", body.finish())
+}
+
+// Only London sells crates, and the only lane is from Sydney to London.
+pub fn with_cities(scene: fn()) {
+  with_server(() => {
+    prices: List<Int?> = [6_000, 9_000, 14_000, 20_000, 32_000, 50_000]
+    for code in ["LON", "SYD", "NYC"] {
+      terms = json.object()
+        .put("name", code)
+        .put("cleaning_hours", 24)
+        .put("crate_cents", prices.map(cents => if code == "LON" { cents } else { none }))
+      expect admin().put("/cities/{code}", terms.finish()).status() == 200
+    }
+
+    set_freight(5_000)
+    scene()
+  })
+}
+
+pub fn set_freight(for_size_3: Int) {
+  freight: List<Int> = [3_000, 4_000, for_size_3, 6_000, 8_000, 10_000]
+  terms = json.object().put("transit_hours", 96).put("freight_cents", freight)
+  expect admin().put("/lanes/SYD/LON", terms.finish()).status() == 204
+}
+
+pub fn get_plan() -> Plan { json.decode<Plan>(admin().get("/plan").body) }
+
+pub fn accept(plan: Plan) -> Reply { admin().post("/plan/acceptance", json.encode(plan)) }
+
+// Every row about crates and journeys.
+pub fn stored() -> List<List<Text?>> {
+  test_db.rows("""
+    select journey::text from journey union all select leg::text from leg
+    union all select crate::text from crate union all select crate_event::text from crate_event
+    order by 1
+    """)
 }
 
 // Does all that the plan says, but for its purchases, and returns it.

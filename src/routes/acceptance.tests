@@ -4,51 +4,16 @@ import server/scenarios { Reply, becomes_true, checkpoint, move_clock }
 import server/test_db
 import ../core/plan { Plan }
 import ../scenes {
-  add_city, add_crate, admin, assign, book, care, has_crate, march, record_departure, ship, skip_to,
-  with_server, with_token,
+  accept, add_city, add_crate, admin, assign, book, care, get_plan, has_crate, march,
+  record_departure, set_freight, ship, skip_to, stored, with_cities, with_server, with_token,
 }
 
 with scenarios, Keys, keys.KeyChecks = scenes.fake_keys()
-
-// Only London sells crates, and the only lane is from Sydney to London.
-fn with_cities(scene: fn()) {
-  with_server(() => {
-    prices: List<Int?> = [6_000, 9_000, 14_000, 20_000, 32_000, 50_000]
-    for code in ["LON", "SYD", "NYC"] {
-      terms = json.object()
-        .put("name", code)
-        .put("cleaning_hours", 24)
-        .put("crate_cents", prices.map(cents => if code == "LON" { cents } else { none }))
-      expect admin().put("/cities/{code}", terms.finish()).status() == 200
-    }
-
-    set_freight(5_000)
-    scene()
-  })
-}
-
-fn set_freight(for_size_3: Int) {
-  freight: List<Int> = [3_000, 4_000, for_size_3, 6_000, 8_000, 10_000]
-  terms = json.object().put("transit_hours", 96).put("freight_cents", freight)
-  expect admin().put("/lanes/SYD/LON", terms.finish()).status() == 204
-}
 
 // Gives London one crate, and bookings to Sydney on these days.
 fn one_crate_for(days: [Int]) -> List<Int> {
   expect add_crate(3, "LON") == 1
   days.map(day => book(3, "LON", "SYD", day))
-}
-
-fn get_plan() -> Plan { json.decode<Plan>(admin().get("/plan").body) }
-
-fn accept(plan: Plan) -> Reply { admin().post("/plan/acceptance", json.encode(plan)) }
-
-fn stored() -> List<List<Text?>> {
-  test_db.rows("""
-    select journey::text from journey union all select leg::text from leg
-    union all select crate::text from crate union all select crate_event::text from crate_event
-    order by 1
-    """)
 }
 
 // Posts a body that has to save nothing. Returns the reply's status, code and field.
