@@ -40,6 +40,7 @@ const for_agents_too: List<Text> = [
   "GET /dependencies",
   "POST /crates",
   "POST /crates/1/events",
+  "PATCH /crates/1",
   "POST /journeys/1/departure",
   "POST /journeys/1/delay",
   "POST /journeys/1/arrival",

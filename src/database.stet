@@ -256,6 +256,15 @@ pub Migrations is db.Schema {
         """,
     ),
     db_rules.drop("nested_crate_is_smaller"),
+    db.step(
+      "add_corrected_sizes",
+      """
+        alter table crate_event add column old_size bigint, add column new_size bigint,
+          add constraint correction_says_who_and_what check (case kind
+            when 'correction' then num_nulls(account_id, old_size, new_size) = 0
+            else num_nonnulls(old_size, new_size) = 0 end)
+        """,
+    ),
   ]
 
   plain = access.plain_tables

@@ -5,8 +5,8 @@ import server/scenarios
 import server/test_db
 import ./main
 import ./scenes {
-  add_city, add_crate, admin, assign, book, lane_terms, march, record_arrival, record_departure,
-  ship, skip_to, with_server,
+  add_city, add_crate, admin, assign, book, correct, lane_terms, march, record_arrival,
+  record_departure, ship, skip_to, with_server,
 }
 
 with scenarios, Keys, keys.KeyChecks = scenes.fake_keys()
@@ -61,6 +61,18 @@ fn check_binds_until_arrival(rule: Str, journey_id: Int, crate_ids: List<Int>) {
   expect outcome(shrink).contains(rule)
   expect record_arrival(admin(), journey_id).status() == 200
   expect outcome(shrink) == "saved"
+}
+
+test "a correction has its account and both sizes, and no other entry has a size" {
+  with_server(() => {
+    open_lane()
+    expect correct(admin(), add_crate(3, "SYD"), 4).status() == 200
+    refused = "a value is invalid"  // A failed check constraint isn't named.
+    expect outcome("update crate_event set account_id = null where id = 2") == refused
+    expect outcome("update crate_event set old_size = null where id = 2") == refused
+    expect outcome("update crate_event set new_size = 5 where id = 1") == refused
+    expect outcome("update crate_event set new_size = 5 where id = 2") == "saved"
+  })
 }
 
 test "an animal's crate has no other inside it" {
@@ -202,5 +214,6 @@ test "the rules accept what the first release saved" {
   test_db.run(main.main, Migrations.steps[..11], inserts: [first_release_rows], () => {
     expect record_arrival(admin(), 2).int_at("released.size") == 0
     expect record_departure(admin(), 4, [3]).status() == 200
+    expect correct(admin(), 1, 2).json_at("released") == `[{"crate_id":1,"journey_id":3}]`
   })
 }

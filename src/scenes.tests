@@ -80,6 +80,10 @@ pub fn care(client: TestClient, crate_id: Int, kind: Str) -> Reply {
   client.post("/crates/{crate_id}/events", json.object().put("kind", kind).finish())
 }
 
+pub fn correct(client: TestClient, crate_id: Int, size: Int) -> Reply {
+  client.patch("/crates/{crate_id}", json.object().put("size", size).finish())
+}
+
 // Returns the code of a reply that has to be a conflict.
 pub fn refusal(reply: Reply) -> Text {
   expect reply.status() == 409

@@ -119,3 +119,19 @@ pub fn Crate.receive(edit self, care: Care, now: Moment, cleaning: Duration) {
     }
   }
 }
+
+// Gives the crate the size that it was measured to have.
+pub fn Crate.corrected(self, size: CrateSize) -> Crate {
+  claim succeeds == (@place is :in_city(_) and @condition is not :retired)
+  claim if succeeds { result.size == size }
+
+  // It's the same crate, and hasn't been moved or cleaned.
+  claim if succeeds { result.id == @id and result.place == @place }
+  claim if succeeds {
+    result.condition == @condition and result.ready_at == @ready_at
+  }
+
+  if @condition is :retired { fail Refusal.retired }
+  if @place is :on_journey(_) { fail Refusal.traveling }
+  Crate { ..self, size }
+}

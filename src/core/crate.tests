@@ -13,6 +13,8 @@ test "a damaged crate is repaired and then cleaned, which takes its time" {
 test "a traveling crate can be written off, but not worked on" {
   var lost = Crate { ..samples.clean_crate(1, 3, "LON"), condition: :dirty, place: :on_journey(7) }
   expect lost.receive(:cleaning, day(1), 24h) fails :traveling
+  expect lost.corrected(4) fails :traveling
   lost.receive(:retirement, day(1), 24h)
   expect lost.receive(each(Care.all), day(1), 24h) fails :retired
+  expect lost.corrected(4) fails :retired
 }

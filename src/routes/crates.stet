@@ -1,4 +1,4 @@
-// Agents register crates, and record their cleaning, damage and repair.
+// Agents register crates, record their cleaning, damage and repair, and correct their sizes.
 import error
 import json { Json }
 import sql { Row }
@@ -20,6 +20,7 @@ pub fn add_routes(edit router: http.Router<Login>) {
   router.query("GET /crates/:id/events", list_events)
   router.change("POST /crates", register_crate)
   router.change("POST /crates/:id/events", record_care)
+  router.change("PATCH /crates/:id", correct_size)
 }
 
 data CrateView is Json, Row {
@@ -66,6 +67,8 @@ data PastEvent is Json, Row {
   city: CityCode?,
   journey_id: Int?,
   note: Text?,
+  old_size: CrateSize?,
+  new_size: CrateSize?,
 }
 
 fn list_events(_: Worker, edit tx: Tx, id: Int, paging: Paging) -> Page<PastEvent> {
@@ -128,5 +131,28 @@ fn record_care(worker: Worker, edit tx: Tx, id: Int, care: NewCare) -> Released 
     note: care.note,
   })
 
+  Released { released: promises.settle(edit tx, [id], act) }
+}
+
+data Correction is Json { size: CrateSize, note: Note? }
+
+fn correct_size(worker: Worker, edit tx: Tx, id: Int, correction: Correction) -> Released {
+  act = common.act_of_worker(worker)
+  subject = crates.find(edit tx, id)
+  city = subject.place.city()
+  worker.check_works_in(city)
+  corrected = subject.corrected(correction.size) catch e { fail crates.refused(id, e) }
+  if corrected == subject { return Released { released: [] } }
+
+  crates.record(edit tx, corrected.id, Event {
+    kind: :correction,
+    account_id: worker.id,
+    city,
+    note: correction.note,
+    old_size: subject.size,
+    new_size: corrected.size,
+  })
+
+  crates.save_size(edit tx, corrected)
   Released { released: promises.settle(edit tx, [id], act) }
 }

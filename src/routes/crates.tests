@@ -1,7 +1,9 @@
 import keys
 import server/scenarios
+import ../core/plan { Plan }
 import ../scenes {
-  add_city, add_crate, admin, assign, book, care, city_terms, refusal, with_server,
+  accept, add_agent, add_city, add_crate, admin, assign, book, care, city_terms, correct, get_plan,
+  record_arrival, record_departure, refusal, ship, stored, with_cities, with_server,
 }
 
 with scenarios, Keys, keys.KeyChecks = scenes.fake_keys()
@@ -50,5 +52,136 @@ test "a crate that's registered dirty, or repaired, needs its own city's time fo
     expect care(admin(), id, "cleaning").status() == 200
     expect refusal(assign(book(3, "LON", "SYD", 3), id)) == "not_ready"
     expect assign(book(3, "LON", "SYD", 4), id).status() == 200
+  })
+}
+
+// Corrects a crate, and returns the journeys that this takes it off.
+fn released_by_correcting(crate_id: Int, size: Int) -> List<Int> {
+  reply = correct(admin(), crate_id, size)
+  expect reply.status() == 200 and shown(crate_id).size == size
+  released = json.decode<Released>(reply.body).released
+  expect released.all(it => it.crate_id == crate_id)
+  released.map(it => it.journey_id)
+}
+
+fn shown(id: Int) -> CrateView { json.decode<CrateView>(admin().get("/crates/{id}").body) }
+
+fn history(id: Int) -> List<PastEvent> {
+  json.decode<List<PastEvent>>(admin().get("/crates/{id}/events").json_at("items"))
+}
+
+test "a correction changes only the size, and is in the history once" {
+  with_cities(() => {
+    (agent, id) = (add_agent("LON"), add_crate(2, "LON"))
+    before = shown(id)
+    for _ in 0..2 {
+      reply = agent.patch("/crates/{id}", `{"size":3,"note":"Measured"}`)
+      expect reply.status() == 200 and reply.body == `{"released":[]}`
+      expect shown(id) == CrateView { ..before, size: 3 }
+      expect agent.get("/stock").body
+        == `{"total":1,"items":[{"city":"LON","size":3,"condition":"clean","count":1}]}`
+      expect history(id).map(it => it.kind) == [:registration, :correction]
+    }
+
+    entry = history(id)[1]
+    expect entry.account_id == 2 and entry.city == "LON" and entry.note == "Measured"
+    expect entry.old_size == 2 and entry.new_size == 3
+    expect not agent.get("/crates/{id}/events").json_at("items.0").contains("_size")
+  })
+}
+
+test "the plan goes by a corrected size" {
+  with_cities(() => {
+    (id, booking) = (add_crate(2, "LON"), book(3, "LON", "SYD", 2))
+    expect get_plan().total_cents == 14_000
+    expect released_by_correcting(id, 3) == []
+    plan = get_plan()
+    expect plan.assignments.map(it => (it.booking_id, it.crate_id)) == [(booking, id)]
+    expect plan.total_cents == 0
+    expect released_by_correcting(id, 1) == [] and get_plan().total_cents == 14_000
+  })
+}
+
+// Promises crate 1, of size 4, to bookings 1 and 2, of size 3, with shipment 3 between them.
+fn accept_a_round_trip() {
+  _ = (add_crate(4, "LON"), book(3, "LON", "SYD", 2), book(3, "LON", "SYD", 12))
+  expect accept(get_plan()).status() == 200 and shown(1).promised_to == [1, 3, 2]
+}
+
+test "a corrected crate keeps its promises, and its shipment keeps its price" {
+  with_cities(() => {
+    accept_a_round_trip()
+    for size in [5, 3] {
+      expect released_by_correcting(1, size) == [] and shown(1).promised_to == [1, 3, 2]
+      expect admin().get("/shipments/3").int_at("freight_cents") == 6_000
+      expect get_plan() == Plan {}
+    }
+  })
+}
+
+test "a crate that proves too small for an animal is released from that journey on" {
+  with_cities(() => {
+    accept_a_round_trip()
+    expect admin().patch("/bookings/2", `{"size":4}`).status() == 200
+    expect released_by_correcting(1, 3) == [2] and shown(1).promised_to == [1, 3]
+    expect released_by_correcting(1, 2) == [1, 3] and shown(1).promised_to == []
+    expect admin().get("/shipments/3").text_at("status") == "canceled"
+    expect refusal(record_departure(admin(), 1, [1])) == "no_crate"
+    expect get_plan().total_cents == 34_000
+  })
+}
+
+test "a crate is corrected once it has arrived, and its journey stays on record" {
+  size = each(3, 1)
+  with_cities(() => {
+    (sydney, id, booking) = (add_agent("SYD"), add_crate(2, "LON"), book(2, "LON", "SYD", 2))
+    _ = (assign(booking, id), record_departure(admin(), booking, [id]))
+    expect refusal(correct(admin(), id, size)) == "traveling"
+    expect refusal(correct(admin(), id, 2)) == "traveling"
+    expect correct(sydney, id, size).status() == 403
+
+    expect record_arrival(sydney, booking).status() == 200
+    made = sydney.get("/bookings/{booking}")
+    expect correct(sydney, id, size).status() == 200
+    expect shown(id).size == size and shown(id).condition == :dirty
+    expect shown(id).ready_at == json.decode<Moment>(made.json_at("arrives_at")) + 24h
+    expect sydney.get("/bookings/{booking}").body == made.body and made.int_at("crate_id") == id
+  })
+}
+
+test "a nest that has arrived stays on record, even if its crates couldn't have nested" {
+  with_cities(() => {
+    crate_ids = [4, 2].map(size => add_crate(size, "SYD"))
+    id = ship([crate_ids]).int_at("id")
+    _ = (record_departure(admin(), id, crate_ids), record_arrival(admin(), id))
+    made = admin().get("/shipments/{id}").body
+    expect released_by_correcting(1, 1) == [] and released_by_correcting(2, 6) == []
+    expect admin().get("/shipments/{id}").body == made
+  })
+}
+
+test "a damaged crate can be corrected, and a retired one can't" {
+  with_cities(() => {
+    id = add_crate(2, "LON")
+    _ = care(admin(), id, "damage")
+    expect released_by_correcting(id, 3) == [] and shown(id).condition == :damaged
+    _ = care(admin(), id, "retirement")
+    expect refusal(correct(admin(), id, 4)) == "retired"
+  })
+}
+
+test "a correction that's refused changes nothing" {
+  with_cities(() => {
+    (sydney, id) = (add_agent("SYD"), add_crate(2, "LON"))
+    before = stored()
+    expect correct(sydney, id, 3).status() == 403
+    for body in [`{"size":0}`, `{"size":7}`, `{"note":"Measured"}`, `{"size":3,"city":"SYD"}`] {
+      expect admin().patch("/crates/{id}", body).status() == 400
+    }
+
+    wordy = json.object().put("size", 3).put("note", "a".repeat(2_001)).finish()
+    expect admin().patch("/crates/{id}", wordy).status() == 400
+    expect correct(admin(), 99, 3).status() == 404
+    expect stored() == before
   })
 }

@@ -29,6 +29,7 @@ pub fn find(edit tx: Tx, id: Int) -> Crate {
   error.found(tx.one<CrateRow>("select * from crate where id = {id}")).crate()
 }
 
+// Saves all but the size, which only `save_size` changes.
 pub fn save(edit tx: Tx, saved: Crate) {
   (city, journey_id) = (saved.place.city(), saved.place.journey_id())
   tx.must_change("""
@@ -36,6 +37,10 @@ pub fn save(edit tx: Tx, saved: Crate) {
       ready_at = {saved.ready_at}
     where id = {saved.id}
     """)
+}
+
+pub fn save_size(edit tx: Tx, saved: Crate) {
+  tx.must_change("update crate set size = {saved.size} where id = {saved.id}")
 }
 
 pub fn refused(crate_id: Int, refusal: Refusal) -> error.Error {
@@ -48,6 +53,7 @@ pub type EventKind =
   | damage
   | repair
   | retirement
+  | correction
   | assignment
   | release
   | departure
@@ -62,13 +68,16 @@ pub data Event {
   city: CityCode? = none,
   journey_id: Int? = none,
   note: Text? = none,
+  old_size: CrateSize? = none,  // Only a correction has these two.
+  new_size: CrateSize? = none,
 }
 
 pub fn record(edit tx: Tx, crate_id: Int, event: Event) {
   tx.execute("""
-    insert into crate_event (crate_id, kind, account_id, city, journey_id, note, at)
+    insert into crate_event (crate_id, kind, account_id, city, journey_id, note, old_size,
+      new_size, at)
     values ({crate_id}, {event.kind}, {event.account_id}, {event.city}, {event.journey_id},
-      {event.note}, {Clock.now()})
+      {event.note}, {event.old_size}, {event.new_size}, {Clock.now()})
     """)
 }
 
