@@ -154,5 +154,5 @@ fn correct_size(worker: Worker, edit tx: Tx, id: Int, correction: Correction) ->
   })
 
   crates.save_size(edit tx, corrected)
-  Released { released: promises.settle(edit tx, [id], act) }
+  Released { released: promises.settle_resized(edit tx, id, act) }
 }

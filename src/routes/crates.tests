@@ -1,9 +1,9 @@
 import keys
-import server/scenarios
+import server/scenarios { checkpoint, move_clock }
 import ../core/plan { Plan }
 import ../scenes {
   accept, add_agent, add_city, add_crate, admin, assign, book, care, city_terms, correct, get_plan,
-  record_arrival, record_departure, refusal, ship, stored, with_cities, with_server,
+  march, record_arrival, record_departure, refusal, ship, stored, with_cities, with_server,
 }
 
 with scenarios, Keys, keys.KeyChecks = scenes.fake_keys()
@@ -183,5 +183,66 @@ test "a correction that's refused changes nothing" {
     expect admin().patch("/crates/{id}", wordy).status() == 400
     expect correct(admin(), 99, 3).status() == 404
     expect stored() == before
+  })
+}
+
+test "a corrected crate leaves a planned nest just when it no longer fits" {
+  (id, least, most, rest) =
+    each((1, 4, 6, "[[2,3],[4]]"), (2, 3, 4, "[[1,3],[4]]"), (3, 1, 2, "[[1,2],[4]]"))
+  with_cities(() => {
+    registered = [5, 3, 2, 3]
+    for size in registered { _ = add_crate(size, "SYD") }
+    for size in 1..=6 {
+      shipment = ship([[1, 2, 3], [4]]).int_at("id")
+      fits = least <= size <= most
+      expect released_by_correcting(id, size) == if fits { [] } else { [shipment] }
+      left = admin().get("/shipments/{shipment}")
+      expect left.json_at("nests") == if fits { "[[1,2,3],[4]]" } else { rest }
+      expect left.int_at("freight_cents") == if id == 1 and not fits { 10_000 } else { 13_000 }
+
+      _ = admin().post("/journeys/{shipment}/cancellation", "")
+      _ = correct(admin(), id, registered[id - 1])
+    }
+  })
+}
+
+test "a crate that leaves a nest keeps its earlier journeys, and loses all the later ones" {
+  with_cities(() => {
+    _ = (add_crate(4, "SYD"), add_crate(2, "SYD"), add_crate(3, "SYD"))
+    nests: List<List<Int>> = [[1], [1, 2], [1, 3]]
+    for i, nest in nests {
+      expect ship([nest], departs_on: 2 + 10 * i).status() == 201
+      expect assign(book(1 + i, "LON", "SYD", 8 + 10 * i), 1).status() == 200
+    }
+
+    expect released_by_correcting(1, 2) == [3, 4, 5, 6]
+    expect [1, 2, 3].map(id => shown(id).promised_to) == [[1, 2], [3], [5]]
+  })
+}
+
+test "a corrected crate isn't put out of a nest by one whose promise the clock has just broken" {
+  with_cities(() => {
+    (late, inner, out) = (add_crate(3, "LON"), add_crate(2, "SYD"), book(3, "LON", "SYD", 2))
+    _ = (assign(out, late), record_departure(admin(), out, [late]))
+    id = ship([[late, inner]], departs_on: 4).int_at("id")
+
+    // Broken promises are looked for each minute, so this one is still stored.
+    move_clock(march(3) - 10s - Moment.from_ms(checkpoint().at))
+    scenarios.wait(11s)
+    expect shown(late).promised_to == [id]
+    expect released_by_correcting(inner, 4) == []
+    left = admin().get("/shipments/{id}")
+    expect left.json_at("nests") == "[[{inner}]]" and left.int_at("freight_cents") == 4_000
+  })
+}
+
+test "a shipment can't leave if a correction shows that its city needs the crate" {
+  (staying, shipped, corrected, size) = each((3, 3, 1, 2), (2, 2, 2, 3))
+  with_cities(() => {
+    _ = (add_crate(staying, "SYD"), add_crate(shipped, "SYD"), book(3, "SYD", "NYC", 9))
+    id = ship([[2]]).int_at("id")
+    expect released_by_correcting(corrected, size) == []
+    expect get_plan().cancellations == [id]
+    expect refusal(record_departure(admin(), id, [2])) == "shortage"
   })
 }

@@ -61,6 +61,40 @@ pub fn settled(edit tx: Tx, crate_ids: [Int], act: Act) -> List<Tracked> {
   found
 }
 
+// Settles a crate whose size has changed. It's also taken off the first planned shipment whose nest
+// it no longer fits, and off whatever it was to do after that.
+pub fn settle_resized(edit tx: Tx, crate_id: Int, act: Act) -> List<Release> {
+  later = settle(edit tx, [crate_id], act)
+  for misfit in misfits(edit tx, crate_id) {
+    // The other crate isn't in the way if the clock has broken its promise.
+    if settled(edit tx, [misfit.other_id], act).any(it => it.is_promised_to(misfit.journey_id)) {
+      release = Release { crate_id, journey_id: misfit.journey_id }
+      remove(edit tx, release, act)
+      return [release] + settle(edit tx, [crate_id], act) + later
+    }
+  }
+
+  later
+}
+
+data Misfit is Row { journey_id: Int, other_id: Int }
+
+// The crates that are to go around this one and aren't larger, or inside it and aren't smaller, in
+// the order of its journeys.
+fn misfits(edit tx: Tx, crate_id: Int) -> List<Misfit> {
+  tx.all<Misfit>("""
+    select own.journey_id, other.id as other_id
+    from leg own join leg beside using (journey_id, nest)
+      join journey on journey.id = own.journey_id
+      join crate on crate.id = own.crate_id
+      join crate other on other.id = beside.crate_id
+    where own.crate_id = {crate_id} and journey.status = 'planned'
+      and ((beside.id < own.id and other.size <= crate.size)
+        or (beside.id > own.id and other.size >= crate.size))
+    order by own.id, beside.id
+    """)
+}
+
 // Takes the crates off a planned journey, and off whatever they were to do after it.
 pub fn release_all(edit tx: Tx, journey_id: Int, act: Act) -> List<Release> {
   crate_ids = journeys.crate_ids(edit tx, journey_id)
