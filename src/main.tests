@@ -6,9 +6,10 @@ import sql
 import server/scenarios { Reply, becomes_true, move_clock }
 import server/test_db
 import ./core/plan { Plan }
+import ./routes/common { Released }
 import ./scenes {
-  add_city, add_crate, admin, assign, book, care, city_terms, follow_plan, lane_terms, march,
-  record_arrival, record_departure, ship, with_server,
+  accept, add_city, add_crate, admin, assign, book, care, city_terms, correct, follow_plan,
+  get_plan, lane_terms, march, record_arrival, record_departure, ship, with_server,
 }
 import ./shortage_model { Seen, checked_departure, checked_shipment }
 
@@ -174,6 +175,79 @@ test "whatever is recorded, a plan that's posted straight back is accepted, and 
     }
 
     expect returns >= 3
+  })
+}
+
+// A promise, with the sizes that its crate could have for its animal or its place in a nest.
+data PlannedLeg is sql.Row { id: Int, crate_id: Int, journey_id: Int, least: Int, most: Int }
+
+fn planned_legs() -> List<PlannedLeg> {
+  with db.Pool = db.new_pool(), db.Db = test_db.of_scene() {
+    db.all<PlannedLeg>("""
+      select leg.id, crate_id, leg.journey_id,
+        coalesce(lead(crate.size) over inward + 1, journey.size) as least,
+        coalesce(lag(crate.size) over inward - 1, 6) as most
+      from leg join journey on journey.id = leg.journey_id join crate on crate.id = leg.crate_id
+      where status = 'planned'
+      window inward as (partition by journey.id, nest order by leg.id)
+      order by leg.id
+      """)
+  }
+}
+
+// The crates, and the journeys that they've made or are making.
+fn apart_from_sizes() -> List<List<Text?>> {
+  test_db.rows("""
+    select (id, condition, city, journey_id, ready_at)::text from crate
+    union all
+    select (leg, journey)::text from leg join journey on journey.id = journey_id
+    where status <> 'planned'
+    order by 1
+    """)
+}
+
+test "a correction keeps a crate's promises up to the first that its size rules out" {
+  set_time_limit(120s)
+  var rng = random.new(each(1, 2))
+  with_server(() => {
+    var seen = Set<Seen>(), kept_count = 0, released_count = 0
+    open_three_cities()
+    for _ in 0..8 { _ = add_crate(1 + rng.below(6), "SYD") }
+    for today in 1..=10 {
+      for _ in 0..3 {
+        origin = codes[[0, 1, 1, 2][rng.below(4)]]
+        _ = book(
+          1 + rng.below(4),
+          origin,
+          another_city(edit rng, origin),
+          today + 1 + rng.below(20),
+        )
+      }
+
+      expect accept(get_plan()).status() == 200
+      for _ in 0..3 {
+        id = rng.choice(ids("select id from crate where city is not null order by id")) else break
+        size = 1 + rng.below(6)
+        (before, untouched) = (planned_legs(), apart_from_sizes())
+        own = before.filter(it => it.crate_id == id)
+        kept = own.find_where(it => not (it.least <= size <= it.most)) else own.size
+        released = json.decode<Released>(correct(admin(), id, size).body).released
+        expect released.map(it => it.journey_id) == own[kept..].map(it => it.journey_id)
+        expect planned_legs().map(it => it.id)
+          == before.filter(it => not own[kept..].has(it)).map(it => it.id)
+        expect apart_from_sizes() == untouched and bad_promises() == []
+        kept_count += kept
+        released_count += released.size
+      }
+
+      for _ in 0..6 {
+        expect any_call(edit rng, today, edit seen).status() is 200 | 201 | 404 | 409
+      }
+
+      move_clock(24h)
+    }
+
+    expect kept_count >= 5 and released_count >= 5
   })
 }
 

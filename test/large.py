@@ -1,5 +1,6 @@
 #!/usr/bin/env python3
 """Runs the built server on a large, lopsided fleet, and follows its plan."""
+import collections
 import json
 import os
 import subprocess
@@ -158,6 +159,16 @@ def accept_whole(name):
     return plan
 
 
+def correct(crate_id, size):
+    return call("correction", "PATCH", f"/crates/{crate_id}", {"size": size})["released"]
+
+
+def correct_the_busiest(plan):
+    """Gives every size to the crates that an accepted plan sends round most often."""
+    busiest = collections.Counter(made["crate_id"] for made in plan["assignments"]).most_common(10)
+    assert sum(len(correct(id, size)) for id, _ in busiest for size in range(6, 0, -1)) > 50
+
+
 def accept_plans():
     """The fleet has just been entered, so Postgres has no statistics for it."""
     run_sql(FLEET)
@@ -165,7 +176,9 @@ def accept_plans():
     run_sql(LATE_BOOKINGS)
     accept_whole("changed fleet")
     run_sql(CLEAR + FLEET + SCARCITY)
-    assert sum(1 for it in accept_whole("scarce fleet")["shipments"] if it["waits_for"]) > 1000
+    plan = accept_whole("scarce fleet")
+    assert sum(1 for it in plan["shipments"] if it["waits_for"]) > 1000
+    correct_the_busiest(plan)
     run_sql(CLEAR)
 
 
@@ -207,7 +220,9 @@ def empty_a_warehouse():
     nests = nests[:2000]
     departs_at = time.strftime("%Y-%m-%dT%H:%M:%SZ", time.gmtime(time.time() + 3600))
     shipment = {"origin": "C0", "destination": "C99", "departs_at": departs_at, "nests": nests}
-    send_and_receive(call("shipment", "POST", "/shipments", shipment)["id"], nests)
+    shipment_id = call("shipment", "POST", "/shipments", shipment)["id"]
+    assert correct(nests[0][0], 1) + correct(nests[0][0], 6) == []
+    send_and_receive(shipment_id, nests)
 
 
 def relay_a_crate():

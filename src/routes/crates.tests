@@ -1,4 +1,5 @@
 import keys
+import tasks
 import server/scenarios { checkpoint, move_clock }
 import ../core/plan { Plan }
 import ../scenes {
@@ -244,5 +245,33 @@ test "a shipment can't leave if a correction shows that its city needs the crate
     expect released_by_correcting(corrected, size) == []
     expect get_plan().cancellations == [id]
     expect refusal(record_departure(admin(), id, [2])) == "shortage"
+  })
+}
+
+test "corrections that race leave a nest that fits, and a history with no gap" {
+  with_cities(() => {
+    _ = (add_crate(5, "SYD"), add_crate(1, "SYD"), ship([[1, 2]]))
+    asked = [(1, 3), (2, 4), (1, 2)]  // Any one alone would fit.
+    statuses = tasks.map_index(3, i => correct(admin(), asked[i].0, asked[i].1).status())
+    expect statuses == [200, 200, 200]
+    expect shown(1).promised_to + shown(2).promised_to == [1]
+    [first, second] = history(1).filter(it => it.kind is :correction)
+      else panic("both of its corrections are recorded")
+    expect first.old_size == 5 and second.old_size == first.new_size
+    expect second.new_size == shown(1).size
+  })
+}
+
+test "an animal doesn't leave in a crate that's found too small at the same moment" {
+  with_cities(() => {
+    _ = assign(book(3, "LON", "SYD", 2), add_crate(3, "LON"))
+    statuses = tasks.map_index(2, i => if i == 0 {
+      correct(admin(), 1, 2).status()
+    } else {
+      record_departure(admin(), 1, [1]).status()
+    })
+
+    expect statuses.sorted() == [200, 409]
+    expect shown(1).size == if shown(1).city is none { 3 } else { 2 }
   })
 }
