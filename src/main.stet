@@ -48,6 +48,19 @@ claim before stored_crates.record(_, _, event) inside db.change, overdue.run {
   event.kind is :assignment | :release or access.Worker.check_works_in(_, event.city) returned _
 }
 
+// A size is only saved once the change is in the crate's history, with who made it and where.
+claim before stored_crates.save_size(_, saved) inside db.change {
+  any stored_crates.record(_, id, event) returned _ {
+    id == saved.id
+      and event.kind is :correction
+      and event.new_size == saved.size
+      and any stored_crates.find(_, _) returned found {
+        found.id == id and event.old_size == found.size and event.city == found.place.city()
+      }
+      and any access.Worker.check_works_in(worker, _) returned _ { event.account_id == worker.id }
+  }
+}
+
 fn add_routes(edit router: http.Router<Login>) {
   accounts.add_routes(edit router)
   lanes.add_routes(edit router)
