@@ -49,6 +49,7 @@ Bodies are JSON, and callers send a bearer token. `ADMIN_TOKEN` is the first coo
 |-|-|
 | `POST /crates` | `size`, `city`, `is_clean`. This is also how a purchase is recorded |
 | `POST /crates/:id/events` | `kind` (`cleaning`, `damage`, `repair` or `retirement`), and an optional `note` |
+| `PATCH /crates/:id` | The true `size`, and an optional `note` |
 | `POST /journeys/:id/departure` | `crate_ids`: every crate that's leaving, nested ones too |
 | `POST /journeys/:id/delay` | The new `arrives_at`, from the destination |
 | `POST /journeys/:id/arrival` | None |
@@ -70,6 +71,8 @@ A journey is *stalled* if it's underway and more than 24 hours past its expected
 
 When damage, a delay or a change means that a crate can't make a journey, it's taken off that one and all later ones. The reply lists them under `released`, and the next plan covers those bookings again.
 
+**A correction** changes a crate's size, and adds a `correction` to its history, with `old_size` and `new_size`. Giving the size that it has records nothing. A dirty or damaged crate can be corrected, but a `traveling` or `retired` one is refused. It keeps its promises up to the first booking that it's now too small for, or planned nest that it no longer fits, and is `released` from there on. Once one has been recorded, a build from before corrections can't list that crate's history.
+
 **The plan** saves nothing. To follow it, make its `cancellations`, then its `shipments` and `assignments` in order of `step`, and register the `purchases` once they're bought. A crate may go round many times, so a shipment's `waits_for` lists the bookings that have yet to bring its crates. `total_cents` is its cost, beside `cents_without_shipping`, and `unserved` lists bookings that it found no crate for. The planner is greedy, so it can miss a cheaper plan, or a way to serve a booking or to keep a shipment.
 
 It plans in rounds, so that asking again straight after accepting it finds no way to serve more bookings, or as many for less. The rounds are limited to 5,000,000 divided by the fleet's size, which is its crates, their promises and its waiting bookings. That never cuts short a fleet of size 2,200 or less. One of 20,000 crates and 10,000 bookings gets 167 rounds, and the one in test/large.py needs under 10.
@@ -88,30 +91,34 @@ Proved, about the code in src/core:
 - In any crate's itinerary, assigned or proposed, the crate is big enough for each animal. Each journey leaves from where the crate will be, after the time for cleaning, so no two overlap. A damaged or retired crate keeps no assignments.
 - A promise that meets those rules is accepted. When a crate's promises are looked at again, it keeps them all, up to the first that doesn't.
 - A crate may depart exactly when it's in the city, the journey is its next, it's recorded as clean, and its time for cleaning is over. It never arrives clean.
+- A crate can be corrected exactly when it's in a city and isn't retired. It gets the size that was given, and keeps its id, city, condition and `ready_at`.
 - A crate goes in a nest exactly when it's smaller than all those around it. That's the check on a posted shipment. The planner's nests are only tested.
 - If the shortage check passes, the free crates that stay can cover as many of the city's bookings that need one as any sharing of those and the shipped ones could. It doesn't consider moving a crate that's already assigned, and it counts on crates that planned bookings will bring. The proof includes picking out, from the crates and bookings that were loaded, which crates stay, which leave, and which bookings need one. A crate with a stalled journey to finish never counts as staying, and the bookings that it's promised to afterward need one. It passes whenever its own sharing of the crates that stay covers every booking.
 
 Proved, about every route:
 - A crate is only saved as having left if the rule for departures allowed it. For a shipment, the shortage check has passed in the same transaction, counting on no shipment that hasn't left.
-- A registration, care, a departure or an arrival only goes in a crate's history once a coordinator, or an agent of the city that the entry names, has been admitted in the same transaction. That it names the right city is only tested.
+- A registration, care, a correction, a departure or an arrival only goes in a crate's history once a coordinator, or an agent of the city that the entry names, has been admitted in the same transaction. That it names the right city is only tested.
+- A corrected size is only saved once the same transaction has recorded a correction of that crate, with both sizes and the account that was admitted. That no other statement changes a size isn't proved.
 
 These proofs stop at SQL. They follow which functions are called, and not what a statement loads or saves, or who signed in.
 
 Checked by the database at each commit, whoever writes:
-- Each crate is in one city or on one journey, and it's on a journey exactly while that's underway. A booking has at most one crate, which is big enough.
-- A nested crate is smaller than each one around it.
+- Each crate is in one city or on one journey, and it's on a journey exactly while that's underway. A booking has at most one crate.
+- Until a journey has arrived, an animal's crate is big enough, and a nested crate is smaller than each one around it.
+- A correction in a crate's history has its account and both sizes, and no other entry has a size.
 - A promised crate is usable, and will be where the journey starts, with time for cleaning. This goes by the recorded times, so releasing a promise that only the clock has broken is only tested.
 - A crate leaves only when it's clean and its time for cleaning is over. It arrives needing that city's full time, which nothing can shorten.
 
-The database has no rule about shortages.
+The database has no rule about shortages, and doesn't stop another program from changing a size without recording it.
 
 Only tested:
 - That the shortage check loads the right crates and bookings, and refuses no more than it has to. Random calls to the whole server, some with journeys left to stall, are judged by a plain model that reads the tables itself.
 - The check as a shipment is planned or accepted, and the plan's `blocked_shipments`. These go by an index of the fleet, which is compared with the proved check on generated fleets.
 - That an acceptance is saved whole or not at all, with callers racing, crashes and lost replies. On random days, a plan that's posted straight back is accepted, and none of its shipments is blocked.
 - That the routes accept valid requests and save the results, with callers racing, crashes and lost replies. Who may call what, apart from the above, and that each route turns away a token that was revoked while the request was arriving. The time for cleaning that a newly registered or repaired crate is given.
+- That a corrected crate leaves a planned nest only if it no longer fits, and that finished journeys and planned prices stay as they were. What's released is also checked on random days, and with callers racing.
 - That no coordinator can add another, or change a coordinator's token, with any token that they come by. Generated calls to the account routes try it.
 - The stock, projection and dependencies. `spare_hours` is checked against generated delays.
 - The planner, against a plain model on generated fleets: a plan can be carried out step by step, the shipments that it proposes can leave when they're due with nothing bought, asking again finds nothing better, and it costs more than buying only if it serves more bookings. No other sharing of a city's own crates serves more of its bookings, or leaves less to pay for the rest.
 - The plan's cancellations, on the same fleets. Once a plan has been followed, every shipment can leave, with just the purchases that are needed by then. The planner also rehearses each plan, and returns one only when no planned shipment is blocked. It cancels nothing if nothing is blocked today, and no shipment that could have left unless the plan that kept it would be blocked.
-- Size. With 100 cities, 20,000 crates and 10,000 bookings, each request took under a second, except that accepting the whole plan took about 4 s (test/large.py). Planning, sending or receiving 2,000 crates as one shipment took 0.6 s. With the idle crates all in the city that has a fifth of the bookings, and 300 shipments planned from it, the plan took about 1 s, having also to cancel dozens elsewhere, and 2.5 s with 100 of those 300 blocked too. Canceling a relay through 100 cities took about 1 s. With only 1,500 crates, the plan has about 1,900 shipments, and took 5 s to accept. Measured by hand, the next one took 8 s once new bookings had blocked 750 of those, and the hub's plan took 3 s with all 300 blocked. On a machine that's half as fast, canceling one shipment of 20,000 crates took 28 s of the 30 s that a request has.
+- Size. With 100 cities, 20,000 crates and 10,000 bookings, each request took under a second, except that accepting the whole plan took about 4 s (test/large.py). Planning, sending or receiving 2,000 crates as one shipment took 0.6 s. Measured by hand, a correction that released 300 promises took 0.15 s. With the idle crates all in the city that has a fifth of the bookings, and 300 shipments planned from it, the plan took about 1 s, having also to cancel dozens elsewhere, and 2.5 s with 100 of those 300 blocked too. Canceling a relay through 100 cities took about 1 s. With only 1,500 crates, the plan has about 1,900 shipments, and took 5 s to accept. Measured by hand, the next one took 8 s once new bookings had blocked 750 of those, and the hub's plan took 3 s with all 300 blocked. On a machine that's half as fast, canceling one shipment of 20,000 crates took 28 s of the 30 s that a request has.
