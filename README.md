@@ -87,20 +87,23 @@ At the first entry that fails, nothing is saved. The reply is the single call's,
 `blocked_shipments` lists the planned shipments that, as things stand today, can't leave when they're due unless their city gets another crate. `cancellations` has the ids of those that the plan gives up, because they'd be blocked even once it had been followed and its purchases made. The rest of the plan, costs too, is as if they had been canceled, so it may ship some of their crates again. A purchase is `needed_by` its first booking's departure, or that of an earlier shipment which it frees.
 
 ## What's proved, and what's tested
-Proved, about the code in src/core:
-- In any crate's itinerary, assigned or proposed, the crate is big enough for each animal. Each journey leaves from where the crate will be, after the time for cleaning, so no two overlap. A damaged or retired crate keeps no assignments.
+Proved, about the rules in src/core:
+- A crate is only promised to an animal that it's big enough for. Each of its journeys leaves from where it will be, after the time for cleaning, so no two overlap. A damaged or retired crate keeps no promises.
 - A promise that meets those rules is accepted. When a crate's promises are looked at again, it keeps them all, up to the first that doesn't.
 - A crate may depart exactly when it's in the city, the journey is its next, it's recorded as clean, and its time for cleaning is over. It never arrives clean.
 - A crate can be corrected exactly when it's in a city and isn't retired. It gets the size that was given, and keeps its id, city, condition and `ready_at`.
-- A crate goes in a nest exactly when it's smaller than all those around it. That's the check on a posted shipment. The planner's nests are only tested.
-- If the shortage check passes, the free crates that stay can cover as many of the city's bookings that need one as any sharing of those and the shipped ones could. It doesn't consider moving a crate that's already assigned, and it counts on crates that planned bookings will bring. The proof includes picking out, from the crates and bookings that were loaded, which crates stay, which leave, and which bookings need one. A crate with a stalled journey to finish never counts as staying, and the bookings that it's promised to afterward need one. It passes whenever its own sharing of the crates that stay covers every booking.
+- A crate goes in a posted shipment's nest exactly when it's smaller than all those around it.
+- A shipment passes the shortage check only if the crates that stay can serve as many of the city's bookings as they could with the shipped ones too. It always passes if the check finds a crate that stays for every booking.
+- That check never counts on a crate that has a stalled journey to finish. The bookings that such a crate is promised to afterward are taken to need another.
+
+The shortage check doesn't consider swapping crates that are already assigned. It counts on crates that planned bookings will bring, and on dirty ones being cleaned in time, however long they've been dirty. So a booking can still be left without a crate, as REVIEWS.md shows.
 
 Proved, about every route:
-- A crate is only saved as having left if the rule for departures allowed it. For a shipment, the shortage check has passed in the same transaction, counting on no shipment that hasn't left.
-- A registration, care, a correction, a departure or an arrival only goes in a crate's history once a coordinator, or an agent of the city that the entry names, has been admitted in the same transaction. That it names the right city is only tested.
-- A corrected size is only saved once the same transaction has recorded a correction of that crate, with both sizes and the account that was admitted. That no other statement changes a size isn't proved.
+- A crate is only saved as having left if the rule for departures allowed it. A shipment also has to pass the shortage check as it leaves, counting on no other shipment that hasn't left.
+- Only a coordinator, or an agent of the city that the entry names, can put a registration, cleaning, damage, repair, retirement, correction, departure or arrival in a crate's history. That it names the right city is only tested.
+- A corrected size is only saved along with an entry in the crate's history, which has both sizes and who made the change. That nothing else changes a size isn't proved.
 
-These proofs stop at SQL. They follow which functions are called, and not what a statement loads or saves, or who signed in.
+Apart from those three, it's only tested that the routes follow the rules in src/core. That includes the plan: its proposals are held to the first rule above, but the steps, nests and purchases that it lists are only tested. No proof covers what the SQL loads or saves, or who signed in.
 
 Checked by the database at each commit, whoever writes:
 - Each crate is in one city or on one journey, and it's on a journey exactly while that's underway. A booking has at most one crate.
@@ -114,7 +117,7 @@ The database has no rule about shortages, and doesn't stop another program from 
 Only tested:
 - That the shortage check loads the right crates and bookings, and refuses no more than it has to. Random calls to the whole server, some with journeys left to stall, are judged by a plain model that reads the tables itself.
 - The check as a shipment is planned or accepted, and the plan's `blocked_shipments`. These go by an index of the fleet, which is compared with the proved check on generated fleets.
-- That an acceptance is saved whole or not at all, with callers racing, crashes and lost replies. On random days, a plan that's posted straight back is accepted, and none of its shipments is blocked.
+- That an acceptance is saved whole or not at all, with callers racing, crashes and lost replies. On random days, a plan that's posted straight back is accepted, and none of its shipments is blocked. But a plan that sends one crate round 150 times can run out of time and get 503, which is an open bug in REVIEWS.md.
 - That the routes accept valid requests and save the results, with callers racing, crashes and lost replies. Who may call what, apart from the above, and that each route turns away a token that was revoked while the request was arriving. The time for cleaning that a newly registered or repaired crate is given.
 - That a corrected crate leaves a planned nest only if it no longer fits, and that finished journeys and planned prices stay as they were. What's released is also checked on random days, and with callers racing.
 - That no coordinator can add another, or change a coordinator's token, with any token that they come by. Generated calls to the account routes try it.
