@@ -1,8 +1,7 @@
 # Notes
 
 ## Open questions about the spec
-- **Does a corrected crate keep a booking that it's now too small for?** The ticket says that it keeps its journeys, but rule 1 outranks that. The correction is saved, and the crate is released from that booking and all its later journeys. The alternative is to refuse the correction until the booking has another crate, which leaves the wrong size on record meanwhile.
-- **Does it keep a planned shipment whose nest it no longer fits?** Taken to be no, by rule 7, so it's released in the same way, and the nest's other crates stay. The alternative is to repack it as a nest of its own, which would raise the freight without a coordinator agreeing.
+None.
 
 ## Rules that must always hold
 1. An animal is never assigned a crate smaller than it needs.
@@ -17,12 +16,14 @@
 10. A city never ships away a crate that it needs on the strength of a stalled one.
 11. Once a plan has been followed and its purchases made, no planned shipment is blocked.
 12. A plan is accepted whole or not at all, even with other callers racing, and breaks no rule that the single calls keep.
-13. A plan that's posted straight back, with nothing changed, is accepted. Its cancellations and steps can also be made by single calls.
+13. A plan that's posted straight back, with nothing changed, is accepted, however often its crates go round. Its cancellations and steps can also be made by single calls.
 14. No shipment that an acceptance plans is blocked when it answers, even before anything is bought.
 15. An acceptance never replaces a booking's crate.
 16. Straight after a whole plan is accepted, the next one finds no way to serve more bookings, or as many for less. README.md gives the limit for a very large fleet.
 17. A correction never moves a crate, cleans it, or changes how many crates there are.
 18. Every change of a crate's size is in its history, with who made it.
+19. The plan never proposes a crate that has a stalled journey to finish first.
+20. A reply's `released` lists exactly the promises that its call released.
 
 ## Other rules that a user would notice
 - Every arrival is followed by cleaning, even for an empty crate, and so is a repair. No crate leaves, even empty, until its cleaning is recorded and the city's `cleaning_hours` have passed. Recording it early doesn't shorten that time.
@@ -34,7 +35,7 @@
 - Crates nest like dolls: each holds one other directly, of any smaller size, and a nest pays the freight of its outermost crate.
 - Buying takes no time, for now.
 - A purchase is made once it's registered, and may be given its bookings much later. So the plan gives up a shipment if only a crate that's bought in another city, and brought by an animal, would free it.
-- The plan buys no extra crate just to keep a shipment. If a booking is to get a stalled crate, or one that another shipment brings too late to stand in, it cancels the shipment that this blocks, even where crates are sold.
+- The plan buys no extra crate just to keep a shipment. If a booking has been assigned a stalled crate, or is to get one that another shipment brings too late to stand in, it cancels the shipment that this blocks, even where crates are sold.
 - A shortage is an upcoming booking that the city's own crates, there or on their way, could have covered, and no longer can. It counts however far off the booking is, and even where crates are sold. It doesn't consider swapping crates that are assigned.
 - A shipment is checked for a shortage when it's planned, and again when it leaves. A crate that's promised to a journey into the city in time counts as the city's own, unless it's one of that shipment's.
 - A city may count on a crate that a planned booking will bring, unless it's stalled. If that booking is later canceled or changed, the change makes the shortage.
@@ -43,6 +44,7 @@
 - A shipment that only waits for crates from a blocked one isn't itself blocked. The plan proposes no such shipment, but neither `POST /shipments` nor an acceptance refuses one.
 - A released crate drops out of its nest, and a shipment with no crates left is canceled. A shipment can't be edited, so cancel it and plan another.
 - A shipment keeps the transit time and the prices that its lane had when it was planned, and prices each crate at the size that it had then.
+- A corrected crate is released from the first booking that it's too small for, or planned nest that it no longer fits, and from all its later journeys. The nest's other crates stay.
 - A correction leaves finished journeys as they were, even if it shows that the crate was too small for one, or couldn't have nested.
 - A correction is never refused for a shortage, so it can leave a planned shipment blocked. Correcting a crate back restores no promise.
 - A traveling or retired crate's correction is refused even if it gives the size that the crate has.
@@ -58,6 +60,7 @@
 - A shipment that loses all of its crates to the plan's earlier cancellations is canceled along with them, and isn't listed.
 - The projection and the dependencies suppose that every planned shipment leaves, even one that the plan gives up.
 - A proposed shipment leaves at least an hour from now, and is dated to arrive a day early if it can. Later nests on its lane go with it if they're ready.
+- If any of a proposed nest's crates has a journey to finish first, the nest waits for half of the time between the soonest and the latest that it could leave, rounded down to whole hours, and 24 hours at most. It joins no shipment that leaves sooner. The soonest is a whole hour, and a crate that only waits for cleaning has no journey to finish.
 - A plan's shipments are in order of departure, and each assignment comes as early among the steps as it can, even if its booking is much later. A shipment may count on any earlier step, so striking one out can get it refused.
 - Rarely, giving an idle crate to a booking would cost more or serve fewer than leaving it to a larger crate that's to be bought. The plan then stops short of that, but the next one proposes it, since it uses a city's own crates first. If that would block a shipment, the first plan already deals with it.
 - An acceptance goes by `step`, whatever order its lists are in. A `step` under 1 gets 400, and so does a field that no plan has. Its `cancellations` may name any planned journey, as the single call may.
