@@ -1,14 +1,9 @@
 #!/usr/bin/env python3
 """Runs the built server on a large, lopsided fleet, and follows its plan."""
 import collections
-import json
-import os
-import subprocess
 import time
-import urllib.error
-import urllib.request
 
-TOKEN = "a token for the large test"
+from server import accept_whole, call, get, print_times, run_sql, running
 
 # 100 cities with every lane, 20,000 crates and 10,000 bookings. Crates pile up in the first
 # cities, and moves leave from the last ones. The busiest have a fifth of each.
@@ -101,62 +96,12 @@ insert into leg (journey_id, crate_id, nest, freight_cents)
   select planned.id, crate.id, 0, 1 from planned join crate on crate.city = origin;
 """
 
-slowest = {}
-
-
-def call(name, method, path, body=None):
-    request = urllib.request.Request(
-        os.environ["URL"] + path,
-        method=method,
-        data=None if body is None else json.dumps(body).encode(),
-        headers={"authorization": f"Bearer {TOKEN}", "content-type": "application/json"},
-    )
-    began = time.monotonic()
-    try:
-        with urllib.request.urlopen(request, timeout=90) as reply:
-            answer = None if reply.status == 204 else json.load(reply)
-    except urllib.error.HTTPError as refusal:
-        raise AssertionError(f"{method} {path}: {refusal.code} {refusal.read()}")
-    slowest[name] = max(slowest.get(name, 0), time.monotonic() - began)
-    return answer
-
-
-def get(path):
-    return call(path, "GET", path)
-
-
-def run_sql(statements):
-    psql = ["psql", "-q", "-v", "ON_ERROR_STOP=1", os.environ["DATABASE_URL"]]
-    subprocess.run(psql, input=statements.encode(), stdout=subprocess.DEVNULL, check=True)
-
-
-def wait_until_up():
-    for _ in range(600):
-        try:
-            return urllib.request.urlopen(os.environ["URL"] + "/healthz").close()
-        except OSError:
-            time.sleep(0.1)
-    raise AssertionError("the server didn't start")
-
 
 def send_and_receive(shipment_id, nests):
     crate_ids = [crate_id for nest in nests for crate_id in nest]
     call("departure", "POST", f"/journeys/{shipment_id}/departure", {"crate_ids": crate_ids})
     assert get("/stock")["total"] == 20000
     call("arrival", "POST", f"/journeys/{shipment_id}/arrival")
-
-
-def accept_whole(name):
-    """Posts a plan straight back, and asks again."""
-    plan = call(f"{name}'s plan", "GET", "/plan")
-    ids = call(f"{name}'s acceptance", "POST", "/plan/acceptance", plan)["shipment_ids"]
-    assert len(ids) == len(plan["shipments"])
-
-    again = call(f"{name}'s plan", "GET", "/plan")
-    assert not set(ids) & {blocked["shipment_id"] for blocked in again["blocked_shipments"]}
-    to_pay = sum(purchase["cents"] for purchase in plan["purchases"])
-    assert (len(again["unserved"]), again["total_cents"]) >= (len(plan["unserved"]), to_pay)
-    return plan
 
 
 def correct(crate_id, size):
@@ -278,9 +223,7 @@ def cancel_for_a_hub():
     assert len(set(latest) & set(plan["cancellations"])) == 30
 
 
-server = subprocess.Popen([os.environ["PROGRAM"]], env={**os.environ, "ADMIN_TOKEN": TOKEN})
-try:
-    wait_until_up()
+with running():
     accept_plans()
     run_sql(FLEET + ANALYZE)
     follow_the_plan()
@@ -289,8 +232,4 @@ try:
     cancel_a_long_relay()
     plan_for_a_hub()
     cancel_for_a_hub()
-    for name, seconds in slowest.items():
-        print(f"{name}: {seconds:.2f} s at most")
-finally:
-    server.terminate()
-    server.wait()
+print_times()
