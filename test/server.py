@@ -34,8 +34,9 @@ def get(path):
 
 
 def run_sql(statements):
-    psql = ["psql", "-q", "-v", "ON_ERROR_STOP=1", os.environ["DATABASE_URL"]]
-    subprocess.run(psql, input=statements.encode(), stdout=subprocess.DEVNULL, check=True)
+    """Returns what they select, as text."""
+    psql = ["psql", "-qAt", "-v", "ON_ERROR_STOP=1", os.environ["DATABASE_URL"]]
+    return subprocess.check_output(psql, input=statements, text=True).strip()
 
 
 def wait_until_up():
