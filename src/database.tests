@@ -1,5 +1,6 @@
 // The database's own rules, tried with statements that no route should ever send.
 import keys
+import random
 import sql
 import server/scenarios
 import server/test_db
@@ -136,6 +137,76 @@ test "a crate's promises leave time for cleaning, at the pace of the city where 
       .contains(rule)
     expect outcome("update journey set departs_at = {march(4) + 1us} where id = {back}") == "saved"
   })
+}
+
+// The legs that start in the wrong city, or too soon after any earlier one. This compares every
+// pair, as plainly as it can.
+const badly_joined_legs: Sql = """
+  with trip as (
+    select leg.id, crate_id, status, origin, destination, departs_at,
+      arrives_at + cleaning_hours * interval '1 hour' as clean_at
+    from leg join journey on journey.id = journey_id join city on code = destination
+    where status in ('planned', 'underway'))
+  select id from trip
+  where (departs_at < any (select clean_at from trip t where t.crate_id = trip.crate_id and t.id < trip.id)
+    or status = 'planned' and origin is distinct from coalesce(
+      (select destination from trip t where t.crate_id = trip.crate_id and t.id < trip.id
+        order by t.id desc limit 1),
+      (select city from crate where crate.id = crate_id)))
+  """
+
+// Changes some of eight journeys or their legs, or a city or a crate. Journey 1 is underway.
+fn any_write(edit rng: random.Rng) -> sql.Statement {
+  (id, city, shift) = (1 + rng.below(8), ["LON", "SYD"][rng.below(2)], 24h * (rng.below(7) - 3))
+  status = ["planned", "arrived", "canceled"][rng.below(3)]
+  match rng.below(8) {
+    0 => "update journey set departs_at = departs_at + {shift}, arrives_at = arrives_at + {shift} where id = {id}"
+    1 => "update journey set origin = destination, destination = origin where id = {id}"
+    2 => "update journey set status = {status} where status <> 'underway' and id - {id} in (0, 1)"
+    3 => "update leg set id = nextval('leg_id_seq') where journey_id = {id}"
+    4 => "update leg set id = -id where journey_id = {id}"
+    5 =>
+      "update leg set crate_id = 3 - crate_id where journey_id > 1 and journey_id - {id} in (0, 1)"
+    6 => "update city set cleaning_hours = {47 + rng.below(3)} where code = {city}"
+    else => "update crate set city = {city} where id = 2"
+  }
+}
+
+test "any write is refused just when it leaves a crate's journeys badly joined" {
+  set_time_limit(120s)
+  var rng = random.new(each(1, 2, 3))
+  with_server(() => {
+    open_lane()
+    for crate_id in [add_crate(3, "SYD"), add_crate(3, "SYD")] {
+      for day in [2, 8] {
+        _ = assign(book(3, "SYD", "LON", 12 * crate_id + day), crate_id)
+        _ = assign(book(3, "LON", "SYD", 12 * crate_id + day + 3), crate_id)
+      }
+    }
+
+    expect record_departure(admin(), 1, [1]).status() == 200
+    rules = ["journey_starts_where_its_crate_is", "cleaning_fits_between_journeys"]
+    var outcomes = List<Text>()
+    for _ in 0..60 {
+      write = any_write(edit rng)
+      (is_bad, got) = (would_join_badly(write), outcome(write))
+      expect if is_bad { got != "saved" } else { not rules.any(rule => got.contains(rule)) }
+      outcomes.push(got)
+    }
+
+    expect outcomes.has("saved") and rules.all(rule => outcomes.any(it => it.contains(rule)))
+  })
+}
+
+fn would_join_badly(write: sql.Statement) -> Bool {
+  with db.Pool = db.new_pool(), db.Db = test_db.of_scene() {
+    db.transaction(tx => {
+      tx.execute(write)
+      found = tx.all<Int>("{badly_joined_legs}")
+      tx.rollback()
+      not found.is_empty()
+    })
+  }
 }
 
 test "a promised crate is usable, and ready in time" {

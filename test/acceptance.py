@@ -53,20 +53,75 @@ FLEETS = {
 
 NEW_DATABASE = "set client_min_messages = warning; drop schema public cascade; create schema public"
 
+# Postgres counts the tables while nothing is planned, and doesn't get round to it again.
+OLD_STATISTICS = (
+    cities(["AAA", "BBB"], 1)
+    + bookings(3000, "3", "AAA", "'BBB'", "i", 1)
+    + "update journey set status = 'canceled'; analyze crate, journey, leg;"
+    + "".join(f"alter table {it} set (autovacuum_enabled = off);" for it in ["crate", "journey", "leg"])
+)
+
 WAITING = """
 select count(*) from journey
 where status = 'planned' and not exists (select 1 from leg where journey_id = journey.id)
 """
 
+# Unlike a time, this doesn't depend on how fast or busy the machine is.
+ROWS_READ_PER_PROMISE = """
+select ((select sum(seq_tup_read) from pg_stat_user_tables)
+    + (select sum(idx_tup_read) from pg_stat_user_indexes))
+  / ((select count(*) from crate_event) + (select count(*) from journey))
+"""
 
-def accept_on_a_new_database(name, fleet):
+
+def accept_in_turn(name, *changes):
+    """On a new database, accepts the plan after each change. Returns the plans."""
     run_sql(NEW_DATABASE)
+    plans = []
     with running():
-        run_sql(fleet)
-        accept_whole(name)
-    assert run_sql(WAITING) == "0"
+        for change in changes:
+            run_sql(change)
+            plans.append(accept_whole(name))
+
+    # A connection reports what it has read as it closes.
+    rows = float(run_sql(f"select pg_sleep(0.2); {ROWS_READ_PER_PROMISE}"))
+    assert rows < 200, f"{name}: {rows:.0f} rows were read for each promise and journey"
+    return plans
+
+
+def accept_a_shuttle(crate_count, rounds, past):
+    """Books the crates' rounds, then as many again, and then has the far city take the crates."""
+    def season(first):
+        hour = f"48 + 8 * ({first} + i / {crate_count})"
+        return bookings(crate_count * rounds, size, "LON", "'DUB'", hour, 1)
+
+    size = f"1 + i % {crate_count} % 6"
+    fleet = cities(["LON", "DUB"], 1) + lanes(["DUB"], ["LON"], 1, SHORT_HAUL)
+    shortage = "update city set crate_cents = array_fill(null::bigint, array[6]) where code = 'DUB';"
+    first, second, third = accept_in_turn(
+        f"{crate_count}-crate shuttle",
+        past + fleet + crates(crate_count, size, "LON") + season(0),
+        season(rounds),
+        shortage + bookings(crate_count, size, "DUB", "'LON'", "50", 1),
+    )
+    assert len(first["assignments"]) == len(second["assignments"]) == crate_count * rounds
+    assert third["cancellations"] and run_sql(WAITING) == "0"
 
 
 for name, fleet in FLEETS.items():
-    accept_on_a_new_database(name, fleet)
+    accept_in_turn(name, fleet)
+    assert run_sql(WAITING) == "0"
+
+# The work has to go by the number of promises, however they're shared among the crates.
+for crate_count, past in [(1, ""), (3, OLD_STATISTICS), (30, ""), (300, OLD_STATISTICS)]:
+    accept_a_shuttle(crate_count, 900 // crate_count, past)
+
+# This plan makes few promises, among many bookings.
+accept_in_turn(
+    "short fleet",
+    OLD_STATISTICS
+    + cities(["LON", "DUB"], 24)
+    + crates(900, "3", "LON")
+    + bookings(10000, "3", "LON", "'DUB'", "48 + i", 24),
+)
 print_times()
