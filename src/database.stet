@@ -265,6 +265,38 @@ pub Migrations is db.Schema {
             else num_nonnulls(old_size, new_size) = 0 end)
         """,
     ),
+    // These two say what their first versions did, in one pass through a crate's legs.
+    db_rules.always(
+      "journey_starts_where_its_crate_is_v2",
+      "crate",
+      """
+        not exists (
+          select 1 from (
+            select journey.status, journey.origin,
+              lag(journey.destination) over (order by leg.id) as brought_to
+            from leg join journey on journey.id = leg.journey_id
+            where leg.crate_id = crate.id and journey.status in ('planned', 'underway')) trip
+          where trip.status = 'planned'
+            and trip.origin is distinct from coalesce(trip.brought_to, crate.city))
+        """,
+    ),
+    db_rules.drop("journey_starts_where_its_crate_is"),
+    db_rules.always(
+      "cleaning_fits_between_journeys_v2",
+      "crate",
+      """
+        not exists (
+          select 1 from (
+            select journey.departs_at,
+              max(journey.arrives_at + city.cleaning_hours * interval '1 hour')
+                over (order by leg.id rows between unbounded preceding and 1 preceding) as clean_at
+            from leg join journey on journey.id = leg.journey_id
+              join city on city.code = journey.destination
+            where leg.crate_id = crate.id and journey.status in ('planned', 'underway')) trip
+          where trip.departs_at < trip.clean_at)
+        """,
+    ),
+    db_rules.drop("cleaning_fits_between_journeys"),
   ]
 
   plain = access.plain_tables

@@ -66,11 +66,12 @@ select count(*) from journey
 where status = 'planned' and not exists (select 1 from leg where journey_id = journey.id)
 """
 
-# Unlike a time, this doesn't depend on how fast or busy the machine is.
-ROWS_READ_PER_PROMISE = """
-select ((select sum(seq_tup_read) from pg_stat_user_tables)
-    + (select sum(idx_tup_read) from pg_stat_user_indexes))
-  / ((select count(*) from crate_event) + (select count(*) from journey))
+# Unlike a time, this doesn't depend on how fast or busy the machine is. A connection reports what
+# it has read as it closes, which takes a moment.
+ROWS_READ = """
+select pg_sleep(0.2);
+select (select sum(seq_tup_read) from pg_stat_user_tables)
+  + (select sum(idx_tup_read) from pg_stat_user_indexes)
 """
 
 
@@ -78,14 +79,15 @@ def accept_in_turn(name, *changes):
     """On a new database, accepts the plan after each change. Returns the plans."""
     run_sql(NEW_DATABASE)
     plans = []
-    with running():
-        for change in changes:
+    for change in changes:
+        with running():
             run_sql(change)
+            before = int(run_sql(ROWS_READ))
             plans.append(accept_whole(name))
 
-    # A connection reports what it has read as it closes.
-    rows = float(run_sql(f"select pg_sleep(0.2); {ROWS_READ_PER_PROMISE}"))
-    assert rows < 200, f"{name}: {rows:.0f} rows were read for each promise and journey"
+        size = int(run_sql("select (select count(*) from journey) + (select count(*) from leg)"))
+        rows = (int(run_sql(ROWS_READ)) - before) // size
+        assert rows < 200, f"{name}: {rows} rows were read for each promise and journey"
     return plans
 
 

@@ -11,6 +11,7 @@ import ../core/journey { Journey }
 import ../core/steps { Assignment, NewShipment, Step }
 import ../core/timetable { Forecast }
 import ../core/tracked { Tracked }
+import ../store/checks
 import ../store/fleets
 import ../store/journeys
 import ../store/promises { Act, Promise, Release }
@@ -104,6 +105,7 @@ fn accept_plan(coordinator: Coordinator, edit tx: Tx, plan: PostedPlan) -> Accep
     work.check_not_blocked(shipment) catch e { fail entry.blamed_for(e) }
   }
 
+  if released.size + work.made.size >= checks.many { checks.run_early(edit tx) }
   promises.save(edit tx, work.made, act)
   Accepted { shipment_ids: planned.map(it => it.1.id), released }
 }

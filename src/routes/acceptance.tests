@@ -7,6 +7,7 @@ import ../scenes {
   accept, add_city, add_crate, admin, assign, book, care, get_plan, has_crate, march,
   record_departure, set_freight, ship, skip_to, stored, with_cities, with_server, with_token,
 }
+import ../store/checks
 
 with scenarios, Keys, keys.KeyChecks = scenes.fake_keys()
 
@@ -294,6 +295,21 @@ test "a plan is accepted whole or not at all, while a colleague gives its crate 
     expect statuses.sorted() == [200, 409]
     expect ids.all(id => has_crate(id) == (statuses[0] == 200))
     expect admin().get("/shipments").int_at("items.size") == if statuses[0] == 200 { 2 } else { 0 }
+  })
+}
+
+test "a plan of many steps is accepted once, while others post it too or register a crate" {
+  with_cities(() => {
+    _ = one_crate_for(List.filled_by(checks.many, i => 2 + 10 * i))
+    plan = get_plan()
+    statuses = tasks.map_index(3, i => if i < 2 {
+      accept(plan).status()
+    } else {
+      admin().post("/crates", `{"size":3,"city":"NYC","is_clean":true}`).status()
+    })
+
+    expect statuses.sorted() == [200, 201, 409] and get_plan() == Plan {}
+    expect test_db.rows("select id from journey").size == 2 * checks.many - 1
   })
 }
 

@@ -5,6 +5,7 @@ import sql { Row }
 import server/db { Tx }
 import ../core/journey { Journey }
 import ../core/tracked { Tracked, track }
+import ./checks
 import ./crates { CrateRow, Event }
 import ./journeys
 
@@ -144,8 +145,5 @@ pub fn save(edit tx: Tx, made: [Promise], act: Act) {
     order by turn
     """)
   crates.record_assignments(edit tx, crate_ids, journey_ids, act.account_id)
-
-  // The commit checks the rules for each crate. If Postgres hasn't yet counted a season that was
-  // just entered, it goes through all the planned journeys each time, and runs out of time.
-  if made.size >= 1_000 { tx.execute("analyze crate, journey, leg") }
+  if made.size >= checks.many { checks.count_rows(edit tx) }
 }

@@ -1,0 +1,26 @@
+// Keeps the database's own rules quick to check, in a change that has many promises. A rule about a
+// crate goes through all of its journeys, so it mustn't be checked again for each of them.
+import server/db { Tx }
+
+// With fewer promises than this, the checks are quick however Postgres goes about them.
+pub const many = 100
+
+// If Postgres hasn't yet counted a season that was just entered, it goes through all the planned
+// journeys for each crate.
+pub fn count_rows(edit tx: Tx) { tx.execute("analyze crate, journey, leg") }
+
+// Checks what has been written so far, which then has to keep every rule. Each journey that's
+// written has its crates checked, so this is for when the new ones have none yet. The commit then
+// checks a crate just once, however many legs it has been given.
+pub fn run_early(edit tx: Tx) {
+  count_rows(edit tx)
+
+  // In a fleet of a few crates, Postgres would check them all before it looked for a journey's.
+  // This leaves it only lookups by key.
+  tx.execute("set local enable_indexscan = off")
+  tx.execute("set local enable_indexonlyscan = off")
+  tx.execute("set constraints all immediate")
+  tx.execute("set constraints all deferred")
+  tx.execute("set local enable_indexscan = default")
+  tx.execute("set local enable_indexonlyscan = default")
+}
