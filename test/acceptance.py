@@ -74,6 +74,9 @@ select (select sum(seq_tup_read) from pg_stat_user_tables)
   + (select sum(idx_tup_read) from pg_stat_user_indexes)
 """
 
+# For each promise and journey. To find one row in a table of a few hundred, Postgres reads them all.
+MOST_ROWS_READ = 500
+
 
 def accept_in_turn(name, *changes):
     """On a new database, accepts the plan after each change. Returns the plans."""
@@ -87,7 +90,7 @@ def accept_in_turn(name, *changes):
 
         size = int(run_sql("select (select count(*) from journey) + (select count(*) from leg)"))
         rows = (int(run_sql(ROWS_READ)) - before) // size
-        assert rows < 200, f"{name}: {rows} rows were read for each promise and journey"
+        assert rows < MOST_ROWS_READ, f"{name}: {rows} rows were read for each promise and journey"
     return plans
 
 

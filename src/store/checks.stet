@@ -13,7 +13,8 @@ pub fn count_rows(edit tx: Tx) { tx.execute("analyze crate, journey, leg") }
 // written has its crates checked, so this is for when the new ones have none yet. The commit then
 // checks a crate just once, however many legs it has been given.
 pub fn run_early(edit tx: Tx) {
-  count_rows(edit tx)
+  // Legs aren't counted again, since Postgres has yet to step over those that were just released.
+  tx.execute("analyze crate, journey")
 
   // In a fleet of a few crates, Postgres would check them all before it looked for a journey's.
   // This leaves it only lookups by key.

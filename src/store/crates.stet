@@ -81,11 +81,20 @@ pub fn record(edit tx: Tx, crate_id: Int, event: Event) {
     """)
 }
 
-// Records, in order, that each crate was promised to the journey in the same position.
-pub fn record_assignments(edit tx: Tx, crate_ids: [Int], journey_ids: [Int], account_id: Int?) {
+// Records, in order, that each crate was promised to the journey in the same position, or was
+// released from it.
+pub fn record_promises(
+  edit tx: Tx,
+  kind: EventKind,
+  crate_ids: [Int],
+  journey_ids: [Int],
+  account_id: Int?,
+) {
+  proved require kind is :assignment | :release  // Any other needs `record`, and its claims.
+
   tx.execute("""
     insert into crate_event (crate_id, kind, account_id, journey_id, at)
-    select crate_id, 'assignment', {account_id}::bigint, journey_id, {Clock.now()}::timestamptz
+    select crate_id, {kind}::text, {account_id}::bigint, journey_id, {Clock.now()}::timestamptz
     from unnest({crate_ids}::bigint[], {journey_ids}::bigint[])
       with ordinality made (crate_id, journey_id, turn)
     order by turn

@@ -32,10 +32,9 @@ fn load(edit tx: Tx, crate_ids: [Int], now: Moment) -> (List<Tracked>, List<Rele
   for row in tx.all<CrateRow>("select * from crate where id = any({crate_ids}) order by id") {
     unfinished = promised.get_or_insert(row.id, [])
     tracked = track(row.crate(), unfinished, now)
-    for journey in unfinished {
-      if journey.status is :planned and not tracked.is_promised_to(journey.id) {
-        broken.push(Release { crate_id: row.id, journey_id: journey.id })
-      }
+    planned = unfinished.filter(journey => journey.status is :planned)
+    for journey in planned[tracked.itinerary.journeys.size..] {
+      broken.push(Release { crate_id: row.id, journey_id: journey.id })
     }
 
     found.push(tracked)
@@ -51,14 +50,14 @@ pub fn standing(edit tx: Tx, crate_ids: [Int], now: Moment) -> List<Tracked> {
 
 pub fn settle(edit tx: Tx, crate_ids: [Int], act: Act) -> List<Release> {
   (_, broken) = load(edit tx, crate_ids, act.now)
-  for release in broken { remove(edit tx, release, act) }
+  remove(edit tx, broken, act)
   broken
 }
 
 // Returns the crates that exist, in order of id, once their stored promises have been settled.
 pub fn settled(edit tx: Tx, crate_ids: [Int], act: Act) -> List<Tracked> {
   (found, broken) = load(edit tx, crate_ids, act.now)
-  for release in broken { remove(edit tx, release, act) }
+  remove(edit tx, broken, act)
   found
 }
 
@@ -70,7 +69,7 @@ pub fn settle_resized(edit tx: Tx, crate_id: Int, act: Act) -> List<Release> {
     // The other crate isn't in the way if the clock has broken its promise.
     if settled(edit tx, [misfit.other_id], act).any(it => it.is_promised_to(misfit.journey_id)) {
       release = Release { crate_id, journey_id: misfit.journey_id }
-      remove(edit tx, release, act)
+      remove(edit tx, [release], act)
       return [release] + settle(edit tx, [crate_id], act) + later
     }
   }
@@ -100,18 +99,23 @@ fn misfits(edit tx: Tx, crate_id: Int) -> List<Misfit> {
 pub fn release_all(edit tx: Tx, journey_id: Int, act: Act) -> List<Release> {
   crate_ids = journeys.crate_ids(edit tx, journey_id)
   releases = crate_ids.map(crate_id => Release { crate_id, journey_id })
-  for release in releases { remove(edit tx, release, act) }
+  remove(edit tx, releases, act)
   releases + settle(edit tx, crate_ids, act)
 }
 
-fn remove(edit tx: Tx, release: Release, act: Act) {
-  Release { crate_id, journey_id } = release
-  tx.must_change("delete from leg where crate_id = {crate_id} and journey_id = {journey_id}")
-  crates.record(edit tx, crate_id, Event { kind: :release, account_id: act.account_id, journey_id })
+fn remove(edit tx: Tx, releases: [Release], act: Act) {
+  if releases.is_empty() { return }
+  (crate_ids, journey_ids) = (releases.map(it => it.crate_id), releases.map(it => it.journey_id))
+  count = tx.execute_and_count("""
+    delete from leg where (crate_id, journey_id) in (
+      select * from unnest({crate_ids}::bigint[], {journey_ids}::bigint[]))
+    """)
+  if count != releases.size { panic("only a stored promise is released, and only once") }
+  crates.record_promises(edit tx, :release, crate_ids, journey_ids, act.account_id)
   tx.execute("""
     update journey set status = 'canceled'
-    where id = {journey_id} and kind = 'shipment'
-      and not exists (select 1 from leg where journey_id = {journey_id})
+    where id = any({journey_ids}) and kind = 'shipment'
+      and not exists (select 1 from leg where leg.journey_id = journey.id)
     """)
 }
 
@@ -144,6 +148,6 @@ pub fn save(edit tx: Tx, made: [Promise], act: Act) {
       with ordinality made (crate_id, journey_id, nest, freight_cents, turn)
     order by turn
     """)
-  crates.record_assignments(edit tx, crate_ids, journey_ids, act.account_id)
+  crates.record_promises(edit tx, :assignment, crate_ids, journey_ids, act.account_id)
   if made.size >= checks.many { checks.count_rows(edit tx) }
 }
