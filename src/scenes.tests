@@ -55,19 +55,27 @@ pub fn lane_terms(transit_hours: Int = 48) -> Text {
 pub fn march(day: Int) -> Moment { Moment.from_seconds(1_803_816_000) + 24h * day }
 
 // A move that takes a day.
-pub fn booking_terms(size: Int, origin: Str, destination: Str, departs_on: Int) -> Text {
+fn terms_at(size: Int, origin: Str, destination: Str, departs_at: Moment) -> Text {
   json.object()
     .put("animal", "Rex")
     .put("size", size)
     .put("origin", origin)
     .put("destination", destination)
-    .put("departs_at", march(departs_on))
-    .put("arrives_at", march(departs_on + 1))
+    .put("departs_at", departs_at)
+    .put("arrives_at", departs_at + 24h)
     .finish()
 }
 
+pub fn booking_terms(size: Int, origin: Str, destination: Str, departs_on: Int) -> Text {
+  terms_at(size, origin, destination, march(departs_on))
+}
+
+pub fn book_at(size: Int, origin: Str, destination: Str, departs_at: Moment) -> Int {
+  admin().post("/bookings", terms_at(size, origin, destination, departs_at)).int_at("id")
+}
+
 pub fn book(size: Int, origin: Str, destination: Str, departs_on: Int) -> Int {
-  admin().post("/bookings", booking_terms(size, origin, destination, departs_on)).int_at("id")
+  book_at(size, origin, destination, march(departs_on))
 }
 
 // Adds a clean crate.
@@ -128,18 +136,19 @@ pub fn ship(
   admin().post("/shipments", body.finish())
 }
 
+pub fn put_city(code: Str, sells: Bool) {
+  prices: List<Int?> = [6_000, 9_000, 14_000, 20_000, 32_000, 50_000]
+  terms = json.object()
+    .put("name", code)
+    .put("cleaning_hours", 24)
+    .put("crate_cents", prices.map(cents => if sells { cents } else { none }))
+  expect admin().put("/cities/{code}", terms.finish()).status() == 200
+}
+
 // Only London sells crates, and the only lane is from Sydney to London.
 pub fn with_cities(scene: fn()) {
   with_server(() => {
-    prices: List<Int?> = [6_000, 9_000, 14_000, 20_000, 32_000, 50_000]
-    for code in ["LON", "SYD", "NYC"] {
-      terms = json.object()
-        .put("name", code)
-        .put("cleaning_hours", 24)
-        .put("crate_cents", prices.map(cents => if code == "LON" { cents } else { none }))
-      expect admin().put("/cities/{code}", terms.finish()).status() == 200
-    }
-
+    for code in ["LON", "SYD", "NYC"] { put_city(code, sells: code == "LON") }
     set_freight(5_000)
     scene()
   })
@@ -149,6 +158,30 @@ pub fn set_freight(for_size_3: Int) {
   freight: List<Int> = [3_000, 4_000, for_size_3, 6_000, 8_000, 10_000]
   terms = json.object().put("transit_hours", 96).put("freight_cents", freight)
   expect admin().put("/lanes/SYD/LON", terms.finish()).status() == 204
+}
+
+// Hours from 09:00 on the day that a scene begins.
+pub fn hour(number: Int) -> Moment { march(1) + 1h * (number - 3) }
+
+// Moves the clock to a second after `at`. Broken promises are looked for each minute, so any that
+// this second has broken are still stored.
+pub fn just_miss(at: Moment) {
+  move_clock(at - 10s - Moment.from_ms(checkpoint().at))
+  scenarios.wait(11s)
+}
+
+// London and Dublin are 12 hours apart, and only London sells crates.
+pub fn with_dublin(scene: fn()) {
+  with_server(() => {
+    put_city("LON", sells: true)
+    put_city("DUB", sells: false)
+    terms = `{"transit_hours":12,"freight_cents":[500,600,700,800,900,1000]}`
+    for lane in ["LON/DUB", "DUB/LON"] {
+      expect admin().put("/lanes/{lane}", terms).status() == 204
+    }
+
+    scene()
+  })
 }
 
 pub fn get_plan() -> Plan { json.decode<Plan>(admin().get("/plan").body) }

@@ -4,7 +4,7 @@ import server/scenarios { Reply, becomes_true, checkpoint, move_clock }
 import server/test_db
 import ../core/plan { Plan }
 import ../scenes {
-  accept, add_city, add_crate, admin, assign, book, care, get_plan, has_crate, march,
+  accept, add_city, add_crate, admin, assign, book, care, get_plan, has_crate, just_miss, march,
   record_departure, set_freight, ship, skip_to, stored, with_cities, with_server, with_token,
 }
 import ../store/checks
@@ -272,10 +272,7 @@ test "a booking isn't already assigned if the clock has just broken its promise"
   with_cities(() => {
     (out, back) = (one_crate_for([2])[0], book(3, "SYD", "LON", 4))
     _ = (assign(out, 1), assign(back, 1), record_departure(admin(), out, [1]), add_crate(3, "SYD"))
-
-    // Broken promises are looked for each minute, so this one is still stored.
-    move_clock(march(3) - 10s - Moment.from_ms(checkpoint().at))
-    scenarios.wait(11s)
+    just_miss(march(3))
     expect admin().get("/bookings/{back}").int_at("crate_id") == 1
     expect accept(get_plan()).body == `{"shipment_ids":[],"released":[]}`
     expect admin().get("/bookings/{back}").int_at("crate_id") == 2

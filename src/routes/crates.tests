@@ -4,7 +4,8 @@ import server/scenarios { checkpoint, move_clock }
 import ../core/plan { Plan }
 import ../scenes {
   accept, add_agent, add_city, add_crate, admin, assign, book, care, city_terms, correct, get_plan,
-  march, record_arrival, record_departure, refusal, ship, stored, with_cities, with_server,
+  just_miss, march, record_arrival, record_departure, refusal, ship, stored, with_cities,
+  with_server,
 }
 
 with scenarios, Keys, keys.KeyChecks = scenes.fake_keys()
@@ -226,10 +227,7 @@ test "a corrected crate isn't put out of a nest by one whose promise the clock h
     (late, inner, out) = (add_crate(3, "LON"), add_crate(2, "SYD"), book(3, "LON", "SYD", 2))
     _ = (assign(out, late), record_departure(admin(), out, [late]))
     id = ship([[late, inner]], departs_on: 4).int_at("id")
-
-    // Broken promises are looked for each minute, so this one is still stored.
-    move_clock(march(3) - 10s - Moment.from_ms(checkpoint().at))
-    scenarios.wait(11s)
+    just_miss(march(3))
     expect shown(late).promised_to == [id]
     expect released_by_correcting(inner, 4) == []
     left = admin().get("/shipments/{id}")
