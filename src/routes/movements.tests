@@ -2,8 +2,8 @@ import keys
 import tasks
 import server/scenarios
 import ../scenes {
-  add_city, add_crate, admin, assign, book, care, has_crate, march, record_arrival,
-  record_departure, refusal, skip_to, with_server,
+  add_city, add_crate, admin, assign, book, care, has_crate, just_miss, march, record_arrival,
+  record_departure, refusal, ship, skip_to, with_dublin, with_server,
 }
 
 with scenarios, Keys, keys.KeyChecks = scenes.fake_keys()
@@ -66,6 +66,24 @@ test "a late departure or a delay releases a booking that it leaves no time for"
     expect in_time.int_at("released.size") == 0
     too_late = sydney.post("/journeys/{out}/delay", "\{\"arrives_at\":\"{march(8) + 1s}\"\}")
     expect too_late.int_at("released.0.journey_id") == later and not has_crate(later)
+  })
+}
+
+test "a departure that's a second late lists what it releases, unless the minute's check already has" {
+  (is_shipment, is_checked) = (each(false, true), each(false, true))
+  with_dublin(() => {
+    (crate_id, out) = (add_crate(3, "LON"), book(3, "LON", "DUB", 2))
+    _ = assign(out, crate_id)
+    if is_shipment {
+      expect ship([[crate_id]], "DUB", "LON", 4).status() == 201
+    } else {
+      expect assign(book(3, "DUB", "LON", 4), crate_id).status() == 200
+    }
+
+    just_miss(march(2))
+    if is_checked { scenarios.wait(1m) }
+    expect record_departure(admin(), out, [crate_id]).json_at("released")
+      == if is_checked { "[]" } else { `[{"crate_id":1,"journey_id":2}]` }
   })
 }
 
