@@ -69,7 +69,7 @@ Long lists come in pages, so pass a reply's `next` as `?after=`. A write with an
 
 A journey is *stalled* if it's underway and more than 24 hours past its expected arrival, or if it's a booking that hasn't left more than 24 hours after its departure time. The shortage check doesn't count on a crate that has a stalled journey to finish first, even one that's assigned to the booking, until that journey leaves, arrives or gets a new time. Stalling itself releases no promise, and such a crate can still be assigned.
 
-When damage, a delay or a change means that a crate can't make a journey, it's taken off that one and all later ones. The reply lists them under `released`, and the next plan covers those bookings again.
+When damage, a delay or a change means that a crate can't make a journey, it's taken off that one and all later ones. The reply lists them under `released`, and the next plan covers those bookings again. That list has each promise that the call released, including any that the clock had already broken, and none that the minute's check released first.
 
 **A correction** changes a crate's size, and adds a `correction` to its history, with `old_size` and `new_size`. Giving the size that it has records nothing. A dirty or damaged crate can be corrected, but a `traveling` or `retired` one is refused. It keeps its promises up to the first booking that it's now too small for, or planned nest that it no longer fits, and is `released` from there on. Once one has been recorded, a build from before corrections can't list that crate's history.
 
@@ -77,7 +77,7 @@ When damage, a delay or a change means that a crate can't make a journey, it's t
 
 It plans in rounds, so that asking again straight after accepting it finds no way to serve more bookings, or as many for less. The rounds are limited to 5,000,000 divided by the fleet's size, which is its crates, their promises and its waiting bookings. That never cuts short a fleet of size 2,200 or less. One of 20,000 crates and 10,000 bookings gets 167 rounds, and the one in test/large.py needs under 10.
 
-**An acceptance** makes a plan's cancellations and steps, under the rules of the single calls, and answers with `shipment_ids` in step order and what the cancellations `released`. It buys nothing. A shipment needs its `step`, `shipment` and `freight_cents`, and an assignment its `step`, `booking_id` and `crate_id`. The plan's other fields are ignored, and a list that's left out is empty. Steps may have gaps, but a missing or repeated one gets 400. The body may have up to 16 MiB.
+**An acceptance** makes a plan's cancellations and steps, under the rules of the single calls, and answers with `shipment_ids` in step order and the promises that it `released`. It buys nothing. A shipment needs its `step`, `shipment` and `freight_cents`, and an assignment its `step`, `booking_id` and `crate_id`. The plan's other fields are ignored, and a list that's left out is empty. Steps may have gaps, but a missing or repeated one gets 400. The body may have up to 16 MiB.
 
 At the first entry that fails, nothing is saved. The reply is the single call's, with a `field` that begins with the entry, such as `assignments[2]`. It also refuses with 409 and:
 - `already_assigned`, if a booking has any crate when its step comes.

@@ -88,7 +88,7 @@ fn accept_plan(coordinator: Coordinator, edit tx: Tx, plan: PostedPlan) -> Accep
     }
   }
 
-  var work = Work(edit tx, plan, act), planned = List<(Entry, Journey)>()
+  var work = Work(edit tx, plan, act, edit released), planned = List<(Entry, Journey)>()
   for entry in entries {
     {
       match entry {
@@ -119,12 +119,13 @@ type Work {
   made: List<Promise> = [],
 }
 
-fn Work.new(edit tx: Tx, plan: PostedPlan, act: Act) -> Work {
+fn Work.new(edit tx: Tx, plan: PostedPlan, act: Act, edit released: List<Release>) -> Work {
   // A booking is waiting if the clock has broken its promise, though that may still be stored.
   crate_ids = journeys.crates_of_any(edit tx, plan.assignments.map(it => it.booking_id))
     + plan.assignments.map(it => it.crate_id)
     + plan.shipments.flat_map(it => it.shipment.crate_ids())
-  settled = promises.settled(edit tx, crate_ids, act)
+  (settled, broken) = promises.settled(edit tx, crate_ids, act)
+  released += broken
   fleet = fleets.whole(edit tx, act.now)
   Work {
     act,

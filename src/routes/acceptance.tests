@@ -274,7 +274,8 @@ test "a booking isn't already assigned if the clock has just broken its promise"
     _ = (assign(out, 1), assign(back, 1), record_departure(admin(), out, [1]), add_crate(3, "SYD"))
     just_miss(march(3))
     expect admin().get("/bookings/{back}").int_at("crate_id") == 1
-    expect accept(get_plan()).body == `{"shipment_ids":[],"released":[]}`
+    expect accept(get_plan()).body
+      == `{"shipment_ids":[],"released":[{"crate_id":1,"journey_id":2}]}`
     expect admin().get("/bookings/{back}").int_at("crate_id") == 2
   })
 }

@@ -119,11 +119,11 @@ data Assignment is Json { crate_id: Int }
 fn assign_crate(coordinator: Coordinator, edit tx: Tx, id: Int, wanted: Assignment) -> Released {
   act = common.act_of_coordinator(coordinator)
   booking = planned_booking(edit tx, id)
-  found = promises.settled(edit tx, [wanted.crate_id], act)
+  (found, broken) = promises.settled(edit tx, [wanted.crate_id], act)
   var tracked = error.check_field("crate_id", found.first(), "isn't a crate")
-  if tracked.is_promised_to(id) { return Released { released: [] } }
+  if tracked.is_promised_to(id) { return Released { released: broken } }
 
-  released = promises.release_all(edit tx, id, act)
+  released = broken + promises.release_all(edit tx, id, act)
   promises.save(edit tx, [promises.make(edit tracked, booking, act)], act)
   Released { released }
 }

@@ -229,7 +229,7 @@ test "a corrected crate isn't put out of a nest by one whose promise the clock h
     id = ship([[late, inner]], departs_on: 4).int_at("id")
     just_miss(march(3))
     expect shown(late).promised_to == [id]
-    expect released_by_correcting(inner, 4) == []
+    expect correct(admin(), inner, 4).json_at("released") == `[{"crate_id":1,"journey_id":2}]`
     left = admin().get("/shipments/{id}")
     expect left.json_at("nests") == "[[{inner}]]" and left.int_at("freight_cents") == 4_000
   })

@@ -28,8 +28,8 @@ fn depart(worker: Worker, edit tx: Tx, id: Int, counted: Departure) -> Released 
   worker.check_works_in(journey.origin)
   common.check_status(journey, :planned)
 
-  leaving = promises.settled(edit tx, journeys.crate_ids(edit tx, id), act)
-    .filter(tracked => tracked.is_promised_to(id))
+  (found, broken) = promises.settled(edit tx, journeys.crate_ids(edit tx, id), act)
+  leaving = found.filter(tracked => tracked.is_promised_to(id))
   crate_ids = leaving.map(tracked => tracked.crate.id)
   if crate_ids.is_empty() {
     fail error.conflict("no crate is assigned", code: "no_crate")
@@ -52,7 +52,7 @@ fn depart(worker: Worker, edit tx: Tx, id: Int, counted: Departure) -> Released 
       arrives_at = {journey.as_of(act.now).arrives_at}
     where id = {id}
     """)
-  Released { released: promises.settle(edit tx, crate_ids, act) }
+  Released { released: broken + promises.settle(edit tx, crate_ids, act) }
 }
 
 data Delay is Json { arrives_at: Moment }

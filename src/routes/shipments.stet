@@ -25,7 +25,7 @@ pub fn add_routes(edit router: http.Router<Login>) {
 
 fn add_shipment(coordinator: Coordinator, edit tx: Tx, new: NewShipment) -> Created<Added> {
   act = common.act_of_coordinator(coordinator)
-  found = promises.settled(edit tx, new.crate_ids(), act)
+  (found, _) = promises.settled(edit tx, new.crate_ids(), act)
   var crates = Map.of(found, tracked => (tracked.crate.id, tracked))
   Prepared { shipment, made, .. } = prepare(edit tx, new, edit crates, act)
   promises.save(edit tx, made, act)

@@ -48,33 +48,34 @@ pub fn standing(edit tx: Tx, crate_ids: [Int], now: Moment) -> List<Tracked> {
   load(edit tx, crate_ids, now).0
 }
 
-pub fn settle(edit tx: Tx, crate_ids: [Int], act: Act) -> List<Release> {
-  (_, broken) = load(edit tx, crate_ids, act.now)
-  remove(edit tx, broken, act)
-  broken
-}
-
-// Returns the crates that exist, in order of id, once their stored promises have been settled.
-pub fn settled(edit tx: Tx, crate_ids: [Int], act: Act) -> List<Tracked> {
+// Returns the crates that exist, in order of id, once their stored promises have been settled, and
+// the promises that this released.
+pub fn settled(edit tx: Tx, crate_ids: [Int], act: Act) -> (List<Tracked>, List<Release>) {
   (found, broken) = load(edit tx, crate_ids, act.now)
   remove(edit tx, broken, act)
-  found
+  (found, broken)
+}
+
+pub fn settle(edit tx: Tx, crate_ids: [Int], act: Act) -> List<Release> {
+  settled(edit tx, crate_ids, act).1
 }
 
 // Settles a crate whose size has changed. It's also taken off the first planned shipment whose nest
 // it no longer fits, and off whatever it was to do after that.
 pub fn settle_resized(edit tx: Tx, crate_id: Int, act: Act) -> List<Release> {
-  later = settle(edit tx, [crate_id], act)
+  var released = settle(edit tx, [crate_id], act)
   for misfit in misfits(edit tx, crate_id) {
     // The other crate isn't in the way if the clock has broken its promise.
-    if settled(edit tx, [misfit.other_id], act).any(it => it.is_promised_to(misfit.journey_id)) {
+    (other, broken) = settled(edit tx, [misfit.other_id], act)
+    released += broken
+    if other.any(it => it.is_promised_to(misfit.journey_id)) {
       release = Release { crate_id, journey_id: misfit.journey_id }
       remove(edit tx, [release], act)
-      return [release] + settle(edit tx, [crate_id], act) + later
+      return [release] + settle(edit tx, [crate_id], act) + released
     }
   }
 
-  later
+  released
 }
 
 data Misfit is Row { journey_id: Int, other_id: Int }
