@@ -1,9 +1,12 @@
 import keys
 import server/scenarios { Reply }
 import ../core/plan { Plan, Purchase }
+import ../core/projection { Day }
+import ../core/steps { Assignment }
 import ../scenes {
-  add_city, add_crate, admin, assign, book, care, follow_plan, lane_terms, march, record_arrival,
-  record_departure, ship, skip_to, with_server,
+  accept, add_city, add_crate, admin, assign, book, book_at, care, follow_plan, get_plan, just_miss,
+  lane_terms, march, put_city, record_arrival, record_departure, ship, skip_to, with_dublin,
+  with_server,
 }
 
 with scenarios, Keys, keys.KeyChecks = scenes.fake_keys()
@@ -120,6 +123,68 @@ test "the plan doesn't ship a crate back for the booking that keeps it from leav
     expect proposed.int_at("blocked_shipments.0.shipment_id") == id
     expect proposed.json_at("shipments") == "[]" and proposed.json_at("assignments") == "[]"
     expect proposed.json_at("purchases.0.booking_ids") == "[{booking_id}]"
+  })
+}
+
+// ## Stalled crates
+
+// Crate 1 has left London with an animal, and is overdue in Dublin. Booking 2 leaves from there 144
+// hours after the current whole hour, which this returns.
+fn lose_a_crate(overdue: Duration) -> Moment {
+  out = book(3, "LON", "DUB", 2)
+  _ = (assign(out, add_crate(3, "LON")), record_departure(admin(), out, [1]))
+  start = march(3) + overdue
+  just_miss(start)
+  expect book_at(3, "DUB", "LON", start + 144h) == 2
+  start
+}
+
+test "a crate that's long overdue gets no booking, and isn't projected" {
+  with_dublin(() => {
+    start = lose_a_crate(24h * 60)
+    expect get_plan() == Plan { unserved: [2] }
+    days = json.decode<List<Day>>(admin().get("/projection?city=DUB").json_at("items.0.days"))
+    expect days.all(day => day.crates.sum() == 0 and day.ready.sum() == 0)
+    expect days.flat_map(day => day.short) == [2]
+    expect admin().get("/dependencies").json_at("items") == "[]"
+    expect admin().get("/stock").int_at("total") == 1
+
+    put_city("DUB", sells: true)
+    expect get_plan().purchases.map(it => (Int(it.cents), it.booking_ids)) == [(14_000, [2])]
+    put_city("DUB", sells: false)
+
+    spare = add_crate(3, "LON")
+    plan = get_plan()
+    expect plan.shipments.map(it => it.shipment.departs_at) == [start + 84h]
+    expect plan.assignments.map(it => (it.booking_id, it.crate_id)) == [(2, spare)]
+    expect plan.total_cents == 700 and accept(plan).status() == 200
+  })
+}
+
+test "a crate that's only 23 hours overdue still gets a booking" {
+  with_dublin(() => {
+    _ = lose_a_crate(23h)
+    expect assigned(admin().get("/plan")) == [(2, 1)] and get_plan().total_cents == 0
+    expect admin().get("/dependencies").json_at("items.0.is_stalled") == "false"
+  })
+}
+
+test "a stalled crate can still be assigned, and its booking says so until it gets a new time" {
+  is_by_hand = each(true, false)
+  with_dublin(() => {
+    start = lose_a_crate(24h * 60)
+    posted = Plan { assignments: [Assignment { step: 1, booking_id: 2, crate_id: 1 }] }
+    _ = add_crate(3, "LON")
+    expect (if is_by_hand { assign(2, 1) } else { accept(posted) }).status() == 200
+    expect get_plan() == Plan {}
+    stalled = admin().get("/dependencies")
+    expect stalled.json_at("items.0.is_assigned") == "true"
+    expect stalled.json_at("items.0.is_stalled") == "true"
+
+    _ = admin().post("/journeys/1/delay", json.object().put("arrives_at", start + 24h).finish())
+    found = admin().get("/dependencies")
+    expect found.json_at("items.0.is_stalled") == "false"
+    expect found.int_at("items.0.spare_hours") == 96
   })
 }
 
