@@ -61,7 +61,7 @@ Bodies are JSON, and callers send a bearer token. `ADMIN_TOKEN` is the first coo
 | `GET /crates` | Those that match `?condition=` and `?city=`. Add `/:id` for one, or `/:id/events` for its history |
 | `GET /stock` | Today's count, by city or journey, size and condition |
 | `GET /projection?city=&days=30` | Each day's `crates` and `ready` crates, and the bookings that are `short`, if no more shipments are planned and shortages are bought for |
-| `GET /dependencies` | Bookings whose crate has a journey to finish first, with the `spare_hours` at the crate's tightest connection on the way |
+| `GET /dependencies` | Bookings whose crate has a journey to finish first, with the `spare_hours` at the crate's tightest connection on the way, and `is_stalled` if one of those journeys has stalled |
 
 Only a caller with `ADMIN_TOKEN` itself may add a coordinator, or issue or revoke a coordinator's token. Other coordinators get 403, even for their own account, and a token that's issued for the admin account is an ordinary coordinator's. Every coordinator lists accounts and manages agents. Agents' tokens outlast the coordinator who issued them, so when a coordinator leaves, replace any that they may have kept.
 

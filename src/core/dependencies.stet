@@ -10,6 +10,7 @@ pub data Dependency is Json {
   departs_at: Moment,
   crate_id: Int,
   is_assigned: Bool,   // Otherwise this is the crate that the booking is expected to get.
+  is_stalled: Bool,    // Whether the crate has a stalled journey to finish first.
   waits_for: Int,      // The journey that brings the crate.
   traveling_on: Int?,  // The journey that the crate is on now, if it has left.
   ready_at: Moment,
@@ -24,11 +25,12 @@ pub fn dependencies(outlook: Outlook) -> List<Dependency> {
     journeys = tour.itinerary.journeys
 
     // A missed connection also costs the crate every journey after it.
-    var spare_hours = Int.max_value()
+    var spare_hours = Int.max_value(), is_stalled = false
     for i, journey in journeys {
       inbound = if i == 0 { tour.underway else continue } else { journeys[i - 1] }
       ready_at = stop_after(inbound).ready_at
       spare_hours = min(spare_hours, (journey.departs_at - ready_at) / 1h)
+      is_stalled = is_stalled or inbound.is_stalled
       if journey.kind is not :booking { continue }
       found.push(Dependency {
         booking_id: journey.id,
@@ -36,6 +38,7 @@ pub fn dependencies(outlook: Outlook) -> List<Dependency> {
         departs_at: journey.departs_at,
         crate_id,
         is_assigned: i < tour.promised,
+        is_stalled,
         waits_for: inbound.id,
         traveling_on: tour.underway?.id,
         ready_at,

@@ -1,8 +1,10 @@
 import random
 import ./cover
 import ./crate { Crate }
+import ./dependencies { dependencies }
 import ./journey { Journey }
 import ./network { city_of }
+import ./projection { project }
 import ./steps { NewShipment }
 import ./tracked { Tracked, track }
 import ./samples { booking, cities, city, clean_crate, day, empties, fleet_of, lane }
@@ -400,7 +402,13 @@ fn any_worlds(seed: u64) -> List<World> {
 }
 
 // A plain model of a crate, which is written from the spec and shares no code with the planner.
-data Whereabouts { size: Int, city: Text, clean_at: Moment, brought_by: Int? = none }
+data Whereabouts {
+  size: Int,
+  city: Text,
+  clean_at: Moment,
+  brought_by: Int? = none,
+  is_stalled: Bool = false,
+}
 
 fn Whereabouts.travel(
   edit self,
@@ -411,6 +419,7 @@ fn Whereabouts.travel(
   lands: Moment,
 ) {
   expect @city == from and @clean_at <= leaves and day(0) <= leaves
+  expect not @is_stalled
   @city = to
   @brought_by = none
   @clean_at = lands + 1h * city_of(world.cities, to).cleaning_hours
@@ -421,6 +430,7 @@ fn Whereabouts.carry(edit self, world: World, booking_id: Int) {
   expect @size >= move.size
   @travel(world, move.origin, move.destination, move.departs_at, move.arrives_at)
   @brought_by = booking_id
+  @is_stalled = move.is_stalled
 }
 
 test "any plan can be carried out, accounts for every booking, and never wastes money" (seed: u64) {
@@ -437,6 +447,8 @@ test "any plan can be carried out, accounts for every booking, and never wastes 
       city: end.city,
       clean_at: end.ready_at,
       brought_by: if last?.kind == :booking { last?.id } else { none },
+      is_stalled: tracked.underway?.is_stalled == true
+        or tracked.itinerary.journeys.any(it => it.is_stalled),
     }
   }
 
@@ -486,6 +498,31 @@ test "any plan can be carried out, accounts for every booking, and never wastes 
   unserved_without = foresee(world.fleet, world.cities).unserved.size
   expect plan.unserved.size < unserved_without
     or (plan.unserved.size == unserved_without and cents <= plan.cents_without_shipping)
+}
+
+test "the projection and the dependencies count on no stalled crate, and flag its promises" (
+  seed: u64,
+) {
+  World { fleet, cities: places, .. } = any_worlds(seed)[each(1, 2)]
+  expected = foresee(fleet, places)
+  var doubtful = List<Int>(), sure_count = 0
+  for tour in expected.tours {
+    var is_stalled = tour.underway?.is_stalled == true
+    for at, journey in tour.itinerary.journeys {
+      expect at < tour.promised or not is_stalled
+      if is_stalled and journey.kind is :booking { doubtful.push(journey.id) }
+      is_stalled = is_stalled or journey.is_stalled
+    }
+
+    if not is_stalled { sure_count += 1 }
+  }
+
+  // Every journey is over by the last day.
+  last_days = project(expected, places.keys(), day(0), 100).map(it => it.days[99])
+  expect last_days.sum(it => it.crates.sum()) == sure_count
+  expect last_days.sum(it => it.ready.sum()) == sure_count
+  flagged = dependencies(expected).filter(it => it.is_stalled).map(it => it.booking_id)
+  expect flagged.sorted() == doubtful.sorted()
 }
 
 test "no plan ships crates that their own city could have used" (seed: u64) {
