@@ -39,6 +39,7 @@ None.
 - A shortage is an upcoming booking that the city's own crates, there or on their way, could have covered, and no longer can. It counts however far off the booking is, and even where crates are sold. It doesn't consider swapping crates that are assigned.
 - A shipment is checked for a shortage when it's planned, and again when it leaves. A crate that's promised to a journey into the city in time counts as the city's own, unless it's one of that shipment's.
 - A city may count on a crate that a planned booking will bring, unless it's stalled. If that booking is later canceled or changed, the change makes the shortage.
+- A booking that has been assigned a stalled crate isn't `short` or `unserved`, and the plan finds it no other until it's unassigned or released.
 - A stalled booking's own crate still serves it. A stalled crate that's promised to a shipment still counts as one that the shipment takes away, and doesn't put the shipment's other crates in doubt.
 - A shipment that's leaving doesn't count on a crate that another planned shipment has yet to take, even one that's assigned to the booking, so it has to wait until that one has left. One that's being planned counts on those that are due no later and aren't blocked.
 - A shipment that only waits for crates from a blocked one isn't itself blocked. The plan proposes no such shipment, but neither `POST /shipments` nor an acceptance refuses one.

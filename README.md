@@ -67,7 +67,7 @@ Only a caller with `ADMIN_TOKEN` itself may add a coordinator, or issue or revok
 
 Long lists come in pages, so pass a reply's `next` as `?after=`. A write with an `idempotency-key` header is safe to repeat, except for issuing a token. A broken rule gets 409 with a `code`, such as `too_small`, `not_ready`, `does_not_nest` or `shortage`.
 
-A journey is *stalled* if it's underway and more than 24 hours past its expected arrival, or if it's a booking that hasn't left more than 24 hours after its departure time. The shortage check doesn't count on a crate that has a stalled journey to finish first, even one that's assigned to the booking, until that journey leaves, arrives or gets a new time. Stalling itself releases no promise, and such a crate can still be assigned.
+A journey is *stalled* if it's underway and more than 24 hours past its expected arrival, or if it's a booking that hasn't left more than 24 hours after its departure time. The shortage check doesn't count on a crate that has a stalled journey to finish first, even one that's assigned to the booking, until that journey leaves, arrives or gets a new time. The plan, the projection and the dependencies give such a crate no further booking, even if it's the plan that gives it the stalled one, and the projection leaves it out of `crates` and `ready`. Stalling itself releases no promise, and the crate is still in the stock, and can still be assigned by hand or in an acceptance.
 
 When damage, a delay or a change means that a crate can't make a journey, it's taken off that one and all later ones. The reply lists them under `released`, and the next plan covers those bookings again. That list has each promise that the call released, including any that the clock had already broken, and none that the minute's check released first.
 

@@ -105,11 +105,11 @@ fn is_free_in(tracked: Tracked, city: Str) -> Bool {
   tracked.crate.unfitness() is none and tracked.itinerary.ends_in(city)
 }
 
-// The usable crates, by the city that they'll be free in.
+// The usable crates with no stalled journey to finish, by the city that they'll be free in.
 pub fn Fleet.free_by_city(self) -> Map<CityCode, List<Supply>> {
   var free = Map<CityCode, List<Supply>>()
   for tracked in @crates {
-    if tracked.crate.unfitness() is not none { continue }
+    if tracked.crate.unfitness() is not none or tracked.stalled() is not none { continue }
     end = tracked.itinerary.end()
     free.get_or_insert(end.city, []).push(supply_at(tracked, end))
   }

@@ -1,5 +1,6 @@
 // What would happen if no more empties were shipped. Each waiting booking gets a crate of its own
-// city's, or else one that an earlier move brings there, or else a new one.
+// city's, or else one that an earlier move brings there, or else a new one. None gets a crate
+// that has a stalled journey to finish.
 import ./cover { Supply }
 import ./crate { Refusal }
 import ./fleet { Fleet }
@@ -13,6 +14,10 @@ pub type Source = owned(Int) | bought(Cents)
 pub data Tour { source: Source, underway: Journey?, itinerary: Itinerary, promised: Size }
 
 pub fn Tour.proposed(self) -> [Journey] { @itinerary.journeys[@promised..] }
+
+pub fn Tour.is_stalled(self) -> Bool {
+  @underway?.is_stalled == true or @itinerary.journeys.any(journey => journey.is_stalled)
+}
 
 pub fn Tour.extend(edit self, journey: Journey) {
   @itinerary.add(journey) catch Refusal(_) { panic("only a crate that suits a journey is picked") }
@@ -104,10 +109,12 @@ fn dearest_coverable(city: City, supplies: [Supply], bookings: [Journey]) -> Lis
 
 // `bookings` are in order of departure. Those that get no crate become the unserved ones.
 fn Outlook.reuse_or_buy(edit self, bookings: [Journey], cities: Map<CityCode, City>) {
-  // The tours that end in each city because of a proposed journey.
+  // The tours that end in each city because of a proposed journey, unless that has stalled.
   var brought = Map<CityCode, List<Size>>()
   for at, tour in @tours {
-    if tour.proposed().last() is some(last) { brought.get_or_insert(last.destination, []).push(at) }
+    if tour.proposed().last() is some(last) and not last.is_stalled {
+      brought.get_or_insert(last.destination, []).push(at)
+    }
   }
 
   for booking in bookings {
@@ -115,7 +122,7 @@ fn Outlook.reuse_or_buy(edit self, bookings: [Journey], cities: Map<CityCode, Ci
       else @buy(network.city_of(cities, booking.origin), booking)
     if at is some(found) {
       @tours[found].extend(booking)
-      brought.get_or_insert(booking.destination, []).push(found)
+      if not booking.is_stalled { brought.get_or_insert(booking.destination, []).push(found) }
     } else {
       @unserved.push(booking)
     }

@@ -93,7 +93,12 @@ test "the plan ships neither a stalled crate nor the one that its city would fal
 
   lanes = [lane("SYD", "LON")]
   plan = propose(Fleet(day(0), crates, [at_home, abroad]), cities(), lanes)
-  expect plan.assignments.has(Assignment { step: 1, booking_id: 7, crate_id: 1 })
+  expect plan.assignments.has(Assignment {
+    step: 1,
+    booking_id: 7,
+    crate_id: if days_late == 2 { 2 } else { 1 },
+  })
+
   expect plan.shipments.is_empty() == (days_late == 2)
   alone = propose(Fleet(day(0), crates[..1], [abroad]), cities(), lanes)
   expect alone.shipments.is_empty() == (days_late == 2)

@@ -8,7 +8,8 @@ import ./outlook { Outlook, Tour }
 
 type BySize = [Int; size_count]
 
-// The counts are of usable crates at the end of the day, in UTC.
+// The counts are of usable crates at the end of the day, in UTC. They leave out any that has a
+// stalled journey to finish.
 pub data Day is Json {
   date: Date,
   crates: BySize = [0; size_count],
@@ -44,6 +45,7 @@ fn Calendar.add_tour(edit self, tour: Tour) {
     since = journeys[0].departs_at
   }
 
+  if tour.is_stalled() { return }
   var stop = tour.itinerary.start
   for journey in journeys {
     @add_stay(tour.itinerary.size, stop, since, journey.departs_at)
