@@ -4,9 +4,9 @@ import ../core/plan { Plan, Purchase }
 import ../core/projection { Day }
 import ../core/steps { Assignment }
 import ../scenes {
-  accept, add_city, add_crate, admin, assign, book, book_at, care, follow_plan, get_plan, just_miss,
-  lane_terms, march, put_city, record_arrival, record_departure, ship, skip_to, with_dublin,
-  with_server,
+  accept, add_city, add_crate, admin, assign, book, book_at, care, follow_plan, get_plan, hour,
+  just_miss, lane_terms, march, put_city, record_arrival, record_departure, ship, skip_to,
+  with_dublin, with_server,
 }
 
 with scenarios, Keys, keys.KeyChecks = scenes.fake_keys()
@@ -185,6 +185,52 @@ test "a stalled crate can still be assigned, and its booking says so until it ge
     found = admin().get("/dependencies")
     expect found.json_at("items.0.is_stalled") == "false"
     expect found.int_at("items.0.spare_hours") == 96
+  })
+}
+
+// ## Slack
+
+// Gives London a crate, and two bookings to Dublin for it.
+fn add_two_moves(size: Int, first: Int, second: Int) {
+  _ = add_crate(size, "LON")
+  for at in [first, second] { _ = book_at(size, "LON", "DUB", hour(at)) }
+}
+
+fn Plan.dates(self) -> List<Moment> { @shipments.map(it => it.shipment.departs_at) }
+
+test "a crate that an animal brings waits for half of its slack before it's shipped back" {
+  (second, shipped) = each((144, 102), (145, 102), (132, 96), (216, 156))
+  with_dublin(() => {
+    add_two_moves(3, 48, second)
+    expect get_plan().dates() == [hour(shipped)] and get_plan().total_cents == 700
+  })
+}
+
+test "an arrival that's a few hours late undoes none of the plan" {
+  with_dublin(() => {
+    add_two_moves(3, 48, 144)
+    expect accept(get_plan()).status() == 200
+    expect admin().get("/dependencies").int_at("items.0.spare_hours") == 6
+    just_miss(hour(48))
+    expect record_departure(admin(), 1, [1]).json_at("released") == "[]"
+    just_miss(hour(77))
+    expect record_arrival(admin(), 1).json_at("released") == "[]"
+    expect admin().get("/crates/1").json_at("promised_to") == "[3,2]"
+  })
+}
+
+test "a nest shares the slack that its crates have together, and joins no sooner shipment" {
+  size = each(2, 3)
+  with_dublin(() => {
+    add_two_moves(3, 48, 144)
+    add_two_moves(size, 54, 480)
+    plan = get_plan()
+    if size == 2 {
+      expect plan.dates() == [hour(105)] and plan.total_cents == 700
+      expect plan.shipments[0].shipment.nests == [[1, 2]]
+    } else {
+      expect plan.dates() == [hour(102), hour(420)] and plan.total_cents == 1_400
+    }
   })
 }
 
