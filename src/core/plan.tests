@@ -597,6 +597,40 @@ fn expect_that_proposals_may_leave(world: World) {
   }
 }
 
+// When a nest may leave at the soonest, and when it would be dated if it went alone.
+fn dates_for(world: World, shipment: Journey, nest: [Tracked]) -> (Moment, Moment) {
+  var soonest = day(0) + 1h, latest = day(9_999), has_journey = false
+  for tracked in nest {
+    journeys = tracked.itinerary.journeys
+    at = journeys.find(shipment) else panic("it's shipped")
+    stop = tracked.itinerary.stop_before(shipment.id) else panic("it's shipped")
+    while soonest < stop.ready_at { soonest += 1h }
+    cleaned_at =
+      shipment.arrives_at + 1h * city_of(world.cities, shipment.destination).cleaning_hours
+    latest = min(latest, shipment.departs_at + (journeys[at + 1].departs_at - cleaned_at))
+    if at > 0 or tracked.underway is not none { has_journey = true }
+  }
+
+  var wait = 0h
+  while has_journey and wait < 24h and soonest + (wait + 1h) * 2 <= latest { wait += 1h }
+  (soonest + wait, max(soonest + wait, latest - 24h))
+}
+
+test "no nest leaves before its share of the slack, and one of them sets a shipment's date" (
+  seed: u64,
+) {
+  world = any_worlds(seed)[each(0..4)]
+  plan = world.plan()
+  Followed { posted, assigned } = follow_plan(world, plan)
+  for at, Posted { shipment, .. } in posted {
+    dates = plan.shipments[at].shipment.nests.map(
+      nest => dates_for(world, shipment, nest.map(id => assigned.crates[id - 1]))
+    )
+    expect dates.all(((soonest, _)) => soonest <= shipment.departs_at)
+    expect dates.any(((_, alone)) => alone == shipment.departs_at)
+  }
+}
+
 // Sends each shipment when it's due, if it has all of its crates and leaves nobody short. Returns
 // the ids of those that left.
 fn send_when_due(fleet: Fleet) -> Set<Int> {
