@@ -25,6 +25,23 @@ pub data Nest {
   earliest: Moment,  // It can leave at any time from `earliest` to `latest`.
   latest: Moment,
   by_size: [Item?; size_count] = [none; size_count],  // One of each at most, so that they nest.
+  is_idle: Bool = true,  // None of its crates has a journey to finish first.
+}
+
+const longest_wait = 24h
+
+// The soonest that it may be dated. A journey can run late, so a nest that waits for one shares its
+// slack between that and its own.
+pub fn Nest.not_before(self) -> Moment {
+  require @earliest <= @latest
+
+  // Waiting never makes it late, and leaves its own journey at least as much slack as it takes.
+  claim @earliest <= result <= @latest and result - @earliest <= @latest - result
+  claim result - @earliest == if @is_idle { 0h } else { 1h * min((@latest - @earliest) / 2h, 24) }
+
+  if @is_idle { return @earliest }
+  slack_hours = (@latest - @earliest) / 1h
+  @earliest + min(1h * (slack_hours / 2), longest_wait)
 }
 
 // From the outermost inward.
@@ -45,19 +62,22 @@ type Packer {
   shelves_of: Map<CityCode, Size>,
   shelves_of_lane: List<Size>,
   is_served: List<Bool>,
+  busy: Set<Int>,
 }
 
 // How far along the list of wants to look for others that can share a nest.
 const reach = 20
 
-// `wants` are in order of city, and then of time. Nothing leaves before `first_departure`.
+// `wants` are in order of city, and then of time. Nothing leaves before `first_departure`. `busy`
+// has the ids of the crates that have a journey to finish.
 pub fn pack(
   lanes: [Lane],
   wants: [Want],
   spares: Map<CityCode, List<Supply>>,
+  take busy: Set<Int>,
   first_departure: Moment,
 ) -> List<Nest> {
-  var packer = Packer(lanes, wants, spares, first_departure), nests = List<Nest>()
+  var packer = Packer(lanes, wants, spares, busy, first_departure), nests = List<Nest>()
   var lanes_into = Map<CityCode, List<Size>>()
   for at, lane in lanes { lanes_into.get_or_insert(lane.destination, []).push(at) }
 
@@ -90,6 +110,7 @@ fn Packer.new(
   lanes: [Lane],
   wants: [Want],
   spares: Map<CityCode, List<Supply>>,
+  take busy: Set<Int>,
   first_departure: Moment,
 ) -> Packer {
   var shelves = List<Shelves>(), shelves_of = Map<CityCode, Size>()
@@ -105,7 +126,7 @@ fn Packer.new(
 
   shelves_of_lane = lanes.map(lane => shelves_of.get(lane.origin) else panic("each city is listed"))
   is_served = List.filled(wants.size, false)
-  Packer { lanes, wants, first_departure, shelves, shelves_of, shelves_of_lane, is_served }
+  Packer { lanes, wants, first_departure, shelves, shelves_of, shelves_of_lane, is_served, busy }
 }
 
 fn Packer.shelf(self, lane: Size, size: CrateSize) -> [Supply] {
@@ -131,7 +152,8 @@ fn Packer.added(self, nest: Nest, size: CrateSize, want: Size) -> Nest? {
   latest = min(nest.latest, @wants[want].arrive_by - @lanes[nest.lane].transit())
   if earliest > latest { return none }
 
-  var larger = Nest { ..nest, earliest, latest }
+  is_idle = nest.is_idle and not @busy.has(crate.crate_id)
+  var larger = Nest { ..nest, earliest, latest, is_idle }
   larger.by_size[size - 1] = Item { crate, want }
   larger
 }
@@ -188,6 +210,7 @@ fn Packer.commit(edit self, nest: Nest) {
     if @is_served[item.want] { continue }
     @is_served[item.want] = true
     _ = @shelves[@shelves_of_lane[nest.lane]][item.crate.size - 1].pop()
+    @busy.add(item.crate.crate_id)
     @shelve_again(item)
   }
 }

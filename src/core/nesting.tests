@@ -14,7 +14,7 @@ fn spare(size: CrateSize, ready_on: Int = 0) -> Supply {
 fn packed(wants: List<Want>, in_sydney: List<Supply>) -> List<List<(Int, Size)>> {
   var spares = Map<CityCode, List<Supply>>()
   spares["SYD"] = in_sydney
-  pack([lane("SYD", "LON")], wants, spares, day(0))
+  pack([lane("SYD", "LON")], wants, spares, Set(), day(0))
     .map(nest => nest.items().map(item => (item.crate.crate_id, item.want)))
 }
 

@@ -34,7 +34,8 @@ pub fn ship_spares(
   spares = Map.of(cities.keys(), code => (code, timetable.spare_in(code, sent)))
   gaps = find_gaps(rest, cities, end => timetable.spare_up_to(end, sent))
   first_departure = (fleet.now + 1h).round_up(1h)
-  nests = nesting.pack(lanes, gaps.map(gap => gap.want), spares, first_departure)
+  busy = Set.of(fleet.crates.filter_map(it => if it.is_idle() { none } else { it.crate.id }))
+  nests = nesting.pack(lanes, gaps.map(gap => gap.want), spares, busy, first_departure)
   if nests.is_empty() { return none }
 
   var journeys = Map<Int, List<Journey>>()
@@ -81,16 +82,16 @@ fn Gap.new(
 // Nests that leave together on one lane.
 data Batch { departs_at: Moment, nests: List<Nest> }
 
-// The most pressing nest sets a date, and later ones go with it if they're ready by then.
+// The most pressing nest sets a date, and later ones go with it if they may leave by then.
 fn batches(nests: [Nest]) -> List<Batch> {
   var found = List<Batch>()
   for nest in nests.sorted_by(nest => (nest.lane, nest.latest)) {
     if found.last() is some(open)
         and open.nests[0].lane == nest.lane
-        and nest.earliest <= open.departs_at {
+        and nest.not_before() <= open.departs_at {
       found[found.size - 1].nests.push(nest)
     } else {
-      found.push(Batch { departs_at: max(nest.earliest, nest.latest - margin), nests: [nest] })
+      found.push(Batch { departs_at: max(nest.not_before(), nest.latest - margin), nests: [nest] })
     }
   }
 
@@ -100,7 +101,7 @@ fn batches(nests: [Nest]) -> List<Batch> {
 fn load(nest: Nest, lane: Lane, gaps: [Gap]) -> Load {
   Load {
     crate_ids: nest.items().map(item => item.crate.crate_id),
-    ready_at: nest.earliest,
+    not_before: nest.not_before(),
     freight_cents: lane.freight(nest.outer_size()),
     prices: nest.items().map(item => gaps[item.want].want.cents),
   }
@@ -121,15 +122,15 @@ fn Batch.journey(self, id: Int, lane: Lane, destination: City) -> Journey {
 }
 
 // As `batches` does within a round, this has a proposed shipment go with the one before it on its
-// lane, if it's all ready by then. It leaves those that are `fixed` alone. Spare crates can leave
-// as soon as they're ready, so this blocks nothing.
+// lane, if all of it may leave by then. It leaves those that are `fixed` alone. Spare crates can
+// leave as soon as they're ready, so this blocks nothing.
 pub fn combine(fleet: Fleet, fixed: Set<Int>, edit loads: Map<Int, List<Load>>) -> Fleet {
   var open = Map<(CityCode, CityCode), Journey>(), joined = Map<Int, Journey>()
   for shipment in fleet.planned_shipments() {
     if fixed.has(shipment.id) { continue }
     nests = loads.get(shipment.id) else continue
     lane = (shipment.origin, shipment.destination)
-    if open.get(lane) is some(earlier) and nests.all(it => it.ready_at <= earlier.departs_at) {
+    if open.get(lane) is some(earlier) and nests.all(it => it.not_before <= earlier.departs_at) {
       loads.get_or_insert(earlier.id, []).extend(nests)
       _ = loads.swap_remove(shipment.id)
       joined[shipment.id] = earlier

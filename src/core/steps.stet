@@ -32,7 +32,7 @@ pub data Proposal is Json {
 pub data Assignment is Json { step: Step, booking_id: Int, crate_id: Int }
 
 // A proposed nest. `prices` has what would be paid in place of each crate, if that's sold.
-pub data Load { crate_ids: NestIds, ready_at: Moment, freight_cents: Int, prices: List<Cents?> }
+pub data Load { crate_ids: NestIds, not_before: Moment, freight_cents: Int, prices: List<Cents?> }
 
 pub data Steps { shipments: List<Proposal> = [], assignments: List<Assignment> = [] }
 

@@ -73,6 +73,9 @@ pub fn Tracked.promise(edit self, journey: Journey) {
   @itinerary.add(journey)
 }
 
+// Whether it has no journey to finish.
+pub fn Tracked.is_idle(self) -> Bool { @underway is none and @itinerary.journeys.is_empty() }
+
 pub fn Tracked.is_promised_to(self, journey_id: Int) -> Bool {
   @itinerary.journeys.any(journey => journey.id == journey_id)
 }
