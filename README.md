@@ -75,6 +75,8 @@ When damage, a delay or a change means that a crate can't make a journey, it's t
 
 **The plan** saves nothing. To follow it, make its `cancellations`, then its `shipments` and `assignments` in order of `step`, and register the `purchases` once they're bought. A crate may go round many times, so a shipment's `waits_for` lists the bookings that have yet to bring its crates. `total_cents` is its cost, beside `cents_without_shipping`, and `unserved` lists bookings that it found no crate for. The planner is greedy, so it can miss a cheaper plan, or a way to serve a booking or to keep a shipment.
 
+**Buy each crate only as its `needed_by` nears, and ask again once it's registered.** The plan ships no crate that's still to be bought, and a booking holds a crate however far off it is. So a plan may list 19 purchases, and the next one none, once the first has been made.
+
 It plans in rounds, so that asking again straight after accepting it finds no way to serve more bookings, or as many for less. The rounds are limited to 5,000,000 divided by the fleet's size, which is its crates, their promises and its waiting bookings. That never cuts short a fleet of size 2,200 or less. One of 20,000 crates and 10,000 bookings gets 167 rounds, and the one in test/large.py needs under 10.
 
 **An acceptance** makes a plan's cancellations and steps, under the rules of the single calls, and answers with `shipment_ids` in step order and the promises that it `released`. It buys nothing. A shipment needs its `step`, `shipment` and `freight_cents`, and an assignment its `step`, `booking_id` and `crate_id`. The plan's other fields are ignored, and a list that's left out is empty. Steps may have gaps, but a missing or repeated one gets 400. The body may have up to 16 MiB.

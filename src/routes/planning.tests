@@ -126,6 +126,17 @@ test "the plan doesn't ship a crate back for the booking that keeps it from leav
   })
 }
 
+test "once a plan's first purchase is registered, the next plan may need none of the others" {
+  with_dublin(() => {
+    put_city("DUB", sells: true)
+    _ = (add_crate(3, "LON"), book_at(3, "DUB", "LON", hour(24 * 300)))
+    for week in 0..20 { _ = book_at(3, "LON", "DUB", hour(48 + 168 * week)) }
+    expect get_plan().purchases.size == 19 and get_plan().total_cents == 266_000
+    _ = add_crate(3, "LON")
+    expect get_plan().purchases == [] and get_plan().total_cents == 12_600
+  })
+}
+
 // ## Stalled crates
 
 // Crate 1 has left London with an animal, and is overdue in Dublin. Booking 2 leaves from there 144
