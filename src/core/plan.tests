@@ -760,7 +760,9 @@ test "a plan cancels nothing if nothing is blocked today" (seed: u64) {
 }
 
 test "nothing is canceled in the rare worlds where the usual assignments would block a shipment" {
-  expect any_world(each(822, 2_462), has_stalls: true).plan().cancellations == []
+  expect any_world(each(822, 2_462, 36_441), has_stalls: true).plan().cancellations == []
+  expect any_world(3_770).plan().cancellations == []
+  expect any_tangle(5_398).plan().cancellations == []
 }
 
 test "but for its cancellations, a plan is the one that there would be once they're made" (
