@@ -73,7 +73,7 @@ When damage, a delay or a change means that a crate can't make a journey, it's t
 
 **A correction** changes a crate's size, and adds a `correction` to its history, with `old_size` and `new_size`. Giving the size that it has records nothing. A dirty or damaged crate can be corrected, but a `traveling` or `retired` one is refused. It keeps its promises up to the first booking that it's now too small for, or planned nest that it no longer fits, and is `released` from there on. Once one has been recorded, a build from before corrections can't list that crate's history.
 
-**The plan** saves nothing. To follow it, make its `cancellations`, then its `shipments` and `assignments` in order of `step`, and register the `purchases` once they're bought. A crate may go round many times, so a shipment's `waits_for` lists the bookings that have yet to bring its crates. `total_cents` is its cost, beside `cents_without_shipping`, and `unserved` lists bookings that it found no crate for. The planner is greedy, so it can miss a cheaper plan, or a way to serve a booking or to keep a shipment.
+**The plan** saves nothing. To follow it, make its `cancellations`, then its `shipments` and `assignments` in order of `step`, and register the `purchases` once they're bought. A crate may go round many times, so a shipment's `waits_for` lists the bookings that have yet to bring its crates. A nest whose crates have a journey to finish waits for half of its slack, up to a day, in case that runs late. `total_cents` is its cost, beside `cents_without_shipping`, and `unserved` lists bookings that it found no crate for. The planner is greedy, so it can miss a cheaper plan, or a way to serve a booking or to keep a shipment.
 
 **Buy each crate only as its `needed_by` nears, and ask again once it's registered.** The plan ships no crate that's still to be bought, and a booking holds a crate however far off it is. So a plan may list 19 purchases, and the next one none, once the first has been made.
 
@@ -97,6 +97,7 @@ Proved, about the rules in src/core:
 - A crate goes in a posted shipment's nest exactly when it's smaller than all those around it.
 - A shipment passes the shortage check only if the crates that stay can serve as many of the city's bookings as they could with the shipped ones too. It always passes if the check finds a crate that stays for every booking.
 - That check never counts on a crate that has a stalled journey to finish. The bookings that such a crate is promised to afterward are taken to need another.
+- The wait that's worked out for a nest is half of its slack in whole hours, or a day at most, so it never makes the nest late. Finding that slack, and which nests have to wait, and dating the plan's shipments by it are only tested.
 
 The shortage check doesn't consider swapping crates that are already assigned. It counts on crates that planned bookings will bring, and on dirty ones being cleaned in time, however long they've been dirty. So a booking can still be left without a crate, as REVIEWS.md shows.
 
@@ -119,11 +120,13 @@ The database has no rule about shortages, and doesn't stop another program from 
 Only tested:
 - That the shortage check loads the right crates and bookings, and refuses no more than it has to. Random calls to the whole server, some with journeys left to stall, are judged by a plain model that reads the tables itself.
 - The check as a shipment is planned or accepted, and the plan's `blocked_shipments`. These go by an index of the fleet, which is compared with the proved check on generated fleets.
-- That an acceptance is saved whole or not at all, with callers racing, crashes and lost replies. On random days, a plan that's posted straight back is accepted, and none of its shipments is blocked. But a plan that sends one crate round 150 times can run out of time and get 503, which is an open bug in REVIEWS.md.
+- That an acceptance is saved whole or not at all, with callers racing, crashes and lost replies. On random days, a plan that's posted straight back is accepted, and none of its shipments is blocked.
 - That the routes accept valid requests and save the results, with callers racing, crashes and lost replies. Who may call what, apart from the above, and that each route turns away a token that was revoked while the request was arriving. The time for cleaning that a newly registered or repaired crate is given.
+- That a reply's `released` has exactly the promises that its call released. Random calls to each route that has one are compared with the tables, just after the clock has broken promises.
 - That a corrected crate leaves a planned nest only if it no longer fits, and that finished journeys and planned prices stay as they were. What's released is also checked on random days, and with callers racing.
 - That no coordinator can add another, or change a coordinator's token, with any token that they come by. Generated calls to the account routes try it.
-- The stock, projection and dependencies. `spare_hours` is checked against generated delays.
-- The planner, against a plain model on generated fleets: a plan can be carried out step by step, the shipments that it proposes can leave when they're due with nothing bought, asking again finds nothing better, and it costs more than buying only if it serves more bookings. No other sharing of a city's own crates serves more of its bookings, or leaves less to pay for the rest.
+- The stock, projection and dependencies. `spare_hours` is checked against generated delays, and what they do with stalled crates on generated fleets.
+- The planner, against a plain model on generated fleets: a plan can be carried out step by step, it proposes no crate that has a stalled journey to finish, no nest leaves before its share of the slack, the shipments that it proposes can leave when they're due with nothing bought, asking again finds nothing better, and it costs more than buying only if it serves more bookings. No other sharing of a city's own crates serves more of its bookings, or leaves less to pay for the rest.
 - The plan's cancellations, on the same fleets. Once a plan has been followed, every shipment can leave, with just the purchases that are needed by then. The planner also rehearses each plan, and returns one only when no planned shipment is blocked. It cancels nothing if nothing is blocked today, and no shipment that could have left unless the plan that kept it would be blocked.
-- Size. With 100 cities, 20,000 crates and 10,000 bookings, each request took under a second, except that accepting the whole plan took about 4 s (test/large.py). Planning, sending or receiving 2,000 crates as one shipment took 0.6 s. Measured by hand, a correction that released 300 promises took 0.15 s. With the idle crates all in the city that has a fifth of the bookings, and 300 shipments planned from it, the plan took about 1 s, having also to cancel dozens elsewhere, and 2.5 s with 100 of those 300 blocked too. Canceling a relay through 100 cities took about 1 s. With only 1,500 crates, the plan has about 1,900 shipments, and took 5 s to accept. Measured by hand, the next one took 8 s once new bookings had blocked 750 of those, and the hub's plan took 3 s with all 300 blocked. On a machine that's half as fast, canceling one shipment of 20,000 crates took 28 s of the 30 s that a request has.
+- Size. With 100 cities, 20,000 crates and 10,000 bookings, each request took under a second, except that accepting the whole plan took about 4 s (test/large.py). Planning, sending or receiving 2,000 crates as one shipment took 0.6 s. Measured by hand, a correction that released 300 promises took 0.15 s. With the idle crates all in the city that has a fifth of the bookings, and 300 shipments planned from it, the plan took about 1 s, having also to cancel dozens elsewhere, and 2.5 s with 100 of those 300 blocked too. Canceling a relay through 100 cities took about 1 s. With only 1,500 crates, the plan has about 2,100 shipments, and took 4 s to accept. Measured by hand, the next one took 8 s once new bookings had blocked 750 of those, and the hub's plan took 3 s with all 300 blocked. Canceling one shipment of 20,000 crates took 4 s.
+- Crates that go round many times (test/acceptance.py, which also limits the rows that an acceptance reads for each promise). Accepting a year of weekly bookings for 60 crates took about 1 s, and 10,000 bookings for 1,000 crates took 4 s. Other changes to crates and journeys wait meanwhile. Measured by hand, sending one crate round 10,000 times took 7 s to accept. Other calls that release thousands of promises are slow in a fleet of three crates or fewer: with one crate, releasing 4,000 took 5 s, and 20,000 ran out of the 30 s that a request has.

@@ -1,4 +1,5 @@
 # Reviews
+Each review describes the build that it names. All three bugs below have since been fixed, and so have gaps 6 and 7. The owner has decided that the other gaps stay as built.
 
 ## January 2027, after corrections (738a14a)
 I ran the built server on Postgres, and found one bug.
