@@ -1,6 +1,6 @@
 import keys
 import tasks
-import server/scenarios { Reply, becomes_true, checkpoint, move_clock }
+import server/scenarios { Reply, becomes_true }
 import server/test_db
 import ../core/plan { Plan }
 import ../scenes {

@@ -1,6 +1,6 @@
 import keys
 import tasks
-import server/scenarios { checkpoint, move_clock }
+import server/scenarios
 import ../core/plan { Plan }
 import ../scenes {
   accept, add_agent, add_city, add_crate, admin, assign, book, care, city_terms, correct, get_plan,

@@ -6,7 +6,7 @@ import server/db { Tx }
 import ../core/journey { Journey }
 import ../core/tracked { Tracked, track }
 import ./checks
-import ./crates { CrateRow, Event }
+import ./crates { CrateRow }
 import ./journeys
 
 // Who is making a change, and when.
