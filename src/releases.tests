@@ -3,11 +3,11 @@ import json
 import keys
 import random
 import server/scenarios { Reply }
+import server/test_db
 import ./scenes {
   accept, add_crate, admin, assign, book, care, city_terms, correct, get_plan, just_miss, march,
   record_arrival, record_departure, ship, with_dublin,
 }
-import server/test_db
 import ./store/promises { Release }
 
 with scenarios, Keys, keys.KeyChecks = scenes.fake_keys()

@@ -106,10 +106,10 @@ pub fn has_crate(booking_id: Int) -> Bool {
   admin().get("/bookings/{booking_id}").contains("crate_id")
 }
 
+pub fn move_clock_to(at: Moment) { move_clock(at - Moment.from_ms(checkpoint().at)) }
+
 // Moves the clock on to an hour before that day's departures.
-pub fn skip_to(day: Int) {
-  move_clock(march(day) - 1h - Moment.from_ms(checkpoint().at))
-}
+pub fn skip_to(day: Int) { move_clock_to(march(day) - 1h) }
 
 pub fn record_departure(client: TestClient, journey_id: Int, crate_ids: List<Int>) -> Reply {
   client.post(
@@ -128,19 +128,23 @@ pub fn ship(
   destination: Str = "LON",
   departs_on: Int = 2,
 ) -> Reply {
+  ship_at(nests, origin, destination, march(departs_on))
+}
+
+pub fn ship_at(nests: List<List<Int>>, origin: Str, destination: Str, departs_at: Moment) -> Reply {
   body = json.object()
     .put("origin", origin)
     .put("destination", destination)
-    .put("departs_at", march(departs_on))
+    .put("departs_at", departs_at)
     .put("nests", nests)
   admin().post("/shipments", body.finish())
 }
 
-pub fn put_city(code: Str, sells: Bool) {
+pub fn put_city(code: Str, sells: Bool, cleaning_hours: Int = 24) {
   prices: List<Int?> = [6_000, 9_000, 14_000, 20_000, 32_000, 50_000]
   terms = json.object()
     .put("name", code)
-    .put("cleaning_hours", 24)
+    .put("cleaning_hours", cleaning_hours)
     .put("crate_cents", prices.map(cents => if sells { cents } else { none }))
   expect admin().put("/cities/{code}", terms.finish()).status() == 200
 }
@@ -166,23 +170,31 @@ pub fn hour(number: Int) -> Moment { march(1) + 1h * (number - 3) }
 // Moves the clock to a second after `at`. Broken promises are looked for each minute, so any that
 // this second has broken are still stored.
 pub fn just_miss(at: Moment) {
-  move_clock(at - 10s - Moment.from_ms(checkpoint().at))
+  move_clock_to(at - 10s)
   scenarios.wait(11s)
 }
 
-// London and Dublin are 12 hours apart, and only London sells crates.
-pub fn with_dublin(scene: fn()) {
+const short_haul: Str = `{"transit_hours":12,"freight_cents":[500,600,700,800,900,1000]}`
+
+// Only London sells crates, and the only lane is from there to Dublin, which takes 12 hours.
+pub fn with_lane_to_dublin(scene: fn()) {
   with_server(() => {
     put_city("LON", sells: true)
     put_city("DUB", sells: false)
-    terms = `{"transit_hours":12,"freight_cents":[500,600,700,800,900,1000]}`
-    for lane in ["LON/DUB", "DUB/LON"] {
-      expect admin().put("/lanes/{lane}", terms).status() == 204
-    }
-
+    expect admin().put("/lanes/LON/DUB", short_haul).status() == 204
     scene()
   })
 }
+
+// The same, with a lane back as well.
+pub fn with_dublin(scene: fn()) {
+  with_lane_to_dublin(() => {
+    expect admin().put("/lanes/DUB/LON", short_haul).status() == 204
+    scene()
+  })
+}
+
+pub fn time_at(reply: Reply, field: Str) -> Moment { json.decode<Moment>(reply.json_at(field)) }
 
 pub fn get_plan() -> Plan { json.decode<Plan>(admin().get("/plan").body) }
 

@@ -4,8 +4,9 @@ import server/scenarios { Reply, becomes_true }
 import server/test_db
 import ../core/plan { Plan }
 import ../scenes {
-  accept, add_city, add_crate, admin, assign, book, care, get_plan, has_crate, just_miss, march,
-  record_departure, set_freight, ship, skip_to, stored, with_cities, with_server, with_token,
+  accept, add_city, add_crate, admin, assign, book, book_at, care, get_plan, has_crate, hour,
+  just_miss, march, record_departure, set_freight, ship, skip_to, stored, with_cities,
+  with_lane_to_dublin, with_token,
 }
 import ../store/checks
 
@@ -201,6 +202,20 @@ test "lists may be left out and steps may have gaps, but no step may be missing 
     expect accept(plan).json_at("shipment_ids") == "[4,5]"
     expect admin().get("/crates/1").json_at("promised_to") == "[1,4,2,5,3]"
     expect refused(plan) == "409 already_assigned at assignments[0]"
+  })
+}
+
+test "steps count from 1, and an acceptance may cancel a booking" {
+  with_lane_to_dublin(() => {
+    _ = (add_crate(3, "LON"), book_at(3, "LON", "DUB", hour(48)))
+    body = `{"assignments":[{"step":1,"booking_id":1,"crate_id":1}]}`
+    expect refused_body(body.replace(`"step":1`, `"step":0`)) == "400 at assignments[0].step"
+    expect admin().post("/plan/acceptance", body).status() == 200
+
+    canceled = admin().post("/plan/acceptance", `{"cancellations":[1]}`)
+    expect canceled.status() == 200
+    expect canceled.body == `{"shipment_ids":[],"released":[{"crate_id":1,"journey_id":1}]}`
+    expect admin().get("/bookings/1").text_at("status") == "canceled"
   })
 }
 

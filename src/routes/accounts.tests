@@ -28,6 +28,16 @@ test "a token stops working once it's replaced or revoked" {
   })
 }
 
+test "revoking the admin account's token leaves ADMIN_TOKEN working" {
+  with_server(() => {
+    holder = with_token("Eve", admin().post("/accounts/1/token", "").text_at("token"))
+    expect holder.get("/plan").status() == 200
+    expect admin().delete("/accounts/1/token").status() == 204
+    expect holder.get("/plan").status() == 401
+    expect admin().post("/accounts", `{"name":"Ann","role":"coordinator"}`).status() == 201
+  })
+}
+
 test "a coordinator who is revoked partway through a request can't issue themselves a new token" {
   with_server(() => {
     id = admin().post("/accounts", `{"name":"Eve","role":"coordinator"}`).int_at("id")

@@ -2,7 +2,8 @@ import keys
 import tasks
 import server/scenarios
 import ../scenes {
-  add_city, add_crate, admin, assign, book, booking_terms, care, has_crate, refusal, with_server,
+  add_city, add_crate, admin, assign, book, booking_terms, care, has_crate, march, refusal,
+  with_lane_to_dublin, with_server,
 }
 
 with scenarios, Keys, keys.KeyChecks = scenes.fake_keys()
@@ -38,6 +39,16 @@ test "a booking that can't happen is refused, with the field at fault" {
       refusal = admin().post("/bookings", body)
       expect refusal.status() == 400 and refusal.text_at("field") == field
     }
+  })
+}
+
+test "a booking may take 365 days, and not a second more" {
+  with_lane_to_dublin(() => {
+    (terms, latest) = (booking_terms(3, "LON", "DUB", 5), march(5) + 24h * 365)
+    usual = json.encode(march(6))
+    expect admin().post("/bookings", terms.replace(usual, json.encode(latest))).status() == 201
+    too_long = admin().post("/bookings", terms.replace(usual, json.encode(latest + 1s)))
+    expect too_long.status() == 400 and too_long.text_at("field") == "arrives_at"
   })
 }
 

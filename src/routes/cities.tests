@@ -1,7 +1,10 @@
 import keys
 import tasks
 import server/scenarios { anonymous }
-import ../scenes { add_city, add_crate, admin, assign, book, city_terms, has_crate, with_server }
+import ../scenes {
+  add_city, add_crate, admin, assign, book, city_terms, has_crate, record_arrival, record_departure,
+  time_at, with_lane_to_dublin, with_server,
+}
 
 with scenarios, Keys, keys.KeyChecks = scenes.fake_keys()
 
@@ -57,5 +60,22 @@ test "an assignment that races with slower cleaning is refused or released" {
 
     expect (replies[0].status(), replies[1].int_at("released.size")) is (200, 1) | (409, 0)
     expect has_crate(out) and not has_crate(back)
+  })
+}
+
+test "a new time for cleaning applies only to the crates that arrive afterward" {
+  with_lane_to_dublin(() => {
+    for id in [1, 2] {
+      expect assign(book(3, "LON", "DUB", 2), add_crate(3, "LON")).status() == 200
+      expect record_departure(admin(), id, [id]).status() == 200
+    }
+
+    expect record_arrival(admin(), 1).status() == 200
+    scenes.put_city("DUB", sells: false, cleaning_hours: 6)
+    expect record_arrival(admin(), 2).status() == 200
+    for (id, cleaning) in [(1, 24h), (2, 6h)] {
+      arrived_at = time_at(admin().get("/bookings/{id}"), "arrives_at")
+      expect time_at(admin().get("/crates/{id}"), "ready_at") == arrived_at + cleaning
+    }
   })
 }

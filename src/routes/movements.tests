@@ -2,8 +2,9 @@ import keys
 import tasks
 import server/scenarios
 import ../scenes {
-  add_city, add_crate, admin, assign, book, care, has_crate, just_miss, march, record_arrival,
-  record_departure, refusal, ship, skip_to, with_dublin, with_server,
+  add_city, add_crate, admin, assign, book, book_at, care, has_crate, hour, just_miss, march,
+  move_clock_to, record_arrival, record_departure, refusal, ship, skip_to, time_at, with_dublin,
+  with_lane_to_dublin, with_server,
 }
 
 with scenarios, Keys, keys.KeyChecks = scenes.fake_keys()
@@ -113,5 +114,20 @@ test "a cancellation frees the crate, unless it has left" {
     _ = (assign(next, crate_id), record_departure(london, next, [crate_id]))
     expect refusal(admin().post("/journeys/{next}/cancellation", "")) == "not_planned"
     expect refusal(admin().delete("/bookings/{next}/crate")) == "not_planned"
+  })
+}
+
+test "a late departure makes the expected arrival as much later, and an early one leaves it alone" {
+  (leaves, arrives) = each((40, 72), (53, 77))
+  with_lane_to_dublin(() => {
+    (crate_id, id) = (add_crate(3, "LON"), book_at(3, "LON", "DUB", hour(48)))
+    expect assign(id, crate_id).status() == 200
+    move_clock_to(hour(leaves))
+    expect record_departure(admin(), id, [crate_id]).status() == 200
+
+    // The call took a few milliseconds to reach the server.
+    shown = admin().get("/bookings/{id}")
+    expect time_at(shown, "departs_at").round_down(1s) == hour(leaves)
+    expect time_at(shown, "arrives_at").round_down(1s) == hour(arrives)
   })
 }

@@ -3,10 +3,11 @@ import server/scenarios { Reply }
 import ../core/plan { Plan, Purchase }
 import ../core/projection { Day }
 import ../core/steps { Assignment }
+import ../core/timetable { Blocked }
 import ../scenes {
   accept, add_city, add_crate, admin, assign, book, book_at, care, follow_plan, get_plan, hour,
-  just_miss, lane_terms, march, put_city, record_arrival, record_departure, ship, skip_to,
-  with_dublin, with_server,
+  just_miss, lane_terms, march, move_clock_to, put_city, record_arrival, record_departure, ship,
+  ship_at, skip_to, with_dublin, with_lane_to_dublin, with_server,
 }
 
 with scenarios, Keys, keys.KeyChecks = scenes.fake_keys()
@@ -352,5 +353,22 @@ test "a purchase that frees a shipment is needed by its departure, and no other 
     skip_to(5)
     _ = add_crate(3, "SYD")
     expect record_departure(admin(), id, [crate_id]).status() == 200
+  })
+}
+
+test "a purchase that frees an overdue shipment is needed now" {
+  with_lane_to_dublin(() => {
+    shipment_id = ship_at([[add_crate(3, "LON")]], "LON", "DUB", hour(2)).int_at("id")
+    booking_ids: List<Int> = [book_at(3, "LON", "DUB", hour(240))]
+    purchase = Purchase { city: "LON", size: 3, cents: 14_000, needed_by: hour(2), booking_ids }
+    expect get_plan().purchases == [purchase]
+
+    move_clock_to(hour(10))
+    plan = get_plan()
+    expect plan.blocked_shipments == [Blocked { shipment_id, booking_ids }]
+    expect plan.cancellations == []
+    needed_by = plan.purchases[0].needed_by
+    expect needed_by.round_down(1s) == hour(10)  // The call took a few milliseconds.
+    expect plan.purchases == [Purchase { ..purchase, needed_by }]
   })
 }

@@ -4,7 +4,7 @@ import server/scenarios
 import server/test_db
 import ../scenes {
   add_city, add_crate, admin, assign, book, care, lane_terms, record_arrival, record_departure,
-  ship, with_server,
+  ship, with_lane_to_dublin, with_server,
 }
 
 with scenarios, Keys, keys.KeyChecks = scenes.fake_keys()
@@ -40,6 +40,22 @@ test "each nested crate is counted once, before, during and after its journey" {
     expect counted() == (1, 0, 4) and not admin().get("/crates/3").contains("inside")
     _ = (care(london, 1, "damage"), care(london, 2, "retirement"))
     expect counted() == (1, 0, 3)
+  })
+}
+
+test "a nested crate that's retired on the way stays out of the stock, and the others arrive" {
+  with_lane_to_dublin(() => {
+    crate_ids = [5, 3, 1].map(size => add_crate(size, "LON"))
+    id = ship([crate_ids], "LON", "DUB").int_at("id")
+    expect record_departure(admin(), id, crate_ids).status() == 200
+    expect care(admin(), crate_ids[1], "retirement").status() == 200
+    expect admin().get("/stock").int_at("total") == 2
+
+    expect record_arrival(admin(), id).status() == 200
+    small = Count { city: "DUB", journey_id: none, size: 1, condition: :dirty, count: 1 }
+    expect json.decode<Stock>(admin().get("/stock").body)
+      == Stock { total: 2, items: [small, Count { ..small, size: 5 }] }
+    expect admin().get("/crates/{crate_ids[1]}").text_at("condition") == "retired"
   })
 }
 
