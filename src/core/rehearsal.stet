@@ -4,12 +4,9 @@ import ./fleet { Fleet }
 import ./journey { Journey }
 import ./outlook { Tour }
 import ./plan { Purchase }
+import ./proposed_ids { is_stored, proposed_id, proposed_position }
 import ./timetable { Timetable }
 import ./tracked { Tracked, track }
-
-// What the plan proposes has no id yet. So its shipments and purchases are numbered from here,
-// which puts them after the stored ones.
-pub const first_new_id = 1 << 62
 
 // The fleet once a plan has been followed, and the planned shipments that are blocked then.
 pub data Outcome { fleet: Fleet, blocked: List<Journey> }
@@ -32,7 +29,7 @@ pub fn with_purchases(followed: Fleet, tours: [Tour]) -> Outcome {
   var bought = List<Tracked>(), bookings = Map<Int, List<Journey>>()
   for tour in tours {
     if tour.source is not :bought(_) { continue }
-    id = first_new_id + bought.size
+    id = proposed_id(bought.size)
     (size, place) = (tour.itinerary.size, Place.in_city(tour.itinerary.start.city))
     crate = Crate { id, size, condition: :clean, place, ready_at: followed.now }
     bought.push(track(crate, [], followed.now))
@@ -47,7 +44,7 @@ pub fn with_purchases(followed: Fleet, tours: [Tour]) -> Outcome {
 
 // The proposed shipments aren't checked, since they only take crates that their cities can spare.
 fn Outcome.new(take fleet: Fleet) -> Outcome {
-  departures = Timetable(fleet).send_all(id => id < first_new_id)
+  departures = Timetable(fleet).send_all(is_stored)
   ids = Set.of(departures.blocked.map(it => it.shipment_id))
   blocked = fleet.planned_shipments().filter(it => ids.has(it.id))
   Outcome { fleet, blocked }
@@ -123,12 +120,10 @@ pub fn could_leave(
 // A purchase that frees a shipment is needed by the time that's due.
 pub fn bring_forward(edit purchases: List<Purchase>, followed: Fleet) {
   buyers = Set.of(purchases.map(purchase => purchase.city))
-  waiting =
-    followed.planned_shipments().filter(it => it.id < first_new_id and buyers.has(it.origin))
+  waiting = followed.planned_shipments().filter(it => is_stored(it.id) and buyers.has(it.origin))
   ids = Set.of(waiting.map(it => it.id))
   for stand_in in Timetable(followed).stand_ins(id => ids.has(id)) {
-    if stand_in.crate_id < first_new_id { continue }
-    edit purchase = purchases[stand_in.crate_id - first_new_id]
-    purchase.needed_by = min(purchase.needed_by, stand_in.due)
+    at = proposed_position(stand_in.crate_id) else continue
+    purchases[at].needed_by = min(purchases[at].needed_by, stand_in.due)
   }
 }

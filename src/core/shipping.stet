@@ -6,7 +6,7 @@ import ./journey { Journey }
 import ./nesting { Nest, Want }
 import ./network { Cents, City, CityCode, Lane, city_of }
 import ./outlook { Outlook }
-import ./rehearsal { first_new_id }
+import ./proposed_ids { is_stored, proposed_id }
 import ./steps { Load }
 import ./timetable { Timetable }
 
@@ -30,7 +30,7 @@ pub fn ship_spares(
   edit loads: Map<Int, List<Load>>,
 ) -> Fleet? {
   timetable = Timetable(fleet)
-  sent = timetable.send_all(id => id < first_new_id).sent
+  sent = timetable.send_all(is_stored).sent
   spares = Map.of(cities.keys(), code => (code, timetable.spare_in(code, sent)))
   gaps = find_gaps(rest, cities, end => timetable.spare_up_to(end, sent))
   first_departure = (fleet.now + 1h).round_up(1h)
@@ -39,7 +39,7 @@ pub fn ship_spares(
   if nests.is_empty() { return none }
 
   var journeys = Map<Int, List<Journey>>()
-  first_id = loads.keys().max().map(id => id + 1) else first_new_id
+  first_id = loads.keys().max().map(id => id + 1) else proposed_id(0)
   for at, batch in batches(nests) {
     lane = lanes[batch.nests[0].lane]
     shipment = batch.journey(first_id + at, lane, city_of(cities, lane.destination))
