@@ -40,11 +40,11 @@ pub fn ship_spares(
 
   var journeys = Map<Int, List<Journey>>()
   first_id = loads.keys().max().map(id => id + 1) else proposed_id(0)
-  for at, batch in batches(nests) {
-    lane = lanes[batch.nests[0].lane]
-    shipment = batch.journey(first_id + at, lane, city_of(cities, lane.destination))
-    loads[shipment.id] = batch.nests.map(nest => load(nest, lane, gaps))
-    for item in batch.nests.flat_map(nest => nest.items()) {
+  for at, Group { departs_at, members } in group_nests(nests, lanes) {
+    lane = lanes[members[0].lane]
+    shipment = new_shipment(first_id + at, lane, departs_at, city_of(cities, lane.destination))
+    loads[shipment.id] = members.map(nest => load(nest, lane, gaps))
+    for item in members.flat_map(nest => nest.items()) {
       journeys.get_or_insert(item.crate.crate_id, []).extend([shipment] + gaps[item.want].bookings)
     }
   }
@@ -79,23 +79,18 @@ fn Gap.new(
   Gap { want, bookings }
 }
 
-// Nests that leave together on one lane.
-data Batch { departs_at: Moment, nests: List<Nest> }
-
-// The most pressing nest sets a date, and later ones go with it if they may leave by then.
-fn batches(nests: [Nest]) -> List<Batch> {
-  var found = List<Batch>()
-  for nest in nests.sorted_by(nest => (nest.lane, nest.latest)) {
-    if found.last() is some(open)
-        and open.nests[0].lane == nest.lane
-        and nest.not_before() <= open.departs_at {
-      found[found.size - 1].nests.push(nest)
-    } else {
-      found.push(Batch { departs_at: max(nest.not_before(), nest.latest - margin), nests: [nest] })
-    }
+fn new_shipment(id: Int, lane: Lane, departs_at: Moment, destination: City) -> Journey {
+  Journey {
+    id,
+    kind: :shipment,
+    status: :planned,
+    size: 1,
+    origin: lane.origin,
+    destination: lane.destination,
+    departs_at,
+    arrives_at: departs_at + lane.transit(),
+    cleaning_hours: destination.cleaning_hours,
   }
-
-  found.sorted_by(batch => batch.departs_at)
 }
 
 fn load(nest: Nest, lane: Lane, gaps: [Gap]) -> Load {
@@ -107,35 +102,55 @@ fn load(nest: Nest, lane: Lane, gaps: [Gap]) -> Load {
   }
 }
 
-fn Batch.journey(self, id: Int, lane: Lane, destination: City) -> Journey {
-  Journey {
-    id,
-    kind: :shipment,
-    status: :planned,
-    size: 1,
-    origin: lane.origin,
-    destination: lane.destination,
-    departs_at: @departs_at,
-    arrives_at: @departs_at + lane.transit(),
-    cleaning_hours: destination.cleaning_hours,
+// When some freight may leave at the soonest, and when it would leave if it went alone.
+data Timing { lane: (CityCode, CityCode), not_before: Moment, alone_at: Moment }
+
+data Group<T> { departs_at: Moment, members: List<T> }
+
+// Takes the freight in the order given. Each piece joins the last group on its lane if it may leave
+// by that one's date, and otherwise starts a group, whose date it sets.
+fn leaving_together<T: Copy>(freight: [T], timing_of: fn(T) -> Timing) -> List<Group<T>> {
+  var groups = List<Group<T>>(), last_on = Map<(CityCode, CityCode), Size>()
+  for piece in freight {
+    Timing { lane, not_before, alone_at } = timing_of(piece)
+    if last_on.get(lane) is some(last) and not_before <= groups[last].departs_at {
+      groups[last].members.push(piece)
+    } else {
+      last_on[lane] = groups.size
+      groups.push(Group { departs_at: alone_at, members: [piece] })
+    }
   }
+
+  groups
 }
 
-// As `batches` does within a round, this has a proposed shipment go with the one before it on its
-// lane, if all of it may leave by then. It leaves those that are `fixed` alone. Spare crates can
-// leave as soon as they're ready, so this blocks nothing.
+// Makes shipments of one round's nests, in order of departure. The most pressing nest sets a date.
+fn group_nests(nests: [Nest], lanes: [Lane]) -> List<Group<Nest>> {
+  groups = leaving_together(nests.sorted_by(nest => (nest.lane, nest.latest)), nest => Timing {
+    lane: (lanes[nest.lane].origin, lanes[nest.lane].destination),
+    not_before: nest.not_before(),
+    alone_at: max(nest.not_before(), nest.latest - margin),
+  })
+
+  groups.sorted_by(group => group.departs_at)
+}
+
+// Has the shipments that different rounds proposed leave together where they can, but for those
+// that are `fixed`. Spare crates can leave as soon as they're ready, so this blocks nothing.
 pub fn combine(fleet: Fleet, fixed: Set<Int>, edit loads: Map<Int, List<Load>>) -> Fleet {
-  var open = Map<(CityCode, CityCode), Journey>(), joined = Map<Int, Journey>()
-  for shipment in fleet.planned_shipments() {
-    if fixed.has(shipment.id) { continue }
-    nests = loads.get(shipment.id) else continue
-    lane = (shipment.origin, shipment.destination)
-    if open.get(lane) is some(earlier) and nests.all(it => it.not_before <= earlier.departs_at) {
-      loads.get_or_insert(earlier.id, []).extend(nests)
-      _ = loads.swap_remove(shipment.id)
-      joined[shipment.id] = earlier
-    } else {
-      open[lane] = shipment
+  movable = fleet.planned_shipments().filter(it => loads.has(it.id) and not fixed.has(it.id))
+  groups = leaving_together(movable, shipment => Timing {
+    lane: (shipment.origin, shipment.destination),
+    not_before: loads.get(shipment.id)?.map(it => it.not_before).max() else panic("it has a load"),
+    alone_at: shipment.departs_at,
+  })
+
+  var joined = Map<Int, Journey>()
+  for Group { members, .. } in groups {
+    for later in members[1..] {
+      moved = loads.swap_remove(later.id) else panic("it has a load")
+      loads.get_or_insert(members[0].id, []).append(moved)
+      joined[later.id] = members[0]
     }
   }
 
