@@ -1,12 +1,11 @@
 // Proposes a crate for each waiting booking, and gives up the planned shipments that can't leave.
 import json { Json }
+import ./draft { Draft }
 import ./fleet { Fleet }
 import ./network { Cents, City, CityCode, CrateSize, Lane }
-import ./outlook { Outlook, Tour, foresee }
-import ./rehearsal { Outcome }
-import ./rounds { Progress }
-import ./steps { Assignment, Proposal, Steps }
-import ./timetable { Blocked, StandIn, Timetable }
+import ./rehearsal
+import ./steps { Assignment, Proposal }
+import ./timetable { Blocked }
 
 pub data Purchase is Json {
   city: CityCode,
@@ -29,7 +28,7 @@ pub data Plan is Json {
 
 // Gives up the planned shipments that would still be blocked, and plans without them.
 pub fn propose(fleet: Fleet, cities: Map<CityCode, City>, lanes: [Lane]) -> Plan {
-  var planner = Planner { fleet, cities, lanes, best: draft(fleet, cities, lanes) }
+  var planner = Planner { fleet, cities, lanes, best: Draft(fleet, cities, lanes) }
   if not planner.best.outcome.blocked.is_empty() { planner.unblock() }
   rehearsal.bring_forward(edit planner.best.plan.purchases, planner.best.outcome.fleet)
   Plan {
@@ -70,7 +69,7 @@ fn Planner.unblock(edit self) {
 
     @given_up.extend(going)
     round += 1
-    @best = draft(@fleet.without(@given_up), @cities, @lanes)
+    @best = Draft(@fleet.without(@given_up), @cities, @lanes)
   }
 
   // A city's shipments can all be blocked for want of one crate, so some may not have had to go.
@@ -100,7 +99,7 @@ fn Planner.put_back(edit self, ids: [Int]) -> Bool {
   gone = @fleet.planned_shipments().filter(it => not kept.has(it.id))
   var fewer = @cancellations().difference(Set.of(ids))
   while ids.any(id => not fewer.has(id)) {
-    attempt = draft(@fleet.without(fewer), @cities, @lanes)
+    attempt = Draft(@fleet.without(fewer), @cities, @lanes)
     if attempt.outcome.blocked.is_empty() {
       @given_up = fewer
       @best = attempt
@@ -114,64 +113,4 @@ fn Planner.put_back(edit self, ids: [Int]) -> Bool {
   }
 
   false
-}
-
-// A plan that cancels nothing, and what comes of following it.
-data Draft { plan: Plan, outcome: Outcome }
-
-// If its assignments block a shipment that could have left, it tries again with the crates that
-// stand in for that shipment's pinned to their bookings.
-fn draft(fleet: Fleet, cities: Map<CityCode, City>, lanes: [Lane]) -> Draft {
-  var at_risk = Set<Int>(), pinned = Map<Int, Int>()
-  loop {
-    attempt = draft_from(foresee(fleet, cities, pinned), fleet, cities, lanes)
-    if attempt.outcome.blocked.is_empty() { return attempt }
-    at_risk.extend(attempt.outcome.blocked.map(shipment => shipment.id))
-
-    // A later shipment's stand-ins for other bookings are other crates, so none is pinned twice.
-    var needed = Map<Int, Int>()
-    for StandIn { booking_id, crate_id, .. } in Timetable(fleet).stand_ins(id => at_risk.has(id)) {
-      if not needed.has(booking_id) { needed[booking_id] = crate_id }
-    }
-
-    if needed == pinned { return attempt }
-    pinned = needed
-  }
-}
-
-fn draft_from(outlook: Outlook, fleet: Fleet, cities: Map<CityCode, City>, lanes: [Lane]) -> Draft {
-  found = rounds.search(rehearsal.with_tours(fleet, outlook.tours), cities, lanes)
-  best = Draft(fleet, found.best, outlook.cents())
-
-  // If the next plan would run into a blocked shipment, the way round it might be better than this
-  // plan. So this one has to take that way itself.
-  next = Draft(fleet, found.next else return best, outlook.cents())
-  if best.outcome.blocked.is_empty() and not next.outcome.blocked.is_empty() { next } else { best }
-}
-
-fn Draft.new(fleet: Fleet, found: Progress, cents_without_shipping: Int) -> Draft {
-  Steps { shipments, assignments } = steps.between(fleet, found.fleet, found.loads)
-  plan = Plan {
-    shipments,
-    purchases: purchases(found.rest.tours),
-    assignments,
-    unserved: found.rest.unserved.map(booking => booking.id),
-    total_cents: found.cents(),
-    cents_without_shipping,
-  }
-
-  Draft { plan, outcome: rehearsal.with_purchases(found.fleet, found.rest.tours) }
-}
-
-fn purchases(tours: [Tour]) -> List<Purchase> {
-  var found = List<Purchase>()
-  for tour in tours {
-    :bought(cents) = tour.source else continue
-    start = tour.itinerary.start
-    booking_ids = tour.proposed().map(booking => booking.id)
-    size = tour.itinerary.size
-    found.push(Purchase { city: start.city, size, cents, needed_by: start.ready_at, booking_ids })
-  }
-
-  found
 }

@@ -4,7 +4,9 @@ import ./crate { Crate }
 import ./dependencies { dependencies }
 import ./journey { Journey }
 import ./network { city_of }
+import ./outlook { foresee }
 import ./projection { project }
+import ./rounds
 import ./steps { NewShipment }
 import ./tracked { Tracked, track }
 import ./samples { booking, cities, city, clean_crate, day, empties, fleet_of, lane }
@@ -796,7 +798,7 @@ test "nothing better is found in the rare worlds where a later round does worse"
 
 test "a search that's cut short still proposes only shipments that can leave" (seed: u64) {
   World { fleet, cities: places, lanes } = any_season(seed)
-  found = rounds.search(fleet, places, lanes, effort: each(1..4) * fleet.size()).best
+  found = rounds.search(fleet, places, lanes, effort: each(1..4) * fleet.size()).progress
   expect send_when_due(found.fleet).has_all(Set.of(found.loads.keys()))
 }
 

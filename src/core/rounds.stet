@@ -4,7 +4,7 @@
 import ./fleet { Fleet }
 import ./network { City, CityCode, Lane }
 import ./outlook { Outlook, foresee }
-import ./rehearsal
+import ./rehearsal { Outcome }
 import ./shipping
 import ./steps { Load }
 
@@ -34,28 +34,54 @@ fn Progress.score(self) -> (Int, Int) { (@rest.unserved.size, @cents()) }
 // divided by its size. README.md gives the limit.
 const max_effort = 5_000_000
 
-// The best round isn't always the last, since a small crate can take a booking away from a larger
-// one that was to be bought, and that would have gone on to others. `next` is then the best of
-// those after it, which is what the next plan would find.
-pub data Found { best: Progress, next: Progress? = none }
+// The round that a plan ends at, and what comes of following it that far.
+pub data Ending { progress: Progress, outcome: Outcome }
 
-fn Found.consider(edit self, later: Progress) {
-  if later.score() <= @best.score() {
-    self = Found { best: later }
-  } else if @next.map(next => later.score() <= next.score()) else true {
-    @next = later
-  }
+fn Ending.new(take progress: Progress) -> Ending {
+  outcome = rehearsal.with_purchases(progress.fleet, progress.rest.tours)
+  Ending { progress, outcome }
 }
 
+// A plan ends at its best round. That isn't always the last, since a small crate can take a booking
+// away from a larger one that was to be bought, and that would have gone on to others.
+//
+// The next plan would then go on to the best of the later rounds. If that one blocks a shipment,
+// the way round the blockage might be better than this plan, and asking again mustn't find anything
+// better. So this plan goes on to that round itself, and leaves its caller to deal with the
+// shipment.
 pub fn search(
   take fleet: Fleet,
   cities: Map<CityCode, City>,
   lanes: [Lane],
   effort: Int = max_effort,
-) -> Found {
+) -> Ending {
+  Ranking { best, best_later } = run_rounds(fleet, cities, lanes, effort)
+  usual = Ending(best)
+  if not usual.outcome.blocked.is_empty() { return usual }
+  later = Ending(best_later else return usual)
+  if later.outcome.blocked.is_empty() { usual } else { later }
+}
+
+// The best round, and the best of those after it. A tie goes to the later round.
+data Ranking { best: Progress, best_later: Progress? = none }
+
+fn Ranking.consider(edit self, round: Progress) {
+  if round.score() <= @best.score() {
+    self = Ranking { best: round }
+  } else if @best_later.map(it => round.score() <= it.score()) else true {
+    @best_later = round
+  }
+}
+
+fn run_rounds(
+  take fleet: Fleet,
+  cities: Map<CityCode, City>,
+  lanes: [Lane],
+  effort: Int,
+) -> Ranking {
   size = fleet.size()
   var latest = Progress(fleet, Map(), cities), fixed = Set<Int>(), spent = 0
-  var found = Found { best: latest }
+  var ranking = Ranking { best: latest }
   while spent < effort and not latest.fleet.waiting.is_empty() {
     spent += size
     next = latest.assigning(cities) else latest.shipping(cities, lanes, fixed) else break
@@ -63,10 +89,10 @@ pub fn search(
     // The plan may end here, and then the one after it couldn't add to these shipments.
     if next.score() > latest.score() { fixed.extend(latest.loads.keys()) }
     latest = next
-    found.consider(latest)
+    ranking.consider(latest)
   }
 
-  found
+  ranking
 }
 
 // Gives waiting bookings the crates that need no shipping, if there are any.
