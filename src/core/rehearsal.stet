@@ -50,73 +50,6 @@ fn Outcome.new(take fleet: Fleet) -> Outcome {
   Outcome { fleet, blocked }
 }
 
-// Leaves out those that only wait for another blocked shipment. Once that's been given up, the plan
-// may buy what it would have brought. Shipments that wait for each other go together, and the
-// earliest always goes, since it waits for none.
-pub fn Outcome.first_to_go(self) -> List<Int> {
-  @blocked.filter(it => is_in_a_ring(it, @blocked) or @fleet.is_short_in_turn(it)).map(it => it.id)
-}
-
-fn is_in_a_ring(shipment: Journey, others: [Journey]) -> Bool {
-  var reached = Set.of([shipment.destination]), count = 0
-  while reached.size > count {
-    count = reached.size
-    for other in others {
-      if reached.has(other.origin) { reached.add(other.destination) }
-    }
-  }
-
-  reached.has(shipment.origin)
-}
-
-// The planned shipments, by how many bookings their crates go on to take, and then by departure.
-pub fn most_useful_first(followed: Fleet) -> List<Journey> {
-  var served = Map<Int, Int>()
-  for tracked in followed.crates {
-    var later = 0
-    for journey in reverse tracked.itinerary.journeys {
-      if journey.kind is :booking {
-        later += 1
-      } else {
-        served.get_or_insert(journey.id, 0) += later
-      }
-    }
-  }
-
-  followed.planned_shipments().sorted_by(it => -(served.get(it.id) else panic("it has a crate")))
-}
-
-// Puts the shipments that are `given_up` back into `followed`, in `order` and with the promises
-// that they have in `fleet`. Returns those that could then leave, and leaves the others out.
-pub fn could_leave(
-  order: [Journey],
-  given_up: Set<Int>,
-  fleet: Fleet,
-  followed: Fleet,
-) -> List<Int> {
-  var crates_of = Map<Int, List<Tracked>>(), found = List<Int>()
-  for tracked in fleet.crates {
-    if tracked.first_of(given_up) is some(first) {
-      crates_of.get_or_insert(first.id, []).push(tracked)
-    }
-  }
-
-  for city, shipments in order.filter(it => crates_of.has(it.id)).group_by(it => it.origin) {
-    var trial = followed.around(city).without(given_up)
-    for shipment in shipments {
-      others = given_up.difference(Set.of([shipment.id]))
-      crates = crates_of.get(shipment.id) else panic("it has crates")
-      put_back = trial.with_crates(crates.map(it => it.without(others)))
-      if not put_back.is_short_in_turn(shipment) {
-        trial = put_back
-        found.push(shipment.id)
-      }
-    }
-  }
-
-  found
-}
-
 // A purchase that frees a shipment is needed by the time that's due.
 pub fn bring_forward(edit purchases: List<Purchase>, followed: Fleet) {
   buyers = Set.of(purchases.map(purchase => purchase.city))
