@@ -1,6 +1,9 @@
 import random
 import ./crate { Crate }
-import ./samples { booking, cities, city, clean_crate, fleet_of }
+import ./dependencies { dependencies }
+import ./projection { project }
+import ./samples { booking, cities, city, clean_crate, day, fleet_of }
+import ./worlds { World, any_worlds }
 
 // Returns where each crate that's put to use comes from, and the bookings that it takes.
 fn Outlook.uses(self) -> List<(Source, List<Int>)> {
@@ -78,4 +81,29 @@ test "of two bookings that would pay the same, the earlier gets the city's own c
   same["LON"] = City { ..city("LON"), crate_cents: [price; 6] }
   bookings = [booking(1, 1, "LON", "SYD", 1), booking(2, 5, "LON", "SYD", 20)]
   expect foresee(fleet_of([clean_crate(9, 5, "LON")], bookings), same).uses()[0] == (:owned(9), [1])
+}
+
+test "the projection and the dependencies count on no stalled crate, and flag its promises" (
+  seed: u64,
+) {
+  World { fleet, cities: places, .. } = any_worlds(seed)[each(1, 2)]
+  expected = foresee(fleet, places)
+  var doubtful = List<Int>(), sure_count = 0
+  for tour in expected.tours {
+    var is_stalled = tour.underway?.is_stalled == true
+    for at, journey in tour.itinerary.journeys {
+      expect at < tour.promised or not is_stalled
+      if is_stalled and journey.kind is :booking { doubtful.push(journey.id) }
+      is_stalled = is_stalled or journey.is_stalled
+    }
+
+    if not is_stalled { sure_count += 1 }
+  }
+
+  // Every journey is over by the last day.
+  last_days = project(expected, places.keys(), day(0), 100).map(it => it.days[99])
+  expect last_days.sum(it => it.crates.sum()) == sure_count
+  expect last_days.sum(it => it.ready.sum()) == sure_count
+  flagged = dependencies(expected).filter(it => it.is_stalled).map(it => it.booking_id)
+  expect flagged.sorted() == doubtful.sorted()
 }
