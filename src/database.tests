@@ -6,15 +6,11 @@ import server/scenarios
 import server/test_db
 import ./main
 import ./scenes {
-  add_city, add_crate, admin, assign, book, correct, lane_terms, march, record_arrival,
+  add_city, add_crate, admin, assign, book, correct, march, open_lane, record_arrival,
   record_departure, ship, skip_to, with_server,
 }
 
 with scenarios, Keys, keys.KeyChecks = scenes.fake_keys()
-
-fn open_lane() {
-  _ = (add_city("SYD"), add_city("LON"), admin().put("/lanes/SYD/LON", lane_terms()))
-}
 
 // Sends a statement, and returns why it was refused, or "saved".
 fn outcome(statement: sql.Statement) -> Text {
@@ -28,7 +24,7 @@ fn outcome(statement: sql.Statement) -> Text {
 
 test "a nested crate has to be smaller than each one around it" {
   with_server(() => {
-    open_lane()
+    _ = open_lane()
     for size in [5, 3, 3, 2] { _ = add_crate(size, "SYD") }
     expect ship([[1, 2], [3]]).status() == 201
     rule = "nested_crate_is_smaller"
@@ -45,7 +41,7 @@ test "a nested crate has to be smaller than each one around it" {
 
 test "a crate's size has to suit its animal or its nest until the journey has arrived" {
   with_server(() => {
-    open_lane()
+    _ = open_lane()
     for size in [3, 3, 2] { _ = add_crate(size, "SYD") }
     (booking, shipment) = (book(3, "SYD", "LON", 5), ship([[2, 3]]).int_at("id"))
     expect assign(booking, 1).status() == 200
@@ -66,7 +62,7 @@ fn check_binds_until_arrival(rule: Str, journey_id: Int, crate_ids: List<Int>) {
 
 test "a correction has its account and both sizes, and no other entry has a size" {
   with_server(() => {
-    open_lane()
+    _ = open_lane()
     expect correct(admin(), add_crate(3, "SYD"), 4).status() == 200
     refused = "a value is invalid"  // A failed check constraint isn't named.
     expect outcome("update crate_event set account_id = null where id = 2") == refused
@@ -78,7 +74,7 @@ test "a correction has its account and both sizes, and no other entry has a size
 
 test "an animal's crate has no other inside it" {
   with_server(() => {
-    open_lane()
+    _ = open_lane()
     _ = (add_crate(3, "SYD"), add_crate(2, "SYD"), assign(book(1, "SYD", "LON", 5), 1))
     expect outcome(
       "insert into leg (journey_id, crate_id, nest, freight_cents) values (1, 2, 0, 0)"
@@ -88,7 +84,7 @@ test "an animal's crate has no other inside it" {
 
 test "a crate has to be where its next journey leaves from" {
   with_server(() => {
-    open_lane()
+    _ = open_lane()
     _ = (add_city("OSL"), add_crate(3, "SYD"), add_crate(3, "OSL"), ship([[1]]))
     onward = book(3, "LON", "SYD", 9)
     expect assign(onward, 1).status() == 200
@@ -103,7 +99,7 @@ test "a crate has to be where its next journey leaves from" {
 
 test "a journey leaves and arrives with all of its crates" {
   with_server(() => {
-    open_lane()
+    _ = open_lane()
     _ = (add_crate(3, "SYD"), add_crate(2, "SYD"), ship([[1, 2]]))
     rule = "crate_travels_with_its_journey"
     expect outcome("update journey set status = 'underway'").contains(rule)
@@ -120,7 +116,7 @@ test "a journey leaves and arrives with all of its crates" {
 
 test "a crate's promises leave time for cleaning, at the pace of the city where it lands" {
   with_server(() => {
-    open_lane()
+    _ = open_lane()
     (crate_id, out, back) =
       (add_crate(3, "SYD"), book(3, "SYD", "LON", 2), book(3, "LON", "SYD", 4))
     _ = (assign(out, crate_id), assign(back, crate_id))
@@ -176,7 +172,7 @@ test "any write is refused just when it leaves a crate's journeys badly joined" 
   set_time_limit(120s)
   var rng = random.new(each(1, 2, 3))
   with_server(() => {
-    open_lane()
+    _ = open_lane()
     for crate_id in [add_crate(3, "SYD"), add_crate(3, "SYD")] {
       for day in [2, 8] {
         _ = assign(book(3, "SYD", "LON", 12 * crate_id + day), crate_id)
@@ -211,7 +207,7 @@ fn would_join_badly(write: sql.Statement) -> Bool {
 
 test "a promised crate is usable, and ready in time" {
   with_server(() => {
-    open_lane()
+    _ = open_lane()
     _ = assign(book(3, "SYD", "LON", 5), add_crate(3, "SYD"))
     rule = "promised_crate_is_fit_and_ready"
     expect outcome("update crate set condition = 'damaged'").contains(rule)
@@ -225,7 +221,7 @@ test "a promised crate is usable, and ready in time" {
 
 test "an overdue booking can be given a crate that became ready after it was due" {
   with_server(() => {
-    open_lane()
+    _ = open_lane()
     id = book(3, "SYD", "LON", 2)
     skip_to(4)
     expect assign(id, add_crate(3, "SYD")).status() == 200
@@ -249,7 +245,7 @@ fn arrive_in(city: Str, condition: Str, ready_at: Moment) -> Text {
 
 test "a crate leaves only when it's clean and ready, and arrives needing the full time again" {
   with_server(() => {
-    open_lane()
+    _ = open_lane()
     _ = assign(book(3, "SYD", "LON", 5), add_crate(3, "SYD"))
     expect outcome("update crate set condition = 'dirty', ready_at = {march(4)}") == "saved"
     expect depart_at(march(5)).contains("crate_leaves_clean")

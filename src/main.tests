@@ -8,31 +8,24 @@ import server/test_db
 import ./core/plan { Plan }
 import ./routes/common { Released }
 import ./scenes {
-  accept, add_city, add_crate, admin, assign, book, care, city_terms, correct, follow_plan,
-  get_plan, lane_terms, march, record_arrival, record_departure, ship, with_server,
+  accept, add_crate, admin, assign, book, care, correct, follow_plan, get_plan, march, open_lane,
+  record_arrival, record_departure, set_city, set_lane, ship, with_server,
 }
 import ./shortage_model { Seen, checked_departure, checked_shipment }
 
 with scenarios, Keys, keys.KeyChecks = scenes.fake_keys()
-
-fn open_two_cities() {
-  _ = (add_city("SYD"), add_city("LON"))
-  _ = (admin().put("/lanes/SYD/LON", lane_terms()), admin().put("/lanes/LON/SYD", lane_terms()))
-}
 
 const codes: [Str; 3] = ["SYD", "LON", "OSL"]
 
 // Each has a lane to the others, and takes its own time for cleaning.
 fn open_three_cities() {
   for i, code in codes {
-    expect admin().put("/cities/{code}", city_terms([7, 55, 30][i])).status() == 200
+    expect set_city(code, cleaning_hours: [7, 55, 30][i]).status() == 200
   }
 
   for origin in codes {
     for destination in codes {
-      if origin != destination {
-        _ = admin().put("/lanes/{origin}/{destination}", lane_terms())
-      }
+      if origin != destination { _ = set_lane(origin, destination) }
     }
   }
 }
@@ -109,7 +102,7 @@ fn any_call(edit rng: random.Rng, today: Int, edit seen: Set<Seen>) -> Reply {
       json.object().put("arrives_at", march(today + 6)).finish(),
     )
     7 | 8 => record_arrival(admin(), underway)
-    9 => admin().put("/cities/{codes[rng.below(3)]}", city_terms(1 + rng.below(100)))
+    9 => set_city(codes[rng.below(3)], cleaning_hours: 1 + rng.below(100))
     10 => any_shipment(edit rng, today, edit seen)
     else => checked_departure(planned, edit seen)
   }
@@ -320,7 +313,7 @@ test "a plain model also agrees about shortages when journeys stall" {
 test "a nest leaves whole or not at all, even if the server crashes or a reply is lost" {
   set_time_limit(10m)
   with_server(() => {
-    open_two_cities()
+    _ = open_lane()
     crate_ids = [3, 2, 1].map(size => add_crate(size, "SYD"))
     id = ship([crate_ids]).int_at("id")
     client = admin().with_header("idempotency-key", "k")

@@ -5,8 +5,8 @@ import random
 import server/scenarios { Reply }
 import server/test_db
 import ./scenes {
-  accept, add_crate, admin, assign, book, care, city_terms, correct, get_plan, just_miss, march,
-  record_arrival, record_departure, ship, with_dublin,
+  accept, add_crate, admin, assign, book, care, correct, get_plan, just_miss, march, record_arrival,
+  record_departure, set_city, ship, with_dublin,
 }
 import ./store/promises { Release }
 
@@ -56,7 +56,7 @@ fn Call.make(self, edit rng: random.Rng) -> Reply {
     :unassignment => admin().delete("/bookings/{booking_id}/crate")
     :booking_change =>
       admin().patch("/bookings/{booking_id}", json.object().put("size", size).finish())
-    :city_change => admin().put("/cities/DUB", city_terms(21 + size))
+    :city_change => set_city("DUB", cleaning_hours: 21 + size)
     :damage => care(admin(), id, "damage")
     :correction => correct(admin(), [id, 4][rng.below(2)], size)
     :acceptance => accept(get_plan())

@@ -23,19 +23,27 @@ pub fn with_token(name: Str, token: Str) -> TestClient {
 
 pub fn admin() -> TestClient { with_token("admin", admin_token) }
 
-// A city that sells every size, at 100.00 for each step in size.
-pub fn city_terms(cleaning_hours: Int = 24) -> Text {
-  prices: List<Int> = [10_000, 20_000, 30_000, 40_000, 50_000, 60_000]
-  json.object()
-    .put("name", "A city")
-    .put("cleaning_hours", cleaning_hours)
-    .put("crate_cents", prices)
-    .finish()
+// What a city charges for each size.
+pub type Prices = [Int?; 6]
+
+pub const round_prices: Prices = [10_000, 20_000, 30_000, 40_000, 50_000, 60_000]
+pub const london_prices: Prices = [6_000, 9_000, 14_000, 20_000, 32_000, 50_000]
+pub const nothing_sold: Prices = [none; 6]
+
+pub fn set_city(
+  code: Str,
+  prices: Prices = round_prices,
+  cleaning_hours: Int = 24,
+  client: TestClient = admin(),
+) -> Reply {
+  terms =
+    json.object().put("name", code).put("cleaning_hours", cleaning_hours).put("crate_cents", prices)
+  client.put("/cities/{code}", terms.finish())
 }
 
 // Adds a city, and returns its agent.
 pub fn add_city(code: Str) -> TestClient {
-  expect admin().put("/cities/{code}", city_terms()).status() == 200
+  expect set_city(code).status() == 200
   add_agent(code)
 }
 
@@ -45,10 +53,27 @@ pub fn add_agent(code: Str) -> TestClient {
   with_token(code, admin().post("/accounts/{id}/token", "").text_at("token"))
 }
 
-// A lane that takes two days, and costs 50.00 for each step in size.
-pub fn lane_terms(transit_hours: Int = 48) -> Text {
-  freight: List<Int> = [5_000, 10_000, 15_000, 20_000, 25_000, 30_000]
-  json.object().put("transit_hours", transit_hours).put("freight_cents", freight).finish()
+// What a lane charges for a nest, by its outermost size.
+pub type Freight = [Int; 6]
+
+pub const round_freight: Freight = [5_000, 10_000, 15_000, 20_000, 25_000, 30_000]
+
+pub fn set_lane(
+  origin: Str,
+  destination: Str,
+  transit_hours: Int = 48,
+  freight: Freight = round_freight,
+  client: TestClient = admin(),
+) -> Reply {
+  terms = json.object().put("transit_hours", transit_hours).put("freight_cents", freight)
+  client.put("/lanes/{origin}/{destination}", terms.finish())
+}
+
+// Adds Sydney, London and a lane from the first to the second, and returns their agents.
+pub fn open_lane() -> (TestClient, TestClient) {
+  agents = (add_city("SYD"), add_city("LON"))
+  expect set_lane("SYD", "LON").status() == 204
+  agents
 }
 
 // Noon on a day of March 2027. A scene begins on the 1st, just after 09:00.
@@ -140,28 +165,20 @@ pub fn ship_at(nests: List<List<Int>>, origin: Str, destination: Str, departs_at
   admin().post("/shipments", body.finish())
 }
 
-pub fn put_city(code: Str, sells: Bool, cleaning_hours: Int = 24) {
-  prices: List<Int?> = [6_000, 9_000, 14_000, 20_000, 32_000, 50_000]
-  terms = json.object()
-    .put("name", code)
-    .put("cleaning_hours", cleaning_hours)
-    .put("crate_cents", prices.map(cents => if sells { cents } else { none }))
-  expect admin().put("/cities/{code}", terms.finish()).status() == 200
-}
-
 // Only London sells crates, and the only lane is from Sydney to London.
 pub fn with_cities(scene: fn()) {
   with_server(() => {
-    for code in ["LON", "SYD", "NYC"] { put_city(code, sells: code == "LON") }
+    expect set_city("LON", london_prices).status() == 200
+    for code in ["SYD", "NYC"] { expect set_city(code, nothing_sold).status() == 200 }
     set_freight(5_000)
     scene()
   })
 }
 
+// Prices that lane, which takes four days.
 pub fn set_freight(for_size_3: Int) {
-  freight: List<Int> = [3_000, 4_000, for_size_3, 6_000, 8_000, 10_000]
-  terms = json.object().put("transit_hours", 96).put("freight_cents", freight)
-  expect admin().put("/lanes/SYD/LON", terms.finish()).status() == 204
+  expect set_lane("SYD", "LON", 96, [3_000, 4_000, for_size_3, 6_000, 8_000, 10_000]).status()
+    == 204
 }
 
 // Hours from 09:00 on the day that a scene begins.
@@ -174,14 +191,14 @@ pub fn just_miss(at: Moment) {
   scenarios.wait(11s)
 }
 
-const short_haul: Str = `{"transit_hours":12,"freight_cents":[500,600,700,800,900,1000]}`
+const short_haul: Freight = [500, 600, 700, 800, 900, 1_000]
 
 // Only London sells crates, and the only lane is from there to Dublin, which takes 12 hours.
 pub fn with_lane_to_dublin(scene: fn()) {
   with_server(() => {
-    put_city("LON", sells: true)
-    put_city("DUB", sells: false)
-    expect admin().put("/lanes/LON/DUB", short_haul).status() == 204
+    expect set_city("LON", london_prices).status() == 200
+    expect set_city("DUB", nothing_sold).status() == 200
+    expect set_lane("LON", "DUB", 12, short_haul).status() == 204
     scene()
   })
 }
@@ -189,7 +206,7 @@ pub fn with_lane_to_dublin(scene: fn()) {
 // The same, with a lane back as well.
 pub fn with_dublin(scene: fn()) {
   with_lane_to_dublin(() => {
-    expect admin().put("/lanes/DUB/LON", short_haul).status() == 204
+    expect set_lane("DUB", "LON", 12, short_haul).status() == 204
     scene()
   })
 }

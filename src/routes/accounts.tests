@@ -1,7 +1,7 @@
 import keys
 import tasks
 import server/scenarios { anonymous, wait }
-import ../scenes { add_city, admin, city_terms, with_server, with_token }
+import ../scenes { add_city, admin, set_city, with_server, with_token }
 
 with scenarios, Keys, keys.KeyChecks = scenes.fake_keys()
 
@@ -9,7 +9,7 @@ test "only coordinators manage accounts and cities" {
   with_server(() => {
     agent = add_city("LON")
     expect agent.get("/cities").status() == 200 and anonymous().get("/cities").status() == 401
-    expect agent.put("/cities/LON", city_terms()).status() == 403
+    expect set_city("LON", client: agent).status() == 403
     expect agent.get("/accounts").status() == 403
     expect agent.post("/accounts", `{"name":"me","role":"coordinator"}`).status() == 403
     expect agent.post("/accounts/1/token", "").status() == 403

@@ -3,8 +3,8 @@ import tasks
 import server/scenarios
 import ../core/plan { Plan }
 import ../scenes {
-  accept, add_agent, add_city, add_crate, admin, assign, book, care, city_terms, correct, get_plan,
-  just_miss, march, record_arrival, record_departure, refusal, ship, stored, with_cities,
+  accept, add_agent, add_city, add_crate, admin, assign, book, care, correct, get_plan, just_miss,
+  march, record_arrival, record_departure, refusal, set_city, ship, stored, with_cities,
   with_server,
 }
 
@@ -44,7 +44,7 @@ test "an agent can't add or touch another city's crates" {
 test "a crate that's registered dirty, or repaired, needs its own city's time for cleaning" {
   is_repaired = each(false, true)
   with_server(() => {
-    _ = (add_city("LON"), add_city("SYD"), admin().put("/cities/LON", city_terms(72)))
+    _ = (add_city("LON"), add_city("SYD"), set_city("LON", cleaning_hours: 72))
     body = json.object().put("size", 3).put("city", "LON").put("is_clean", is_repaired).finish()
     id = admin().post("/crates", body).int_at("id")
     if is_repaired {

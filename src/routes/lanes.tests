@@ -1,7 +1,7 @@
 import keys
 import server/scenarios
 import ../scenes {
-  add_city, add_crate, admin, hour, lane_terms, record_departure, ship_at, time_at,
+  add_city, add_crate, admin, hour, record_departure, set_lane, ship_at, time_at,
   with_lane_to_dublin, with_server,
 }
 
@@ -10,11 +10,11 @@ with scenarios, Keys, keys.KeyChecks = scenes.fake_keys()
 test "a coordinator opens, changes and closes a lane between two known cities" {
   with_server(() => {
     (agent, _) = (add_city("LON"), add_city("SYD"))
-    expect agent.put("/lanes/SYD/LON", lane_terms()).status() == 403
-    expect admin().put("/lanes/SYD/OSL", lane_terms()).status() == 400
-    expect admin().put("/lanes/SYD/SYD", lane_terms()).status() == 400
-    expect admin().put("/lanes/SYD/LON", lane_terms()).status() == 204
-    expect admin().put("/lanes/SYD/LON", lane_terms(transit_hours: 72)).status() == 204
+    expect set_lane("SYD", "LON", client: agent).status() == 403
+    expect set_lane("SYD", "OSL").status() == 400
+    expect set_lane("SYD", "SYD").status() == 400
+    expect set_lane("SYD", "LON").status() == 204
+    expect set_lane("SYD", "LON", transit_hours: 72).status() == 204
     expect agent.get("/lanes").int_at("items.0.transit_hours") == 72
 
     expect agent.delete("/lanes/SYD/LON").status() == 403
@@ -32,8 +32,7 @@ test "a planned shipment keeps its price and its times when its lane is changed 
     expect planned.text_at("status") == "planned" and planned.int_at("freight_cents") == 700
     expect time_at(planned, "arrives_at") == hour(60)
 
-    dearer = `{"transit_hours":99,"freight_cents":[9999,9999,9999,9999,9999,9999]}`
-    expect admin().put("/lanes/LON/DUB", dearer).status() == 204
+    expect set_lane("LON", "DUB", transit_hours: 99, freight: [9_999; 6]).status() == 204
     expect admin().get("/shipments/{id}").body == planned.body
     expect admin().delete("/lanes/LON/DUB").status() == 204
     expect admin().get("/shipments/{id}").body == planned.body

@@ -5,9 +5,10 @@ import ../core/projection { Day }
 import ../core/steps { Assignment }
 import ../core/timetable { Blocked }
 import ../scenes {
-  accept, add_city, add_crate, admin, assign, book, book_at, care, follow_plan, get_plan, hour,
-  just_miss, lane_terms, march, move_clock_to, put_city, record_arrival, record_departure, ship,
-  ship_at, skip_to, with_dublin, with_lane_to_dublin, with_server,
+  Prices, accept, add_city, add_crate, admin, assign, book, book_at, care, follow_plan, get_plan,
+  hour, just_miss, london_prices, march, move_clock_to, nothing_sold, open_lane, record_arrival,
+  record_departure, set_city, set_lane, ship, ship_at, skip_to, with_cities, with_dublin,
+  with_lane_to_dublin, with_server,
 }
 
 with scenarios, Keys, keys.KeyChecks = scenes.fake_keys()
@@ -56,7 +57,7 @@ test "a booking depends on its crate until that has arrived" {
 test "a booking's spare hours allow for a tight connection earlier in its crate's travels" {
   with_server(() => {
     _ = (add_city("LON"), add_city("SYD"), add_city("OSL"))
-    _ = admin().put("/lanes/SYD/OSL", lane_terms())
+    _ = set_lane("SYD", "OSL")
     (crate_id, out, last) =
       (add_crate(3, "LON"), book(3, "LON", "SYD", 2), book(3, "OSL", "LON", 20))
     _ = (assign(out, crate_id), ship([[crate_id]], "SYD", "OSL", 4), assign(last, crate_id))
@@ -72,8 +73,8 @@ test "a booking's spare hours allow for a tight connection earlier in its crate'
 
 test "a plan can be followed as it's written, until the animals leave" {
   with_server(() => {
-    (london, sydney) = (add_city("LON"), add_city("SYD"))
-    _ = (admin().put("/lanes/SYD/LON", lane_terms()), add_crate(2, "SYD"), add_crate(4, "SYD"))
+    (sydney, london) = open_lane()
+    _ = (add_crate(2, "SYD"), add_crate(4, "SYD"))
     (small, large) = (book(2, "LON", "SYD", 10), book(4, "LON", "SYD", 11))
     expect london.get("/plan").status() == 403
     proposed = admin().get("/plan")
@@ -103,7 +104,7 @@ test "a plan can be followed as it's written, until the animals leave" {
 
 test "the plan warns of a shipment that a new booking has blocked, and says what to buy" {
   with_server(() => {
-    _ = (add_city("LON"), add_city("SYD"), admin().put("/lanes/SYD/LON", lane_terms()))
+    _ = open_lane()
     id = ship([[add_crate(3, "SYD")]]).int_at("id")
     booking_id = book(3, "SYD", "LON", 9)
     proposed = admin().get("/plan")
@@ -116,8 +117,7 @@ test "the plan warns of a shipment that a new booking has blocked, and says what
 
 test "the plan doesn't ship a crate back for the booking that keeps it from leaving" {
   with_server(() => {
-    _ = (add_city("LON"), add_city("SYD"))
-    _ = (admin().put("/lanes/SYD/LON", lane_terms()), admin().put("/lanes/LON/SYD", lane_terms()))
+    _ = (open_lane(), set_lane("LON", "SYD"))
     id = ship([[add_crate(3, "SYD")]]).int_at("id")
     booking_id = book(3, "SYD", "LON", 20)
     proposed = admin().get("/plan")
@@ -129,7 +129,7 @@ test "the plan doesn't ship a crate back for the booking that keeps it from leav
 
 test "once a plan's first purchase is registered, the next plan may need none of the others" {
   with_dublin(() => {
-    put_city("DUB", sells: true)
+    expect set_city("DUB", london_prices).status() == 200
     _ = (add_crate(3, "LON"), book_at(3, "DUB", "LON", hour(24 * 300)))
     for week in 0..20 { _ = book_at(3, "LON", "DUB", hour(48 + 168 * week)) }
     expect get_plan().purchases.size == 19 and get_plan().total_cents == 266_000
@@ -161,9 +161,9 @@ test "a crate that's long overdue gets no booking, and isn't projected" {
     expect admin().get("/dependencies").json_at("items") == "[]"
     expect admin().get("/stock").int_at("total") == 1
 
-    put_city("DUB", sells: true)
+    expect set_city("DUB", london_prices).status() == 200
     expect get_plan().purchases.map(it => (Int(it.cents), it.booking_ids)) == [(14_000, [2])]
-    put_city("DUB", sells: false)
+    expect set_city("DUB", nothing_sold).status() == 200
 
     spare = add_crate(3, "LON")
     plan = get_plan()
@@ -248,19 +248,15 @@ test "a nest shares the slack that its crates have together, and joins no sooner
 
 // ## Shipments that can't leave
 
-// London sells every size, and New York none.
-fn open_cities(sydney_sells: Bool) {
-  prices: List<Int?> = [6_000, 9_000, 14_000, 20_000, 32_000, 50_000]
-  for (code, sells) in [("LON", true), ("SYD", sydney_sells), ("NYC", false)] {
-    terms = json.object()
-      .put("name", code)
-      .put("cleaning_hours", 24)
-      .put("crate_cents", prices.map(cents => if sells { cents } else { none }))
-    expect admin().put("/cities/{code}", terms.finish()).status() == 200
-  }
-
-  terms = `{"transit_hours":96,"freight_cents":[8000,11000,16000,22000,30000,42000]}`
-  _ = (admin().put("/lanes/SYD/LON", terms), admin().put("/lanes/LON/SYD", terms))
+// As `with_cities`, but with dearer freight, and a lane back to Sydney.
+fn with_lanes_both_ways(sydney_prices: Prices, scene: fn()) {
+  with_cities(() => {
+    expect set_city("SYD", sydney_prices).status() == 200
+    freight = [8_000, 11_000, 16_000, 22_000, 30_000, 42_000]
+    expect set_lane("SYD", "LON", 96, freight).status() == 204
+    expect set_lane("LON", "SYD", 96, freight).status() == 204
+    scene()
+  })
 }
 
 fn assigned(proposed: Reply) -> List<(Int, Int)> {
@@ -268,8 +264,7 @@ fn assigned(proposed: Reply) -> List<(Int, Int)> {
 }
 
 test "the plan cancels a shipment that can't leave, and buys for the booking that waited for it" {
-  with_server(() => {
-    open_cities(sydney_sells: false)
+  with_lanes_both_ways(sydney_prices: nothing_sold, () => {
     crate_id = add_crate(3, "SYD")
     id = ship([[crate_id]], departs_on: 5).int_at("id")
     (london, sydney) = (book(3, "LON", "NYC", 14), book(3, "SYD", "NYC", 10))
@@ -286,8 +281,7 @@ test "the plan cancels a shipment that can't leave, and buys for the booking tha
 }
 
 test "the plan ships again the crates of a canceled nest that their city can spare" {
-  with_server(() => {
-    open_cities(sydney_sells: false)
+  with_lanes_both_ways(sydney_prices: nothing_sold, () => {
     for size in 1..=5 { expect add_crate(size, "SYD") == size }
     id = ship([[5, 4, 3, 2, 1]], departs_on: 5).int_at("id")
     london = [1, 2, 3, 4, 5].map(size => book(size, "LON", "NYC", 14))
@@ -309,8 +303,7 @@ test "the plan ships again the crates of a canceled nest that their city can spa
 }
 
 test "the plan cancels both of two shipments that wait for each other" {
-  with_server(() => {
-    open_cities(sydney_sells: true)
+  with_lanes_both_ways(sydney_prices: london_prices, () => {
     (in_sydney, in_london) = (add_crate(3, "SYD"), add_crate(3, "LON"))
     out = ship([[in_sydney]], "SYD", "LON", 5).int_at("id")
     back = ship([[in_london]], "LON", "SYD", 5).int_at("id")
@@ -323,9 +316,8 @@ test "the plan cancels both of two shipments that wait for each other" {
 }
 
 test "the plan doesn't list a shipment that an earlier cancellation leaves with no crates" {
-  with_server(() => {
-    open_cities(sydney_sells: false)
-    _ = admin().put("/lanes/NYC/SYD", lane_terms())
+  with_lanes_both_ways(sydney_prices: nothing_sold, () => {
+    _ = set_lane("NYC", "SYD")
     crate_id = add_crate(3, "NYC")
     first = ship([[crate_id]], "NYC", "SYD", 2).int_at("id")
     second = ship([[crate_id]], "SYD", "LON", 6).int_at("id")
@@ -338,8 +330,7 @@ test "the plan doesn't list a shipment that an earlier cancellation leaves with 
 }
 
 test "a purchase that frees a shipment is needed by its departure, and no other is" {
-  with_server(() => {
-    open_cities(sydney_sells: true)
+  with_lanes_both_ways(sydney_prices: london_prices, () => {
     crate_id = add_crate(3, "SYD")
     id = ship([[crate_id]], departs_on: 5).int_at("id")
     (london, _) = (book(3, "LON", "NYC", 14), book(3, "SYD", "NYC", 10))

@@ -1,20 +1,13 @@
 import keys
 import tasks
-import server/scenarios { Reply, TestClient, move_clock }
+import server/scenarios { move_clock }
 import ../core/plan { Plan }
 import ../scenes {
-  add_city, add_crate, admin, assign, book, care, has_crate, lane_terms, march, record_arrival,
-  record_departure, refusal, ship, skip_to, with_server,
+  add_city, add_crate, admin, assign, book, care, has_crate, march, open_lane, record_arrival,
+  record_departure, refusal, set_lane, ship, skip_to, with_server,
 }
 
 with scenarios, Keys, keys.KeyChecks = scenes.fake_keys()
-
-// Returns the agents in Sydney and London.
-fn open_lane() -> (TestClient, TestClient) {
-  agents = (add_city("SYD"), add_city("LON"))
-  expect admin().put("/lanes/SYD/LON", lane_terms()).status() == 204
-  agents
-}
 
 test "nested crates pay for the outermost, and each travels and arrives in its own right" {
   with_server(() => {
@@ -109,7 +102,7 @@ test "shipments that are planned at once can't together take a crate that's need
 data Relay { sydney_crate: Int, oslo_crate: Int, inbound: Int, booking_id: Int }
 
 fn open_relay() -> Relay {
-  _ = (open_lane(), add_city("OSL"), admin().put("/lanes/OSL/SYD", lane_terms()))
+  _ = (open_lane(), add_city("OSL"), set_lane("OSL", "SYD"))
   (sydney_crate, oslo_crate) = (add_crate(3, "SYD"), add_crate(3, "OSL"))
   inbound = ship([[oslo_crate]], "OSL", "SYD").int_at("id")
   Relay { sydney_crate, oslo_crate, inbound, booking_id: book(3, "SYD", "LON", 20) }

@@ -3,8 +3,8 @@ import server/db
 import server/scenarios
 import server/test_db
 import ../scenes {
-  add_city, add_crate, admin, assign, book, care, lane_terms, record_arrival, record_departure,
-  ship, with_lane_to_dublin, with_server,
+  add_city, add_crate, admin, assign, book, care, open_lane, record_arrival, record_departure, ship,
+  with_lane_to_dublin, with_server,
 }
 
 with scenarios, Keys, keys.KeyChecks = scenes.fake_keys()
@@ -23,8 +23,7 @@ fn counted() -> (Int, Int, Int) {
 
 test "each nested crate is counted once, before, during and after its journey" {
   with_server(() => {
-    (sydney, london) = (add_city("SYD"), add_city("LON"))
-    _ = admin().put("/lanes/SYD/LON", lane_terms())
+    (sydney, london) = open_lane()
     for size in [5, 3, 1, 2, 2] { _ = add_crate(size, "SYD") }
     id = ship([[1, 2, 3], [4]]).int_at("id")
     expect counted() == (5, 0, 0)
