@@ -9,7 +9,8 @@ import ./core/plan { Plan }
 import ./routes/common { Released }
 import ./scenes {
   accept, add_crate, admin, assign, book, care, correct, follow_plan, get_plan, march, open_lane,
-  record_arrival, record_departure, set_city, set_lane, ship, with_server,
+  record_arrival, record_cancellation, record_delay, record_departure, set_city, set_lane, ship,
+  with_server,
 }
 import ./shortage_model { Seen, checked_departure, checked_shipment }
 
@@ -96,11 +97,8 @@ fn any_call(edit rng: random.Rng, today: Int, edit seen: Set<Seen>) -> Reply {
     1 => care(admin(), crate_id, ["damage", "repair"][rng.below(2)])
     2 | 3 => care(admin(), crate_id, "cleaning")
     4 => admin().patch("/bookings/{planned}", json.object().put("size", 1 + rng.below(6)).finish())
-    5 => admin().post("/journeys/{planned}/cancellation", "")
-    6 => admin().post(
-      "/journeys/{underway}/delay",
-      json.object().put("arrives_at", march(today + 6)).finish(),
-    )
+    5 => record_cancellation(admin(), planned)
+    6 => record_delay(admin(), underway, march(today + 6))
     7 | 8 => record_arrival(admin(), underway)
     9 => set_city(codes[rng.below(3)], cleaning_hours: 1 + rng.below(100))
     10 => any_shipment(edit rng, today, edit seen)
@@ -153,7 +151,7 @@ test "whatever is recorded, a plan that's posted straight back is accepted, and 
       body = admin().get("/plan").body
       planned =
         json.decode<List<Int>>(admin().post("/plan/acceptance", body).json_at("shipment_ids"))
-      (plan, next) = (json.decode<Plan>(body), json.decode<Plan>(admin().get("/plan").body))
+      (plan, next) = (json.decode<Plan>(body), get_plan())
       expect bad_promises() == []
         and next.blocked_shipments.all(it => not planned.has(it.shipment_id))
       expect (next.unserved.size, next.total_cents)
@@ -266,7 +264,7 @@ fn ship_by_hand(seed: u64, edit seen: Set<Seen>, is_tardy: Bool = false) {
     for journey_id in due {
       if is_tardy and rng.below(2) == 0 { continue }
       if checked_departure(journey_id, edit seen).status() != 200 and rng.below(2) == 0 {
-        _ = admin().post("/journeys/{journey_id}/cancellation", "")
+        _ = record_cancellation(admin(), journey_id)
       }
     }
 
@@ -287,7 +285,7 @@ fn ship_by_hand(seed: u64, edit seen: Set<Seen>, is_tardy: Bool = false) {
 
   // However things stand by now, following the plan leaves nothing blocked.
   for purchase in follow_plan().purchases { _ = add_crate(purchase.size, purchase.city) }
-  expect admin().get("/plan").json_at("blocked_shipments") == "[]"
+  expect get_plan().blocked_shipments == []
 }
 
 test "a shipment is refused just when a plain model says that its city would be short" {

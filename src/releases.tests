@@ -6,7 +6,7 @@ import server/scenarios { Reply }
 import server/test_db
 import ./scenes {
   accept, add_crate, admin, assign, book, care, correct, get_plan, just_miss, march, record_arrival,
-  record_departure, set_city, ship, with_dublin,
+  record_cancellation, record_delay, record_departure, set_city, ship, with_dublin,
 }
 import ./store/promises { Release }
 
@@ -48,10 +48,9 @@ fn Call.make(self, edit rng: random.Rng) -> Reply {
   booking_id = id + 4 * rng.below(2)
   match self {
     :departure => record_departure(admin(), id, [id])
-    :delay =>
-      admin().post("/journeys/{id}/delay", json.object().put("arrives_at", march(5)).finish())
+    :delay => record_delay(admin(), id, march(5))
     :arrival => record_arrival(admin(), id)
-    :cancellation => admin().post("/journeys/{1 + rng.below(7)}/cancellation", "")
+    :cancellation => record_cancellation(admin(), 1 + rng.below(7))
     :assignment => assign(booking_id, [id, 5][rng.below(2)])
     :unassignment => admin().delete("/bookings/{booking_id}/crate")
     :booking_change =>

@@ -23,10 +23,32 @@ pub fn with_token(name: Str, token: Str) -> TestClient {
 
 pub fn admin() -> TestClient { with_token("admin", admin_token) }
 
+// ## Time
+
+// Noon on a day of March 2027. A scene begins on the 1st, just after 09:00.
+pub fn march(day: Int) -> Moment { Moment.from_seconds(1_803_816_000) + 24h * day }
+
+// Hours from 09:00 on the day that a scene begins.
+pub fn hour(number: Int) -> Moment { march(1) + 1h * (number - 3) }
+
+pub fn move_clock_to(at: Moment) { move_clock(at - Moment.from_ms(checkpoint().at)) }
+
+// Moves the clock on to an hour before that day's departures.
+pub fn skip_to(day: Int) { move_clock_to(march(day) - 1h) }
+
+// Moves the clock to a second after `at`. Broken promises are looked for each minute, so any that
+// this second has broken are still stored.
+pub fn just_miss(at: Moment) {
+  move_clock_to(at - 10s)
+  scenarios.wait(11s)
+}
+
+// ## Cities and lanes
+
 // What a city charges for each size.
 pub type Prices = [Int?; 6]
 
-pub const round_prices: Prices = [10_000, 20_000, 30_000, 40_000, 50_000, 60_000]
+const round_prices: Prices = [10_000, 20_000, 30_000, 40_000, 50_000, 60_000]
 pub const london_prices: Prices = [6_000, 9_000, 14_000, 20_000, 32_000, 50_000]
 pub const nothing_sold: Prices = [none; 6]
 
@@ -56,7 +78,7 @@ pub fn add_agent(code: Str) -> TestClient {
 // What a lane charges for a nest, by its outermost size.
 pub type Freight = [Int; 6]
 
-pub const round_freight: Freight = [5_000, 10_000, 15_000, 20_000, 25_000, 30_000]
+const round_freight: Freight = [5_000, 10_000, 15_000, 20_000, 25_000, 30_000]
 
 pub fn set_lane(
   origin: Str,
@@ -76,8 +98,59 @@ pub fn open_lane() -> (TestClient, TestClient) {
   agents
 }
 
-// Noon on a day of March 2027. A scene begins on the 1st, just after 09:00.
-pub fn march(day: Int) -> Moment { Moment.from_seconds(1_803_816_000) + 24h * day }
+// Only London sells crates, and the only lane is from Sydney to London.
+pub fn with_cities(scene: fn()) {
+  with_server(() => {
+    expect set_city("LON", london_prices).status() == 200
+    for code in ["SYD", "NYC"] { expect set_city(code, nothing_sold).status() == 200 }
+    set_freight(5_000)
+    scene()
+  })
+}
+
+// Prices that lane, which takes four days.
+pub fn set_freight(for_size_3: Int) {
+  expect set_lane("SYD", "LON", 96, [3_000, 4_000, for_size_3, 6_000, 8_000, 10_000]).status()
+    == 204
+}
+
+const short_haul: Freight = [500, 600, 700, 800, 900, 1_000]
+
+// Only London sells crates, and the only lane is from there to Dublin, which takes 12 hours.
+pub fn with_lane_to_dublin(scene: fn()) {
+  with_server(() => {
+    expect set_city("LON", london_prices).status() == 200
+    expect set_city("DUB", nothing_sold).status() == 200
+    expect set_lane("LON", "DUB", 12, short_haul).status() == 204
+    scene()
+  })
+}
+
+// The same, with a lane back as well.
+pub fn with_dublin(scene: fn()) {
+  with_lane_to_dublin(() => {
+    expect set_lane("DUB", "LON", 12, short_haul).status() == 204
+    scene()
+  })
+}
+
+// ## Crates
+
+// Adds a clean crate.
+pub fn add_crate(size: Int, city: Str) -> Int {
+  body = json.object().put("size", size).put("city", city).put("is_clean", true).finish()
+  admin().post("/crates", body).int_at("id")
+}
+
+pub fn care(client: TestClient, crate_id: Int, kind: Str) -> Reply {
+  client.post("/crates/{crate_id}/events", json.object().put("kind", kind).finish())
+}
+
+pub fn correct(client: TestClient, crate_id: Int, size: Int) -> Reply {
+  client.patch("/crates/{crate_id}", json.object().put("size", size).finish())
+}
+
+// ## Journeys
 
 // A move that takes a day.
 fn terms_at(size: Int, origin: Str, destination: Str, departs_at: Moment) -> Text {
@@ -103,48 +176,12 @@ pub fn book(size: Int, origin: Str, destination: Str, departs_on: Int) -> Int {
   book_at(size, origin, destination, march(departs_on))
 }
 
-// Adds a clean crate.
-pub fn add_crate(size: Int, city: Str) -> Int {
-  body = json.object().put("size", size).put("city", city).put("is_clean", true).finish()
-  admin().post("/crates", body).int_at("id")
-}
-
-pub fn care(client: TestClient, crate_id: Int, kind: Str) -> Reply {
-  client.post("/crates/{crate_id}/events", json.object().put("kind", kind).finish())
-}
-
-pub fn correct(client: TestClient, crate_id: Int, size: Int) -> Reply {
-  client.patch("/crates/{crate_id}", json.object().put("size", size).finish())
-}
-
-// Returns the code of a reply that has to be a conflict.
-pub fn refusal(reply: Reply) -> Text {
-  expect reply.status() == 409
-  reply.text_at("code")
-}
-
 pub fn assign(booking_id: Int, crate_id: Int) -> Reply {
   admin().put("/bookings/{booking_id}/crate", json.object().put("crate_id", crate_id).finish())
 }
 
 pub fn has_crate(booking_id: Int) -> Bool {
   admin().get("/bookings/{booking_id}").contains("crate_id")
-}
-
-pub fn move_clock_to(at: Moment) { move_clock(at - Moment.from_ms(checkpoint().at)) }
-
-// Moves the clock on to an hour before that day's departures.
-pub fn skip_to(day: Int) { move_clock_to(march(day) - 1h) }
-
-pub fn record_departure(client: TestClient, journey_id: Int, crate_ids: List<Int>) -> Reply {
-  client.post(
-    "/journeys/{journey_id}/departure",
-    json.object().put("crate_ids", crate_ids).finish(),
-  )
-}
-
-pub fn record_arrival(client: TestClient, journey_id: Int) -> Reply {
-  client.post("/journeys/{journey_id}/arrival", "")
 }
 
 pub fn ship(
@@ -165,73 +202,35 @@ pub fn ship_at(nests: List<List<Int>>, origin: Str, destination: Str, departs_at
   admin().post("/shipments", body.finish())
 }
 
-// Only London sells crates, and the only lane is from Sydney to London.
-pub fn with_cities(scene: fn()) {
-  with_server(() => {
-    expect set_city("LON", london_prices).status() == 200
-    for code in ["SYD", "NYC"] { expect set_city(code, nothing_sold).status() == 200 }
-    set_freight(5_000)
-    scene()
-  })
+pub fn record_departure(client: TestClient, journey_id: Int, crate_ids: List<Int>) -> Reply {
+  client.post(
+    "/journeys/{journey_id}/departure",
+    json.object().put("crate_ids", crate_ids).finish(),
+  )
 }
 
-// Prices that lane, which takes four days.
-pub fn set_freight(for_size_3: Int) {
-  expect set_lane("SYD", "LON", 96, [3_000, 4_000, for_size_3, 6_000, 8_000, 10_000]).status()
-    == 204
+pub fn record_delay(client: TestClient, journey_id: Int, arrives_at: Moment) -> Reply {
+  client.post("/journeys/{journey_id}/delay", json.object().put("arrives_at", arrives_at).finish())
 }
 
-// Hours from 09:00 on the day that a scene begins.
-pub fn hour(number: Int) -> Moment { march(1) + 1h * (number - 3) }
-
-// Moves the clock to a second after `at`. Broken promises are looked for each minute, so any that
-// this second has broken are still stored.
-pub fn just_miss(at: Moment) {
-  move_clock_to(at - 10s)
-  scenarios.wait(11s)
+pub fn record_arrival(client: TestClient, journey_id: Int) -> Reply {
+  client.post("/journeys/{journey_id}/arrival", "")
 }
 
-const short_haul: Freight = [500, 600, 700, 800, 900, 1_000]
-
-// Only London sells crates, and the only lane is from there to Dublin, which takes 12 hours.
-pub fn with_lane_to_dublin(scene: fn()) {
-  with_server(() => {
-    expect set_city("LON", london_prices).status() == 200
-    expect set_city("DUB", nothing_sold).status() == 200
-    expect set_lane("LON", "DUB", 12, short_haul).status() == 204
-    scene()
-  })
+pub fn record_cancellation(client: TestClient, journey_id: Int) -> Reply {
+  client.post("/journeys/{journey_id}/cancellation", "")
 }
 
-// The same, with a lane back as well.
-pub fn with_dublin(scene: fn()) {
-  with_lane_to_dublin(() => {
-    expect set_lane("DUB", "LON", 12, short_haul).status() == 204
-    scene()
-  })
-}
-
-pub fn time_at(reply: Reply, field: Str) -> Moment { json.decode<Moment>(reply.json_at(field)) }
+// ## Plans
 
 pub fn get_plan() -> Plan { json.decode<Plan>(admin().get("/plan").body) }
 
 pub fn accept(plan: Plan) -> Reply { admin().post("/plan/acceptance", json.encode(plan)) }
 
-// Every row about crates and journeys.
-pub fn stored() -> List<List<Text?>> {
-  test_db.rows("""
-    select journey::text from journey union all select leg::text from leg
-    union all select crate::text from crate union all select crate_event::text from crate_event
-    order by 1
-    """)
-}
-
 // Does all that the plan says, but for its purchases, and returns it.
 pub fn follow_plan() -> Plan {
-  plan = json.decode<Plan>(admin().get("/plan").body)
-  for id in plan.cancellations {
-    expect admin().post("/journeys/{id}/cancellation", "").status() == 200
-  }
+  plan = get_plan()
+  for id in plan.cancellations { expect record_cancellation(admin(), id).status() == 200 }
 
   for step in 1..=plan.shipments.size + plan.assignments.size {
     if plan.shipments.first_where(it => it.step == step) is some(proposal) {
@@ -243,4 +242,23 @@ pub fn follow_plan() -> Plan {
   }
 
   plan
+}
+
+// ## Reading results
+
+// Returns the code of a reply that has to be a conflict.
+pub fn refusal(reply: Reply) -> Text {
+  expect reply.status() == 409
+  reply.text_at("code")
+}
+
+pub fn time_at(reply: Reply, field: Str) -> Moment { json.decode<Moment>(reply.json_at(field)) }
+
+// Every row about crates and journeys.
+pub fn stored() -> List<List<Text?>> {
+  test_db.rows("""
+    select journey::text from journey union all select leg::text from leg
+    union all select crate::text from crate union all select crate_event::text from crate_event
+    order by 1
+    """)
 }

@@ -5,8 +5,8 @@ import server/test_db
 import ../core/plan { Plan }
 import ../scenes {
   accept, add_city, add_crate, admin, assign, book, book_at, care, get_plan, has_crate, hour,
-  just_miss, march, record_departure, set_freight, ship, skip_to, stored, with_cities,
-  with_lane_to_dublin, with_token,
+  just_miss, march, record_cancellation, record_delay, record_departure, set_freight, ship, skip_to,
+  stored, with_cities, with_lane_to_dublin, with_token,
 }
 import ../store/checks
 
@@ -155,7 +155,7 @@ test "a delay undoes the rest of an accepted plan, and the next one ships the cr
     expect accept(get_plan()).status() == 200
     skip_to(2)
     expect record_departure(admin(), ids[0], [1]).status() == 200
-    _ = admin().post("/journeys/{ids[0]}/delay", json.object().put("arrives_at", march(7)).finish())
+    _ = record_delay(admin(), ids[0], march(7))
     expect not has_crate(ids[1]) and not has_crate(ids[2])
     expect admin().get("/shipments?status=canceled").int_at("items.size") == 2
 
@@ -243,7 +243,7 @@ test "an entry is refused as its single call would be, and earlier cancellations
     edited.shipments[0].shipment.departs_at = march(0)
     expect refused(edited) == "400 at shipments[0].shipment.departs_at"
 
-    _ = admin().post("/journeys/{ids[1]}/cancellation", "")
+    _ = record_cancellation(admin(), ids[1])
     expect refused(plan) == "409 not_planned at assignments[1]"
     _ = admin().delete("/lanes/SYD/LON")
     expect refused(plan) == "400 at shipments[0].shipment.destination"

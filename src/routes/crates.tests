@@ -4,8 +4,8 @@ import server/scenarios
 import ../core/plan { Plan }
 import ../scenes {
   accept, add_agent, add_city, add_crate, admin, assign, book, care, correct, get_plan, just_miss,
-  march, record_arrival, record_departure, refusal, set_city, ship, stored, with_cities,
-  with_server,
+  march, record_arrival, record_cancellation, record_departure, refusal, set_city, ship, stored,
+  time_at, with_cities, with_server,
 }
 
 with scenarios, Keys, keys.KeyChecks = scenes.fake_keys()
@@ -146,7 +146,7 @@ test "a crate is corrected once it has arrived, and its journey stays on record"
     made = sydney.get("/bookings/{booking}")
     expect correct(sydney, id, size).status() == 200
     expect shown(id).size == size and shown(id).condition == :dirty
-    expect shown(id).ready_at == json.decode<Moment>(made.json_at("arrives_at")) + 24h
+    expect shown(id).ready_at == time_at(made, "arrives_at") + 24h
     expect sydney.get("/bookings/{booking}").body == made.body and made.int_at("crate_id") == id
   })
 }
@@ -202,7 +202,7 @@ test "a corrected crate leaves a planned nest just when it no longer fits" {
       expect left.json_at("nests") == if fits { "[[1,2,3],[4]]" } else { rest }
       expect left.int_at("freight_cents") == if id == 1 and not fits { 10_000 } else { 13_000 }
 
-      _ = admin().post("/journeys/{shipment}/cancellation", "")
+      _ = record_cancellation(admin(), shipment)
       _ = correct(admin(), id, registered[id - 1])
     }
   })

@@ -3,8 +3,8 @@ import tasks
 import server/scenarios
 import ../scenes {
   add_city, add_crate, admin, assign, book, book_at, care, has_crate, hour, just_miss, march,
-  move_clock_to, record_arrival, record_departure, refusal, ship, skip_to, time_at, with_dublin,
-  with_lane_to_dublin, with_server,
+  move_clock_to, record_arrival, record_cancellation, record_delay, record_departure, refusal, ship,
+  skip_to, time_at, with_dublin, with_lane_to_dublin, with_server,
 }
 
 with scenarios, Keys, keys.KeyChecks = scenes.fake_keys()
@@ -45,8 +45,7 @@ test "only the agent at that end records a departure, a delay or an arrival" {
     _ = assign(id, crate_id)
     expect record_departure(sydney, id, [crate_id]).status() == 403
     expect record_departure(london, id, [crate_id]).status() == 200
-    expect london.post("/journeys/{id}/delay", `{"arrives_at":"2027-03-09T00:00:00Z"}`).status()
-      == 403
+    expect record_delay(london, id, march(9)).status() == 403
     expect care(sydney, crate_id, "damage").status() == 403
     expect record_arrival(london, id).status() == 403
     expect record_arrival(sydney, id).status() == 200
@@ -63,9 +62,9 @@ test "a late departure or a delay releases a booking that it leaves no time for"
     expect record_departure(london, out, [crate_id]).status() == 200
     expect not has_crate(soon) and assign(later, crate_id).status() == 200
 
-    in_time = sydney.post("/journeys/{out}/delay", "\{\"arrives_at\":\"{march(8)}\"\}")
+    in_time = record_delay(sydney, out, march(8))
     expect in_time.int_at("released.size") == 0
-    too_late = sydney.post("/journeys/{out}/delay", "\{\"arrives_at\":\"{march(8) + 1s}\"\}")
+    too_late = record_delay(sydney, out, march(8) + 1s)
     expect too_late.int_at("released.0.journey_id") == later and not has_crate(later)
   })
 }
@@ -106,13 +105,13 @@ test "a cancellation frees the crate, unless it has left" {
     (crate_id, out, back) =
       (add_crate(3, "LON"), book(3, "LON", "SYD", 2), book(3, "SYD", "LON", 6))
     _ = (assign(out, crate_id), assign(back, crate_id))
-    expect london.post("/journeys/{out}/cancellation", "").status() == 403
-    expect admin().post("/journeys/{out}/cancellation", "").int_at("released.size") == 2
+    expect record_cancellation(london, out).status() == 403
+    expect record_cancellation(admin(), out).int_at("released.size") == 2
     expect refusal(assign(out, crate_id)) == "not_planned"
 
     next = book(3, "LON", "SYD", 2)
     _ = (assign(next, crate_id), record_departure(london, next, [crate_id]))
-    expect refusal(admin().post("/journeys/{next}/cancellation", "")) == "not_planned"
+    expect refusal(record_cancellation(admin(), next)) == "not_planned"
     expect refusal(admin().delete("/bookings/{next}/crate")) == "not_planned"
   })
 }

@@ -7,11 +7,14 @@ import ../core/timetable { Blocked }
 import ../scenes {
   Prices, accept, add_city, add_crate, admin, assign, book, book_at, care, follow_plan, get_plan,
   hour, just_miss, london_prices, march, move_clock_to, nothing_sold, open_lane, record_arrival,
-  record_departure, set_city, set_lane, ship, ship_at, skip_to, with_cities, with_dublin,
-  with_lane_to_dublin, with_server,
+  record_delay, record_departure, set_city, set_lane, ship, ship_at, skip_to, with_cities,
+  with_dublin, with_lane_to_dublin, with_server,
 }
 
 with scenarios, Keys, keys.KeyChecks = scenes.fake_keys()
+
+// Each assignment's booking and crate.
+fn Plan.assigned(self) -> List<(Int, Int)> { @assignments.map(it => (it.booking_id, it.crate_id)) }
 
 test "the projection has a traveling crate arrive, and shows who is short" {
   with_server(() => {
@@ -65,9 +68,7 @@ test "a booking's spare hours allow for a tight connection earlier in its crate'
     listed = admin().get("/dependencies")
     expect listed.int_at("items.0.booking_id") == last and listed.int_at("items.0.spare_hours") == 0
 
-    an_hour_late = json.object().put("arrives_at", march(3) + 1h).finish()
-    expect admin().post("/journeys/{out}/delay", an_hour_late).int_at("released.1.journey_id")
-      == last
+    expect record_delay(admin(), out, march(3) + 1h).int_at("released.1.journey_id") == last
   })
 }
 
@@ -176,7 +177,7 @@ test "a crate that's long overdue gets no booking, and isn't projected" {
 test "a crate that's only 23 hours overdue still gets a booking" {
   with_dublin(() => {
     _ = lose_a_crate(23h)
-    expect assigned(admin().get("/plan")) == [(2, 1)] and get_plan().total_cents == 0
+    expect get_plan().assigned() == [(2, 1)] and get_plan().total_cents == 0
     expect admin().get("/dependencies").json_at("items.0.is_stalled") == "false"
   })
 }
@@ -193,7 +194,7 @@ test "a stalled crate can still be assigned, and its booking says so until it ge
     expect stalled.json_at("items.0.is_assigned") == "true"
     expect stalled.json_at("items.0.is_stalled") == "true"
 
-    _ = admin().post("/journeys/1/delay", json.object().put("arrives_at", start + 24h).finish())
+    _ = record_delay(admin(), 1, start + 24h)
     found = admin().get("/dependencies")
     expect found.json_at("items.0.is_stalled") == "false"
     expect found.int_at("items.0.spare_hours") == 96
@@ -259,19 +260,15 @@ fn with_lanes_both_ways(sydney_prices: Prices, scene: fn()) {
   })
 }
 
-fn assigned(proposed: Reply) -> List<(Int, Int)> {
-  json.decode<Plan>(proposed.body).assignments.map(made => (made.booking_id, made.crate_id))
-}
-
 test "the plan cancels a shipment that can't leave, and buys for the booking that waited for it" {
   with_lanes_both_ways(sydney_prices: nothing_sold, () => {
     crate_id = add_crate(3, "SYD")
     id = ship([[crate_id]], departs_on: 5).int_at("id")
     (london, sydney) = (book(3, "LON", "NYC", 14), book(3, "SYD", "NYC", 10))
-    proposed = admin().get("/plan")
-    expect assigned(proposed) == [(sydney, crate_id)]
+    (plan, proposed) = (get_plan(), admin().get("/plan"))
+    expect plan.assigned() == [(sydney, crate_id)]
     expect proposed.json_at("cancellations") == "[{id}]"
-    expect json.decode<Plan>(proposed.body).purchases == [
+    expect plan.purchases == [
       Purchase { city: "LON", size: 3, cents: 14_000, needed_by: march(14), booking_ids: [london] },
     ]
     expect proposed.int_at("total_cents") == 14_000 and proposed.json_at("unserved") == "[]"
@@ -288,17 +285,15 @@ test "the plan ships again the crates of a canceled nest that their city can spa
     for i, booking_id in london { expect assign(booking_id, i + 1).status() == 200 }
     sydney = book(3, "SYD", "NYC", 10)
 
-    proposed = admin().get("/plan")
-    expect assigned(proposed).has((sydney, 3))
-    expect proposed.json_at("cancellations") == "[{id}]"
-    plan = json.decode<Plan>(proposed.body)
+    plan = get_plan()
+    expect plan.assigned().has((sydney, 3)) and plan.cancellations == [id]
     expect plan.shipments.map(proposal => proposal.shipment.nests) == [[[5, 4, 2, 1]]]
     expect plan.purchases.map(it => (it.city, it.size, it.booking_ids)) == [("LON", 3, [london[2]])]
     expect (plan.total_cents, plan.cents_without_shipping) == (44_000, 81_000)
 
     for purchase in follow_plan().purchases { _ = add_crate(purchase.size, purchase.city) }
-    expect admin().get("/plan").json_at("blocked_shipments") == "[]"
-    expect admin().get("/plan").json_at("cancellations") == "[]"
+    next = get_plan()
+    expect next.blocked_shipments == [] and next.cancellations == []
   })
 }
 
@@ -308,10 +303,9 @@ test "the plan cancels both of two shipments that wait for each other" {
     out = ship([[in_sydney]], "SYD", "LON", 5).int_at("id")
     back = ship([[in_london]], "LON", "SYD", 5).int_at("id")
     (sydney, london) = (book(3, "SYD", "NYC", 14), book(3, "LON", "NYC", 14))
-    proposed = admin().get("/plan")
-    expect assigned(proposed) == [(sydney, in_sydney), (london, in_london)]
-    expect proposed.json_at("cancellations") == "[{out},{back}]"
-    expect proposed.int_at("total_cents") == 0
+    plan = get_plan()
+    expect plan.assigned() == [(sydney, in_sydney), (london, in_london)]
+    expect plan.cancellations == [out, back] and plan.total_cents == 0
   })
 }
 

@@ -1,10 +1,10 @@
 import keys
 import tasks
 import server/scenarios { move_clock }
-import ../core/plan { Plan }
 import ../scenes {
-  add_city, add_crate, admin, assign, book, care, has_crate, march, open_lane, record_arrival,
-  record_departure, refusal, set_lane, ship, skip_to, with_server,
+  add_city, add_crate, admin, assign, book, care, get_plan, has_crate, march, open_lane,
+  record_arrival, record_cancellation, record_delay, record_departure, refusal, set_lane, ship,
+  skip_to, with_server,
 }
 
 with scenarios, Keys, keys.KeyChecks = scenes.fake_keys()
@@ -83,7 +83,7 @@ test "a dirty crate stands in for a shipped one if there's time to clean it" {
     _ = sydney.post("/crates", `{"size":3,"city":"SYD","is_clean":false}`)
     soon = book(3, "SYD", "LON", 1)
     expect refusal(ship([[clean]])) == "shortage"
-    _ = admin().post("/journeys/{soon}/cancellation", "")
+    _ = record_cancellation(admin(), soon)
     expect record_departure(sydney, ship([[clean]]).int_at("id"), [clean]).status() == 200
   })
 }
@@ -109,7 +109,7 @@ fn open_relay() -> Relay {
 }
 
 fn blocked_ids() -> List<Int> {
-  json.decode<Plan>(admin().get("/plan").body).blocked_shipments.map(blocked => blocked.shipment_id)
+  get_plan().blocked_shipments.map(blocked => blocked.shipment_id)
 }
 
 test "a crate whose own shipment is blocked doesn't stand in, even if it has been assigned" {
@@ -125,7 +125,7 @@ test "a crate whose own shipment is blocked doesn't stand in, even if it has bee
     expect refusal(record_departure(admin(), inbound, [oslo_crate])) == "shortage"
     expect blocked_ids() == [inbound, outbound]
 
-    _ = admin().post("/journeys/{outbound}/cancellation", "")
+    _ = record_cancellation(admin(), outbound)
     expect refusal(ship([[sydney_crate]])) == "shortage"
   })
 }
@@ -166,8 +166,7 @@ test "a crate that's 25 hours late doesn't stand in, until its delay is recorded
     expect refusal(ship([[own_crate]], departs_on: 5)) == "shortage"
     expect has_crate(booking_id) == is_assigned
 
-    tomorrow = json.object().put("arrives_at", march(5) + 1h).finish()
-    expect admin().post("/journeys/{inbound}/delay", tomorrow).status() == 200
+    expect record_delay(admin(), inbound, march(5) + 1h).status() == 200
     expect ship([[own_crate]], departs_on: 5).status() == 201
   })
 }
