@@ -106,48 +106,51 @@ fn any_call(edit rng: random.Rng, today: Int, edit seen: Set<Seen>) -> Reply {
   }
 }
 
-test "whatever is recorded, stored promises can be kept and the plan can be followed" {
-  set_time_limit(120s)
-  var rng = random.new(each(1, 2, 3))
-  with_server(() => {
-    var seen = Set<Seen>()
-    open_three_cities()
-    for _ in 0..8 { _ = add_crate(1 + rng.below(6), "SYD") }
-    for today in 1..=12 {
-      origin = codes[[0, 0, 1, 1, 1, 2][rng.below(6)]]
-      _ = book(1 + rng.below(4), origin, another_city(edit rng, origin), today + 1 + rng.below(8))
-      _ = follow_plan()
-      for _ in 0..6 {
-        expect any_call(edit rng, today, edit seen).status() is 200 | 201 | 404 | 409
-        expect bad_promises() == []
-      }
+// Each day's new bookings. Each leaves from the city at one of the `origins` in `codes`, so one
+// that's listed twice is twice as busy.
+data Demand { per_day: Int, origins: List<Size>, days_ahead: Int }
 
-      expect admin().get("/stock").int_at("total") == 8
-      move_clock(24h)
+// Starts with eight crates in Sydney. Each day has its new bookings, then the test's own `work`,
+// and then six random calls.
+fn live_random_days(seed: u64, days: Int, demand: Demand, work: fn(edit random.Rng)) {
+  var rng = random.new(seed), seen = Set<Seen>()
+  open_three_cities()
+  for _ in 0..8 { _ = add_crate(1 + rng.below(6), "SYD") }
+  for today in 1..=days {
+    for _ in 0..demand.per_day {
+      origin = codes[demand.origins[rng.below(demand.origins.size)]]
+      (size, destination) = (1 + rng.below(4), another_city(edit rng, origin))
+      _ = book(size, origin, destination, today + 1 + rng.below(demand.days_ahead))
     }
 
+    work(edit rng)
+    for _ in 0..6 {
+      expect any_call(edit rng, today, edit seen).status() is 200 | 201 | 404 | 409
+      expect bad_promises() == []
+    }
+
+    expect admin().get("/stock").int_at("total") == 8
+    move_clock(24h)
+  }
+}
+
+test "whatever is recorded, stored promises can be kept and the plan can be followed" {
+  set_time_limit(120s)
+  seed: u64 = each(1, 2, 3)
+  demand = Demand { per_day: 1, origins: [0, 0, 1, 1, 1, 2], days_ahead: 8 }
+  with_server(() => {
+    live_random_days(seed, days: 12, demand, _ => { _ = follow_plan() })
     expect not ids("select id from journey where status = 'arrived'").is_empty()
   })
 }
 
 test "whatever is recorded, a plan that's posted straight back is accepted, and not bettered" {
   set_time_limit(120s)
-  var rng = random.new(each(1, 2, 3))
+  seed: u64 = each(1, 2, 3)
+  demand = Demand { per_day: 4, origins: [0, 0, 0, 0, 0, 0, 0, 0, 1, 2], days_ahead: 40 }
   with_server(() => {
-    var seen = Set<Seen>(), returns = 0
-    open_three_cities()
-    for _ in 0..8 { _ = add_crate(1 + rng.below(6), "SYD") }
-    for today in 1..=10 {
-      for _ in 0..4 {
-        origin = codes[max(rng.below(10) - 7, 0)]
-        _ = book(
-          1 + rng.below(4),
-          origin,
-          another_city(edit rng, origin),
-          today + 1 + rng.below(40),
-        )
-      }
-
+    var returns = 0
+    live_random_days(seed, days: 10, demand, _ => {
       body = admin().get("/plan").body
       planned =
         json.decode<List<Int>>(admin().post("/plan/acceptance", body).json_at("shipment_ids"))
@@ -157,13 +160,7 @@ test "whatever is recorded, a plan that's posted straight back is accepted, and 
       expect (next.unserved.size, next.total_cents)
         >= (plan.unserved.size, plan.purchases.sum(it => Int(it.cents)))
       returns += plan.shipments.count(it => not it.waits_for.is_empty())
-
-      for _ in 0..6 {
-        expect any_call(edit rng, today, edit seen).status() is 200 | 201 | 404 | 409
-      }
-
-      move_clock(24h)
-    }
+    })
 
     expect returns >= 3
   })
@@ -199,22 +196,11 @@ fn apart_from_sizes() -> List<List<Text?>> {
 
 test "a correction keeps a crate's promises up to the first that its size rules out" {
   set_time_limit(120s)
-  var rng = random.new(each(1, 2))
+  seed: u64 = each(1, 2)
+  demand = Demand { per_day: 3, origins: [0, 1, 1, 2], days_ahead: 20 }
   with_server(() => {
-    var seen = Set<Seen>(), kept_count = 0, released_count = 0
-    open_three_cities()
-    for _ in 0..8 { _ = add_crate(1 + rng.below(6), "SYD") }
-    for today in 1..=10 {
-      for _ in 0..3 {
-        origin = codes[[0, 1, 1, 2][rng.below(4)]]
-        _ = book(
-          1 + rng.below(4),
-          origin,
-          another_city(edit rng, origin),
-          today + 1 + rng.below(20),
-        )
-      }
-
+    var kept_count = 0, released_count = 0
+    live_random_days(seed, days: 10, demand, rng => {
       expect accept(get_plan()).status() == 200
       for _ in 0..3 {
         id = rng.choice(ids("select id from crate where city is not null order by id")) else break
@@ -230,13 +216,7 @@ test "a correction keeps a crate's promises up to the first that its size rules 
         kept_count += kept
         released_count += released.size
       }
-
-      for _ in 0..6 {
-        expect any_call(edit rng, today, edit seen).status() is 200 | 201 | 404 | 409
-      }
-
-      move_clock(24h)
-    }
+    })
 
     expect kept_count >= 5 and released_count >= 5
   })
