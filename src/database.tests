@@ -22,6 +22,19 @@ fn outcome(statement: sql.Statement) -> Text {
   "saved"
 }
 
+test "a crate is in exactly one place, and a booking has one crate, which is big enough" {
+  with_server(() => {
+    _ = (open_lane(), add_crate(3, "SYD"), add_crate(3, "SYD"))
+    expect assign(book(3, "SYD", "LON", 5), 1).status() == 200
+    expect outcome("update crate set journey_id = 1 where id = 1") != "saved"
+    expect outcome("update crate set city = null where id = 1") != "saved"
+    expect outcome("update crate set city = null, journey_id = 1 where id = 2") != "saved"
+    expect outcome("insert into leg (journey_id, crate_id) values (1, 2)") != "saved"
+    expect outcome("update journey set size = 4") != "saved"
+    expect outcome("update journey set size = 2") == "saved"
+  })
+}
+
 test "a nested crate has to be smaller than each one around it" {
   with_server(() => {
     _ = open_lane()

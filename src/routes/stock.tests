@@ -1,10 +1,8 @@
 import keys
-import server/db
 import server/scenarios
-import server/test_db
 import ../scenes {
-  add_city, add_crate, admin, assign, book, care, open_lane, record_arrival, record_departure, ship,
-  with_lane_to_dublin, with_server,
+  add_crate, admin, care, open_lane, record_arrival, record_departure, ship, with_lane_to_dublin,
+  with_server,
 }
 
 with scenarios, Keys, keys.KeyChecks = scenes.fake_keys()
@@ -55,20 +53,5 @@ test "a nested crate that's retired on the way stays out of the stock, and the o
     expect json.decode<Stock>(admin().get("/stock").body)
       == Stock { total: 2, items: [small, Count { ..small, size: 5 }] }
     expect admin().get("/crates/{crate_ids[1]}").text_at("condition") == "retired"
-  })
-}
-
-test "the database itself refuses a crate in two places or none, or one that's too small" {
-  with_server(() => {
-    _ = (add_city("SYD"), add_city("LON"), add_crate(3, "SYD"), add_crate(3, "SYD"))
-    expect assign(book(3, "SYD", "LON", 5), 1).status() == 200
-    with db.Pool = db.new_pool(), db.Db = test_db.of_scene() {
-      expect db.execute("update crate set journey_id = 1 where id = 1") fails _
-      expect db.execute("update crate set city = null where id = 1") fails _
-      expect db.execute("update crate set city = null, journey_id = 1 where id = 2") fails _
-      expect db.execute("insert into leg (journey_id, crate_id) values (1, 2)") fails _
-      expect db.execute("update journey set size = 4") fails _
-      expect db.execute("update journey set size = 2") == 1
-    }
   })
 }
