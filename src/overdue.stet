@@ -11,6 +11,9 @@ pub fn run() {
       where (status = 'planned' and departs_at < {now})
         or (status = 'underway' and arrives_at < {now})
       """)
-    _ = promises.settle(edit tx, crate_ids, Act { account_id: none, now })
+
+    // There's no reply, so these releases show only in the crates' histories.
+    var act = Act(account_id: none, now)
+    promises.settle(edit tx, crate_ids, edit act)
   })
 }

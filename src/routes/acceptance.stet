@@ -79,21 +79,20 @@ fn PostedPlan.steps_in_order(self) -> List<Entry> {
 data Accepted is Json { shipment_ids: List<Int>, released: List<Release> }
 
 fn accept_plan(coordinator: Coordinator, edit tx: Tx, plan: PostedPlan) -> Accepted {
-  act = common.act_of_coordinator(coordinator)
+  var act = common.act_of_coordinator(coordinator)
   entries = plan.steps_in_order()
-  var released = List<Release>()
   for at, id in plan.cancellations {
-    released += movements.cancel_journey(edit tx, id, act) catch error.Error(e) {
+    movements.cancel_journey(edit tx, id, edit act) catch error.Error(e) {
       fail error.with_field(e, "cancellations[{at}]")
     }
   }
 
-  var work = Work(edit tx, plan, act, edit released), planned = List<(Entry, Journey)>()
+  var work = Work(edit tx, plan, edit act), planned = List<(Entry, Journey)>()
   for entry in entries {
     {
       match entry {
-        :shipment(at) => planned.push((entry, work.ship(edit tx, plan.shipments[at])))
-        :assignment(at) => work.assign(edit tx, plan.assignments[at])
+        :shipment(at) => planned.push((entry, work.ship(edit tx, plan.shipments[at], act)))
+        :assignment(at) => work.assign(edit tx, plan.assignments[at], act)
       }
     } catch error.Error(e) {
       fail entry.blamed_for(e)
@@ -105,39 +104,36 @@ fn accept_plan(coordinator: Coordinator, edit tx: Tx, plan: PostedPlan) -> Accep
     work.check_not_blocked(shipment) catch e { fail entry.blamed_for(e) }
   }
 
-  if released.size + work.made.size >= checks.many { checks.run_early(edit tx) }
+  if act.released.size + work.made.size >= checks.many { checks.run_early(edit tx) }
   promises.save(edit tx, work.made, act)
-  Accepted { shipment_ids: planned.map(it => it.1.id), released }
+  Accepted { shipment_ids: planned.map(it => it.1.id), released: act.released }
 }
 
 // The fleet as the steps so far have left it, and their promises.
 type Work {
-  act: Act,
   crates: Map<Int, Tracked>,  // By id, for at least those that the steps name.
   waiting: Map<Int, Journey>,
   forecast: Forecast,
   made: List<Promise> = [],
 }
 
-fn Work.new(edit tx: Tx, plan: PostedPlan, act: Act, edit released: List<Release>) -> Work {
+fn Work.new(edit tx: Tx, plan: PostedPlan, edit act: Act) -> Work {
   // A booking is waiting if the clock has broken its promise, though that may still be stored.
   crate_ids = journeys.crates_of_any(edit tx, plan.assignments.map(it => it.booking_id))
     + plan.assignments.map(it => it.crate_id)
     + plan.shipments.flat_map(it => it.shipment.crate_ids())
-  (settled, broken) = promises.settled(edit tx, crate_ids, act)
-  released += broken
+  settled = promises.settle_and_load(edit tx, crate_ids, edit act)
   fleet = fleets.whole(edit tx, act.now)
   Work {
-    act,
     crates: Map.of(settled, tracked => (tracked.crate.id, tracked)),
     waiting: Map.of(fleet.waiting, booking => (booking.id, booking)),
     forecast: Forecast(fleet),
   }
 }
 
-fn Work.ship(edit self, edit tx: Tx, posted: PostedShipment) -> Journey {
+fn Work.ship(edit self, edit tx: Tx, posted: PostedShipment, act: Act) -> Journey {
   Prepared { shipment, made, freight_cents } =
-    shipments.prepare(edit tx, posted.shipment, edit @crates, @act)
+    shipments.prepare(edit tx, posted.shipment, edit @crates, act)
   for promise in made { @forecast.add(promise.crate_id, shipment) }
   @made.extend(made)
   @check_not_blocked(shipment)
@@ -152,7 +148,7 @@ fn Work.check_not_blocked(edit self, shipment: Journey) {
   shipments.refuse_if_any(@forecast.left_short_when_due(shipment))
 }
 
-fn Work.assign(edit self, edit tx: Tx, posted: Assignment) {
+fn Work.assign(edit self, edit tx: Tx, posted: Assignment, act: Act) {
   booking = @waiting.swap_remove(posted.booking_id) else {
     _ = bookings.planned_booking(edit tx, posted.booking_id)
     fail error.conflict("booking {posted.booking_id} has a crate", code: "already_assigned")
@@ -160,6 +156,6 @@ fn Work.assign(edit self, edit tx: Tx, posted: Assignment) {
 
   edit tracked =
     @crates.get(posted.crate_id) else fail common.bad_field("crate_id", "isn't a crate")
-  @made.push(promises.make(edit tracked, booking, @act))
+  @made.push(promises.make(edit tracked, booking, act))
   @forecast.add(posted.crate_id, booking)
 }

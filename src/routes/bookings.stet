@@ -97,7 +97,7 @@ fn change_booking(
   patch: http.Patch<Terms>,
 ) -> Released {
   // The clock is read first, so that a new departure is never already overdue as it's settled.
-  act = common.act_of_coordinator(coordinator)
+  var act = common.act_of_coordinator(coordinator)
   _ = planned_booking(edit tx, id)
   before = row.required(tx.one<Terms>("select * from {bookings()} booking where id = {id}"))
   terms = patch.applied_to(before)
@@ -110,25 +110,28 @@ fn change_booking(
     where id = {id}
     """)
 
-  Released { released: promises.settle(edit tx, journeys.crate_ids(edit tx, id), act) }
+  promises.settle(edit tx, journeys.crate_ids(edit tx, id), edit act)
+  Released(act)
 }
 
 data Assignment is Json { crate_id: Int }
 
 // Takes the place of any crate that the booking had.
 fn assign_crate(coordinator: Coordinator, edit tx: Tx, id: Int, wanted: Assignment) -> Released {
-  act = common.act_of_coordinator(coordinator)
+  var act = common.act_of_coordinator(coordinator)
   booking = planned_booking(edit tx, id)
-  (found, broken) = promises.settled(edit tx, [wanted.crate_id], act)
+  found = promises.settle_and_load(edit tx, [wanted.crate_id], edit act)
   var tracked = error.check_field("crate_id", found.first(), "isn't a crate")
-  if tracked.is_promised_to(id) { return Released { released: broken } }
+  if tracked.is_promised_to(id) { return Released(act) }
 
-  released = broken + promises.release_all(edit tx, id, act)
+  promises.release_all(edit tx, id, edit act)
   promises.save(edit tx, [promises.make(edit tracked, booking, act)], act)
-  Released { released }
+  Released(act)
 }
 
 fn unassign_crate(coordinator: Coordinator, edit tx: Tx, id: Int) -> Released {
   _ = planned_booking(edit tx, id)
-  Released { released: promises.release_all(edit tx, id, common.act_of_coordinator(coordinator)) }
+  var act = common.act_of_coordinator(coordinator)
+  promises.release_all(edit tx, id, edit act)
+  Released(act)
 }

@@ -33,5 +33,7 @@ fn put_city(coordinator: Coordinator, edit tx: Tx, code: CityCode, terms: CityTe
 
   // Slower cleaning may leave no time for what the crates that are coming here were to do next.
   crate_ids = journeys.crates_bound_for(edit tx, code)
-  Released { released: promises.settle(edit tx, crate_ids, common.act_of_coordinator(coordinator)) }
+  var act = common.act_of_coordinator(coordinator)
+  promises.settle(edit tx, crate_ids, edit act)
+  Released(act)
 }

@@ -28,11 +28,11 @@ pub data Added is Json, Row { id: Int }
 // The reply to a change that may break promises.
 pub data Released is Json { released: List<Release> }
 
-pub fn act_of_worker(worker: Worker) -> Act { Act { account_id: worker.id, now: Clock.now() } }
+pub fn Released.new(take act: Act) -> Released { Released { released: act.released } }
 
-pub fn act_of_coordinator(coordinator: Coordinator) -> Act {
-  Act { account_id: coordinator.id, now: Clock.now() }
-}
+pub fn act_of_worker(worker: Worker) -> Act { Act(worker.id, Clock.now()) }
+
+pub fn act_of_coordinator(coordinator: Coordinator) -> Act { Act(coordinator.id, Clock.now()) }
 
 pub fn bad_field(field: Str, take reason: error.Sentence) -> error.Error {
   error.with_field(error.bad_request(reason), field)

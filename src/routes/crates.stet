@@ -109,7 +109,7 @@ table event_of(care: Care) -> EventKind {
 }
 
 fn record_care(worker: Worker, edit tx: Tx, id: Int, care: NewCare) -> Released {
-  act = common.act_of_worker(worker)
+  var act = common.act_of_worker(worker)
   var subject = crates.find(edit tx, id)
   city = subject.place.city()
   worker.check_works_in(city)
@@ -131,18 +131,19 @@ fn record_care(worker: Worker, edit tx: Tx, id: Int, care: NewCare) -> Released 
     note: care.note,
   })
 
-  Released { released: promises.settle(edit tx, [id], act) }
+  promises.settle(edit tx, [id], edit act)
+  Released(act)
 }
 
 data Correction is Json { size: CrateSize, note: Note? }
 
 fn correct_size(worker: Worker, edit tx: Tx, id: Int, correction: Correction) -> Released {
-  act = common.act_of_worker(worker)
+  var act = common.act_of_worker(worker)
   subject = crates.find(edit tx, id)
   city = subject.place.city()
   worker.check_works_in(city)
   corrected = subject.corrected(correction.size) catch e { fail crates.refused(id, e) }
-  if corrected == subject { return Released { released: [] } }
+  if corrected == subject { return Released(act) }
 
   crates.record(edit tx, corrected.id, Event {
     kind: :correction,
@@ -154,5 +155,6 @@ fn correct_size(worker: Worker, edit tx: Tx, id: Int, correction: Correction) ->
   })
 
   crates.save_size(edit tx, corrected)
-  Released { released: promises.settle_resized(edit tx, id, act) }
+  promises.settle_resized(edit tx, id, edit act)
+  Released(act)
 }

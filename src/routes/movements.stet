@@ -7,7 +7,7 @@ import server/verbs { Verbs }
 import ../access { Coordinator, Login, Worker }
 import ../store/crates { Event }
 import ../store/journeys
-import ../store/promises { Act, Release }
+import ../store/promises { Act }
 import ./common { Released }
 import ./shipments
 
@@ -23,12 +23,12 @@ pub fn add_routes(edit router: http.Router<Login>) {
 data Departure is Json { crate_ids: List<Int> }
 
 fn depart(worker: Worker, edit tx: Tx, id: Int, counted: Departure) -> Released {
-  act = common.act_of_worker(worker)
+  var act = common.act_of_worker(worker)
   journey = journeys.find(edit tx, id)
   worker.check_works_in(journey.origin)
   common.check_status(journey, :planned)
 
-  (found, broken) = promises.settled(edit tx, journeys.crate_ids(edit tx, id), act)
+  found = promises.settle_and_load(edit tx, journeys.crate_ids(edit tx, id), edit act)
   leaving = found.filter(tracked => tracked.is_promised_to(id))
   crate_ids = leaving.map(tracked => tracked.crate.id)
   if crate_ids.is_empty() {
@@ -52,7 +52,8 @@ fn depart(worker: Worker, edit tx: Tx, id: Int, counted: Departure) -> Released 
       arrives_at = {journey.as_of(act.now).arrives_at}
     where id = {id}
     """)
-  Released { released: broken + promises.settle(edit tx, crate_ids, act) }
+  promises.settle(edit tx, crate_ids, edit act)
+  Released(act)
 }
 
 data Delay is Json { arrives_at: Moment }
@@ -65,11 +66,13 @@ fn delay(worker: Worker, edit tx: Tx, id: Int, expected: Delay) -> Released {
   tx.must_change("update journey set arrives_at = {expected.arrives_at} where id = {id}")
 
   crate_ids = journeys.crate_ids(edit tx, id)
-  Released { released: promises.settle(edit tx, crate_ids, common.act_of_worker(worker)) }
+  var act = common.act_of_worker(worker)
+  promises.settle(edit tx, crate_ids, edit act)
+  Released(act)
 }
 
 fn arrive(worker: Worker, edit tx: Tx, id: Int) -> Released {
-  act = common.act_of_worker(worker)
+  var act = common.act_of_worker(worker)
   journey = journeys.find(edit tx, id)
   worker.check_works_in(journey.destination)
   common.check_status(journey, :underway)
@@ -87,15 +90,18 @@ fn arrive(worker: Worker, edit tx: Tx, id: Int) -> Released {
     })
   }
 
-  Released { released: promises.settle(edit tx, crate_ids, act) }
+  promises.settle(edit tx, crate_ids, edit act)
+  Released(act)
 }
 
 fn cancel(coordinator: Coordinator, edit tx: Tx, id: Int) -> Released {
-  Released { released: cancel_journey(edit tx, id, common.act_of_coordinator(coordinator)) }
+  var act = common.act_of_coordinator(coordinator)
+  cancel_journey(edit tx, id, edit act)
+  Released(act)
 }
 
-pub fn cancel_journey(edit tx: Tx, id: Int, act: Act) -> List<Release> {
+pub fn cancel_journey(edit tx: Tx, id: Int, edit act: Act) {
   common.check_status(journeys.find(edit tx, id), :planned)
   tx.must_change("update journey set status = 'canceled' where id = {id}")
-  promises.release_all(edit tx, id, act)
+  promises.release_all(edit tx, id, edit act)
 }

@@ -24,12 +24,15 @@ pub fn add_routes(edit router: http.Router<Login>) {
 }
 
 fn add_shipment(coordinator: Coordinator, edit tx: Tx, new: NewShipment) -> Created<Added> {
-  act = common.act_of_coordinator(coordinator)
-  (found, _) = promises.settled(edit tx, new.crate_ids(), act)
+  var act = common.act_of_coordinator(coordinator)
+  found = promises.settle_and_load(edit tx, new.crate_ids(), edit act)
   var crates = Map.of(found, tracked => (tracked.crate.id, tracked))
   Prepared { shipment, made, .. } = prepare(edit tx, new, edit crates, act)
   promises.save(edit tx, made, act)
   check_not_blocked(edit tx, shipment, act.now)
+
+  // This reply has no `released`. The call only releases what the clock had broken, as the minute's
+  // check was about to, and the crates' histories show it.
   Created(Added { id: shipment.id })
 }
 

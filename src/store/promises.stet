@@ -1,5 +1,6 @@
 // Keeps the stored promises true. Whatever changes a crate or a journey ends by calling `settle`,
-// which releases the promises that can no longer be kept.
+// which releases the promises that can no longer be kept. Every release is noted in the change's
+// `Act`, so no caller has to pass it on.
 import json { Json }
 import sql { Row }
 import server/db { Tx }
@@ -9,16 +10,24 @@ import ./checks
 import ./crates { CrateRow }
 import ./journeys
 
-// Who is making a change, and when.
-pub data Act { account_id: Int?, now: Moment }
+// Who is making a change, when, and what it has released so far. A copy could lose a release.
+pub unique type Act {
+  account_id: Int?,
+  pub readonly now: Moment,
+  pub readonly released: List<Release> = [],
+}
+
+pub fn Act.new(account_id: Int?, now: Moment) -> Act { Act { account_id, now } }
 
 // A crate that's no longer promised to a journey.
 pub data Release is Json { crate_id: Int, journey_id: Int }
 
 data Leg is Row { crate_id: Int, journey: Journey }
 
-// Returns the crates as they stand, and the stored promises that they can't keep.
-fn load(edit tx: Tx, crate_ids: [Int], now: Moment) -> (List<Tracked>, List<Release>) {
+// Crates as they stand, in order of id, and the stored promises that they can't keep.
+data Loaded { found: List<Tracked>, broken: List<Release> }
+
+fn load(edit tx: Tx, crate_ids: [Int], now: Moment) -> Loaded {
   legs = tx.all<Leg>("""
     select leg.crate_id, journey.* from leg join {journeys.rows()} journey on journey.id = journey_id
     where leg.crate_id = any({crate_ids}) and journey.status in ('planned', 'underway')
@@ -40,42 +49,41 @@ fn load(edit tx: Tx, crate_ids: [Int], now: Moment) -> (List<Tracked>, List<Rele
     found.push(tracked)
   }
 
-  (found, broken)
+  Loaded { found, broken }
 }
 
 // Returns the crates with only the promises that they can keep, and saves nothing.
 pub fn standing(edit tx: Tx, crate_ids: [Int], now: Moment) -> List<Tracked> {
-  load(edit tx, crate_ids, now).0
+  load(edit tx, crate_ids, now).found
 }
 
-// Returns the crates that exist, in order of id, once their stored promises have been settled, and
-// the promises that this released.
-pub fn settled(edit tx: Tx, crate_ids: [Int], act: Act) -> (List<Tracked>, List<Release>) {
-  (found, broken) = load(edit tx, crate_ids, act.now)
-  remove(edit tx, broken, act)
-  (found, broken)
+// Settles the crates, and returns those that exist, in order of id.
+pub fn settle_and_load(edit tx: Tx, crate_ids: [Int], edit act: Act) -> List<Tracked> {
+  Loaded { found, broken } = load(edit tx, crate_ids, act.now)
+  remove(edit tx, broken, edit act)
+  found
 }
 
-pub fn settle(edit tx: Tx, crate_ids: [Int], act: Act) -> List<Release> {
-  settled(edit tx, crate_ids, act).1
+pub fn settle(edit tx: Tx, crate_ids: [Int], edit act: Act) {
+  _ = settle_and_load(edit tx, crate_ids, edit act)
 }
 
 // Settles a crate whose size has changed. It's also taken off the first planned shipment whose nest
 // it no longer fits, and off whatever it was to do after that.
-pub fn settle_resized(edit tx: Tx, crate_id: Int, act: Act) -> List<Release> {
-  var released = settle(edit tx, [crate_id], act)
+pub fn settle_resized(edit tx: Tx, crate_id: Int, edit act: Act) {
+  settle(edit tx, [crate_id], edit act)
   for misfit in misfits(edit tx, crate_id) {
     // The other crate isn't in the way if the clock has broken its promise.
-    (other, broken) = settled(edit tx, [misfit.other_id], act)
-    released += broken
-    if other.any(it => it.is_promised_to(misfit.journey_id)) {
-      release = Release { crate_id, journey_id: misfit.journey_id }
-      remove(edit tx, [release], act)
-      return [release] + settle(edit tx, [crate_id], act) + released
-    }
-  }
+    other = settle_and_load(edit tx, [misfit.other_id], edit act)
+    if not other.any(it => it.is_promised_to(misfit.journey_id)) { continue }
 
-  released
+    // These journeys come before any that the crate has already lost, so they're listed first.
+    already = replace(edit act.released, [])
+    remove(edit tx, [Release { crate_id, journey_id: misfit.journey_id }], edit act)
+    settle(edit tx, [crate_id], edit act)
+    act.released += already
+    return
+  }
 }
 
 data Misfit is Row { journey_id: Int, other_id: Int }
@@ -97,15 +105,15 @@ fn misfits(edit tx: Tx, crate_id: Int) -> List<Misfit> {
 }
 
 // Takes the crates off a planned journey, and off whatever they were to do after it.
-pub fn release_all(edit tx: Tx, journey_id: Int, act: Act) -> List<Release> {
+pub fn release_all(edit tx: Tx, journey_id: Int, edit act: Act) {
   crate_ids = journeys.crate_ids(edit tx, journey_id)
-  releases = crate_ids.map(crate_id => Release { crate_id, journey_id })
-  remove(edit tx, releases, act)
-  releases + settle(edit tx, crate_ids, act)
+  remove(edit tx, crate_ids.map(crate_id => Release { crate_id, journey_id }), edit act)
+  settle(edit tx, crate_ids, edit act)
 }
 
-fn remove(edit tx: Tx, releases: [Release], act: Act) {
+fn remove(edit tx: Tx, releases: [Release], edit act: Act) {
   if releases.is_empty() { return }
+  act.released.extend(releases)
   (crate_ids, journey_ids) = (releases.map(it => it.crate_id), releases.map(it => it.journey_id))
   count = tx.execute_and_count("""
     delete from leg where (crate_id, journey_id) in (
@@ -126,7 +134,7 @@ pub data Packing { nest: Int, freight_cents: Int }
 // One that has been allowed, and is yet to be saved. Only `make` returns these.
 pub type Promise { pub readonly crate_id: Int, journey_id: Int, packing: Packing? }
 
-// `tracked` has to be from `settled`.
+// `tracked` has to be from `settle_and_load`.
 pub fn make(
   edit tracked: Tracked,
   journey: Journey,
