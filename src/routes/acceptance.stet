@@ -104,7 +104,7 @@ fn accept_plan(coordinator: Coordinator, edit tx: Tx, plan: PostedPlan) -> Accep
     work.check_not_blocked(shipment) catch e { fail entry.blamed_for(e) }
   }
 
-  if act.released.size + work.made.size >= checks.many { checks.run_early(edit tx) }
+  checks.run_early_if_many(edit tx, to_make: work.made.size, released: act.released.size)
   promises.save(edit tx, work.made, act)
   Accepted { shipment_ids: planned.map(it => it.1.id), released: act.released }
 }

@@ -158,5 +158,5 @@ pub fn save(edit tx: Tx, made: [Promise], act: Act) {
     order by turn
     """)
   crates.record_promises(edit tx, :assignment, crate_ids, journey_ids, act.account_id)
-  if made.size >= checks.many { checks.count_rows(edit tx) }
+  checks.refresh_statistics_if_many(edit tx, made.size)
 }
