@@ -27,7 +27,7 @@ pub fn dependencies(outlook: Outlook) -> List<Dependency> {
     // A missed connection also costs the crate every journey after it.
     var spare_hours = Int.max_value(), is_stalled = false
     for i, journey in journeys {
-      inbound = if i == 0 { tour.underway else continue } else { journeys[i - 1] }
+      inbound = tour.itinerary.inbound(i) else continue
       ready_at = stop_after(inbound).ready_at
       spare_hours = min(spare_hours, (journey.departs_at - ready_at) / 1h)
       is_stalled = is_stalled or inbound.is_stalled
@@ -40,7 +40,7 @@ pub fn dependencies(outlook: Outlook) -> List<Dependency> {
         is_assigned: i < tour.promised,
         is_stalled,
         waits_for: inbound.id,
-        traveling_on: tour.underway?.id,
+        traveling_on: tour.itinerary.underway?.id,
         ready_at,
         spare_hours,
       })

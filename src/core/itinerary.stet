@@ -16,6 +16,7 @@ pub fn stop_after(journey: Journey) -> Stop {
 
 pub type Itinerary {
   pub readonly size: CrateSize,
+  pub readonly underway: Journey?,  // The journey that's taking the crate to `start`, if any.
   pub readonly start: Stop,
   pub readonly journeys: List<Journey> = [],
 }
@@ -32,7 +33,20 @@ pub type Itinerary {
         >= @journeys[i - 1].arrives_at + 1h * @journeys[i - 1].cleaning_hours
   }
 
-pub fn Itinerary.new(size: CrateSize, take start: Stop) -> Itinerary { Itinerary { size, start } }
+pub fn Itinerary.new(
+  size: CrateSize,
+  take start: Stop,
+  take underway: Journey? = none,
+) -> Itinerary {
+  Itinerary { size, underway, start }
+}
+
+// The journey that brings the crate for the one at this position, unless it's already there.
+pub fn Itinerary.inbound(self, at: Size) -> read Journey? {
+  require at <= @journeys.size
+
+  if at == 0 { @underway } else { @journeys[at - 1] }
+}
 
 // Where the crate is free for another journey. Moves are one way, so it isn't free any earlier.
 pub fn Itinerary.end(self) -> Stop {

@@ -11,12 +11,12 @@ import ./network { Cents, City, CityCode, Offer }
 pub type Source = owned(Int) | bought(Cents)
 
 // One crate's future, of which the first `promised` journeys are settled and the rest are proposed.
-pub data Tour { source: Source, underway: Journey?, itinerary: Itinerary, promised: Size }
+pub data Tour { source: Source, itinerary: Itinerary, promised: Size }
 
 pub fn Tour.proposed(self) -> [Journey] { @itinerary.journeys[@promised..] }
 
 pub fn Tour.is_stalled(self) -> Bool {
-  @underway?.is_stalled == true or @itinerary.journeys.any(journey => journey.is_stalled)
+  @itinerary.underway?.is_stalled == true or @itinerary.journeys.any(journey => journey.is_stalled)
 }
 
 pub fn Tour.extend(edit self, journey: Journey) {
@@ -52,7 +52,6 @@ pub fn foresee(
     tour_of[tracked.crate.id] = outlook.tours.size
     outlook.tours.push(Tour {
       source: :owned(tracked.crate.id),
-      underway: tracked.underway,
       itinerary: tracked.itinerary,
       promised: tracked.itinerary.journeys.size,
     })
@@ -142,6 +141,6 @@ fn Outlook.take_best(self, edit candidates: List<Size>, booking: Journey) -> Siz
 fn Outlook.buy(edit self, city: City, booking: Journey) -> Size? {
   Offer { size, cents } = try city.offer(booking.size)
   itinerary = Itinerary(size, Stop { city: city.code, ready_at: booking.departs_at })
-  @tours.push(Tour { source: :bought(cents), underway: none, itinerary, promised: 0 })
+  @tours.push(Tour { source: :bought(cents), itinerary, promised: 0 })
   @tours.size - 1
 }

@@ -90,7 +90,7 @@ test "the projection and the dependencies count on no stalled crate, and flag it
   expected = foresee(fleet, places)
   var doubtful = List<Int>(), sure_count = 0
   for tour in expected.tours {
-    var is_stalled = tour.underway?.is_stalled == true
+    var is_stalled = tour.itinerary.underway?.is_stalled == true
     for at, journey in tour.itinerary.journeys {
       expect at < tour.promised or not is_stalled
       if is_stalled and journey.kind is :booking { doubtful.push(journey.id) }

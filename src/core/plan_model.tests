@@ -49,13 +49,13 @@ fn whereabouts_in(world: World) -> Map<Int, Whereabouts> {
   for tracked in world.fleet.crates {
     if tracked.crate.condition is :damaged { continue }
     end = tracked.itinerary.end()
-    last = tracked.itinerary.journeys.last() else tracked.underway
+    last = tracked.itinerary.journeys.last() else tracked.itinerary.underway
     model[tracked.crate.id] = Whereabouts {
       size: tracked.crate.size,
       city: end.city,
       clean_at: end.ready_at,
       brought_by: if last?.kind == :booking { last?.id } else { none },
-      is_stalled: tracked.underway?.is_stalled == true
+      is_stalled: tracked.itinerary.underway?.is_stalled == true
         or tracked.itinerary.journeys.any(it => it.is_stalled),
     }
   }

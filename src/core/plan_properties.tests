@@ -86,7 +86,7 @@ fn dates_for(world: World, shipment: Journey, nest: [Tracked]) -> (Moment, Momen
     cleaned_at =
       shipment.arrives_at + 1h * city_of(world.cities, shipment.destination).cleaning_hours
     latest = min(latest, shipment.departs_at + (journeys[at + 1].departs_at - cleaned_at))
-    if at > 0 or tracked.underway is not none { has_journey = true }
+    if at > 0 or tracked.itinerary.underway is not none { has_journey = true }
   }
 
   var wait = 0h

@@ -39,7 +39,7 @@ pub fn project(
 
 fn Calendar.add_tour(edit self, tour: Tour) {
   journeys = tour.itinerary.journeys
-  var since = tour.underway?.arrives_at else @start
+  var since = tour.itinerary.underway?.arrives_at else @start
   if tour.source is :bought(_) {
     @add_shortage(journeys[0])
     since = journeys[0].departs_at

@@ -50,12 +50,7 @@ pub fn between(fleet: Fleet, followed: Fleet, loads: Map<Int, List<Load>>) -> St
     for at, journey in tracked.itinerary.journeys {
       if loads.has(journey.id) {
         shipment_id = journey.id
-        inbound = if at == 0 {
-          tracked.underway else continue
-        } else {
-          tracked.itinerary.journeys[at - 1]
-        }
-
+        inbound = tracked.itinerary.inbound(at) else continue
         if inbound.kind is :booking { waits_for.get_or_insert(journey.id, []).push(inbound.id) }
       } else if waiting.has(journey.id) {
         pairing = Pairing { booking: journey, crate_id: tracked.crate.id }

@@ -83,7 +83,7 @@ pub fn Timetable.new(fleet: Fleet) -> Timetable {
     (crate_id, start) = (tracked.crate.id, tracked.itinerary.start)
     timetable.depots.get_or_insert(start.city, Depot {}).free[crate_id] = Stock {
       supply: Supply { crate_id, size: tracked.crate.size, ready_at: start.ready_at },
-      wait: Wait { is_stalled: tracked.underway?.is_stalled == true },
+      wait: Wait { is_stalled: tracked.itinerary.underway?.is_stalled == true },
     }
 
     for journey in tracked.itinerary.journeys { timetable.add(crate_id, journey) }

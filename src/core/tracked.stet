@@ -3,20 +3,17 @@ import ./crate { Crate, Refusal }
 import ./itinerary { Itinerary, Stop, is_certain, stop_after }
 import ./journey { Journey }
 
-pub type Tracked {
-  pub readonly crate: Crate,
-  pub readonly underway: Journey?,
-  pub readonly itinerary: Itinerary,
-}
+pub type Tracked { pub readonly crate: Crate, pub readonly itinerary: Itinerary }
   claim @itinerary.size == @crate.size
   claim @crate.condition is :clean | :dirty or @itinerary.journeys.is_empty()
 
   // The itinerary starts where the crate is, or where it's going.
   claim match @crate.place {
-    :in_city(city) => @underway is none
+    :in_city(city) => @itinerary.underway is none
       and @itinerary.start == Stop { city, ready_at: @crate.ready_at }
-    :on_journey(id) =>
-      @underway is some(journey) and journey.id == id and @itinerary.start == stop_after(journey)
+    :on_journey(id) => @itinerary.underway is some(journey)
+      and journey.id == id
+      and @itinerary.start == stop_after(journey)
   }
 
 spec fn can_take(tracked: Tracked, journey: Journey) -> Bool {
@@ -30,7 +27,7 @@ spec fn can_take(tracked: Tracked, journey: Journey) -> Bool {
 // promise that can't be kept is left out, and so is every later one.
 pub fn track(take crate: Crate, journeys: [Journey], now: Moment) -> Tracked {
   claim result.crate == old crate
-  claim if result.underway is some(underway) {
+  claim if result.itinerary.underway is some(underway) {
     any journey in journeys { underway == journey.as_of(now) }
   }
 
@@ -45,14 +42,14 @@ pub fn track(take crate: Crate, journeys: [Journey], now: Moment) -> Tracked {
   var tracked = match copy crate.place {
     :in_city(city) => {
       itinerary = Itinerary(crate.size, Stop { city, ready_at: crate.ready_at })
-      Tracked { crate, underway: none, itinerary }
+      Tracked { crate, itinerary }
     }
     :on_journey(id) => {
       recorded = journeys.first_where(journey => journey.id == id)
         else panic("a traveling crate is on one of its journeys")
       underway = recorded.as_of(now)
-      itinerary = Itinerary(crate.size, stop_after(underway))
-      Tracked { crate, underway, itinerary }
+      itinerary = Itinerary(crate.size, stop_after(underway), underway)
+      Tracked { crate, itinerary }
     }
   }
 
@@ -65,7 +62,7 @@ pub fn track(take crate: Crate, journeys: [Journey], now: Moment) -> Tracked {
 
 pub fn Tracked.promise(edit self, journey: Journey) {
   claim succeeds == can_take(old self, journey)
-  claim @crate == old @crate and @underway == old @underway
+  claim @crate == old @crate and @itinerary.underway == old @itinerary.underway
   claim if succeeds { @itinerary.journeys == old @itinerary.journeys + [journey] }
   claim if fails { self == old self }
 
@@ -74,7 +71,9 @@ pub fn Tracked.promise(edit self, journey: Journey) {
 }
 
 // Whether it has no journey to finish.
-pub fn Tracked.is_idle(self) -> Bool { @underway is none and @itinerary.journeys.is_empty() }
+pub fn Tracked.is_idle(self) -> Bool {
+  @itinerary.underway is none and @itinerary.journeys.is_empty()
+}
 
 pub fn Tracked.is_promised_to(self, journey_id: Int) -> Bool {
   @itinerary.journeys.any(journey => journey.id == journey_id)
@@ -87,7 +86,11 @@ pub fn Tracked.first_of(self, journey_ids: Set<Int>) -> read Journey? {
 
 // Returns the crate as it is once it's been taken off these journeys, and so off all later ones.
 pub fn Tracked.without(self, journey_ids: Set<Int>) -> Tracked {
-  var kept = Tracked { ..self, itinerary: Itinerary(@crate.size, @itinerary.start) }
+  var kept = Tracked {
+    ..self,
+    itinerary: Itinerary(@crate.size, @itinerary.start, @itinerary.underway),
+  }
+
   for journey in @itinerary.journeys {
     if journey_ids.has(journey.id) { break }
     kept.promise(journey) catch _ { panic("it could keep this promise before") }
@@ -99,7 +102,7 @@ pub fn Tracked.without(self, journey_ids: Set<Int>) -> Tracked {
 // Whether the crate can be counted on to get through the first `count` journeys of its itinerary,
 // if no planned shipment leaves but those in `sent`.
 pub spec fn gets_through(tracked: Tracked, count: Int, sent: Set<Int>) -> Bool {
-  (if tracked.underway is some(journey) { not journey.is_stalled })
+  (if tracked.itinerary.underway is some(journey) { not journey.is_stalled })
     and every i, journey in tracked.itinerary.journeys {
       if i < count { is_certain(journey, sent) and not journey.is_stalled }
     }
@@ -115,7 +118,7 @@ pub fn Tracked.in_doubt(self, sent: Set<Int>) -> [Journey] {
   }
 
   all = @itinerary.journeys[..]
-  if @underway is some(journey) and journey.is_stalled { return all }
+  if @itinerary.underway is some(journey) and journey.is_stalled { return all }
   held_up = @itinerary.held_up(sent)
   stalled = all.find_where(journey => journey.is_stalled) else return held_up
   all[min(stalled + 1, all.size - held_up.size)..]
@@ -130,7 +133,7 @@ pub fn Tracked.is_sure(self, sent: Set<Int>) -> Bool {
 
 // The stalled journey that the crate has to finish, if there is one.
 pub fn Tracked.stalled(self) -> read Journey? {
-  if @underway is some(journey) and journey.is_stalled { return journey }
+  if @itinerary.underway is some(journey) and journey.is_stalled { return journey }
   @itinerary.journeys.first_where(journey => journey.is_stalled)
 }
 
@@ -155,7 +158,7 @@ pub fn Tracked.departed(self, journey_id: Int, now: Moment) -> Crate {
       and @itinerary.journeys.first()?.id == journey_id)
 
   is_next = @itinerary.journeys.first() is some(next) and next.id == journey_id
-  if @underway is not none or not is_next { fail Refusal.earlier_journey }
+  if @itinerary.underway is not none or not is_next { fail Refusal.earlier_journey }
   if @crate.condition is not :clean { fail Refusal.dirty }
   if now < @crate.ready_at { fail Refusal.not_ready }
   Crate { ..@crate, place: :on_journey(journey_id) }

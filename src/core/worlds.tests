@@ -21,7 +21,7 @@ pub fn World.after_canceling(self, ids: [Int]) -> World {
   for tracked in @fleet.crates {
     var journeys = tracked.itinerary.journeys.filter(journey => journey.id != id)
     bookings.extend(journeys.filter(journey => journey.kind is :booking))
-    if tracked.underway is some(underway) { journeys.insert(0, underway) }
+    if tracked.itinerary.underway is some(underway) { journeys.insert(0, underway) }
     crates.push(track(tracked.crate, journeys, day(0)))
   }
 
