@@ -22,15 +22,13 @@ pub fn dependencies(outlook: Outlook) -> List<Dependency> {
   var found = List<Dependency>()
   for tour in outlook.tours {
     :owned(crate_id) = tour.source else continue
-    journeys = tour.itinerary.journeys
 
     // A missed connection also costs the crate every journey after it.
-    var spare_hours = Int.max_value(), is_stalled = false
-    for i, journey in journeys {
+    var spare_hours = Int.max_value()
+    for i, journey in tour.itinerary.journeys {
       inbound = tour.itinerary.inbound(i) else continue
       ready_at = stop_after(inbound).ready_at
       spare_hours = min(spare_hours, (journey.departs_at - ready_at) / 1h)
-      is_stalled = is_stalled or inbound.is_stalled
       if journey.kind is not :booking { continue }
       found.push(Dependency {
         booking_id: journey.id,
@@ -38,7 +36,7 @@ pub fn dependencies(outlook: Outlook) -> List<Dependency> {
         departs_at: journey.departs_at,
         crate_id,
         is_assigned: i < tour.promised,
-        is_stalled,
+        is_stalled: tour.itinerary.is_stalled_before(i),
         waits_for: inbound.id,
         traveling_on: tour.itinerary.underway?.id,
         ready_at,

@@ -109,7 +109,7 @@ fn is_free_in(tracked: Tracked, city: Str) -> Bool {
 pub fn Fleet.free_by_city(self) -> Map<CityCode, List<Supply>> {
   var free = Map<CityCode, List<Supply>>()
   for tracked in @crates {
-    if tracked.crate.unfitness() is not none or tracked.stalled() is not none { continue }
+    if tracked.crate.unfitness() is not none or tracked.itinerary.stalled() is not none { continue }
     end = tracked.itinerary.end()
     free.get_or_insert(end.city, []).push(supply_at(tracked, end))
   }
@@ -243,6 +243,6 @@ pub fn Fleet.planned_shipments(self) -> List<Journey> {
 pub fn Fleet.awaits_doubtful(self, city: Str) -> Bool {
   @crates.any(tracked => {
     tracked.in_doubt(Set()).any(next => next.destination == city)
-      or tracked.stalled()?.destination == city
+      or tracked.itinerary.stalled()?.destination == city
   })
 }

@@ -19,6 +19,10 @@ pub type Itinerary {
   pub readonly underway: Journey?,  // The journey that's taking the crate to `start`, if any.
   pub readonly start: Stop,
   pub readonly journeys: List<Journey> = [],
+
+  // The position just after the first stalled journey, which is 0 if that's underway. It's stored,
+  // since the planner asks after each journey that it adds.
+  pub readonly stalled_from: Size?,
 }
   // No animal is in a crate that's too small.
   claim every journey in @journeys { journey.size <= @size }
@@ -33,12 +37,22 @@ pub type Itinerary {
         >= @journeys[i - 1].arrives_at + 1h * @journeys[i - 1].cleaning_hours
   }
 
+  // `stalled_from` follows a stalled journey, and there is none before that one.
+  claim (@stalled_from == 0) == (@underway is some(journey) and journey.is_stalled)
+  claim if @stalled_from is some(from) and from > 0 {
+    from <= @journeys.size and @journeys[from - 1].is_stalled
+  }
+  claim every i, journey in @journeys {
+    if journey.is_stalled { @stalled_from is some(from) and from <= i + 1 }
+  }
+
 pub fn Itinerary.new(
   size: CrateSize,
   take start: Stop,
   take underway: Journey? = none,
 ) -> Itinerary {
-  Itinerary { size, underway, start }
+  stalled_from: Size? = if underway?.is_stalled == true { 0 } else { none }
+  Itinerary { size, underway, start, stalled_from }
 }
 
 // The journey that brings the crate for the one at this position, unless it's already there.
@@ -46,6 +60,14 @@ pub fn Itinerary.inbound(self, at: Size) -> read Journey? {
   require at <= @journeys.size
 
   if at == 0 { @underway } else { @journeys[at - 1] }
+}
+
+// The first stalled journey that the crate has to finish, if there is one.
+pub fn Itinerary.stalled(self) -> read Journey? { @inbound(try @stalled_from) }
+
+// Whether it has one to finish before the journey at this position.
+pub fn Itinerary.is_stalled_before(self, at: Size) -> Bool {
+  @stalled_from is some(from) and from <= at
 }
 
 // Where the crate is free for another journey. Moves are one way, so it isn't free any earlier.
@@ -103,10 +125,11 @@ pub fn Itinerary.add(edit self, journey: Journey) {
       and journey.origin == (old self).end().city
       and journey.departs_at >= (old self).end().ready_at)
   claim @journeys == if succeeds { old @journeys + [journey] } else { old @journeys }
-  claim @size == old @size and @start == old @start
+  claim @size == old @size and @underway == old @underway and @start == old @start
 
   if @refusal(journey) is some(refusal) { fail refusal }
   @journeys.push(journey)
+  if journey.is_stalled and @stalled_from is none { @stalled_from = @journeys.size }
 }
 
 // The harm that the type's claims are meant to rule out, said without them: a crate is never needed

@@ -15,8 +15,10 @@ pub data Tour { source: Source, itinerary: Itinerary, promised: Size }
 
 pub fn Tour.proposed(self) -> [Journey] { @itinerary.journeys[@promised..] }
 
-pub fn Tour.is_stalled(self) -> Bool {
-  @itinerary.underway?.is_stalled == true or @itinerary.journeys.any(journey => journey.is_stalled)
+// Where a proposed journey leaves the crate, if it can be counted on there.
+fn Tour.brings_to(self) -> CityCode? {
+  if @itinerary.stalled() is not none { return none }
+  @proposed().last()?.destination
 }
 
 pub fn Tour.extend(edit self, journey: Journey) {
@@ -108,12 +110,10 @@ fn dearest_coverable(city: City, supplies: [Supply], bookings: [Journey]) -> Lis
 
 // `bookings` are in order of departure. Those that get no crate become the unserved ones.
 fn Outlook.reuse_or_buy(edit self, bookings: [Journey], cities: Map<CityCode, City>) {
-  // The tours that end in each city because of a proposed journey, unless that has stalled.
+  // The positions of the tours that bring a crate to each city.
   var brought = Map<CityCode, List<Size>>()
   for at, tour in @tours {
-    if tour.proposed().last() is some(last) and not last.is_stalled {
-      brought.get_or_insert(last.destination, []).push(at)
-    }
+    if tour.brings_to() is some(city) { brought.get_or_insert(city, []).push(at) }
   }
 
   for booking in bookings {
@@ -121,7 +121,7 @@ fn Outlook.reuse_or_buy(edit self, bookings: [Journey], cities: Map<CityCode, Ci
       else @buy(network.city_of(cities, booking.origin), booking)
     if at is some(found) {
       @tours[found].extend(booking)
-      if not booking.is_stalled { brought.get_or_insert(booking.destination, []).push(found) }
+      if @tours[found].brings_to() is some(city) { brought.get_or_insert(city, []).push(found) }
     } else {
       @unserved.push(booking)
     }

@@ -141,7 +141,7 @@ pub fn follow_plan(today: World, plan: Plan) -> Followed {
     }
 
     for crate_id in nests.flat_map(nest => nest) {
-      expect crates[crate_id - 1].stalled() is none
+      expect crates[crate_id - 1].itinerary.stalled() is none
       crates[crate_id - 1].promise(shipment)
     }
 

@@ -45,7 +45,7 @@ fn Calendar.add_tour(edit self, tour: Tour) {
     since = journeys[0].departs_at
   }
 
-  if tour.is_stalled() { return }
+  if tour.itinerary.stalled() is not none { return }
   var stop = tour.itinerary.start
   for journey in journeys {
     @add_stay(tour.itinerary.size, stop, since, journey.departs_at)

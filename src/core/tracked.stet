@@ -118,23 +118,16 @@ pub fn Tracked.in_doubt(self, sent: Set<Int>) -> [Journey] {
   }
 
   all = @itinerary.journeys[..]
-  if @itinerary.underway is some(journey) and journey.is_stalled { return all }
   held_up = @itinerary.held_up(sent)
-  stalled = all.find_where(journey => journey.is_stalled) else return held_up
-  all[min(stalled + 1, all.size - held_up.size)..]
+  stalled_from = @itinerary.stalled_from else return held_up
+  all[min(stalled_from, all.size - held_up.size)..]
 }
 
 // Whether the crate can be counted on to reach the end of its itinerary.
 pub fn Tracked.is_sure(self, sent: Set<Int>) -> Bool {
   claim result == gets_through(self, @itinerary.journeys.size, sent)
 
-  @stalled() is none and @itinerary.held_up(sent).is_empty()
-}
-
-// The stalled journey that the crate has to finish, if there is one.
-pub fn Tracked.stalled(self) -> read Journey? {
-  if @itinerary.underway is some(journey) and journey.is_stalled { return journey }
-  @itinerary.journeys.first_where(journey => journey.is_stalled)
+  @itinerary.stalled() is none and @itinerary.held_up(sent).is_empty()
 }
 
 // Returns the crate as it is once it has left on the journey.
