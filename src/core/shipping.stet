@@ -3,7 +3,7 @@
 import ./fleet { Fleet }
 import ./itinerary { Stop, stop_after }
 import ./journey { Journey }
-import ./nesting { Nest, Want }
+import ./packer { Nest, Want }
 import ./network { Cents, City, CityCode, Lane, city_of }
 import ./outlook { Outlook }
 import ./proposed_ids { is_stored, proposed_id }
@@ -35,7 +35,7 @@ pub fn ship_spares(
   gaps = find_gaps(rest, cities, end => timetable.spare_up_to(end, sent))
   first_departure = (fleet.now + 1h).round_up(1h)
   busy = Set.of(fleet.crates.filter_map(it => if it.is_idle() { none } else { it.crate.id }))
-  nests = nesting.pack(lanes, gaps.map(gap => gap.want), spares, busy, first_departure)
+  nests = packer.pack(lanes, gaps.map(gap => gap.want), spares, busy, first_departure)
   if nests.is_empty() { return none }
 
   var journeys = Map<Int, List<Journey>>()

@@ -8,7 +8,7 @@ import server/row
 import server/verbs { Verbs }
 import ../access { Coordinator, Login, Worker }
 import ../core/journey { Journey, Status }
-import ../core/nest { NestSizes }
+import ../core/nest_sizes { NestSizes }
 import ../core/network { CityCode, Lane }
 import ../core/steps { NewShipment }
 import ../core/tracked { Tracked }

@@ -1,4 +1,5 @@
-// Crates nest like dolls: each holds one other directly, which has to be smaller.
+// Checks that a posted nest fits together. Crates nest like dolls: each holds one other directly,
+// which has to be smaller.
 import ./network { CrateSize }
 
 pub type NestSizes { pub readonly inward: List<CrateSize> = [] }
