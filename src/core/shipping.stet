@@ -3,10 +3,11 @@
 import ./fleet { Fleet }
 import ./itinerary { Stop, stop_after }
 import ./journey { Journey }
-import ./packer { Nest, Want }
 import ./network { Cents, City, CityCode, Lane, city_of }
 import ./outlook { Outlook }
+import ./packer { Want }
 import ./proposed_ids { is_stored, proposed_id }
+import ./proposed_nest { Nest }
 import ./steps { Load }
 import ./timetable { Timetable }
 
