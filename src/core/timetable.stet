@@ -1,6 +1,11 @@
 // A fleet's crates and bookings by city, each with the shipments that it waits for. This is for
 // checking thousands of shipments in turn, where `Fleet.left_short_by` would go through the whole
 // fleet for each. That has the proofs, and this is tested against it.
+//
+// Its two parts put the same index to other uses: choosing spare crates, and keeping up with an
+// acceptance.
+part spares, forecast
+
 import json { Json }
 import ./cover { Supply }
 import ./fleet { Fleet }
@@ -116,22 +121,22 @@ fn Timetable.cargo(self, turn: Turn) -> read Cargo {
 }
 
 // The bookings that a shipment's crates could have served, and the crates that are left for them.
-data Sharing { staying: List<Supply> = [], leaving: List<Supply> = [], needs: List<Journey> = [] }
+data Stakes { staying: List<Supply> = [], leaving: List<Supply> = [], needs: List<Journey> = [] }
 
-fn Timetable.sharing(self, sent: Set<Int>, turn: Turn) -> Sharing {
+fn Timetable.stakes(self, sent: Set<Int>, turn: Turn) -> Stakes {
   cargo = @cargo(turn)
   depot = @depots.get(cargo.origin) else panic("its crates were there")
   (leaving, needs) = (cargo.crates.map(stock => stock.supply), depot.unmet(sent, turn))
   if not needs.any(booking => leaving.any(crate => cover.suits(crate, booking))) {
-    return Sharing {}
+    return Stakes {}
   }
 
-  Sharing { staying: depot.staying(sent, turn), leaving, needs }
+  Stakes { staying: depot.staying(sent, turn), leaving, needs }
 }
 
-fn Sharing.left_short(self) -> List<Int> { cover.left_short(@staying, @leaving, @needs) }
+fn Stakes.left_short(self) -> List<Int> { cover.left_short(@staying, @leaving, @needs) }
 
-fn Sharing.stand_ins(self) -> Map<Int, Int>? { cover.stand_ins(@staying, @leaving, @needs) }
+fn Stakes.stand_ins(self) -> Map<Int, Int>? { cover.stand_ins(@staying, @leaving, @needs) }
 
 // A shipment leaves whole, so one crate that's stuck elsewhere holds up the rest. A stalled one
 // doesn't, since it's released when it runs out of time.
@@ -150,7 +155,7 @@ pub data Departures { sent: Set<Int> = Set(), blocked: List<Blocked> = [] }
 pub fn Timetable.send_all(self, wanted: fn(Int) -> Bool) -> Departures {
   var found = Departures {}
   for turn in @turns {
-    booking_ids = if wanted(turn.id) { @sharing(found.sent, turn).left_short() } else { [] }
+    booking_ids = if wanted(turn.id) { @stakes(found.sent, turn).left_short() } else { [] }
     if not booking_ids.is_empty() {
       found.blocked.push(Blocked { shipment_id: turn.id, booking_ids })
     } else if @has_its_crates(found.sent, turn) {
@@ -169,94 +174,7 @@ pub data StandIn { booking_id: Int, crate_id: Int, due: Moment }
 pub fn Timetable.stand_ins(self, wanted: fn(Int) -> Bool) -> List<StandIn> {
   all = Set.of(@cargoes.keys())
   @turns.filter(turn => wanted(turn.id)).flat_map(turn => {
-    crate_ids = @sharing(all, turn).stand_ins() else return List<StandIn>()
+    crate_ids = @stakes(all, turn).stand_ins() else return List<StandIn>()
     crate_ids.map((booking_id, crate_id) => StandIn { booking_id, crate_id, due: turn.departs_at })
   })
-}
-
-// The crates that a city can ship as soon as they're ready, all of them or any, without blocking a
-// shipment. `sent` are those that can leave. The city keeps what it would fall back on, counting on
-// no shipment that's due after the crate's own last one.
-pub fn Timetable.spare_in(self, city: Str, sent: Set<Int>) -> List<Supply> {
-  depot = @depots.get(city) else return []
-  var by_turn = Map<Turn, List<Supply>>()
-  for _, stock in depot.free {
-    turn = stock.wait.next_turn()
-    if stock.wait.is_over(sent, turn) { by_turn.get_or_insert(turn, []).push(stock.supply) }
-  }
-
-  var kept = List<Supply>(), spare = List<Supply>()
-  for turn in by_turn.keys().sorted() {
-    crates = by_turn.get(turn) else panic("it's a key")
-    needed = needed_of(crates, kept, depot.unmet(sent, turn))
-    for crate in crates {
-      if needed.has(crate.crate_id) { kept.push(crate) } else { spare.push(crate) }
-    }
-  }
-
-  spare
-}
-
-// The ids of the `crates` that have to stay, along with those that are `kept`, to leave nobody
-// short.
-fn needed_of(crates: [Supply], kept: [Supply], needs: [Journey]) -> Set<Int> {
-  if cover.left_short(kept, crates, needs).is_empty() { return Set() }
-  all = kept + crates
-  Set.of(cover.cover(all, needs).filter_map(pick => all[try pick].crate_id))
-}
-
-// The largest size of crate that the city would have no use for, from when it's ready there, or 0.
-// This counts on those of `sent` that are due before then.
-pub fn Timetable.spare_up_to(self, stop: Stop, sent: Set<Int>) -> Int {
-  depot = @depots.get(stop.city) else return size_count
-  turn = first_turn_at(stop.ready_at)
-  var largest = size_count
-  for _, need in depot.needs {
-    Journey { size, departs_at, .. } = need.booking
-    if size <= largest and departs_at >= stop.ready_at and not need.is_met(sent, turn) {
-      largest = size - 1
-    }
-  }
-
-  largest
-}
-
-// A timetable that's asked about each shipment as it's planned. It remembers which ones can leave,
-// since a new promise only blocks a shipment by taking one of its stand-ins, or an earlier one's.
-pub type Forecast {
-  timetable: Timetable,
-  sent: Set<Int> = Set(),  // These can leave, if all that are `shaken` still can. So may others.
-  relying_on: Map<Int, Set<Turn>> = Map(),  // By the id of a stand-in.
-  shaken: Set<Turn> = Set(),  // Those that have lost a stand-in.
-}
-
-pub fn Forecast.new(fleet: Fleet) -> Forecast { Forecast { timetable: Timetable(fleet) } }
-
-// Notes a promise to a waiting booking, or to a shipment that hasn't been asked about yet.
-pub fn Forecast.add(edit self, crate_id: Int, journey: Journey) {
-  @timetable.add(crate_id, journey)
-  if @relying_on.swap_remove(crate_id) is some(turns) { @shaken.add_all(turns) }
-}
-
-// Returns the bookings that `send_all` would list for this shipment, as things now stand.
-pub fn Forecast.left_short_when_due(edit self, shipment: Journey) -> List<Int> {
-  for turn in replace(edit @shaken, Set()) {
-    if @sent.has(turn.id) and not @try_sending(turn) { @sent.clear() }
-  }
-
-  due = turn_of(shipment)
-  if @sent.has(due.id) or @try_sending(due) { return [] }
-  for turn in @timetable.turns.filter(it => it < due and not @sent.has(it.id)) {
-    _ = @try_sending(turn)
-  }
-
-  @timetable.sharing(@sent, due).left_short()
-}
-
-fn Forecast.try_sending(edit self, turn: Turn) -> Bool {
-  if not @timetable.has_its_crates(@sent, turn) { return false }
-  stand_ins = @timetable.sharing(@sent, turn).stand_ins() else return false
-  for _, crate_id in stand_ins { @relying_on.get_or_insert(crate_id, Set()).add(turn) }
-  @sent.add(turn.id)
-  true
 }
