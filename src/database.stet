@@ -1,4 +1,21 @@
-// The tables.
+// The tables, and the rules that Postgres keeps about them. The steps are a history, so four of
+// them add a rule that a later one drops. Besides the tables' own constraints, these bind today:
+//
+// Of every leg:
+// - crate_is_big_enough_until_arrival
+// - nested_crate_is_smaller_until_arrival
+// - only_empties_nest
+//
+// Of every crate:
+// - journey_starts_where_its_crate_is_v2
+// - cleaning_fits_between_journeys_v2
+// - crate_travels_with_its_journey
+// - promised_crate_is_fit_and_ready
+//
+// Of every change to a crate:
+// - crate_leaves_clean
+// - crate_arrives_needing_cleaning
+// - cleaning_is_never_cut_short
 import server/db
 import server/db_rules
 import server/idempotency_sql
@@ -107,6 +124,7 @@ pub Migrations is db.Schema {
           foreign key (journey_id, id) references leg (journey_id, crate_id)
         """,
     ),
+    // Dropped below, for crate_is_big_enough_until_arrival.
     db_rules.always(
       "crate_is_big_enough",
       "leg",
@@ -125,7 +143,7 @@ pub Migrations is db.Schema {
         """,
     ),
     db.step("index_leg_by_nest", "create index leg_by_nest on leg (journey_id, nest)"),
-    // A nest's legs are in order of id, from the outermost inward.
+    // Dropped below, for nested_crate_is_smaller_until_arrival.
     db_rules.always(
       "nested_crate_is_smaller",
       "leg",
@@ -142,7 +160,7 @@ pub Migrations is db.Schema {
       "leg",
       "(nest is null) = (select kind = 'booking' from journey where journey.id = leg.journey_id)",
     ),
-    // A crate's legs are in order of id too, and each starts where the one before it ends.
+    // Dropped below, for journey_starts_where_its_crate_is_v2.
     db_rules.always(
       "journey_starts_where_its_crate_is",
       "crate",
@@ -196,6 +214,7 @@ pub Migrations is db.Schema {
               or crate.ready_at > greatest(journey.departs_at, leg.promised_at)))
         """,
     ),
+    // Dropped below, for cleaning_fits_between_journeys_v2.
     db_rules.always(
       "cleaning_fits_between_journeys",
       "crate",
@@ -245,6 +264,7 @@ pub Migrations is db.Schema {
         """,
     ),
     db_rules.drop("crate_is_big_enough"),
+    // A nest's legs are in order of id, from the outermost inward.
     db_rules.always(
       "nested_crate_is_smaller_until_arrival",
       "leg",
@@ -265,7 +285,8 @@ pub Migrations is db.Schema {
             else num_nonnulls(old_size, new_size) = 0 end)
         """,
     ),
-    // These two say what their first versions did, in one pass through a crate's legs.
+    // These two say what their first versions did, in one pass through a crate's legs. Those are in
+    // order of id too, and each starts where the one before it ends.
     db_rules.always(
       "journey_starts_where_its_crate_is_v2",
       "crate",
