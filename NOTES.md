@@ -1,7 +1,5 @@
 # Notes
-
-## Open questions about the spec
-None.
+README.md explains the terms, and has the rules that aren't here.
 
 ## Rules that must always hold
 1. An animal is never assigned a crate smaller than it needs.
@@ -26,46 +24,51 @@ None.
 20. A reply's `released` lists exactly the promises that its call released.
 
 ## Other rules that a user would notice
-- Every arrival is followed by cleaning, even for an empty crate, and so is a repair. No crate leaves, even empty, until its cleaning is recorded and the city's `cleaning_hours` have passed. Recording it early doesn't shorten that time.
-- A crate can be assigned before its cleaning is recorded, if there's time for it.
+### Cleaning and care
+- Every arrival is followed by cleaning, even for an empty crate, and so is a repair. A crate can be assigned meanwhile, if there's time. It doesn't leave, even empty, until its cleaning is recorded and the city's `cleaning_hours` have passed. Recording it early doesn't shorten that time.
 - New `cleaning_hours` apply to crates that arrive afterward.
-- Departures and arrivals take effect when they're recorded, and can't be backdated or undone. A late departure makes the expected arrival later by as much, and an early one leaves it alone.
-- An overdue departure or arrival is expected at any moment. Promises that this breaks are released within about a minute, and no decision counts on them meanwhile.
-- A crate's journeys are added in order, so a new one has to start where the last one ends.
-- Crates nest like dolls: each holds one other directly, of any smaller size, and a nest pays the freight of its outermost crate.
-- Buying takes no time, for now.
-- A purchase is made once it's registered, and may be given its bookings much later. So the plan gives up a shipment if only a crate that's bought in another city, and brought by an animal, would free it.
-- The plan buys no extra crate just to keep a shipment. If a booking has been assigned a stalled crate, or is to get one that another shipment brings too late to stand in, it cancels the shipment that this blocks, even where crates are sold.
-- A shortage is an upcoming booking that the city's own crates, there or on their way, could have covered, and no longer can. It counts however far off the booking is, and even where crates are sold. It doesn't consider swapping crates that are assigned.
-- A shipment is checked for a shortage when it's planned, and again when it leaves. A crate that's promised to a journey into the city in time counts as the city's own, unless it's one of that shipment's.
-- A city may count on a crate that a planned booking will bring, unless it's stalled. If that booking is later canceled or changed, the change makes the shortage.
-- A booking that has been assigned a stalled crate isn't `short` or `unserved`, and the plan finds it no other until it's unassigned or released.
-- A stalled booking's own crate still serves it. A stalled crate that's promised to a shipment still counts as one that the shipment takes away, and doesn't put the shipment's other crates in doubt.
+- Only a coordinator can record damage to a traveling crate, or retire one, as when it's lost. Retirement is final, and takes the crate out of the stock.
+- A correction stands even if it leaves a planned shipment blocked, or shows that the crate couldn't have made a finished journey, which stays on record. Correcting a crate back restores no promise. A traveling or retired crate's correction is refused even if it gives the size that the crate has.
+
+### Journeys
+- A departure has to be in the next ten years, and a booking can take 365 days at most.
+- Departures and arrivals take effect when they're recorded, however early that is, and can't be backdated or undone. A late departure makes the expected arrival later by as much, and an early one leaves it alone.
+- An overdue departure or arrival is expected at any moment. No decision counts on a promise that this breaks, even before the minute's check has released it.
+- A released crate drops out of its nest, and the others stay. A shipment with no crates left is canceled.
+- A shipment keeps the transit time and the prices that its lane had when it was planned, and prices each crate at the size that it had then.
+
+### Shortages
+- A crate that's promised to a journey into a city in time counts as that city's own, unless it's one of those that the shipment takes away.
 - A shipment that's leaving doesn't count on a crate that another planned shipment has yet to take, even one that's assigned to the booking, so it has to wait until that one has left. One that's being planned counts on those that are due no later and aren't blocked.
 - A shipment that only waits for crates from a blocked one isn't itself blocked. The plan proposes no such shipment, but neither `POST /shipments` nor an acceptance refuses one.
-- A released crate drops out of its nest, and a shipment with no crates left is canceled. A shipment can't be edited, so cancel it and plan another.
-- A shipment keeps the transit time and the prices that its lane had when it was planned, and prices each crate at the size that it had then.
-- A corrected crate is released from the first booking that it's too small for, or planned nest that it no longer fits, and from all its later journeys. The nest's other crates stay.
-- A correction leaves finished journeys as they were, even if it shows that the crate was too small for one, or couldn't have nested.
-- A correction is never refused for a shortage, so it can leave a planned shipment blocked. Correcting a crate back restores no promise.
-- A traveling or retired crate's correction is refused even if it gives the size that the crate has.
-- Only a coordinator can record damage to a traveling crate, or retire one, as when it's lost. Retirement is final, and takes the crate out of the stock.
-- A departure has to be in the next ten years, and a booking can take a year at most.
+- A stalled crate still serves the booking that has stalled. A later booking that has been assigned it isn't `short` or `unserved`, and the plan finds that one no other crate until it's unassigned or released. A shipment that it's promised to still counts as taking it away, and its other crates aren't put in doubt.
+
+### Which crates the plan uses
 - The plan uses a city's own crates first, then those that earlier moves bring, and then ships or buys. A city's own crates go to the bookings that can't buy one, then to those that would pay most, and then to the earliest. Bookings that can't buy also have first call on spare crates, and a tie in price means buying. It puts no value on a spare crate, and uses only direct lanes.
-- If that sharing would block a shipment that isn't blocked today, the bookings that its crates could have served get crates that the city is sure of. The projection and the dependencies keep to the usual sharing.
-- The plan ships a crate on from wherever its journeys leave it, as often as that pays or serves a booking. It ships none that's still to be bought, has a stalled journey to finish, or waits for a shipment that's blocked until something is bought.
-- Nor does it ship a crate that its city would fall back on if a stalled crate or a planned shipment didn't come. But a crate that itself waits for a shipment may count on that one, and on others that are due before it's ready.
-- A purchase that frees an overdue shipment is needed now.
+- If that sharing would block a shipment that isn't blocked today, the bookings that its crates could have served get crates that the city is sure of.
+- The plan ships a crate on from wherever its journeys leave it, as often as that pays or serves a booking. It ships none that waits for a shipment that's blocked until something is bought, and none that its city would fall back on if a stalled crate or a planned shipment didn't come. But a crate that itself waits for a shipment may count on that one, and on others that are due before it's ready.
+- Rarely, giving an idle crate to a booking would cost more or serve fewer than leaving it to a larger crate that's to be bought. The plan then stops short of that, but the next one proposes it, since it uses a city's own crates first. If that would block a shipment, the first plan already deals with it.
+
+### The plan's dates and steps
+- A proposed nest is dated to arrive a day early if it can, and later nests on its lane go with it if they may leave by then. The soonest that one may leave is a whole hour, at least an hour from now. If any of its crates has a journey to finish first, and not just cleaning, it also waits for half of its slack, rounded down to whole hours, and 24 hours at most.
+- Buying takes no time, so a purchase that frees an overdue shipment is needed now.
+- A plan's shipments are in order of departure, and each assignment comes as early among the steps as it can, even if its booking is much later. A shipment may count on any earlier step, so striking one out can get it refused.
+
+### The plan's cancellations
+- A purchase is made once it's registered, and may be given its bookings much later. So the plan gives up a shipment if only a crate that's bought in another city, and brought by an animal, would free it.
+- The plan buys no extra crate just to keep a shipment. If a booking has been assigned a stalled crate, or is to get one that another shipment brings too late to stand in, it cancels the shipment that this blocks, even where crates are sold.
 - Where canceling some of a city's blocked shipments frees the rest, the plan keeps those whose crates go on to take the most bookings, and then the earliest. In a fleet of thousands of crates or promises it searches less, and may give up one that a longer search would have kept.
 - A shipment that only waits for one that the plan gives up is kept, if the plan can buy what that would have brought. Blocked shipments that go round in a ring are given up together.
 - A shipment that loses all of its crates to the plan's earlier cancellations is canceled along with them, and isn't listed.
-- The projection and the dependencies suppose that every planned shipment leaves, even one that the plan gives up.
-- A proposed shipment leaves at least an hour from now, and is dated to arrive a day early if it can. Later nests on its lane go with it if they're ready.
-- If any of a proposed nest's crates has a journey to finish first, the nest waits for half of the time between the soonest and the latest that it could leave, rounded down to whole hours, and 24 hours at most. It joins no shipment that leaves sooner. The soonest is a whole hour, and a crate that only waits for cleaning has no journey to finish.
-- A plan's shipments are in order of departure, and each assignment comes as early among the steps as it can, even if its booking is much later. A shipment may count on any earlier step, so striking one out can get it refused.
-- Rarely, giving an idle crate to a booking would cost more or serve fewer than leaving it to a larger crate that's to be bought. The plan then stops short of that, but the next one proposes it, since it uses a city's own crates first. If that would block a shipment, the first plan already deals with it.
+
+### Acceptances
 - An acceptance goes by `step`, whatever order its lists are in. A `step` under 1 gets 400, and so does a field that no plan has. Its `cancellations` may name any planned journey, as the single call may.
 - An accepted assignment is refused first for its booking, which includes `already_assigned`, and then for its crate. A shipment gets `price_changed` only if the single call would have allowed it. A promise that the clock has broken doesn't make a booking `already_assigned`.
+
+### The projection and the dependencies
+- They suppose that every planned shipment leaves, even one that the plan gives up. They share out a city's crates in the plan's usual way, even if that would block a shipment.
 - The projection's days are in UTC.
+
+### Running the server
 - Revoking the admin account's token doesn't affect `ADMIN_TOKEN`, which is changed by restarting with another.
 - `/healthz` answers 200 even while the database is down.
