@@ -49,13 +49,8 @@ fn Ending.new(take progress: Progress) -> Ending {
 // the way round the blockage might be better than this plan, and asking again mustn't find anything
 // better. So this plan goes on to that round itself, and leaves its caller to deal with the
 // shipment.
-pub fn search(
-  take fleet: Fleet,
-  cities: Map<CityCode, City>,
-  lanes: [Lane],
-  effort: Int = max_effort,
-) -> Ending {
-  Ranking { best, best_later } = run_rounds(fleet, cities, lanes, effort)
+pub fn search(take fleet: Fleet, cities: Map<CityCode, City>, lanes: [Lane]) -> Ending {
+  Ranking { best, best_later } = run_rounds(fleet, cities, lanes, max_effort)
   usual = Ending(best)
   if not usual.outcome.blocked.is_empty() { return usual }
   later = Ending(best_later else return usual)

@@ -35,6 +35,6 @@ test "nothing better is found in the rare world where only a later, worse round 
 
 test "a search that's cut short still proposes only shipments that can leave" (seed: u64) {
   World { fleet, cities, lanes } = any_season(seed)
-  found = search(fleet, cities, lanes, effort: each(1..4) * fleet.size()).progress
-  expect send_when_due(found.fleet).has_all(Set.of(found.loads.keys()))
+  best = run_rounds(fleet, cities, lanes, effort: each(1..4) * fleet.size()).best
+  expect send_when_due(best.fleet).has_all(Set.of(best.loads.keys()))
 }
